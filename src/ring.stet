@@ -1,0 +1,43 @@
+// The last few rows that one stage has made, in a buffer that never grows.
+
+pub type Ring {
+  bytes: List<u8>,
+  pub readonly row_bytes: Size,
+  pub readonly height: Size,
+  // How many rows have been written so far, which is also the number of the next one.
+  pub readonly written: Size,
+}
+  claim @bytes.size == @height * @row_bytes
+
+pub fn Ring.new(height: Size, row_bytes: Size) -> Ring {
+  claim result.height == height and result.row_bytes == row_bytes and result.written == 0
+
+  Ring { bytes: List.filled(height * row_bytes, u8(0)), row_bytes, height, written: 0 }
+}
+
+pub fn Ring.holds(self, y: Int) -> Bool { 0 <= y < @written and y >= @written - @height }
+
+// Returns row y of the picture. Asking too early or too late panics, and never gives another row.
+pub fn Ring.row(self, y: Int) -> [u8] {
+  require @holds(y)
+  claim result.size == @row_bytes
+
+  start = y % @height * @row_bytes
+  @bytes[start..start + @row_bytes]
+}
+
+// Has `fill` write the next row over the oldest one. If it fails, the row doesn't count as written,
+// but the oldest may be spoiled.
+pub fn Ring.write<E>(edit self, fill: fn(edit [u8]) fails E) fails E {
+  require @height > 0
+  claim @written == old @written + if succeeds { 1 } else { 0 }
+
+  // Only the oldest row is lost.
+  claim every y: Int {
+    if 0 <= y and old @written - @height < y < old @written { @row(y) == (old self).row(y) }
+  }
+
+  start = @written % @height * @row_bytes
+  fill(edit @bytes[start..start + @row_bytes])
+  @written += 1
+}
