@@ -1,0 +1,137 @@
+// When each stage makes each row, and so how many rows it has to remember.
+//
+// Nothing here knows how tall a picture is, which is why the rings can't depend on that.
+
+import ./link { Link, Window }
+import ./pace { Period }
+import ./refusal { Refusal }
+
+// The stage makes row y at tick `delay + y * period`. Within a tick, stages go in order.
+pub data Timing { period: Period, delay: Int, ring_rows: Int }
+
+pub type Timetable { pub readonly links: List<Link>, pub readonly timings: List<Timing> }
+  claim every link in @links {
+    link.reader < @timings.size
+      and serves(@timings[link.producer], @timings[link.reader], link.window)
+  }
+
+// The reader keeps pace, waits for the bottom of its window, and still finds the top in the ring.
+pub spec fn serves(producer: Timing, reader: Timing, window: Window) -> Bool {
+  lag = reader.delay - producer.delay
+  reader.period == producer.period * window.step
+    and lag >= window.below * producer.period
+    and producer.ring_rows >= lag / producer.period + window.above + 1
+}
+
+// Plans stages whose rows have the given sizes.
+//
+// A short branch has to wait for a long one somewhere. If stages run early, it waits where they
+// meet, which is best once it's been reduced. If they run late, it waits where they part, in a ring
+// that's often tall enough already, or at a source, for free. This takes whichever needs less
+// memory.
+pub fn Timetable.new(row_bytes: [Size], links: [Link]) -> Timetable fails Refusal {
+  require every link in links { link.reader < row_bytes.size }
+  require is_in_order(links)
+  claim if succeeds {
+    result.links == links and result.timings.size == row_bytes.size
+  }
+
+  periods = pace.find_periods(row_bytes.size, links)
+  earliest = earliest_delays(links, periods)
+  early = with_rings(links, periods, earliest)
+  late = with_rings(links, periods, latest_delays(links, periods, earliest))
+  if early.ring_bytes(row_bytes) < late.ring_bytes(row_bytes) { early } else { late }
+}
+
+pub fn Timetable.ring_bytes(self, row_bytes: [Size]) -> Int fails Refusal {
+  require row_bytes.size == @timings.size
+
+  var total = 0
+  for stage, timing in @timings {
+    total = countable(i128(total) + i128(timing.ring_rows) * row_bytes[stage])
+  }
+
+  total
+}
+
+fn is_in_order(links: [Link]) -> Bool { links.is_sorted_by(link => link.reader) }
+
+// The ticks from the start of a window's own row until its last row is made.
+fn wait_for_window(link: Link, periods: [Period]) -> i128 {
+  i128(link.window.below) * periods[link.producer]
+}
+
+spec fn waits_long_enough(link: Link, periods: [Period], delays: [Int]) -> Bool {
+  link.reader < min(periods.size, delays.size)
+    and delays[link.reader] - delays[link.producer] >= link.window.below * periods[link.producer]
+}
+
+// Every stage runs as soon as its inputs allow.
+fn earliest_delays(links: [Link], periods: [Period]) -> List<Int> fails Refusal {
+  require is_in_order(links)
+  claim if succeeds {
+    result.size == periods.size and every link in links { waits_long_enough(link, periods, result) }
+  }
+
+  var delays = List.filled(periods.size, 0)
+  for at, link in links {
+    invariant every done in links[..at] { waits_long_enough(done, periods, delays) }
+
+    ready = countable(i128(delays[link.producer]) + wait_for_window(link, periods))
+    delays[link.reader] = max(delays[link.reader], ready)
+  }
+
+  delays
+}
+
+// Every stage runs as late as it can without holding up the stages that nothing reads.
+fn latest_delays(links: [Link], periods: [Period], earliest: [Int]) -> List<Int> {
+  require is_in_order(links), earliest.size == periods.size
+  claim result.size == periods.size
+  claim every link in links { waits_long_enough(link, periods, result) }
+
+  var delays = copy earliest
+  for link in links { delays[link.producer] = Int.max_value() }
+  for at, link in reverse links {
+    invariant every done in links[at..] { waits_long_enough(done, periods, delays) }
+
+    deadline = Int(i128(delays[link.reader]) - wait_for_window(link, periods))
+    delays[link.producer] = min(delays[link.producer], deadline)
+  }
+
+  delays
+}
+
+// Gives each stage a ring that reaches back to the oldest row that any of its readers looks at.
+fn with_rings(links: [Link], periods: [Period], delays: [Int]) -> Timetable fails Refusal {
+  proved require delays.size == periods.size
+  proved require every link in links {
+    waits_long_enough(link, periods, delays) and pace.keeps_pace(link, periods)
+  }
+
+  claim if succeeds {
+    result.links == links and result.timings.size == periods.size
+  }
+
+  var timings = List.filled_by(periods.size, stage => {
+    Timing { period: periods[stage], delay: delays[stage], ring_rows: 0 }
+  })
+
+  for at, link in links {
+    invariant every stage, timing in timings {
+      timing.period == periods[stage] and timing.delay == delays[stage]
+    }
+
+    invariant every done in links[..at] {
+      serves(timings[done.producer], timings[done.reader], done.window)
+    }
+
+    rows_ahead = (delays[link.reader] - delays[link.producer]) / periods[link.producer]
+    needed = countable(i128(rows_ahead) + link.window.above + 1)
+    timings[link.producer].ring_rows = max(timings[link.producer].ring_rows, needed)
+  }
+
+  Timetable { links, timings }
+}
+
+fn countable(number: i128) -> Int fails Refusal { Int.of(number) else fail :too_large }

@@ -1,0 +1,45 @@
+import ./link { Reach }
+
+fn reads(reader: Size, producer: Size, radius: Reach = 0) -> Link {
+  Link { producer, reader, window: Window { above: radius, below: radius } }
+}
+
+fn quarters(reader: Size, producer: Size) -> Link {
+  Link { producer, reader, window: Window { step: 4, below: 3 } }
+}
+
+fn rings(row_bytes: [Size], links: [Link]) -> List<Int> {
+  Timetable.new(row_bytes, links).timings.map(timing => timing.ring_rows)
+}
+
+test "in a chain, each ring is as tall as the next stage's window" {
+  links = [reads(1, 0, 2), quarters(2, 1), reads(3, 2, 1), reads(4, 3)]
+  timetable = Timetable.new([16, 16, 4, 4, 4], links)
+  expect timetable.timings.map(timing => timing.ring_rows) == [5, 4, 3, 1, 0]
+  expect timetable.timings.map(timing => timing.delay) == [0, 2, 5, 9, 9]
+}
+
+test "a short branch waits for a long one" {
+  // The long branch is 6 rows behind, so the source holds those and the one being joined.
+  links = [reads(1, 0, 2), reads(2, 1, 2), reads(3, 2, 2), reads(4, 3), reads(4, 0)]
+  expect rings([8; 5], links) == [7, 5, 5, 1, 0]
+}
+
+test "a wait is free in a ring that's tall enough already" {
+  expect rings([8; 4], [reads(1, 0, 10), reads(2, 0, 1), reads(3, 1), reads(3, 2)]) == [21, 1, 1, 0]
+}
+
+test "a source that's needed late is read late" {
+  timetable = Timetable.new([8; 4], [reads(2, 0, 10), reads(3, 2), reads(3, 1)])
+  expect timetable.timings[1] == Timing { period: 1, delay: 10, ring_rows: 1 }
+}
+
+test "a branch that's reduced waits in its narrow rows" {
+  long = [reads(1, 0, 4), reads(2, 1, 4), reads(3, 2, 4), quarters(4, 3)]
+  links = long.list() + [quarters(5, 0), reads(6, 4), reads(6, 5)]
+  expect rings([16, 16, 16, 16, 4, 4, 4], links) == [9, 9, 9, 4, 1, 4, 0]
+}
+
+test "rings whose bytes can't be counted are refused" {
+  expect Timetable.new([1 << 56, 1], [reads(1, 0, 100)]) fails :too_large
+}
