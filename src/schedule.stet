@@ -1,0 +1,145 @@
+// Goes through a timetable for pictures of known heights, one row of one stage at a time.
+
+import ./link { Link, Window }
+import ./timetable { Timetable, Timing, serves }
+
+// One stage's way down its picture. Its next row is due at tick `due`.
+pub data Progress { height: Size, made: Size, due: i128 } where made <= height
+
+fn Progress.is_finished(self) -> Bool { @made == @height }
+
+pub type Schedule {
+  pub readonly timetable: Timetable,
+  pub readonly stages: List<Progress>,
+  // The stage that makes a row next, or none once all have finished.
+  pub readonly turn: Size?,
+}
+  claim @stages.size == @timetable.timings.size
+  claim every number, stage in @stages {
+    stage.due == @timetable.timings[number].delay + stage.made * @timetable.timings[number].period
+  }
+
+  claim if @turn is some(current) {
+    is_first_due(@stages, current) and follows_all_made(@stages, @timetable.timings, current)
+  } else {
+    every stage in @stages { stage.is_finished() }
+  }
+
+pub fn Schedule.new(take timetable: Timetable, heights: [Size]) -> Schedule {
+  require heights.size == timetable.timings.size
+  claim result.timetable == old timetable
+  claim every number, stage in result.stages { stage.height == heights[number] and stage.made == 0 }
+
+  stages = List.filled_by(heights.size, number => {
+    Progress { height: heights[number], made: 0, due: timetable.timings[number].delay }
+  })
+
+  turn = first_due(stages)
+  Schedule { timetable, stages, turn }
+}
+
+// Counts the current stage's row as made, and passes the turn on.
+pub fn Schedule.advance(edit self) {
+  require @turn is not none
+  claim @timetable == old @timetable
+  claim every number, stage in @stages {
+    before = (old @stages)[number]
+    stage.height == before.height and stage.made == before.made + Int(old @turn == number)
+  }
+
+  current = @turn else panic("the require rules this out")
+  now = @stages[current].due
+  @stages[current].made += 1
+  @stages[current].due += @timetable.timings[current].period
+
+  // Most turns pass to a stage soon after this one in the same tick, which saves a full search.
+  for number in current + 1..@stages.size {
+    if @stages[number].due == now and not @stages[number].is_finished() {
+      @turn = number
+      return
+    }
+  }
+
+  @turn = first_due(@stages)
+}
+
+fn first_due(stages: [Progress]) -> Size? {
+  claim if result is some(first) {
+    is_first_due(stages, first)
+  } else {
+    every stage in stages { stage.is_finished() }
+  }
+
+  var first: Size? = none
+  for number, stage in stages {
+    invariant if first is some(best) {
+      is_first_due(stages[..number], best)
+    } else {
+      every earlier in stages[..number] { earlier.is_finished() }
+    }
+
+    if stage.is_finished() { continue }
+    if first is some(best) and stages[best].due <= stage.due { continue }
+    first = number
+  }
+
+  first
+}
+
+// Rows are made in order of their ticks, and within a tick, in order of their stages.
+spec fn is_before(tick: Int, stage: Int, other_tick: Int, other_stage: Int) -> Bool {
+  tick < other_tick or (tick == other_tick and stage < other_stage)
+}
+
+spec fn is_first_due(stages: [Progress], first: Int) -> Bool {
+  0 <= first < stages.size and not stages[first].is_finished() and every number, stage in stages {
+    stage.is_finished() or not is_before(stage.due, number, stages[first].due, first)
+  }
+}
+
+spec fn follows_all_made(stages: [Progress], timings: [Timing], current: Int) -> Bool {
+  0 <= current < stages.size and timings.size == stages.size and every number, stage in stages {
+    stage.made == 0
+      or is_before(stage.due - timings[number].period, number, stages[current].due, current)
+  }
+}
+
+// On its turn, a stage finds every row of its window made, and not yet overwritten.
+pub proof fn window_is_in_ring(schedule: Schedule, link: Link, input_y: Int) {
+  require schedule.timetable.links.has(link), schedule.turn == link.reader
+  require link.window.covers(schedule.stages[link.reader].made, input_y)
+  require 0 <= input_y < schedule.stages[link.producer].height
+
+  spec made = schedule.stages[link.producer].made
+  claim made - schedule.timetable.timings[link.producer].ring_rows <= input_y < made
+
+  spec timings = schedule.timetable.timings
+  spec y = schedule.stages[link.reader].made
+  order_of_rows(timings[link.producer], timings[link.reader], link.window, y, made)
+  order_of_rows(timings[link.producer], timings[link.reader], link.window, y, made - 1)
+}
+
+// The row that a stage overwrites on its turn isn't in the window of any row that's still to come.
+pub proof fn overwritten_row_is_spent(schedule: Schedule, link: Link, later_y: Int) {
+  require schedule.timetable.links.has(link), schedule.turn == link.producer
+  require schedule.stages[link.reader].made <= later_y < schedule.stages[link.reader].height
+
+  spec ring_rows = schedule.timetable.timings[link.producer].ring_rows
+  claim not link.window.covers(later_y, schedule.stages[link.producer].made - ring_rows)
+
+  spec timings = schedule.timetable.timings
+  spec y = schedule.stages[link.reader].made
+  spec made = schedule.stages[link.producer].made
+  order_of_rows(timings[link.producer], timings[link.reader], link.window, y, made)
+}
+
+// An input row is due by the reader's row y if it's in that row's window or above it, and after it
+// if it would push part of the window out of the ring.
+proof fn order_of_rows(producer: Timing, reader: Timing, window: Window, y: Int, input_y: Int) {
+  require serves(producer, reader, window)
+
+  spec input_due = producer.delay + input_y * producer.period
+  spec due = reader.delay + y * reader.period
+  claim if input_y <= y * window.step + window.below { input_due <= due }
+  claim if input_y - producer.ring_rows >= y * window.step - window.above { input_due > due }
+}
