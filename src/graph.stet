@@ -1,0 +1,57 @@
+// A description of the work to do. It holds no pixels.
+
+import ./link { Window }
+
+// A row takes four bytes for each pixel, and a List holds at most 2^48.
+pub type Width = Int where 1 <= it <= 1 << 46
+pub type Height = Size where it >= 1
+
+// A picture in a graph. Use it only with the graph that it came from.
+pub type Stage { pub readonly number: Size, pub readonly width: Width, pub readonly height: Height }
+
+Stage is Equal
+
+pub fn Stage.row_bytes(self) -> Size { 4 * @width }
+
+// What a stage does. A plan adds the outputs, which hand rows to the caller.
+pub type Operation = source | output(Stage)
+
+pub fn Operation.inputs(self) -> List<Stage> {
+  match self {
+    :source => []
+    :output(input) => [input]
+  }
+}
+
+pub fn Operation.window(self) -> Window {
+  match self {
+    :source | :output(_) => Window {}
+  }
+}
+
+pub data Node { stage: Stage, operation: Operation }
+
+pub type Graph { nodes: List<Node> }
+
+pub fn Graph.new() -> Graph { Graph { nodes: [] } }
+
+// Adds a picture whose rows the caller will supply.
+pub fn Graph.source(edit self, width: Width, height: Height) -> Stage {
+  @add(width, height, :source)
+}
+
+fn Graph.add(edit self, width: Width, height: Height, operation: Operation) -> Stage {
+  require operation.inputs().all(input => @has(input))
+
+  stage = Stage { number: @nodes.size, width, height }
+  @nodes.push(Node { stage, operation })
+  stage
+}
+
+fn Graph.has(self, stage: Stage) -> Bool { @nodes.get(stage.number)?.stage == stage }
+
+// Returns the graph's nodes, followed by one for each of the outputs.
+pub fn nodes_with_outputs(take graph: Graph, outputs: [Stage]) -> List<Node> {
+  for output in Set.of(outputs) { _ = graph.add(output.width, output.height, :output(output)) }
+  take graph.nodes
+}
