@@ -6,6 +6,7 @@
 pub module
 
 import ./src/graph
+import ./src/pipeline
 import ./src/plan
 import ./src/refusal
 
@@ -16,3 +17,8 @@ pub type Height = graph.Height
 
 pub type Plan = plan.Plan
 pub type Refusal = refusal.Refusal
+pub type OverBudget = refusal.OverBudget
+
+pub type Pipeline = pipeline.Pipeline
+pub type Status = pipeline.Status
+pub type BadRow = pipeline.BadRow

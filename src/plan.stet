@@ -6,10 +6,10 @@ import ./refusal { Refusal }
 import ./timetable { Timetable }
 
 pub type Plan {
-  nodes: List<Node>,
+  internal readonly nodes: List<Node>,
   // How many rows each stage makes: all of its picture's, or none if no output depends on it.
-  heights: List<Size>,
-  timetable: Timetable,
+  internal readonly heights: List<Size>,
+  internal readonly timetable: Timetable,
   // The size of all the buffers that a pipeline will allocate.
   pub readonly bytes: Int,
 }

@@ -1,14 +1,19 @@
 // Why a graph can't be run. Each is found before any row is read.
 pub type Refusal =
+  | over_budget(OverBudget)
   // The stage joins branches that go down one picture at different speeds. The faster would get
   // further ahead with every row, so no ring would be tall enough for every height.
   | different_speeds(Size)
   // A count of rows or bytes doesn't fit in an Int.
   | too_large
 
+// Both are in bytes.
+pub data OverBudget { needed: Int, budget: Int }
+
 Refusal is Shown {
   fn text(self) -> Text {
     match self {
+      :over_budget(over) => "the graph needs {over.needed} bytes, and its budget is {over.budget}"
       :different_speeds(stage) =>
         "stage {stage} joins branches that reduce the same picture by different amounts"
       :too_large => "the graph's rows or bytes can't be counted in 64 bits"

@@ -1,0 +1,64 @@
+test "rows are asked for and handed back one at a time" {
+  var graph = Graph.new()
+  paint = graph.source(1, 2)
+  var pipeline = Pipeline.new(Plan.new(graph, [paint, paint]), budget: 4), row = [u8(0); 4]
+  for y in 0..2 {
+    expect pipeline.status() == :needs(paint, y)
+    expect pipeline.pull(paint, edit row) fails :out_of_turn
+    pipeline.push(paint, [u8(y), 2, 3, 4])
+
+    expect pipeline.status() == :ready(paint, y)
+    expect pipeline.push(paint, row) fails :out_of_turn
+    pipeline.pull(paint, edit row)
+    expect row == [u8(y), 2, 3, 4]
+  }
+
+  expect pipeline.status() is :done
+  expect pipeline.push(paint, [0, 0, 0, 0]) fails :out_of_turn
+}
+
+test "a graph is refused if it's one byte over its budget" {
+  var graph = Graph.new()
+  paint = graph.source(100, 100)
+  plan = Plan.new(graph, [paint])
+  expect Pipeline.new(plan, budget: 400) succeeds
+  expect Pipeline.new(plan, budget: 399) fails :over_budget(OverBudget { needed: 400, budget: 399 })
+}
+
+test "a graph that no machine could hold is refused without allocating it" {
+  var graph = Graph.new()
+  vast = graph.source(1 << 46, 1)
+  expect Pipeline.new(Plan.new(graph, [vast]), budget: 1 << 30) fails :over_budget(_)
+}
+
+test "a refused row can be supplied again" {
+  var graph = Graph.new()
+  (paint, other) = (graph.source(2, 1), graph.source(2, 1))
+  var pipeline = Pipeline.new(Plan.new(graph, [paint]), budget: 8)
+  expect pipeline.push(other, [0; 8]) fails :out_of_turn
+  expect pipeline.push(paint, [0; 4]) fails :wrong_size(8)
+  expect pipeline.push(paint, [0, 0, 0, 0, 9, 9, 9, 8]) fails :not_premultiplied(1, 0)
+  pipeline.push(paint, [7; 8])
+
+  var row = [u8(0); 8]
+  expect pipeline.pull(other, edit row) fails :out_of_turn
+  expect pipeline.pull(paint, edit row[..4]) fails :wrong_size(8)
+  pipeline.pull(paint, edit row)
+  expect row == [7; 8]
+}
+
+data DiskError {}
+
+test "a run stops at its caller's failure, and carries on from there" {
+  var graph = Graph.new()
+  paint = graph.source(1, 3)
+  var pipeline = Pipeline.new(Plan.new(graph, [paint]), budget: 4), written = List<u8>()
+  expect pipeline.run((_, _, edit _) => fail DiskError {}, (_, _, _) => {}) fails DiskError {}
+  expect pipeline.run(
+    (_, _, edit row) => row.fill(5),
+    (_, _, _) => fail DiskError {},
+  ) fails DiskError {}
+
+  pipeline.run((_, y, edit row) => row.fill(u8(y)), (_, _, row) => written.push(row[0]))
+  expect written == [5, 1, 2]
+}
