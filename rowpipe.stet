@@ -6,6 +6,7 @@
 pub module
 
 import ./src/graph
+import ./src/link
 import ./src/pipeline
 import ./src/plan
 import ./src/refusal
@@ -14,6 +15,7 @@ pub type Graph = graph.Graph
 pub type Stage = graph.Stage
 pub type Width = graph.Width
 pub type Height = graph.Height
+pub type Radius = link.Radius
 
 pub type Plan = plan.Plan
 pub type Refusal = refusal.Refusal

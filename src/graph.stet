@@ -1,6 +1,6 @@
 // A description of the work to do. It holds no pixels.
 
-import ./link { Window }
+import ./link { Radius, Window }
 
 // A row takes four bytes for each pixel, and a List holds at most 2^48.
 pub type Width = Int where 1 <= it <= 1 << 46
@@ -14,18 +14,21 @@ Stage is Equal
 pub fn Stage.row_bytes(self) -> Size { 4 * @width }
 
 // What a stage does. A plan adds the outputs, which hand rows to the caller.
-pub type Operation = source | output(Stage)
+pub type Operation = source | blur(Stage, Radius) | output(Stage)
 
 pub fn Operation.inputs(self) -> List<Stage> {
   match self {
     :source => []
-    :output(input) => [input]
+    :blur(input, _) | :output(input) => [input]
   }
 }
+
+pub fn Operation.is_filter(self) -> Bool { self is not :source | :output(_) }
 
 pub fn Operation.window(self) -> Window {
   match self {
     :source | :output(_) => Window {}
+    :blur(_, radius) => Window { above: radius, below: radius }
   }
 }
 
@@ -38,6 +41,11 @@ pub fn Graph.new() -> Graph { Graph { nodes: [] } }
 // Adds a picture whose rows the caller will supply.
 pub fn Graph.source(edit self, width: Width, height: Height) -> Stage {
   @add(width, height, :source)
+}
+
+// Averages the square that reaches `radius` pixels to each side. Edge pixels repeat outward.
+pub fn Graph.blur(edit self, input: Stage, radius: Radius) -> Stage {
+  @add(input.width, input.height, :blur(input, radius))
 }
 
 fn Graph.add(edit self, width: Width, height: Height, operation: Operation) -> Stage {

@@ -1,5 +1,6 @@
 // Runs a plan: takes source rows in, makes each stage's rows on its turns, and hands outputs back.
 
+import ./filter { Workspace }
 import ./graph { Node, Stage }
 import ./pixel
 import ./plan { Plan }
@@ -7,7 +8,12 @@ import ./refusal { OverBudget, Refusal }
 import ./ring { Ring }
 import ./schedule { Schedule }
 
-pub type Pipeline { nodes: List<Node>, schedule: Schedule, rings: List<Ring> }
+pub type Pipeline {
+  nodes: List<Node>,
+  schedule: Schedule,
+  rings: List<Ring>,
+  workspaces: List<Workspace>,
+}
 
 pub type Status =
   // This source's row y has to be pushed.
@@ -40,17 +46,17 @@ pub fn Pipeline.new(plan: Plan, budget: Int) -> Pipeline fails Refusal {
 
   if plan.bytes > budget { fail :over_budget(OverBudget { needed: plan.bytes, budget }) }
   rings = plan.nodes.map(node => Ring.new(plan.ring_rows(node.stage), node.stage.row_bytes()))
-  Pipeline { nodes: plan.nodes, schedule: Schedule.new(plan.timetable, plan.heights), rings }
+  workspaces = plan.nodes.map(node => Workspace.new(node.operation))
+  schedule = Schedule.new(plan.timetable, plan.heights)
+  Pipeline { nodes: plan.nodes, schedule, rings, workspaces }
 }
 
 // Says what the pipeline is waiting for. The answer stays the same until that's been done.
 pub fn Pipeline.status(self) -> Status {
   number = @schedule.turn else return :done
   y = @schedule.stages[number].made
-  match @nodes[number].operation {
-    :output(output) => :ready(output, y)
-    :source => :needs(@nodes[number].stage, y)
-  }
+  node = @nodes[number]
+  if node.operation is :output(output) { :ready(output, y) } else { :needs(node.stage, y) }
 }
 
 // Supplies the row that's needed.
@@ -106,4 +112,17 @@ fn Pipeline.take_in<E>(edit self, source: Stage, fill: fn(edit [u8]) fails E | B
   @end_turn()
 }
 
-fn Pipeline.end_turn(edit self) { @schedule.advance() }
+// Ends a source's or an output's turn, and runs the filters until it's the caller's turn again.
+fn Pipeline.end_turn(edit self) {
+  @schedule.advance()
+  while @schedule.turn is some(number) and @nodes[number].operation.is_filter() {
+    y = @schedule.stages[number].made
+    operation = @nodes[number].operation
+    edit workspace = @workspaces[number]
+    @rings.edit_item(number, (edit earlier, edit ring, edit _) => {
+      ring.write((edit out) => workspace.make_row(operation, y, earlier, edit out))
+    })
+
+    @schedule.advance()
+  }
+}

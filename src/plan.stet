@@ -1,9 +1,10 @@
 // What a graph will need, worked out before any pixels are allocated.
 
+import ./filter { workspace_bytes }
 import ./graph { Graph, Node, Stage, nodes_with_outputs }
 import ./link { Link }
 import ./refusal { Refusal }
-import ./timetable { Timetable }
+import ./timetable { Timetable, Timing }
 
 pub type Plan {
   internal readonly nodes: List<Node>,
@@ -16,19 +17,18 @@ pub type Plan {
 
 // Plans the stages that the outputs depend on. The others get no memory, and are never run.
 pub fn Plan.new(graph: Graph, outputs: [Stage]) -> Plan fails Refusal {
-  nodes = nodes_with_outputs(graph, outputs)
+  var nodes = nodes_with_outputs(graph, outputs), links = List<Link>()
   heights = heights_to_make(nodes)
-  var links = List<Link>()
-  for reader, node in nodes {
-    if heights[reader] == 0 { continue }
+  for reader, edit node in nodes {
+    // What isn't needed becomes a source of no rows, which reads nothing and has no workspace.
+    if heights[reader] == 0 { node.operation = :source }
     for input in node.operation.inputs() {
       links.push(Link { producer: input.number, reader, window: node.operation.window() })
     }
   }
 
-  row_bytes = nodes.map(node => node.stage.row_bytes())
-  timetable = Timetable.new(row_bytes, links)
-  Plan { nodes, heights, timetable, bytes: timetable.ring_bytes(row_bytes) }
+  timetable = Timetable.new(nodes.map(node => node.stage.row_bytes()), links)
+  Plan { bytes: count_bytes(nodes, timetable.timings), nodes, heights, timetable }
 }
 
 // How many of its rows a stage remembers.
@@ -47,4 +47,14 @@ fn heights_to_make(nodes: [Node]) -> List<Size> {
   }
 
   heights
+}
+
+fn count_bytes(nodes: [Node], timings: [Timing]) -> Int fails Refusal {
+  var total = 0
+  for number, node in nodes {
+    ring = i128(timings[number].ring_rows) * node.stage.row_bytes()
+    total = Int.of(ring + workspace_bytes(node.operation) + total) else fail :too_large
+  }
+
+  total
 }

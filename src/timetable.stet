@@ -43,7 +43,7 @@ pub fn Timetable.new(row_bytes: [Size], links: [Link]) -> Timetable fails Refusa
   if early.ring_bytes(row_bytes) < late.ring_bytes(row_bytes) { early } else { late }
 }
 
-pub fn Timetable.ring_bytes(self, row_bytes: [Size]) -> Int fails Refusal {
+fn Timetable.ring_bytes(self, row_bytes: [Size]) -> Int fails Refusal {
   require row_bytes.size == @timings.size
 
   var total = 0

@@ -1,0 +1,34 @@
+// Connects each operation to the code that makes its rows, and to the memory that this needs.
+
+import ./blur
+import ./graph { Operation }
+import ./ring { Ring }
+
+// What a filter works in, apart from the rings.
+pub type Workspace { sums: List<u32> }
+
+pub fn Workspace.new(operation: Operation) -> Workspace {
+  claim result.size() == workspace_bytes(operation)
+
+  Workspace { sums: List.filled(sum_count(operation), u32(0)) }
+}
+
+pub spec fn Workspace.size(self) -> Int { 4 * @sums.size }
+
+pub fn workspace_bytes(operation: Operation) -> Size { 4 * sum_count(operation) }
+
+fn sum_count(operation: Operation) -> Size {
+  match operation {
+    :blur(input, radius) => blur.sum_count(input.row_bytes(), radius)
+    :source | :output(_) => 0
+  }
+}
+
+// Makes a filter's row y from the rings of the stages before it.
+pub fn Workspace.make_row(edit self, operation: Operation, y: Size, rings: [Ring], edit out: [u8]) {
+  match operation {
+    :blur(input, radius) =>
+      blur.make_row(rings[input.number], input.height, radius, y, edit @sums, edit out)
+    :source | :output(_) => panic("sources and outputs are left to the caller")
+  }
+}

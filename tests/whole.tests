@@ -1,0 +1,51 @@
+// The filters as README.md defines them, on whole pictures, in the slowest and plainest way. This
+// shares no code with the package.
+
+import random
+
+pub data Picture { width: Int, height: Int, bytes: List<u8> }
+
+pub fn Picture.row(self, y: Int) -> [u8] { @bytes[4 * @width * y..4 * @width * (y + 1)] }
+
+// Beyond an edge, the nearest pixel is repeated.
+fn Picture.at(self, x: Int, y: Int, channel: Int) -> Int {
+  @row(y.clamp(0, @height - 1))[4 * x.clamp(0, @width - 1) + channel]
+}
+
+pub fn draw(width: Int, height: Int, value_at: fn(Int, Int, Int) -> Int) -> Picture {
+  bytes = List.filled_by(4 * width * height, i => u8(value_at(i / 4 % width, i / 4 / width, i % 4)))
+  Picture { width, height, bytes }
+}
+
+// Random pixels, which are often clear, opaque, black or white.
+pub fn noise(width: Int, height: Int, seed: Int) -> Picture {
+  var rng = random.new(u64(seed)), bytes = List<u8>()
+  for _ in 0..width * height {
+    alpha = (rng.below(512) - 128).clamp(0, 255)
+    for _ in 0..3 {
+      bytes.push(u8((rng.below(2 * alpha + 1) - alpha / 2).clamp(0, alpha)))
+    }
+
+    bytes.push(u8(alpha))
+  }
+
+  Picture { width, height, bytes }
+}
+
+pub fn nearest(numerator: Int, denominator: Int) -> Int {
+  (2 * numerator + denominator) / (2 * denominator)
+}
+
+pub fn Picture.blurred(self, radius: Int) -> Picture {
+  draw(@width, @height, (x, y, channel) => {
+    var total = 0, count = 0
+    for dy in -radius..=radius {
+      for dx in -radius..=radius {
+        total += @at(x + dx, y + dy, channel)
+        count += 1
+      }
+    }
+
+    nearest(total, count)
+  })
+}
