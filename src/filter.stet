@@ -3,24 +3,38 @@
 import ./blur
 import ./graph { Operation }
 import ./ring { Ring }
+import ./thicken
 
 // What a filter works in, apart from the rings.
-pub type Workspace { sums: List<u32> }
+pub type Workspace { sums: List<u32>, scratch: List<u8> }
 
 pub fn Workspace.new(operation: Operation) -> Workspace {
   claim result.size() == workspace_bytes(operation)
 
-  Workspace { sums: List.filled(sum_count(operation), u32(0)) }
+  Workspace {
+    sums: List.filled(sum_count(operation), u32(0)),
+    scratch: List.filled(scratch_size(operation), u8(0)),
+  }
 }
 
-pub spec fn Workspace.size(self) -> Int { 4 * @sums.size }
+pub spec fn Workspace.size(self) -> Int { 4 * @sums.size + @scratch.size }
 
-pub fn workspace_bytes(operation: Operation) -> Size { 4 * sum_count(operation) }
+pub fn workspace_bytes(operation: Operation) -> Size {
+  4 * sum_count(operation) + scratch_size(operation)
+}
 
 fn sum_count(operation: Operation) -> Size {
   match operation {
     :blur(input, radius) => blur.sum_count(input.row_bytes(), radius)
-    :source | :output(_) => 0
+    :source | :thicken(_, _) | :output(_) => 0
+  }
+}
+
+fn scratch_size(operation: Operation) -> Size {
+  if operation is :thicken(input, radius) {
+    thicken.scratch_size(input.row_bytes(), radius)
+  } else {
+    0
   }
 }
 
@@ -29,6 +43,8 @@ pub fn Workspace.make_row(edit self, operation: Operation, y: Size, rings: [Ring
   match operation {
     :blur(input, radius) =>
       blur.make_row(rings[input.number], input.height, radius, y, edit @sums, edit out)
+    :thicken(input, radius) =>
+      thicken.make_row(rings[input.number], input.height, radius, y, edit @scratch, edit out)
     :source | :output(_) => panic("sources and outputs are left to the caller")
   }
 }

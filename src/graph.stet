@@ -14,12 +14,12 @@ Stage is Equal
 pub fn Stage.row_bytes(self) -> Size { 4 * @width }
 
 // What a stage does. A plan adds the outputs, which hand rows to the caller.
-pub type Operation = source | blur(Stage, Radius) | output(Stage)
+pub type Operation = source | blur(Stage, Radius) | thicken(Stage, Radius) | output(Stage)
 
 pub fn Operation.inputs(self) -> List<Stage> {
   match self {
     :source => []
-    :blur(input, _) | :output(input) => [input]
+    :blur(input, _) | :thicken(input, _) | :output(input) => [input]
   }
 }
 
@@ -28,7 +28,7 @@ pub fn Operation.is_filter(self) -> Bool { self is not :source | :output(_) }
 pub fn Operation.window(self) -> Window {
   match self {
     :source | :output(_) => Window {}
-    :blur(_, radius) => Window { above: radius, below: radius }
+    :blur(_, radius) | :thicken(_, radius) => Window { above: radius, below: radius }
   }
 }
 
@@ -46,6 +46,11 @@ pub fn Graph.source(edit self, width: Width, height: Height) -> Stage {
 // Averages the square that reaches `radius` pixels to each side. Edge pixels repeat outward.
 pub fn Graph.blur(edit self, input: Stage, radius: Radius) -> Stage {
   @add(input.width, input.height, :blur(input, radius))
+}
+
+// Spreads whatever is darker or more opaque than its surroundings by `radius` pixels to each side.
+pub fn Graph.thicken(edit self, input: Stage, radius: Radius) -> Stage {
+  @add(input.width, input.height, :thicken(input, radius))
 }
 
 fn Graph.add(edit self, width: Width, height: Height, operation: Operation) -> Stage {

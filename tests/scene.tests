@@ -18,6 +18,11 @@ pub fn Scene.blur(edit self, input: Stage, radius: Int) -> Stage {
   @graph.blur(input, radius)
 }
 
+pub fn Scene.thicken(edit self, input: Stage, radius: Int) -> Stage {
+  @pictures.push(@picture(input).thickened(radius))
+  @graph.thicken(input, radius)
+}
+
 // Streams the sources through a pipeline that has no memory to spare, and returns the outputs.
 // Every row has to come and go once, in order.
 pub fn Scene.stream(self, outputs: [Stage]) -> List<Picture> {

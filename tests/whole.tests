@@ -49,3 +49,18 @@ pub fn Picture.blurred(self, radius: Int) -> Picture {
     nearest(total, count)
   })
 }
+
+pub fn Picture.thickened(self, radius: Int) -> Picture {
+  draw(@width, @height, (x, y, channel) => {
+    var most_alpha = 0, most_ink = 0
+    for dy in -radius..=radius {
+      for dx in -radius..=radius {
+        alpha = @at(x + dx, y + dy, 3)
+        most_alpha = max(most_alpha, alpha)
+        most_ink = max(most_ink, alpha - @at(x + dx, y + dy, channel))
+      }
+    }
+
+    if channel == 3 { most_alpha } else { most_alpha - most_ink }
+  })
+}
