@@ -16,6 +16,7 @@ pub type Stage = graph.Stage
 pub type Width = graph.Width
 pub type Height = graph.Height
 pub type Radius = link.Radius
+pub type Factor = link.Factor
 
 pub type Plan = plan.Plan
 pub type Refusal = refusal.Refusal

@@ -2,6 +2,7 @@
 
 import ./blur
 import ./graph { Operation }
+import ./reduce
 import ./ring { Ring }
 import ./thicken
 
@@ -26,6 +27,7 @@ pub fn workspace_bytes(operation: Operation) -> Size {
 fn sum_count(operation: Operation) -> Size {
   match operation {
     :blur(input, radius) => blur.sum_count(input.row_bytes(), radius)
+    :reduce(input, _) => input.row_bytes()
     :source | :thicken(_, _) | :output(_) => 0
   }
 }
@@ -45,6 +47,8 @@ pub fn Workspace.make_row(edit self, operation: Operation, y: Size, rings: [Ring
       blur.make_row(rings[input.number], input.height, radius, y, edit @sums, edit out)
     :thicken(input, radius) =>
       thicken.make_row(rings[input.number], input.height, radius, y, edit @scratch, edit out)
+    :reduce(input, factor) =>
+      reduce.make_row(rings[input.number], input.height, factor, y, edit @sums, edit out)
     :source | :output(_) => panic("sources and outputs are left to the caller")
   }
 }

@@ -1,6 +1,6 @@
 // A description of the work to do. It holds no pixels.
 
-import ./link { Radius, Window }
+import ./link { Factor, Radius, Window }
 
 // A row takes four bytes for each pixel, and a List holds at most 2^48.
 pub type Width = Int where 1 <= it <= 1 << 46
@@ -14,12 +14,17 @@ Stage is Equal
 pub fn Stage.row_bytes(self) -> Size { 4 * @width }
 
 // What a stage does. A plan adds the outputs, which hand rows to the caller.
-pub type Operation = source | blur(Stage, Radius) | thicken(Stage, Radius) | output(Stage)
+pub type Operation =
+  | source
+  | blur(Stage, Radius)
+  | thicken(Stage, Radius)
+  | reduce(Stage, Factor)
+  | output(Stage)
 
 pub fn Operation.inputs(self) -> List<Stage> {
   match self {
     :source => []
-    :blur(input, _) | :thicken(input, _) | :output(input) => [input]
+    :blur(input, _) | :thicken(input, _) | :reduce(input, _) | :output(input) => [input]
   }
 }
 
@@ -29,6 +34,7 @@ pub fn Operation.window(self) -> Window {
   match self {
     :source | :output(_) => Window {}
     :blur(_, radius) | :thicken(_, radius) => Window { above: radius, below: radius }
+    :reduce(_, factor) => Window { step: factor, below: factor - 1 }
   }
 }
 
@@ -51,6 +57,11 @@ pub fn Graph.blur(edit self, input: Stage, radius: Radius) -> Stage {
 // Spreads whatever is darker or more opaque than its surroundings by `radius` pixels to each side.
 pub fn Graph.thicken(edit self, input: Stage, radius: Radius) -> Stage {
   @add(input.width, input.height, :thicken(input, radius))
+}
+
+// Averages each block of `factor` by `factor` pixels into one. The new size is rounded up.
+pub fn Graph.reduce(edit self, input: Stage, factor: Factor) -> Stage {
+  @add(input.width.ceil_div(factor), input.height.ceil_div(factor), :reduce(input, factor))
 }
 
 fn Graph.add(edit self, width: Width, height: Height, operation: Operation) -> Stage {

@@ -6,6 +6,7 @@ pub const max_window_rows = 1 << 24
 pub type Step = Int where 1 <= it <= max_window_rows
 pub type Reach = Int where 0 <= it < max_window_rows
 pub type Radius = Int where 0 <= it < max_window_rows / 2
+pub type Factor = Step
 
 // Row y of a stage is made from rows `y * step - above` to `y * step + below` of its input.
 pub data Window { step: Step = 1, above: Reach = 0, below: Reach = 0 }

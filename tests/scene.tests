@@ -23,6 +23,11 @@ pub fn Scene.thicken(edit self, input: Stage, radius: Int) -> Stage {
   @graph.thicken(input, radius)
 }
 
+pub fn Scene.reduce(edit self, input: Stage, factor: Int) -> Stage {
+  @pictures.push(@picture(input).reduced(factor))
+  @graph.reduce(input, factor)
+}
+
 // Streams the sources through a pipeline that has no memory to spare, and returns the outputs.
 // Every row has to come and go once, in order.
 pub fn Scene.stream(self, outputs: [Stage]) -> List<Picture> {

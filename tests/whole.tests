@@ -64,3 +64,17 @@ pub fn Picture.thickened(self, radius: Int) -> Picture {
     if channel == 3 { most_alpha } else { most_alpha - most_ink }
   })
 }
+
+pub fn Picture.reduced(self, factor: Int) -> Picture {
+  draw((@width + factor - 1) / factor, (@height + factor - 1) / factor, (x, y, channel) => {
+    var total = 0, count = 0
+    for input_y in y * factor..min((y + 1) * factor, @height) {
+      for input_x in x * factor..min((x + 1) * factor, @width) {
+        total += @at(input_x, input_y, channel)
+        count += 1
+      }
+    }
+
+    nearest(total, count)
+  })
+}
