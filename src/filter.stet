@@ -2,6 +2,7 @@
 
 import ./blur
 import ./graph { Operation }
+import ./overlay
 import ./reduce
 import ./ring { Ring }
 import ./thicken
@@ -28,7 +29,7 @@ fn sum_count(operation: Operation) -> Size {
   match operation {
     :blur(input, radius) => blur.sum_count(input.row_bytes(), radius)
     :reduce(input, _) => input.row_bytes()
-    :source | :thicken(_, _) | :output(_) => 0
+    :source | :thicken(_, _) | :overlay(_, _, _) | :output(_) => 0
   }
 }
 
@@ -49,6 +50,8 @@ pub fn Workspace.make_row(edit self, operation: Operation, y: Size, rings: [Ring
       thicken.make_row(rings[input.number], input.height, radius, y, edit @scratch, edit out)
     :reduce(input, factor) =>
       reduce.make_row(rings[input.number], input.height, factor, y, edit @sums, edit out)
+    :overlay(top, bottom, opacity) =>
+      overlay.make_row(rings[top.number].row(y), rings[bottom.number].row(y), opacity, edit out)
     :source | :output(_) => panic("sources and outputs are left to the caller")
   }
 }

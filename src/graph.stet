@@ -19,12 +19,14 @@ pub type Operation =
   | blur(Stage, Radius)
   | thicken(Stage, Radius)
   | reduce(Stage, Factor)
+  | overlay(Stage, Stage, u8)
   | output(Stage)
 
 pub fn Operation.inputs(self) -> List<Stage> {
   match self {
     :source => []
     :blur(input, _) | :thicken(input, _) | :reduce(input, _) | :output(input) => [input]
+    :overlay(top, bottom, _) => [top, bottom]
   }
 }
 
@@ -32,7 +34,7 @@ pub fn Operation.is_filter(self) -> Bool { self is not :source | :output(_) }
 
 pub fn Operation.window(self) -> Window {
   match self {
-    :source | :output(_) => Window {}
+    :source | :overlay(_, _, _) | :output(_) => Window {}
     :blur(_, radius) | :thicken(_, radius) => Window { above: radius, below: radius }
     :reduce(_, factor) => Window { step: factor, below: factor - 1 }
   }
@@ -64,15 +66,33 @@ pub fn Graph.reduce(edit self, input: Stage, factor: Factor) -> Stage {
   @add(input.width.ceil_div(factor), input.height.ceil_div(factor), :reduce(input, factor))
 }
 
+// Lays one picture over another of the same size. An opacity of 0 hides the top one.
+pub fn Graph.overlay(edit self, top: Stage, bottom: Stage, opacity: u8 = 255) -> Stage
+    fails DifferentSizes {
+  if top.width != bottom.width or top.height != bottom.height {
+    fail DifferentSizes { top, bottom }
+  }
+
+  @add(top.width, top.height, :overlay(top, bottom, opacity))
+}
+
+pub data DifferentSizes { top: Stage, bottom: Stage }
+
+DifferentSizes is Shown {
+  fn text(self) -> Text {
+    "a picture of {@top.width}x{@top.height} can't be laid over one of {@bottom.width}x{@bottom.height}"
+  }
+}
+
 fn Graph.add(edit self, width: Width, height: Height, operation: Operation) -> Stage {
-  require operation.inputs().all(input => @has(input))
+  for input in operation.inputs() {
+    if @nodes.get(input.number)?.stage != input { panic("the stage is from another graph") }
+  }
 
   stage = Stage { number: @nodes.size, width, height }
   @nodes.push(Node { stage, operation })
   stage
 }
-
-fn Graph.has(self, stage: Stage) -> Bool { @nodes.get(stage.number)?.stage == stage }
 
 // Returns the graph's nodes, followed by one for each of the outputs.
 pub fn nodes_with_outputs(take graph: Graph, outputs: [Stage]) -> List<Node> {

@@ -28,6 +28,12 @@ pub fn Scene.reduce(edit self, input: Stage, factor: Int) -> Stage {
   @graph.reduce(input, factor)
 }
 
+pub fn Scene.overlay(edit self, top: Stage, bottom: Stage, opacity: u8) -> Stage {
+  both = @graph.overlay(top, bottom, opacity)
+  @pictures.push(@picture(top).over(@picture(bottom), opacity))
+  both
+}
+
 // Streams the sources through a pipeline that has no memory to spare, and returns the outputs.
 // Every row has to come and go once, in order.
 pub fn Scene.stream(self, outputs: [Stage]) -> List<Picture> {

@@ -78,3 +78,11 @@ pub fn Picture.reduced(self, factor: Int) -> Picture {
     nearest(total, count)
   })
 }
+
+pub fn Picture.over(self, bottom: Picture, opacity: Int) -> Picture {
+  draw(@width, @height, (x, y, channel) => {
+    alpha = nearest(@at(x, y, 3) * opacity, 255)
+    nearest(@at(x, y, channel) * opacity, 255)
+      + nearest(bottom.at(x, y, channel) * (255 - alpha), 255)
+  })
+}
