@@ -27,3 +27,45 @@ test "no time is spent on ticks when nothing is due" {
 }
 
 expect turns([], []) == []
+
+// A stage that reads an earlier one. If another is given, it also reads that, if it can keep pace.
+data Reader { input: u8, other: u8?, step: SmallStep, radius: SmallRadius }
+type SmallStep = Int where 1 <= it <= 2
+type SmallRadius = Int where 0 <= it <= 3
+type Readers = List<Reader> where it.size <= 6
+
+test "every row of every ring is needed at some point" (readers: Readers) {
+  var links = List<Link>(), scales: List<Int> = [1]
+  for index, reader in readers {
+    window = Window {
+      step: reader.step,
+      above: reader.radius,
+      below: reader.radius + reader.step - 1,
+    }
+
+    input = Int(reader.input) % scales.size
+    links.push(Link { producer: input, reader: index + 1, window })
+    other = Int(reader.other else reader.input) % scales.size
+    if scales[other] == scales[input] {
+      links.push(Link { producer: other, reader: index + 1, window })
+    }
+
+    scales.push(scales[input] * reader.step)
+  }
+
+  // Watch how far back each stage's rows are read, in pictures that outlast every delay.
+  timetable = Timetable.new(scales.map(scale => 64 / scale), links)
+  var schedule = Schedule.new(timetable, scales.map(scale => 1024 / scale))
+  var most_needed = List.filled(scales.size, 0)
+  while schedule.turn is some(stage) {
+    for link in links.filter(link => link.reader == stage) {
+      top = max(schedule.stages[stage].made * link.window.step - link.window.above, 0)
+      needed = schedule.stages[link.producer].made - top
+      most_needed[link.producer] = max(most_needed[link.producer], needed)
+    }
+
+    schedule.advance()
+  }
+
+  expect most_needed == timetable.timings.map(timing => timing.ring_rows)
+}
