@@ -43,12 +43,21 @@ BadRow is Shown {
 // Allocates all the buffers that the run will need, unless they come to more than `budget` bytes.
 pub fn Pipeline.new(plan: Plan, budget: Int) -> Pipeline fails Refusal {
   claim fails == (plan.bytes > budget)
+  claim if succeeds { result.buffer_bytes() == plan.bytes }
 
   if plan.bytes > budget { fail :over_budget(OverBudget { needed: plan.bytes, budget }) }
-  rings = plan.nodes.map(node => Ring.new(plan.ring_rows(node.stage), node.stage.row_bytes()))
+  rings = List.filled_by(plan.nodes.size, number => {
+    Ring.new(plan.timetable.timings[number].ring_rows, plan.nodes[number].stage.row_bytes())
+  })
+
   workspaces = plan.nodes.map(node => Workspace.new(node.operation))
   schedule = Schedule.new(plan.timetable, plan.heights)
   Pipeline { nodes: plan.nodes, schedule, rings, workspaces }
+}
+
+spec fn Pipeline.buffer_bytes(self) -> Int {
+  range_list(0, min(@rings.size, @workspaces.size))
+    .sum(number => @rings[number].size() + @workspaces[number].size())
 }
 
 // Says what the pipeline is waiting for. The answer stays the same until that's been done.

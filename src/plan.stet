@@ -14,6 +14,13 @@ pub type Plan {
   // The size of all the buffers that a pipeline will allocate.
   pub readonly bytes: Int,
 }
+  claim @timetable.timings.size == @nodes.size
+  claim @bytes == range_list(0, @nodes.size)
+    .sum(number => stage_bytes(@nodes[number], @timetable.timings[number]))
+
+internal spec fn stage_bytes(node: Node, timing: Timing) -> Int {
+  timing.ring_rows * node.stage.row_bytes() + workspace_bytes(node.operation)
+}
 
 // Plans the stages that the outputs depend on. The others get no memory, and are never run.
 pub fn Plan.new(graph: Graph, outputs: [Stage]) -> Plan fails Refusal {
@@ -50,6 +57,11 @@ fn heights_to_make(nodes: [Node]) -> List<Size> {
 }
 
 fn count_bytes(nodes: [Node], timings: [Timing]) -> Int fails Refusal {
+  require timings.size == nodes.size
+  claim if succeeds {
+    result == range_list(0, nodes.size).sum(number => stage_bytes(nodes[number], timings[number]))
+  }
+
   var total = 0
   for number, node in nodes {
     ring = i128(timings[number].ring_rows) * node.stage.row_bytes()

@@ -10,10 +10,13 @@ pub type Ring {
   claim @bytes.size == @height * @row_bytes
 
 pub fn Ring.new(height: Size, row_bytes: Size) -> Ring {
+  claim result.size() == height * row_bytes
   claim result.height == height and result.row_bytes == row_bytes and result.written == 0
 
   Ring { bytes: List.filled(height * row_bytes, u8(0)), row_bytes, height, written: 0 }
 }
+
+pub spec fn Ring.size(self) -> Int { @bytes.size }
 
 pub fn Ring.holds(self, y: Int) -> Bool { 0 <= y < @written and y >= @written - @height }
 
