@@ -28,7 +28,7 @@ pub fn workspace_bytes(operation: Operation) -> Size {
 fn sum_count(operation: Operation) -> Size {
   match operation {
     :blur(input, radius) => blur.sum_count(input.row_bytes(), radius)
-    :reduce(input, _) => input.row_bytes()
+    :reduce(input, factor) => reduce.sum_count(input.row_bytes(), factor)
     :source | :thicken(_, _) | :overlay(_, _, _) | :output(_) => 0
   }
 }

@@ -34,6 +34,7 @@ pub fn Plan.new(graph: Graph, outputs: [Stage]) -> Plan fails Refusal {
     }
   }
 
+  // allow(slow-guard): The links are checked once for each plan.
   timetable = Timetable.new(nodes.map(node => node.stage.row_bytes()), links)
   Plan { bytes: count_bytes(nodes, timetable.timings), nodes, heights, timetable }
 }

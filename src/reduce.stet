@@ -5,7 +5,11 @@ import ./link { Factor }
 import ./ring { Ring }
 import ./sums { Divisor, add_row, average, batch_size }
 
-// `sums` has one item for each byte of an input row.
+// There's a sum for each byte of an input row, except that halving needs none.
+pub fn sum_count(row_bytes: Size, factor: Factor) -> Size {
+  if factor == 2 { 0 } else { row_bytes }
+}
+
 pub fn make_row(
   input: Ring,
   height: Size,
@@ -16,6 +20,10 @@ pub fn make_row(
 ) {
   top = y * factor
   rows = min(factor, height - top)
+  if factor == 2 {
+    return halve(input.row(top), input.row(top + rows - 1), edit out)
+  }
+
   sums.fill(0)
   for input_y in top..top + rows { add_row(edit sums, input.row(input_y)) }
 
@@ -31,6 +39,29 @@ pub fn make_row(
     var totals = [0; 4]
     for i, sum in block { totals[i % 4] += sum }
     for k in 0..4 { out[4 * x + k] = average(totals[k], rows * block.size / 4) }
+  }
+}
+
+// The commonest reduction. A block at an edge repeats its row or its column, which leaves its
+// average the same.
+simd fn halve(upper: [u8], lower: [u8], edit out: [u8]) {
+  require lower.size == upper.size
+
+  var at: Size = 0
+  while 2 * at + 32 <= upper.size and at + 16 <= out.size {
+    var columns = [u16(0); 32]
+    for k in 0..32 { columns[k] = u16(upper[2 * at + k]) + u16(lower[2 * at + k]) }
+    for k in 0..16 {
+      out[at + k] = u8.wrap((columns[k + (k & 12)] +% columns[k + (k & 12) + 4] +% 2) >> 2)
+    }
+
+    at += 16
+  }
+
+  for i in at..out.size {
+    left = 2 * i - i % 4
+    right = if left + 4 < upper.size { left + 4 } else { left }
+    out[i] = average(Int(upper[left]) + upper[right] + lower[left] + lower[right], 4)
   }
 }
 
