@@ -97,7 +97,14 @@ pub fn Pipeline.run<E>(
   read: fn(Stage, Size, edit [u8]) fails E | BadRow,
   write: fn(Stage, Size, [u8]) fails E | BadRow,
 ) fails E | BadRow {
+  claim terminates
+  claim if succeeds {
+    every stage in @schedule.stages { stage.made == stage.height }
+  }
+
   loop {
+    decreases @schedule.rows_left()
+
     match @status() {
       :needs(source, y) => @take_in(source, (edit slot) => read(source, y, edit slot))
       :ready(output, y) => {
@@ -123,8 +130,12 @@ fn Pipeline.take_in<E>(edit self, source: Stage, fill: fn(edit [u8]) fails E | B
 
 // Ends a source's or an output's turn, and runs the filters until it's the caller's turn again.
 fn Pipeline.end_turn(edit self) {
+  claim 0 <= @schedule.rows_left() < (old @schedule).rows_left()
+
   @schedule.advance()
   while @schedule.turn is some(number) and @nodes[number].operation.is_filter() {
+    decreases @schedule.rows_left()
+
     y = @schedule.stages[number].made
     operation = @nodes[number].operation
     edit workspace = @workspaces[number]

@@ -38,10 +38,13 @@ pub fn Schedule.new(take timetable: Timetable, heights: [Size]) -> Schedule {
   Schedule { timetable, stages, turn }
 }
 
+pub spec fn Schedule.rows_left(self) -> Int { @stages.sum(stage => stage.height - stage.made) }
+
 // Counts the current stage's row as made, and passes the turn on.
 pub fn Schedule.advance(edit self) {
   require @turn is not none
   claim @timetable == old @timetable
+  claim 0 <= @rows_left() and @rows_left() == (old self).rows_left() - 1
   claim every number, stage in @stages {
     before = (old @stages)[number]
     stage.height == before.height and stage.made == before.made + Int(old @turn == number)
