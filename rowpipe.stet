@@ -8,6 +8,7 @@ pub module
 import ./src/graph
 import ./src/link
 import ./src/pipeline
+import ./src/pixel
 import ./src/plan
 import ./src/refusal
 
@@ -26,3 +27,9 @@ pub type OverBudget = refusal.OverBudget
 pub type Pipeline = pipeline.Pipeline
 pub type Status = pipeline.Status
 pub type BadRow = pipeline.BadRow
+
+// Converts a row from straight alpha, as PNG files have it, to what a pipeline takes.
+pub fn premultiply(edit row: [u8]) { pixel.premultiply(edit row) }
+
+// Converts a row from a pipeline back to straight alpha.
+pub fn unpremultiply(edit row: [u8]) { pixel.unpremultiply(edit row) }
