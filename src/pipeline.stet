@@ -97,7 +97,6 @@ pub fn Pipeline.run<E>(
   read: fn(Stage, Size, edit [u8]) fails E | BadRow,
   write: fn(Stage, Size, [u8]) fails E | BadRow,
 ) fails E | BadRow {
-  claim terminates
   claim if succeeds {
     every stage in @schedule.stages { stage.made == stage.height }
   }
@@ -130,6 +129,7 @@ fn Pipeline.take_in<E>(edit self, source: Stage, fill: fn(edit [u8]) fails E | B
 
 // Ends a source's or an output's turn, and runs the filters until it's the caller's turn again.
 fn Pipeline.end_turn(edit self) {
+  claim terminates
   claim 0 <= @schedule.rows_left() < (old @schedule).rows_left()
 
   @schedule.advance()
