@@ -62,3 +62,13 @@ test "a run stops at its caller's failure, and carries on from there" {
   pipeline.run((_, y, edit row) => row.fill(u8(y)), (_, _, row) => written.push(row[0]))
   expect written == [5, 1, 2]
 }
+
+test "a failure says what to mend" {
+  refusal = Refusal.over_budget(OverBudget { needed: 400, budget: 399 })
+  expect "{refusal}" == "the graph needs 400 bytes, and its budget is 399"
+  expect "{BadRow.not_premultiplied(3, 7)}" == "pixel 3 of row 7 has a color above its alpha"
+
+  var graph = Graph.new()
+  sizes = DifferentSizes { top: graph.source(4, 5), bottom: graph.source(6, 7) }
+  expect "{sizes}" == "a picture of 4x5 can't be laid over one of 6x7"
+}

@@ -23,3 +23,10 @@ test "a blur needs its window's rows, and the sums of its columns" {
   expect plan.ring_rows(paint) == 5 and plan.ring_rows(blurred) == 1
   expect plan.bytes == 6 * 40 + (10 + 5) * 16
 }
+
+// The rings alone come to 2^63 - 2^49 bytes, and the blur's sums take it over.
+test "a plan whose bytes can't be counted is refused" {
+  var graph = Graph.new()
+  blurred = graph.blur(graph.source(1 << 46, 1), 16_382)
+  expect Plan.new(graph, [blurred]) fails :too_large
+}
