@@ -19,3 +19,18 @@ SPEC.md names the filters and doesn't define them. These are the readings that w
 4. A taller picture takes no more memory.
 5. A graph that's over my budget is refused before it starts, and one that fits stays within it.
 6. A row that's refused changes nothing, so I can supply it again.
+
+## Other rules
+- A stage that no output depends on gets no memory and is never run. If it's a source, its rows are
+  never asked for.
+- An output that's listed twice is delivered once.
+- A picture is at least one pixel wide and tall. A radius of 0 or a factor of 1 changes nothing.
+- Rings aren't shortened for a picture that's shorter than they are, so a budget that passes on a
+  test strip passes on the whole pan, and one that fails, fails on both.
+- Two branches of one picture can't meet if they were reduced by different amounts, even when
+  rounding gives them the same size. On a taller picture they'd need ever taller rings.
+- A graph is refused as too large if its bytes, its delays or the product of its reductions don't
+  fit in an Int.
+- A size, radius or factor outside its type's range is the caller's mistake, and panics. So does a
+  stage from another graph, unless this one has a stage with the same number and size, which it's
+  then taken for.
