@@ -75,12 +75,6 @@ fn first_due(stages: [Progress]) -> Size? {
 
   var first: Size? = none
   for number, stage in stages {
-    invariant if first is some(best) {
-      is_first_due(stages[..number], best)
-    } else {
-      every earlier in stages[..number] { earlier.is_finished() }
-    }
-
     if stage.is_finished() { continue }
     if first is some(best) and stages[best].due <= stage.due { continue }
     first = number

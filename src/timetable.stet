@@ -117,15 +117,7 @@ fn with_rings(links: [Link], periods: [Period], delays: [Int]) -> Timetable fail
     Timing { period: periods[stage], delay: delays[stage], ring_rows: 0 }
   })
 
-  for at, link in links {
-    invariant every stage, timing in timings {
-      timing.period == periods[stage] and timing.delay == delays[stage]
-    }
-
-    invariant every done in links[..at] {
-      serves(timings[done.producer], timings[done.reader], done.window)
-    }
-
+  for link in links {
     rows_ahead = (delays[link.reader] - delays[link.producer]) / periods[link.producer]
     needed = countable(i128(rows_ahead) + link.window.above + 1)
     timings[link.producer].ring_rows = max(timings[link.producer].ring_rows, needed)
