@@ -1,15 +1,16 @@
 // The demo's two layers. They're drawn a row at a time, where a real program would read files.
 
-import arrays
-
 // An opaque sky that goes from night down to sunset, with far stalks and fireflies.
 pub fn paint_dusk(y: Int, height: Int, edit row: [u8]) {
   depth = F64(y) / F64(height)
   sky = [18.0 + 232.0 * depth * depth, 28.0 + 120.0 * depth, 78.0 + 90.0 * depth * (1.2 - depth)]
   for x in 0..row.size / 4 {
     shade = if (x + sway(y, x / 70)) % 70 < 10 + scatter(x / 70) % 14 { 0.62 } else { 1.0 }
-    color = if is_firefly(x, y) { [255.0, 250.0, 170.0] } else { arrays.map(sky, c => c * shade) }
-    for k in 0..3 { row[4 * x + k] = u8(color[k].to_int_clamped(0, 255)) }
+    (color, light) = if is_firefly(x, y) { ([255.0, 250.0, 170.0], 1.0) } else { (sky, shade) }
+    for k in 0..3 {
+      row[4 * x + k] = u8((color[k] * light).to_int_clamped(0, 255))
+    }
+
     row[4 * x + 3] = 255
   }
 }
