@@ -14,7 +14,8 @@ pub fn Painting.new(width: Size) -> Painting {
     gradient.extend([across, 150 - across, 40 + across / 2, 255])
   }
 
-  grain = List.filled_by(4 * (width + grain_offsets), i => u8(if i % 4 == 3 { 0 } else { rng.below(24) }))
+  grain =
+    List.filled_by(4 * (width + grain_offsets), i => u8(if i % 4 == 3 { 0 } else { rng.below(24) }))
   Painting { gradient, grain }
 }
 

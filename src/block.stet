@@ -1,0 +1,63 @@
+// Sixteen pixels at a time, which is one vector with AVX-512 and two with AVX2.
+
+import masks
+
+pub const block_bytes = 64
+
+pub type Block = [u8; block_bytes]
+
+// Half of a block's bytes, with room to multiply them or add them up.
+pub type Words = [u16; 32]
+
+pub inline fn load(row: [u8], at: Size) -> Block {
+  require at + block_bytes <= row.size
+
+  var block = [u8(0); block_bytes]
+  for k in 0..block_bytes { block[k] = row[at + k] }
+  block
+}
+
+pub inline fn store(edit row: [u8], at: Size, block: Block) {
+  require at + block_bytes <= row.size
+
+  for k in 0..block_bytes { row[at + k] = block[k] }
+}
+
+// Whether all sixteen pixels have an alpha of 0.
+pub inline fn is_clear(row: [u8], at: Size) -> Bool {
+  require at + block_bytes <= row.size
+
+  masks.bitmask_x16(x => row.load_le32(at + 4 * x) >= 1 << 24) == 0
+}
+
+pub inline fn is_opaque(row: [u8], at: Size) -> Bool {
+  require at + block_bytes <= row.size
+
+  masks.bitmask_x16(x => row.load_le32(at + 4 * x) < 255 << 24) == 0
+}
+
+// Widens the even bytes, which are red and blue, or the odd ones, which are green and alpha.
+pub inline fn alternate_bytes(block: Block, first: Int) -> Words {
+  require 0 <= first <= 1
+
+  var words = [u16(0); 32]
+  for k in 0..32 { words[k] = u16(block[2 * k + first]) }
+  words
+}
+
+// Undoes `alternate_bytes`. Only the low byte of each word is kept.
+pub inline fn weave_bytes(even: Words, odd: Words) -> Block {
+  var block = [u8(0); block_bytes]
+  for k in 0..block_bytes {
+    block[k] = u8.wrap(if k & 1 == 0 { even[k >> 1] } else { odd[k >> 1] })
+  }
+
+  block
+}
+
+// Returns value * fraction / 255, to the nearest whole number.
+pub inline fn scale(value: u16, fraction: u16) -> u16 {
+  claim if value <= 255 and fraction <= 255 { result == (Int(value) * fraction + 127) / 255 }
+
+  u16.wrap((u32(value *% fraction +% 128) * 257) >> 16)
+}
