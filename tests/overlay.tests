@@ -1,6 +1,6 @@
 import rowpipe { DifferentSizes, Graph, Plan }
 import ./scene { Scene }
-import ./whole { draw, noise }
+import ./whole { draw, noise, specks }
 
 test "half-clear red over blue is purple" {
   var scene = Scene {}
@@ -16,6 +16,14 @@ test "an overlay matches the whole pictures'" {
   top = scene.source(noise(width, 4, 6))
   bottom = scene.source(noise(width, 4, 7))
   both = scene.overlay(top, bottom, each(0, 1, 128, 254, 255))
+  scene.expect_match([both])
+}
+
+test "the bottom shows through a top that's mostly clear" {
+  var scene = Scene {}
+  top = scene.source(specks(101, 9, 11))
+  bottom = scene.source(noise(101, 9, 12))
+  both = scene.overlay(top, bottom, each(70, 255))
   scene.expect_match([both])
 }
 

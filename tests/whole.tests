@@ -32,6 +32,18 @@ pub fn noise(width: Int, height: Int, seed: Int) -> Picture {
   Picture { width, height, bytes }
 }
 
+// A clear sheet with a patch of noise here and there, as line art is.
+pub fn specks(width: Int, height: Int, seed: Int) -> Picture {
+  var rng = random.new(u64(seed)), bytes = List.filled(4 * width * height, u8(0))
+  for _ in 0..1 + width * height / 300 {
+    patch = noise(1 + rng.below(3), 1, rng.below(1000)).bytes
+    edit place = bytes[4 * rng.below(width * height)..].first_items(patch.size)
+    place.copy_from(patch[..place.size])
+  }
+
+  Picture { width, height, bytes }
+}
+
 pub fn nearest(numerator: Int, denominator: Int) -> Int {
   (2 * numerator + denominator) / (2 * denominator)
 }
