@@ -23,6 +23,23 @@ pub inline fn store(edit row: [u8], at: Size, block: Block) {
   for k in 0..block_bytes { row[at + k] = block[k] }
 }
 
+// The row may end inside the block, which is then filled up with zeros.
+pub inline fn load_padded(row: [u8], at: Size) -> Block {
+  if at + block_bytes <= row.size { return load(row, at) }
+
+  var padded = [u8(0); block_bytes]
+  padded[..row.size - at].copy_from(row[at..])
+  load(padded, 0)
+}
+
+pub inline fn store_clipped(edit row: [u8], at: Size, block: Block) {
+  if at + block_bytes <= row.size { return store(edit row, at, block) }
+
+  var whole = [u8(0); block_bytes]
+  store(edit whole, 0, block)
+  row[at..].copy_from(whole[..row.size - at])
+}
+
 // Whether all sixteen pixels have an alpha of 0.
 pub inline fn is_clear(row: [u8], at: Size) -> Bool {
   require at + block_bytes <= row.size
@@ -50,6 +67,26 @@ pub inline fn weave_bytes(even: Words, odd: Words) -> Block {
   var block = [u8(0); block_bytes]
   for k in 0..block_bytes {
     block[k] = u8.wrap(if k & 1 == 0 { even[k >> 1] } else { odd[k >> 1] })
+  }
+
+  block
+}
+
+// Widens the even pixels, or the odd ones.
+pub inline fn alternate_pixels(block: Block, first: Int) -> Words {
+  require 0 <= first <= 1
+
+  var words = [u16(0); 32]
+  for k in 0..32 { words[k] = u16(block[k + (k & 28) + 4 * first]) }
+  words
+}
+
+// Undoes `alternate_pixels`. Only the low byte of each word is kept.
+pub inline fn weave_pixels(even: Words, odd: Words) -> Block {
+  var block = [u8(0); block_bytes]
+  for k in 0..block_bytes {
+    lane = (k & 3) | ((k >> 3) << 2)
+    block[k] = u8.wrap(if k & 4 == 0 { even[lane] } else { odd[lane] })
   }
 
   block

@@ -140,7 +140,9 @@ fn Pipeline.end_turn(edit self) {
     operation = @nodes[number].operation
     edit workspace = @workspaces[number]
     @rings.edit_item(number, (edit earlier, edit ring, edit _) => {
-      ring.write((edit out) => workspace.make_row(operation, y, earlier, edit out))
+      ring.write_below(
+        (above, edit out) => workspace.make_row(operation, y, earlier, above, edit out)
+      )
     })
 
     @schedule.advance()

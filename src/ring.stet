@@ -44,3 +44,30 @@ pub fn Ring.write<E>(edit self, fill: fn(edit [u8]) fails E) fails E {
   fill(edit @bytes[start..start + @row_bytes])
   @written += 1
 }
+
+// Like `write`, but `fill` also gets the last row that was written. In a ring of one row it gets
+// none, since that's the row that it's writing over. Before the first row, all of them are zeros.
+pub fn Ring.write_below(edit self, fill: fn([u8]?, edit [u8])) {
+  require @height > 0
+  claim @written == old @written + 1
+
+  // Only the oldest row is lost.
+  claim every y: Int {
+    if 0 <= y and old @written - @height < y < old @written { @row(y) == (old self).row(y) }
+  }
+
+  size = @row_bytes
+  start = @written % @height * size
+  if @height == 1 {
+    fill(none, edit @bytes[..])
+  } else if start == 0 {
+    @bytes.edit_split(size, (edit first, edit rest) => fill(rest.last_items(size), edit first))
+  } else {
+    @bytes.edit_split(
+      start,
+      (edit before, edit rest) => fill(before.last_items(size), edit rest[..size]),
+    )
+  }
+
+  @written += 1
+}

@@ -21,3 +21,16 @@ test "a row that couldn't be filled can be written again" {
   ring.write((edit row) => row.fill(2))
   expect ring.written == 2 and ring.row(0) == [1] and ring.row(1) == [2]
 }
+
+test "a row is written with the last one at hand" {
+  height = each(1..5)
+  var ring = Ring.new(height, 2)
+  for y in 0..12 {
+    ring.write_below((above, edit row) => {
+      expect (above is none) == (height == 1)
+      last = if above is some(other) { copy other } else { copy row }
+      expect last == [u8(y); 2]
+      row.fill(u8(y + 1))
+    })
+  }
+}

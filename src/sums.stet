@@ -41,5 +41,19 @@ pub simd fn Divisor.average_all(self, totals: [u32], edit out: [u8]) {
   }
 }
 
+// Divides a number under 2^15 by multiplying in 16 bits. The multiplier's error is under the
+// divisor, which is at most 2^(shift + 1), so their product is too small to change an answer.
+pub type WordDivisor { multiplier: u16, shift: Int } where 0 <= shift < 16
+
+pub fn WordDivisor.of(divisor: Int) -> WordDivisor? {
+  if not 2 <= divisor < 1 << 15 { return none }
+  shift = (divisor - 1).bit_width() - 1
+  WordDivisor { multiplier: u16((1 << (16 + shift)).ceil_div(divisor)), shift }
+}
+
+pub inline fn WordDivisor.divide(self, number: u16) -> u16 {
+  u16.wrap((u32(number) * u32(@multiplier)) >> 16) >> @shift
+}
+
 // How many totals to collect before averaging them. It's few enough to stay in the nearest cache.
 pub const batch_size = 1024

@@ -31,3 +31,16 @@ test average {
   5, 9    => 1
   2295, 9 => 255
 }
+
+test "a WordDivisor is exact on each side of every step, for every square" {
+  for side in 2..=181 {
+    area = side * side
+    divisor = WordDivisor.of(area) else panic("{area} is small enough")
+    for first in area..1 << 15 by area {
+      expect divisor.divide(u16(first)) == first / area
+      expect divisor.divide(u16(first - 1)) == first / area - 1
+    }
+
+    expect divisor.divide(32_767) == 32_767 / area
+  }
+}

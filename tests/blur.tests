@@ -23,6 +23,15 @@ test "a blur carries on from one batch of pixels to the next" {
   scene.expect_match([blurred])
 }
 
+// 24 is the last radius that's added up in 16 bits, and 80 is the first width.
+test "a blur is the same on each side of the change to 16 bits" {
+  (width, radius) = each((79, 6), (80, 6), (80, 24), (80, 25))
+  var scene = Scene {}
+  paint = scene.source(noise(width, 2, 3))
+  blurred = scene.blur(paint, radius)
+  scene.expect_match([blurred])
+}
+
 // 1447 is the last radius that's averaged in 32 bits.
 test "a vast blur is exact" {
   radius = each(1447, 1448, 2100, 100_000)
