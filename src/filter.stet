@@ -3,6 +3,7 @@
 import ./blur
 import ./graph { Operation, Stage }
 import ./link { Radius }
+import ./marks { Marks, marks_bytes }
 import ./overlay
 import ./reduce
 import ./ring { Ring }
@@ -10,7 +11,7 @@ import ./short_blur
 import ./thicken
 
 // What a filter works in, apart from the rings.
-pub type Workspace { sums: List<u32>, short_sums: List<u16>, scratch: List<u8> }
+pub type Workspace { sums: List<u32>, short_sums: List<u16>, core: List<u8>, marks: List<Marks> }
 
 pub fn Workspace.new(operation: Operation) -> Workspace {
   claim result.size() == workspace_bytes(operation)
@@ -18,14 +19,20 @@ pub fn Workspace.new(operation: Operation) -> Workspace {
   Workspace {
     sums: List.filled(sum_count(operation), u32(0)),
     short_sums: List.filled(short_sum_count(operation), u16(0)),
-    scratch: List.filled(scratch_size(operation), u8(0)),
+    core: List.filled(core_size(operation), u8(0)),
+    marks: List.filled(marks_count(operation), Marks.new()),
   }
 }
 
-pub spec fn Workspace.size(self) -> Int { 4 * @sums.size + 2 * @short_sums.size + @scratch.size }
+pub spec fn Workspace.size(self) -> Int {
+  4 * @sums.size + 2 * @short_sums.size + @core.size + marks_bytes * @marks.size
+}
 
 pub fn workspace_bytes(operation: Operation) -> Size {
-  4 * sum_count(operation) + 2 * short_sum_count(operation) + scratch_size(operation)
+  4 * sum_count(operation)
+    + 2 * short_sum_count(operation)
+    + core_size(operation)
+    + marks_bytes * marks_count(operation)
 }
 
 fn sum_count(operation: Operation) -> Size {
@@ -50,9 +57,17 @@ fn is_short_blur(input: Stage, radius: Radius) -> Bool {
   1 <= radius <= short_blur.max_radius and input.width >= 80
 }
 
-fn scratch_size(operation: Operation) -> Size {
+fn core_size(operation: Operation) -> Size {
   if operation is :thicken(input, radius) {
-    thicken.scratch_size(input.row_bytes(), radius)
+    thicken.core_size(input.row_bytes(), radius)
+  } else {
+    0
+  }
+}
+
+fn marks_count(operation: Operation) -> Size {
+  if operation is :thicken(input, radius) {
+    thicken.marks_count(input.row_bytes(), radius)
   } else {
     0
   }
@@ -80,8 +95,15 @@ pub fn Workspace.make_row(
     )
     :blur(input, radius) =>
       blur.make_row(rings[input.number], input.height, radius, y, edit @sums, edit out)
-    :thicken(input, radius) =>
-      thicken.make_row(rings[input.number], input.height, radius, y, edit @scratch, edit out)
+    :thicken(input, radius) => thicken.make_row(
+      rings[input.number],
+      input.height,
+      radius,
+      y,
+      edit @core,
+      edit @marks,
+      edit out,
+    )
     :reduce(input, factor) =>
       reduce.make_row(rings[input.number], input.height, factor, y, edit @sums, edit out)
     :overlay(top, bottom, opacity) =>

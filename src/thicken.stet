@@ -3,83 +3,145 @@
 // A channel's ink is its alpha minus its color, which is how much it would darken white paper. So
 // dark lines spread over an opaque picture, and lines of any color spread over a clear one.
 
+import ./block { Block, block_bytes }
 import ./link { Radius }
+import ./marks { Marks }
 import ./ring { Ring }
 
-// There are two rows, with margins of no ink for the window to hang over.
-pub fn scratch_size(row_bytes: Size, radius: Radius) -> Int { 2 * (row_bytes + 2 * 4 * radius) }
+// Rows are made in groups, whose windows all have the same core of rows. Its most ink is kept, so
+// each row only has to look at the few that are above it. A short window is quicker without one.
+fn group_size(radius: Radius) -> Size { (4 * radius + 2).isqrt() }
 
+pub fn core_size(row_bytes: Size, radius: Radius) -> Size {
+  if radius <= 2 { 0 } else { row_bytes }
+}
+
+pub fn marks_count(row_bytes: Size, radius: Radius) -> Size {
+  if radius == 0 { 0 } else { marks.count(row_bytes) }
+}
+
+// Rows have to be made in order, with the same core and marks. The ink is worked out in `out`.
 pub fn make_row(
   input: Ring,
   height: Size,
   radius: Radius,
   y: Size,
-  edit scratch: [u8],
+  edit core: [u8],
+  edit marked: [Marks],
   edit out: [u8],
 ) {
-  require scratch.size == scratch_size(out.size, radius)
+  require core.size == core_size(out.size, radius), marked.size == marks_count(out.size, radius)
 
-  half = scratch.size / 2
-  scratch[..half].fill(0)
-  for input_y in max(y - radius, 0)..min(y + radius + 1, height) {
-    keep_most_ink(edit scratch[4 * radius..4 * radius + out.size], input.row(input_y))
-  }
+  if radius == 0 { return out.copy_from(input.row(y)) }
+  (top, bottom) = (max(y - radius, 0), min(y + radius + 1, height))
+  entering = if y == 0 { 0 } else { y + radius }
+  if y % (2 * radius + 1) == 0 { marks.age(edit marked) }
+  for input_y in entering..bottom { marks.note(edit marked, input.row(input_y)) }
 
-  spread(edit scratch[..half], edit scratch[half..], 2 * radius + 1, edit out)
-}
-
-// Widens each pixel of `ink` to the most of the `side` pixels that start there. A pass can double
-// that span, so a wide window takes few of them.
-fn spread(edit ink: [u8], edit spare: [u8], side: Int, edit out: [u8]) {
-  var span = 1, size = ink.size, is_in_spare = false
-  while span < side {
-    step = min(span, side - span)
-    size -= 4 * step
-    if is_in_spare {
-      larger(spare[..size], spare[4 * step..4 * step + size], edit ink[..size])
-    } else {
-      larger(ink[..size], ink[4 * step..4 * step + size], edit spare[..size])
+  var core_top = bottom
+  if core.is_empty() {
+    out.fill(0)
+  } else {
+    place = y % group_size(radius)
+    core_top = (y - place + group_size(radius) - 1 - radius).clamp(0, bottom)
+    if place == 0 { core.fill(0) }
+    for input_y in (if place == 0 { core_top } else { entering })..bottom {
+      keep_most_ink(edit core, input.row(input_y), marked)
     }
 
-    span += step
-    is_in_spare = not is_in_spare
+    out.copy_from(core)
   }
 
-  to_colors(if is_in_spare { spare[..size] } else { ink[..size] }, edit out)
+  for input_y in top..core_top { keep_most_ink(edit out, input.row(input_y), marked) }
+  marks.reach(edit marked, radius, out.size)
+  gather_from_right(edit out, radius, marked)
+  finish_from_left(edit out, radius, marked)
 }
 
-simd fn keep_most_ink(edit ink: [u8], row: [u8]) {
+simd fn keep_most_ink(edit ink: [u8], row: [u8], marked: [Marks]) {
   require ink.size == row.size
 
-  var at: Size = 0
-  while at + 32 <= row.size {
-    var pixels = [u8(0); 32], inks = [u8(0); 32]
-    for k in 0..32 { pixels[k] = row[at + k] }
-    for k in 0..32 {
-      inks[k] = pixels[k | 3] -% (if k & 3 == 3 { 0 } else { pixels[k] })
-    }
+  marks.each_block(
+    marked,
+    group => group.drawn(),
+    at => {
+      pixels = flip(block.load_padded(row, at))
+      block.store_clipped(edit ink, at, larger(block.load_padded(ink, at), pixels))
+    },
+  )
+}
 
-    for k in 0..32 { ink[at + k] = max(ink[at + k], inks[k]) }
-    at += 32
-  }
+// Gives each pixel the most of itself and the `radius` pixels to its right. A pass can triple that
+// span, so a wide window takes few of them.
+simd fn gather_from_right(edit ink: [u8], radius: Radius, marked: [Marks]) {
+  goal = min(4 * (radius + 1), ink.size)
+  var span: Size = 4
+  while span < goal {
+    far: Size = min(2 * span, goal - span)
+    near: Size = min(span, far)
+    marks.each_block(
+      marked,
+      group => group.within_reach(),
+      at => {
+        if at + far + block_bytes <= ink.size {
+          further = larger(block.load(ink, at + near), block.load(ink, at + far))
+          block.store(edit ink, at, larger(block.load(ink, at), further))
+        } else {
+          further = larger(
+            block.load_padded(ink, min(at + near, ink.size)),
+            block.load_padded(ink, min(at + far, ink.size)),
+          )
+          block.store_clipped(edit ink, at, larger(block.load_padded(ink, at), further))
+        }
+      },
+    )
 
-  for i in at..row.size {
-    ink[i] = max(ink[i], if i & 3 == 3 { row[i] } else { row[i | 3] - row[i] })
+    span += far
   }
 }
 
-simd fn larger(left: [u8], right: [u8], edit out: [u8]) {
-  require left.size == out.size, right.size == out.size
+// The pixel that's `radius` to the left, or else the first, has gathered the rest of the window.
+simd fn finish_from_left(edit ink: [u8], radius: Radius, marked: [Marks]) {
+  marks.each_block_backward(
+    marked,
+    group => group.within_reach(),
+    at => {
+      left = if at >= 4 * radius {
+        block.load_padded(ink, at - 4 * radius)
+      } else {
+        load_over_edge(ink, 4 * radius - at)
+      }
 
-  for i in 0..out.size { out[i] = max(left[i], right[i]) }
+      block.store_clipped(edit ink, at, flip(larger(block.load_padded(ink, at), left)))
+    },
+  )
 }
 
-simd fn to_colors(ink: [u8], edit out: [u8]) {
-  require ink.size == out.size
-
-  // No ink is above its alpha, so one subtraction does all three channels without borrowing.
-  for x in 0..out.size / 4 {
-    pixel = ink.load_le32(4 * x)
-    out.store_le32(4 * x, (pixel >> 24) *% 0x0101_0101 -% (pixel & 0xff_ffff))
+// Loads a block that starts `overhang` bytes before the row, where the first pixel repeats.
+inline fn load_over_edge(row: [u8], overhang: Size) -> Block {
+  var pixels = [u8(0); block_bytes]
+  first = row.load_le32(0)
+  for x in 0..16 { pixels.store_le32(4 * x, first) }
+  if overhang < block_bytes {
+    inside = row.first_items(block_bytes - overhang)
+    pixels[overhang..][..inside.size].copy_from(inside)
   }
+
+  block.load(pixels, 0)
+}
+
+// Turns colors into inks, or inks into colors. Neither is above its alpha, so this never wraps.
+inline fn flip(pixels: Block) -> Block {
+  var flipped = [u8(0); block_bytes]
+  for k in 0..block_bytes {
+    flipped[k] = pixels[k | 3] -% (if k & 3 == 3 { 0 } else { pixels[k] })
+  }
+
+  flipped
+}
+
+inline fn larger(left: Block, right: Block) -> Block {
+  var most = [u8(0); block_bytes]
+  for k in 0..block_bytes { most[k] = max(left[k], right[k]) }
+  most
 }

@@ -1,5 +1,5 @@
 import ./scene { Scene }
-import ./whole { Picture, draw, noise }
+import ./whole { Picture, draw, noise, specks }
 
 // A picture 7 pixels wide, with a vertical line that reaches `radius` pixels from the middle.
 fn line(radius: Int, color: [Int], background: [Int]) -> Picture {
@@ -35,4 +35,59 @@ test "a dot grows to exactly its window" {
   square =
     draw(35, 30, (x, y, _) => if max((x - 17).abs(), (y - 14).abs()) <= radius { 200 } else { 0 })
   expect scene.stream([thick]) == [square]
+}
+
+// Thickens by stamping a square for each pixel that isn't clear, which is quick if there are few.
+fn stamped(picture: Picture, radius: Int) -> Picture {
+  Picture { width, height, bytes } = picture
+  var inks = List.filled(bytes.size, 0)
+  for at in 0..bytes.size by 4 {
+    (x, y, alpha) = (at / 4 % width, at / 4 / width, Int(bytes[at + 3]))
+    if alpha == 0 { continue }
+    ink = [alpha - bytes[at], alpha - bytes[at + 1], alpha - bytes[at + 2], alpha]
+    for row in max(y - radius, 0)..min(y + radius + 1, height) {
+      for i in 4 * (row * width + max(x - radius, 0))
+          ..4 * (row * width + min(x + radius + 1, width)) {
+        inks[i] = max(inks[i], ink[i % 4])
+      }
+    }
+  }
+
+  draw(width, height, (x, y, channel) => {
+    at = 4 * (y * width + x)
+    if channel == 3 { inks[at + 3] } else { inks[at + 3] - inks[at + channel] }
+  })
+}
+
+fn expect_stamped(picture: Picture, radius: Int) {
+  var scene = Scene {}
+  lines = scene.source(picture)
+  thick = scene.graph.thicken(lines, radius)
+  expect scene.stream([thick]) == [stamped(picture, radius)]
+}
+
+type SpeckledWidth = Int where 1 <= it <= 100
+type SpeckledHeight = Int where 1 <= it <= 60
+type SpeckRadius = Int where 0 <= it <= 35
+
+test "specks spread over a clear sheet" (
+  seed: u32,
+  width: SpeckledWidth,
+  height: SpeckledHeight,
+  radius: SpeckRadius,
+) {
+  expect_stamped(specks(width, height, seed), radius)
+}
+
+test "a lone dot lasts for just its window, whichever row it's in" {
+  radius = each(1, 2, 3, 7)
+  dot_y = each(0..32)
+  expect_stamped(draw(16, 45, (x, y, _) => if x == 5 and y == dot_y { 200 } else { 0 }), radius)
+}
+
+// Blocks are 16 pixels wide, and are marked in groups of 64.
+test "a dot spreads into the next block, and the next group of blocks" {
+  dot_x = each(0, 15, 16, 1023, 1024, 2047, 2048, 2080)
+  picture = draw(2081, 2, (x, y, _) => if x == dot_x and y == 1 { 200 } else { 0 })
+  expect_stamped(picture, each(1, 16, 17, 1008, 1009, 1100))
 }

@@ -1,0 +1,90 @@
+// Which blocks of a sliding window may have something drawn in them. Line art is mostly clear, and
+// a filter can pass over the rest. A mark too many only costs time.
+
+import masks
+import ./block { block_bytes }
+
+// Each has a bit for each of 64 blocks, side by side.
+pub type Marks {
+  // Marks can't be taken off row by row, so they're kept in two generations, and the older is
+  // dropped.
+  recent: u64,
+  earlier: u64,
+  // The blocks that are within the window's reach of those.
+  reached: u64,
+}
+
+pub const marks_bytes = 24
+
+const span = 64 * block_bytes
+
+pub fn count(row_bytes: Size) -> Size { row_bytes.ceil_div(span) }
+
+pub fn Marks.new() -> Marks { Marks { recent: 0, earlier: 0, reached: 0 } }
+
+pub inline fn Marks.drawn(self) -> u64 { @recent | @earlier }
+
+pub inline fn Marks.within_reach(self) -> u64 { @reached }
+
+// Forgets the rows that were noted before the last call.
+pub fn age(edit marks: [Marks]) {
+  for edit group in marks { (group.earlier, group.recent) = (group.recent, 0) }
+}
+
+pub simd fn note(edit marks: [Marks], row: [u8]) {
+  for number, edit group in marks {
+    part = row.chunk_up_to(number, span)
+    if group.recent == u64.max_value() { continue }
+
+    // A block that's cut short by the end of the row is always marked.
+    var found = u64(part.size % block_bytes != 0), end = part.size.round_down(block_bytes)
+    while end >= block_bytes {
+      end -= block_bytes
+      found = found *% 2 +% u64(not block.is_clear(part, end))
+    }
+
+    group.recent |= found
+  }
+}
+
+// Works out which blocks are within `radius` pixels of a marked one.
+pub fn reach(edit marks: [Marks], radius: Size, row_bytes: Size) {
+  blocks = (4 * radius).ceil_div(block_bytes)
+  for number in 0..marks.size {
+    left = if number > 0 { marks[number - 1].drawn() } else { 0 }
+    right = if number + 1 < marks.size { marks[number + 1].drawn() } else { 0 }
+    drawn = marks[number].drawn()
+    var reached = drawn
+    if blocks >= 64 {
+      reached = u64.max_value()
+    } else {
+      for by in 1..=blocks {
+        reached |= (drawn <<% by) | (left >> (64 - by)) | (drawn >> by) | (right <<% (64 - by))
+      }
+    }
+
+    in_row = (row_bytes - number * span).ceil_div(block_bytes)
+    marks[number].reached = if in_row < 64 { reached & ((u64(1) << in_row) - 1) } else { reached }
+  }
+}
+
+// Calls `visit` with where each chosen block starts, from left to right.
+pub inline fn each_block(marks: [Marks], choose: fn(Marks) -> u64, visit: fn(Size)) {
+  for number, group in marks {
+    var left = choose(group)
+    while left != 0 {
+      visit(number * span + masks.first_set_bit(left) * block_bytes)
+      left = masks.clear_first_set_bit(left)
+    }
+  }
+}
+
+pub inline fn each_block_backward(marks: [Marks], choose: fn(Marks) -> u64, visit: fn(Size)) {
+  for number, group in reverse marks {
+    var left = choose(group).reverse_bits()
+    while left != 0 {
+      visit(number * span + (63 - masks.first_set_bit(left)) * block_bytes)
+      left = masks.clear_first_set_bit(left)
+    }
+  }
+}
