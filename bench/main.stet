@@ -40,7 +40,7 @@ fn main() {
     time("thicken {radius}", (edit graph, paint) => graph.thicken(paint, radius))
   }
 
-  for factor in [2, 3, 8] {
+  for factor in [2, 3, 8, 12, 100] {
     time("reduce {factor}", (edit graph, paint) => graph.reduce(paint, factor))
   }
 

@@ -39,8 +39,7 @@ fn sum_count(operation: Operation) -> Size {
   match operation {
     :blur(input, radius) if is_short_blur(input, radius) => 0
     :blur(input, radius) => blur.sum_count(input.row_bytes(), radius)
-    :reduce(input, factor) => reduce.sum_count(input.row_bytes(), factor)
-    :source | :thicken(_, _) | :overlay(_, _, _) | :output(_) => 0
+    :source | :thicken(_, _) | :reduce(_, _) | :overlay(_, _, _) | :output(_) => 0
   }
 }
 
@@ -105,7 +104,7 @@ pub fn Workspace.make_row(
       edit out,
     )
     :reduce(input, factor) =>
-      reduce.make_row(rings[input.number], input.height, factor, y, edit @sums, edit out)
+      reduce.make_row(rings[input.number], input.height, factor, y, edit out)
     :overlay(top, bottom, opacity) =>
       overlay.make_row(rings[top.number].row(y), rings[bottom.number].row(y), opacity, edit out)
     :source | :output(_) => panic("sources and outputs are left to the caller")

@@ -1,44 +1,34 @@
 // Shrinking by a whole factor. Each pixel is the average of a square block, or of the part of that
 // block that's inside the picture.
 
+import ./block { Block, Words, block_bytes }
 import ./link { Factor }
 import ./ring { Ring }
-import ./sums { Divisor, add_row, average, batch_size }
+import ./sums { WordDivisor, average }
 
-// There's a sum for each byte of an input row, except that halving needs none.
-pub fn sum_count(row_bytes: Size, factor: Factor) -> Size {
-  if factor == 2 { 0 } else { row_bytes }
-}
+// Up to this factor, a block's rounded total is under 2^15, as a WordDivisor needs.
+const max_small_factor = 11
 
-pub fn make_row(
-  input: Ring,
-  height: Size,
-  factor: Factor,
-  y: Size,
-  edit sums: [u32],
-  edit out: [u8],
-) {
+// How many columns' sums are collected at once. It's few enough to stay in the nearest cache.
+const batch_size = 2048
+
+pub fn make_row(input: Ring, height: Size, factor: Factor, y: Size, edit out: [u8]) {
   top = y * factor
-  rows = min(factor, height - top)
+  bottom = min(top + factor, height)
+  if factor == 1 { return out.copy_from(input.row(y)) }
   if factor == 2 {
-    return halve(input.row(top), input.row(top + rows - 1), edit out)
+    return halve(input.row(top), input.row(bottom - 1), edit out)
   }
-
-  sums.fill(0)
-  for input_y in top..top + rows { add_row(edit sums, input.row(input_y)) }
 
   var done = 0
-  if Divisor.of(rows * factor) is some(divisor) {
-    done = sums.size / 4 / factor
-    average_whole_blocks(sums, factor, divisor, edit out[..4 * done])
+  if factor <= max_small_factor and WordDivisor.of((bottom - top) * factor) is some(divisor) {
+    done = input.row_bytes / 4 / factor
+    average_small_blocks(input, top, bottom, factor, divisor, edit out[..4 * done])
   }
 
-  // This leaves a narrow block at the right edge, or all of them if they have no Divisor.
-  for x in done..out.size / 4 {
-    block = sums[4 * x * factor..].first_items(4 * factor)
-    var totals = [0; 4]
-    for i, sum in block { totals[i % 4] += sum }
-    for k in 0..4 { out[4 * x + k] = average(totals[k], rows * block.size / 4) }
+  // This leaves a narrow block at the right edge, or all of them if they're large.
+  if 4 * done < out.size {
+    average_any_blocks(input, top, bottom, factor, done, edit out)
   }
 }
 
@@ -48,14 +38,12 @@ simd fn halve(upper: [u8], lower: [u8], edit out: [u8]) {
   require lower.size == upper.size
 
   var at: Size = 0
-  while 2 * at + 32 <= upper.size and at + 16 <= out.size {
-    var columns = [u16(0); 32]
-    for k in 0..32 { columns[k] = u16(upper[2 * at + k]) + u16(lower[2 * at + k]) }
-    for k in 0..16 {
-      out[at + k] = u8.wrap((columns[k + (k & 12)] +% columns[k + (k & 12) + 4] +% 2) >> 2)
-    }
-
-    at += 16
+  while 2 * at + block_bytes <= upper.size and at + 32 <= out.size {
+    var totals = [u16(2); 32]
+    add_pairs(edit totals, block.load(upper, 2 * at))
+    add_pairs(edit totals, block.load(lower, 2 * at))
+    for k in 0..32 { out[at + k] = u8.wrap(totals[k] >> 2) }
+    at += 32
   }
 
   for i in at..out.size {
@@ -65,20 +53,85 @@ simd fn halve(upper: [u8], lower: [u8], edit out: [u8]) {
   }
 }
 
-simd fn average_whole_blocks(sums: [u32], factor: Factor, divisor: Divisor, edit out: [u8]) {
-  var totals = [u32(0); batch_size]
-  for start in 0..out.size by batch_size {
-    count = min(batch_size, out.size - start)
-    for x in 0..count / 4 {
-      block = sums[(start + 4 * x) * factor..][..4 * factor]
-      var total = [u32(0); 4]
-      for column in 0..factor {
-        for k in 0..4 { total[k] = total[k] +% block[4 * column + k] }
-      }
+inline fn add_pairs(edit totals: Words, pixels: Block) {
+  (even, odd) = (block.alternate_pixels(pixels, 0), block.alternate_pixels(pixels, 1))
+  for k in 0..32 { totals[k] +%= even[k] +% odd[k] }
+}
 
-      for k in 0..4 { totals[4 * x + k] = total[k] }
+simd fn average_small_blocks(
+  input: Ring,
+  top: Size,
+  bottom: Size,
+  factor: Factor,
+  divisor: WordDivisor,
+  edit out: [u8],
+) {
+  half = u16((bottom - top) * factor / 2)
+  step = (batch_size / factor).round_down(32)
+  var columns = [u16(0); batch_size], totals = [u16(0); batch_size / 3]
+  for start in 0..out.size by step {
+    edit averages = out[start..].first_items(step)
+    edit sums = columns[..averages.size * factor]
+    first_row = input.row(top)[start * factor..][..sums.size]
+    for i in 0..sums.size { sums[i] = u16(first_row[i]) }
+    for input_y in top + 1..bottom {
+      row = input.row(input_y)[start * factor..][..sums.size]
+      for i in 0..sums.size { sums[i] +%= u16(row[i]) }
     }
 
-    divisor.average_all(totals[..count], edit out[start..start + count])
+    edit blocks = totals[..averages.size]
+    if factor == 3 {
+      add_across(sums, 3, edit blocks)
+    } else {
+      add_across(sums, factor, edit blocks)
+    }
+
+    for i in 0..averages.size { averages[i] = u8.wrap(divisor.divide(blocks[i] +% half)) }
+  }
+}
+
+inline fn add_across(columns: [u16], factor: Factor, edit totals: [u16]) {
+  for x in 0..totals.size / 4 {
+    block_columns = columns[4 * x * factor..][..4 * factor]
+    var total = [u16(0); 4]
+    for column in 0..factor {
+      for k in 0..4 { total[k] +%= block_columns[4 * column + k] }
+    }
+
+    for k in 0..4 { totals[4 * x + k] = total[k] }
+  }
+}
+
+// Averages the blocks from number `first` on. One may be wider than a batch, so it carries its
+// totals from each batch to the next. A column has at most `max_window_rows` bytes, so its sum
+// doesn't wrap.
+simd fn average_any_blocks(
+  input: Ring,
+  top: Size,
+  bottom: Size,
+  factor: Factor,
+  first: Size,
+  edit out: [u8],
+) {
+  var columns = [u32(0); batch_size], totals = [0; 4], x = first, gathered = 0
+  for start in 4 * first * factor..input.row_bytes by batch_size {
+    edit sums = columns[..min(batch_size, input.row_bytes - start)]
+    sums.fill(0)
+    for input_y in top..bottom {
+      row = input.row(input_y)[start..][..sums.size]
+      for i in 0..sums.size { sums[i] +%= u32(row[i]) }
+    }
+
+    for column in 0..sums.size / 4 {
+      for k in 0..4 { totals[k] +%= Int(sums[4 * column + k]) }
+      gathered += 1
+      if gathered == factor or start + 4 * column + 4 == input.row_bytes {
+        for k in 0..4 {
+          out[4 * x + k] = average(totals[k], (bottom - top) * gathered)
+        }
+
+        (totals, x, gathered) = ([0; 4], x + 1, 0)
+      }
+    }
   }
 }

@@ -32,9 +32,8 @@ test average {
   2295, 9 => 255
 }
 
-test "a WordDivisor is exact on each side of every step, for every square" {
-  for side in 2..=181 {
-    area = side * side
+test "a WordDivisor is exact on each side of every step, for every small area and square" {
+  for area in List.filled_by(120, i => i + 2) + List.filled_by(170, i => (i + 12) * (i + 12)) {
     divisor = WordDivisor.of(area) else panic("{area} is small enough")
     for first in area..1 << 15 by area {
       expect divisor.divide(u16(first)) == first / area
