@@ -1,7 +1,7 @@
 // A box blur, whose time for each pixel doesn't depend on its radius.
 
 import ./link { Radius }
-import ./ring { Ring }
+import ./ring { Band }
 import ./sums { Divisor, add_row, average, batch_size, subtract_row }
 
 // A blur keeps the sum of each column of its window from one row to the next. They have a margin
@@ -10,7 +10,7 @@ pub fn sum_count(row_bytes: Size, radius: Radius) -> Int { row_bytes + 4 * (2 * 
 
 // Rows have to be made in order, with the same sums, which start as zeros.
 pub fn make_row(
-  input: Ring,
+  input: Band,
   height: Size,
   radius: Radius,
   y: Size,

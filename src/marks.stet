@@ -18,9 +18,17 @@ pub const marks_bytes = 24
 
 const span = 64 * block_bytes
 
-pub fn count(row_bytes: Size) -> Size { row_bytes.ceil_div(span) }
+pub fn count_for(row_bytes: Size) -> Size { row_bytes.ceil_div(span) }
 
-pub fn Marks.new() -> Marks { Marks { recent: 0, earlier: 0, reached: 0 } }
+// The spare room keeps one strip's marks out of the cache line that has the next one's.
+pub fn blank(count: Size) -> List<Marks> {
+  claim result.size == count
+
+  var marks = List<Marks>()
+  if count > 0 { marks.reserve(count + 5) }
+  marks.grow_by(count, Marks { recent: 0, earlier: 0, reached: 0 })
+  marks
+}
 
 pub inline fn Marks.drawn(self) -> u64 { @recent | @earlier }
 

@@ -1,18 +1,22 @@
 // Runs a plan: takes source rows in, makes each stage's rows on its turns, and hands outputs back.
 
-import ./filter { Workspace }
+import ./batch { Batch, Turn }
 import ./graph { Node, Stage }
 import ./pixel
 import ./plan { Plan }
 import ./refusal { OverBudget, Refusal }
 import ./ring { Ring }
 import ./schedule { Schedule }
+import ./strip { Strips }
 
 pub type Pipeline {
   nodes: List<Node>,
-  schedule: Schedule,
-  rings: List<Ring>,
-  workspaces: List<Workspace>,
+  batch: Batch,
+  // A ring for each stage, which is empty unless it's a source. The filters' rings are in the
+  // strips.
+  sources: List<Ring>,
+  strips: Strips,
+  transit: List<u8>,
 }
 
 pub type Status =
@@ -43,39 +47,49 @@ BadRow is Shown {
 // Allocates all the buffers that the run will need, unless they come to more than `budget` bytes.
 pub fn Pipeline.new(plan: Plan, budget: Int) -> Pipeline fails Refusal {
   claim fails == (plan.bytes > budget)
-  claim if succeeds { result.buffer_bytes() == plan.bytes }
+  tested claim if succeeds {
+    result.buffer_bytes() + plan.layout.record_bytes == plan.bytes
+  }
 
   if plan.bytes > budget { fail :over_budget(OverBudget { needed: plan.bytes, budget }) }
-  rings = List.filled_by(plan.nodes.size, number => {
-    Ring.new(plan.timetable.timings[number].ring_rows, plan.nodes[number].stage.row_bytes())
+  layout = plan.layout
+  sources = List.filled_by(plan.nodes.size, number => {
+    node = plan.nodes[number]
+    rows = if node.operation.is_filter() { 0 } else { layout.timetable.timings[number].ring_rows }
+    Ring.new(rows, node.stage.row_bytes())
   })
 
-  workspaces = plan.nodes.map(node => Workspace.new(node.operation))
-  schedule = Schedule.new(plan.timetable, plan.heights)
-  Pipeline { nodes: plan.nodes, schedule, rings, workspaces }
+  var batch =
+    Batch.new(Schedule.new(layout.timetable, plan.heights), layout.batch_ticks, plan.nodes)
+  batch.refill(plan.nodes)
+  transit = List.filled(layout.transit_bytes, u8(0))
+  Pipeline { nodes: plan.nodes, batch, sources, strips: Strips.new(plan.nodes, layout), transit }
 }
 
 spec fn Pipeline.buffer_bytes(self) -> Int {
-  range_list(0, min(@rings.size, @workspaces.size))
-    .sum(number => @rings[number].size() + @workspaces[number].size())
+  @sources.sum(source => source.size()) + @strips.size() + @transit.size
 }
 
 // Says what the pipeline is waiting for. The answer stays the same until that's been done.
 pub fn Pipeline.status(self) -> Status {
-  number = @schedule.turn else return :done
-  y = @schedule.stages[number].made
-  node = @nodes[number]
-  if node.operation is :output(output) { :ready(output, y) } else { :needs(node.stage, y) }
+  if @batch.reads.waiting().first() is some(turn) {
+    return :needs(@nodes[turn.stage].stage, turn.y)
+  }
+
+  turn = @batch.writes.waiting().first() else return :done
+  :output(output) = @nodes[turn.stage].operation else panic("only outputs are written")
+  :ready(output, turn.y)
 }
 
 // Supplies the row that's needed.
 pub fn Pipeline.push(edit self, source: Stage, row: [u8]) fails BadRow {
   claim never allocates
-  claim if fails { @schedule == old @schedule }
+  claim if fails { @batch == old @batch }
 
   if not (@status() is :needs(needed, _) and needed == source) { fail :out_of_turn }
   if row.size != source.row_bytes() { fail :wrong_size(source.row_bytes()) }
   @take_in(source, (edit slot) => slot.copy_from(row))
+  @carry_on(Strips.make_rows_in_order)
 }
 
 // Takes the row that's ready, by copying it into `row`.
@@ -86,65 +100,78 @@ pub fn Pipeline.pull(edit self, output: Stage, edit row: [u8]) fails BadRow {
   :ready(ready, y) = @status() else fail :out_of_turn
   if ready != output { fail :out_of_turn }
   if row.size != output.row_bytes() { fail :wrong_size(output.row_bytes()) }
-  row.copy_from(@rings[output.number].row(y))
-  @end_turn()
+  if @whole_row(output, y) is some(whole) {
+    row.copy_from(whole)
+  } else {
+    @strips.join(output, y, edit row)
+  }
+
+  @batch.writes.drop_first()
+  @carry_on(Strips.make_rows_in_order)
 }
 
-// Runs to the end with no copying. `read` sets every byte of a source's row y, and `write` gets
-// each finished row. After a failure, another call carries on from the row that failed.
+// Runs to the end, on several cores if the plan has strips. `read` sets every byte of a source's
+// row y, and `write` gets each finished row. Both are called on the caller's own thread. After a
+// failure, another call carries on from the row that failed.
 pub fn Pipeline.run<E>(
   edit self,
   read: fn(Stage, Size, edit [u8]) fails E | BadRow,
   write: fn(Stage, Size, [u8]) fails E | BadRow,
 ) fails E | BadRow {
-  claim if succeeds {
-    every stage in @schedule.stages { stage.made == stage.height }
+  tested claim if succeeds {
+    @batch.is_empty() and every stage in @batch.schedule.stages { stage.made == stage.height }
   }
 
   loop {
-    decreases @schedule.rows_left()
-
     match @status() {
       :needs(source, y) => @take_in(source, (edit slot) => read(source, y, edit slot))
       :ready(output, y) => {
-        write(output, y, @rings[output.number].row(y))
-        @end_turn()
+        if @whole_row(output, y) is some(whole) {
+          write(output, y, whole)
+        } else {
+          edit row = @transit[..output.row_bytes()]
+          @strips.join(output, y, edit row)
+          write(output, y, row)
+        }
+
+        @batch.writes.drop_first()
       }
       :done => return
     }
+
+    @carry_on(Strips.make_rows_side_by_side)
   }
+}
+
+// Returns a stage's row, unless it's in pieces among the strips.
+fn Pipeline.whole_row(self, stage: Stage, y: Size) -> [u8]? {
+  if @nodes[stage.number].operation is :source { return @sources[stage.number].row(y) }
+  @strips.whole_row(stage, y)
 }
 
 // A failure may spoil the ring's oldest row, but by this turn nothing needs that one.
 fn Pipeline.take_in<E>(edit self, source: Stage, fill: fn(edit [u8]) fails E | BadRow)
     fails E | BadRow {
-  y = @rings[source.number].written
-  @rings[source.number].write((edit slot) => {
+  y = @sources[source.number].written
+  @sources[source.number].write((edit slot) => {
     fill(edit slot)
     if pixel.find_invalid(slot) is some(x) { fail BadRow.not_premultiplied(x, y) }
   })
 
-  @end_turn()
+  @batch.reads.drop_first()
 }
 
-// Ends a source's or an output's turn, and runs the filters until it's the caller's turn again.
-fn Pipeline.end_turn(edit self) {
+// Runs the filters, and starts new batches, until it's the caller's turn again.
+fn Pipeline.carry_on(edit self, make_rows: fn(edit Strips, [Turn], [Node], [Ring])) {
   claim terminates
-  claim 0 <= @schedule.rows_left() < (old @schedule).rows_left()
 
-  @schedule.advance()
-  while @schedule.turn is some(number) and @nodes[number].operation.is_filter() {
-    decreases @schedule.rows_left()
+  while @batch.reads.waiting().is_empty() {
+    if not @batch.filters.waiting().is_empty() {
+      make_rows(edit @strips, @batch.filters.waiting(), @nodes, @sources)
+      @batch.filters.clear()
+    }
 
-    y = @schedule.stages[number].made
-    operation = @nodes[number].operation
-    edit workspace = @workspaces[number]
-    @rings.edit_item(number, (edit earlier, edit ring, edit _) => {
-      ring.write_below(
-        (above, edit out) => workspace.make_row(operation, y, earlier, above, edit out)
-      )
-    })
-
-    @schedule.advance()
+    if not @batch.writes.waiting().is_empty() or @batch.schedule.turn is none { return }
+    @batch.refill(@nodes)
   }
 }

@@ -1,25 +1,18 @@
 // What a graph will need, worked out before any pixels are allocated.
 
-import ./filter { workspace_bytes }
 import ./graph { Graph, Node, Stage, nodes_with_outputs }
+import ./layout { Layout }
 import ./link { Link }
 import ./refusal { Refusal }
-import ./timetable { Timetable, Timing }
+import ./timetable { Timetable }
 
 pub type Plan {
   internal readonly nodes: List<Node>,
   // How many rows each stage makes: all of its picture's, or none if no output depends on it.
   internal readonly heights: List<Size>,
-  internal readonly timetable: Timetable,
+  internal readonly layout: Layout,
   // The size of all the buffers that a pipeline will allocate.
   pub readonly bytes: Int,
-}
-  claim @timetable.timings.size == @nodes.size
-  claim @bytes == range_list(0, @nodes.size)
-    .sum(number => stage_bytes(@nodes[number], @timetable.timings[number]))
-
-internal spec fn stage_bytes(node: Node, timing: Timing) -> Int {
-  timing.ring_rows * node.stage.row_bytes() + workspace_bytes(node.operation)
 }
 
 // Plans the stages that the outputs depend on. The others get no memory, and are never run.
@@ -36,14 +29,15 @@ pub fn Plan.new(graph: Graph, outputs: [Stage]) -> Plan fails Refusal {
 
   // allow(slow-guard): The links are checked once for each plan.
   timetable = Timetable.new(nodes.map(node => node.stage.row_bytes()), links)
-  Plan { bytes: count_bytes(nodes, timetable.timings), nodes, heights, timetable }
+  layout = Layout.new(nodes, timetable)
+  Plan { bytes: layout.bytes, nodes, heights, layout }
 }
 
 // How many of its rows a stage remembers.
 pub fn Plan.ring_rows(self, stage: Stage) -> Int {
   require @nodes.get(stage.number)?.stage == stage
 
-  @timetable.timings[stage.number].ring_rows
+  @layout.timetable.timings[stage.number].ring_rows
 }
 
 fn heights_to_make(nodes: [Node]) -> List<Size> {
@@ -55,19 +49,4 @@ fn heights_to_make(nodes: [Node]) -> List<Size> {
   }
 
   heights
-}
-
-fn count_bytes(nodes: [Node], timings: [Timing]) -> Int fails Refusal {
-  require timings.size == nodes.size
-  claim if succeeds {
-    result == range_list(0, nodes.size).sum(number => stage_bytes(nodes[number], timings[number]))
-  }
-
-  var total = 0
-  for number, node in nodes {
-    ring = i128(timings[number].ring_rows) * node.stage.row_bytes()
-    total = Int.of(ring + workspace_bytes(node.operation) + total) else fail :too_large
-  }
-
-  total
 }

@@ -1,3 +1,7 @@
+import random { Rng }
+import ./crop { Page }
+import ./pipeline { Pipeline }
+
 test "a source that goes straight out needs one row" {
   var graph = Graph.new()
   paint = graph.source(10, each(1, 1000, 1 << 56))
@@ -29,4 +33,111 @@ test "a plan whose bytes can't be counted is refused" {
   var graph = Graph.new()
   blurred = graph.blur(graph.source(1 << 46, 1), 16_382)
   expect Plan.new(graph, [blurred]) fails :too_large
+}
+
+// A stage, and how many pixels of the first source go across each of its own.
+data Branch { stage: Stage, scale: Int }
+
+fn any_plan(edit rng: Rng, width: Int, height: Int) -> Plan {
+  var graph = Graph.new()
+  var branches: List<Branch> = [Branch { stage: graph.source(width, height), scale: 1 }]
+  for _ in 0..1 + rng.below(8) {
+    input = branches[min(rng.below(2 * branches.size), branches.size - 1)]
+    (stage, factor) = (input.stage, 1 + rng.below(3))
+    peers = branches.filter(branch => branch.scale == input.scale)
+    grown = match rng.below(7) {
+      0 | 1 => Branch { ..input, stage: graph.blur(stage, rng.below(14)) }
+      2 => Branch { ..input, stage: graph.thicken(stage, rng.below(18)) }
+      3 if input.scale <= 3 => Branch {
+        stage: graph.reduce(stage, factor),
+        scale: input.scale * factor,
+      }
+      4 => {
+        large = graph.source(stage.width * factor - rng.below(factor), stage.height * factor)
+        Branch { ..input, stage: graph.overlay(graph.reduce(large, factor), stage, 200) }
+      }
+      else => Branch {
+        ..input,
+        stage: graph.overlay(peers[rng.below(peers.size)].stage, stage, 150),
+      }
+    }
+
+    branches.push(grown)
+  }
+
+  var outputs: List<Stage> = [branches[branches.size - 1].stage]
+  for _ in 0..rng.below(3) { outputs.push(branches[rng.below(branches.size)].stage) }
+  Plan.new(graph, outputs)
+}
+
+// Returns the plan in strips whether or not that pays, or none if its pictures are too narrow.
+fn Plan.in_strips(self, count: Size, rows: Size) -> Plan? {
+  timetable = @layout.timetable
+  page = try Page.of(@nodes, timetable.timings)
+  strips = try page.cut(count, @nodes, timetable.timings)
+  layout = Layout.in_batches(@nodes, timetable, rows * page.pixel, strips)
+  Plan { ..self, bytes: layout.bytes, layout }
+}
+
+// Rows come in stretches that are full of color, and others that are nearly clear.
+fn draw_row(source: Stage, y: Int, edit row: [u8]) {
+  var rng = random.new(u64(1000 * y + source.number))
+  row.fill(0)
+  for _ in 0..(if (y + source.number) % 7 < 2 { source.width } else { 1 + source.width / 100 }) {
+    alpha = 1 + rng.below(255)
+    row[4 * rng.below(source.width)..][..4].copy_from([
+      u8(alpha),
+      u8(rng.below(alpha)),
+      0,
+      u8(alpha),
+    ])
+  }
+}
+
+fn run_pictures(plan: Plan) -> Map<Stage, List<u8>> {
+  var pipeline = Pipeline.new(plan, plan.bytes), pictures = Map<Stage, List<u8>>()
+  pipeline.run(draw_row, (output, _, row) => pictures.get_or_insert(output, []).extend(row))
+  pictures
+}
+
+// Each row is refused once before it's supplied.
+fn pull_pictures(plan: Plan) -> Map<Stage, List<u8>> {
+  var pipeline = Pipeline.new(plan, plan.bytes), pictures = Map<Stage, List<u8>>()
+  loop {
+    match pipeline.status() {
+      :needs(source, y) => {
+        var row = [u8(255), 255, 255, 0].repeat(source.width)
+        expect pipeline.push(source, row) fails :not_premultiplied(0, _)
+        draw_row(source, y, edit row)
+        pipeline.push(source, row)
+      }
+      :ready(output, y) => {
+        var row = List.filled(output.row_bytes(), u8(0))
+        pipeline.pull(output, edit row)
+        edit picture = pictures.get_or_insert(output, [])
+        expect picture.size == y * row.size
+        picture.extend(row)
+      }
+      :done => return pictures
+    }
+  }
+}
+
+// Returns whether the graph could be cut.
+fn expect_same_in_strips(seed: u32) -> Bool {
+  var rng = random.new(seed)
+  count = 2 + rng.below(5)
+  (width, height) = (count * (50 + rng.below(100)), 1 + rng.below(24))
+  plan = any_plan(edit rng, width + rng.below(count), height)
+  cut = plan.in_strips(count, 1 + rng.below(4)) else return false
+  expected = run_pictures(plan)
+  expect run_pictures(cut) == expected
+  expect pull_pictures(cut) == expected
+  true
+}
+
+test "any graph gives the same pictures in strips" (seed: u32) { _ = expect_same_in_strips(seed) }
+
+test "most of those graphs can be cut" {
+  expect List.filled_by(20, seed => expect_same_in_strips(u32(seed))).count(was_cut => was_cut) > 10
 }

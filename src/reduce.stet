@@ -3,7 +3,7 @@
 
 import ./block { Block, Words, block_bytes }
 import ./link { Factor }
-import ./ring { Ring }
+import ./ring { Band }
 import ./sums { WordDivisor, average }
 
 // Up to this factor, a block's rounded total is under 2^15, as a WordDivisor needs.
@@ -12,7 +12,7 @@ const max_small_factor = 11
 // How many columns' sums are collected at once. It's few enough to stay in the nearest cache.
 const batch_size = 2048
 
-pub fn make_row(input: Ring, height: Size, factor: Factor, y: Size, edit out: [u8]) {
+pub fn make_row(input: Band, height: Size, factor: Factor, y: Size, edit out: [u8]) {
   top = y * factor
   bottom = min(top + factor, height)
   if factor == 1 { return out.copy_from(input.row(y)) }
@@ -59,7 +59,7 @@ inline fn add_pairs(edit totals: Words, pixels: Block) {
 }
 
 simd fn average_small_blocks(
-  input: Ring,
+  input: Band,
   top: Size,
   bottom: Size,
   factor: Factor,
@@ -106,7 +106,7 @@ inline fn add_across(columns: [u16], factor: Factor, edit totals: [u16]) {
 // totals from each batch to the next. A column has at most `max_window_rows` bytes, so its sum
 // doesn't wrap.
 simd fn average_any_blocks(
-  input: Ring,
+  input: Band,
   top: Size,
   bottom: Size,
   factor: Factor,

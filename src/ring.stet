@@ -71,3 +71,18 @@ pub fn Ring.write_below(edit self, fill: fn([u8]?, edit [u8])) {
 
   @written += 1
 }
+
+// A ring's rows, cut down to the columns that one strip of the picture works on.
+pub type Band { ring: read Ring, start: Size, pub readonly row_bytes: Size }
+
+pub fn Ring.band(self, start: Size, row_bytes: Size) -> Band {
+  require start + row_bytes <= @row_bytes
+
+  Band { ring: self, start, row_bytes }
+}
+
+pub fn Band.row(self, y: Int) -> [u8] {
+  claim result.size == @row_bytes
+
+  @ring.row(y)[@start..][..@row_bytes]
+}

@@ -5,7 +5,7 @@
 // one accounts for leaves a small number, which says how much the average has changed.
 
 import ./block { Block, Words, block_bytes }
-import ./ring { Ring }
+import ./ring { Band }
 import ./sums { WordDivisor }
 
 // This is the longest whose change in total, with its bias, stays within what a WordDivisor takes.
@@ -28,7 +28,7 @@ inline fn place_of(column: Int, count: Size) -> Size {
 // Rows have to be made in order, with the same sums, which start as zeros. `above` is the row that
 // was made last, or none if that's still in `out`, which also starts as zeros.
 pub fn make_row(
-  input: Ring,
+  input: Band,
   height: Size,
   radius: ShortRadius,
   y: Size,

@@ -1,5 +1,6 @@
 import random
 import ./blur
+import ./ring { Ring }
 
 // Blurs a picture here and in 32 bits, and compares every row.
 fn expect_same_as_blur(
@@ -21,9 +22,17 @@ fn expect_same_as_blur(
   var sums = List.filled(blur.sum_count(size, radius), u32(0)), expected = List.filled(size, u8(0))
   for y in 0..height {
     output.write_below(
-      (above, edit out) => make_row(input, height, radius, y, edit short_sums, above, edit out)
+      (above, edit out) => make_row(
+        input.band(0, size),
+        height,
+        radius,
+        y,
+        edit short_sums,
+        above,
+        edit out,
+      )
     )
-    blur.make_row(input, height, radius, y, edit sums, edit expected)
+    blur.make_row(input.band(0, size), height, radius, y, edit sums, edit expected)
     expect output.row(y) == expected
   }
 }

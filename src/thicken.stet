@@ -6,7 +6,7 @@
 import ./block { Block, block_bytes }
 import ./link { Radius }
 import ./marks { Marks }
-import ./ring { Ring }
+import ./ring { Band }
 
 // Rows are made in groups, whose windows all have the same core of rows. Its most ink is kept, so
 // each row only has to look at the few that are above it. A short window is quicker without one.
@@ -17,12 +17,12 @@ pub fn core_size(row_bytes: Size, radius: Radius) -> Size {
 }
 
 pub fn marks_count(row_bytes: Size, radius: Radius) -> Size {
-  if radius == 0 { 0 } else { marks.count(row_bytes) }
+  if radius == 0 { 0 } else { marks.count_for(row_bytes) }
 }
 
 // Rows have to be made in order, with the same core and marks. The ink is worked out in `out`.
 pub fn make_row(
-  input: Ring,
+  input: Band,
   height: Size,
   radius: Radius,
   y: Size,

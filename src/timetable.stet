@@ -43,6 +43,20 @@ pub fn Timetable.new(row_bytes: [Size], links: [Link]) -> Timetable fails Refusa
   if early.ring_bytes(row_bytes) < late.ring_bytes(row_bytes) { early } else { late }
 }
 
+// Makes the rings tall enough for some readers to take their turns up to `ticks` late.
+pub fn Timetable.with_slack(self, ticks: Int, may_lag: fn(Link) -> Bool) -> Timetable
+    fails Refusal {
+  var timings = copy @timings
+  for link in @links {
+    if not may_lag(link) { continue }
+    lag = i128(@timings[link.reader].delay) - @timings[link.producer].delay + ticks
+    needed = countable(lag / @timings[link.producer].period + link.window.above + 1)
+    timings[link.producer].ring_rows = max(timings[link.producer].ring_rows, needed)
+  }
+
+  Timetable { links: @links, timings }
+}
+
 fn Timetable.ring_bytes(self, row_bytes: [Size]) -> Int fails Refusal {
   require row_bytes.size == @timings.size
 

@@ -1,0 +1,127 @@
+// Decides whether a graph is cut into strips for several cores, and counts the bytes that it needs.
+
+import ./blur
+import ./crop { Crop, Page }
+import ./filter { workspace_bytes }
+import ./graph { Node, Operation }
+import ./refusal { Refusal }
+import ./short_blur
+import ./timetable { Timetable, Timing }
+
+pub type Layout {
+  pub readonly timetable: Timetable,
+  pub readonly batch_ticks: Int,
+  // Each strip has a crop of each stage.
+  pub readonly strips: List<List<Crop>>,
+  // A row that passes between the caller and several strips goes through a buffer of this size.
+  pub readonly transit_bytes: Size,
+  // What the strips after the first take to keep track of their stages. It's counted so that the
+  // bookkeeping that a budget leaves out doesn't grow with them.
+  pub readonly record_bytes: Size,
+  pub readonly bytes: Int,
+}
+
+// A crop, a ring and a workspace, without their buffers.
+const record_size = 176
+
+// Cores have to wait for each other after every batch. Taller ones than this were no faster.
+const most_batch_rows = 4
+
+// Nothing here depends on the machine or on a picture's height, so neither do the bytes.
+pub fn Layout.new(nodes: [Node], timetable: Timetable) -> Layout fails Refusal {
+  alone = Layout.of(nodes, timetable, 1, [crop.whole(nodes)], 0)
+  page = Page.of(nodes, timetable.timings) else return alone
+  if not is_worth_sharing(nodes, timetable.timings, page) { return alone }
+  strips = page.cut(strip_count(page), nodes, timetable.timings) else return alone
+
+  for rows in reverse 1..=most_batch_rows {
+    shared = Layout.in_batches(nodes, timetable, rows * page.pixel, strips) catch _ { continue }
+    if shared.bytes <= allowance(nodes, timetable.timings) { return shared }
+  }
+
+  alone
+}
+
+// In a batch, a source runs ahead of its readers, and an output waits behind its input.
+pub fn Layout.in_batches(
+  nodes: [Node],
+  timetable: Timetable,
+  ticks: Int,
+  strips: [List<Crop>],
+) -> Layout fails Refusal {
+  roomy = timetable.with_slack(ticks - 1, link => {
+    not (nodes[link.producer].operation.is_filter() and nodes[link.reader].operation.is_filter())
+  })
+
+  outputs = nodes.filter(node => node.operation is :output(_))
+  Layout.of(nodes, roomy, ticks, strips, outputs.map(node => node.stage.row_bytes()).max() else 0)
+}
+
+fn Layout.of(
+  nodes: [Node],
+  take timetable: Timetable,
+  batch_ticks: Int,
+  take strips: List<List<Crop>>,
+  transit_bytes: Size,
+) -> Layout fails Refusal {
+  record_bytes = (strips.size - 1) * nodes.size * record_size
+  var bytes = transit_bytes + record_bytes
+  for number, node in nodes {
+    rows = i128(timetable.timings[number].ring_rows)
+    if node.operation.is_filter() {
+      for crops in strips {
+        size = crops[number].size
+        bytes =
+          Int.of(rows * size + workspace_bytes(node.operation, size) + bytes) else fail :too_large
+      }
+    } else {
+      bytes = Int.of(rows * node.stage.row_bytes() + bytes) else fail :too_large
+    }
+  }
+
+  Layout { timetable, batch_ticks, strips, transit_bytes, record_bytes, bytes }
+}
+
+// A strip of about 2,000 pixels keeps its rings in one core's cache.
+fn strip_count(page: Page) -> Size { 4 * (page.width / page.pixel / 8192).clamp(1, 8) }
+
+// Sharing has to save more than it costs to move each source's and output's rows from one core's
+// cache to another's, and for the cores to meet. These were measured, in overlaid pixels.
+fn is_worth_sharing(nodes: [Node], timings: [Timing], page: Page) -> Bool {
+  var gain: i128 = -24_000
+  for number, node in nodes {
+    if node.operation is :source and timings[number].ring_rows == 0 { continue }
+    pixels = i128(node.stage.width) * page.pixel / timings[number].period
+    gain += pixels * gain_per_pixel(node.operation)
+  }
+
+  gain > 0
+}
+
+fn gain_per_pixel(operation: Operation) -> Int {
+  match operation {
+    :blur(_, radius) => if radius <= short_blur.max_radius { 5 } else { 12 }
+    :thicken(_, _) => 4
+    :overlay(_, _, _) => 1
+    :reduce(_, factor) => factor * factor
+    :source | :output(_) => -4
+  }
+}
+
+// The most that a layout may take. This is what the graph took when every filter had a plain
+// workspace, and callers have set their budgets by it. So strips only spend what's been saved
+// since.
+fn allowance(nodes: [Node], timings: [Timing]) -> i128 {
+  var total: i128 = 0
+  for number, node in nodes {
+    total += i128(timings[number].ring_rows) * node.stage.row_bytes()
+    total += match node.operation {
+      :blur(input, radius) => 4 * blur.sum_count(input.row_bytes(), radius)
+      :thicken(input, radius) => 2 * (input.row_bytes() + 8 * radius)
+      :reduce(input, factor) if factor != 2 => 4 * input.row_bytes()
+      else => 0
+    }
+  }
+
+  total
+}

@@ -1,0 +1,100 @@
+// The filters' rings and workspaces, for each upright strip of the picture. Strips share only the
+// sources' rings, which they read, so each can be on a core of its own.
+
+import ./batch { Turn }
+import ./crop { Crop }
+import ./filter { Inputs, Workspace }
+import ./graph { Node, Stage }
+import ./layout { Layout }
+import ./ring { Ring }
+import ./timetable { Timing }
+
+pub type Strips { places: List<Box<Strip>?> }
+
+// A parallel loop gives each core the same part of its list every time, but only if the passes are
+// short on average. Empty places between the strips see to that, so that each one's rings stay in
+// one core's cache.
+const spacing = 16
+
+pub fn Strips.new(nodes: [Node], layout: Layout) -> Strips {
+  var places = List<Box<Strip>?>()
+  for crops in layout.strips {
+    places.push(Box.of(Strip.new(nodes, layout.timetable.timings, crops)))
+    if layout.strips.size > 1 { places.grow_by(spacing - 1, none) }
+  }
+
+  Strips { places }
+}
+
+pub spec fn Strips.size(self) -> Int {
+  @places.sum(place => if place is some(strip) { strip.size() } else { 0 })
+}
+
+pub fn Strips.make_rows_in_order(edit self, turns: [Turn], nodes: [Node], sources: [Ring]) {
+  for edit place in @places {
+    if edit place is some(strip) { strip.make_rows(turns, nodes, sources) }
+  }
+}
+
+// This may have to start threads, so code that never allocates can't use it.
+pub fn Strips.make_rows_side_by_side(edit self, turns: [Turn], nodes: [Node], sources: [Ring]) {
+  if @places.size == 1 { return @make_rows_in_order(turns, nodes, sources) }
+  @places.parallel_each((_, edit place) => {
+    if edit place is some(strip) { strip.make_rows(turns, nodes, sources) }
+  })
+}
+
+// Returns a filter's row, unless it's in pieces.
+pub fn Strips.whole_row(self, stage: Stage, y: Size) -> [u8]? {
+  if @places.size == 1 { @piece(0, stage, y) } else { none }
+}
+
+// Puts a filter's row together from its pieces.
+pub fn Strips.join(self, stage: Stage, y: Size, edit row: [u8]) {
+  require row.size == stage.row_bytes()
+
+  var at: Size = 0
+  for number in 0..@places.size.ceil_div(spacing) {
+    piece = @piece(number, stage, y)
+    row[at..][..piece.size].copy_from(piece)
+    at += piece.size
+  }
+}
+
+// A strip's own columns of a row.
+fn Strips.piece(self, number: Size, stage: Stage, y: Size) -> [u8] {
+  strip = @places[number * spacing] else panic("each run of places starts with a strip")
+  crop = strip.crops[stage.number]
+  strip.rings[stage.number].row(y)[crop.own_start - crop.start..][..crop.own_size]
+}
+
+type Strip { crops: List<Crop>, rings: List<Ring>, workspaces: List<Workspace> }
+
+fn Strip.new(nodes: [Node], timings: [Timing], crops: [Crop]) -> Strip {
+  rings = List.filled_by(nodes.size, number => {
+    is_here = nodes[number].operation.is_filter()
+    Ring.new(if is_here { timings[number].ring_rows } else { 0 }, crops[number].size)
+  })
+
+  workspaces =
+    List.filled_by(nodes.size, number => Workspace.new(nodes[number].operation, crops[number].size))
+  Strip { crops, rings, workspaces }
+}
+
+spec fn Strip.size(self) -> Int {
+  @rings.sum(ring => ring.size()) + @workspaces.sum(workspace => workspace.size())
+}
+
+fn Strip.make_rows(edit self, turns: [Turn], nodes: [Node], sources: [Ring]) {
+  crops = @crops[..]
+  for turn in turns {
+    operation = nodes[turn.stage].operation
+    edit workspace = @workspaces[turn.stage]
+    @rings.edit_item(turn.stage, (edit earlier, edit ring, edit _) => {
+      inputs = Inputs { sources, filters: earlier, crops }
+      ring.write_below(
+        (above, edit out) => workspace.make_row(operation, turn.y, inputs, above, edit out)
+      )
+    })
+  }
+}

@@ -1,0 +1,23 @@
+// Pictures that are wide enough to be cut into strips.
+
+import random
+import rowpipe { Graph, Pipeline, Plan, Stage }
+import ./scene { Scene }
+import ./whole { noise, specks }
+
+fn expect_strips(scene: Scene, outputs: [Stage], tallest: Stage, rows_alone: Int) {
+  // A source's ring has to hold a batch's rows as well.
+  expect Plan.new(scene.graph, outputs).ring_rows(tallest) > rows_alone
+}
+
+test "a pan in strips matches the whole pictures'" {
+  set_time_limit(120s)
+  var scene = Scene {}
+  paint = scene.source(noise(4099, 9, 1))
+  lines = scene.source(specks(4099, 9, 2))
+  glow = scene.blur(scene.blur(scene.blur(paint, 1), 1), 1)
+  ground = scene.overlay(scene.blur(scene.thicken(lines, 1), 1), glow, 70)
+  small = scene.reduce(ground, 3)
+  expect_strips(scene, [ground, small], paint, 3)
+  scene.expect_match([ground, small])
+}
