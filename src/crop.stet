@@ -61,16 +61,23 @@ pub fn Page.of(nodes: [Node], timings: [Timing]) -> Page? {
 pub fn Page.cut(self, count: Size, nodes: [Node], timings: [Timing]) -> List<List<Crop>>? {
   require count >= 1, timings.size == nodes.size
 
-  // The last strip takes what's left, and so has each picture's right edge.
-  share = @width / count
-  if share.round_down(@step) < max(@overlap, 1) { return none }
+  // The first strip gets four shares to the others' three. It runs on the caller's core, so its
+  // rows don't have to travel. The last takes what's left, and so has each picture's right edge.
+  share = @width / (3 * count + 1)
+  if (3 * share).round_down(@step) < max(@overlap, 1) { return none }
+  cuts = List.filled_by(count + 1, cut => if cut == 0 {
+    0
+  } else {
+    ((3 * cut + 1) * share).round_down(@step)
+  })
+
   List.filled_by(count, strip => List.filled_by(nodes.size, number => {
     if timings[number].ring_rows == 0 {
       return Crop { start: 0, size: 0, own_start: 0, own_size: 0 }
     }
 
     period = timings[number].period
-    (left, right) = ((strip * share).round_down(@step), ((strip + 1) * share).round_down(@step))
+    (left, right) = (cuts[strip], cuts[strip + 1])
     (start, own_start) = (4 * (max(left - @overlap, 0) / period), 4 * (left / period))
     row_bytes = Int(nodes[number].stage.row_bytes())
     (own_end, end) = if strip + 1 == count {

@@ -2,6 +2,7 @@
 // sources' rings, which they read, so each can be on a core of its own.
 
 import ./batch { Turn }
+import ./block { block_bytes }
 import ./crop { Crop }
 import ./filter { Inputs, Workspace }
 import ./graph { Node, Stage }
@@ -53,11 +54,36 @@ pub fn Strips.whole_row(self, stage: Stage, y: Size) -> [u8]? {
 pub fn Strips.join(self, stage: Stage, y: Size, edit row: [u8]) {
   require row.size == stage.row_bytes()
 
+  count = @places.size.ceil_div(spacing)
   var at: Size = 0
-  for number in 0..@places.size.ceil_div(spacing) {
-    piece = @piece(number, stage, y)
-    row[at..][..piece.size].copy_from(piece)
-    at += piece.size
+  for first in 0..count by 4 {
+    var pieces: [[u8]; 4] = [[], [], [], []]
+    for k in 0..min(4, count - first) { pieces[k] = @piece(first + k, stage, y) }
+    size = pieces.sum(piece => piece.size)
+    concatenate(pieces, edit row[at..][..size])
+    at += size
+  }
+}
+
+// The pieces are in other cores' caches. Those are slow to answer, and reading from eight places at
+// once gets the processor to ask for more at a time.
+simd fn concatenate(pieces: [[u8]; 4], edit out: [u8]) {
+  var starts: [Size; 4] = [0; 4], shortest = pieces[0].size
+  for k in 1..4 {
+    starts[k] = starts[k - 1] + pieces[k - 1].size
+    shortest = min(shortest, pieces[k].size)
+  }
+
+  half = (shortest / 2).round_down(block_bytes)
+  for at in 0..half by block_bytes {
+    for k in 0..4 {
+      block.store(edit out, starts[k] + at, block.load(pieces[k], at))
+      block.store(edit out, starts[k] + half + at, block.load(pieces[k], half + at))
+    }
+  }
+
+  for k in 0..4 {
+    out[starts[k]..][2 * half..pieces[k].size].copy_from(pieces[k][2 * half..])
   }
 }
 
