@@ -119,6 +119,9 @@ inline fn slide(
       add(edit sums, word + lead / 2, block.load(entering, at + lead))
     }
 
+    // A write that misses the cache holds up those behind it, which the next reads are waiting for.
+    out.prefetch(at + lead)
+
     odd_steps = difference(sums, odd_right + word, odd_left + word)
     var steps = difference(sums, even_right + word, even_left + word)
     for k in 0..32 { steps[k] +%= odd_steps[k] }
