@@ -47,6 +47,13 @@ pub inline fn is_clear(row: [u8], at: Size) -> Bool {
   masks.bitmask_x16(x => row.load_le32(at + 4 * x) >= 1 << 24) == 0
 }
 
+// Whether their colors are 0 too, which isn't known until a row has been checked.
+pub inline fn is_zero(row: [u8], at: Size) -> Bool {
+  require at + block_bytes <= row.size
+
+  masks.bitmask_x16(x => row.load_le32(at + 4 * x) != 0) == 0
+}
+
 pub inline fn is_opaque(row: [u8], at: Size) -> Bool {
   require at + block_bytes <= row.size
 

@@ -9,6 +9,7 @@ import ./overlay
 import ./reduce
 import ./ring { Band, Ring }
 import ./short_blur
+import ./source { Source }
 import ./thicken
 
 // What a filter works in, apart from the rings. Its size depends on the size of the rows it makes.
@@ -93,11 +94,11 @@ pub fn Workspace.make_row(
 }
 
 // Where a strip's filters find their rows. Each stage has a ring in just one of the two lists.
-pub data Inputs { sources: [Ring], filters: [Ring], crops: [Crop] }
+pub data Inputs { sources: [Source], filters: [Ring], crops: [Crop] }
 
 fn Inputs.of(self, stage: Stage) -> Band {
   crop = @crops[stage.number]
-  source = @sources[stage.number]
+  source = @sources[stage.number].ring
   if source.height > 0 {
     source.band(crop.start, crop.size)
   } else {

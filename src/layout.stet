@@ -6,6 +6,7 @@ import ./filter { workspace_bytes }
 import ./graph { Node, Operation }
 import ./refusal { Refusal }
 import ./short_blur
+import ./source { source_bytes }
 import ./timetable { Timetable, Timing }
 
 pub type Layout {
@@ -53,8 +54,15 @@ pub fn Layout.in_batches(
     not (nodes[link.producer].operation.is_filter() and nodes[link.reader].operation.is_filter())
   })
 
-  outputs = nodes.filter(node => node.operation is :output(_))
-  Layout.of(nodes, roomy, ticks, strips, outputs.map(node => node.stage.row_bytes()).max() else 0)
+  var transit_bytes: Size = 0
+  for number, node in nodes {
+    is_in_use = node.operation is :output(_) or roomy.timings[number].ring_rows > 0
+    if is_in_use and not node.operation.is_filter() {
+      transit_bytes = max(transit_bytes, node.stage.row_bytes())
+    }
+  }
+
+  Layout.of(nodes, roomy, ticks, strips, transit_bytes)
 }
 
 fn Layout.of(
@@ -75,7 +83,10 @@ fn Layout.of(
           Int.of(rows * size + workspace_bytes(node.operation, size) + bytes) else fail :too_large
       }
     } else {
-      bytes = Int.of(rows * node.stage.row_bytes() + bytes) else fail :too_large
+      bytes = Int.of(
+        source_bytes(timetable.timings[number].ring_rows, node.stage.row_bytes(), strips.size > 1)
+          + bytes
+      ) else fail :too_large
     }
   }
 

@@ -16,9 +16,9 @@ pub type Marks {
 
 pub const marks_bytes = 24
 
-const span = 64 * block_bytes
+pub const group_bytes = 64 * block_bytes
 
-pub fn count_for(row_bytes: Size) -> Size { row_bytes.ceil_div(span) }
+pub fn count_for(row_bytes: Size) -> Size { row_bytes.ceil_div(group_bytes) }
 
 // The spare room keeps one strip's marks out of the cache line that has the next one's.
 pub fn blank(count: Size) -> List<Marks> {
@@ -41,18 +41,28 @@ pub fn age(edit marks: [Marks]) {
 
 pub simd fn note(edit marks: [Marks], row: [u8]) {
   for number, edit group in marks {
-    part = row.chunk_up_to(number, span)
+    part = row.chunk_up_to(number, group_bytes)
     if group.recent == u64.max_value() { continue }
-
-    // A block that's cut short by the end of the row is always marked.
-    var found = u64(part.size % block_bytes != 0), end = part.size.round_down(block_bytes)
-    while end >= block_bytes {
-      end -= block_bytes
-      found = found *% 2 +% u64(not block.is_clear(part, end))
-    }
-
-    group.recent |= found
+    group.recent |= mark_group(part, at => not block.is_clear(part, at))
   }
+}
+
+// Returns a bit for each block of `part`. One that's cut short by the end of the row is always
+// marked.
+pub inline fn mark_group(part: [u8], is_marked: fn(Size) -> Bool) -> u64 {
+  var found = u64(part.size % block_bytes != 0), end = part.size.round_down(block_bytes)
+  while end >= block_bytes {
+    end -= block_bytes
+    found = found *% 2 +% u64(is_marked(end))
+  }
+
+  found
+}
+
+// Returns a bit for each block of a group that starts this many bytes before the end of its row.
+pub inline fn all_blocks(bytes_left: Size) -> u64 {
+  blocks = bytes_left.ceil_div(block_bytes)
+  if blocks < 64 { (u64(1) << blocks) - 1 } else { u64.max_value() }
 }
 
 // Works out which blocks are within `radius` pixels of a marked one.
@@ -71,8 +81,7 @@ pub fn reach(edit marks: [Marks], radius: Size, row_bytes: Size) {
       }
     }
 
-    in_row = (row_bytes - number * span).ceil_div(block_bytes)
-    marks[number].reached = if in_row < 64 { reached & ((u64(1) << in_row) - 1) } else { reached }
+    marks[number].reached = reached & all_blocks(row_bytes - number * group_bytes)
   }
 }
 
@@ -81,7 +90,7 @@ pub inline fn each_block(marks: [Marks], choose: fn(Marks) -> u64, visit: fn(Siz
   for number, group in marks {
     var left = choose(group)
     while left != 0 {
-      visit(number * span + masks.first_set_bit(left) * block_bytes)
+      visit(number * group_bytes + masks.first_set_bit(left) * block_bytes)
       left = masks.clear_first_set_bit(left)
     }
   }
@@ -91,7 +100,7 @@ pub inline fn each_block_backward(marks: [Marks], choose: fn(Marks) -> u64, visi
   for number, group in reverse marks {
     var left = choose(group).reverse_bits()
     while left != 0 {
-      visit(number * span + (63 - masks.first_set_bit(left)) * block_bytes)
+      visit(number * group_bytes + (63 - masks.first_set_bit(left)) * block_bytes)
       left = masks.clear_first_set_bit(left)
     }
   }

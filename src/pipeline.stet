@@ -2,19 +2,17 @@
 
 import ./batch { Batch, Turn }
 import ./graph { Node, Stage }
-import ./pixel
 import ./plan { Plan }
 import ./refusal { OverBudget, Refusal }
-import ./ring { Ring }
 import ./schedule { Schedule }
+import ./source { Source }
 import ./strip { Strips }
 
 pub type Pipeline {
   nodes: List<Node>,
   batch: Batch,
-  // A ring for each stage, which is empty unless it's a source. The filters' rings are in the
-  // strips.
-  sources: List<Ring>,
+  // There's one for each stage, which is empty unless that's a source.
+  sources: List<Source>,
   strips: Strips,
   transit: List<u8>,
 }
@@ -56,7 +54,7 @@ pub fn Pipeline.new(plan: Plan, budget: Int) -> Pipeline fails Refusal {
   sources = List.filled_by(plan.nodes.size, number => {
     node = plan.nodes[number]
     rows = if node.operation.is_filter() { 0 } else { layout.timetable.timings[number].ring_rows }
-    Ring.new(rows, node.stage.row_bytes())
+    Source.new(rows, node.stage.row_bytes(), layout.strips.size > 1)
   })
 
   var batch =
@@ -145,24 +143,19 @@ pub fn Pipeline.run<E>(
 
 // Returns a stage's row, unless it's in pieces among the strips.
 fn Pipeline.whole_row(self, stage: Stage, y: Size) -> [u8]? {
-  if @nodes[stage.number].operation is :source { return @sources[stage.number].row(y) }
+  if @nodes[stage.number].operation is :source { return @sources[stage.number].ring.row(y) }
   @strips.whole_row(stage, y)
 }
 
 // A failure may spoil the ring's oldest row, but by this turn nothing needs that one.
 fn Pipeline.take_in<E>(edit self, source: Stage, fill: fn(edit [u8]) fails E | BadRow)
     fails E | BadRow {
-  y = @sources[source.number].written
-  @sources[source.number].write((edit slot) => {
-    fill(edit slot)
-    if pixel.find_invalid(slot) is some(x) { fail BadRow.not_premultiplied(x, y) }
-  })
-
+  @sources[source.number].take_row(edit @transit, fill)
   @batch.reads.drop_first()
 }
 
 // Runs the filters, and starts new batches, until it's the caller's turn again.
-fn Pipeline.carry_on(edit self, make_rows: fn(edit Strips, [Turn], [Node], [Ring])) {
+fn Pipeline.carry_on(edit self, make_rows: fn(edit Strips, [Turn], [Node], [Source])) {
   claim terminates
 
   while @batch.reads.waiting().is_empty() {

@@ -1,7 +1,7 @@
 // A pixel is four bytes: red, green, blue and alpha. The colors are premultiplied by the alpha, so
 // none of them is above it. Every filter relies on that, and keeps it true.
 
-import ./block { block_bytes, scale }
+import ./block { Block, block_bytes, scale }
 
 // Converts a row from straight alpha, as PNG files have it. Opaque pixels are the same in both.
 pub simd fn premultiply(edit row: [u8]) {
@@ -70,15 +70,17 @@ pub fn find_invalid(row: [u8]) -> Size? {
 simd fn is_valid_row(row: [u8]) -> Bool {
   var excess = [u8(0); block_bytes], at: Size = 0
   while at + block_bytes <= row.size {
-    pixels = block.load(row, at)
-    for k in 0..block_bytes { excess[k] |= pixels[k].saturating_sub(pixels[k | 3]) }
+    note_excess(block.load(row, at), edit excess)
     at += block_bytes
   }
 
-  var any_excess: u8 = 0
-  for k in 0..block_bytes { any_excess |= excess[k] }
-  for x in at / 4..row.size / 4 { any_excess |= u8(not is_valid(row.load_le32(4 * x))) }
-  any_excess == 0
+  note_excess(block.load_padded(row, at), edit excess)
+  block.is_zero(excess, 0)
+}
+
+// Sets some bits of `excess` if any color is above its alpha.
+pub inline fn note_excess(pixels: Block, edit excess: Block) {
+  for k in 0..block_bytes { excess[k] |= pixels[k].saturating_sub(pixels[k | 3]) }
 }
 
 inline fn is_valid(pixel: u32) -> Bool {

@@ -8,6 +8,7 @@ import ./filter { Inputs, Workspace }
 import ./graph { Node, Stage }
 import ./layout { Layout }
 import ./ring { Ring }
+import ./source { Source }
 import ./timetable { Timing }
 
 pub type Strips { places: List<Box<Strip>?> }
@@ -31,14 +32,14 @@ pub spec fn Strips.size(self) -> Int {
   @places.sum(place => if place is some(strip) { strip.size() } else { 0 })
 }
 
-pub fn Strips.make_rows_in_order(edit self, turns: [Turn], nodes: [Node], sources: [Ring]) {
+pub fn Strips.make_rows_in_order(edit self, turns: [Turn], nodes: [Node], sources: [Source]) {
   for edit place in @places {
     if edit place is some(strip) { strip.make_rows(turns, nodes, sources) }
   }
 }
 
 // This may have to start threads, so code that never allocates can't use it.
-pub fn Strips.make_rows_side_by_side(edit self, turns: [Turn], nodes: [Node], sources: [Ring]) {
+pub fn Strips.make_rows_side_by_side(edit self, turns: [Turn], nodes: [Node], sources: [Source]) {
   if @places.size == 1 { return @make_rows_in_order(turns, nodes, sources) }
   @places.parallel_each((_, edit place) => {
     if edit place is some(strip) { strip.make_rows(turns, nodes, sources) }
@@ -111,7 +112,7 @@ spec fn Strip.size(self) -> Int {
   @rings.sum(ring => ring.size()) + @workspaces.sum(workspace => workspace.size())
 }
 
-fn Strip.make_rows(edit self, turns: [Turn], nodes: [Node], sources: [Ring]) {
+fn Strip.make_rows(edit self, turns: [Turn], nodes: [Node], sources: [Source]) {
   crops = @crops[..]
   for turn in turns {
     operation = nodes[turn.stage].operation
