@@ -17,8 +17,9 @@ type ShortRadius = Int where 1 <= it <= max_radius
 // covers a block. Both have a margin of two blocks on each side, where the edge's sums are
 // repeated.
 const margin = 32
+const margin_count = 2 * 4 * margin
 
-pub fn sum_count(row_bytes: Size) -> Size { row_bytes.round_up(block_bytes) + 2 * 4 * margin }
+pub fn sum_count(row_bytes: Size) -> Size { row_bytes.round_up(block_bytes) + margin_count }
 
 // Where a column's four sums start.
 inline fn place_of(column: Int, count: Size) -> Size {
@@ -113,7 +114,7 @@ inline fn slide(
   // last eight pairs of pixels, which are added up by doubling.
   var ones = [u16(0); 32], twos = [u16(0); 32], fours = [u16(0); 32]
   var word: Size = 0
-  while 2 * word + 64 + 256 <= sums.size {
+  while 2 * word + block_bytes + margin_count <= sums.size {
     at = 2 * word
     if at + lead + block_bytes < entering.size {
       add(edit sums, word + lead / 2, block.load(entering, at + lead))
