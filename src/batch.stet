@@ -2,20 +2,21 @@
 // doesn't involve the caller. A batch's sources go first, then its filters, and then its outputs.
 
 import ./graph { Node }
+import ./pace { Period }
 import ./schedule { Schedule }
 
 pub data Turn { stage: Size, y: Size }
 
 pub type Batch {
   pub readonly schedule: Schedule,
-  ticks: Int,
+  ticks: Period,
   pub reads: Queue,
   pub filters: Queue,
   pub writes: Queue,
 }
 
 // Starts with no turns. `nodes` says what each of the schedule's stages is.
-pub fn Batch.new(take schedule: Schedule, ticks: Int, nodes: [Node]) -> Batch {
+pub fn Batch.new(take schedule: Schedule, ticks: Period, nodes: [Node]) -> Batch {
   var reads = 0, filters = 0, writes = 0
   for number, node in nodes {
     rows = if schedule.stages[number].height == 0 {
@@ -46,12 +47,17 @@ pub spec fn Batch.is_empty(self) -> Bool {
 
 // Replaces the turns with those of the next ticks.
 pub fn Batch.refill(edit self, nodes: [Node]) {
+  claim if old @schedule.turn is not none {
+    0 <= @schedule.rows_left() < (old @schedule).rows_left()
+  }
+
   @reads.clear()
   @filters.clear()
   @writes.clear()
   first = @schedule.turn else return
   end = @schedule.stages[first].due + @ticks
   while @schedule.turn is some(stage) and @schedule.stages[stage].due < end {
+    invariant @schedule == old @schedule or 0 <= @schedule.rows_left() < (old @schedule).rows_left()
     decreases @schedule.rows_left()
 
     turn = Turn { stage, y: @schedule.stages[stage].made }

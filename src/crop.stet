@@ -6,12 +6,12 @@
 // Distances across are in the timetable's ticks. A reduction makes pixels as much wider as it makes
 // rows slower, so a stage's pixel is one period wide, and strips line up across all the stages.
 
-import ./graph { Node }
+import ./graph { Node, RowBytes }
 import ./timetable { Timing }
 
 // One stage's part of a strip. All four are in bytes, and `start` and `own_start` are within the
 // whole row.
-pub data Crop { start: Size, size: Size, own_start: Size, own_size: Size }
+pub data Crop { start: Size, size: RowBytes, own_start: Size, own_size: Size }
 
 pub fn whole(nodes: [Node]) -> List<Crop> {
   nodes.map(node => {

@@ -2,7 +2,7 @@
 
 import ./blur
 import ./crop { Crop }
-import ./graph { Operation, Stage }
+import ./graph { Operation, RowBytes, Stage }
 import ./link { Radius }
 import ./marks { Marks, marks_bytes }
 import ./overlay
@@ -15,7 +15,7 @@ import ./thicken
 // What a filter works in, apart from the rings. Its size depends on the size of the rows it makes.
 pub type Workspace { sums: List<u32>, short_sums: List<u16>, core: List<u8>, marks: List<Marks> }
 
-pub fn Workspace.new(operation: Operation, row_bytes: Size) -> Workspace {
+pub fn Workspace.new(operation: Operation, row_bytes: RowBytes) -> Workspace {
   claim result.size() == workspace_bytes(operation, row_bytes)
 
   Workspace {
@@ -30,34 +30,34 @@ pub spec fn Workspace.size(self) -> Int {
   4 * @sums.size + 2 * @short_sums.size + @core.size + marks_bytes * @marks.size
 }
 
-pub fn workspace_bytes(operation: Operation, row_bytes: Size) -> Size {
+pub fn workspace_bytes(operation: Operation, row_bytes: RowBytes) -> Size {
   4 * sum_count(operation, row_bytes)
     + 2 * short_sum_count(operation, row_bytes)
     + core_size(operation, row_bytes)
     + marks_bytes * marks_count(operation, row_bytes)
 }
 
-fn sum_count(operation: Operation, row_bytes: Size) -> Size {
+fn sum_count(operation: Operation, row_bytes: RowBytes) -> Size {
   :blur(_, radius) = operation else return 0
   if is_short_blur(radius, row_bytes) { 0 } else { blur.sum_count(row_bytes, radius) }
 }
 
-fn short_sum_count(operation: Operation, row_bytes: Size) -> Size {
+fn short_sum_count(operation: Operation, row_bytes: RowBytes) -> Size {
   :blur(_, radius) = operation else return 0
   if is_short_blur(radius, row_bytes) { short_blur.sum_count(row_bytes) } else { 0 }
 }
 
 // On a very narrow picture, a short blur's margins would take more memory than its 16 bits save.
-fn is_short_blur(radius: Radius, row_bytes: Size) -> Bool {
+fn is_short_blur(radius: Radius, row_bytes: RowBytes) -> Bool {
   1 <= radius <= short_blur.max_radius and row_bytes >= 4 * 80
 }
 
-fn core_size(operation: Operation, row_bytes: Size) -> Size {
+fn core_size(operation: Operation, row_bytes: RowBytes) -> Size {
   :thicken(_, radius) = operation else return 0
   thicken.core_size(row_bytes, radius)
 }
 
-fn marks_count(operation: Operation, row_bytes: Size) -> Size {
+fn marks_count(operation: Operation, row_bytes: RowBytes) -> Size {
   :thicken(_, radius) = operation else return 0
   thicken.marks_count(row_bytes, radius)
 }

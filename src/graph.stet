@@ -4,6 +4,7 @@ import ./link { Factor, Radius, Window }
 
 // A row takes four bytes for each pixel, and a List holds at most 2^48.
 pub type Width = Int where 1 <= it <= 1 << 46
+pub type RowBytes = Int where 0 <= it <= 1 << 48
 pub type Height = Size where it >= 1
 
 // A picture in a graph. Use it only with the graph that it came from.

@@ -4,14 +4,15 @@ import ./blur
 import ./crop { Crop, Page }
 import ./filter { workspace_bytes }
 import ./graph { Node, Operation }
+import ./pace { Period }
 import ./refusal { Refusal }
 import ./short_blur
-import ./source { source_bytes }
-import ./timetable { Timetable, Timing }
+import ./source
+import ./timetable { Timetable, Timing, countable }
 
 pub type Layout {
   pub readonly timetable: Timetable,
-  pub readonly batch_ticks: Int,
+  pub readonly batch_ticks: Period,
   // Each strip has a crop of each stage.
   pub readonly strips: List<List<Crop>>,
   // A row that passes between the caller and several strips goes through a buffer of this size.
@@ -30,6 +31,8 @@ const most_batch_rows = 4
 
 // Nothing here depends on the machine or on a picture's height, so neither do the bytes.
 pub fn Layout.new(nodes: [Node], timetable: Timetable) -> Layout fails Refusal {
+  claim if succeeds { result.adds_up(nodes) }
+
   alone = Layout.of(nodes, timetable, 1, [crop.whole(nodes)], 0)
   page = Page.of(nodes, timetable.timings) else return alone
   if not is_worth_sharing(nodes, timetable.timings, page) { return alone }
@@ -47,9 +50,11 @@ pub fn Layout.new(nodes: [Node], timetable: Timetable) -> Layout fails Refusal {
 pub fn Layout.in_batches(
   nodes: [Node],
   timetable: Timetable,
-  ticks: Int,
+  ticks: Period,
   strips: [List<Crop>],
 ) -> Layout fails Refusal {
+  claim if succeeds { result.adds_up(nodes) }
+
   roomy = timetable.with_slack(ticks - 1, link => {
     not (nodes[link.producer].operation.is_filter() and nodes[link.reader].operation.is_filter())
   })
@@ -68,29 +73,82 @@ pub fn Layout.in_batches(
 fn Layout.of(
   nodes: [Node],
   take timetable: Timetable,
-  batch_ticks: Int,
+  batch_ticks: Period,
   take strips: List<List<Crop>>,
   transit_bytes: Size,
 ) -> Layout fails Refusal {
+  claim if succeeds { result.adds_up(nodes) }
+
+  timings = timetable.timings
   record_bytes = (strips.size - 1) * nodes.size * record_size
   var bytes = transit_bytes + record_bytes
-  for number, node in nodes {
-    rows = i128(timetable.timings[number].ring_rows)
-    if node.operation.is_filter() {
-      for crops in strips {
-        size = crops[number].size
-        bytes =
-          Int.of(rows * size + workspace_bytes(node.operation, size) + bytes) else fail :too_large
-      }
-    } else {
-      bytes = Int.of(
-        source_bytes(timetable.timings[number].ring_rows, node.stage.row_bytes(), strips.size > 1)
-          + bytes
-      ) else fail :too_large
-    }
+  bytes = countable(i128(bytes) + count_source_bytes(nodes, timings, strips.size > 1))
+  spec shared_bytes = bytes
+  for at, crops in strips {
+    invariant bytes == shared_bytes + strips[..at].sum(each => strip_bytes(nodes, timings, each))
+
+    bytes = countable(i128(bytes) + count_strip_bytes(nodes, timings, crops))
   }
 
   Layout { timetable, batch_ticks, strips, transit_bytes, record_bytes, bytes }
+}
+
+pub spec fn Layout.adds_up(self, nodes: [Node]) -> Bool {
+  @timetable.timings.size == nodes.size
+    and @bytes
+      == @transit_bytes
+        + @record_bytes
+        + sources_bytes(nodes, @timetable.timings, @strips.size > 1)
+        + @strips.sum(crops => strip_bytes(nodes, @timetable.timings, crops))
+}
+
+// A source has one ring that all the strips read, and a filter has one in each strip.
+pub fn source_rows(node: Node, timing: Timing) -> Int {
+  if node.operation.is_filter() { 0 } else { timing.ring_rows }
+}
+
+pub fn filter_rows(node: Node, timing: Timing) -> Int {
+  if node.operation.is_filter() { timing.ring_rows } else { 0 }
+}
+
+pub spec fn sources_bytes(nodes: [Node], timings: [Timing], is_shared: Bool) -> Int {
+  range_list(0, min(nodes.size, timings.size)).sum(
+    number => source_rows(nodes[number], timings[number])
+      * source.bytes_per_row(nodes[number].stage.row_bytes(), is_shared)
+  )
+}
+
+pub spec fn strip_bytes(nodes: [Node], timings: [Timing], crops: [Crop]) -> Int {
+  range_list(0, min(nodes.size, min(timings.size, crops.size))).sum(
+    number => filter_rows(nodes[number], timings[number]) * crops[number].size
+      + workspace_bytes(nodes[number].operation, crops[number].size)
+  )
+}
+
+fn count_source_bytes(nodes: [Node], timings: [Timing], is_shared: Bool) -> Int fails Refusal {
+  require timings.size == nodes.size
+  claim if succeeds { result == sources_bytes(nodes, timings, is_shared) }
+
+  var total = 0
+  for number, node in nodes {
+    rows = i128(source_rows(node, timings[number]))
+    total = countable(rows * source.bytes_per_row(node.stage.row_bytes(), is_shared) + total)
+  }
+
+  total
+}
+
+fn count_strip_bytes(nodes: [Node], timings: [Timing], crops: [Crop]) -> Int fails Refusal {
+  require timings.size == nodes.size, crops.size == nodes.size
+  claim if succeeds { result == strip_bytes(nodes, timings, crops) }
+
+  var total = 0
+  for number, node in nodes {
+    (rows, size) = (i128(filter_rows(node, timings[number])), crops[number].size)
+    total = countable(rows * size + workspace_bytes(node.operation, size) + total)
+  }
+
+  total
 }
 
 // A strip of about 2,000 pixels keeps its rings in one core's cache.

@@ -2,6 +2,7 @@
 
 import ./batch { Batch, Turn }
 import ./graph { Node, Stage }
+import ./layout { source_rows }
 import ./plan { Plan }
 import ./refusal { OverBudget, Refusal }
 import ./schedule { Schedule }
@@ -45,7 +46,7 @@ BadRow is Shown {
 // Allocates all the buffers that the run will need, unless they come to more than `budget` bytes.
 pub fn Pipeline.new(plan: Plan, budget: Int) -> Pipeline fails Refusal {
   claim fails == (plan.bytes > budget)
-  tested claim if succeeds {
+  claim if succeeds {
     result.buffer_bytes() + plan.layout.record_bytes == plan.bytes
   }
 
@@ -53,8 +54,11 @@ pub fn Pipeline.new(plan: Plan, budget: Int) -> Pipeline fails Refusal {
   layout = plan.layout
   sources = List.filled_by(plan.nodes.size, number => {
     node = plan.nodes[number]
-    rows = if node.operation.is_filter() { 0 } else { layout.timetable.timings[number].ring_rows }
-    Source.new(rows, node.stage.row_bytes(), layout.strips.size > 1)
+    Source.new(
+      source_rows(node, layout.timetable.timings[number]),
+      node.stage.row_bytes(),
+      layout.strips.size > 1,
+    )
   })
 
   var batch =
@@ -65,11 +69,16 @@ pub fn Pipeline.new(plan: Plan, budget: Int) -> Pipeline fails Refusal {
 }
 
 spec fn Pipeline.buffer_bytes(self) -> Int {
-  @sources.sum(source => source.size()) + @strips.size() + @transit.size
+  range_list(0, @sources.size).sum(number => @sources[number].size())
+    + @strips.size()
+    + @transit.size
 }
 
 // Says what the pipeline is waiting for. The answer stays the same until that's been done.
 pub fn Pipeline.status(self) -> Status {
+  claim (result is :done)
+    == (@batch.reads.waiting().is_empty() and @batch.writes.waiting().is_empty())
+
   if @batch.reads.waiting().first() is some(turn) {
     return :needs(@nodes[turn.stage].stage, turn.y)
   }
@@ -82,6 +91,7 @@ pub fn Pipeline.status(self) -> Status {
 // Supplies the row that's needed.
 pub fn Pipeline.push(edit self, source: Stage, row: [u8]) fails BadRow {
   claim never allocates
+  claim terminates
   claim if fails { @batch == old @batch }
 
   if not (@status() is :needs(needed, _) and needed == source) { fail :out_of_turn }
@@ -93,6 +103,7 @@ pub fn Pipeline.push(edit self, source: Stage, row: [u8]) fails BadRow {
 // Takes the row that's ready, by copying it into `row`.
 pub fn Pipeline.pull(edit self, output: Stage, edit row: [u8]) fails BadRow {
   claim never allocates
+  claim terminates
   claim if fails { self == old self }
 
   :ready(ready, y) = @status() else fail :out_of_turn
@@ -116,11 +127,12 @@ pub fn Pipeline.run<E>(
   read: fn(Stage, Size, edit [u8]) fails E | BadRow,
   write: fn(Stage, Size, [u8]) fails E | BadRow,
 ) fails E | BadRow {
-  tested claim if succeeds {
+  claim if succeeds {
     @batch.is_empty() and every stage in @batch.schedule.stages { stage.made == stage.height }
   }
 
   loop {
+    @carry_on(Strips.make_rows_side_by_side)
     match @status() {
       :needs(source, y) => @take_in(source, (edit slot) => read(source, y, edit slot))
       :ready(output, y) => {
@@ -136,8 +148,6 @@ pub fn Pipeline.run<E>(
       }
       :done => return
     }
-
-    @carry_on(Strips.make_rows_side_by_side)
   }
 }
 
@@ -156,9 +166,13 @@ fn Pipeline.take_in<E>(edit self, source: Stage, fill: fn(edit [u8]) fails E | B
 
 // Runs the filters, and starts new batches, until it's the caller's turn again.
 fn Pipeline.carry_on(edit self, make_rows: fn(edit Strips, [Turn], [Node], [Source])) {
-  claim terminates
+  claim if @batch.reads.waiting().is_empty() and @batch.writes.waiting().is_empty() {
+    @batch.is_empty() and @batch.schedule.turn is none
+  }
 
   while @batch.reads.waiting().is_empty() {
+    decreases @batch.schedule.rows_left()
+
     if not @batch.filters.waiting().is_empty() {
       make_rows(edit @strips, @batch.filters.waiting(), @nodes, @sources)
       @batch.filters.clear()

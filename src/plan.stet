@@ -14,6 +14,7 @@ pub type Plan {
   // The size of all the buffers that a pipeline will allocate.
   pub readonly bytes: Int,
 }
+  claim @bytes == @layout.bytes and @layout.adds_up(@nodes)
 
 // Plans the stages that the outputs depend on. The others get no memory, and are never run.
 pub fn Plan.new(graph: Graph, outputs: [Stage]) -> Plan fails Refusal {

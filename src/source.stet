@@ -20,7 +20,7 @@ pub type Source {
 }
 
 pub fn Source.new(rows: Size, row_bytes: Size, is_shared: Bool) -> Source {
-  claim result.size() == source_bytes(rows, row_bytes, is_shared)
+  claim result.size() == rows * bytes_per_row(row_bytes, is_shared)
 
   drawn = List.filled(rows * words_per_row(row_bytes, is_shared), u64(0))
   Source { ring: Ring.new(rows, row_bytes), drawn, is_mostly_clear: false }
@@ -28,8 +28,8 @@ pub fn Source.new(rows: Size, row_bytes: Size, is_shared: Bool) -> Source {
 
 pub spec fn Source.size(self) -> Int { @ring.size() + 8 * @drawn.size }
 
-pub fn source_bytes(rows: Size, row_bytes: Size, is_shared: Bool) -> i128 {
-  i128(rows) * (row_bytes + 8 * words_per_row(row_bytes, is_shared))
+pub fn bytes_per_row(row_bytes: Size, is_shared: Bool) -> Int {
+  row_bytes + 8 * words_per_row(row_bytes, is_shared)
 }
 
 fn words_per_row(row_bytes: Size, is_shared: Bool) -> Size {

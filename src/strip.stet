@@ -6,7 +6,7 @@ import ./block { block_bytes }
 import ./crop { Crop }
 import ./filter { Inputs, Workspace }
 import ./graph { Node, Stage }
-import ./layout { Layout }
+import ./layout { Layout, filter_rows, strip_bytes }
 import ./ring { Ring }
 import ./source { Source }
 import ./timetable { Timing }
@@ -19,8 +19,14 @@ pub type Strips { places: List<Box<Strip>?> }
 const spacing = 16
 
 pub fn Strips.new(nodes: [Node], layout: Layout) -> Strips {
+  spec timings = layout.timetable.timings
+  claim result.size() == layout.strips.sum(crops => strip_bytes(nodes, timings, crops))
+
   var places = List<Box<Strip>?>()
-  for crops in layout.strips {
+  for at, crops in layout.strips {
+    invariant places.sum(size_of)
+      == layout.strips[..at].sum(each => strip_bytes(nodes, timings, each))
+
     places.push(Box.of(Strip.new(nodes, layout.timetable.timings, crops)))
     if layout.strips.size > 1 { places.grow_by(spacing - 1, none) }
   }
@@ -28,8 +34,10 @@ pub fn Strips.new(nodes: [Node], layout: Layout) -> Strips {
   Strips { places }
 }
 
-pub spec fn Strips.size(self) -> Int {
-  @places.sum(place => if place is some(strip) { strip.size() } else { 0 })
+pub spec fn Strips.size(self) -> Int { @places.sum(size_of) }
+
+spec fn size_of(place: Box<Strip>?) -> Int {
+  if place is some(strip) { strip.size() } else { 0 }
 }
 
 pub fn Strips.make_rows_in_order(edit self, turns: [Turn], nodes: [Node], sources: [Source]) {
@@ -98,18 +106,21 @@ fn Strips.piece(self, number: Size, stage: Stage, y: Size) -> [u8] {
 type Strip { crops: List<Crop>, rings: List<Ring>, workspaces: List<Workspace> }
 
 fn Strip.new(nodes: [Node], timings: [Timing], crops: [Crop]) -> Strip {
-  rings = List.filled_by(nodes.size, number => {
-    is_here = nodes[number].operation.is_filter()
-    Ring.new(if is_here { timings[number].ring_rows } else { 0 }, crops[number].size)
-  })
+  require timings.size == nodes.size, crops.size == nodes.size
+  claim result.size() == strip_bytes(nodes, timings, crops)
 
+  rings = List.filled_by(
+    nodes.size,
+    number => Ring.new(filter_rows(nodes[number], timings[number]), crops[number].size),
+  )
   workspaces =
     List.filled_by(nodes.size, number => Workspace.new(nodes[number].operation, crops[number].size))
   Strip { crops, rings, workspaces }
 }
 
 spec fn Strip.size(self) -> Int {
-  @rings.sum(ring => ring.size()) + @workspaces.sum(workspace => workspace.size())
+  range_list(0, min(@rings.size, @workspaces.size))
+    .sum(number => @rings[number].size() + @workspaces[number].size())
 }
 
 fn Strip.make_rows(edit self, turns: [Turn], nodes: [Node], sources: [Source]) {

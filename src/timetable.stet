@@ -140,4 +140,4 @@ fn with_rings(links: [Link], periods: [Period], delays: [Int]) -> Timetable fail
   Timetable { links, timings }
 }
 
-fn countable(number: i128) -> Int fails Refusal { Int.of(number) else fail :too_large }
+pub fn countable(number: i128) -> Int fails Refusal { Int.of(number) else fail :too_large }
