@@ -1,0 +1,20 @@
+#!/bin/sh
+# Runs the studio's pan in an optimized build, where the vector code and the threads are real.
+# The checksums are those of the first version of the package, which had neither strips nor marks.
+set -eu
+folder=$(mktemp -d)
+trap 'rm -rf "$folder"' EXIT
+stet build bench/pan.stet -o "$folder/pan" >/dev/null
+
+check() {
+  checksum=$1
+  shift
+  [ "$("$folder/pan" "$@")" = "checksum $checksum" ] || { echo "the pan of $* is wrong"; exit 1; }
+}
+
+check 5554a6eb 8192 60000
+check 7456d4ab 8192 3000 10
+check f9856f03 4099 6000
+check 3064c93e 1000000 40
+check 16753364 7 200000
+STET_CORES=1 check f9856f03 4099 6000
