@@ -12,12 +12,19 @@ const max_small_factor = 11
 // How many columns' sums are collected at once. It's few enough to stay in the nearest cache.
 const batch_size = 2048
 
+// This much of a row takes less time to average than a batch does to set up.
+const few_bytes = 32
+
 pub fn make_row(input: Band, height: Size, factor: Factor, y: Size, edit out: [u8]) {
   top = y * factor
   bottom = min(top + factor, height)
   if factor == 1 { return out.copy_from(input.row(y)) }
   if factor == 2 {
     return halve(input.row(top), input.row(bottom - 1), edit out)
+  }
+
+  if input.row_bytes <= few_bytes {
+    return average_plainly(input, top, bottom, factor, 0, edit out)
   }
 
   var done = 0
@@ -27,8 +34,35 @@ pub fn make_row(input: Band, height: Size, factor: Factor, y: Size, edit out: [u
   }
 
   // This leaves a narrow block at the right edge, or all of them if they're large.
-  if 4 * done < out.size {
+  if input.row_bytes - 4 * done * factor <= few_bytes {
+    average_plainly(input, top, bottom, factor, done, edit out)
+  } else {
     average_any_blocks(input, top, bottom, factor, done, edit out)
+  }
+}
+
+// Averages the blocks from number `first` on, a pixel at a time.
+fn average_plainly(
+  input: Band,
+  top: Size,
+  bottom: Size,
+  factor: Factor,
+  first: Size,
+  edit out: [u8],
+) {
+  for x in first..out.size / 4 {
+    (left, right) = (4 * x * factor, min(4 * (x + 1) * factor, input.row_bytes))
+    var totals = [0; 4]
+    for input_y in top..bottom {
+      pixels = input.row(input_y)[left..right]
+      for column in 0..pixels.size / 4 {
+        for k in 0..4 { totals[k] += pixels[4 * column + k] }
+      }
+    }
+
+    for k in 0..4 {
+      out[4 * x + k] = average(totals[k], (bottom - top) * (right - left) / 4)
+    }
   }
 }
 

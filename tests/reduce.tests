@@ -26,7 +26,8 @@ test "a reduction carries on from one batch of pixels to the next" {
 
 // 11 is the last factor that's added up in 16 bits, and a batch is 512 pixels.
 test "large blocks are exact, even white ones that are wider than a batch" {
-  (width, height, factor) = each((530, 12, 11), (530, 13, 12), (1100, 3, 512), (1100, 3, 700))
+  (width, height, factor) =
+    each((530, 12, 11), (538, 12, 11), (530, 13, 12), (1100, 3, 512), (1100, 3, 700))
   var scene = Scene {}
   paint = scene.source(each(noise(width, height, 6), draw(width, height, (_, _, _) => 255)))
   small = scene.reduce(paint, factor)
