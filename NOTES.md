@@ -1,7 +1,10 @@
 # Notes
 
 ## Open questions about the spec
-SPEC.md names the filters and doesn't define them. These are the readings that were chosen.
+SPEC.md names the filters and doesn't define them, and doesn't mention cores. These are the readings that were chosen.
+- **May strips overlap?** The spec says that no row is computed twice. Each still is made once, but
+  in a wide graph it's made in pieces, and the few columns within the filters' reach of a cut are
+  worked out on both sides of it: 3.5% of the studio's pan. That's what lets cores share the work.
 - **What is a pixel?** Four bytes of premultiplied RGBA, since layers need transparency, and a blur
   of straight alpha would bleed hidden colors. There are no 16-bit or floating-point pixels.
 - **Which blur?** A square box that repeats the edge pixels. Three in a row are close to a Gaussian.
@@ -10,7 +13,8 @@ SPEC.md names the filters and doesn't define them. These are the readings that w
 - **What does the budget cover?** Every buffer of pixels or sums. It leaves out the caller's own
   buffers, and the bookkeeping, which is a fixed amount for each stage.
 - **Must the rings be the smallest possible?** Each is as short as its readers allow with the delays
-  that were chosen. Other delays could sometimes save a few rows in all.
+  that were chosen. Other delays could sometimes save a few rows in all. With strips, that includes
+  room for a source to run a batch ahead, and for an output to wait a batch behind.
 
 ## Rules that must always hold
 1. My picture comes out just as if each filter had processed the whole image, edges included.
@@ -21,6 +25,9 @@ SPEC.md names the filters and doesn't define them. These are the readings that w
 6. A row that's refused changes nothing, so I can supply it again.
 
 ## Other rules
+- No graph needs more bytes than it did in the first version, so a budget that passed then still
+  does. A graph stays on one core if strips wouldn't fit in that, however large its budget.
+- The row that `read` is given may hold anything, including another stage's pixels.
 - A stage that no output depends on gets no memory and is never run. If it's a source, its rows are
   never asked for.
 - An output that's listed twice is delivered once.

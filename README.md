@@ -51,7 +51,13 @@ alone. A window can be at most 2^24 rows tall, which is what its 32-bit sums can
 ## Planning and running
 `Plan.new` allocates no pixels. `plan.ring_rows(stage)` is how many rows a stage remembers, and
 `plan.bytes` is the size of all the rings and the filters' working buffers, which is what the budget
-limits. Bookkeeping adds under 1 KB for each stage.
+limits. It's the same on every machine. Bookkeeping adds under 1 KB for each stage.
+
+A wide graph with enough work in it is cut into 4 to 32 upright strips, and `run` shares those among
+the cores. Your `read` and `write` are still called one at a time, on your own thread. `push` and
+`pull` use only that thread, so **prefer `run` for speed.** `STET_CORES` limits the cores. With
+strips, the sources' and outputs' rings have up to three more rows of the finest picture, and
+`plan.bytes` includes those and the strips' own bookkeeping.
 
 The pipeline chooses the order of rows: each source and output goes from top to bottom, but one may
 run ahead of another. If `read` or `write` fails, calling `run` again carries on from that row. To
@@ -64,32 +70,42 @@ keep the loop in your own code, ask `pipeline.status()` and do as it says:
 | `:done` | Nothing. A pipeline runs once, and a plan can start any number of them. |
 
 ## Speed
-bench/ times a picture of 8,192 by 20,000 pixels. These are millions of source pixels a second, on
-one core of a Xeon server.
+bench/pan.stet times a studio's pan: two sources of 8,192 by 60,000 pixels, eleven filters and three
+outputs. On four cores of a shared Xeon server it takes 1.1 to 1.5 s, and on one about 2.4 s, with
+5,091 KiB of buffers. It takes about 30% longer without AVX-512.
 
-| Blur, radius 2 or 50 | Thicken 2 | Thicken 50 | Reduce 2 | Reduce 3 | Overlay | Six stages |
-|-|-|-|-|-|-|-|
-| 350 | 550 | 35 | 2,600 | 700 | 1,100 | 100 |
+bench/main.stet times an opaque picture of 8,192 by 20,000 pixels. These are millions of source
+pixels a second. The six stages use four cores, and the others one.
 
-Thickening takes longer as its radius grows. A blur doesn't, until a radius of 1,448, where it
-changes to slower 64-bit arithmetic.
+| Blur 2 | Blur 50 | Thicken 2 | Thicken 50 | Reduce 2 | Reduce 3 | Overlay | Six stages |
+|-|-|-|-|-|-|-|-|
+| 1,300 | 590 | 1,150 | 400 | 5,400 | 3,500 | 2,600 | 700 |
+
+A blur's time doesn't grow with its radius, apart from two steps to wider arithmetic, at 25 and at
+1,448. Thickening's grows with the square root of its radius. Thickening and overlays pass over the
+clear parts of a picture, so line art is quicker than this.
 
 ## What's proved and what's tested
 Proved, for any timetable that the planner makes and any heights:
-- When a stage's turn comes, every row of its window has been made and is still within its input's
-  ring. The row that a stage overwrites is in no window that's still to come.
-- Each turn makes the next row of one stage, and a run that succeeds has given every planned row
-  its turn. The filters never loop forever.
+- If turns are taken in the timetable's order, then on a stage's turn every row of its window has
+  been made and is still within its input's ring, and the row that it overwrites is in no window
+  that's still to come. The filters keep that order. Sources and outputs are moved to the two ends
+  of a batch of turns, and that their rings allow for this is only tested.
+- Each turn makes the next row of one stage. A run that succeeds has handed out a turn for every
+  planned row, and has none left waiting.
 - Writing to a ring changes none of its rows but the oldest.
 - A pipeline is refused exactly when `plan.bytes` is over the budget. Otherwise its buffers start
-  at just that size, and `push` and `pull` never allocate.
+  at just that size, less what's counted for the strips' bookkeeping.
+- `push` and `pull` never allocate, and never loop forever.
 
 Checked as it runs: each read of a ring panics unless the ring holds that very row.
 
 Only tested:
 - The pixels. Each filter, and random graphs of them, are compared with a plain version that works
-  on whole pictures (tests/whole.tests).
+  on whole pictures (tests/whole.tests). Random graphs in strips are compared with the same graphs
+  uncut, and test/pan.sh checks the whole pan with real threads.
 - That each filter's window is described correctly to the planner, and that graphs with consistent
   speeds are accepted.
-- That no ring has a row to spare, that `plan.bytes` is the same at any height, and that a run
-  carries on correctly after a refused row.
+- That no ring has a row to spare unless there are strips, that `plan.bytes` is the same at any
+  height, and that a run carries on correctly after a refused row.
+- That `run` ends, and allocates no buffer. The runtime may start threads for it.

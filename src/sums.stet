@@ -1,7 +1,7 @@
 // Adding up pixels and averaging them, for blurs and reductions.
 //
-// The loops wrap only so that they're vectorized. A column has at most `max_window_rows` bytes in
-// it, and a Divisor's window at most `max_fast_area`, so every true sum fits in 32 bits.
+// The 32-bit loops wrap only so that they're vectorized. A column has at most `max_window_rows`
+// bytes in it, and a Divisor's window at most `max_fast_area`, so every true sum fits in 32 bits.
 
 pub simd fn add_row(edit sums: [u32], row: [u8]) {
   require sums.size == row.size
