@@ -56,7 +56,7 @@ limits. It's the same on every machine. Bookkeeping adds under 1 KB for each sta
 A wide graph with enough work in it is cut into 4 to 32 upright strips, and `run` shares those among
 the cores. Your `read` and `write` are still called one at a time, on your own thread. `push` and
 `pull` use only that thread, so **prefer `run` for speed.** `STET_CORES` limits the cores. With
-strips, the sources' and outputs' rings have up to three more rows of the finest picture, and
+strips, the sources' and outputs' rings have a few more rows, for a batch of turns, and
 `plan.bytes` includes those and the strips' own bookkeeping.
 
 The pipeline chooses the order of rows: each source and output goes from top to bottom, but one may
