@@ -11,7 +11,7 @@ SPEC.md names the filters and doesn't define them, and doesn't mention cores. Th
 - **What is a line?** Whatever is darker or more opaque than its surroundings.
 - **Can an overlay be offset?** No. Its two pictures have the same size.
 - **What does the budget cover?** Every buffer of pixels or sums. It leaves out the caller's own
-  buffers, and the bookkeeping, which is a fixed amount for each stage.
+  buffers, and the bookkeeping, which is a fixed amount for each stage and strip.
 - **Must the rings be the smallest possible?** Each is as short as its readers allow with the delays
   that were chosen. Other delays could sometimes save a few rows in all. With strips, that includes
   room for a source to run a batch ahead, and for an output to wait a batch behind.

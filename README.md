@@ -51,7 +51,7 @@ alone. A window can be at most 2^24 rows tall, which is what its 32-bit sums can
 ## Planning and running
 `Plan.new` allocates no pixels. `plan.ring_rows(stage)` is how many rows a stage remembers, and
 `plan.bytes` is the size of all the rings and the filters' working buffers, which is what the budget
-limits. It's the same on every machine. Bookkeeping adds under 1 KB for each stage.
+limits. It's the same on every machine. Bookkeeping adds under 1 KB for each stage and strip.
 
 A wide graph with enough work in it is cut into 4 to 32 upright strips, and `run` shares those among
 the cores. Your `read` and `write` are still called one at a time, on your own thread. `push` and

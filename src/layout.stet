@@ -17,8 +17,8 @@ pub type Layout {
   pub readonly strips: List<List<Crop>>,
   // A row that passes between the caller and several strips goes through a buffer of this size.
   pub readonly transit_bytes: Size,
-  // What the strips after the first take to keep track of their stages. It's counted so that the
-  // bookkeeping that a budget leaves out doesn't grow with them.
+  // What the strips after the first take to keep track of their stages. It's counted so that a
+  // budget leaves out little more bookkeeping than it does with one strip.
   pub readonly record_bytes: Size,
   pub readonly bytes: Int,
 }

@@ -57,6 +57,8 @@ pub fn Source.take_row<E>(edit self, edit transit: [u8], fill: fn(edit [u8]) fai
 
 // Goes by a few pixels. A wrong guess only costs time.
 fn looks_mostly_clear(row: [u8]) -> Bool {
+  require row.size >= 4, row.size % 4 == 0
+
   var clear = 0
   for sample in 0..31 { clear += Int(row[(sample * row.size / 31) | 3] == 0) }
   clear >= 25
