@@ -1,6 +1,7 @@
 // Sixteen pixels at a time, which is one vector with AVX-512 and two with AVX2.
 
 import masks
+import ./exact { scaled }
 
 pub const block_bytes = 64
 
@@ -101,7 +102,8 @@ pub inline fn weave_pixels(even: Words, odd: Words) -> Block {
 
 // Returns value * fraction / 255, to the nearest whole number.
 pub inline fn scale(value: u16, fraction: u16) -> u16 {
-  claim if value <= 255 and fraction <= 255 { result == (Int(value) * fraction + 127) / 255 }
+  proved require value <= 255, fraction <= 255
+  claim result == scaled(value, fraction)
 
   u16.wrap((u32(value *% fraction +% 128) * 257) >> 16)
 }
