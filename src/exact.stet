@@ -5,4 +5,18 @@ pub spec fn nearest(numerator: Int, denominator: Int) -> Int {
   if denominator <= 0 { 0 } else { (2 * numerator + denominator) / (2 * denominator) }
 }
 
-pub spec fn scaled(value: Int, fraction: Int) -> Int { nearest(value * fraction, 255) }
+pub spec fn scaled(value: Int, fraction: Int) -> Int {
+  claim if 0 <= value <= 255 and 0 <= fraction <= 255 { 0 <= result <= min(value, fraction) }
+  claim if fraction == 255 and value >= 0 { result == value }
+  claim if value == 255 and fraction >= 0 { result == fraction }
+
+  nearest(value * fraction, 255)
+}
+
+// Where the alpha is, of the pixel that has byte i.
+pub spec fn alpha_of(i: Int) -> Int { i - i % 4 + 3 }
+
+// No color is above its alpha.
+pub spec fn is_premultiplied(row: [u8]) -> Bool {
+  row.size % 4 == 0 and every i in 0..row.size { row[i] <= row[alpha_of(i)] }
+}
