@@ -31,6 +31,15 @@ pub fn Operation.inputs(self) -> List<Stage> {
   }
 }
 
+pub spec fn Operation.reads(self, number: Int) -> Bool {
+  match self {
+    :source => false
+    :blur(input, _) | :thicken(input, _) | :reduce(input, _) | :output(input) =>
+      input.number == number
+    :overlay(top, bottom, _) => top.number == number or bottom.number == number
+  }
+}
+
 pub fn Operation.is_filter(self) -> Bool { self is not :source | :output(_) }
 
 pub fn Operation.window(self) -> Window {
@@ -43,7 +52,52 @@ pub fn Operation.window(self) -> Window {
 
 pub data Node { stage: Stage, operation: Operation }
 
-pub type Graph { nodes: List<Node> }
+// Each node reads pictures that came before it, and has the size that its operation gives them.
+pub spec fn is_graph(nodes: [Node]) -> Bool {
+  every number, node in nodes {
+    node.stage.number == number
+      and node.operation.gives(node.stage.width, node.stage.height)
+      and node.operation.reads_among(nodes, number)
+  }
+}
+
+spec fn Operation.gives(self, width: Int, height: Int) -> Bool {
+  match self {
+    :source => true
+    :blur(input, _) | :thicken(input, _) | :output(input) =>
+      input.width == width and input.height == height
+    :reduce(input, factor) =>
+      is_reduced(input.width, factor, width) and is_reduced(input.height, factor, height)
+    :overlay(top, bottom, _) => top.width == width
+      and top.height == height
+      and bottom.width == width
+      and bottom.height == height
+  }
+}
+
+pub spec fn is_reduced(size: Int, factor: Int, reduced: Int) -> Bool {
+  (reduced - 1) * factor < size <= reduced * factor
+}
+
+spec fn Operation.reads_among(self, nodes: [Node], count: Int) -> Bool {
+  match self {
+    :source => true
+    :blur(input, _) | :thicken(input, _) | :reduce(input, _) | :output(input) =>
+      input.number < count and has_picture(nodes, input)
+    :overlay(top, bottom, _) => max(top.number, bottom.number) < count
+      and has_picture(nodes, top)
+      and has_picture(nodes, bottom)
+  }
+}
+
+fn has_picture(nodes: [Node], stage: Stage) -> Bool {
+  stage.number < nodes.size
+    and nodes[stage.number].stage == stage
+    and nodes[stage.number].operation is not :output(_)
+}
+
+pub type Graph { internal readonly nodes: List<Node> }
+  claim is_graph(@nodes)
 
 pub fn Graph.new() -> Graph { Graph { nodes: [] } }
 
@@ -86,8 +140,11 @@ DifferentSizes is Shown {
 }
 
 fn Graph.add(edit self, width: Width, height: Height, operation: Operation) -> Stage {
-  for input in operation.inputs() {
-    if @nodes.get(input.number)?.stage != input { panic("the stage is from another graph") }
+  proved require operation.gives(width, height)
+  claim @nodes == old @nodes + [Node { stage: result, operation }]
+
+  if not operation.inputs().all(input => has_picture(@nodes, input)) {
+    panic("the stage is from another graph")
   }
 
   stage = Stage { number: @nodes.size, width, height }
@@ -97,6 +154,9 @@ fn Graph.add(edit self, width: Width, height: Height, operation: Operation) -> S
 
 // Returns the graph's nodes, followed by one for each of the outputs.
 pub fn nodes_with_outputs(take graph: Graph, outputs: [Stage]) -> List<Node> {
+  claim is_graph(result) and graph.nodes.is_prefix_of(result)
+  claim every output in outputs { result.any(node => node.operation == :output(output)) }
+
   for output in Set.of(outputs) { _ = graph.add(output.width, output.height, :output(output)) }
   take graph.nodes
 }

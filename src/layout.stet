@@ -8,7 +8,8 @@ import ./pace { Period }
 import ./refusal { Refusal }
 import ./short_blur
 import ./source
-import ./timetable { Timetable, Timing, countable }
+import ./timetable { Timetable, Timing, countable, only_grew }
+import ./wiring { has_links, is_timed }
 
 pub type Layout {
   pub readonly timetable: Timetable,
@@ -31,7 +32,10 @@ const most_batch_rows = 4
 
 // Nothing here depends on the machine or on a picture's height, so neither do the bytes.
 pub fn Layout.new(nodes: [Node], timetable: Timetable) -> Layout fails Refusal {
-  claim if succeeds { result.adds_up(nodes) }
+  proved require timetable.timings.size == nodes.size, has_links(nodes, timetable.links)
+  claim if succeeds {
+    result.suits(nodes) and only_grew(result.timetable.timings, timetable.timings)
+  }
 
   alone = Layout.of(nodes, timetable, 1, [crop.whole(nodes)], 0)
   page = Page.of(nodes, timetable.timings) else return alone
@@ -53,7 +57,10 @@ pub fn Layout.in_batches(
   ticks: Period,
   strips: [List<Crop>],
 ) -> Layout fails Refusal {
-  claim if succeeds { result.adds_up(nodes) }
+  proved require timetable.timings.size == nodes.size, has_links(nodes, timetable.links)
+  claim if succeeds {
+    result.suits(nodes) and only_grew(result.timetable.timings, timetable.timings)
+  }
 
   roomy = timetable.with_slack(ticks - 1, link => {
     not (nodes[link.producer].operation.is_filter() and nodes[link.reader].operation.is_filter())
@@ -77,7 +84,8 @@ fn Layout.of(
   take strips: List<List<Crop>>,
   transit_bytes: Size,
 ) -> Layout fails Refusal {
-  claim if succeeds { result.adds_up(nodes) }
+  proved require is_timed(nodes, timetable.timings, batch_ticks)
+  claim if succeeds { result.suits(nodes) and result.timetable == timetable }
 
   timings = timetable.timings
   record_bytes = (strips.size - 1) * nodes.size * record_size
@@ -93,7 +101,11 @@ fn Layout.of(
   Layout { timetable, batch_ticks, strips, transit_bytes, record_bytes, bytes }
 }
 
-pub spec fn Layout.adds_up(self, nodes: [Node]) -> Bool {
+pub spec fn Layout.suits(self, nodes: [Node]) -> Bool {
+  @adds_up(nodes) and is_timed(nodes, @timetable.timings, @batch_ticks)
+}
+
+spec fn Layout.adds_up(self, nodes: [Node]) -> Bool {
   @timetable.timings.size == nodes.size
     and @bytes
       == @transit_bytes

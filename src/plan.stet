@@ -1,10 +1,11 @@
 // What a graph will need, worked out before any pixels are allocated.
 
-import ./graph { Graph, Node, Stage, nodes_with_outputs }
+import ./graph { Graph, Node, Stage, is_graph, nodes_with_outputs }
 import ./layout { Layout }
 import ./link { Link }
 import ./refusal { Refusal }
 import ./timetable { Timetable }
+import ./wiring { has_heights, has_link, has_links }
 
 pub type Plan {
   internal readonly nodes: List<Node>,
@@ -14,22 +15,39 @@ pub type Plan {
   // The size of all the buffers that a pipeline will allocate.
   pub readonly bytes: Int,
 }
-  claim @bytes == @layout.bytes and @layout.adds_up(@nodes)
+  claim @bytes == @layout.bytes and @layout.suits(@nodes)
+  claim is_graph(@nodes) and has_heights(@nodes, @layout.timetable.timings, @heights)
 
 // Plans the stages that the outputs depend on. The others get no memory, and are never run.
 pub fn Plan.new(graph: Graph, outputs: [Stage]) -> Plan fails Refusal {
-  var nodes = nodes_with_outputs(graph, outputs), links = List<Link>()
-  heights = heights_to_make(nodes)
-  for reader, edit node in nodes {
-    // What isn't needed becomes a source of no rows, which reads nothing and has no workspace.
-    if heights[reader] == 0 { node.operation = :source }
-    for input in node.operation.inputs() {
-      links.push(Link { producer: input.number, reader, window: node.operation.window() })
+  // Every output is planned, and each stage that's run does what the graph says.
+  claim if succeeds {
+    every output in outputs { result.nodes.any(node => node.operation == :output(output)) }
+  }
+
+  claim if succeeds {
+    graph.nodes.size <= result.nodes.size and every number, node in graph.nodes {
+      result.heights[number] == 0 or result.nodes[number] == node
     }
   }
 
+  all = nodes_with_outputs(graph, outputs)
+  heights = heights_to_make(all)
+
+  // What isn't needed becomes a source of no rows, which reads nothing and has no workspace.
+  nodes = List.filled_by(all.size, number => {
+    if heights[number] == 0 { Node { ..all[number], operation: :source } } else { all[number] }
+  })
+
+  prove every number, node in all {
+    if node.operation is :output(_) { nodes[number] == node }
+  }
+
+  links = links_between(nodes)
+
   // allow(slow-guard): The links are checked once for each plan.
   timetable = Timetable.new(nodes.map(node => node.stage.row_bytes()), links)
+  prove has_heights(nodes, timetable.timings, heights)
   layout = Layout.new(nodes, timetable)
   Plan { bytes: layout.bytes, nodes, heights, layout }
 }
@@ -42,12 +60,46 @@ pub fn Plan.ring_rows(self, stage: Stage) -> Int {
 }
 
 fn heights_to_make(nodes: [Node]) -> List<Size> {
+  proved require is_graph(nodes)
+  claim result.size == nodes.size and every number in 0..nodes.size {
+    is_needed = nodes[number].operation is :output(_) or is_read(nodes, result, number, 0)
+    result[number] == if is_needed { nodes[number].stage.height } else { 0 }
+  }
+
   var heights = List<Size>.filled(nodes.size, 0)
   for number, node in reverse nodes {
+    invariant heights.size == nodes.size and every other in 0..nodes.size {
+      is_needed = (other >= number and nodes[other].operation is :output(_))
+        or is_read(nodes, heights, other, number)
+      heights[other] == if is_needed { nodes[other].stage.height } else { 0 }
+    }
+
     if node.operation is :output(_) { heights[number] = node.stage.height }
     if heights[number] == 0 { continue }
     for input in node.operation.inputs() { heights[input.number] = input.height }
   }
 
   heights
+}
+
+// Whether a stage from `first` on has rows to make, and reads this one.
+spec fn is_read(nodes: [Node], heights: [Size], number: Int, first: Int) -> Bool {
+  any reader in max(first, 0)..min(nodes.size, heights.size) {
+    heights[reader] > 0 and nodes[reader].operation.reads(number)
+  }
+}
+
+fn links_between(nodes: [Node]) -> List<Link> {
+  claim has_links(nodes, result)
+
+  var links = List<Link>()
+  for reader, node in nodes {
+    invariant has_links(nodes[..reader], links)
+
+    window = node.operation.window()
+    links.append(node.operation.inputs()
+      .map(input => Link { producer: input.number, reader, window }))
+  }
+
+  links
 }

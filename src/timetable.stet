@@ -23,6 +23,11 @@ pub spec fn serves(producer: Timing, reader: Timing, window: Window) -> Bool {
     and producer.ring_rows >= lag / producer.period + window.above + 1
 }
 
+// The top of the window is still in the ring if the reader takes its turn up to `ticks` late.
+pub spec fn has_slack(producer: Timing, reader: Timing, window: Window, ticks: Int) -> Bool {
+  producer.ring_rows >= (reader.delay - producer.delay + ticks) / producer.period + window.above + 1
+}
+
 // Plans stages whose rows have the given sizes.
 //
 // A short branch has to wait for a long one somewhere. If stages run early, it waits where they
@@ -46,8 +51,23 @@ pub fn Timetable.new(row_bytes: [Size], links: [Link]) -> Timetable fails Refusa
 // Makes the rings tall enough for some readers to take their turns up to `ticks` late.
 pub fn Timetable.with_slack(self, ticks: Int, may_lag: fn(Link) -> Bool) -> Timetable
     fails Refusal {
+  claim if succeeds {
+    result.links == @links and only_grew(result.timings, @timings) and every link in @links {
+      if may_lag(link) {
+        has_slack(result.timings[link.producer], result.timings[link.reader], link.window, ticks)
+      }
+    }
+  }
+
   var timings = copy @timings
-  for link in @links {
+  for at, link in @links {
+    invariant only_grew(timings, @timings)
+    invariant every done in @links[..at] {
+      if may_lag(done) {
+        has_slack(timings[done.producer], timings[done.reader], done.window, ticks)
+      }
+    }
+
     if not may_lag(link) { continue }
     lag = i128(@timings[link.reader].delay) - @timings[link.producer].delay + ticks
     needed = countable(lag / @timings[link.producer].period + link.window.above + 1)
@@ -55,6 +75,16 @@ pub fn Timetable.with_slack(self, ticks: Int, may_lag: fn(Link) -> Bool) -> Time
   }
 
   Timetable { links: @links, timings }
+}
+
+// The rings that are in use may be taller, and nothing else has changed.
+pub spec fn only_grew(timings: [Timing], before: [Timing]) -> Bool {
+  timings.size == before.size and every stage in 0..timings.size {
+    timings[stage].period == before[stage].period
+      and timings[stage].delay == before[stage].delay
+      and timings[stage].ring_rows >= before[stage].ring_rows
+      and (timings[stage].ring_rows > 0) == (before[stage].ring_rows > 0)
+  }
 }
 
 fn Timetable.ring_bytes(self, row_bytes: [Size]) -> Int fails Refusal {

@@ -1,0 +1,53 @@
+// What the parts of a plan have to agree on. Only claims use this.
+
+import ./graph { Node }
+import ./link { Link }
+import ./timetable { Timing, has_slack, serves }
+
+// The planner is told of every read, with the window that its operation declares.
+pub spec fn has_links(nodes: [Node], links: [Link]) -> Bool {
+  every reader in 0..nodes.size {
+    every producer in 0..reader {
+      if nodes[reader].operation.reads(producer) {
+        has_link(links, producer, reader, nodes[reader])
+      }
+    }
+  }
+}
+
+pub spec fn has_link(links: [Link], producer: Int, reader: Int, node: Node) -> Bool {
+  links.any(
+    link => link.producer == producer
+      and link.reader == reader
+      and link.window == node.operation.window()
+  )
+}
+
+// Every ring serves its readers when turns are taken in batches of `ticks`. Only the filters keep
+// the timetable's order, so any other read may be up to a batch late.
+pub spec fn is_timed(nodes: [Node], timings: [Timing], ticks: Int) -> Bool {
+  timings.size == nodes.size and every reader in 0..nodes.size {
+    every producer in 0..reader {
+      if nodes[reader].operation.reads(producer) {
+        window = nodes[reader].operation.window()
+        is_in_order = nodes[producer].operation.is_filter() and nodes[reader].operation.is_filter()
+        serves(timings[producer], timings[reader], window)
+          and (is_in_order or has_slack(timings[producer], timings[reader], window, ticks - 1))
+      }
+    }
+  }
+}
+
+// A stage makes all of its rows, in a ring unless it's an output. Or else it's a source that makes
+// none, and nothing reads it.
+pub spec fn has_heights(nodes: [Node], timings: [Timing], heights: [Size]) -> Bool {
+  timings.size == nodes.size and heights.size == nodes.size and every number in 0..nodes.size {
+    if heights[number] == 0 {
+      nodes[number].operation is :source
+        and every node in nodes { not node.operation.reads(number) }
+    } else {
+      heights[number] == nodes[number].stage.height
+        and (nodes[number].operation is :output(_) or timings[number].ring_rows > 0)
+    }
+  }
+}
