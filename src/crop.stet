@@ -6,14 +6,96 @@
 // Distances across are in the timetable's ticks. A reduction makes pixels as much wider as it makes
 // rows slower, so a stage's pixel is one period wide, and strips line up across all the stages.
 
-import ./graph { Node, RowBytes }
+import ./graph { Node, RowBytes, Width, is_graph, is_reduced }
+import ./pace { Period }
 import ./timetable { Timing }
+import ./wiring { is_timed }
 
 // One stage's part of a strip. All four are in bytes, and `start` and `own_start` are within the
 // whole row.
 pub data Crop { start: Size, size: RowBytes, own_start: Size, own_size: Size }
 
+// The strips are a way to cut up every picture that has a ring.
+pub spec fn is_cut(nodes: [Node], timings: [Timing], strips: [List<Crop>]) -> Bool {
+  strips.size >= 1
+    and timings.size == nodes.size
+    and (every crops in strips { is_strip(nodes, timings, crops) })
+    and every number in 0..nodes.size {
+      if timings[number].ring_rows > 0 {
+        owns_each_column_once(strips, number, nodes[number].stage.row_bytes())
+      }
+    }
+}
+
+// The strips' own columns run from one edge of the row to the other, with no gap or overlap.
+spec fn owns_each_column_once(strips: [List<Crop>], number: Int, row_bytes: Int) -> Bool {
+  require number >= 0, every crops in strips { number < crops.size }
+
+  every at in 0..strips.size {
+    crop = strips[at][number]
+    (at > 0 or crop.own_start == 0)
+      and crop.own_start + crop.own_size
+        == if at + 1 < strips.size { strips[at + 1][number].own_start } else { row_bytes }
+  }
+}
+
+pub spec fn is_strip(nodes: [Node], timings: [Timing], crops: [Crop]) -> Bool {
+  timings.size == nodes.size and crops.size == nodes.size and every number in 0..nodes.size {
+    if timings[number].ring_rows > 0 {
+      crops[number].has_margins(reach(nodes, number), nodes[number].stage.row_bytes())
+        and every input in 0..number {
+          if nodes[number].operation.is_filter() and nodes[number].operation.reads(input) {
+            crops[number].lines_up(crops[input], nodes[number].operation.window().step)
+          }
+        }
+    }
+  }
+}
+
+// The crop is whole pixels of the row, and its own are at least `pixels` from any edge that was
+// cut.
+pub spec fn Crop.has_margins(self, pixels: Int, row_bytes: Int) -> Bool {
+  (end, own_end) = (@start + @size, @own_start + @own_size)
+  @start % 4 == 0
+    and @size % 4 == 0
+    and @size > 0
+    and @start <= @own_start
+    and own_end <= end <= row_bytes
+    and (@start == 0 or @start + 4 * pixels <= @own_start)
+    and (end == row_bytes or own_end + 4 * pixels <= end)
+}
+
+// Filtering the input's crop, as if it were a whole picture, gives this one.
+pub spec fn Crop.lines_up(self, input: Crop, step: Int) -> Bool {
+  input.start == @start * step and is_reduced(input.size / 4, step, @size / 4)
+}
+
+// How many of a stage's pixels a cut can spoil, on each side of it.
+pub spec fn reach(nodes: [Node], number: Int) -> Int {
+  claim result >= 0
+  decreases max(number, 0)
+
+  if not 0 <= number < nodes.size { return 0 }
+  match nodes[number].operation {
+    :blur(input, radius) | :thicken(input, radius) if input.number < number =>
+      reach(nodes, input.number) + radius
+    :reduce(input, factor) if input.number < number =>
+      (reach(nodes, input.number) + factor - 1) / factor
+    :overlay(top, bottom, _) if max(top.number, bottom.number) < number =>
+      max(reach(nodes, top.number), reach(nodes, bottom.number))
+    :output(input) if input.number < number => reach(nodes, input.number)
+    else => 0
+  }
+}
+
 pub fn whole(nodes: [Node]) -> List<Crop> {
+  claim result.size == nodes.size and every number, crop in result {
+    crop.start == 0
+      and crop.own_start == 0
+      and crop.size == nodes[number].stage.row_bytes()
+      and crop.own_size == crop.size
+  }
+
   nodes.map(node => {
     Crop { start: 0, size: node.stage.row_bytes(), own_start: 0, own_size: node.stage.row_bytes() }
   })
@@ -32,34 +114,120 @@ pub type Page {
   pub readonly overlap: Int,
 }
 
+pub spec fn Page.measures(self, nodes: [Node], timings: [Timing]) -> Bool {
+  timings.size == nodes.size
+    and @step > 0
+    and @overlap >= 0
+    and @overlap % @step == 0
+    and every number in 0..nodes.size {
+      period = timings[number].period
+      if timings[number].ring_rows > 0 {
+        @step % period == 0
+          and @width <= period * nodes[number].stage.width
+          and reach(nodes, number) * period <= @overlap
+      }
+    }
+}
+
 // Returns none if the page is too vast to measure, or nothing is on it. Only stages with a ring
 // count.
 pub fn Page.of(nodes: [Node], timings: [Timing]) -> Page? {
   require timings.size == nodes.size
+  proved require is_graph(nodes), is_timed(nodes, timings, 1)
+  claim if result is some(page) { page.measures(nodes, timings) }
 
   used = timings.filter(timing => timing.ring_rows > 0)
   pixel = try used.map(timing => Int(timing.period)).min()
   var step = try pixel.checked_mul(16), width = Int.max_value(), overlap = 0
   var spoiled = List.filled(nodes.size, 0)
   for number, node in nodes {
+    invariant step > 0 and overlap >= 0 and spoiled.size == nodes.size
+    invariant every done in 0..number {
+      if timings[done].ring_rows > 0 { step % timings[done].period == 0 }
+    }
+
+    invariant every done in 0..number {
+      if timings[done].ring_rows > 0 {
+        width <= timings[done].period * nodes[done].stage.width
+          and reach(nodes, done) * timings[done].period == spoiled[done]
+          and spoiled[done] <= overlap
+      }
+    }
+
     period = Int(timings[number].period)
-    if timings[number].ring_rows == 0 { continue }
-    step = try (step / step.gcd(period)).checked_mul(period)
+    if timings[number].ring_rows <= 0 { continue }
+    spec before = step
+    step = try common_multiple(step, period)
+    prove every done in 0..number {
+      if timings[done].ring_rows > 0 { step % timings[done].period == 0 }
+    } by {
+      divides_multiples(timings[done].period, before, step)
+    }
+
     width = min(width, try period.checked_mul(node.stage.width))
 
     // A window reaches as far to each side as it does above.
-    inherited = node.operation.inputs().map(input => spoiled[input.number]).max() else 0
-    reach = (i128(inherited.ceil_div(period)) + node.operation.window().above) * period
-    spoiled[number] = try Int.of(reach)
+    inherited = match node.operation {
+      :source => 0
+      :blur(input, _) | :thicken(input, _) | :reduce(input, _) | :output(input) =>
+        spoiled[input.number]
+      :overlay(top, bottom, _) => max(spoiled[top.number], spoiled[bottom.number])
+    }
+
+    pixels = i128(inherited.ceil_div(period)) + node.operation.window().above
+    proof {
+      if node.operation is :reduce(input, factor) {
+        prove node.operation.reads(input.number)
+        rounds_up_alike(reach(nodes, input.number), factor, timings[input.number].period)
+      }
+
+      if node.operation is :blur(input, _) | :thicken(input, _) | :output(input) {
+        prove node.operation.reads(input.number)
+      }
+
+      if node.operation is :overlay(top, bottom, _) {
+        prove node.operation.reads(top.number) and node.operation.reads(bottom.number)
+      }
+    }
+
+    prove pixels == reach(nodes, number) by { cases node.operation }
+    spoiled[number] = try Int.of(pixels * period)
     overlap = max(overlap, spoiled[number])
   }
 
   Page { pixel, width, step, overlap: try overlap.ceil_div(step).checked_mul(step) }
 }
 
+fn common_multiple(first: Period, second: Period) -> Period? {
+  claim if result is some(multiple) { multiple % first == 0 and multiple % second == 0 }
+
+  common = first.gcd(second)
+  prove first / common * second == first * (second / common)
+  try (first / common).checked_mul(second)
+}
+
+proof fn rounds_up_alike(pixels: Int, factor: Int, period: Int) {
+  require pixels >= 0, factor > 0, period > 0
+  claim (pixels * period + period * factor - 1) / (period * factor)
+    == (pixels + factor - 1) / factor
+
+  blocks = (pixels + factor - 1) / factor
+  mul_monotonic(pixels, blocks * factor, period)
+  mul_monotonic((blocks - 1) * factor + 1, pixels, period)
+}
+
+proof fn divides_multiples(divisor: Int, number: Int, multiple: Int) {
+  require divisor > 0, number > 0, number % divisor == 0, multiple % number == 0
+  claim multiple % divisor == 0
+
+  prove multiple == multiple / number * (number / divisor) * divisor
+}
+
 // Returns each strip's crop of each stage, or none if a strip would have no columns of its own.
 pub fn Page.cut(self, count: Size, nodes: [Node], timings: [Timing]) -> List<List<Crop>>? {
   require count >= 1, timings.size == nodes.size
+  proved require is_graph(nodes), is_timed(nodes, timings, 1), @measures(nodes, timings)
+  claim if result is some(strips) { is_cut(nodes, timings, strips) }
 
   // The first strip gets four shares to the others' three. It runs on the caller's core, so its
   // rows don't have to travel. The last takes what's left, and so has each picture's right edge.
@@ -71,21 +239,183 @@ pub fn Page.cut(self, count: Size, nodes: [Node], timings: [Timing]) -> List<Lis
     ((3 * cut + 1) * share).round_down(@step)
   })
 
-  List.filled_by(count, strip => List.filled_by(nodes.size, number => {
-    if timings[number].ring_rows == 0 {
+  prove every strip in 0..count { @can_cut(cuts[strip], cuts[strip + 1], strip + 1 == count) } by {
+    mul_monotonic(3 * strip + 4, 3 * count + 1, share)
+    if strip + 1 < count { mul_monotonic(3 * strip + 7, 3 * count + 1, share) }
+    multiples_are_apart((3 * strip + 1) * share, 3 * share, @step)
+  }
+
+  List.filled_by(
+    count,
+    strip => @strip(cuts[strip], cuts[strip + 1], strip + 1 == count, nodes, timings),
+  )
+}
+
+proof fn multiples_are_apart(at: Int, distance: Int, step: Int) {
+  require at >= 0, distance >= step > 0
+  claim at / step * step < (at + distance) / step * step
+}
+
+spec fn Page.can_cut(self, left: Int, right: Int, is_last: Bool) -> Bool {
+  @step > 0
+    and left % @step == 0
+    and right % @step == 0
+    and 0 <= left < right <= @width
+    and (is_last or right + @overlap <= @width)
+}
+
+// The crops of a strip whose own columns are between two cuts.
+fn Page.strip(
+  self,
+  left: Int,
+  right: Int,
+  is_last: Bool,
+  nodes: [Node],
+  timings: [Timing],
+) -> List<Crop> {
+  proved require is_graph(nodes), is_timed(nodes, timings, 1), @measures(nodes, timings)
+  proved require @can_cut(left, right, is_last)
+  claim is_strip(nodes, timings, result)
+  claim every number, crop in result {
+    period = timings[number].period
+    if timings[number].ring_rows > 0 {
+      crop.own_start == 4 * (left / period)
+        and crop.own_start + crop.own_size
+          == if is_last { nodes[number].stage.row_bytes() } else { 4 * (right / period) }
+    }
+  }
+
+  crops = List.filled_by(nodes.size, number => {
+    if timings[number].ring_rows <= 0 {
       return Crop { start: 0, size: 0, own_start: 0, own_size: 0 }
     }
 
-    period = timings[number].period
-    (left, right) = (cuts[strip], cuts[strip + 1])
-    (start, own_start) = (4 * (max(left - @overlap, 0) / period), 4 * (left / period))
-    row_bytes = Int(nodes[number].stage.row_bytes())
-    (own_end, end) = if strip + 1 == count {
-      (row_bytes, row_bytes)
-    } else {
-      (4 * (right / period), 4 * ((right + @overlap) / period))
-    }
+    @crop(left, right, is_last, timings[number].period, nodes[number].stage.width)
+  })
 
-    Crop { start, size: end - start, own_start, own_size: own_end - own_start }
-  }))
+  prove every number in 0..nodes.size {
+    if timings[number].ring_rows > 0 {
+      crops[number].has_margins(reach(nodes, number), nodes[number].stage.row_bytes())
+    }
+  } by {
+    margins_cover(
+      crops[number],
+      self,
+      left,
+      right,
+      is_last,
+      timings[number].period,
+      nodes[number].stage.width,
+      reach(nodes, number),
+    )
+  }
+
+  prove every number in 0..nodes.size {
+    every input in 0..number {
+      if timings[number].ring_rows > 0 and nodes[number].operation.reads(input) {
+        crops[number].lines_up(crops[input], nodes[number].operation.window().step)
+      }
+    }
+  } by {
+    if timings[number].ring_rows > 0 and nodes[number].operation.reads(input) {
+      crops_line_up(
+        crops[number],
+        crops[input],
+        self,
+        left,
+        right,
+        is_last,
+        timings[input].period,
+        nodes[number].operation.window().step,
+        nodes[number].stage.width,
+        nodes[input].stage.width,
+      )
+    }
+  }
+
+  crops
+}
+
+fn Page.crop(self, left: Int, right: Int, is_last: Bool, period: Period, width: Width) -> Crop {
+  proved require @can_cut(left, right, is_last),
+    @step % period == 0,
+    @overlap >= 0,
+    @overlap % @step == 0
+  claim @spans(result, left, right, is_last, period, width)
+  claim result.own_start == 4 * (left / period)
+  claim result.own_start + result.own_size == 4 * if is_last { width } else { right / period }
+
+  proof {
+    divides_multiples(period, @step, left)
+    divides_multiples(period, @step, right)
+    divides_multiples(period, @step, @overlap)
+  }
+
+  (first, margin) = (left / period, @overlap / period)
+  (own_end, end) = if is_last { (width, width) } else { (right / period, right / period + margin) }
+  start = max(first - margin, 0)
+  Crop {
+    start: 4 * start,
+    size: 4 * (end - start),
+    own_start: 4 * first,
+    own_size: 4 * (own_end - first),
+  }
+}
+
+// Where a crop lies on the page.
+spec fn Page.spans(
+  self,
+  crop: Crop,
+  left: Int,
+  right: Int,
+  is_last: Bool,
+  period: Int,
+  width: Int,
+) -> Bool {
+  (end, own_end) = (crop.start + crop.size, crop.own_start + crop.own_size)
+  crop.start % 4 == 0
+    and crop.size % 4 == 0
+    and crop.start * period == 4 * max(left - @overlap, 0)
+    and crop.own_start * period == 4 * left
+    and if is_last {
+      end == 4 * width and own_end == end
+    } else {
+      end * period == 4 * (right + @overlap) and own_end * period == 4 * right
+    }
+}
+
+proof fn margins_cover(
+  crop: Crop,
+  page: Page,
+  left: Int,
+  right: Int,
+  is_last: Bool,
+  period: Period,
+  width: Int,
+  pixels: Int,
+) {
+  require page.can_cut(left, right, is_last), page.spans(crop, left, right, is_last, period, width)
+  require page.width <= period * width, pixels >= 0, pixels * period <= page.overlap
+  claim crop.has_margins(pixels, 4 * width)
+}
+
+proof fn crops_line_up(
+  crop: Crop,
+  input: Crop,
+  page: Page,
+  left: Int,
+  right: Int,
+  is_last: Bool,
+  period: Period,
+  step: Int,
+  width: Int,
+  input_width: Int,
+) {
+  require step > 0, is_reduced(input_width, step, width)
+  require page.spans(input, left, right, is_last, period, input_width)
+  require page.spans(crop, left, right, is_last, period * step, width)
+  claim crop.lines_up(input, step)
+
+  prove input.start == crop.start * step
+  prove is_last or input.size == crop.size * step
 }

@@ -1,9 +1,9 @@
 // Decides whether a graph is cut into strips for several cores, and counts the bytes that it needs.
 
 import ./blur
-import ./crop { Crop, Page }
+import ./crop { Crop, Page, is_cut }
 import ./filter { workspace_bytes }
-import ./graph { Node, Operation }
+import ./graph { Node, Operation, is_graph }
 import ./pace { Period }
 import ./refusal { Refusal }
 import ./short_blur
@@ -33,6 +33,7 @@ const most_batch_rows = 4
 // Nothing here depends on the machine or on a picture's height, so neither do the bytes.
 pub fn Layout.new(nodes: [Node], timetable: Timetable) -> Layout fails Refusal {
   proved require timetable.timings.size == nodes.size, has_links(nodes, timetable.links)
+  proved require is_graph(nodes)
   claim if succeeds {
     result.suits(nodes) and only_grew(result.timetable.timings, timetable.timings)
   }
@@ -57,7 +58,7 @@ pub fn Layout.in_batches(
   ticks: Period,
   strips: [List<Crop>],
 ) -> Layout fails Refusal {
-  proved require timetable.timings.size == nodes.size, has_links(nodes, timetable.links)
+  proved require is_cut(nodes, timetable.timings, strips), has_links(nodes, timetable.links)
   claim if succeeds {
     result.suits(nodes) and only_grew(result.timetable.timings, timetable.timings)
   }
@@ -84,7 +85,8 @@ fn Layout.of(
   take strips: List<List<Crop>>,
   transit_bytes: Size,
 ) -> Layout fails Refusal {
-  proved require is_timed(nodes, timetable.timings, batch_ticks)
+  proved require is_timed(nodes, timetable.timings, batch_ticks),
+    is_cut(nodes, timetable.timings, strips)
   claim if succeeds { result.suits(nodes) and result.timetable == timetable }
 
   timings = timetable.timings
@@ -102,7 +104,9 @@ fn Layout.of(
 }
 
 pub spec fn Layout.suits(self, nodes: [Node]) -> Bool {
-  @adds_up(nodes) and is_timed(nodes, @timetable.timings, @batch_ticks)
+  @adds_up(nodes)
+    and is_timed(nodes, @timetable.timings, @batch_ticks)
+    and is_cut(nodes, @timetable.timings, @strips)
 }
 
 spec fn Layout.adds_up(self, nodes: [Node]) -> Bool {
