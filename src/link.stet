@@ -15,5 +15,10 @@ pub spec fn Window.covers(self, y: Int, input_y: Int) -> Bool {
   y * @step - @above <= input_y <= y * @step + @below
 }
 
+// Whether all of row y's window is in a ring that has had `written` rows of a picture this tall.
+pub spec fn Window.is_in_ring(self, y: Int, ring_rows: Int, written: Int, height: Int) -> Bool {
+  min(y * @step + @below + 1, height) <= written <= y * @step - @above + ring_rows
+}
+
 // Stages are numbered in the order that they were added, so a graph can't have a cycle.
 pub data Link { producer: Size, reader: Size, window: Window } where producer < reader

@@ -10,7 +10,6 @@ import ./source { Source }
 import ./strip { Strips }
 
 pub type Pipeline {
-  nodes: List<Node>,
   batch: Batch,
   // There's one for each stage, which is empty unless that's a source.
   sources: List<Source>,
@@ -62,10 +61,10 @@ pub fn Pipeline.new(plan: Plan, budget: Int) -> Pipeline fails Refusal {
   })
 
   var batch =
-    Batch.new(Schedule.new(layout.timetable, plan.heights), layout.batch_ticks, plan.nodes)
-  batch.refill(plan.nodes)
+    Batch.new(plan.nodes, Schedule.new(layout.timetable, plan.heights), layout.batch_ticks)
+  batch.refill()
   transit = List.filled(layout.transit_bytes, u8(0))
-  Pipeline { nodes: plan.nodes, batch, sources, strips: Strips.new(plan.nodes, layout), transit }
+  Pipeline { batch, sources, strips: Strips.new(plan.nodes, layout), transit }
 }
 
 spec fn Pipeline.buffer_bytes(self) -> Int {
@@ -80,11 +79,11 @@ pub fn Pipeline.status(self) -> Status {
     == (@batch.reads.waiting().is_empty() and @batch.writes.waiting().is_empty())
 
   if @batch.reads.waiting().first() is some(turn) {
-    return :needs(@nodes[turn.stage].stage, turn.y)
+    return :needs(@batch.nodes[turn.stage].stage, turn.y)
   }
 
   turn = @batch.writes.waiting().first() else return :done
-  :output(output) = @nodes[turn.stage].operation else panic("only outputs are written")
+  :output(output) = @batch.nodes[turn.stage].operation else panic("only outputs are written")
   :ready(output, turn.y)
 }
 
@@ -115,7 +114,7 @@ pub fn Pipeline.pull(edit self, output: Stage, edit row: [u8]) fails BadRow {
     @strips.join(output, y, edit row)
   }
 
-  @batch.writes.drop_first()
+  @batch.end_write()
   @carry_on(Strips.make_rows_in_order)
 }
 
@@ -144,7 +143,7 @@ pub fn Pipeline.run<E>(
           write(output, y, row)
         }
 
-        @batch.writes.drop_first()
+        @batch.end_write()
       }
       :done => return
     }
@@ -153,15 +152,17 @@ pub fn Pipeline.run<E>(
 
 // Returns a stage's row, unless it's in pieces among the strips.
 fn Pipeline.whole_row(self, stage: Stage, y: Size) -> [u8]? {
-  if @nodes[stage.number].operation is :source { return @sources[stage.number].ring.row(y) }
+  if @batch.nodes[stage.number].operation is :source { return @sources[stage.number].ring.row(y) }
   @strips.whole_row(stage, y)
 }
 
 // A failure may spoil the ring's oldest row, but by this turn nothing needs that one.
 fn Pipeline.take_in<E>(edit self, source: Stage, fill: fn(edit [u8]) fails E | BadRow)
     fails E | BadRow {
+  proved require not @batch.reads.waiting().is_empty()
+
   @sources[source.number].take_row(edit @transit, fill)
-  @batch.reads.drop_first()
+  @batch.end_read()
 }
 
 // Runs the filters, and starts new batches, until it's the caller's turn again.
@@ -174,11 +175,11 @@ fn Pipeline.carry_on(edit self, make_rows: fn(edit Strips, [Turn], [Node], [Sour
     decreases @batch.schedule.rows_left()
 
     if not @batch.filters.waiting().is_empty() {
-      make_rows(edit @strips, @batch.filters.waiting(), @nodes, @sources)
-      @batch.filters.clear()
+      make_rows(edit @strips, @batch.filters.waiting(), @batch.nodes, @sources)
+      @batch.end_filters()
     }
 
     if not @batch.writes.waiting().is_empty() or @batch.schedule.turn is none { return }
-    @batch.refill(@nodes)
+    @batch.refill()
   }
 }

@@ -1,7 +1,7 @@
 // Goes through a timetable for pictures of known heights, one row of one stage at a time.
 
 import ./link { Link, Window }
-import ./timetable { Timetable, Timing, serves }
+import ./timetable { Timetable, Timing, has_slack, serves }
 
 // One stage's way down its picture. Its next row is due at tick `due`.
 pub data Progress { height: Size, made: Size, due: i128 } where made <= height
@@ -27,7 +27,7 @@ pub type Schedule {
 
 pub fn Schedule.new(take timetable: Timetable, heights: [Size]) -> Schedule {
   require heights.size == timetable.timings.size
-  claim result.timetable == old timetable
+  claim result.timetable == old timetable and result.heights() == heights
   claim every number, stage in result.stages { stage.height == heights[number] and stage.made == 0 }
 
   stages = List.filled_by(heights.size, number => {
@@ -38,12 +38,15 @@ pub fn Schedule.new(take timetable: Timetable, heights: [Size]) -> Schedule {
   Schedule { timetable, stages, turn }
 }
 
+pub spec fn Schedule.heights(self) -> [Size] { @stages.map(stage => stage.height) }
+
 pub spec fn Schedule.rows_left(self) -> Int { @stages.sum(stage => stage.height - stage.made) }
 
 // Counts the current stage's row as made, and passes the turn on.
 pub fn Schedule.advance(edit self) {
   require @turn is not none
-  claim @timetable == old @timetable
+  claim never panics
+  claim @timetable == old @timetable and @heights() == (old self).heights()
   claim 0 <= @rows_left() and @rows_left() == (old self).rows_left() - 1
   claim every number, stage in @stages {
     before = (old @stages)[number]
@@ -128,6 +131,52 @@ pub proof fn overwritten_row_is_spent(schedule: Schedule, link: Link, later_y: I
   spec y = schedule.stages[link.reader].made
   spec made = schedule.stages[link.producer].made
   order_of_rows(timings[link.producer], timings[link.reader], link.window, y, made)
+}
+
+pub proof fn turn_finds_window(schedule: Schedule, producer: Int, reader: Int, window: Window) {
+  spec stages = schedule.stages
+  spec timings = schedule.timetable.timings
+
+  require schedule.turn == reader, 0 <= producer < reader
+  require serves(timings[producer], timings[reader], window)
+
+  claim window.is_in_ring(
+    stages[reader].made,
+    timings[producer].ring_rows,
+    stages[producer].made,
+    stages[producer].height,
+  )
+
+  order_of_rows(
+    timings[producer],
+    timings[reader],
+    window,
+    stages[reader].made,
+    stages[producer].made,
+  )
+  order_of_rows(
+    timings[producer],
+    timings[reader],
+    window,
+    stages[reader].made,
+    stages[producer].made - 1,
+  )
+}
+
+// An input row that's due within the slack of the reader's row y leaves its window in the ring.
+pub proof fn slack_keeps_window(
+  producer: Timing,
+  reader: Timing,
+  window: Window,
+  slack: Int,
+  y: Int,
+  input_y: Int,
+) {
+  require serves(producer, reader, window), has_slack(producer, reader, window, slack), slack >= 0
+  require producer.delay + input_y * producer.period <= reader.delay + y * reader.period + slack
+  claim input_y - producer.ring_rows < y * window.step - window.above
+
+  prove (input_y - y * window.step) * producer.period <= reader.delay - producer.delay + slack
 }
 
 // An input row is due by the reader's row y if it's in that row's window or above it, and after it
