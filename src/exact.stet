@@ -1,5 +1,12 @@
 // What each pixel has to be, as README.md defines it. Only claims use this.
 
+// Rows from the top down. It may not have them all yet.
+pub type Picture = List<List<u8>>
+
+pub spec fn is_blank(bytes: [u8]) -> Bool {
+  every byte in bytes { byte == 0 }
+}
+
 // Rounds to the nearest whole number, and a half up.
 pub spec fn nearest(numerator: Int, denominator: Int) -> Int {
   if denominator <= 0 { 0 } else { (2 * numerator + denominator) / (2 * denominator) }

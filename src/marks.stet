@@ -18,6 +18,9 @@ pub const marks_bytes = 24
 
 pub const group_bytes = 64 * block_bytes
 
+// Whether the block that has byte i is marked, among the marks of that byte's group.
+pub spec fn has_mark(group: u64, i: Int) -> Bool { has_bit(group, i % group_bytes / block_bytes) }
+
 pub fn count_for(row_bytes: Size) -> Size { row_bytes.ceil_div(group_bytes) }
 
 // The spare room keeps one strip's marks out of the cache line that has the next one's.
@@ -50,17 +53,40 @@ pub simd fn note(edit marks: [Marks], row: [u8]) {
 // Returns a bit for each block of `part`. One that's cut short by the end of the row is always
 // marked.
 pub inline fn mark_group(part: [u8], is_marked: fn(Size) -> Bool) -> u64 {
+  proved require part.size <= group_bytes
+  claim every bit in 0..64 {
+    has_bit(result, bit) == is_to_mark(part.size, bit * block_bytes, is_marked)
+  }
+
   var found = u64(part.size % block_bytes != 0), end = part.size.round_down(block_bytes)
   while end >= block_bytes {
+    invariant end % block_bytes == 0 and 0 <= end <= part.size
+    invariant every bit in 0..64 {
+      has_bit(found, bit) == is_to_mark(part.size, end + bit * block_bytes, is_marked)
+    }
+
     end -= block_bytes
+    proof shifts_in(found, is_marked(end))
     found = found *% 2 +% u64(is_marked(end))
   }
 
   found
 }
 
+spec fn is_to_mark(size: Size, at: Int, is_marked: fn(Size) -> Bool) -> Bool {
+  0 <= at < size and (at + block_bytes > size or is_marked(at))
+}
+
+proof fn shifts_in(bits: u64, is_set: Bool) {
+  claim every bit in 0..64 {
+    has_bit(bits *% 2 +% u64(is_set), bit) == if bit == 0 { is_set } else { has_bit(bits, bit - 1) }
+  }
+}
+
 // Returns a bit for each block of a group that starts this many bytes before the end of its row.
 pub inline fn all_blocks(bytes_left: Size) -> u64 {
+  claim every bit in 0..64 { has_bit(result, bit) == (bit * block_bytes < bytes_left) }
+
   blocks = bytes_left.ceil_div(block_bytes)
   if blocks < 64 { (u64(1) << blocks) - 1 } else { u64.max_value() }
 }

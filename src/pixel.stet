@@ -2,7 +2,7 @@
 // none of them is above it. Every filter relies on that, and keeps it true.
 
 import ./block { Block, block_bytes, scale }
-import ./exact { alpha_of, is_premultiplied, nearest, scaled }
+import ./exact { alpha_of, is_blank, is_premultiplied, nearest, scaled }
 
 // Converts a row from straight alpha, as PNG files have it. Opaque pixels are the same in both.
 pub simd fn premultiply(edit row: [u8]) {
@@ -152,10 +152,6 @@ pub inline fn note_excess(pixels: Block, edit excess: Block) {
   claim if is_blank(excess) { is_blank(old excess) and is_premultiplied(pixels) }
 
   for k in 0..block_bytes { excess[k] |= pixels[k].saturating_sub(pixels[k | 3]) }
-}
-
-pub spec fn is_blank(bytes: [u8]) -> Bool {
-  every byte in bytes { byte == 0 }
 }
 
 inline fn is_valid(pixel: u32) -> Bool {

@@ -1,19 +1,49 @@
 // The last few rows that one stage has made, in a buffer that never grows.
 
+import ./exact { Picture, is_blank }
+
 pub type Ring {
   bytes: List<u8>,
   pub readonly row_bytes: Size,
   pub readonly height: Size,
   // How many rows have been written so far, which is also the number of the next one.
   pub readonly written: Size,
+  // All of those rows, even the ones that are gone.
+  pub readonly picture: ProofOnly<Picture>,
+  // Whether a write has failed, which may have left part of a row over the oldest one.
+  pub readonly is_spoiled: ProofOnly<Bool>,
 }
   claim @bytes.size == @height * @row_bytes
+  claim @picture.size == @written and every row in @picture { row.size == @row_bytes }
+  claim every y in 0..@written {
+    if @keeps(y) { @slot(y % @height) == @picture[y] }
+  }
+  claim if @written == 0 and not @is_spoiled { is_blank(@bytes) }
+
+pub spec fn Ring.keeps(self, y: Int) -> Bool {
+  0 <= y < @written and y >= @written - @height + Int(@is_spoiled)
+}
+
+pub spec fn Ring.slot(self, number: Int) -> [u8] {
+  require 0 <= number < @height, @bytes.size == @height * @row_bytes
+
+  @bytes[number * @row_bytes..][..@row_bytes]
+}
 
 pub fn Ring.new(height: Size, row_bytes: Size) -> Ring {
   claim result.size() == height * row_bytes
   claim result.height == height and result.row_bytes == row_bytes and result.written == 0
+  claim not result.is_spoiled and every number in 0..height { is_blank(result.slot(number)) }
 
-  Ring { bytes: List.filled(height * row_bytes, u8(0)), row_bytes, height, written: 0 }
+  bytes = List.filled(height * row_bytes, u8(0))
+  Ring {
+    bytes,
+    row_bytes,
+    height,
+    written: 0,
+    picture: proof_only([]),
+    is_spoiled: proof_only(false),
+  }
 }
 
 pub spec fn Ring.size(self) -> Int { @bytes.size }
@@ -23,7 +53,8 @@ pub fn Ring.holds(self, y: Int) -> Bool { 0 <= y < @written and y >= @written - 
 // Returns row y of the picture. Asking too early or too late panics, and never gives another row.
 pub fn Ring.row(self, y: Int) -> [u8] {
   require @holds(y)
-  claim result.size == @row_bytes
+  claim never panics
+  claim result.size == @row_bytes and if @keeps(y) { result == @picture[y] } else { true }
 
   start = y % @height * @row_bytes
   @bytes[start..start + @row_bytes]
@@ -31,9 +62,15 @@ pub fn Ring.row(self, y: Int) -> [u8] {
 
 // Has `fill` write the next row over the oldest one. If it fails, the row doesn't count as written,
 // but the oldest may be spoiled.
-pub fn Ring.write<E>(edit self, fill: fn(edit [u8]) fails E) fails E {
+pub inline fn Ring.write<E>(edit self, fill: fn(edit [u8]) fails E) fails E {
   require @height > 0
   claim @written == old @written + if succeeds { 1 } else { 0 }
+  claim @picture
+    == if succeeds { old @picture + [@slot(old @written % @height)] } else { old @picture }
+  claim @is_spoiled == fails
+  claim every number in 0..@height {
+    number == old @written % @height or @slot(number) == (old self).slot(number)
+  }
 
   // Only the oldest row is lost.
   claim every y: Int {
@@ -41,13 +78,16 @@ pub fn Ring.write<E>(edit self, fill: fn(edit [u8]) fails E) fails E {
   }
 
   start = @written % @height * @row_bytes
+  @is_spoiled = proof_only(true)
   fill(edit @bytes[start..start + @row_bytes])
+  @picture = proof_only(@picture + [@bytes[start..start + @row_bytes]])
+  @is_spoiled = proof_only(false)
   @written += 1
 }
 
 // Like `write`, but `fill` also gets the last row that was written. In a ring of one row it gets
 // none, since that's the row that it's writing over. Before the first row, all of them are zeros.
-pub fn Ring.write_below(edit self, fill: fn([u8]?, edit [u8])) {
+pub inline fn Ring.write_below(edit self, fill: fn([u8]?, edit [u8])) {
   require @height > 0
   claim @written == old @written + 1
 
@@ -69,6 +109,8 @@ pub fn Ring.write_below(edit self, fill: fn([u8]?, edit [u8])) {
     )
   }
 
+  @picture = proof_only(@picture + [@bytes[start..start + size]])
+  @is_spoiled = proof_only(false)
   @written += 1
 }
 

@@ -5,8 +5,9 @@
 // blocks that have something in them, or had, are written to the ring.
 
 import masks
-import ./block { block_bytes }
-import ./marks { group_bytes }
+import ./block { Block, block_bytes }
+import ./exact { alpha_of, is_blank, is_premultiplied }
+import ./marks { group_bytes, has_mark }
 import ./pipeline { BadRow }
 import ./pixel
 import ./ring { Ring }
@@ -17,13 +18,48 @@ pub type Source {
   // ring isn't shared.
   drawn: List<u64>,
   is_mostly_clear: Bool,
+  pub readonly is_shared: ProofOnly<Bool>,
+}
+  claim @ring.row_bytes % 4 == 0 and every row in @ring.picture { is_premultiplied(row) }
+  claim @drawn.size == @ring.height * words_per_row(@ring.row_bytes, @is_shared)
+  claim if @is_mostly_clear { @is_shared }
+
+  // The marks are right even for a slot that has a refused row in it.
+  claim if @is_shared {
+    every number in 0..@ring.height {
+      marks_all_drawn(
+        marks_of(@drawn, number, words_per_row(@ring.row_bytes, true)),
+        @ring.slot(number),
+      )
+    }
+  }
+
+spec fn marks_of(drawn: [u64], number: Int, words: Int) -> [u64] {
+  require 0 <= number * words, words >= 0, number * words + words <= drawn.size
+
+  drawn[number * words..][..words]
+}
+
+spec fn marks_all_drawn(drawn: [u64], row: [u8]) -> Bool {
+  row.size <= drawn.size * group_bytes
+    and every i in 0..row.size { row[i] == 0 or has_mark(drawn[i / group_bytes], i) }
 }
 
 pub fn Source.new(rows: Size, row_bytes: Size, is_shared: Bool) -> Source {
+  proved require row_bytes % 4 == 0
   claim result.size() == rows * bytes_per_row(row_bytes, is_shared)
+  claim result.ring.height == rows
+    and result.ring.row_bytes == row_bytes
+    and result.is_shared == is_shared
+  claim result.ring.written == 0 and not result.ring.is_spoiled
 
   drawn = List.filled(rows * words_per_row(row_bytes, is_shared), u64(0))
-  Source { ring: Ring.new(rows, row_bytes), drawn, is_mostly_clear: false }
+  Source {
+    ring: Ring.new(rows, row_bytes),
+    drawn,
+    is_mostly_clear: false,
+    is_shared: proof_only(is_shared),
+  }
 }
 
 pub spec fn Source.size(self) -> Int { @ring.size() + 8 * @drawn.size }
@@ -38,9 +74,23 @@ fn words_per_row(row_bytes: Size, is_shared: Bool) -> Size {
 
 // Has `fill` write the next row. If it fails or a pixel is invalid, the row doesn't count as
 // written, but the oldest may be spoiled.
-pub fn Source.take_row<E>(edit self, edit transit: [u8], fill: fn(edit [u8]) fails E | BadRow)
-    fails E | BadRow {
+pub inline fn Source.take_row<E>(
+  edit self,
+  edit transit: [u8],
+  fill: fn(edit [u8]) fails E | BadRow,
+) fails E | BadRow {
+  claim @ring.is_spoiled == fails and (old @ring.picture).is_prefix_of(@ring.picture)
+  claim @ring.written == old @ring.written + Int(succeeds)
+  claim @size() == (old self).size()
+    and @ring.height == old @ring.height
+    and @ring.row_bytes == old @ring.row_bytes
+
   (y, words) = (@ring.written, @drawn.size / @ring.height)
+  prove words == words_per_row(@ring.row_bytes, @is_shared)
+  prove if @is_shared {
+    marks_all_drawn(marks_of(@drawn, y % @ring.height, words), @ring.slot(y % @ring.height))
+  }
+
   edit drawn = @drawn.chunk(y % @ring.height, words)
   edit is_mostly_clear = @is_mostly_clear
   @ring.write((edit slot) => {
@@ -52,7 +102,11 @@ pub fn Source.take_row<E>(edit self, edit transit: [u8], fill: fn(edit [u8]) fai
     if not is_sparse or not copy_drawn(transit[..slot.size], edit drawn, edit slot) {
       if pixel.find_invalid(slot) is some(x) { fail BadRow.not_premultiplied(x, y) }
     }
+
+    prove is_premultiplied(slot)
   })
+
+  prove is_premultiplied(@ring.picture[y])
 }
 
 // Goes by a few pixels. A wrong guess only costs time.
@@ -67,22 +121,73 @@ fn looks_mostly_clear(row: [u8]) -> Bool {
 // Makes `slot` the same as `row`, and marks its blocks. Returns whether every pixel is valid.
 simd fn copy_drawn(row: [u8], edit drawn: [u64], edit slot: [u8]) -> Bool {
   require slot.size == row.size, drawn.size == marks.count_for(row.size)
+  claim never panics
+  claim marks_all_drawn(drawn, row)
+  claim if marks_all_drawn(old drawn, old slot) { slot == row }
+  claim if result and row.size % 4 == 0 { is_premultiplied(row) }
 
   var excess = [u8(0); block_bytes]
   for number, edit group in drawn {
-    part = row.chunk_up_to(number, group_bytes)
-    edit place = slot[number * group_bytes..][..part.size]
-    found = marks.mark_group(part, at => not block.is_zero(part, at))
-    var left = found | (group & marks.all_blocks(part.size))
-    group = found
-    while left != 0 {
-      at = masks.first_set_bit(left) * block_bytes
-      pixels = block.load_padded(part, at)
-      pixel.note_excess(pixels, edit excess)
-      block.store_clipped(edit place, at, pixels)
-      left = masks.clear_first_set_bit(left)
+    spec done = min(number * group_bytes, row.size)
+
+    invariant every i in 0..done { row[i] == 0 or has_mark(drawn[i / group_bytes], i) }
+    invariant every later in number..drawn.size { drawn[later] == (old drawn)[later] }
+    invariant every i in done..row.size { slot[i] == (old slot)[i] }
+    invariant if marks_all_drawn(old drawn, old slot) {
+      every i in 0..done { slot[i] == row[i] }
     }
+
+    invariant if is_blank(excess) and row.size % 4 == 0 {
+      every i in 0..done { row[i] <= row[alpha_of(i)] }
+    }
+
+    part = row.chunk_up_to(number, group_bytes)
+    copy_group(part, edit group, edit excess, edit slot[number * group_bytes..][..part.size])
   }
 
   block.is_zero(excess, 0)
+}
+
+inline fn copy_group(part: [u8], edit group: u64, edit excess: Block, edit place: [u8]) {
+  proved require place.size == part.size, part.size <= group_bytes
+  claim never panics
+  claim every i in 0..part.size { part[i] == 0 or has_mark(group, i) }
+  claim every i in 0..part.size {
+    if (old place)[i] == 0 or has_mark(old group, i) { place[i] == part[i] }
+  }
+
+  claim if is_blank(excess) {
+    is_blank(old excess) and (part.size % 4 != 0 or is_premultiplied(part))
+  }
+
+  found = marks.mark_group(part, at => not block.is_zero(part, at))
+  prove every i in 0..part.size { part[i] == 0 or has_mark(found, i) }
+  var left = found | (group & marks.all_blocks(part.size))
+  prove every bit in 0..64 {
+    has_bit(left, bit)
+      == (has_bit(found, bit) or (has_bit(group, bit) and bit * block_bytes < part.size))
+  }
+
+  group = found
+  while left != 0 {
+    invariant every bit in 0..64 {
+      if has_bit(left, bit) { bit * block_bytes < part.size }
+    }
+
+    invariant every i in 0..part.size {
+      if (old place)[i] == 0 or has_mark(old group, i) { place[i] == part[i] or has_mark(left, i) }
+    }
+
+    invariant if is_blank(excess) {
+      is_blank(old excess)
+        and (part.size % 4 != 0
+          or every i in 0..part.size { part[i] <= part[alpha_of(i)] or has_mark(left, i) })
+    }
+
+    at = masks.first_set_bit(left) * block_bytes
+    pixels = block.load_padded(part, at)
+    pixel.note_excess(pixels, edit excess)
+    block.store_clipped(edit place, at, pixels)
+    left = masks.clear_first_set_bit(left)
+  }
 }
