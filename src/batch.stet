@@ -78,11 +78,36 @@ pub spec fn turns_of(turns: [Turn], number: Int) -> Int {
 // How many of a stage's turns have been taken. The schedule also counts those that are waiting.
 pub spec fn Batch.taken(self, number: Int) -> Int {
   require 0 <= number < @schedule.stages.size
+  claim result
+    == @schedule.stages[number].made - turns_of(@waiting(role_of(@nodes[number].operation)), number)
 
   @schedule.stages[number].made
     - turns_of(@reads.waiting(), number)
     - turns_of(@filters.waiting(), number)
     - turns_of(@writes.waiting(), number)
+}
+
+pub spec fn Batch.waiting(self, role: Role) -> [Turn] {
+  match role {
+    :read => @reads.waiting()
+    :filter => @filters.waiting()
+    :write => @writes.waiting()
+  }
+}
+
+// The first turn of a queue is for the row after those that have been taken.
+pub proof fn first_is_next(batch: Batch) {
+  claim if batch.reads.waiting().first() is some(turn) {
+    turn.stage < batch.nodes.size
+      and turn.y == batch.taken(turn.stage)
+      and turn.y < batch.schedule.stages[turn.stage].made
+  }
+
+  claim if batch.writes.waiting().first() is some(turn) {
+    turn.stage < batch.nodes.size
+      and turn.y == batch.taken(turn.stage)
+      and turn.y < batch.schedule.stages[turn.stage].made
+  }
 }
 
 // Starts with no turns.
@@ -192,6 +217,8 @@ pub fn Batch.refill(edit self) {
 }
 
 pub spec fn Batch.turns_left(self) -> Int {
+  claim result >= 0
+
   @schedule.rows_left() + @reads.waiting().size + @filters.waiting().size + @writes.waiting().size
 }
 
@@ -199,6 +226,9 @@ pub fn Batch.end_read(edit self) {
   proved require not @reads.waiting().is_empty()
   claim never panics
   claim @reads.waiting() == (old @reads).waiting()[1..]
+  claim every number in 0..@nodes.size {
+    @taken(number) == (old self).taken(number) + Int(number == (old @reads).waiting()[0].stage)
+  }
 
   proof can_take_rest(@reads.waiting(), :read, @nodes, @schedule)
   @reads.taken += 1
@@ -214,6 +244,9 @@ pub fn Batch.end_write(edit self) {
   proved require not @writes.waiting().is_empty()
   claim never panics
   claim @writes.waiting() == (old @writes).waiting()[1..]
+  claim every number in 0..@nodes.size {
+    @taken(number) == (old self).taken(number) + Int(number == (old @writes).waiting()[0].stage)
+  }
 
   proof can_take_rest(@writes.waiting(), :write, @nodes, @schedule)
   @writes.taken += 1

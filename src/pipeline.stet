@@ -1,21 +1,14 @@
 // Runs a plan: takes source rows in, makes each stage's rows on its turns, and hands outputs back.
 
-import ./batch { Batch, Turn }
-import ./graph { Node, Stage }
-import ./layout { source_rows }
+import ./batch { first_is_next }
+import ./flow { Flow }
+import ./graph { Stage }
 import ./plan { Plan }
 import ./refusal { OverBudget, Refusal }
-import ./schedule { Schedule }
-import ./source { Source }
 import ./strip { Strips }
 
-pub type Pipeline {
-  batch: Batch,
-  // There's one for each stage, which is empty unless that's a source.
-  sources: List<Source>,
-  strips: Strips,
-  transit: List<u8>,
-}
+pub type Pipeline { flow: Flow }
+  claim @flow.is_waiting()
 
 pub type Status =
   // This source's row y has to be pushed.
@@ -46,44 +39,45 @@ BadRow is Shown {
 pub fn Pipeline.new(plan: Plan, budget: Int) -> Pipeline fails Refusal {
   claim fails == (plan.bytes > budget)
   claim if succeeds {
-    result.buffer_bytes() + plan.layout.record_bytes == plan.bytes
+    result.flow.buffer_bytes() + plan.layout.record_bytes == plan.bytes
   }
 
+  claim if succeeds { result.flow.plan == plan }
+
   if plan.bytes > budget { fail :over_budget(OverBudget { needed: plan.bytes, budget }) }
-  layout = plan.layout
-  sources = List.filled_by(plan.nodes.size, number => {
-    node = plan.nodes[number]
-    Source.new(
-      source_rows(node, layout.timetable.timings[number]),
-      node.stage.row_bytes(),
-      layout.strips.size > 1,
-    )
-  })
-
-  var batch =
-    Batch.new(plan.nodes, Schedule.new(layout.timetable, plan.heights), layout.batch_ticks)
-  batch.refill()
-  transit = List.filled(layout.transit_bytes, u8(0))
-  Pipeline { batch, sources, strips: Strips.new(plan.nodes, layout), transit }
-}
-
-spec fn Pipeline.buffer_bytes(self) -> Int {
-  range_list(0, @sources.size).sum(number => @sources[number].size())
-    + @strips.size()
-    + @transit.size
+  var flow = Flow.new(plan)
+  flow.carry_on(Strips.make_rows_in_order)
+  Pipeline { flow }
 }
 
 // Says what the pipeline is waiting for. The answer stays the same until that's been done.
 pub fn Pipeline.status(self) -> Status {
+  claim never panics
   claim (result is :done)
-    == (@batch.reads.waiting().is_empty() and @batch.writes.waiting().is_empty())
+    == (@flow.batch.reads.waiting().is_empty() and @flow.batch.writes.waiting().is_empty())
+  claim if result is :done { @flow.has_made_all() }
 
-  if @batch.reads.waiting().first() is some(turn) {
-    return :needs(@batch.nodes[turn.stage].stage, turn.y)
+  // Each picture goes from top to bottom, with no row left out or asked for twice.
+  claim if result is :needs(source, y) {
+    source.number < @flow.supplied().size
+      and y == @flow.supplied()[source.number].size
+      and y < source.height
   }
 
-  turn = @batch.writes.waiting().first() else return :done
-  :output(output) = @batch.nodes[turn.stage].operation else panic("only outputs are written")
+  claim if result is :ready(output, y) {
+    any number, node in @flow.batch.nodes {
+      node.operation == :output(output) and y == @flow.delivered[number].size
+    } and y < output.height
+  }
+
+  batch = @flow.batch
+  proof first_is_next(batch)
+  if batch.reads.waiting().first() is some(turn) {
+    return :needs(batch.nodes[turn.stage].stage, turn.y)
+  }
+
+  turn = batch.writes.waiting().first() else return :done
+  :output(output) = batch.nodes[turn.stage].operation else panic("only outputs are written")
   :ready(output, turn.y)
 }
 
@@ -91,12 +85,14 @@ pub fn Pipeline.status(self) -> Status {
 pub fn Pipeline.push(edit self, source: Stage, row: [u8]) fails BadRow {
   claim never allocates
   claim terminates
-  claim if fails { @batch == old @batch }
+  claim if fails {
+    @flow.batch == old @flow.batch and @flow.supplied() == (old @flow).supplied()
+  }
 
   if not (@status() is :needs(needed, _) and needed == source) { fail :out_of_turn }
   if row.size != source.row_bytes() { fail :wrong_size(source.row_bytes()) }
-  @take_in(source, (edit slot) => slot.copy_from(row))
-  @carry_on(Strips.make_rows_in_order)
+  @flow.take_in((edit slot) => slot.copy_from(row))
+  @flow.carry_on(Strips.make_rows_in_order)
 }
 
 // Takes the row that's ready, by copying it into `row`.
@@ -108,14 +104,8 @@ pub fn Pipeline.pull(edit self, output: Stage, edit row: [u8]) fails BadRow {
   :ready(ready, y) = @status() else fail :out_of_turn
   if ready != output { fail :out_of_turn }
   if row.size != output.row_bytes() { fail :wrong_size(output.row_bytes()) }
-  if @whole_row(output, y) is some(whole) {
-    row.copy_from(whole)
-  } else {
-    @strips.join(output, y, edit row)
-  }
-
-  @batch.end_write()
-  @carry_on(Strips.make_rows_in_order)
+  @flow.copy_out(output, y, edit row)
+  @flow.carry_on(Strips.make_rows_in_order)
 }
 
 // Runs to the end, on several cores if the plan has strips. `read` sets every byte of a source's
@@ -126,60 +116,17 @@ pub fn Pipeline.run<E>(
   read: fn(Stage, Size, edit [u8]) fails E | BadRow,
   write: fn(Stage, Size, [u8]) fails E | BadRow,
 ) fails E | BadRow {
-  claim if succeeds {
-    @batch.is_empty() and every stage in @batch.schedule.stages { stage.made == stage.height }
-  }
+  claim if succeeds { @flow.batch.is_empty() and @flow.has_made_all() }
 
   loop {
-    @carry_on(Strips.make_rows_side_by_side)
-    match @status() {
-      :needs(source, y) => @take_in(source, (edit slot) => read(source, y, edit slot))
-      :ready(output, y) => {
-        if @whole_row(output, y) is some(whole) {
-          write(output, y, whole)
-        } else {
-          edit row = @transit[..output.row_bytes()]
-          @strips.join(output, y, edit row)
-          write(output, y, row)
-        }
+    decreases @flow.batch.turns_left()
 
-        @batch.end_write()
-      }
+    match @status() {
+      :needs(source, y) => @flow.take_in((edit slot) => read(source, y, edit slot))
+      :ready(output, y) => @flow.hand_over(output, y, row => write(output, y, row))
       :done => return
     }
-  }
-}
 
-// Returns a stage's row, unless it's in pieces among the strips.
-fn Pipeline.whole_row(self, stage: Stage, y: Size) -> [u8]? {
-  if @batch.nodes[stage.number].operation is :source { return @sources[stage.number].ring.row(y) }
-  @strips.whole_row(stage, y)
-}
-
-// A failure may spoil the ring's oldest row, but by this turn nothing needs that one.
-fn Pipeline.take_in<E>(edit self, source: Stage, fill: fn(edit [u8]) fails E | BadRow)
-    fails E | BadRow {
-  proved require not @batch.reads.waiting().is_empty()
-
-  @sources[source.number].take_row(edit @transit, fill)
-  @batch.end_read()
-}
-
-// Runs the filters, and starts new batches, until it's the caller's turn again.
-fn Pipeline.carry_on(edit self, make_rows: fn(edit Strips, [Turn], [Node], [Source])) {
-  claim if @batch.reads.waiting().is_empty() and @batch.writes.waiting().is_empty() {
-    @batch.is_empty() and @batch.schedule.turn is none
-  }
-
-  while @batch.reads.waiting().is_empty() {
-    decreases @batch.schedule.rows_left()
-
-    if not @batch.filters.waiting().is_empty() {
-      make_rows(edit @strips, @batch.filters.waiting(), @batch.nodes, @sources)
-      @batch.end_filters()
-    }
-
-    if not @batch.writes.waiting().is_empty() or @batch.schedule.turn is none { return }
-    @batch.refill()
+    @flow.carry_on(Strips.make_rows_side_by_side)
   }
 }

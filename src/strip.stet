@@ -1,12 +1,12 @@
 // The filters' rings and workspaces, for each upright strip of the picture. Strips share only the
 // sources' rings, which they read, so each can be on a core of its own.
 
-import ./batch { Turn }
+import ./batch { Batch, Turn, turns_of }
 import ./block { block_bytes }
-import ./crop { Crop }
+import ./crop { Crop, is_strip }
 import ./filter { Inputs, Workspace }
-import ./graph { Node, Stage }
-import ./layout { Layout, filter_rows, strip_bytes }
+import ./graph { Node, Operation, Stage }
+import ./layout { Layout, filter_rows, source_rows, strip_bytes }
 import ./ring { Ring }
 import ./source { Source }
 import ./timetable { Timing }
@@ -20,12 +20,24 @@ const spacing = 16
 
 pub fn Strips.new(nodes: [Node], layout: Layout) -> Strips {
   spec timings = layout.timetable.timings
+  proved require layout.suits(nodes)
+  claim every place in result.places {
+    if place is some(strip) {
+      strip.suits(nodes, timings) and every ring in strip.rings { ring.written == 0 }
+    }
+  }
+
   claim result.size() == layout.strips.sum(crops => strip_bytes(nodes, timings, crops))
 
   var places = List<Box<Strip>?>()
   for at, crops in layout.strips {
     invariant places.sum(size_of)
       == layout.strips[..at].sum(each => strip_bytes(nodes, timings, each))
+    invariant every place in places {
+      if place is some(strip) {
+        strip.suits(nodes, timings) and every ring in strip.rings { ring.written == 0 }
+      }
+    }
 
     places.push(Box.of(Strip.new(nodes, layout.timetable.timings, crops)))
     if layout.strips.size > 1 { places.grow_by(spacing - 1, none) }
@@ -40,18 +52,76 @@ spec fn size_of(place: Box<Strip>?) -> Int {
   if place is some(strip) { strip.size() } else { 0 }
 }
 
-pub fn Strips.make_rows_in_order(edit self, turns: [Turn], nodes: [Node], sources: [Source]) {
-  for edit place in @places {
-    if edit place is some(strip) { strip.make_rows(turns, nodes, sources) }
+// Each source's ring has had a row for each turn that's been taken. If a refused row has spoiled
+// it, that turn is still waiting, and so the filters are too.
+pub spec fn has_sources(sources: [Source], batch: Batch) -> Bool {
+  sources.size == batch.nodes.size and every number, node in batch.nodes {
+    ring = sources[number].ring
+    ring.height == source_rows(node, batch.schedule.timetable.timings[number])
+      and ring.row_bytes == node.stage.row_bytes()
+      and (node.operation is not :source or ring.written == batch.taken(number))
+      and (not ring.is_spoiled
+        or (batch.reads.waiting().first() is some(turn) and turn.stage == number))
   }
 }
 
+pub spec fn Strips.follow(self, batch: Batch) -> Bool {
+  every place in @places { is_ready(place, batch) }
+}
+
+pub spec fn Strips.have_caught_up(self, batch: Batch) -> Bool {
+  every place in @places {
+    if place is some(strip) { strip.follows(batch, []) }
+  }
+}
+
+spec fn has_caught_up(place: Box<Strip>?, before: Box<Strip>?, batch: Batch) -> Bool {
+  size_of(place) == size_of(before)
+    and if place is some(strip) {
+      strip.follows(batch, []) and before is some(was) and was.crops == strip.crops
+    } else {
+      before is none
+    }
+}
+
+pub spec fn Strips.have_made(self, number: Int, rows: Int) -> Bool {
+  every place in @places {
+    if place is some(strip) {
+      strip.rings.get(number) is some(ring) and ring.written == rows
+    }
+  }
+}
+
+pub fn Strips.make_rows_in_order(edit self, batch: Batch, sources: [Source]) {
+  proved require @follow(batch), has_sources(sources, batch), batch.reads.waiting().is_empty()
+  claim @have_caught_up(batch) and @size() == (old self).size()
+
+  for edit place in @places { catch_up(edit place, batch, sources) }
+  prove every at in 0..@places.size { has_caught_up(@places[at], (old @places)[at], batch) }
+}
+
 // This may have to start threads, so code that never allocates can't use it.
-pub fn Strips.make_rows_side_by_side(edit self, turns: [Turn], nodes: [Node], sources: [Source]) {
-  if @places.size == 1 { return @make_rows_in_order(turns, nodes, sources) }
-  @places.parallel_each((_, edit place) => {
-    if edit place is some(strip) { strip.make_rows(turns, nodes, sources) }
-  })
+pub fn Strips.make_rows_side_by_side(edit self, batch: Batch, sources: [Source]) {
+  proved require @follow(batch), has_sources(sources, batch), batch.reads.waiting().is_empty()
+  claim @have_caught_up(batch) and @size() == (old self).size()
+
+  if @places.size == 1 { return @make_rows_in_order(batch, sources) }
+  prove every place in @places { is_ready(place, batch) }
+  @places.parallel_each((_, edit place) => catch_up(edit place, batch, sources))
+  prove every at in 0..@places.size { has_caught_up(@places[at], (old @places)[at], batch) }
+}
+
+spec fn is_ready(place: Box<Strip>?, batch: Batch) -> Bool {
+  if place is some(strip) { strip.follows(batch, batch.filters.waiting()) } else { true }
+}
+
+inline fn catch_up(edit place: Box<Strip>?, batch: Batch, sources: [Source]) {
+  proved require is_ready(place, batch),
+    has_sources(sources, batch),
+    batch.reads.waiting().is_empty()
+  claim has_caught_up(place, old place, batch)
+
+  if edit place is some(strip) { strip.make_rows(batch, sources) }
 }
 
 // Returns a filter's row, unless it's in pieces.
@@ -107,7 +177,9 @@ type Strip { crops: List<Crop>, rings: List<Ring>, workspaces: List<Workspace> }
 
 fn Strip.new(nodes: [Node], timings: [Timing], crops: [Crop]) -> Strip {
   require timings.size == nodes.size, crops.size == nodes.size
+  proved require is_strip(nodes, timings, crops)
   claim result.size() == strip_bytes(nodes, timings, crops)
+  claim result.suits(nodes, timings) and every ring in result.rings { ring.written == 0 }
 
   rings = List.filled_by(
     nodes.size,
@@ -123,16 +195,58 @@ spec fn Strip.size(self) -> Int {
     .sum(number => @rings[number].size() + @workspaces[number].size())
 }
 
-fn Strip.make_rows(edit self, turns: [Turn], nodes: [Node], sources: [Source]) {
-  crops = @crops[..]
-  for turn in turns {
-    operation = nodes[turn.stage].operation
-    edit workspace = @workspaces[turn.stage]
-    @rings.edit_item(turn.stage, (edit earlier, edit ring, edit _) => {
-      inputs = Inputs { sources, filters: earlier, crops }
-      ring.write_below(
-        (above, edit out) => workspace.make_row(operation, turn.y, inputs, above, edit out)
-      )
-    })
+spec fn Strip.suits(self, nodes: [Node], timings: [Timing]) -> Bool {
+  is_strip(nodes, timings, @crops)
+    and @rings.size == nodes.size
+    and @workspaces.size == nodes.size
+    and every number, ring in @rings {
+      ring.height == filter_rows(nodes[number], timings[number])
+        and ring.row_bytes == @crops[number].size
+        and not ring.is_spoiled
+    }
+}
+
+// Each filter's ring has had a row for each of its turns, apart from those that are `left`.
+spec fn Strip.follows(self, batch: Batch, left: [Turn]) -> Bool {
+  @suits(batch.nodes, batch.schedule.timetable.timings) and every number, node in batch.nodes {
+    if node.operation.is_filter() {
+      @rings[number].written == batch.schedule.stages[number].made - turns_of(left, number)
+    }
   }
+}
+
+fn Strip.make_rows(edit self, batch: Batch, sources: [Source]) {
+  proved require @follows(batch, batch.filters.waiting()),
+    has_sources(sources, batch),
+    batch.reads.waiting().is_empty()
+  claim @follows(batch, []) and @size() == (old self).size()
+
+  turns = batch.filters.waiting()
+  for at, turn in turns {
+    invariant @follows(batch, turns[at..]) and @size() == (old self).size()
+
+    prove turns[at..] == [turn] + turns[at + 1..]
+    @make_row(turn, batch.nodes[turn.stage].operation, sources)
+  }
+}
+
+inline fn Strip.make_row(edit self, turn: Turn, operation: Operation, sources: [Source]) {
+  claim @size() == (old self).size()
+  claim @rings.size == old @rings.size and @workspaces.size == old @workspaces.size
+  claim every number, ring in @rings {
+    was = (old @rings)[number]
+    ring.height == was.height
+      and ring.row_bytes == was.row_bytes
+      and (was.is_spoiled or not ring.is_spoiled)
+      and ring.written == was.written + Int(number == turn.stage)
+  }
+
+  crops = @crops[..]
+  edit workspace = @workspaces[turn.stage]
+  @rings.edit_item(turn.stage, (edit earlier, edit ring, edit _) => {
+    inputs = Inputs { sources, filters: earlier, crops }
+    ring.write_below(
+      (above, edit out) => workspace.make_row(operation, turn.y, inputs, above, edit out)
+    )
+  })
 }

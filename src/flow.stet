@@ -1,0 +1,173 @@
+// A pipeline's rings, and the turns that they keep step with.
+
+import ./batch { Batch, role_of }
+import ./exact { Picture }
+import ./graph { Stage }
+import ./layout { source_rows }
+import ./pipeline { BadRow }
+import ./plan { Plan }
+import ./schedule { Schedule }
+import ./source { Source }
+import ./strip { Strips, has_sources }
+
+pub type Flow {
+  pub readonly batch: Batch,
+  // There's one for each stage, which is empty unless that's a source.
+  sources: List<Source>,
+  strips: Strips,
+  transit: List<u8>,
+  // The rows of each output that the caller has had.
+  pub readonly delivered: ProofOnly<List<Picture>>,
+  pub readonly plan: ProofOnly<Plan>,
+}
+  claim @batch.nodes == @plan.nodes and @batch.schedule.heights() == @plan.heights
+
+  // The buffers stay the size that was planned.
+  claim @buffer_bytes() + @plan.layout.record_bytes == @plan.bytes
+
+  // Each stage has had just one row for each of its turns that's been taken.
+  claim has_sources(@sources, @batch)
+  claim @strips.follow(@batch)
+  claim @delivered.size == @batch.nodes.size and every number, node in @batch.nodes {
+    if node.operation is :output(_) { @delivered[number].size == @batch.taken(number) }
+  }
+
+pub fn Flow.new(plan: Plan) -> Flow {
+  claim result.plan == plan
+
+  layout = plan.layout
+  sources = List.filled_by(plan.nodes.size, number => {
+    node = plan.nodes[number]
+    Source.new(
+      source_rows(node, layout.timetable.timings[number]),
+      node.stage.row_bytes(),
+      layout.strips.size > 1,
+    )
+  })
+
+  Flow {
+    batch: Batch.new(plan.nodes, Schedule.new(layout.timetable, plan.heights), layout.batch_ticks),
+    sources,
+    strips: Strips.new(plan.nodes, layout),
+    transit: List.filled(layout.transit_bytes, u8(0)),
+    delivered: proof_only(plan.nodes.map(_ => [])),
+    plan: proof_only(plan),
+  }
+}
+
+pub spec fn Flow.buffer_bytes(self) -> Int {
+  range_list(0, @sources.size).sum(number => @sources[number].size())
+    + @strips.size()
+    + @transit.size
+}
+
+// The rows of each source that have been accepted.
+pub spec fn Flow.supplied(self) -> [Picture] { @sources.map(source => source.ring.picture) }
+
+// Every row of every stage is really there: in each strip's ring, if it's a filter's.
+pub spec fn Flow.has_made_all(self) -> Bool {
+  every number, node in @batch.nodes {
+    height = @batch.schedule.stages[number].height
+    match role_of(node.operation) {
+      :read => @sources[number].ring.written == height
+      :filter => @strips.have_made(number, height)
+      :write => @delivered[number].size == height
+    }
+  }
+}
+
+// Nothing can be done until the caller supplies a row or takes one.
+pub spec fn Flow.is_waiting(self) -> Bool {
+  not @batch.reads.waiting().is_empty()
+    or (@batch.filters.waiting().is_empty()
+      and (not @batch.writes.waiting().is_empty() or @batch.schedule.turn is none))
+}
+
+// Takes the first waiting read. A failure may spoil the ring's oldest row, but by this turn nothing
+// needs that one.
+pub inline fn Flow.take_in<E>(edit self, fill: fn(edit [u8]) fails E | BadRow) fails E | BadRow {
+  proved require not @batch.reads.waiting().is_empty()
+  claim if fails {
+    @batch == old @batch and @supplied() == (old self).supplied()
+  }
+
+  claim if succeeds { @batch.turns_left() < (old @batch).turns_left() }
+
+  turn = @batch.reads.waiting()[0]
+  proof batch.first_is_next(@batch)
+  @sources[turn.stage].take_row(edit @transit, fill)
+  @batch.end_read()
+}
+
+pub spec fn Flow.has_output(self) -> Bool {
+  @batch.reads.waiting().is_empty()
+    and @batch.filters.waiting().is_empty()
+    and not @batch.writes.waiting().is_empty()
+}
+
+// Takes the first waiting write, by lending its row to `write`.
+pub inline fn Flow.hand_over<E>(edit self, output: Stage, y: Size, write: fn([u8]) fails E)
+    fails E {
+  proved require @has_output()
+  claim if fails { @batch == old @batch and @delivered == old @delivered }
+  claim if succeeds { @batch.turns_left() < (old @batch).turns_left() }
+
+  if @whole_row(output, y) is none { @strips.join(output, y, edit @transit[..output.row_bytes()]) }
+  row = @whole_row(output, y) else @transit[..output.row_bytes()]
+  write(row)
+  @end_write(proof_only(row))
+}
+
+fn Flow.end_write(edit self, row: ProofOnly<List<u8>>) {
+  proved require @has_output()
+  claim @delivered == (old self).delivered_with(row)
+    and @batch.turns_left() < (old @batch).turns_left()
+
+  @delivered = proof_only(@delivered_with(row))
+  @batch.end_write()
+}
+
+// Takes the first waiting write, by copying its row.
+pub fn Flow.copy_out(edit self, output: Stage, y: Size, edit row: [u8]) {
+  proved require @has_output()
+  claim @delivered == (old self).delivered_with(row)
+
+  if @whole_row(output, y) is some(whole) {
+    row.copy_from(whole)
+  } else {
+    @strips.join(output, y, edit row)
+  }
+
+  @end_write(proof_only(row))
+}
+
+pub spec fn Flow.delivered_with(self, row: [u8]) -> [Picture] {
+  require not @batch.writes.waiting().is_empty()
+
+  number = @batch.writes.waiting()[0].stage
+  @delivered.with_item_at(number, @delivered[number] + [row])
+}
+
+// Returns a stage's row, unless it's in pieces among the strips.
+fn Flow.whole_row(self, stage: Stage, y: Size) -> [u8]? {
+  if @batch.nodes[stage.number].operation is :source { return @sources[stage.number].ring.row(y) }
+  @strips.whole_row(stage, y)
+}
+
+// Runs the filters, and starts new batches, until it's the caller's turn again.
+pub fn Flow.carry_on(edit self, make_rows: fn(edit Strips, Batch, [Source])) {
+  claim @is_waiting() and @batch.turns_left() <= (old @batch).turns_left()
+
+  while @batch.reads.waiting().is_empty() {
+    invariant @batch.turns_left() <= (old @batch).turns_left()
+    decreases @batch.schedule.rows_left()
+
+    if not @batch.filters.waiting().is_empty() {
+      make_rows(edit @strips, @batch, @sources)
+      @batch.end_filters()
+    }
+
+    if not @batch.writes.waiting().is_empty() or @batch.schedule.turn is none { return }
+    @batch.refill()
+  }
+}
