@@ -18,6 +18,9 @@ pub fn make_row(
   edit out: [u8],
 ) {
   require sums.size == sum_count(out.size, radius)
+  proved require y < height,
+    input.has_rows(y - radius, y + radius + 1, height),
+    input.row_bytes == out.size
 
   (left, right) = (4 * (radius + 1), sums.size - 4 * radius)
   if y == 0 {

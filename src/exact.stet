@@ -27,3 +27,22 @@ pub spec fn alpha_of(i: Int) -> Int { i - i % 4 + 3 }
 pub spec fn is_premultiplied(row: [u8]) -> Bool {
   row.size % 4 == 0 and every i in 0..row.size { row[i] <= row[alpha_of(i)] }
 }
+
+// What a filter takes for a whole picture: `width` pixels of each row, from byte `start` on.
+pub spec data Sheet { rows: Picture, start: Int, width: Int, height: Int }
+
+// Beyond an edge, the nearest pixel is repeated.
+pub spec fn Sheet.at(self, x: Int, y: Int, channel: Int) -> Int {
+  opaque
+
+  claim 0 <= result <= 255
+
+  (row, i) = (within(y, @height), @start + 4 * within(x, @width) + channel)
+  if 0 <= row < @rows.size and 0 <= i < @rows[row].size { @rows[row][i] } else { 0 }
+}
+
+pub spec fn within(at: Int, size: Int) -> Int { max(min(at, size - 1), 0) }
+
+pub spec fn Sheet.has_row(self, y: Int, row: [u8]) -> Bool {
+  row.size == 4 * @width and every i in 0..row.size { row[i] == @at(i / 4, y, i % 4) }
+}

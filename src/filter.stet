@@ -2,12 +2,12 @@
 
 import ./blur
 import ./crop { Crop }
-import ./graph { Operation, RowBytes, Stage }
-import ./link { Radius }
+import ./graph { Operation, RowBytes, Stage, is_reduced }
+import ./link { Radius, Window }
 import ./marks { Marks, marks_bytes }
 import ./overlay
 import ./reduce
-import ./ring { Band, Ring }
+import ./ring { Band, Ring, Span }
 import ./short_blur
 import ./source { Source }
 import ./thicken
@@ -72,9 +72,11 @@ pub fn Workspace.make_row(
   above: [u8]?,
   edit out: [u8],
 ) {
+  proved require inputs.serve(operation, y, out.size)
+
   match operation {
     :blur(input, radius) if is_short_blur(radius, out.size) => short_blur.make_row(
-      inputs.of(input),
+      inputs.of(input, operation, y),
       input.height,
       radius,
       y,
@@ -83,12 +85,24 @@ pub fn Workspace.make_row(
       edit out,
     )
     :blur(input, radius) =>
-      blur.make_row(inputs.of(input), input.height, radius, y, edit @sums, edit out)
-    :thicken(input, radius) =>
-      thicken.make_row(inputs.of(input), input.height, radius, y, edit @core, edit @marks, edit out)
-    :reduce(input, factor) => reduce.make_row(inputs.of(input), input.height, factor, y, edit out)
-    :overlay(top, bottom, opacity) =>
-      overlay.make_row(inputs.of(top).row(y), inputs.of(bottom).row(y), opacity, edit out)
+      blur.make_row(inputs.of(input, operation, y), input.height, radius, y, edit @sums, edit out)
+    :thicken(input, radius) => thicken.make_row(
+      inputs.of(input, operation, y),
+      input.height,
+      radius,
+      y,
+      edit @core,
+      edit @marks,
+      edit out,
+    )
+    :reduce(input, factor) =>
+      reduce.make_row(inputs.of(input, operation, y), input.height, factor, y, edit out)
+    :overlay(top, bottom, opacity) => overlay.make_row(
+      inputs.of(top, operation, y).row(y),
+      inputs.of(bottom, operation, y).row(y),
+      opacity,
+      edit out,
+    )
     :source | :output(_) => panic("sources and outputs are left to the caller")
   }
 }
@@ -96,12 +110,73 @@ pub fn Workspace.make_row(
 // Where a strip's filters find their rows. Each stage has a ring in just one of the two lists.
 pub data Inputs { sources: [Source], filters: [Ring], crops: [Crop] }
 
-fn Inputs.of(self, stage: Stage) -> Band {
+pub spec fn Inputs.ring_of(self, number: Int) -> Ring {
+  require 0 <= number < min(@sources.size, @filters.size)
+
+  if @sources[number].ring.height > 0 { @sources[number].ring } else { @filters[number] }
+}
+
+// The rings hold all that the operation declares that it reads, to make a row y of this size.
+pub spec fn Inputs.serve(self, operation: Operation, y: Int, row_bytes: Int) -> Bool {
+  window = operation.window()
+  match operation {
+    :blur(input, _) | :thicken(input, _) | :reduce(input, _) => @feed(input, window, y, row_bytes)
+    :overlay(top, bottom, _) =>
+      @feed(top, window, y, row_bytes) and @feed(bottom, window, y, row_bytes)
+    :source | :output(_) => false
+  }
+}
+
+pub spec fn Inputs.feed(self, input: Stage, window: Window, y: Int, row_bytes: Int) -> Bool {
+  @have_window(input, window, y)
+    and row_bytes % 4 == 0
+    and is_reduced(@crops[input.number].size / 4, window.step, row_bytes / 4)
+}
+
+spec fn Inputs.have_window(self, input: Stage, window: Window, y: Int) -> Bool {
+  number = input.number
+  if number >= min(@sources.size, min(@filters.size, @crops.size)) { return false }
+  (ring, crop) = (@ring_of(number), @crops[number])
+  0 <= y * window.step < input.height
+    and window.is_in_ring(y, ring.height, ring.written, input.height)
+    and not ring.is_spoiled
+    and crop.size % 4 == 0
+    and crop.size > 0
+    and @start_of(number) + crop.size <= ring.row_bytes
+}
+
+// A source's ring has whole rows, and a filter's has just the strip's columns.
+pub spec fn Inputs.start_of(self, number: Int) -> Int {
+  require 0 <= number < min(@sources.size, @crops.size)
+
+  if @sources[number].ring.height > 0 { @crops[number].start } else { 0 }
+}
+
+// The band only has the rows that the operation has declared to the planner.
+fn Inputs.of(self, stage: Stage, operation: Operation, y: Size) -> Band {
+  spec window = operation.window()
+  proved require @have_window(stage, window, y)
+  claim never panics
+  claim result.has_rows(
+    y * window.step - window.above,
+    y * window.step + window.below + 1,
+    stage.height,
+  )
+  claim result.row_bytes == @crops[stage.number].size
+
+  span: ProofOnly<Span> = proof_only(
+    Span {
+      top: max(y * window.step - window.above, 0),
+      bottom: min(y * window.step + window.below + 1, stage.height),
+      height: stage.height,
+    }
+  )
+
   crop = @crops[stage.number]
   source = @sources[stage.number].ring
   if source.height > 0 {
-    source.band(crop.start, crop.size)
+    source.band(crop.start, crop.size, span)
   } else {
-    @filters[stage.number].band(0, crop.size)
+    @filters[stage.number].band(0, crop.size, span)
   }
 }

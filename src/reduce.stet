@@ -16,6 +16,8 @@ const batch_size = 2048
 const few_bytes = 32
 
 pub fn make_row(input: Band, height: Size, factor: Factor, y: Size, edit out: [u8]) {
+  proved require y * factor < height, input.has_rows(y * factor, (y + 1) * factor, height)
+
   top = y * factor
   bottom = min(top + factor, height)
   if factor == 1 { return out.copy_from(input.row(y)) }
@@ -50,6 +52,9 @@ fn average_plainly(
   first: Size,
   edit out: [u8],
 ) {
+  proved require top < bottom <= input.sheet().height,
+    input.has_rows(top, bottom, input.sheet().height)
+
   for x in first..out.size / 4 {
     (left, right) = (4 * x * factor, min(4 * (x + 1) * factor, input.row_bytes))
     var totals = [0; 4]
@@ -100,6 +105,9 @@ simd fn average_small_blocks(
   divisor: WordDivisor,
   edit out: [u8],
 ) {
+  proved require top < bottom <= input.sheet().height,
+    input.has_rows(top, bottom, input.sheet().height)
+
   half = u16((bottom - top) * factor / 2)
   step = (batch_size / factor).round_down(32)
   var columns = [u16(0); batch_size], totals = [u16(0); batch_size / 3]
@@ -147,6 +155,9 @@ simd fn average_any_blocks(
   first: Size,
   edit out: [u8],
 ) {
+  proved require top < bottom <= input.sheet().height,
+    input.has_rows(top, bottom, input.sheet().height)
+
   var columns = [u32(0); batch_size], totals = [0; 4], x = first, gathered = 0
   for start in 4 * first * factor..input.row_bytes by batch_size {
     edit sums = columns[..min(batch_size, input.row_bytes - start)]

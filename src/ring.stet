@@ -1,6 +1,6 @@
 // The last few rows that one stage has made, in a buffer that never grows.
 
-import ./exact { Picture, is_blank }
+import ./exact { Picture, Sheet, is_blank }
 
 pub type Ring {
   bytes: List<u8>,
@@ -80,24 +80,17 @@ pub inline fn Ring.write<E>(edit self, fill: fn(edit [u8]) fails E) fails E {
   start = @written % @height * @row_bytes
   @is_spoiled = proof_only(true)
   fill(edit @bytes[start..start + @row_bytes])
-  @picture = proof_only(@picture + [@bytes[start..start + @row_bytes]])
-  @is_spoiled = proof_only(false)
-  @written += 1
+  @count_row()
 }
 
 // Like `write`, but `fill` also gets the last row that was written. In a ring of one row it gets
 // none, since that's the row that it's writing over. Before the first row, all of them are zeros.
 pub inline fn Ring.write_below(edit self, fill: fn([u8]?, edit [u8])) {
   require @height > 0
-  claim @written == old @written + 1
-
-  // Only the oldest row is lost.
-  claim every y: Int {
-    if 0 <= y and old @written - @height < y < old @written { @row(y) == (old self).row(y) }
-  }
 
   size = @row_bytes
   start = @written % @height * size
+  @is_spoiled = proof_only(true)
   if @height == 1 {
     fill(none, edit @bytes[..])
   } else if start == 0 {
@@ -109,22 +102,50 @@ pub inline fn Ring.write_below(edit self, fill: fn([u8]?, edit [u8])) {
     )
   }
 
-  @picture = proof_only(@picture + [@bytes[start..start + size]])
+  @count_row()
+}
+
+inline fn Ring.count_row(edit self) {
+  proved require @height > 0
+  claim @picture == old @picture + [@slot(old @written % @height)] and not @is_spoiled
+
+  @picture = proof_only(@picture + [@slot(@written % @height)])
   @is_spoiled = proof_only(false)
   @written += 1
 }
 
-// A ring's rows, cut down to the columns that one strip of the picture works on.
-pub type Band { ring: read Ring, start: Size, pub readonly row_bytes: Size }
+// The part of a ring that a filter may read: the columns of its strip, in the rows of its window.
+pub type Band { ring: read Ring, start: Size, pub readonly row_bytes: Size, span: ProofOnly<Span> }
+  claim @start + @row_bytes <= @ring.row_bytes and @row_bytes % 4 == 0 and @row_bytes > 0
+  claim @ring.keeps_all(@span)
 
-pub fn Ring.band(self, start: Size, row_bytes: Size) -> Band {
+// Rows `top..bottom` of a picture that's `height` rows tall.
+pub spec data Span { top: Int, bottom: Int, height: Int }
+
+pub spec fn Ring.keeps_all(self, span: Span) -> Bool {
+  @keeps(span.top) and @keeps(span.bottom - 1) and span.bottom <= span.height
+}
+
+pub fn Ring.band(self, start: Size, row_bytes: Size, span: ProofOnly<Span>) -> Band {
   require start + row_bytes <= @row_bytes
+  proved require row_bytes % 4 == 0, row_bytes > 0, @keeps_all(span)
 
-  Band { ring: self, start, row_bytes }
+  Band { ring: self, start, row_bytes, span }
+}
+
+pub spec fn Band.sheet(self) -> Sheet {
+  Sheet { rows: @ring.picture, start: @start, width: @row_bytes / 4, height: @span.height }
+}
+
+// Whether these rows may be read, apart from any that are outside a picture of this height.
+pub spec fn Band.has_rows(self, top: Int, bottom: Int, height: Int) -> Bool {
+  @span.height == height and @span.top <= max(top, 0) and min(bottom, height) <= @span.bottom
 }
 
 pub fn Band.row(self, y: Int) -> [u8] {
-  claim result.size == @row_bytes
+  proved require @span.top <= y < @span.bottom
+  claim never panics
+  claim result.size == @row_bytes and @sheet().has_row(y, result)
 
   @ring.row(y)[@start..][..@row_bytes]
 }

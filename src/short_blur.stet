@@ -38,6 +38,9 @@ pub fn make_row(
   edit out: [u8],
 ) {
   require sums.size == sum_count(out.size)
+  proved require y < height,
+    input.has_rows(y - radius, y + radius + 1, height),
+    input.row_bytes == out.size
 
   side = 2 * radius + 1
   divisor = WordDivisor.of(side * side) else panic("a short radius has a small area")

@@ -1,6 +1,6 @@
 import random
 import ./blur
-import ./ring { Ring }
+import ./ring { Ring, Span }
 
 // Blurs a picture here and in 32 bits, and compares every row.
 fn expect_same_as_blur(
@@ -18,21 +18,14 @@ fn expect_same_as_blur(
     })
   }
 
+  band = input.band(0, size, proof_only(Span { top: 0, bottom: height, height }))
   var short_sums = List.filled(sum_count(size), u16(0))
   var sums = List.filled(blur.sum_count(size, radius), u32(0)), expected = List.filled(size, u8(0))
   for y in 0..height {
     output.write_below(
-      (above, edit out) => make_row(
-        input.band(0, size),
-        height,
-        radius,
-        y,
-        edit short_sums,
-        above,
-        edit out,
-      )
+      (above, edit out) => make_row(band, height, radius, y, edit short_sums, above, edit out)
     )
-    blur.make_row(input.band(0, size), height, radius, y, edit sums, edit expected)
+    blur.make_row(band, height, radius, y, edit sums, edit expected)
     expect output.row(y) == expected
   }
 }

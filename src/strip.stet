@@ -1,11 +1,11 @@
 // The filters' rings and workspaces, for each upright strip of the picture. Strips share only the
 // sources' rings, which they read, so each can be on a core of its own.
 
-import ./batch { Batch, Turn, turns_of }
+import ./batch { Batch, Turn, is_next, turns_of }
 import ./block { block_bytes }
 import ./crop { Crop, is_strip }
 import ./filter { Inputs, Workspace }
-import ./graph { Node, Operation, Stage }
+import ./graph { Node, Operation, Stage, is_reduced }
 import ./layout { Layout, filter_rows, source_rows, strip_bytes }
 import ./ring { Ring }
 import ./source { Source }
@@ -226,11 +226,77 @@ fn Strip.make_rows(edit self, batch: Batch, sources: [Source]) {
     invariant @follows(batch, turns[at..]) and @size() == (old self).size()
 
     prove turns[at..] == [turn] + turns[at + 1..]
+    proof finds_inputs(self, batch, sources, turns[at..])
     @make_row(turn, batch.nodes[turn.stage].operation, sources)
   }
 }
 
+spec fn Strip.inputs(self, number: Int, sources: [Source]) -> Inputs {
+  require 0 <= number <= @rings.size
+
+  Inputs { sources, filters: @rings[..number], crops: @crops }
+}
+
+spec fn Strip.is_ready_for(self, turn: Turn, operation: Operation, sources: [Source]) -> Bool {
+  turn.stage < min(@rings.size, @workspaces.size)
+    and @rings[turn.stage].height > 0
+    and @rings[turn.stage].written == turn.y
+    and @inputs(turn.stage, sources).serve(operation, turn.y, @rings[turn.stage].row_bytes)
+}
+
+// What the batch promises of a turn is true of the real rings.
+proof fn finds_inputs(strip: Strip, batch: Batch, sources: [Source], left: [Turn]) {
+  require strip.follows(batch, left), has_sources(sources, batch), batch.reads.waiting().is_empty()
+  require left.size > 0, left[0].stage < batch.nodes.size
+  require every turn in left {
+    turn.stage < batch.nodes.size and batch.nodes[turn.stage].operation.is_filter()
+  }
+
+  require is_next(left[0], left, batch.nodes[left[0].stage].operation, batch.schedule)
+  claim strip.is_ready_for(left[0], batch.nodes[left[0].stage].operation, sources)
+
+  operation = batch.nodes[left[0].stage].operation
+  if operation is :blur(input, _) | :thicken(input, _) | :reduce(input, _) {
+    finds_input(strip, batch, sources, left, input)
+  }
+
+  if operation is :overlay(top, bottom, _) {
+    finds_input(strip, batch, sources, left, top)
+    finds_input(strip, batch, sources, left, bottom)
+  }
+}
+
+proof fn finds_input(strip: Strip, batch: Batch, sources: [Source], left: [Turn], input: Stage) {
+  spec turn = left[0]
+  spec node = batch.nodes[turn.stage]
+
+  require strip.follows(batch, left), has_sources(sources, batch), batch.reads.waiting().is_empty()
+  require left.size > 0, turn.stage < batch.nodes.size
+  require every each in left {
+    each.stage < batch.nodes.size and batch.nodes[each.stage].operation.is_filter()
+  }
+
+  require is_next(turn, left, node.operation, batch.schedule)
+  require input.number < turn.stage,
+    node.operation.reads(input.number),
+    batch.nodes[input.number].stage == input
+
+  claim strip.inputs(turn.stage, sources)
+    .feed(input, node.operation.window(), turn.y, strip.rings[turn.stage].row_bytes)
+
+  window = node.operation.window()
+  prove turn.y < node.stage.height and is_reduced(input.height, window.step, node.stage.height)
+  mul_monotonic(turn.y, node.stage.height - 1, window.step)
+  prove batch.schedule.timetable.timings[input.number].ring_rows > 0
+  prove batch.schedule.stages[input.number].height == input.height
+  prove batch.nodes[input.number].operation is not :output(_)
+  prove batch.nodes[input.number].operation.is_filter() or turns_of(left, input.number) == 0
+  prove strip.crops[turn.stage].lines_up(strip.crops[input.number], window.step)
+}
+
 inline fn Strip.make_row(edit self, turn: Turn, operation: Operation, sources: [Source]) {
+  proved require @is_ready_for(turn, operation, sources)
+  claim every number, ring in @rings { (old @rings)[number].picture.is_prefix_of(ring.picture) }
   claim @size() == (old self).size()
   claim @rings.size == old @rings.size and @workspaces.size == old @workspaces.size
   claim every number, ring in @rings {

@@ -31,6 +31,9 @@ pub fn make_row(
   edit out: [u8],
 ) {
   require core.size == core_size(out.size, radius), marked.size == marks_count(out.size, radius)
+  proved require y < height,
+    input.has_rows(y - radius, y + radius + 1, height),
+    input.row_bytes == out.size
 
   if radius == 0 { return out.copy_from(input.row(y)) }
   (top, bottom) = (max(y - radius, 0), min(y + radius + 1, height))
