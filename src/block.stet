@@ -113,6 +113,7 @@ pub inline fn weave_bytes(even: Words, odd: Words) -> Block {
 // Widens the even pixels, or the odd ones.
 pub inline fn alternate_pixels(block: Block, first: Int) -> Words {
   require 0 <= first <= 1
+  claim every k in 0..32 { result[k] == block[2 * k - k % 4 + 4 * first] }
 
   var words = [u16(0); 32]
   for k in 0..32 { words[k] = u16(block[k + (k & 28) + 4 * first]) }

@@ -1,5 +1,7 @@
 // What each pixel has to be, as README.md defines it. Only claims use this.
 
+part proofs/exact
+
 // Rows from the top down. It may not have them all yet.
 pub type Picture = List<List<u8>>
 
@@ -29,7 +31,7 @@ pub spec fn is_premultiplied(row: [u8]) -> Bool {
 }
 
 // What a filter takes for a whole picture: `width` pixels of each row, from byte `start` on.
-pub spec data Sheet { rows: Picture, start: Int, width: Int, height: Int }
+pub spec data Sheet { picture: Picture, start: Int, width: Int, height: Int }
 
 // Beyond an edge, the nearest pixel is repeated.
 pub spec fn Sheet.at(self, x: Int, y: Int, channel: Int) -> Int {
@@ -38,11 +40,43 @@ pub spec fn Sheet.at(self, x: Int, y: Int, channel: Int) -> Int {
   claim 0 <= result <= 255
 
   (row, i) = (within(y, @height), @start + 4 * within(x, @width) + channel)
-  if 0 <= row < @rows.size and 0 <= i < @rows[row].size { @rows[row][i] } else { 0 }
+  if 0 <= row < @picture.size and 0 <= i < @picture[row].size { @picture[row][i] } else { 0 }
 }
 
 pub spec fn within(at: Int, size: Int) -> Int { max(min(at, size - 1), 0) }
 
 pub spec fn Sheet.has_row(self, y: Int, row: [u8]) -> Bool {
   row.size == 4 * @width and every i in 0..row.size { row[i] == @at(i / 4, y, i % 4) }
+}
+
+// Rows `top..bottom` of a sheet, which may go beyond its edges.
+pub spec data Rows { sheet: Sheet, top: Int, bottom: Int }
+
+pub spec fn Sheet.rows(self, top: Int, bottom: Int) -> Rows { Rows { sheet: self, top, bottom } }
+
+pub spec fn Rows.column(self, x: Int, channel: Int) -> Int {
+  opaque
+
+  claim 0 <= result <= 255 * max(@bottom - @top, 0)
+
+  range_list(@top, @bottom).sum(y => @sheet.at(x, y, channel))
+}
+
+pub spec fn Rows.total(self, left: Int, right: Int, channel: Int) -> Int {
+  opaque
+
+  claim 0 <= result <= 255 * max(@bottom - @top, 0) * max(right - left, 0) by {
+    sum_bounds(range_list(left, right), x => @column(x, channel), 0, 255 * max(@bottom - @top, 0))
+  }
+
+  range_list(left, right).sum(x => @column(x, channel))
+}
+
+pub spec fn Rows.average(self, left: Int, right: Int, channel: Int) -> Int {
+  nearest(@total(left, right, channel), (@bottom - @top) * (right - left))
+}
+
+pub spec fn Sheet.reduced(self, factor: Int, x: Int, y: Int, channel: Int) -> Int {
+  rows = @rows(y * factor, min((y + 1) * factor, @height))
+  rows.average(x * factor, min((x + 1) * factor, @width), channel)
 }

@@ -134,7 +134,7 @@ pub fn Ring.band(self, start: Size, row_bytes: Size, span: ProofOnly<Span>) -> B
 }
 
 pub spec fn Band.sheet(self) -> Sheet {
-  Sheet { rows: @ring.picture, start: @start, width: @row_bytes / 4, height: @span.height }
+  Sheet { picture: @ring.picture, start: @start, width: @row_bytes / 4, height: @span.height }
 }
 
 // Whether these rows may be read, apart from any that are outside a picture of this height.

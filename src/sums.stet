@@ -19,7 +19,9 @@ pub simd fn subtract_row(edit sums: [u32], row: [u8]) {
 
 // The average of `area` bytes that add up to `total`. A half is rounded up.
 pub fn average(total: Int, area: Int) -> u8 {
-  claim if total >= 0 and area > 0 { result == nearest(total, area) }
+  proved require 0 <= total <= 255 * area, 0 < area <= 1 << 50
+  claim never panics
+  claim result == nearest(total, area)
 
   u8((total + area / 2) / area)
 }

@@ -1,0 +1,56 @@
+// Facts about the definitions of the pixels.
+
+part of exact
+
+// A column is its first row and the rest, or its last row and the rest.
+pub proof fn column_ends(rows: Rows, x: Int, channel: Int) {
+  require rows.top < rows.bottom
+  claim rows.column(x, channel)
+    == rows.sheet.at(x, rows.top, channel)
+      + rows.sheet.rows(rows.top + 1, rows.bottom).column(x, channel)
+  claim rows.column(x, channel)
+    == rows.sheet.rows(rows.top, rows.bottom - 1).column(x, channel)
+      + rows.sheet.at(x, rows.bottom - 1, channel)
+
+  prove range_list(rows.top, rows.bottom) == [rows.top] + range_list(rows.top + 1, rows.bottom)
+
+  sum_join([rows.top], range_list(rows.top + 1, rows.bottom), y => rows.sheet.at(x, y, channel))
+  unfold rows.column(x, channel)
+  unfold rows.sheet.rows(rows.top + 1, rows.bottom).column(x, channel)
+}
+
+pub proof fn total_ends(rows: Rows, left: Int, right: Int, channel: Int) {
+  require left < right
+  claim rows.total(left, right, channel)
+    == rows.column(left, channel) + rows.total(left + 1, right, channel)
+  claim rows.total(left, right, channel)
+    == rows.total(left, right - 1, channel) + rows.column(right - 1, channel)
+}
+
+// The numbers are the sums of the columns from `left` on.
+pub spec fn Rows.has_columns(self, sums: [Int], left: Int) -> Bool {
+  every i in 0..sums.size { sums[i] == @column(left + i / 4, i % 4) }
+}
+
+// Adding the next row's pixels, from `left` on, gives the sums of columns that are one taller.
+pub proof fn adds_row(rows: Rows, pixels: [u8], left: Int) {
+  require rows.top <= rows.bottom
+  require every i in 0..pixels.size { pixels[i] == rows.sheet.at(left + i / 4, rows.bottom, i % 4) }
+  claim every i in 0..pixels.size {
+    rows.sheet.rows(rows.top, rows.bottom + 1).column(left + i / 4, i % 4)
+      == rows.column(left + i / 4, i % 4) + pixels[i]
+  } by {
+    column_ends(rows.sheet.rows(rows.top, rows.bottom + 1), left + i / 4, i % 4)
+  }
+}
+
+pub proof fn total_is_small(rows: Rows, left: Int, right: Int, channel: Int) {
+  require 0 <= rows.bottom - rows.top <= 1 << 24, 0 <= right - left <= 1 << 24
+  claim 0 <= rows.total(left, right, channel) <= 1 << 56
+}
+
+pub proof fn rounds_by_half(total: Int, area: Int) {
+  require 0 <= total <= 255 * area, area > 0
+  claim (total + area / 2) / area == nearest(total, area)
+  claim 0 <= nearest(total, area) <= 255
+}
