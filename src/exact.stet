@@ -76,6 +76,10 @@ pub spec fn Rows.average(self, left: Int, right: Int, channel: Int) -> Int {
   nearest(@total(left, right, channel), (@bottom - @top) * (right - left))
 }
 
+pub spec fn Sheet.blurred(self, radius: Int, x: Int, y: Int, channel: Int) -> Int {
+  @rows(y - radius, y + radius + 1).average(x - radius, x + radius + 1, channel)
+}
+
 pub spec fn Sheet.reduced(self, factor: Int, x: Int, y: Int, channel: Int) -> Int {
   rows = @rows(y * factor, min((y + 1) * factor, @height))
   rows.average(x * factor, min((x + 1) * factor, @width), channel)

@@ -1,6 +1,6 @@
 // The last few rows that one stage has made, in a buffer that never grows.
 
-import ./exact { Picture, Sheet, is_blank }
+import ./exact { Picture, Sheet, is_blank, row_repeats, within }
 
 pub type Ring {
   bytes: List<u8>,
@@ -148,4 +148,15 @@ pub fn Band.row(self, y: Int) -> [u8] {
   claim result.size == @row_bytes and @sheet().has_row(y, result)
 
   @ring.row(y)[@start..][..@row_bytes]
+}
+
+// Beyond the picture's top or bottom, its first or last row is repeated.
+pub inline fn Band.nearest_row(self, y: Int, height: Size) -> [u8] {
+  proved require height == @span.height, @span.top <= within(y, height) < @span.bottom
+  claim never panics
+  claim result.size == @row_bytes and @sheet().has_row(y, result)
+
+  row = @row(y.clamp(0, height - 1))
+  proof row_repeats(@sheet(), y, row)
+  row
 }

@@ -7,12 +7,14 @@ import ./exact { nearest }
 
 pub simd fn add_row(edit sums: [u32], row: [u8]) {
   require sums.size == row.size
+  claim every i in 0..row.size { sums[i] == (old sums)[i] +% u32(row[i]) }
 
   for i in 0..row.size { sums[i] = sums[i] +% u32(row[i]) }
 }
 
 pub simd fn subtract_row(edit sums: [u32], row: [u8]) {
   require sums.size == row.size
+  claim every i in 0..row.size { sums[i] == (old sums)[i] -% u32(row[i]) }
 
   for i in 0..row.size { sums[i] = sums[i] -% u32(row[i]) }
 }

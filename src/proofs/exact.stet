@@ -54,3 +54,49 @@ pub proof fn rounds_by_half(total: Int, area: Int) {
   claim (total + area / 2) / area == nearest(total, area)
   claim 0 <= nearest(total, area) <= 255
 }
+
+// A column beyond an edge is the same as the one at that edge.
+pub proof fn edge_repeats(rows: Rows, x: Int, channel: Int) {
+  claim rows.column(x, channel) == rows.column(within(x, rows.sheet.width), channel)
+
+  edge = within(x, rows.sheet.width)
+  prove every y in rows.top..rows.bottom {
+    rows.sheet.at(x, y, channel) == rows.sheet.at(edge, y, channel)
+  } by {
+    unfold rows.sheet.at(x, y, channel)
+    unfold rows.sheet.at(edge, y, channel)
+  }
+
+  sum_same(
+    range_list(rows.top, rows.bottom),
+    y => rows.sheet.at(x, y, channel),
+    y => rows.sheet.at(edge, y, channel),
+  )
+}
+
+// So is a row.
+pub proof fn row_repeats(sheet: Sheet, y: Int, row: [u8]) {
+  require sheet.has_row(within(y, sheet.height), row)
+  claim sheet.has_row(y, row)
+
+  prove every i in 0..row.size {
+    sheet.at(i / 4, y, i % 4) == sheet.at(i / 4, within(y, sheet.height), i % 4)
+  } by {
+    unfold sheet.at(i / 4, y, i % 4)
+    unfold sheet.at(i / 4, within(y, sheet.height), i % 4)
+  }
+}
+
+// A window that moves one to the right loses a column and gains one.
+pub proof fn total_slides(rows: Rows, left: Int, right: Int, channel: Int) {
+  require left <= right
+  claim rows.total(left + 1, right + 1, channel)
+    == rows.total(left, right, channel) + rows.column(right, channel) - rows.column(left, channel)
+
+  total_ends(rows, left, right + 1, channel)
+}
+
+// The rows whose sums a blur keeps from one turn to the next: all but the last of row y's window.
+pub spec fn Sheet.kept_rows(self, radius: Int, y: Int) -> Rows {
+  if y == 0 { @rows(-radius, -radius) } else { @rows(y - radius, y + radius) }
+}
