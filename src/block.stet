@@ -122,6 +122,10 @@ pub inline fn alternate_pixels(block: Block, first: Int) -> Words {
 
 // Undoes `alternate_pixels`. Only the low byte of each word is kept.
 pub inline fn weave_pixels(even: Words, odd: Words) -> Block {
+  claim every k in 0..block_bytes {
+    result[k] == (if k % 8 < 4 { even } else { odd })[k / 8 * 4 + k % 4] % 256
+  }
+
   var block = [u8(0); block_bytes]
   for k in 0..block_bytes {
     lane = (k & 3) | ((k >> 3) << 2)
