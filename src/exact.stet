@@ -84,3 +84,41 @@ pub spec fn Sheet.reduced(self, factor: Int, x: Int, y: Int, channel: Int) -> In
   rows = @rows(y * factor, min((y + 1) * factor, @height))
   rows.average(x * factor, min((x + 1) * factor, @width), channel)
 }
+
+// A color's ink is how much it would darken white paper. An alpha is its own ink.
+pub spec fn Sheet.ink(self, x: Int, y: Int, channel: Int) -> Int {
+  @at(x, y, 3) - if channel == 3 { 0 } else { @at(x, y, channel) }
+}
+
+pub spec fn Rows.darkest(self, x: Int, channel: Int) -> Int {
+  opaque
+
+  decreases max(@bottom - @top, 0)
+  claim 0 <= result <= 255
+
+  if @bottom <= @top { return 0 }
+  max(@sheet.rows(@top, @bottom - 1).darkest(x, channel), @sheet.ink(x, @bottom - 1, channel))
+}
+
+pub spec fn Rows.most_ink(self, left: Int, right: Int, channel: Int) -> Int {
+  opaque
+
+  decreases max(right - left, 0)
+  claim 0 <= result <= 255
+
+  if right <= left {
+    0
+  } else {
+    max(@most_ink(left, right - 1, channel), @darkest(right - 1, channel))
+  }
+}
+
+pub spec fn Sheet.thickened(self, radius: Int, x: Int, y: Int, channel: Int) -> Int {
+  rows = @rows(max(y - radius, 0), min(y + radius + 1, @height))
+  (left, right) = (max(x - radius, 0), min(x + radius + 1, @width))
+  rows.most_ink(left, right, 3) - if channel == 3 { 0 } else { rows.most_ink(left, right, channel) }
+}
+
+pub spec fn Sheet.is_premultiplied(self) -> Bool {
+  @start % 4 == 0 and @start >= 0 and every row in @picture { is_premultiplied(row) }
+}

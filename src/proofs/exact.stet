@@ -100,3 +100,89 @@ pub proof fn total_slides(rows: Rows, left: Int, right: Int, channel: Int) {
 pub spec fn Sheet.kept_rows(self, radius: Int, y: Int) -> Rows {
   if y == 0 { @rows(-radius, -radius) } else { @rows(y - radius, y + radius) }
 }
+
+pub proof fn color_is_under_alpha(sheet: Sheet, x: Int, y: Int, channel: Int) {
+  require sheet.is_premultiplied(), 0 <= channel < 4
+  claim sheet.at(x, y, channel) <= sheet.at(x, y, 3)
+
+  unfold sheet.at(x, y, channel)
+  unfold sheet.at(x, y, 3)
+}
+
+pub proof fn row_is_premultiplied(sheet: Sheet, y: Int, row: [u8]) {
+  require sheet.is_premultiplied(), sheet.has_row(y, row)
+  claim is_premultiplied(row)
+
+  prove every i in 0..row.size { row[i] <= row[alpha_of(i)] } by {
+    color_is_under_alpha(sheet, i / 4, y, i % 4)
+  }
+}
+
+// The two parts may overlap.
+pub proof fn darkest_joins(
+  sheet: Sheet,
+  top: Int,
+  start: Int,
+  end: Int,
+  bottom: Int,
+  x: Int,
+  channel: Int,
+) {
+  require top <= start <= end <= bottom
+  claim sheet.rows(top, bottom).darkest(x, channel)
+    == max(sheet.rows(top, end).darkest(x, channel), sheet.rows(start, bottom).darkest(x, channel))
+  decreases bottom - start
+
+  if start < bottom {
+    darkest_joins(sheet, top, start, min(end, bottom - 1), bottom - 1, x, channel)
+    unfold sheet.rows(top, bottom).darkest(x, channel)
+  }
+
+  unfold sheet.rows(start, bottom).darkest(x, channel)
+}
+
+pub proof fn most_ink_joins(rows: Rows, left: Int, start: Int, end: Int, right: Int, channel: Int) {
+  require left <= start <= end <= right
+  claim rows.most_ink(left, right, channel)
+    == max(rows.most_ink(left, end, channel), rows.most_ink(start, right, channel))
+  decreases right - start
+
+  if start < right {
+    most_ink_joins(rows, left, start, min(end, right - 1), right - 1, channel)
+    unfold rows.most_ink(left, right, channel)
+  }
+
+  unfold rows.most_ink(start, right, channel)
+}
+
+pub proof fn darkest_is_under_alpha(rows: Rows, x: Int, channel: Int) {
+  claim rows.darkest(x, channel) <= rows.darkest(x, 3)
+  decreases max(rows.bottom - rows.top, 0)
+
+  if rows.top < rows.bottom {
+    darkest_is_under_alpha(rows.sheet.rows(rows.top, rows.bottom - 1), x, channel)
+  }
+
+  unfold rows.darkest(x, channel)
+  unfold rows.darkest(x, 3)
+}
+
+pub proof fn most_ink_is_under_alpha(rows: Rows, left: Int, right: Int, channel: Int) {
+  claim rows.most_ink(left, right, channel) <= rows.most_ink(left, right, 3)
+  decreases max(right - left, 0)
+
+  if left < right { most_ink_is_under_alpha(rows, left, right - 1, channel) }
+  darkest_is_under_alpha(rows, right - 1, channel)
+  unfold rows.most_ink(left, right, channel)
+  unfold rows.most_ink(left, right, 3)
+}
+
+pub proof fn clear_has_no_ink(rows: Rows, left: Int, right: Int, channel: Int) {
+  require every x in left..right { rows.darkest(x, 3) == 0 }
+  claim rows.most_ink(left, right, channel) == 0
+  decreases max(right - left, 0)
+
+  if left < right { clear_has_no_ink(rows, left, right - 1, channel) }
+  darkest_is_under_alpha(rows, right - 1, channel)
+  unfold rows.most_ink(left, right, channel)
+}
