@@ -1,6 +1,9 @@
 // What each pixel has to be, as README.md defines it. Only claims use this.
 
-part proofs/exact
+part proofs/exact, proofs/windows
+
+import ./graph { Operation }
+import ./link { Window }
 
 // Rows from the top down. It may not have them all yet.
 pub type Picture = List<List<u8>>
@@ -121,4 +124,38 @@ pub spec fn Sheet.thickened(self, radius: Int, x: Int, y: Int, channel: Int) -> 
 
 pub spec fn Sheet.is_premultiplied(self) -> Bool {
   @start % 4 == 0 and @start >= 0 and every row in @picture { is_premultiplied(row) }
+}
+
+// One channel of an overlay, given the top pixel's alpha.
+pub spec fn overlaid(top: Int, top_alpha: Int, bottom: Int, opacity: Int) -> Int {
+  scaled(top, opacity) + scaled(bottom, 255 - scaled(top_alpha, opacity))
+}
+
+// One channel of a filter's pixel. Only an overlay has two different inputs.
+pub spec fn filtered(
+  operation: Operation,
+  first: Sheet,
+  last: Sheet,
+  x: Int,
+  y: Int,
+  channel: Int,
+) -> Int {
+  match operation {
+    :blur(_, radius) => first.blurred(radius, x, y, channel)
+    :thicken(_, radius) => first.thickened(radius, x, y, channel)
+    :reduce(_, factor) => first.reduced(factor, x, y, channel)
+    :overlay(_, _, opacity) =>
+      overlaid(first.at(x, y, channel), first.at(x, y, 3), last.at(x, y, channel), opacity)
+    :source | :output(_) => first.at(x, y, channel)
+  }
+}
+
+pub spec fn is_filtered(
+  row: [u8],
+  operation: Operation,
+  first: Sheet,
+  last: Sheet,
+  y: Int,
+) -> Bool {
+  every i in 0..row.size { row[i] == filtered(operation, first, last, i / 4, y, i % 4) }
 }

@@ -40,6 +40,25 @@ pub spec fn Operation.reads(self, number: Int) -> Bool {
   }
 }
 
+pub spec fn Operation.first_input(self) -> Stage {
+  require self is not :source
+
+  match self {
+    :blur(input, _)
+      | :thicken(input, _)
+      | :reduce(input, _)
+      | :output(input)
+      | :overlay(input, _, _) => input
+    :source => never
+  }
+}
+
+pub spec fn Operation.last_input(self) -> Stage {
+  require self is not :source
+
+  if self is :overlay(_, bottom, _) { bottom } else { @first_input() }
+}
+
 pub fn Operation.is_filter(self) -> Bool { self is not :source | :output(_) }
 
 pub fn Operation.window(self) -> Window {

@@ -186,3 +186,101 @@ pub proof fn clear_has_no_ink(rows: Rows, left: Int, right: Int, channel: Int) {
   darkest_is_under_alpha(rows, right - 1, channel)
   unfold rows.most_ink(left, right, channel)
 }
+
+pub proof fn stays_under_alpha(top: u8, top_alpha: u8, bottom: u8, bottom_alpha: u8, opacity: u8) {
+  require top <= top_alpha, bottom <= bottom_alpha
+  claim 0
+    <= overlaid(top, top_alpha, bottom, opacity)
+    <= overlaid(top_alpha, top_alpha, bottom_alpha, opacity)
+    <= 255
+
+  mul_monotonic(top, top_alpha, opacity)
+  mul_monotonic(bottom, bottom_alpha, 255 - scaled(top_alpha, opacity))
+}
+
+proof fn column_is_under_alpha(rows: Rows, x: Int, channel: Int) {
+  require rows.sheet.is_premultiplied(), 0 <= channel < 4
+  claim rows.column(x, channel) <= rows.column(x, 3)
+  decreases max(rows.bottom - rows.top, 0)
+
+  if rows.top < rows.bottom {
+    column_is_under_alpha(rows.sheet.rows(rows.top, rows.bottom - 1), x, channel)
+    column_ends(rows, x, channel)
+    column_ends(rows, x, 3)
+    color_is_under_alpha(rows.sheet, x, rows.bottom - 1, channel)
+  }
+}
+
+proof fn average_is_under_alpha(rows: Rows, left: Int, right: Int, channel: Int) {
+  require rows.sheet.is_premultiplied(), 0 <= channel < 4
+  claim rows.average(left, right, channel) <= rows.average(left, right, 3)
+
+  prove every x in left..right { rows.column(x, channel) <= rows.column(x, 3) } by {
+    column_is_under_alpha(rows, x, channel)
+  }
+
+  sum_le(range_list(left, right), x => rows.column(x, channel), x => rows.column(x, 3))
+  prove rows.total(left, right, channel) <= rows.total(left, right, 3)
+}
+
+// No filter puts a color above its alpha.
+pub proof fn filters_stay_premultiplied(
+  row: [u8],
+  operation: Operation,
+  first: Sheet,
+  last: Sheet,
+  y: Int,
+) {
+  require is_filtered(row, operation, first, last, y),
+    row.size % 4 == 0,
+    first.is_premultiplied(),
+    last.is_premultiplied()
+  claim is_premultiplied(row)
+
+  prove every i in 0..row.size { row[i] <= row[alpha_of(i)] } by {
+    filtered_is_under_alpha(operation, first, last, i / 4, y, i % 4)
+    prove row[alpha_of(i)] == filtered(operation, first, last, i / 4, y, 3)
+  }
+}
+
+proof fn filtered_is_under_alpha(
+  operation: Operation,
+  first: Sheet,
+  last: Sheet,
+  x: Int,
+  y: Int,
+  channel: Int,
+) {
+  require first.is_premultiplied(), last.is_premultiplied(), 0 <= channel < 4
+  claim filtered(operation, first, last, x, y, channel) <= filtered(operation, first, last, x, y, 3)
+
+  color_is_under_alpha(first, x, y, channel)
+  color_is_under_alpha(last, x, y, channel)
+  if operation is :blur(_, radius) {
+    average_is_under_alpha(
+      first.rows(y - radius, y + radius + 1),
+      x - radius,
+      x + radius + 1,
+      channel,
+    )
+  }
+
+  if operation is :reduce(_, factor) {
+    average_is_under_alpha(
+      first.rows(y * factor, min((y + 1) * factor, first.height)),
+      x * factor,
+      min((x + 1) * factor, first.width),
+      channel,
+    )
+  }
+
+  if operation is :overlay(_, _, opacity) {
+    stays_under_alpha(
+      u8(first.at(x, y, channel)),
+      u8(first.at(x, y, 3)),
+      u8(last.at(x, y, channel)),
+      u8(last.at(x, y, 3)),
+      opacity,
+    )
+  }
+}

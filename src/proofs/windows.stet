@@ -1,0 +1,190 @@
+// A filter's pixel depends on nothing outside the window that its operation declares.
+
+part of exact
+
+// In these rows and columns, the other sheet has the same pixels, `shift` further to the right.
+pub spec fn Rows.agree(self, other: Sheet, shift: Int, left: Int, right: Int) -> Bool {
+  every x in left..right {
+    every y in @top..@bottom {
+      every k in 0..4 { @sheet.at(x, y, k) == other.at(x + shift, y, k) }
+    }
+  }
+}
+
+proof fn column_agrees(rows: Rows, other: Sheet, shift: Int, x: Int, k: Int) {
+  spec others = other.rows(rows.top, rows.bottom)
+
+  require rows.agree(other, shift, x, x + 1), 0 <= k < 4
+
+  claim rows.column(x, k) == others.column(x + shift, k)
+    and rows.darkest(x, k) == others.darkest(x + shift, k)
+
+  decreases max(rows.bottom - rows.top, 0)
+
+  unfold rows.darkest(x, k)
+  unfold others.darkest(x + shift, k)
+  if rows.top < rows.bottom {
+    column_agrees(rows.sheet.rows(rows.top, rows.bottom - 1), other, shift, x, k)
+    column_ends(rows, x, k)
+    column_ends(others, x + shift, k)
+  }
+}
+
+proof fn block_agrees(rows: Rows, other: Sheet, shift: Int, left: Int, right: Int, k: Int) {
+  spec others = other.rows(rows.top, rows.bottom)
+
+  require rows.agree(other, shift, left, right), 0 <= k < 4
+
+  claim rows.total(left, right, k) == others.total(left + shift, right + shift, k)
+  claim rows.most_ink(left, right, k) == others.most_ink(left + shift, right + shift, k)
+
+  decreases max(right - left, 0)
+
+  unfold rows.most_ink(left, right, k)
+  unfold others.most_ink(left + shift, right + shift, k)
+  if left < right {
+    block_agrees(rows, other, shift, left, right - 1, k)
+    column_agrees(rows, other, shift, right - 1, k)
+    total_ends(rows, left, right, k)
+    total_ends(others, left + shift, right + shift, k)
+  }
+}
+
+// The sheets agree on pixel (x, y)'s window, and any edge that cuts it short is the same in both.
+pub spec fn Sheet.shares_window(
+  self,
+  other: Sheet,
+  shift: Int,
+  window: Window,
+  x: Int,
+  y: Int,
+) -> Bool {
+  (left, right) = (x * window.step - window.above, x * window.step + window.below + 1)
+  @height == other.height
+    and shift >= 0
+    and @width + shift <= other.width
+    and (shift == 0 or left >= 0)
+    and (@width + shift == other.width or right <= @width)
+    and @rows(y * window.step - window.above, y * window.step + window.below + 1)
+      .agree(other, shift, left, right)
+}
+
+pub proof fn only_the_window_counts(
+  operation: Operation,
+  first: Sheet,
+  last: Sheet,
+  other_first: Sheet,
+  other_last: Sheet,
+  shift: Int,
+  x: Int,
+  y: Int,
+  k: Int,
+) {
+  spec window = operation.window()
+
+  require first.shares_window(other_first, shift * window.step, window, x, y), 0 <= k < 4
+  require last.shares_window(other_last, shift * window.step, window, x, y)
+
+  claim filtered(operation, first, last, x, y, k)
+    == filtered(operation, other_first, other_last, x + shift, y, k)
+
+  if operation is :blur(_, radius) {
+    block_agrees(
+      first.rows(y - radius, y + radius + 1),
+      other_first,
+      shift,
+      x - radius,
+      x + radius + 1,
+      k,
+    )
+  }
+
+  if operation is :thicken(_, radius) {
+    rows = first.rows(max(y - radius, 0), min(y + radius + 1, first.height))
+    block_agrees(rows, other_first, shift, max(x - radius, 0), min(x + radius + 1, first.width), k)
+    block_agrees(rows, other_first, shift, max(x - radius, 0), min(x + radius + 1, first.width), 3)
+  }
+
+  if operation is :reduce(_, factor) {
+    rows = first.rows(y * factor, min((y + 1) * factor, first.height))
+    block_agrees(
+      rows,
+      other_first,
+      shift * factor,
+      x * factor,
+      min((x + 1) * factor, first.width),
+      k,
+    )
+    prove min((x + 1) * factor, first.width) + shift * factor
+      == min((x + shift + 1) * factor, other_first.width)
+  }
+}
+
+// It's the same sheet, perhaps with more rows.
+pub spec fn Sheet.extends(self, earlier: Sheet) -> Bool {
+  @start == earlier.start
+    and @width == earlier.width
+    and @height == earlier.height
+    and earlier.picture.is_prefix_of(@picture)
+}
+
+// It has the rows above `bottom`, or else all of its rows.
+pub spec fn Sheet.reaches(self, bottom: Int) -> Bool { 0 < min(bottom, @height) <= @picture.size }
+
+proof fn rows_stay(rows: Rows, later: Sheet, left: Int, right: Int) {
+  require later.extends(rows.sheet), rows.bottom <= rows.top or rows.sheet.reaches(rows.bottom)
+  claim rows.agree(later, 0, left, right)
+
+  prove every x in left..right {
+    every y in rows.top..rows.bottom {
+      every k in 0..4 { rows.sheet.at(x, y, k) == later.at(x, y, k) }
+    }
+  } by {
+    unfold rows.sheet.at(x, y, k)
+    unfold later.at(x, y, k)
+  }
+}
+
+pub proof fn columns_stay(rows: Rows, later: Sheet) {
+  spec others = later.rows(rows.top, rows.bottom)
+
+  require later.extends(rows.sheet), rows.bottom <= rows.top or rows.sheet.reaches(rows.bottom)
+
+  claim every x in 0..later.width {
+    every k in 0..4 {
+      rows.column(x, k) == others.column(x, k) and rows.darkest(x, k) == others.darkest(x, k)
+    }
+  } by {
+    rows_stay(rows, later, x, x + 1)
+    column_agrees(rows, later, 0, x, k)
+  }
+}
+
+// Rows that arrive below its window don't change what a row should be.
+pub proof fn row_stays(
+  row: [u8],
+  operation: Operation,
+  first: Sheet,
+  last: Sheet,
+  later_first: Sheet,
+  later_last: Sheet,
+  y: Int,
+) {
+  spec window = operation.window()
+  spec top = y * window.step - window.above
+  spec bottom = y * window.step + window.below + 1
+
+  require is_filtered(row, operation, first, last, y), first.reaches(bottom), last.reaches(bottom)
+  require later_first.extends(first), later_last.extends(last)
+
+  claim is_filtered(row, operation, later_first, later_last, y)
+
+  prove every i in 0..row.size {
+    row[i] == filtered(operation, later_first, later_last, i / 4, y, i % 4)
+  } by {
+    (left, right) = (i / 4 * window.step - window.above, i / 4 * window.step + window.below + 1)
+    rows_stay(first.rows(top, bottom), later_first, left, right)
+    rows_stay(last.rows(top, bottom), later_last, left, right)
+    only_the_window_counts(operation, first, last, later_first, later_last, 0, i / 4, y, i % 4)
+  }
+}
