@@ -19,6 +19,15 @@ pub spec fn is_ready(sums: [u32], sheet: Sheet, radius: Radius, y: Int) -> Bool 
     and sheet.kept_rows(radius, y).has_columns(sums[4 * (radius + 1)..][..4 * sheet.width], 0)
 }
 
+pub proof fn stays_ready(sums: [u32], sheet: Sheet, later: Sheet, radius: Radius, y: Int) {
+  require is_ready(sums, sheet, radius, y),
+    later.extends(sheet),
+    y == 0 or sheet.reaches(y + radius)
+  claim is_ready(sums, later, radius, y)
+
+  exact.columns_stay(sheet.kept_rows(radius, y), later)
+}
+
 // Rows have to be made in order, with the same sums, which start as zeros.
 pub fn make_row(
   input: Band,

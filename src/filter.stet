@@ -2,6 +2,7 @@
 
 import ./blur
 import ./crop { Crop }
+import ./exact { Picture, Sheet, is_blank, is_filtered, is_premultiplied }
 import ./graph { Operation, RowBytes, Stage, is_reduced }
 import ./link { Radius, Window }
 import ./marks { Marks, marks_bytes }
@@ -17,6 +18,7 @@ pub type Workspace { sums: List<u32>, short_sums: List<u16>, core: List<u8>, mar
 
 pub fn Workspace.new(operation: Operation, row_bytes: RowBytes) -> Workspace {
   claim result.size() == workspace_bytes(operation, row_bytes)
+  claim result.suits(operation, row_bytes) and result.is_unused()
 
   Workspace {
     sums: List.filled(sum_count(operation, row_bytes), u32(0)),
@@ -28,6 +30,46 @@ pub fn Workspace.new(operation: Operation, row_bytes: RowBytes) -> Workspace {
 
 pub spec fn Workspace.size(self) -> Int {
   4 * @sums.size + 2 * @short_sums.size + @core.size + marks_bytes * @marks.size
+}
+
+pub spec fn Workspace.suits(self, operation: Operation, row_bytes: RowBytes) -> Bool {
+  @sums.size == sum_count(operation, row_bytes)
+    and @short_sums.size == short_sum_count(operation, row_bytes)
+    and @core.size == core_size(operation, row_bytes)
+    and @marks.size == marks_count(operation, row_bytes)
+}
+
+pub spec fn Workspace.is_unused(self) -> Bool {
+  (every sum in @sums { sum == 0 })
+    and (every sum in @short_sums { sum == 0 })
+    and every block in 0..64 * @marks.size { not marks.is_marked(@marks, :drawn, block) }
+}
+
+// A filter's inputs, and the size of the rows that it makes of them.
+pub spec data Task { operation: Operation, row_bytes: RowBytes, first: Sheet, last: Sheet }
+
+// The picture's rows are just what the operation defines, and the workspace is ready for the next.
+pub spec fn Workspace.has_made(self, picture: Picture, task: Task) -> Bool {
+  opaque
+
+  window = task.operation.window()
+  bottom = (picture.size - 1) * window.step + window.below + 1
+  picture.size <= 1 << 56
+    and (picture.is_empty() or (task.first.reaches(bottom) and task.last.reaches(bottom)))
+    and (every y, row in picture {
+      row.size == task.row_bytes and is_filtered(row, task.operation, task.first, task.last, y)
+    })
+    and @is_ready(task, picture.size)
+}
+
+spec fn Workspace.is_ready(self, task: Task, y: Int) -> Bool {
+  match task.operation {
+    :blur(_, radius) if is_short_blur(radius, task.row_bytes) =>
+      short_blur.is_ready(@short_sums, task.first, radius, y)
+    :blur(_, radius) => blur.is_ready(@sums, task.first, radius, y)
+    :thicken(_, radius) => thicken.is_ready(@core, @marks, task.first, radius, y)
+    else => true
+  }
 }
 
 pub fn workspace_bytes(operation: Operation, row_bytes: RowBytes) -> Size {
@@ -69,10 +111,26 @@ pub fn Workspace.make_row(
   operation: Operation,
   y: Size,
   inputs: Inputs,
+  made: ProofOnly<Picture>,
   above: [u8]?,
   edit out: [u8],
 ) {
-  proved require inputs.serve(operation, y, out.size)
+  spec task = inputs.task(operation, old out.size)
+  proved require operation.is_filter(),
+    out.size <= 1 << 48,
+    inputs.serve(operation, y, out.size),
+    @suits(operation, out.size)
+  proved require made.size == y,
+    @has_made(made, task),
+    if y == 0 { is_blank(out) } else { (above else out) == made[y - 1] }
+  claim never panics
+  claim @has_made(made + [out], task) and is_premultiplied(out)
+
+  proof {
+    unfold @has_made(made, task)
+    prove task.first.is_premultiplied() and task.last.is_premultiplied()
+    prove y == 0 or is_filtered(above else out, operation, task.first, task.last, y - 1)
+  }
 
   match operation {
     :blur(input, radius) if is_short_blur(radius, out.size) => short_blur.make_row(
@@ -97,13 +155,18 @@ pub fn Workspace.make_row(
     )
     :reduce(input, factor) =>
       reduce.make_row(inputs.of(input, operation, y), input.height, factor, y, edit out)
-    :overlay(top, bottom, opacity) => overlay.make_row(
-      inputs.of(top, operation, y).row(y),
-      inputs.of(bottom, operation, y).row(y),
-      opacity,
-      edit out,
-    )
+    :overlay(top, bottom, opacity) => {
+      (upper, lower) = (inputs.of(top, operation, y).row(y), inputs.of(bottom, operation, y).row(y))
+      proof exact.row_is_premultiplied(task.first, y, upper)
+      overlay.make_row(upper, lower, opacity, edit out)
+    }
     :source | :output(_) => panic("sources and outputs are left to the caller")
+  }
+
+  prove is_filtered(out, operation, task.first, task.last, y) and @is_ready(task, y + 1)
+  proof {
+    exact.filters_stay_premultiplied(out, operation, task.first, task.last, y)
+    unfold @has_made(made + [out], task)
   }
 }
 
@@ -143,6 +206,7 @@ spec fn Inputs.have_window(self, input: Stage, window: Window, y: Int) -> Bool {
     and crop.size % 4 == 0
     and crop.size > 0
     and @start_of(number) + crop.size <= ring.row_bytes
+    and @sheet(input).is_premultiplied()
 }
 
 // A source's ring has whole rows, and a filter's has just the strip's columns.
@@ -150,6 +214,32 @@ pub spec fn Inputs.start_of(self, number: Int) -> Int {
   require 0 <= number < min(@sources.size, @crops.size)
 
   if @sources[number].ring.height > 0 { @crops[number].start } else { 0 }
+}
+
+// A stage's picture, as this strip sees it.
+pub spec fn Inputs.sheet(self, stage: Stage) -> Sheet {
+  number = stage.number
+  if number >= min(@sources.size, min(@filters.size, @crops.size)) {
+    return Sheet { picture: [], start: 0, width: 0, height: 0 }
+  }
+
+  Sheet {
+    picture: @ring_of(number).picture,
+    start: @start_of(number),
+    width: @crops[number].size / 4,
+    height: stage.height,
+  }
+}
+
+pub spec fn Inputs.task(self, operation: Operation, row_bytes: RowBytes) -> Task {
+  require operation is not :source
+
+  Task {
+    operation,
+    row_bytes,
+    first: @sheet(operation.first_input()),
+    last: @sheet(operation.last_input()),
+  }
 }
 
 // The band only has the rows that the operation has declared to the planner.
@@ -162,7 +252,7 @@ fn Inputs.of(self, stage: Stage, operation: Operation, y: Size) -> Band {
     y * window.step + window.below + 1,
     stage.height,
   )
-  claim result.row_bytes == @crops[stage.number].size
+  claim result.row_bytes == @crops[stage.number].size and result.sheet() == @sheet(stage)
 
   span: ProofOnly<Span> = proof_only(
     Span {
@@ -178,5 +268,50 @@ fn Inputs.of(self, stage: Stage, operation: Operation, y: Size) -> Band {
     source.band(crop.start, crop.size, span)
   } else {
     @filters[stage.number].band(0, crop.size, span)
+  }
+}
+
+pub proof fn starts_ready(workspace: Workspace, task: Task) {
+  require workspace.is_unused(), workspace.suits(task.operation, task.row_bytes)
+  require task.row_bytes > 0,
+    task.operation.window().step > 1 or task.row_bytes == 4 * task.first.width
+  claim workspace.has_made([], task)
+
+  unfold workspace.has_made([], task)
+  if task.operation is :blur(_, radius) and is_short_blur(radius, task.row_bytes) {
+    short_blur.starts_ready(workspace.short_sums, task.first, radius)
+  }
+}
+
+// Nothing that a filter has done is undone when its inputs get more rows.
+pub proof fn stays_ready(workspace: Workspace, picture: Picture, task: Task, later: Task) {
+  require workspace.has_made(picture, task),
+    later.operation == task.operation,
+    later.row_bytes == task.row_bytes
+  require later.first.extends(task.first), later.last.extends(task.last)
+  claim workspace.has_made(picture, later)
+
+  unfold workspace.has_made(picture, task)
+  unfold workspace.has_made(picture, later)
+  prove every y, row in picture {
+    is_filtered(row, task.operation, later.first, later.last, y)
+  } by {
+    mul_monotonic(y, picture.size - 1, task.operation.window().step)
+    mul_nonnegative(y, task.operation.window().step)
+    exact.row_stays(row, task.operation, task.first, task.last, later.first, later.last, y)
+  }
+
+  if task.operation is :blur(_, radius) {
+    if is_short_blur(radius, task.row_bytes) {
+      short_blur.stays_ready(workspace.short_sums, task.first, later.first, radius, picture.size)
+    } else {
+      blur.stays_ready(workspace.sums, task.first, later.first, radius, picture.size)
+    }
+  }
+
+  if task.operation is :thicken(_, radius) {
+    thicken.stays_ready(
+      workspace.core, workspace.marks, task.first, later.first, radius, picture.size,
+    )
   }
 }

@@ -27,7 +27,7 @@ pub type Flow {
 
   // Each stage has had just one row for each of its turns that's been taken.
   claim has_sources(@sources, @batch)
-  claim @strips.follow(@batch)
+  claim @strips.follow(@batch, @sources)
   claim @delivered.size == @batch.nodes.size and every number, node in @batch.nodes {
     if node.operation is :output(_) { @delivered[number].size == @batch.taken(number) }
   }
@@ -45,10 +45,13 @@ pub fn Flow.new(plan: Plan) -> Flow {
     )
   })
 
+  batch = Batch.new(plan.nodes, Schedule.new(layout.timetable, plan.heights), layout.batch_ticks)
+  strips = Strips.new(plan.nodes, layout)
+  proof strip.start_following(strips, batch, sources)
   Flow {
-    batch: Batch.new(plan.nodes, Schedule.new(layout.timetable, plan.heights), layout.batch_ticks),
+    batch,
     sources,
-    strips: Strips.new(plan.nodes, layout),
+    strips,
     transit: List.filled(layout.transit_bytes, u8(0)),
     delivered: proof_only(plan.nodes.map(_ => [])),
     plan: proof_only(plan),
@@ -95,8 +98,13 @@ pub inline fn Flow.take_in<E>(edit self, fill: fn(edit [u8]) fails E | BadRow) f
 
   turn = @batch.reads.waiting()[0]
   proof batch.first_is_next(@batch)
-  @sources[turn.stage].take_row(edit @transit, fill)
+  @sources[turn.stage].take_row(edit @transit, fill) catch e {
+    proof strip.keep_following(@strips, @batch, @batch, old @sources, @sources)
+    fail e
+  }
+
   @batch.end_read()
+  proof strip.keep_following(@strips, old @batch, @batch, old @sources, @sources)
 }
 
 pub spec fn Flow.has_output(self) -> Bool {
@@ -156,6 +164,8 @@ fn Flow.whole_row(self, stage: Stage, y: Size) -> [u8]? {
 
 // Runs the filters, and starts new batches, until it's the caller's turn again.
 pub fn Flow.carry_on(edit self, make_rows: fn(edit Strips, Batch, [Source])) {
+  claim never panics
+  claim terminates
   claim @is_waiting() and @batch.turns_left() <= (old @batch).turns_left()
 
   while @batch.reads.waiting().is_empty() {

@@ -1,10 +1,13 @@
 // The filters' rings and workspaces, for each upright strip of the picture. Strips share only the
 // sources' rings, which they read, so each can be on a core of its own.
 
+part proofs/strip
+
 import ./batch { Batch, Turn, is_next, turns_of }
 import ./block { block_bytes }
 import ./crop { Crop, is_strip }
-import ./filter { Inputs, Workspace }
+import ./exact { is_premultiplied }
+import ./filter { Inputs, Task, Workspace }
 import ./graph { Node, Operation, Stage, is_reduced }
 import ./layout { Layout, filter_rows, source_rows, strip_bytes }
 import ./ring { Ring }
@@ -21,12 +24,7 @@ const spacing = 16
 pub fn Strips.new(nodes: [Node], layout: Layout) -> Strips {
   spec timings = layout.timetable.timings
   proved require layout.suits(nodes)
-  claim every place in result.places {
-    if place is some(strip) {
-      strip.suits(nodes, timings) and every ring in strip.rings { ring.written == 0 }
-    }
-  }
-
+  claim result.are_unused(nodes, timings)
   claim result.size() == layout.strips.sum(crops => strip_bytes(nodes, timings, crops))
 
   var places = List<Box<Strip>?>()
@@ -34,9 +32,7 @@ pub fn Strips.new(nodes: [Node], layout: Layout) -> Strips {
     invariant places.sum(size_of)
       == layout.strips[..at].sum(each => strip_bytes(nodes, timings, each))
     invariant every place in places {
-      if place is some(strip) {
-        strip.suits(nodes, timings) and every ring in strip.rings { ring.written == 0 }
-      }
+      if place is some(strip) { strip.suits(nodes, timings) and strip.is_unused() }
     }
 
     places.push(Box.of(Strip.new(nodes, layout.timetable.timings, crops)))
@@ -44,6 +40,12 @@ pub fn Strips.new(nodes: [Node], layout: Layout) -> Strips {
   }
 
   Strips { places }
+}
+
+pub spec fn Strips.are_unused(self, nodes: [Node], timings: [Timing]) -> Bool {
+  every place in @places {
+    if place is some(strip) { strip.suits(nodes, timings) and strip.is_unused() }
+  }
 }
 
 pub spec fn Strips.size(self) -> Int { @places.sum(size_of) }
@@ -65,20 +67,25 @@ pub spec fn has_sources(sources: [Source], batch: Batch) -> Bool {
   }
 }
 
-pub spec fn Strips.follow(self, batch: Batch) -> Bool {
-  every place in @places { is_ready(place, batch) }
+pub spec fn Strips.follow(self, batch: Batch, sources: [Source]) -> Bool {
+  every place in @places { is_ready(place, batch, sources) }
 }
 
-pub spec fn Strips.have_caught_up(self, batch: Batch) -> Bool {
+pub spec fn Strips.have_caught_up(self, batch: Batch, sources: [Source]) -> Bool {
   every place in @places {
-    if place is some(strip) { strip.follows(batch, []) }
+    if place is some(strip) { strip.follows(batch, sources, []) }
   }
 }
 
-spec fn has_caught_up(place: Box<Strip>?, before: Box<Strip>?, batch: Batch) -> Bool {
+spec fn has_caught_up(
+  place: Box<Strip>?,
+  before: Box<Strip>?,
+  batch: Batch,
+  sources: [Source],
+) -> Bool {
   size_of(place) == size_of(before)
     and if place is some(strip) {
-      strip.follows(batch, []) and before is some(was) and was.crops == strip.crops
+      strip.follows(batch, sources, []) and before is some(was) and was.crops == strip.crops
     } else {
       before is none
     }
@@ -93,33 +100,46 @@ pub spec fn Strips.have_made(self, number: Int, rows: Int) -> Bool {
 }
 
 pub fn Strips.make_rows_in_order(edit self, batch: Batch, sources: [Source]) {
-  proved require @follow(batch), has_sources(sources, batch), batch.reads.waiting().is_empty()
-  claim @have_caught_up(batch) and @size() == (old self).size()
+  proved require @follow(batch, sources),
+    has_sources(sources, batch),
+    batch.reads.waiting().is_empty()
+  claim never panics
+  claim terminates
+  claim @have_caught_up(batch, sources) and @size() == (old self).size()
 
   for edit place in @places { catch_up(edit place, batch, sources) }
-  prove every at in 0..@places.size { has_caught_up(@places[at], (old @places)[at], batch) }
+  prove every at in 0..@places.size {
+    has_caught_up(@places[at], (old @places)[at], batch, sources)
+  }
 }
 
 // This may have to start threads, so code that never allocates can't use it.
 pub fn Strips.make_rows_side_by_side(edit self, batch: Batch, sources: [Source]) {
-  proved require @follow(batch), has_sources(sources, batch), batch.reads.waiting().is_empty()
-  claim @have_caught_up(batch) and @size() == (old self).size()
+  proved require @follow(batch, sources),
+    has_sources(sources, batch),
+    batch.reads.waiting().is_empty()
+  claim never panics
+  claim terminates
+  claim @have_caught_up(batch, sources) and @size() == (old self).size()
 
   if @places.size == 1 { return @make_rows_in_order(batch, sources) }
-  prove every place in @places { is_ready(place, batch) }
+  prove every place in @places { is_ready(place, batch, sources) }
   @places.parallel_each((_, edit place) => catch_up(edit place, batch, sources))
-  prove every at in 0..@places.size { has_caught_up(@places[at], (old @places)[at], batch) }
+  prove every at in 0..@places.size {
+    has_caught_up(@places[at], (old @places)[at], batch, sources)
+  }
 }
 
-spec fn is_ready(place: Box<Strip>?, batch: Batch) -> Bool {
-  if place is some(strip) { strip.follows(batch, batch.filters.waiting()) } else { true }
+spec fn is_ready(place: Box<Strip>?, batch: Batch, sources: [Source]) -> Bool {
+  if place is some(strip) { strip.follows(batch, sources, batch.filters.waiting()) } else { true }
 }
 
 inline fn catch_up(edit place: Box<Strip>?, batch: Batch, sources: [Source]) {
-  proved require is_ready(place, batch),
+  proved require is_ready(place, batch, sources),
     has_sources(sources, batch),
     batch.reads.waiting().is_empty()
-  claim has_caught_up(place, old place, batch)
+  claim never panics
+  claim has_caught_up(place, old place, batch, sources)
 
   if edit place is some(strip) { strip.make_rows(batch, sources) }
 }
@@ -179,7 +199,7 @@ fn Strip.new(nodes: [Node], timings: [Timing], crops: [Crop]) -> Strip {
   require timings.size == nodes.size, crops.size == nodes.size
   proved require is_strip(nodes, timings, crops)
   claim result.size() == strip_bytes(nodes, timings, crops)
-  claim result.suits(nodes, timings) and every ring in result.rings { ring.written == 0 }
+  claim result.suits(nodes, timings) and result.is_unused()
 
   rings = List.filled_by(
     nodes.size,
@@ -203,31 +223,48 @@ spec fn Strip.suits(self, nodes: [Node], timings: [Timing]) -> Bool {
       ring.height == filter_rows(nodes[number], timings[number])
         and ring.row_bytes == @crops[number].size
         and not ring.is_spoiled
+        and @workspaces[number].suits(nodes[number].operation, @crops[number].size)
+        and every row in ring.picture { is_premultiplied(row) }
     }
 }
 
+spec fn Strip.is_unused(self) -> Bool {
+  (every ring in @rings { ring.written == 0 })
+    and every workspace in @workspaces { workspace.is_unused() }
+}
+
 // Each filter's ring has had a row for each of its turns, apart from those that are `left`.
-spec fn Strip.follows(self, batch: Batch, left: [Turn]) -> Bool {
+spec fn Strip.follows(self, batch: Batch, sources: [Source], left: [Turn]) -> Bool {
   @suits(batch.nodes, batch.schedule.timetable.timings) and every number, node in batch.nodes {
     if node.operation.is_filter() {
       @rings[number].written == batch.schedule.stages[number].made - turns_of(left, number)
+        and @has_made(number, node.operation, sources)
     }
   }
 }
 
 fn Strip.make_rows(edit self, batch: Batch, sources: [Source]) {
-  proved require @follows(batch, batch.filters.waiting()),
+  proved require @follows(batch, sources, batch.filters.waiting()),
     has_sources(sources, batch),
     batch.reads.waiting().is_empty()
-  claim @follows(batch, []) and @size() == (old self).size()
+  claim never panics
+  claim @follows(batch, sources, []) and @size() == (old self).size()
 
   turns = batch.filters.waiting()
   for at, turn in turns {
-    invariant @follows(batch, turns[at..]) and @size() == (old self).size()
+    invariant @follows(batch, sources, turns[at..]) and @size() == (old self).size()
 
     prove turns[at..] == [turn] + turns[at + 1..]
     proof finds_inputs(self, batch, sources, turns[at..])
+    spec before = self
     @make_row(turn, batch.nodes[turn.stage].operation, sources)
+    prove every number, node in batch.nodes {
+      if node.operation.is_filter() { @has_made(number, node.operation, sources) }
+    } by {
+      if number != turn.stage {
+        stays_exact(before, self, sources, sources, number, node.operation)
+      }
+    }
   }
 }
 
@@ -237,82 +274,88 @@ spec fn Strip.inputs(self, number: Int, sources: [Source]) -> Inputs {
   Inputs { sources, filters: @rings[..number], crops: @crops }
 }
 
+spec fn Strip.task(self, number: Int, operation: Operation, sources: [Source]) -> Task {
+  require 0 <= number < min(@rings.size, @crops.size), operation.is_filter()
+
+  @inputs(number, sources).task(operation, @crops[number].size)
+}
+
+// Every row that this filter has made is just what its operation makes of the strip's inputs.
+spec fn Strip.has_made(self, number: Int, operation: Operation, sources: [Source]) -> Bool {
+  0 <= number < min(@rings.size, min(@crops.size, @workspaces.size))
+    and operation.is_filter()
+    and @workspaces[number].has_made(@rings[number].picture, @task(number, operation, sources))
+}
+
 spec fn Strip.is_ready_for(self, turn: Turn, operation: Operation, sources: [Source]) -> Bool {
-  turn.stage < min(@rings.size, @workspaces.size)
+  @has_made(turn.stage, operation, sources)
+    and @rings[turn.stage].row_bytes == @crops[turn.stage].size
+    and @workspaces[turn.stage].suits(operation, @crops[turn.stage].size)
+    and not @rings[turn.stage].is_spoiled
     and @rings[turn.stage].height > 0
     and @rings[turn.stage].written == turn.y
     and @inputs(turn.stage, sources).serve(operation, turn.y, @rings[turn.stage].row_bytes)
 }
 
-// What the batch promises of a turn is true of the real rings.
-proof fn finds_inputs(strip: Strip, batch: Batch, sources: [Source], left: [Turn]) {
-  require strip.follows(batch, left), has_sources(sources, batch), batch.reads.waiting().is_empty()
-  require left.size > 0, left[0].stage < batch.nodes.size
-  require every turn in left {
-    turn.stage < batch.nodes.size and batch.nodes[turn.stage].operation.is_filter()
-  }
-
-  require is_next(left[0], left, batch.nodes[left[0].stage].operation, batch.schedule)
-  claim strip.is_ready_for(left[0], batch.nodes[left[0].stage].operation, sources)
-
-  operation = batch.nodes[left[0].stage].operation
-  if operation is :blur(input, _) | :thicken(input, _) | :reduce(input, _) {
-    finds_input(strip, batch, sources, left, input)
-  }
-
-  if operation is :overlay(top, bottom, _) {
-    finds_input(strip, batch, sources, left, top)
-    finds_input(strip, batch, sources, left, bottom)
-  }
-}
-
-proof fn finds_input(strip: Strip, batch: Batch, sources: [Source], left: [Turn], input: Stage) {
-  spec turn = left[0]
-  spec node = batch.nodes[turn.stage]
-
-  require strip.follows(batch, left), has_sources(sources, batch), batch.reads.waiting().is_empty()
-  require left.size > 0, turn.stage < batch.nodes.size
-  require every each in left {
-    each.stage < batch.nodes.size and batch.nodes[each.stage].operation.is_filter()
-  }
-
-  require is_next(turn, left, node.operation, batch.schedule)
-  require input.number < turn.stage,
-    node.operation.reads(input.number),
-    batch.nodes[input.number].stage == input
-
-  claim strip.inputs(turn.stage, sources)
-    .feed(input, node.operation.window(), turn.y, strip.rings[turn.stage].row_bytes)
-
-  window = node.operation.window()
-  prove turn.y < node.stage.height and is_reduced(input.height, window.step, node.stage.height)
-  mul_monotonic(turn.y, node.stage.height - 1, window.step)
-  prove batch.schedule.timetable.timings[input.number].ring_rows > 0
-  prove batch.schedule.stages[input.number].height == input.height
-  prove batch.nodes[input.number].operation is not :output(_)
-  prove batch.nodes[input.number].operation.is_filter() or turns_of(left, input.number) == 0
-  prove strip.crops[turn.stage].lines_up(strip.crops[input.number], window.step)
-}
-
 inline fn Strip.make_row(edit self, turn: Turn, operation: Operation, sources: [Source]) {
   proved require @is_ready_for(turn, operation, sources)
-  claim every number, ring in @rings { (old @rings)[number].picture.is_prefix_of(ring.picture) }
-  claim @size() == (old self).size()
-  claim @rings.size == old @rings.size and @workspaces.size == old @workspaces.size
-  claim every number, ring in @rings {
-    was = (old @rings)[number]
-    ring.height == was.height
-      and ring.row_bytes == was.row_bytes
-      and (was.is_spoiled or not ring.is_spoiled)
-      and ring.written == was.written + Int(number == turn.stage)
+  claim never panics
+  claim @has_made(turn.stage, operation, sources) and @size() == (old self).size()
+  claim @workspaces[turn.stage].suits(operation, @crops[turn.stage].size)
+  claim @rings.size == old @rings.size and has_new_row(@rings[turn.stage], (old @rings)[turn.stage])
+  claim @workspaces.size == old @workspaces.size
+  claim every number in 0..@rings.size {
+    number == turn.stage or @rings[number] == (old @rings)[number]
+  }
+
+  claim every number in 0..@workspaces.size {
+    number == turn.stage or @workspaces[number] == (old @workspaces)[number]
   }
 
   crops = @crops[..]
   edit workspace = @workspaces[turn.stage]
   @rings.edit_item(turn.stage, (edit earlier, edit ring, edit _) => {
     inputs = Inputs { sources, filters: earlier, crops }
-    ring.write_below(
-      (above, edit out) => workspace.make_row(operation, turn.y, inputs, above, edit out)
-    )
+    write_row(edit ring, edit workspace, operation, inputs)
   })
+
+  prove @rings[..turn.stage] == (old @rings)[..turn.stage]
+}
+
+inline fn write_row(
+  edit ring: Ring,
+  edit workspace: Workspace,
+  operation: Operation,
+  inputs: Inputs,
+) {
+  spec task = inputs.task(operation, old ring.row_bytes)
+  proved require operation.is_filter(),
+    ring.height > 0,
+    not ring.is_spoiled,
+    ring.row_bytes <= 1 << 48
+  proved require inputs.serve(operation, ring.written, ring.row_bytes),
+    workspace.suits(operation, ring.row_bytes)
+  proved require workspace.has_made(ring.picture, task)
+  claim never panics
+  claim has_new_row(ring, old ring) and workspace.has_made(ring.picture, task)
+  claim workspace.suits(operation, ring.row_bytes) and workspace.size() == (old workspace).size()
+
+  (y, made) = (ring.written, ring.picture)
+  prove y < 1 << 56
+  prove y == 0 or ring.slot((y - 1) % ring.height) == made[y - 1]
+  prove y == 0
+    or (y - 1) % ring.height
+      == if y % ring.height == 0 { ring.height - 1 } else { y % ring.height - 1 }
+  ring.write_below(
+    (above, edit out) => workspace.make_row(operation, y, inputs, made, above, edit out)
+  )
+}
+
+spec fn has_new_row(ring: Ring, before: Ring) -> Bool {
+  ring.height == before.height
+    and ring.row_bytes == before.row_bytes
+    and not ring.is_spoiled
+    and ring.written == before.written + 1
+    and before.picture.is_prefix_of(ring.picture)
+    and is_premultiplied(ring.picture[before.written])
 }

@@ -450,3 +450,21 @@ proof fn divides_rest(low: u16, total: Int, area: u16, guess: u8, most_change: I
   prove 0 <= whole < 1 << 15
   prove rest == whole
 }
+
+// From one turn to the next
+
+pub proof fn starts_ready(sums: [u16], sheet: Sheet, radius: Int) {
+  require sheet.width > 0,
+    sums.size == (sheet.width + 15) / 16 * block_bytes + margin_count,
+    every sum in sums { sum == 0 }
+  claim is_ready(sums, sheet, radius, 0)
+}
+
+pub proof fn stays_ready(sums: [u16], sheet: Sheet, later: Sheet, radius: Int, y: Int) {
+  require is_ready(sums, sheet, radius, y),
+    later.extends(sheet),
+    y == 0 or sheet.reaches(y + radius)
+  claim is_ready(sums, later, radius, y)
+
+  exact.columns_stay(sheet.kept_rows(radius, y), later)
+}

@@ -296,3 +296,32 @@ spec fn finished(window: Rows, radius: Int, i: Int) -> Int {
   most_around(window, radius, i / 4, 3)
     - if i % 4 == 3 { 0 } else { most_around(window, radius, i / 4, i % 4) }
 }
+
+// From one turn to the next
+
+pub proof fn stays_ready(
+  core: [u8],
+  marked: [Marks],
+  sheet: Sheet,
+  later: Sheet,
+  radius: Radius,
+  y: Size,
+) {
+  require is_ready(core, marked, sheet, radius, y),
+    later.extends(sheet),
+    y == 0 or sheet.reaches(y + radius)
+  claim is_ready(core, marked, later, radius, y)
+
+  if y > 0 {
+    bottom = min(y + radius, sheet.height)
+    exact.columns_stay(window_of(sheet, radius, y - 1), later)
+    exact.columns_stay(
+      sheet.rows(min(y - 1 - (y - 1) % (2 * radius + 1) + radius, sheet.height), bottom),
+      later,
+    )
+    exact.columns_stay(
+      sheet.rows(max(y - y % group_size(radius) + group_size(radius) - 1 - radius, 0), bottom),
+      later,
+    )
+  }
+}
