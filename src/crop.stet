@@ -28,7 +28,7 @@ pub spec fn is_cut(nodes: [Node], timings: [Timing], strips: [List<Crop>]) -> Bo
 }
 
 // The strips' own columns run from one edge of the row to the other, with no gap or overlap.
-spec fn owns_each_column_once(strips: [List<Crop>], number: Int, row_bytes: Int) -> Bool {
+pub spec fn owns_each_column_once(strips: [List<Crop>], number: Int, row_bytes: Int) -> Bool {
   require number >= 0, every crops in strips { number < crops.size }
 
   every at in 0..strips.size {
@@ -45,7 +45,7 @@ pub spec fn is_strip(nodes: [Node], timings: [Timing], crops: [Crop]) -> Bool {
       crops[number].has_margins(reach(nodes, number), nodes[number].stage.row_bytes())
         and every input in 0..number {
           if nodes[number].operation.is_filter() and nodes[number].operation.reads(input) {
-            crops[number].lines_up(crops[input], nodes[number].operation.window().step)
+            crops[number].lines_up(crops[input], nodes[number], nodes[input])
           }
         }
     }
@@ -66,8 +66,16 @@ pub spec fn Crop.has_margins(self, pixels: Int, row_bytes: Int) -> Bool {
 }
 
 // Filtering the input's crop, as if it were a whole picture, gives this one.
-pub spec fn Crop.lines_up(self, input: Crop, step: Int) -> Bool {
-  input.start == @start * step and is_reduced(input.size / 4, step, @size / 4)
+pub spec fn Crop.lines_up(self, input: Crop, node: Node, input_node: Node) -> Bool {
+  @is_made_from(input, node.operation.window().step, node.stage.width, input_node.stage.width)
+}
+
+// Only the picture's own right edge may cut a reduction's block short.
+pub spec fn Crop.is_made_from(self, input: Crop, step: Int, width: Int, input_width: Int) -> Bool {
+  input.start == @start * step
+    and is_reduced(input.size / 4, step, @size / 4)
+    and (input.size == @size * step
+      or (@start + @size == 4 * width and input.start + input.size == 4 * input_width))
 }
 
 // How many of a stage's pixels a cut can spoil, on each side of it.
@@ -313,7 +321,7 @@ fn Page.strip(
   prove every number in 0..nodes.size {
     every input in 0..number {
       if timings[number].ring_rows > 0 and nodes[number].operation.reads(input) {
-        crops[number].lines_up(crops[input], nodes[number].operation.window().step)
+        crops[number].lines_up(crops[input], nodes[number], nodes[input])
       }
     }
   } by {
@@ -414,7 +422,7 @@ proof fn crops_line_up(
   require step > 0, is_reduced(input_width, step, width)
   require page.spans(input, left, right, is_last, period, input_width)
   require page.spans(crop, left, right, is_last, period * step, width)
-  claim crop.lines_up(input, step)
+  claim crop.is_made_from(input, step, width, input_width)
 
   prove input.start == crop.start * step
   prove is_last or input.size == crop.size * step

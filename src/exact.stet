@@ -2,7 +2,7 @@
 
 part proofs/exact, proofs/windows
 
-import ./graph { Operation }
+import ./graph { Node, Operation, Stage }
 import ./link { Window }
 
 // Rows from the top down. It may not have them all yet.
@@ -158,4 +158,38 @@ pub spec fn is_filtered(
   y: Int,
 ) -> Bool {
   every i in 0..row.size { row[i] == filtered(operation, first, last, i / 4, y, i % 4) }
+}
+
+// A whole picture for each stage of a graph.
+pub spec data Wholes { pictures: List<Picture> }
+
+pub spec fn Wholes.sheet(self, stage: Stage) -> Sheet {
+  Sheet {
+    picture: @pictures.get(stage.number) else [],
+    start: 0,
+    width: stage.width,
+    height: stage.height,
+  }
+}
+
+// Each source starts with the rows that have been supplied, and each filter has processed the whole
+// of its inputs, with no rings and no strips.
+pub spec fn Wholes.follow(self, nodes: [Node], supplied: [Picture]) -> Bool {
+  @pictures.size == nodes.size and supplied.size == nodes.size and every number, node in nodes {
+    if node.operation is :source {
+      supplied[number].is_prefix_of(@pictures[number])
+    } else {
+      not node.operation.is_filter() or @has_filtered(node)
+    }
+  }
+}
+
+pub spec fn Wholes.has_filtered(self, node: Node) -> Bool {
+  require node.operation.is_filter()
+
+  (first, last) = (@sheet(node.operation.first_input()), @sheet(node.operation.last_input()))
+  picture = @sheet(node.stage).picture
+  picture.size == node.stage.height and every y, row in picture {
+    row.size == node.stage.row_bytes() and is_filtered(row, node.operation, first, last, y)
+  }
 }

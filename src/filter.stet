@@ -62,6 +62,20 @@ pub spec fn Workspace.has_made(self, picture: Picture, task: Task) -> Bool {
     and @is_ready(task, picture.size)
 }
 
+pub proof fn made_row_is_filtered(workspace: Workspace, picture: Picture, task: Task, y: Int) {
+  spec window = task.operation.window()
+
+  require workspace.has_made(picture, task), 0 <= y < picture.size
+
+  claim is_filtered(picture[y], task.operation, task.first, task.last, y)
+  claim task.first.reaches(y * window.step + window.below + 1)
+    and task.last.reaches(y * window.step + window.below + 1)
+
+  unfold workspace.has_made(picture, task)
+  mul_monotonic(y, picture.size - 1, window.step)
+  mul_nonnegative(y, window.step)
+}
+
 spec fn Workspace.is_ready(self, task: Task, y: Int) -> Bool {
   match task.operation {
     :blur(_, radius) if is_short_blur(radius, task.row_bytes) =>

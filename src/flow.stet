@@ -1,8 +1,8 @@
 // A pipeline's rings, and the turns that they keep step with.
 
 import ./batch { Batch, role_of }
-import ./exact { Picture }
-import ./graph { Stage }
+import ./exact { Picture, Wholes }
+import ./graph { Node, Stage }
 import ./layout { source_rows }
 import ./pipeline { BadRow }
 import ./plan { Plan }
@@ -22,6 +22,10 @@ pub type Flow {
 }
   claim @batch.nodes == @plan.nodes and @batch.schedule.heights() == @plan.heights
 
+  claim @batch.schedule.timetable == @plan.layout.timetable and @strips.cuts == @plan.layout.strips
+  claim @transit.size == @plan.layout.transit_bytes
+    and every source in @sources { source.is_shared == (@strips.cuts.size > 1) }
+
   // The buffers stay the size that was planned.
   claim @buffer_bytes() + @plan.layout.record_bytes == @plan.bytes
 
@@ -31,6 +35,19 @@ pub type Flow {
   claim @delivered.size == @batch.nodes.size and every number, node in @batch.nodes {
     if node.operation is :output(_) { @delivered[number].size == @batch.taken(number) }
   }
+
+  // Each row that's been delivered is just what processing the whole pictures would give.
+  claim every wholes: Wholes {
+    if wholes.follow(@batch.nodes, @supplied()) { has_delivered(@delivered, @batch.nodes, wholes) }
+  }
+
+spec fn has_delivered(delivered: [Picture], nodes: [Node], wholes: Wholes) -> Bool {
+  delivered.size == nodes.size and every number, node in nodes {
+    if node.operation is :output(output) {
+      delivered[number].is_prefix_of(wholes.sheet(output).picture)
+    }
+  }
+}
 
 pub fn Flow.new(plan: Plan) -> Flow {
   claim result.plan == plan
@@ -97,6 +114,7 @@ pub inline fn Flow.take_in<E>(edit self, fill: fn(edit [u8]) fails E | BadRow) f
   claim if succeeds { @batch.turns_left() < (old @batch).turns_left() }
 
   turn = @batch.reads.waiting()[0]
+  spec earlier = @supplied()
   proof batch.first_is_next(@batch)
   @sources[turn.stage].take_row(edit @transit, fill) catch e {
     proof strip.keep_following(@strips, @batch, @batch, old @sources, @sources)
@@ -105,6 +123,9 @@ pub inline fn Flow.take_in<E>(edit self, fill: fn(edit [u8]) fails E | BadRow) f
 
   @batch.end_read()
   proof strip.keep_following(@strips, old @batch, @batch, old @sources, @sources)
+  prove every wholes: Wholes {
+    if wholes.follow(@batch.nodes, @supplied()) { wholes.follow(@batch.nodes, earlier) }
+  }
 }
 
 pub spec fn Flow.has_output(self) -> Bool {
@@ -113,40 +134,116 @@ pub spec fn Flow.has_output(self) -> Bool {
     and not @batch.writes.waiting().is_empty()
 }
 
+// The first waiting write is of this row.
+pub spec fn Flow.is_due(self, output: Stage, y: Int) -> Bool {
+  if not @has_output() { return false }
+  turn = @batch.writes.waiting()[0]
+  turn.stage < @batch.nodes.size
+    and @batch.nodes[turn.stage].operation == :output(output)
+    and turn.y == y
+}
+
+pub spec fn Flow.is_whole_row(self, row: [u8], output: Stage, y: Int) -> Bool {
+  every wholes: Wholes {
+    if wholes.follow(@batch.nodes, @supplied()) {
+      wholes.sheet(output).picture.get(y) is some(whole) and row == whole
+    }
+  }
+}
+
 // Takes the first waiting write, by lending its row to `write`.
 pub inline fn Flow.hand_over<E>(edit self, output: Stage, y: Size, write: fn([u8]) fails E)
     fails E {
-  proved require @has_output()
+  proved require @is_due(output, y)
   claim if fails { @batch == old @batch and @delivered == old @delivered }
   claim if succeeds { @batch.turns_left() < (old @batch).turns_left() }
 
+  proof finds_output(self, output, y)
   if @whole_row(output, y) is none { @strips.join(output, y, edit @transit[..output.row_bytes()]) }
   row = @whole_row(output, y) else @transit[..output.row_bytes()]
+  proof output_is_whole(self, output, y, row)
   write(row)
-  @end_write(proof_only(row))
-}
-
-fn Flow.end_write(edit self, row: ProofOnly<List<u8>>) {
-  proved require @has_output()
-  claim @delivered == (old self).delivered_with(row)
-    and @batch.turns_left() < (old @batch).turns_left()
-
-  @delivered = proof_only(@delivered_with(row))
-  @batch.end_write()
+  @end_write(proof_only(row), output, y)
 }
 
 // Takes the first waiting write, by copying its row.
 pub fn Flow.copy_out(edit self, output: Stage, y: Size, edit row: [u8]) {
-  proved require @has_output()
-  claim @delivered == (old self).delivered_with(row)
+  proved require @is_due(output, y), row.size == output.row_bytes()
+  claim never panics
+  claim @delivered == (old self).delivered_with(row) and (old self).is_whole_row(row, output, y)
 
+  proof finds_output(self, output, y)
   if @whole_row(output, y) is some(whole) {
     row.copy_from(whole)
   } else {
     @strips.join(output, y, edit row)
   }
 
-  @end_write(proof_only(row))
+  proof output_is_whole(self, output, y, row)
+  @end_write(proof_only(row), output, y)
+}
+
+fn Flow.end_write(edit self, row: ProofOnly<List<u8>>, _output: Stage, _y: Size) {
+  proved require @is_due(_output, _y), @is_whole_row(row, _output, _y)
+  claim never panics
+  claim @delivered == (old self).delivered_with(row)
+  claim @batch.turns_left() < (old @batch).turns_left()
+
+  proof batch.first_is_next(@batch)
+  @delivered = proof_only(@delivered_with(row))
+  @batch.end_write()
+}
+
+spec fn Flow.has_row(self, stage: Stage, y: Int) -> Bool {
+  stage.number < @batch.nodes.size
+    and y < stage.height
+    and if @batch.nodes[stage.number].operation is :source {
+      @sources[stage.number].ring.keeps(y)
+        and @sources[stage.number].ring.row_bytes == stage.row_bytes()
+    } else {
+      strip.can_join(@strips, @batch, @sources, stage) and @strips.have_row(stage, y)
+    }
+}
+
+spec fn Flow.is_row(self, row: [u8], stage: Stage, y: Int) -> Bool {
+  @has_row(stage, y)
+    and row.size == stage.row_bytes()
+    and if @batch.nodes[stage.number].operation is :source {
+      row == @sources[stage.number].ring.picture[y]
+    } else {
+      @strips.is_joined(row, stage, y)
+    }
+}
+
+// However late in its batch an output is taken, its row is still in the ring.
+proof fn finds_output(flow: Flow, output: Stage, y: Size) {
+  require flow.is_due(output, y)
+  claim flow.has_row(output, y)
+
+  (turns, nodes) = (flow.batch.writes.waiting(), flow.batch.nodes)
+  batch.first_is_next(flow.batch)
+  strip.input_has_ring(flow.batch, turns[0].stage, output)
+  prove batch.is_next(turns[0], turns[0..], nodes[turns[0].stage].operation, flow.batch.schedule)
+  prove batch.turns_of(turns[0..], output.number) == 0
+  if nodes[output.number].operation.is_filter() {
+    strip.finds_row(flow.strips, flow.batch, flow.sources, output, y)
+  }
+}
+
+proof fn output_is_whole(flow: Flow, output: Stage, y: Size, row: [u8]) {
+  require flow.is_row(row, output, y)
+  claim flow.is_whole_row(row, output, y)
+
+  prove every wholes: Wholes {
+    if wholes.follow(flow.batch.nodes, flow.supplied()) {
+      wholes.sheet(output).picture.get(y) is some(whole) and row == whole
+    }
+  } by {
+    if flow.batch.nodes[output.number].operation.is_filter() {
+      prove wholes.has_filtered(flow.batch.nodes[output.number])
+      strip.leaves_no_seam(flow.strips, flow.batch, flow.sources, wholes, output, y, row)
+    }
+  }
 }
 
 pub spec fn Flow.delivered_with(self, row: [u8]) -> [Picture] {
@@ -158,6 +255,14 @@ pub spec fn Flow.delivered_with(self, row: [u8]) -> [Picture] {
 
 // Returns a stage's row, unless it's in pieces among the strips.
 fn Flow.whole_row(self, stage: Stage, y: Size) -> [u8]? {
+  proved require @has_row(stage, y)
+  claim never panics
+  claim if result is some(row) {
+    @is_row(row, stage, y)
+  } else {
+    @batch.nodes[stage.number].operation is not :source and @strips.cuts.size > 1
+  }
+
   if @batch.nodes[stage.number].operation is :source { return @sources[stage.number].ring.row(y) }
   @strips.whole_row(stage, y)
 }

@@ -70,6 +70,8 @@ pub fn Pipeline.status(self) -> Status {
     } and y < output.height
   }
 
+  claim if result is :ready(output, y) { @flow.is_due(output, y) }
+
   batch = @flow.batch
   proof first_is_next(batch)
   if batch.reads.waiting().first() is some(turn) {
@@ -99,7 +101,15 @@ pub fn Pipeline.push(edit self, source: Stage, row: [u8]) fails BadRow {
 pub fn Pipeline.pull(edit self, output: Stage, edit row: [u8]) fails BadRow {
   claim never allocates
   claim terminates
+  claim never panics
   claim if fails { self == old self }
+  claim succeeds
+    == ((old self).status() is :ready(ready, _)
+      and ready == output
+      and row.size == output.row_bytes())
+  claim if succeeds and (old self).status() is :ready(_, y) {
+    (old @flow).is_whole_row(row, output, y) and @flow.delivered == (old @flow).delivered_with(row)
+  }
 
   :ready(ready, y) = @status() else fail :out_of_turn
   if ready != output { fail :out_of_turn }

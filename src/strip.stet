@@ -1,20 +1,25 @@
 // The filters' rings and workspaces, for each upright strip of the picture. Strips share only the
 // sources' rings, which they read, so each can be on a core of its own.
 
-part proofs/strip
+part proofs/seams, proofs/strip
 
 import ./batch { Batch, Turn, is_next, turns_of }
 import ./block { block_bytes }
-import ./crop { Crop, is_strip }
-import ./exact { is_premultiplied }
+import ./crop { Crop, is_cut, is_strip, owns_each_column_once, reach }
+import ./exact { Sheet, Wholes, is_premultiplied }
 import ./filter { Inputs, Task, Workspace }
 import ./graph { Node, Operation, Stage, is_reduced }
 import ./layout { Layout, filter_rows, source_rows, strip_bytes }
+import ./link { Window }
 import ./ring { Ring }
 import ./source { Source }
 import ./timetable { Timing }
 
-pub type Strips { places: List<Box<Strip>?> }
+pub type Strips { places: List<Box<Strip>?>, pub readonly cuts: ProofOnly<List<List<Crop>>> }
+  claim @cuts.size >= 1 and @places.size == if @cuts.size == 1 { 1 } else { @cuts.size * spacing }
+  claim every number, crops in @cuts {
+    @places[number * spacing] is some(strip) and strip.crops == crops
+  }
 
 // A parallel loop gives each core the same part of its list every time, but only if the passes are
 // short on average. Empty places between the strips see to that, so that each one's rings stay in
@@ -24,11 +29,16 @@ const spacing = 16
 pub fn Strips.new(nodes: [Node], layout: Layout) -> Strips {
   spec timings = layout.timetable.timings
   proved require layout.suits(nodes)
-  claim result.are_unused(nodes, timings)
+  claim result.are_unused(nodes, timings) and result.cuts == layout.strips
   claim result.size() == layout.strips.sum(crops => strip_bytes(nodes, timings, crops))
 
   var places = List<Box<Strip>?>()
   for at, crops in layout.strips {
+    invariant places.size == if layout.strips.size == 1 { at } else { at * spacing }
+    invariant every done in 0..at {
+      places[done * spacing] is some(strip) and strip.crops == layout.strips[done]
+    }
+
     invariant places.sum(size_of)
       == layout.strips[..at].sum(each => strip_bytes(nodes, timings, each))
     invariant every place in places {
@@ -39,7 +49,7 @@ pub fn Strips.new(nodes: [Node], layout: Layout) -> Strips {
     if layout.strips.size > 1 { places.grow_by(spacing - 1, none) }
   }
 
-  Strips { places }
+  Strips { places, cuts: proof_only(layout.strips) }
 }
 
 pub spec fn Strips.are_unused(self, nodes: [Node], timings: [Timing]) -> Bool {
@@ -144,53 +154,178 @@ inline fn catch_up(edit place: Box<Strip>?, batch: Batch, sources: [Source]) {
   if edit place is some(strip) { strip.make_rows(batch, sources) }
 }
 
+// Every strip's ring has this row, and their own columns make up the whole of it.
+pub spec fn Strips.have_row(self, stage: Stage, y: Int) -> Bool {
+  (every number in 0..@cuts.size { @has_piece(number, stage, y) })
+    and owns_each_column_once(@cuts, stage.number, stage.row_bytes())
+}
+
+spec fn Strips.has_piece(self, number: Int, stage: Stage, y: Int) -> Bool {
+  0 <= number < @cuts.size
+    and @places[number * spacing] is some(strip)
+    and stage.number < min(strip.crops.size, strip.rings.size)
+    and strip.rings[stage.number].keeps(y)
+    and strip.rings[stage.number].row_bytes == strip.crops[stage.number].size
+    and strip.crops[stage.number].has_margins(0, stage.row_bytes())
+}
+
+// The row has this strip's own columns, in their place.
+spec fn Strips.has_joined(self, row: [u8], number: Int, stage: Stage, y: Int) -> Bool {
+  if not @has_piece(number, stage, y) or row.size != stage.row_bytes() { return false }
+  strip = @places[number * spacing] else never
+  crop = strip.crops[stage.number]
+  every i in crop.own_start..crop.own_start + crop.own_size {
+    row[i] == strip.rings[stage.number].picture[y][i - crop.start]
+  }
+}
+
+pub spec fn Strips.is_joined(self, row: [u8], stage: Stage, y: Int) -> Bool {
+  every number in 0..@cuts.size { @has_joined(row, number, stage, y) }
+}
+
 // Returns a filter's row, unless it's in pieces.
 pub fn Strips.whole_row(self, stage: Stage, y: Size) -> [u8]? {
+  proved require @have_row(stage, y)
+  claim never panics
+  claim if result is some(row) { @is_joined(row, stage, y) } else { @cuts.size > 1 }
+
   if @places.size == 1 { @piece(0, stage, y) } else { none }
 }
 
 // Puts a filter's row together from its pieces.
 pub fn Strips.join(self, stage: Stage, y: Size, edit row: [u8]) {
   require row.size == stage.row_bytes()
+  proved require @have_row(stage, y)
+  claim never panics
+  claim @is_joined(row, stage, y)
 
   count = @places.size.ceil_div(spacing)
   var at: Size = 0
   for first in 0..count by 4 {
-    var pieces: [[u8]; 4] = [[], [], [], []]
-    for k in 0..min(4, count - first) { pieces[k] = @piece(first + k, stage, y) }
-    size = pieces.sum(piece => piece.size)
+    invariant at == @own_start(first, stage)
+    invariant every done in 0..min(first, count) {
+      @own_start(done + 1, stage) <= at and @has_joined(row, done, stage, y)
+    }
+
+    pieces = [
+      @piece_or_nothing(first, stage, y),
+      @piece_or_nothing(first + 1, stage, y),
+      @piece_or_nothing(first + 2, stage, y),
+      @piece_or_nothing(first + 3, stage, y),
+    ]
+
+    size = pieces[0].size + pieces[1].size + pieces[2].size + pieces[3].size
+    spec before = row
     concatenate(pieces, edit row[at..][..size])
+    prove every i in 0..at { row[i] == before[i] }
+    prove every done in 0..first { @has_joined(row, done, stage, y) }
+    prove every k in 0..4 {
+      row[@own_start(first + k, stage)..@own_start(first + k + 1, stage)] == pieces[k]
+    } by {
+      cases k
+    }
+
+    prove every done in first..min(first + 4, count) { @has_joined(row, done, stage, y) } by {
+      cases done - first
+    }
+
     at += size
+  }
+}
+
+// After the last strip, this is the row's end.
+spec fn Strips.own_start(self, number: Int, stage: Stage) -> Int {
+  if 0 <= number < @cuts.size and stage.number < @cuts[number].size {
+    @cuts[number][stage.number].own_start
+  } else {
+    stage.row_bytes()
   }
 }
 
 // The pieces are in other cores' caches. Those are slow to answer, and reading from eight places at
 // once gets the processor to ask for more at a time.
 simd fn concatenate(pieces: [[u8]; 4], edit out: [u8]) {
-  var starts: [Size; 4] = [0; 4], shortest = pieces[0].size
-  for k in 1..4 {
-    starts[k] = starts[k - 1] + pieces[k - 1].size
-    shortest = min(shortest, pieces[k].size)
-  }
+  proved require out.size == pieces[0].size + pieces[1].size + pieces[2].size + pieces[3].size
+  claim never panics
+  claim out == pieces[0] + pieces[1] + pieces[2] + pieces[3]
 
+  middle = pieces[0].size + pieces[1].size
+  starts: [Size; 4] = [0, pieces[0].size, middle, middle + pieces[2].size]
+  shortest = min(min(pieces[0].size, pieces[1].size), min(pieces[2].size, pieces[3].size))
   half = (shortest / 2).round_down(block_bytes)
+  prove are_apart(pieces, starts, out.size, 2 * half)
   for at in 0..half by block_bytes {
+    invariant at % block_bytes == 0 and at <= half
+    invariant every each in 0..4 { has_halves(out, starts[each], pieces[each], half, at) }
+
     for k in 0..4 {
+      invariant every each in 0..4 {
+        has_halves(
+          out,
+          starts[each],
+          pieces[each],
+          half,
+          if each < k { at + block_bytes } else { at },
+        )
+      }
+
       block.store(edit out, starts[k] + at, block.load(pieces[k], at))
       block.store(edit out, starts[k] + half + at, block.load(pieces[k], half + at))
     }
   }
 
   for k in 0..4 {
+    invariant every each in 0..4 {
+      every i in starts[each]..starts[each] + if each < k { pieces[each].size } else { 2 * half } {
+        out[i] == pieces[each][i - starts[each]]
+      }
+    }
+
     out[starts[k]..][2 * half..pieces[k].size].copy_from(pieces[k][2 * half..])
   }
 }
 
+spec fn are_apart(pieces: [[u8]; 4], starts: [Size; 4], size: Int, shortest: Int) -> Bool {
+  every k in 0..4 {
+    shortest <= pieces[k].size
+      and starts[k] + pieces[k].size <= size
+      and every later in k + 1..4 { starts[k] + pieces[k].size <= starts[later] }
+  }
+}
+
+// The first `done` bytes of each half of the piece have been copied.
+spec fn has_halves(out: [u8], start: Size, piece: [u8], half: Int, done: Int) -> Bool {
+  2 * half <= piece.size and start + piece.size <= out.size and every i in start..start + 2 * half {
+    if i - start < done or half <= i - start < half + done { out[i] == piece[i - start] }
+  }
+}
+
+inline fn Strips.piece_or_nothing(self, number: Size, stage: Stage, y: Size) -> [u8] {
+  proved require @have_row(stage, y)
+  claim never panics
+  claim @own_start(number, stage) + result.size == @own_start(number + 1, stage)
+  claim @own_start(number + 1, stage) <= stage.row_bytes()
+  claim number >= @cuts.size or @is_piece(result, number, stage, y)
+
+  if number * spacing < @places.size { @piece(number, stage, y) } else { [] }
+}
+
 // A strip's own columns of a row.
 fn Strips.piece(self, number: Size, stage: Stage, y: Size) -> [u8] {
+  proved require @has_piece(number, stage, y)
+  claim never panics
+  claim @is_piece(result, number, stage, y)
+
   strip = @places[number * spacing] else panic("each run of places starts with a strip")
   crop = strip.crops[stage.number]
   strip.rings[stage.number].row(y)[crop.own_start - crop.start..][..crop.own_size]
+}
+
+spec fn Strips.is_piece(self, piece: [u8], number: Int, stage: Stage, y: Int) -> Bool {
+  if not @has_piece(number, stage, y) { return false }
+  strip = @places[number * spacing] else never
+  crop = strip.crops[stage.number]
+  piece == strip.rings[stage.number].picture[y][crop.own_start - crop.start..][..crop.own_size]
 }
 
 type Strip { crops: List<Crop>, rings: List<Ring>, workspaces: List<Workspace> }
@@ -199,7 +334,7 @@ fn Strip.new(nodes: [Node], timings: [Timing], crops: [Crop]) -> Strip {
   require timings.size == nodes.size, crops.size == nodes.size
   proved require is_strip(nodes, timings, crops)
   claim result.size() == strip_bytes(nodes, timings, crops)
-  claim result.suits(nodes, timings) and result.is_unused()
+  claim result.suits(nodes, timings) and result.is_unused() and result.crops == crops
 
   rings = List.filled_by(
     nodes.size,

@@ -54,7 +54,7 @@ proof fn finds_input(strip: Strip, batch: Batch, sources: [Source], left: [Turn]
   prove batch.nodes[input.number].operation is not :output(_)
   prove batch.nodes[input.number].operation.is_filter() or turns_of(left, input.number) == 0
   prove strip.inputs(turn.stage, sources).sheet(input).is_premultiplied()
-  prove strip.crops[turn.stage].lines_up(strip.crops[input.number], window.step)
+  prove strip.crops[turn.stage].lines_up(strip.crops[input.number], node, batch.nodes[input.number])
 }
 
 // Each ring has the same rows as before, and perhaps some more.
@@ -127,7 +127,11 @@ pub proof fn start_following(strips: Strips, batch: Batch, sources: [Source]) {
       } by {
         input = node.operation.first_input()
         prove node.operation.reads(input.number)
-          and strip.crops[number].lines_up(strip.crops[input.number], node.operation.window().step)
+          and strip.crops[number].lines_up(
+            strip.crops[input.number],
+            node,
+            batch.nodes[input.number],
+          )
         prove batch.schedule.timetable.timings[input.number].ring_rows > 0
         filter.starts_ready(strip.workspaces[number], strip.task(number, node.operation, sources))
       }

@@ -1,0 +1,394 @@
+// Why strips leave no seams. A strip's picture is the whole one's, except within the filters' reach
+// of a cut, and its own columns are beyond that.
+
+part of strip
+
+// Pixel x of the crop is at least `pixels` from any edge that was cut.
+spec fn is_clean(crop: Crop, pixels: Int, width: Int, x: Int) -> Bool {
+  0 <= x < crop.size / 4
+    and (crop.start == 0 or x >= pixels)
+    and (crop.start + crop.size == 4 * width or x < crop.size / 4 - pixels)
+}
+
+// The rows that the strip's sheet has so far are the whole one's, in each clean column.
+spec fn matches(sheet: Sheet, whole: Sheet, crop: Crop, pixels: Int) -> Bool {
+  sheet.width == crop.size / 4
+    and sheet.height == whole.height
+    and crop.has_margins(0, 4 * whole.width)
+    and every x in 0..sheet.width {
+      every y in 0..min(sheet.picture.size, sheet.height) {
+        every k in 0..4 {
+          if is_clean(crop, pixels, whole.width, x) {
+            sheet.at(x, y, k) == whole.at(x + crop.start / 4, y, k)
+          }
+        }
+      }
+    }
+}
+
+spec fn Strip.sheet(self, stage: Stage, sources: [Source]) -> Sheet {
+  @inputs(@rings.size, sources).sheet(stage)
+}
+
+spec fn has_clean_window(input: Crop, pixels: Int, width: Int, window: Window, x: Int) -> Bool {
+  (left, right) = (x * window.step - window.above, x * window.step + window.below + 1)
+  0 <= x * window.step < input.size / 4
+    and (input.start == 0 or left >= pixels)
+    and (input.start + input.size == 4 * width or right <= input.size / 4 - pixels)
+}
+
+// The overlap covers the reach: a clean pixel's window is clean in its input.
+proof fn window_is_clean(
+  crop: Crop,
+  input: Crop,
+  pixels: Int,
+  input_pixels: Int,
+  width: Int,
+  input_width: Int,
+  window: Window,
+  x: Int,
+) {
+  require is_clean(crop, pixels, width, x),
+    crop.is_made_from(input, window.step, width, input_width)
+  require crop.has_margins(0, 4 * width),
+    input.has_margins(0, 4 * input_width),
+    is_reduced(input_width, window.step, width)
+  require input_pixels >= 0,
+    pixels * window.step >= input_pixels + window.above,
+    window.below == window.above + window.step - 1
+  claim has_clean_window(input, input_pixels, input_width, window, x)
+  claim input.start / 4 == crop.start / 4 * window.step
+
+  mul_nonnegative(x, window.step)
+  mul_monotonic(x, crop.size / 4 - 1, window.step)
+  if crop.start > 0 { mul_monotonic(pixels, x, window.step) }
+  if crop.start + crop.size < 4 * width {
+    mul_monotonic(x + 1, crop.size / 4 - pixels, window.step)
+  }
+}
+
+proof fn window_matches(
+  sheet: Sheet,
+  whole: Sheet,
+  crop: Crop,
+  pixels: Int,
+  window: Window,
+  x: Int,
+  y: Int,
+) {
+  spec bottom = y * window.step + window.below + 1
+
+  require matches(sheet, whole, crop, pixels),
+    has_clean_window(crop, pixels, whole.width, window, x),
+    sheet.reaches(bottom),
+    pixels >= 0
+
+  claim sheet.shares_window(whole, crop.start / 4, window, x, y)
+
+  prove every column in x * window.step - window.above..x * window.step + window.below + 1 {
+    every row in y * window.step - window.above..bottom {
+      every k in 0..4 {
+        sheet.at(column, row, k) == whole.at(column + crop.start / 4, row, k)
+      }
+    }
+  } by {
+    (near_x, near_y) = (exact.within(column, sheet.width), exact.within(row, sheet.height))
+    prove is_clean(crop, pixels, whole.width, near_x)
+    prove sheet.at(near_x, near_y, k) == whole.at(near_x + crop.start / 4, near_y, k)
+    unfold sheet.at(column, row, k)
+    unfold sheet.at(near_x, near_y, k)
+    unfold whole.at(column + crop.start / 4, row, k)
+    unfold whole.at(near_x + crop.start / 4, near_y, k)
+  }
+}
+
+spec fn Strip.can_compare(self, batch: Batch, sources: [Source], wholes: Wholes) -> Bool {
+  @follows(batch, sources, [])
+    and has_sources(sources, batch)
+    and wholes.follow(batch.nodes, sources.map(source => source.ring.picture))
+}
+
+spec fn Strip.matches_whole(
+  self,
+  batch: Batch,
+  sources: [Source],
+  wholes: Wholes,
+  number: Int,
+) -> Bool {
+  0 <= number < min(batch.nodes.size, @crops.size)
+    and matches(
+      @sheet(batch.nodes[number].stage, sources),
+      wholes.sheet(batch.nodes[number].stage),
+      @crops[number],
+      reach(batch.nodes, number),
+    )
+}
+
+proof fn strip_matches(strip: Strip, batch: Batch, sources: [Source], wholes: Wholes, number: Int) {
+  spec node = batch.nodes[number]
+
+  require strip.can_compare(batch, sources, wholes), 0 <= number < batch.nodes.size
+  require batch.schedule.timetable.timings[number].ring_rows > 0, node.operation is not :output(_)
+
+  claim strip.matches_whole(batch, sources, wholes, number)
+
+  decreases number
+
+  (sheet, whole, crop) =
+    (strip.sheet(node.stage, sources), wholes.sheet(node.stage), strip.crops[number])
+  if node.operation.is_filter() {
+    (first, last) = (node.operation.first_input(), node.operation.last_input())
+    input_has_ring(batch, number, first)
+    input_has_ring(batch, number, last)
+    strip_matches(strip, batch, sources, wholes, first.number)
+    strip_matches(strip, batch, sources, wholes, last.number)
+  }
+
+  prove every x in 0..sheet.width {
+    every y in 0..min(sheet.picture.size, sheet.height) {
+      every k in 0..4 {
+        if is_clean(crop, reach(batch.nodes, number), whole.width, x) {
+          sheet.at(x, y, k) == whole.at(x + crop.start / 4, y, k)
+        }
+      }
+    }
+  } by {
+    if node.operation.is_filter() {
+      pixel_matches(strip, batch, sources, wholes, number, x, y, k)
+    } else {
+      prove sheet.picture.is_prefix_of(whole.picture)
+      unfold sheet.at(x, y, k)
+      unfold whole.at(x + crop.start / 4, y, k)
+    }
+  }
+}
+
+pub proof fn input_has_ring(batch: Batch, number: Int, input: Stage) {
+  spec operation = batch.nodes[number].operation
+
+  require 0 <= number < batch.nodes.size,
+    operation is not :source,
+    input == operation.first_input() or input == operation.last_input()
+
+  claim input.number < number
+    and operation.reads(input.number)
+    and batch.nodes[input.number].stage == input
+  claim batch.nodes[input.number].operation is not :output(_)
+    and batch.schedule.timetable.timings[input.number].ring_rows > 0
+  claim batch.schedule.stages[input.number].height == input.height
+}
+
+proof fn pixel_matches(
+  strip: Strip,
+  batch: Batch,
+  sources: [Source],
+  wholes: Wholes,
+  number: Int,
+  x: Int,
+  y: Int,
+  k: Int,
+) {
+  spec node = batch.nodes[number]
+  spec operation = node.operation
+  spec sheet = strip.sheet(node.stage, sources)
+  spec shift = strip.crops[number].start / 4
+
+  require strip.can_compare(batch, sources, wholes),
+    0 <= number < batch.nodes.size,
+    operation.is_filter()
+  require strip.matches_whole(batch, sources, wholes, operation.first_input().number),
+    strip.matches_whole(batch, sources, wholes, operation.last_input().number)
+  require is_clean(strip.crops[number], reach(batch.nodes, number), node.stage.width, x),
+    0 <= y < min(sheet.picture.size, sheet.height),
+    0 <= k < 4
+
+  claim sheet.at(x, y, k) == wholes.sheet(node.stage).at(x + shift, y, k)
+
+  (first, last) = (operation.first_input(), operation.last_input())
+  input_has_ring(batch, number, first)
+  input_has_ring(batch, number, last)
+  task = strip.task(number, operation, sources)
+  prove task.first == strip.sheet(first, sources) and task.last == strip.sheet(last, sources)
+  prove sheet.picture == strip.rings[number].picture and sheet.start == 0
+  filter.made_row_is_filtered(strip.workspaces[number], sheet.picture, task, y)
+  input_matches(strip, batch, sources, wholes, number, first, x, y)
+  input_matches(strip, batch, sources, wholes, number, last, x, y)
+  exact.only_the_window_counts(
+    operation,
+    task.first,
+    task.last,
+    wholes.sheet(first),
+    wholes.sheet(last),
+    shift,
+    x,
+    y,
+    k,
+  )
+  pixel_is_filtered(sheet, operation, task.first, task.last, x, y, k)
+  prove wholes.has_filtered(node) and strip.crops[number].has_margins(0, node.stage.row_bytes())
+  pixel_is_filtered(
+    wholes.sheet(node.stage),
+    operation,
+    wholes.sheet(first),
+    wholes.sheet(last),
+    x + shift,
+    y,
+    k,
+  )
+}
+
+proof fn pixel_is_filtered(
+  sheet: Sheet,
+  operation: Operation,
+  first: Sheet,
+  last: Sheet,
+  x: Int,
+  y: Int,
+  k: Int,
+) {
+  require sheet.start == 0,
+    0 <= x < sheet.width,
+    0 <= y < min(sheet.picture.size, sheet.height),
+    0 <= k < 4
+  require sheet.picture[y].size == 4 * sheet.width,
+    exact.is_filtered(sheet.picture[y], operation, first, last, y)
+  claim sheet.at(x, y, k) == exact.filtered(operation, first, last, x, y, k)
+
+  unfold sheet.at(x, y, k)
+}
+
+proof fn input_matches(
+  strip: Strip,
+  batch: Batch,
+  sources: [Source],
+  wholes: Wholes,
+  number: Int,
+  input: Stage,
+  x: Int,
+  y: Int,
+) {
+  spec node = batch.nodes[number]
+  spec window = node.operation.window()
+  spec sheet = strip.sheet(input, sources)
+
+  require strip.suits(batch.nodes, batch.schedule.timetable.timings),
+    0 <= number < batch.nodes.size,
+    node.operation.is_filter()
+  require input == node.operation.first_input() or input == node.operation.last_input()
+  require strip.matches_whole(batch, sources, wholes, input.number),
+    sheet.reaches(y * window.step + window.below + 1)
+  require is_clean(strip.crops[number], reach(batch.nodes, number), node.stage.width, x)
+
+  claim sheet.shares_window(
+    wholes.sheet(input),
+    strip.crops[number].start / 4 * window.step,
+    window,
+    x,
+    y,
+  )
+
+  input_has_ring(batch, number, input)
+  (pixels, input_pixels) = (reach(batch.nodes, number), reach(batch.nodes, input.number))
+  prove pixels * window.step >= input_pixels + window.above by { cases node.operation }
+  prove strip.crops[number].lines_up(strip.crops[input.number], node, batch.nodes[input.number])
+  window_is_clean(
+    strip.crops[number],
+    strip.crops[input.number],
+    pixels,
+    input_pixels,
+    node.stage.width,
+    input.width,
+    window,
+    x,
+  )
+  window_matches(sheet, wholes.sheet(input), strip.crops[input.number], input_pixels, window, x, y)
+}
+
+pub spec fn can_join(strips: Strips, batch: Batch, sources: [Source], stage: Stage) -> Bool {
+  strips.follow(batch, sources)
+    and has_sources(sources, batch)
+    and batch.filters.waiting().is_empty()
+    and is_cut(batch.nodes, batch.schedule.timetable.timings, strips.cuts)
+    and stage.number < batch.nodes.size
+    and batch.nodes[stage.number].stage == stage
+    and batch.nodes[stage.number].operation.is_filter()
+}
+
+pub proof fn finds_row(strips: Strips, batch: Batch, sources: [Source], stage: Stage, y: Size) {
+  spec made = batch.schedule.stages[stage.number].made
+
+  require can_join(strips, batch, sources, stage),
+    made - batch.schedule.timetable.timings[stage.number].ring_rows <= y < made
+
+  claim strips.have_row(stage, y)
+
+  prove every number in 0..strips.cuts.size { strips.has_piece(number, stage, y) } by {
+    prove is_ready(strips.places[number * spacing], batch, sources)
+  }
+}
+
+// A row that's put together from the strips is the whole picture's.
+pub proof fn leaves_no_seam(
+  strips: Strips,
+  batch: Batch,
+  sources: [Source],
+  wholes: Wholes,
+  stage: Stage,
+  y: Size,
+  row: [u8],
+) {
+  require can_join(strips, batch, sources, stage),
+    wholes.follow(batch.nodes, sources.map(source => source.ring.picture))
+  require strips.have_row(stage, y), strips.is_joined(row, stage, y), y < stage.height
+  claim row == wholes.pictures[stage.number][y]
+
+  prove wholes.has_filtered(batch.nodes[stage.number]) and strips.has_joined(row, 0, stage, y)
+
+  pieces_match(strips, batch, sources, wholes, stage, y, row, strips.cuts.size)
+}
+
+proof fn pieces_match(
+  strips: Strips,
+  batch: Batch,
+  sources: [Source],
+  wholes: Wholes,
+  stage: Stage,
+  y: Size,
+  row: [u8],
+  count: Int,
+) {
+  require can_join(strips, batch, sources, stage),
+    wholes.follow(batch.nodes, sources.map(source => source.ring.picture))
+  require strips.have_row(stage, y),
+    strips.is_joined(row, stage, y),
+    y < stage.height,
+    0 <= count <= strips.cuts.size
+  require row.size == stage.row_bytes(), wholes.has_filtered(batch.nodes[stage.number])
+  claim every i in 0..min(strips.own_start(count, stage), row.size) {
+    row[i] == wholes.pictures[stage.number][y][i]
+  }
+
+  decreases count
+
+  prove strips.has_piece(max(count - 1, 0), stage, y)
+
+  if count > 0 and strips.places[(count - 1) * spacing] is some(strip) {
+    pieces_match(strips, batch, sources, wholes, stage, y, row, count - 1)
+    prove is_ready(strips.places[(count - 1) * spacing], batch, sources)
+      and strips.has_joined(row, count - 1, stage, y)
+    strip_matches(strip, batch, sources, wholes, stage.number)
+    (sheet, whole, crop) =
+      (strip.sheet(stage, sources), wholes.sheet(stage), strip.crops[stage.number])
+    prove crop.has_margins(reach(batch.nodes, stage.number), stage.row_bytes())
+    prove sheet.picture == strip.rings[stage.number].picture and sheet.start == 0
+    prove every i in crop.own_start..crop.own_start + crop.own_size {
+      row[i] == wholes.pictures[stage.number][y][i]
+    } by {
+      x = (i - crop.start) / 4
+      prove is_clean(crop, reach(batch.nodes, stage.number), stage.width, x)
+      prove sheet.at(x, y, i % 4) == whole.at(x + crop.start / 4, y, i % 4)
+      unfold sheet.at(x, y, i % 4)
+      unfold whole.at(x + crop.start / 4, y, i % 4)
+    }
+  }
+}
