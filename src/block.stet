@@ -58,6 +58,7 @@ pub inline fn store_clipped(edit row: [u8], at: Size, block: Block) {
 // Whether all sixteen pixels have an alpha of 0.
 pub inline fn is_clear(row: [u8], at: Size) -> Bool {
   require at + block_bytes <= row.size
+  claim never panics
   claim if result {
     every i in at..at + block_bytes {
       if (i - at) % 4 == 3 { row[i] == 0 }
@@ -70,6 +71,7 @@ pub inline fn is_clear(row: [u8], at: Size) -> Bool {
 // Whether their colors are 0 too, which isn't known until a row has been checked.
 pub inline fn is_zero(row: [u8], at: Size) -> Bool {
   require at + block_bytes <= row.size
+  claim never panics
   claim result == every i in at..at + block_bytes { row[i] == 0 }
 
   masks.bitmask_x16(x => row.load_le32(at + 4 * x) != 0) == 0
@@ -77,6 +79,7 @@ pub inline fn is_zero(row: [u8], at: Size) -> Bool {
 
 pub inline fn is_opaque(row: [u8], at: Size) -> Bool {
   require at + block_bytes <= row.size
+  claim never panics
   claim if result {
     every i in at..at + block_bytes {
       if (i - at) % 4 == 3 { row[i] == 255 }

@@ -115,6 +115,34 @@ fn has_picture(nodes: [Node], stage: Stage) -> Bool {
     and nodes[stage.number].operation is not :output(_)
 }
 
+// The same graph, with each picture one row tall.
+pub fn flattened(nodes: [Node]) -> List<Node> {
+  claim is_flattened(result, nodes)
+  claim if is_graph(nodes) { is_graph(result) }
+
+  nodes.map(node => Node { stage: node.stage.flattened(), operation: node.operation.flattened() })
+}
+
+pub spec fn is_flattened(flat: [Node], nodes: [Node]) -> Bool {
+  flat.size == nodes.size and every number, node in nodes {
+    flat[number].stage == node.stage.flattened()
+      and flat[number].operation == node.operation.flattened()
+  }
+}
+
+fn Stage.flattened(self) -> Stage { Stage { ..self, height: 1 } }
+
+fn Operation.flattened(self) -> Operation {
+  match self {
+    :source => :source
+    :blur(input, radius) => :blur(input.flattened(), radius)
+    :thicken(input, radius) => :thicken(input.flattened(), radius)
+    :reduce(input, factor) => :reduce(input.flattened(), factor)
+    :overlay(top, bottom, opacity) => :overlay(top.flattened(), bottom.flattened(), opacity)
+    :output(input) => :output(input.flattened())
+  }
+}
+
 pub type Graph { internal readonly nodes: List<Node> }
   claim is_graph(@nodes)
 

@@ -111,6 +111,7 @@ pub spec fn Layout.suits(self, nodes: [Node]) -> Bool {
 
 spec fn Layout.adds_up(self, nodes: [Node]) -> Bool {
   @timetable.timings.size == nodes.size
+    and @record_bytes == 176 * (@strips.size - 1) * nodes.size
     and @bytes
       == @transit_bytes
         + @record_bytes

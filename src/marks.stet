@@ -3,6 +3,7 @@
 
 import masks
 import ./block { block_bytes }
+import ./graph { RowBytes }
 import ./link { Radius }
 
 // Each has a bit for each of 64 blocks, side by side.
@@ -244,15 +245,17 @@ spec fn has_bit_among(left: u64, bits: u64, right: u64, bit: Int) -> Bool {
   has_bit(left, bit + 64) or has_bit(bits, bit) or has_bit(right, bit - 64)
 }
 
-// Goes through the blocks that have one kind of mark. `left` has those that remain of a group.
-pub type Walk { marks: [Marks], kind: Kind, group: Int, left: u64 }
+// Goes through the blocks that have one kind of mark. `left` has those that remain of the group
+// that's at byte `start`.
+pub type Walk { marks: [Marks], kind: Kind, group: Int, start: RowBytes, left: u64 }
+  claim @left == 0 or @start == @group * group_bytes
 
 pub inline fn Walk.rightward(marks: [Marks], kind: Kind) -> Walk {
-  Walk { marks, kind, group: -1, left: 0 }
+  Walk { marks, kind, group: -1, start: 0, left: 0 }
 }
 
 pub inline fn Walk.leftward(marks: [Marks], kind: Kind) -> Walk {
-  Walk { marks, kind, group: marks.size, left: 0 }
+  Walk { marks, kind, group: marks.size, start: 0, left: 0 }
 }
 
 // The marked blocks that remain are those from `block` on.
@@ -293,6 +296,7 @@ pub inline fn Walk.next_right(edit self, passed: ProofOnly<Int>) -> Size? {
 
     if @group + 1 == @marks.size { return none }
     @group += 1
+    @start = @group * group_bytes
     @left = @marks[@group].of_kind(@kind)
   }
 
@@ -302,7 +306,7 @@ pub inline fn Walk.next_right(edit self, passed: ProofOnly<Int>) -> Size? {
   }
 
   @left = masks.clear_first_set_bit(@left)
-  @group * group_bytes + bit * block_bytes
+  @start + bit * block_bytes
 }
 
 // The marked blocks that remain are those before `block`. A leftward walk reverses a group's bits.
@@ -341,6 +345,7 @@ pub inline fn Walk.next_left(edit self, passed: ProofOnly<Int>) -> Size? {
 
     if @group == 0 { return none }
     @group -= 1
+    @start = @group * group_bytes
     proof reverses(@marks[@group].of_kind(@kind))
     @left = @marks[@group].of_kind(@kind).reverse_bits()
   }
@@ -351,7 +356,7 @@ pub inline fn Walk.next_left(edit self, passed: ProofOnly<Int>) -> Size? {
   }
 
   @left = masks.clear_first_set_bit(@left)
-  @group * group_bytes + (63 - bit) * block_bytes
+  @start + (63 - bit) * block_bytes
 }
 
 proof fn reverses(bits: u64) {

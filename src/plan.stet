@@ -1,11 +1,14 @@
 // What a graph will need, worked out before any pixels are allocated.
 
-import ./graph { Graph, Node, Stage, is_graph, nodes_with_outputs }
-import ./layout { Layout }
+part proofs/plan
+
+import ./crop { is_cut, reach }
+import ./graph { Graph, Node, Stage, flattened, is_flattened, is_graph, nodes_with_outputs }
+import ./layout { Layout, sources_bytes, strip_bytes }
 import ./link { Link }
 import ./refusal { Refusal }
 import ./timetable { Timetable }
-import ./wiring { has_heights, has_link, has_links }
+import ./wiring { has_heights, has_links, is_timed }
 
 pub type Plan {
   internal readonly nodes: List<Node>,
@@ -17,6 +20,9 @@ pub type Plan {
 }
   claim @bytes == @layout.bytes and @layout.suits(@nodes)
   claim is_graph(@nodes) and has_heights(@nodes, @layout.timetable.timings, @heights)
+  claim is_graph(@nodes)
+    and lay_out(flattened(@nodes)) returns _
+    and lay_out(flattened(@nodes)) == @layout
 
 // Plans the stages that the outputs depend on. The others get no memory, and are never run.
 pub fn Plan.new(graph: Graph, outputs: [Stage]) -> Plan fails Refusal {
@@ -43,13 +49,28 @@ pub fn Plan.new(graph: Graph, outputs: [Stage]) -> Plan fails Refusal {
     if node.operation is :output(_) { nodes[number] == node }
   }
 
-  links = links_between(nodes)
+  prove is_graph(nodes)
+  flat = flattened(nodes)
+  layout = lay_out(flat)
+  proof suits_any_height(layout, flat, nodes)
+  prove has_heights(nodes, layout.timetable.timings, heights)
+  Plan { bytes: layout.bytes, nodes, heights, layout }
+}
+
+// This is only given flattened graphs, so nothing that it decides can depend on a height.
+fn lay_out(nodes: [Node]) -> Layout fails Refusal {
+  proved require is_graph(nodes)
+  claim if succeeds { result.suits(nodes) }
 
   // allow(slow-guard): The links are checked once for each plan.
-  timetable = Timetable.new(nodes.map(node => node.stage.row_bytes()), links)
-  prove has_heights(nodes, timetable.timings, heights)
-  layout = Layout.new(nodes, timetable)
-  Plan { bytes: layout.bytes, nodes, heights, layout }
+  timetable = Timetable.new(nodes.map(node => node.stage.row_bytes()), links_between(nodes))
+  Layout.new(nodes, timetable)
+}
+
+// A taller picture takes no more memory.
+pub proof fn bytes_ignore_heights(short: Plan, tall: Plan) {
+  require flattened(short.nodes) == flattened(tall.nodes)
+  claim short.bytes == tall.bytes and short.layout == tall.layout
 }
 
 // How many of its rows a stage remembers.

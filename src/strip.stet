@@ -304,7 +304,6 @@ inline fn Strips.piece_or_nothing(self, number: Size, stage: Stage, y: Size) -> 
   proved require @have_row(stage, y)
   claim never panics
   claim @own_start(number, stage) + result.size == @own_start(number + 1, stage)
-  claim @own_start(number + 1, stage) <= stage.row_bytes()
   claim number >= @cuts.size or @is_piece(result, number, stage, y)
 
   if number * spacing < @places.size { @piece(number, stage, y) } else { [] }
