@@ -1,7 +1,7 @@
 // A pipeline's rings, and the turns that they keep step with.
 
 import ./batch { Batch, role_of }
-import ./exact { Picture, Wholes }
+import ./exact { Picture, Wholes, is_premultiplied }
 import ./graph { Node, Stage }
 import ./layout { source_rows }
 import ./pipeline { BadRow }
@@ -76,9 +76,11 @@ pub fn Flow.new(plan: Plan) -> Flow {
 }
 
 pub spec fn Flow.buffer_bytes(self) -> Int {
-  range_list(0, @sources.size).sum(number => @sources[number].size())
-    + @strips.size()
-    + @transit.size
+  sources_size(@sources) + @strips.size() + @transit.size
+}
+
+spec fn sources_size(sources: [Source]) -> Int {
+  range_list(0, sources.size).sum(number => sources[number].size())
 }
 
 // The rows of each source that have been accepted.
@@ -103,29 +105,95 @@ pub spec fn Flow.is_waiting(self) -> Bool {
       and (not @batch.writes.waiting().is_empty() or @batch.schedule.turn is none))
 }
 
+pub spec fn Flow.needs(self, source: Stage) -> Bool {
+  @batch.reads.waiting().first() is some(turn)
+    and turn.stage == source.number
+    and turn.stage < @batch.nodes.size
+    and @batch.nodes[turn.stage].stage == source
+}
+
+// It has had the same rows, made the same ones and delivered the same ones.
+pub spec fn Flow.is_as_far_on(self, before: Flow) -> Bool {
+  @batch == before.batch
+    and @supplied() == before.supplied()
+    and @strips == before.strips
+    and @delivered == before.delivered
+}
+
 // Takes the first waiting read. A failure may spoil the ring's oldest row, but by this turn nothing
 // needs that one.
-pub inline fn Flow.take_in<E>(edit self, fill: fn(edit [u8]) fails E | BadRow) fails E | BadRow {
+pub fn Flow.take_in<E>(edit self, fill: fn(edit [u8]) fails E | BadRow) fails E | BadRow {
   proved require not @batch.reads.waiting().is_empty()
-  claim if fails {
-    @batch == old @batch and @supplied() == (old self).supplied()
-  }
-
+  claim if fails { @is_as_far_on(old self) }
   claim if succeeds { @batch.turns_left() < (old @batch).turns_left() }
 
-  turn = @batch.reads.waiting()[0]
-  spec earlier = @supplied()
-  proof batch.first_is_next(@batch)
-  @sources[turn.stage].take_row(edit @transit, fill) catch e {
-    proof strip.keep_following(@strips, @batch, @batch, old @sources, @sources)
+  number = @next_source()
+  @sources[number].take_row(edit @transit, fill) catch e {
+    proof keeps_step(old self, @batch, @sources, number, false)
     fail e
   }
 
   @batch.end_read()
-  proof strip.keep_following(@strips, old @batch, @batch, old @sources, @sources)
-  prove every wholes: Wholes {
-    if wholes.follow(@batch.nodes, @supplied()) { wholes.follow(@batch.nodes, earlier) }
+  proof keeps_step(old self, @batch, @sources, number, true)
+}
+
+// The same, for a row that's already drawn.
+pub fn Flow.copy_in(edit self, source: Stage, row: [u8]) fails BadRow {
+  spec supplied = (old self).supplied()
+  proved require @needs(source), row.size == source.row_bytes()
+  claim never panics
+  claim succeeds == is_premultiplied(row)
+  claim if fails { @is_as_far_on(old self) }
+  claim if succeeds {
+    @supplied() == supplied.with_item_at(source.number, supplied[source.number] + [row])
   }
+
+  number = @next_source()
+  @sources[number].copy_row(edit @transit, row) catch e {
+    proof keeps_step(old self, @batch, @sources, source.number, false)
+    fail e
+  }
+
+  @batch.end_read()
+  proof keeps_step(old self, @batch, @sources, source.number, true)
+}
+
+fn Flow.next_source(self) -> Size {
+  proved require not @batch.reads.waiting().is_empty()
+  claim never panics
+  claim result == @batch.reads.waiting()[0].stage
+    and result < @sources.size
+    and @sources[result].has_room(@transit)
+
+  proof batch.first_is_next(@batch)
+  @batch.reads.waiting()[0].stage
+}
+
+// Flow's claims still hold once a source has accepted or refused a row.
+proof fn keeps_step(flow: Flow, later: Batch, sources: [Source], number: Int, is_accepted: Bool) {
+  spec supplied = sources.map(source => source.ring.picture)
+
+  require flow.batch.reads.waiting().first() is some(turn) and turn.stage == number
+  require sources.size == flow.sources.size,
+    0 <= number < sources.size,
+    sources[number].has_taken(flow.sources[number], is_accepted)
+  require every other, source in sources { other == number or source == flow.sources[other] }
+  require later.nodes == flow.batch.nodes,
+    later.schedule == flow.batch.schedule,
+    later.filters == flow.batch.filters
+  require is_accepted or later == flow.batch
+  require every each in 0..sources.size {
+    later.taken(each) == flow.batch.taken(each) + Int(is_accepted and each == number)
+  }
+
+  claim has_sources(sources, later) and flow.strips.follow(later, sources)
+  claim is_accepted or supplied == flow.supplied()
+  claim sources_size(sources) == sources_size(flow.sources)
+  claim every wholes: Wholes {
+    if wholes.follow(later.nodes, supplied) { wholes.follow(later.nodes, flow.supplied()) }
+  }
+
+  strip.keep_following(flow.strips, flow.batch, later, flow.sources, sources)
 }
 
 pub spec fn Flow.has_output(self) -> Bool {
@@ -152,13 +220,13 @@ pub spec fn Flow.is_whole_row(self, row: [u8], output: Stage, y: Int) -> Bool {
 }
 
 // Takes the first waiting write, by lending its row to `write`.
-pub inline fn Flow.hand_over<E>(edit self, output: Stage, y: Size, write: fn([u8]) fails E)
-    fails E {
+pub fn Flow.hand_over<E>(edit self, output: Stage, y: Size, write: fn([u8]) fails E) fails E {
   proved require @is_due(output, y)
   claim if fails { @batch == old @batch and @delivered == old @delivered }
   claim if succeeds { @batch.turns_left() < (old @batch).turns_left() }
 
   proof finds_output(self, output, y)
+  prove @strips.cuts.size == 1 or output.row_bytes() <= @transit.size
   if @whole_row(output, y) is none { @strips.join(output, y, edit @transit[..output.row_bytes()]) }
   row = @whole_row(output, y) else @transit[..output.row_bytes()]
   proof output_is_whole(self, output, y, row)

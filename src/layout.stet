@@ -69,6 +69,8 @@ pub fn Layout.in_batches(
 
   var transit_bytes: Size = 0
   for number, node in nodes {
+    invariant fits_transit(nodes[..number], roomy.timings, transit_bytes)
+
     is_in_use = node.operation is :output(_) or roomy.timings[number].ring_rows > 0
     if is_in_use and not node.operation.is_filter() {
       transit_bytes = max(transit_bytes, node.stage.row_bytes())
@@ -87,6 +89,7 @@ fn Layout.of(
 ) -> Layout fails Refusal {
   proved require is_timed(nodes, timetable.timings, batch_ticks),
     is_cut(nodes, timetable.timings, strips)
+  proved require strips.size == 1 or fits_transit(nodes, timetable.timings, transit_bytes)
   claim if succeeds { result.suits(nodes) and result.timetable == timetable }
 
   timings = timetable.timings
@@ -107,6 +110,17 @@ pub spec fn Layout.suits(self, nodes: [Node]) -> Bool {
   @adds_up(nodes)
     and is_timed(nodes, @timetable.timings, @batch_ticks)
     and is_cut(nodes, @timetable.timings, @strips)
+    and (@strips.size == 1 or fits_transit(nodes, @timetable.timings, @transit_bytes))
+}
+
+// Any row that comes in or goes out fits in the transit buffer.
+spec fn fits_transit(nodes: [Node], timings: [Timing], transit_bytes: Int) -> Bool {
+  every number in 0..min(nodes.size, timings.size) {
+    operation = nodes[number].operation
+    if operation is :output(_) or (operation is :source and timings[number].ring_rows > 0) {
+      nodes[number].stage.row_bytes() <= transit_bytes
+    }
+  }
 }
 
 spec fn Layout.adds_up(self, nodes: [Node]) -> Bool {

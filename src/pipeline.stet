@@ -1,6 +1,7 @@
 // Runs a plan: takes source rows in, makes each stage's rows on its turns, and hands outputs back.
 
 import ./batch { first_is_next }
+import ./exact { is_premultiplied }
 import ./flow { Flow }
 import ./graph { Stage }
 import ./plan { Plan }
@@ -70,6 +71,7 @@ pub fn Pipeline.status(self) -> Status {
     } and y < output.height
   }
 
+  claim if result is :needs(source, _) { @flow.needs(source) }
   claim if result is :ready(output, y) { @flow.is_due(output, y) }
 
   batch = @flow.batch
@@ -87,13 +89,27 @@ pub fn Pipeline.status(self) -> Status {
 pub fn Pipeline.push(edit self, source: Stage, row: [u8]) fails BadRow {
   claim never allocates
   claim terminates
+  claim never panics
+  claim succeeds
+    == ((old self).status() is :needs(needed, _)
+      and needed == source
+      and row.size == source.row_bytes()
+      and is_premultiplied(row))
+  claim @flow.delivered == old @flow.delivered
+  claim if succeeds {
+    supplied = (old @flow).supplied()
+    @flow.supplied() == supplied.with_item_at(source.number, supplied[source.number] + [row])
+  }
+
+  // A refused row changes nothing that a later row depends on. Flow's claims, which still hold, say
+  // that the rings have each row that's needed, and Source's that its marks are right.
   claim if fails {
-    @flow.batch == old @flow.batch and @flow.supplied() == (old @flow).supplied()
+    @flow.is_as_far_on(old @flow) and @status() == (old self).status()
   }
 
   if not (@status() is :needs(needed, _) and needed == source) { fail :out_of_turn }
   if row.size != source.row_bytes() { fail :wrong_size(source.row_bytes()) }
-  @flow.take_in((edit slot) => slot.copy_from(row))
+  @flow.copy_in(source, row)
   @flow.carry_on(Strips.make_rows_in_order)
 }
 

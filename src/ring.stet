@@ -60,31 +60,41 @@ pub fn Ring.row(self, y: Int) -> [u8] {
   @bytes[start..start + @row_bytes]
 }
 
-// Has `fill` write the next row over the oldest one. If it fails, the row doesn't count as written,
-// but the oldest may be spoiled.
-pub inline fn Ring.write<E>(edit self, fill: fn(edit [u8]) fails E) fails E {
+// Has `fill` write the next row over the oldest one. It doesn't count until `count_row` is called.
+pub inline fn Ring.fill_next<E>(edit self, fill: fn(edit [u8]) fails E) fails E {
   require @height > 0
-  claim @written == old @written + if succeeds { 1 } else { 0 }
-  claim @picture
-    == if succeeds { old @picture + [@slot(old @written % @height)] } else { old @picture }
-  claim @is_spoiled == fails
-  claim every number in 0..@height {
-    number == old @written % @height or @slot(number) == (old self).slot(number)
-  }
+  claim @has_filled(old self)
 
   // Only the oldest row is lost.
   claim every y: Int {
-    if 0 <= y and old @written - @height < y < old @written { @row(y) == (old self).row(y) }
+    if 0 <= y and @written - @height < y < @written { @row(y) == (old self).row(y) }
   }
 
   start = @written % @height * @row_bytes
   @is_spoiled = proof_only(true)
   fill(edit @bytes[start..start + @row_bytes])
-  @count_row()
 }
 
-// Like `write`, but `fill` also gets the last row that was written. In a ring of one row it gets
-// none, since that's the row that it's writing over. Before the first row, all of them are zeros.
+pub spec fn Ring.has_filled(self, before: Ring) -> Bool {
+  @height == before.height
+    and @row_bytes == before.row_bytes
+    and @picture == before.picture
+    and @is_spoiled
+    and every number in 0..@height {
+      number == @written % @height or @slot(number) == before.slot(number)
+    }
+}
+
+pub fn Ring.next_slot(self) -> [u8] {
+  require @height > 0
+  claim never panics
+  claim result == @slot(@written % @height)
+
+  @bytes[@written % @height * @row_bytes..][..@row_bytes]
+}
+
+// Writes the next row, and counts it. `fill` also gets the last row that was written, or none in a
+// ring of one row, where it's writing over that. Before the first row, all of them are zeros.
 pub inline fn Ring.write_below(edit self, fill: fn([u8]?, edit [u8])) {
   require @height > 0
 
@@ -105,7 +115,7 @@ pub inline fn Ring.write_below(edit self, fill: fn([u8]?, edit [u8])) {
   @count_row()
 }
 
-inline fn Ring.count_row(edit self) {
+pub inline fn Ring.count_row(edit self) {
   proved require @height > 0
   claim @picture == old @picture + [@slot(old @written % @height)] and not @is_spoiled
 

@@ -1,3 +1,8 @@
+fn Ring.write<E>(edit self, fill: fn(edit [u8]) fails E) fails E {
+  @fill_next(fill)
+  @count_row()
+}
+
 test "a ring holds exactly its last rows" {
   height = each(1..5)
   var ring = Ring.new(height, 3)

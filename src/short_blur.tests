@@ -13,9 +13,11 @@ fn expect_same_as_blur(
   size = 4 * width
   var input = Ring.new(height, size), output = Ring.new(ring_rows, size)
   for y in 0..height {
-    input.write((edit row) => {
+    input.fill_next((edit row) => {
       for edit value in row { value = value_at(y) }
     })
+
+    input.count_row()
   }
 
   band = input.band(0, size, proof_only(Span { top: 0, bottom: height, height }))

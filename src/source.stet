@@ -25,14 +25,14 @@ pub type Source {
   claim if @is_mostly_clear { @is_shared }
 
   // The marks are right even for a slot that has a refused row in it.
-  claim if @is_shared {
-    every number in 0..@ring.height {
-      marks_all_drawn(
-        marks_of(@drawn, number, words_per_row(@ring.row_bytes, true)),
-        @ring.slot(number),
-      )
-    }
+  claim if @is_shared { marks_every_slot(@drawn, @ring) }
+
+spec fn marks_every_slot(drawn: [u64], ring: Ring) -> Bool {
+  words = words_per_row(ring.row_bytes, true)
+  drawn.size == ring.height * words and every number in 0..ring.height {
+    marks_all_drawn(marks_of(drawn, number, words), ring.slot(number))
   }
+}
 
 spec fn marks_of(drawn: [u64], number: Int, words: Int) -> [u64] {
   require 0 <= number * words, words >= 0, number * words + words <= drawn.size
@@ -72,6 +72,13 @@ fn words_per_row(row_bytes: Size, is_shared: Bool) -> Size {
   if is_shared { marks.count_for(row_bytes) } else { 0 }
 }
 
+pub spec fn Source.has_room(self, transit: [u8]) -> Bool {
+  @ring.height > 0
+    and 0 < @ring.row_bytes <= 1 << 48
+    and @ring.written < 1 << 56
+    and (not @is_shared or @ring.row_bytes <= transit.size)
+}
+
 // Has `fill` write the next row. If it fails or a pixel is invalid, the row doesn't count as
 // written, but the oldest may be spoiled.
 pub inline fn Source.take_row<E>(
@@ -79,39 +86,122 @@ pub inline fn Source.take_row<E>(
   edit transit: [u8],
   fill: fn(edit [u8]) fails E | BadRow,
 ) fails E | BadRow {
-  claim @ring.is_spoiled == fails and (old @ring.picture).is_prefix_of(@ring.picture)
-  claim @ring.written == old @ring.written + Int(succeeds)
-  claim @size() == (old self).size()
-    and @ring.height == old @ring.height
-    and @ring.row_bytes == old @ring.row_bytes
+  proved require @has_room(transit)
+  claim @has_taken(old self, succeeds)
 
-  (y, words) = (@ring.written, @drawn.size / @ring.height)
-  prove words == words_per_row(@ring.row_bytes, @is_shared)
-  prove if @is_shared {
-    marks_all_drawn(marks_of(@drawn, y % @ring.height, words), @ring.slot(y % @ring.height))
-  }
-
-  edit drawn = @drawn.chunk(y % @ring.height, words)
-  edit is_mostly_clear = @is_mostly_clear
-  @ring.write((edit slot) => {
-    is_sparse = is_mostly_clear
-    if not is_sparse { drawn.fill(u64.max_value()) }
-    edit row = if is_sparse { transit[..slot.size] } else { slot[..] }
+  if @is_mostly_clear {
+    edit row = transit[..@ring.row_bytes]
     fill(edit row)
-    is_mostly_clear = words > 0 and looks_mostly_clear(row)
-    if not is_sparse or not copy_drawn(transit[..slot.size], edit drawn, edit slot) {
-      if pixel.find_invalid(slot) is some(x) { fail BadRow.not_premultiplied(x, y) }
+    @take_sparse(row)
+  } else {
+    @mark_next_slot()
+    spec before = self
+    @ring.fill_next(fill) catch e {
+      proof marks_stay_right(before, @ring)
+      fail e
     }
 
-    prove is_premultiplied(slot)
-  })
+    proof marks_stay_right(before, @ring)
+    @take_next_slot()
+  }
+}
 
-  prove is_premultiplied(@ring.picture[y])
+// Takes a row that's already drawn.
+pub fn Source.copy_row(edit self, edit transit: [u8], row: [u8]) fails BadRow {
+  proved require @has_room(transit), row.size == @ring.row_bytes
+  claim never panics
+  claim succeeds == is_premultiplied(row) and @has_taken(old self, succeeds)
+  claim if succeeds { @ring.picture == old @ring.picture + [row] }
+
+  @take_row(edit transit, (edit slot) => slot.copy_from(row))
+}
+
+// The ring has one more row. Or else it has the same ones, though the oldest may be spoiled.
+pub spec fn Source.has_taken(self, before: Source, is_accepted: Bool) -> Bool {
+  @size() == before.size()
+    and @ring.height == before.ring.height
+    and @ring.row_bytes == before.ring.row_bytes
+    and @is_shared == before.is_shared
+    and before.ring.picture.is_prefix_of(@ring.picture)
+    and @ring.written == before.ring.written + Int(is_accepted)
+    and not (is_accepted and @ring.is_spoiled)
+}
+
+fn Source.take_sparse(edit self, row: [u8]) fails BadRow {
+  proved require @is_shared, @has_room(row), row.size == @ring.row_bytes
+  claim never panics
+  claim succeeds == is_premultiplied(row) and @has_taken(old self, succeeds)
+  claim if succeeds { @ring.picture == old @ring.picture + [row] }
+
+  (number, words) = (@ring.written % @ring.height, @drawn.size / @ring.height)
+  prove words == words_per_row(@ring.row_bytes, true)
+  prove marks_all_drawn(marks_of(@drawn, number, words), @ring.slot(number))
+  @is_mostly_clear = looks_mostly_clear(row)
+  var is_valid = false
+  edit drawn = @drawn.chunk(number, words)
+  @ring.fill_next((edit slot) => { is_valid = copy_drawn(row, edit drawn, edit slot) })
+  prove @ring.slot(number) == row and marks_all_drawn(marks_of(@drawn, number, words), row)
+  prove every other in 0..@ring.height {
+    other == number or marks_of(@drawn, other, words) == marks_of(old @drawn, other, words)
+  }
+
+  if not is_valid and pixel.find_invalid(row) is some(x) {
+    fail :not_premultiplied(x, @ring.written)
+  }
+
+  @ring.count_row()
+}
+
+// Anything may be drawn in the next slot, even by a call that then fails.
+fn Source.mark_next_slot(edit self) {
+  proved require @ring.height > 0
+  claim never panics
+  claim @has_open_slot() and @drawn.size == old @drawn.size
+
+  (number, words) = (@ring.written % @ring.height, @drawn.size / @ring.height)
+  prove words == words_per_row(@ring.row_bytes, @is_shared)
+  @drawn.chunk(number, words).fill(u64.max_value())
+  prove every other in 0..@ring.height {
+    other == number or marks_of(@drawn, other, words) == marks_of(old @drawn, other, words)
+  }
+}
+
+spec fn Source.has_open_slot(self) -> Bool {
+  @ring.height > 0
+    and every group in marks_of(
+      @drawn,
+      @ring.written % @ring.height,
+      words_per_row(@ring.row_bytes, @is_shared),
+    ) {
+      group == u64.max_value()
+    }
+}
+
+proof fn marks_stay_right(before: Source, ring: Ring) {
+  require before.has_open_slot(), ring.has_filled(before.ring)
+  claim if before.is_shared { marks_every_slot(before.drawn, ring) }
+
+  unfold marks_every_slot(before.drawn, before.ring)
+  unfold marks_every_slot(before.drawn, ring)
+}
+
+// Counts what's in the next slot as a row, unless a pixel is invalid.
+fn Source.take_next_slot(edit self) fails BadRow {
+  spec row = (old @ring).slot(old @ring.written % old @ring.height)
+  proved require @ring.height > 0, @ring.row_bytes > 0, @ring.written < 1 << 56
+  claim never panics
+  claim succeeds == is_premultiplied(row) and @has_taken(old self, succeeds)
+  claim if succeeds { @ring.picture == old @ring.picture + [row] }
+
+  @is_mostly_clear = not @drawn.is_empty() and looks_mostly_clear(@ring.next_slot())
+  if pixel.find_invalid(@ring.next_slot()) is some(x) { fail :not_premultiplied(x, @ring.written) }
+  @ring.count_row()
 }
 
 // Goes by a few pixels. A wrong guess only costs time.
 fn looks_mostly_clear(row: [u8]) -> Bool {
   require row.size >= 4, row.size % 4 == 0
+  claim never panics
 
   var clear = 0
   for sample in 0..31 { clear += Int(row[(sample * row.size / 31) | 3] == 0) }
