@@ -226,7 +226,6 @@ pub fn Flow.hand_over<E>(edit self, output: Stage, y: Size, write: fn([u8]) fail
   claim if succeeds { @batch.turns_left() < (old @batch).turns_left() }
 
   proof finds_output(self, output, y)
-  prove @strips.cuts.size == 1 or output.row_bytes() <= @transit.size
   if @whole_row(output, y) is none { @strips.join(output, y, edit @transit[..output.row_bytes()]) }
   row = @whole_row(output, y) else @transit[..output.row_bytes()]
   proof output_is_whole(self, output, y, row)

@@ -20,12 +20,11 @@ pub type Plan {
 }
   claim @bytes == @layout.bytes and @layout.suits(@nodes)
   claim is_graph(@nodes) and has_heights(@nodes, @layout.timetable.timings, @heights)
-  claim is_graph(@nodes)
-    and lay_out(flattened(@nodes)) returns _
-    and lay_out(flattened(@nodes)) == @layout
 
 // Plans the stages that the outputs depend on. The others get no memory, and are never run.
 pub fn Plan.new(graph: Graph, outputs: [Stage]) -> Plan fails Refusal {
+  claim if succeeds { lay_out(flattened(result.nodes)) == result.layout }
+
   // Every output is planned, and each stage that's run does what the graph says.
   claim if succeeds {
     every output in outputs { result.nodes.any(node => node.operation == :output(output)) }
@@ -68,9 +67,12 @@ fn lay_out(nodes: [Node]) -> Layout fails Refusal {
 }
 
 // A taller picture takes no more memory.
-pub proof fn bytes_ignore_heights(short: Plan, tall: Plan) {
-  require flattened(short.nodes) == flattened(tall.nodes)
-  claim short.bytes == tall.bytes and short.layout == tall.layout
+pub proof fn bytes_ignore_heights(graph: Graph, outputs: [Stage], other: Graph, others: [Stage]) {
+  claim if Plan.new(graph, outputs) returns short and Plan.new(other, others) returns tall {
+    if flattened(short.nodes) == flattened(tall.nodes) {
+      short.bytes == tall.bytes and short.layout == tall.layout
+    }
+  }
 }
 
 // How many of its rows a stage remembers.
