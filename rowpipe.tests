@@ -1,3 +1,6 @@
+import sim
+import tasks
+
 test "rows are asked for and handed back one at a time" {
   var graph = Graph.new()
   paint = graph.source(1, 2)
@@ -71,4 +74,12 @@ test "a failure says what to mend" {
   var graph = Graph.new()
   sizes = DifferentSizes { top: graph.source(4, 5), bottom: graph.source(6, 7) }
   expect "{sizes}" == "a picture of 4x5 can't be laid over one of 6x7"
+}
+
+test "a stage from another graph isn't taken for one of the plan's outputs" {
+  sim.allow_panics(1)
+  var graph = Graph.new(), other = Graph.new()
+  paint = graph.source(4, 4)
+  foreign = other.blur(other.source(4, 4), 1)
+  expect tasks.isolated(() => Plan.new(graph, [paint, foreign]).bytes) fails tasks.StopReport
 }

@@ -36,3 +36,23 @@ test "a run allocates nothing" {
     sim.bytes_allocated(() => pipeline.run((_, _, edit row) => row.fill(9), (_, _, _) => {}))
   expect allocated == 0 and pipeline.status() is :done
 }
+
+// Eight short blurs save enough to pay for strips: 4 of them at the first width, and 32 at the
+// last.
+test "a pipeline in strips allocates what its plan says, and its run nothing more" {
+  (width, strips) = each((4096, 4), (66_000, 32))
+  var graph = Graph.new()
+  paint = graph.source(width, 2)
+  var soft = paint
+  for _ in 0..8 { soft = graph.blur(soft, 1) }
+  plan = Plan.new(graph, [soft])
+  expect plan.ring_rows(paint) > 3  // It has room for a batch, so there are strips.
+
+  // README.md allows 1 KB of bookkeeping for each of the ten stages, and for each strip.
+  allocated = sim.bytes_allocated(() => { _ = Pipeline.new(plan, budget: plan.bytes) })
+  expect plan.bytes <= allocated <= plan.bytes + 1000 * (10 + strips)
+
+  var pipeline = Pipeline.new(plan, budget: plan.bytes)
+  expect sim.bytes_allocated(() => pipeline.run((_, _, edit row) => row.fill(9), (_, _, _) => {}))
+    == 0
+}

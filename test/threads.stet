@@ -1,0 +1,217 @@
+// Runs random graphs in strips on real threads, and compares every byte with whole pictures.
+
+import parallel
+import random
+import rowpipe { Graph, Pipeline, Plan, Stage }
+
+// The filters as README.md defines them. This shares no code with the package. Unlike
+// tests/whole.tests it goes down and then across, which is quick enough for wide pictures.
+data Picture { width: Int, height: Int, values: List<Int> }
+
+fn draw(width: Int, height: Int, value_at: fn(Int, Int, Int) -> Int) -> Picture {
+  values = List.filled_by(4 * width * height, i => value_at(i / 4 % width, i / 4 / width, i % 4))
+  Picture { width, height, values }
+}
+
+fn Picture.at(self, x: Int, y: Int, channel: Int) -> Int {
+  @values[4 * (y.clamp(0, @height - 1) * @width + x.clamp(0, @width - 1)) + channel]
+}
+
+fn Picture.row(self, y: Int) -> List<u8> { @values.chunk(y, 4 * @width).map(value => u8(value)) }
+
+fn nearest(total: Int, count: Int) -> Int { (2 * total + count) / (2 * count) }
+
+fn Picture.fold_squares(self, radius: Int, join: fn(Int, Int) -> Int) -> Picture {
+  columns = draw(@width, @height, (x, y, channel) => {
+    var value = 0
+    for dy in -radius..=radius { value = join(value, @at(x, y + dy, channel)) }
+    value
+  })
+
+  draw(@width, @height, (x, y, channel) => {
+    var value = 0
+    for dx in -radius..=radius { value = join(value, columns.at(x + dx, y, channel)) }
+    value
+  })
+}
+
+fn Picture.blurred(self, radius: Int) -> Picture {
+  totals = @fold_squares(radius, (total, value) => total + value)
+  Picture { ..totals, values: totals.values.map(total => nearest(total, (2 * radius + 1).pow(2))) }
+}
+
+fn Picture.flipped(self) -> Picture {
+  draw(@width, @height, (x, y, channel) => {
+    @at(x, y, 3) - if channel == 3 { 0 } else { @at(x, y, channel) }
+  })
+}
+
+fn Picture.thickened(self, radius: Int) -> Picture {
+  @flipped().fold_squares(radius, (most, ink) => max(most, ink)).flipped()
+}
+
+fn Picture.reduced(self, factor: Int) -> Picture {
+  draw(@width.ceil_div(factor), @height.ceil_div(factor), (x, y, channel) => {
+    var total = 0, count = 0
+    for input_y in y * factor..min((y + 1) * factor, @height) {
+      for input_x in x * factor..min((x + 1) * factor, @width) {
+        total += @at(input_x, input_y, channel)
+        count += 1
+      }
+    }
+
+    nearest(total, count)
+  })
+}
+
+fn Picture.over(self, bottom: Picture, opacity: Int) -> Picture {
+  draw(@width, @height, (x, y, channel) => {
+    uncovered = 255 - nearest(@at(x, y, 3) * opacity, 255)
+    nearest(@at(x, y, channel) * opacity, 255) + nearest(bottom.at(x, y, channel) * uncovered, 255)
+  })
+}
+
+// Bands of noise, between others that are nearly clear.
+fn artwork(seed: Int, width: Int, height: Int) -> Picture {
+  var rng = random.new(u64(seed)), values = List.filled(4 * width * height, 0)
+  for at in 0..width * height {
+    if at / width % 12 < 9 and rng.below(150) > 0 { continue }
+    alpha = rng.below(256)
+    for channel in 0..3 { values[4 * at + channel] = rng.below(alpha + 1) }
+    values[4 * at + 3] = alpha
+  }
+
+  Picture { width, height, values }
+}
+
+// A graph, and each of its stages' pictures.
+data Scene {
+  graph: Graph = Graph.new(),
+  pictures: List<Picture> = [],
+  sources: List<Stage> = [],
+  outputs: List<Stage> = [],
+}
+
+fn Scene.source(edit self, take picture: Picture) -> Stage {
+  stage = @graph.source(picture.width, picture.height)
+  @pictures.push(picture)
+  @sources.push(stage)
+  stage
+}
+
+fn Scene.blur(edit self, input: Stage, radius: Int) -> Stage {
+  @pictures.push(@pictures[input.number].blurred(radius))
+  @graph.blur(input, radius)
+}
+
+fn Scene.thicken(edit self, input: Stage, radius: Int) -> Stage {
+  @pictures.push(@pictures[input.number].thickened(radius))
+  @graph.thicken(input, radius)
+}
+
+fn Scene.reduce(edit self, input: Stage, factor: Int) -> Stage {
+  @pictures.push(@pictures[input.number].reduced(factor))
+  @graph.reduce(input, factor)
+}
+
+fn Scene.overlay(edit self, top: Stage, bottom: Stage, opacity: Int) -> Stage {
+  @pictures.push(@pictures[top.number].over(@pictures[bottom.number], opacity))
+  @graph.overlay(top, bottom, u8(opacity)) catch e { panic("{e}") }
+}
+
+// Most stages are short blurs, since strips only spend the memory that those save.
+fn any_scene(seed: Int, width: Int, height: Int) -> Scene {
+  var rng = random.new(u64(seed)), scene = Scene {}
+  var stage = scene.source(artwork(seed, width, height)), peers: List<Stage> = [stage]
+  for _ in 0..5 { stage = scene.blur(stage, 1 + rng.below(3)) }
+  for _ in 0..3 + rng.below(5) {
+    factor = 2 + rng.below(3)
+    match rng.below(8) {
+      0 | 1 => stage = scene.blur(stage, rng.below(28))
+      2 | 3 => stage = scene.thicken(stage, rng.below(20))
+      4 => {
+        if rng.below(2) == 0 { scene.outputs.push(stage) }
+        stage = scene.reduce(stage, factor)
+        peers.clear()
+      }
+      5 => {
+        large = artwork(seed + 1, 2 * stage.width - rng.below(2), 2 * stage.height)
+        layer = scene.reduce(scene.source(large), 2)
+        stage = scene.overlay(layer, stage, 255)
+      }
+      else => stage = scene.overlay(peers[rng.below(peers.size)], stage, rng.below(256))
+    }
+
+    peers.push(stage)
+  }
+
+  scene.outputs.push_unique(stage)
+  scene
+}
+
+data Interruption {}
+
+// Some reads and writes fail, and a read that does leaves rubbish in its row.
+fn check_run(scene: Scene, plan: Plan, seed: Int) {
+  var pipeline = Pipeline.new(plan, budget: plan.bytes) catch e { panic("{e}") }
+  var rng = random.new(u64(seed)), next_rows = List.filled(scene.pictures.size, 0)
+  var rows_written = List.filled(scene.pictures.size, 0), was_interrupted = false
+  while pipeline.status() is not :done {
+    pipeline.run(
+      read: (source, y, edit row) => {
+        if rng.below(8) == 0 {
+          row.fill(7)
+          fail Interruption {}
+        }
+
+        if y != next_rows[source.number] { panic("graph {seed} asked for row {y} out of turn") }
+        row.copy_from(scene.pictures[source.number].row(y))
+        next_rows[source.number] += 1
+      },
+      write: (output, y, row) => {
+        if seed % 2 == 0 and y % 5 == 1 and not was_interrupted {
+          was_interrupted = true
+          fail Interruption {}
+        }
+
+        was_interrupted = false
+        if y != rows_written[output.number] or row != scene.pictures[output.number].row(y) {
+          panic("row {y} of stage {output.number} of graph {seed} is wrong")
+        }
+
+        rows_written[output.number] += 1
+      },
+    ) catch e {
+      match e {
+        Interruption(_) => {}
+        rowpipe.BadRow(bad) => panic("{bad}")
+      }
+    }
+  }
+
+  if scene.outputs.any(output => rows_written[output.number] != output.height) {
+    panic("graph {seed} left rows out")
+  }
+}
+
+fn main() {
+  var cut = 0
+  for seed in 6..18 {
+    width = [3001, 4099, 8192, 16_411, 40_003, 66_000][seed % 6]
+    scene = any_scene(seed, width, 200_000 / width + 7)
+    plan = Plan.new(scene.graph, scene.outputs)
+
+    // Only with strips does a source's ring hold more than a narrow picture's, for a batch's rows.
+    narrow = any_scene(seed, 1, 1)
+    cut += Int(
+      plan.ring_rows(scene.sources[0])
+        > Plan.new(narrow.graph, narrow.outputs).ring_rows(narrow.sources[0])
+    )
+    check_run(scene, plan, seed)
+
+    // Pipelines of one plan share nothing, though they do share the cores.
+    _ = parallel.filled_by(3, copy_number => check_run(scene, plan, seed + 100 * copy_number))
+  }
+
+  if cut < 8 { panic("only {cut} of the graphs were cut into strips") }
+}
