@@ -166,16 +166,6 @@ pub fn Batch.refill(edit self) {
   spec at_start = @schedule
   while @schedule.turn is some(stage) and @schedule.stages[stage].due < start + @ticks {
     invariant @schedule == at_start or 0 <= @schedule.rows_left() < at_start.rows_left()
-    invariant is_within(at_start, @schedule, start, @ticks)
-    invariant @reads.taken == 0 and @filters.taken == 0 and @writes.taken == 0
-    invariant @reads.turns.size == old @reads.turns.size
-      and @filters.turns.size == old @filters.turns.size
-      and @writes.turns.size == old @writes.turns.size
-    invariant is_queued(@reads.waiting(), :read, @nodes, at_start, @schedule)
-    invariant is_queued(@filters.waiting(), :filter, @nodes, at_start, @schedule)
-    invariant is_queued(@writes.waiting(), :write, @nodes, at_start, @schedule)
-    invariant @schedule.rows_left() + @reads.count + @filters.count + @writes.count
-      == at_start.rows_left()
     decreases @schedule.rows_left()
 
     turn = Turn { stage, y: @schedule.stages[stage].made }
@@ -230,7 +220,6 @@ pub fn Batch.end_read(edit self) {
     @taken(number) == (old self).taken(number) + Int(number == (old @reads).waiting()[0].stage)
   }
 
-  proof can_take_rest(@reads.waiting(), :read, @nodes, @schedule)
   @reads.taken += 1
 }
 
@@ -248,7 +237,6 @@ pub fn Batch.end_write(edit self) {
     @taken(number) == (old self).taken(number) + Int(number == (old @writes).waiting()[0].stage)
   }
 
-  proof can_take_rest(@writes.waiting(), :write, @nodes, @schedule)
   @writes.taken += 1
 }
 

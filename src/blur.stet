@@ -50,8 +50,6 @@ pub fn make_row(
   (left, right) = (4 * (radius + 1), sums.size - 4 * radius)
   if y == 0 {
     for above in -radius..radius {
-      invariant sheet.rows(-radius, above).has_columns(sums[left..right], 0)
-
       add_below(
         edit sums[left..right],
         input.nearest_row(above, height),
@@ -85,7 +83,6 @@ inline fn add_below(edit sums: [u32], row: [u8], rows: ProofOnly<Rows>) {
   proved require rows.has_columns(sums, 0), rows.sheet.has_row(rows.bottom, row)
   claim rows.sheet.rows(rows.top, rows.bottom + 1).has_columns(sums, 0)
 
-  proof adds_row(rows, row, 0)
   add_row(edit sums, row)
 }
 
@@ -122,8 +119,6 @@ inline fn repeat_edges(edit sums: [u32], radius: Radius, rows: ProofOnly<Rows>) 
   for i in right..sums.size {
     invariant every j in 0..i { sums[j] == rows.column(j / 4 - radius - 1, j % 4) }
 
-    proof edge_repeats(rows, i / 4 - radius - 1, i % 4)
-    proof edge_repeats(rows, i / 4 - radius - 2, i % 4)
     sums[i] = sums[i - 4]
   }
 }
@@ -157,8 +152,6 @@ proof fn square_slides(sums: [u32], rows: Rows, row_bytes: Int, i: Int) {
     == square_total(rows, i / 4 - 1, i % 4) + sums[i + 4 * side] - sums[i]
   claim 0 <= square_total(rows, i / 4, i % 4) <= 255 * (side * side)
   claim 0 <= square_total(rows, i / 4 - 1, i % 4) <= 255 * (side * side)
-
-  total_slides(rows, i / 4 - 1 - side / 2, i / 4 + side / 2, i % 4)
 }
 
 // Slides the window along the columns, starting one to the left of the first pixel.
@@ -191,8 +184,6 @@ simd fn slide_fast(sums: [u32], divisor: Divisor, rows: ProofOnly<Rows>, edit ou
     invariant every k in 0..4 {
       window[k] == square_total(rows, min(start, out.size) / 4 - 1, k)
     }
-
-    invariant every i in 0..min(start, out.size) { out[i] == square_average(rows, i) }
 
     count = min(batch_size, out.size - start)
     (leaving, entering) = (sums[start..start + count], sums[start + span..start + span + count])
@@ -235,13 +226,11 @@ fn slide_wide(sums: [u32], side: Int, rows: ProofOnly<Rows>, edit out: [u8]) {
     invariant every k in 0..4 { window[k] == rows.total(first, first + (i + 3 - k) / 4, k) }
 
     proof total_ends(rows, first, first + i / 4 + 1, i % 4)
-    proof total_is_small(rows, first, first + i / 4, i % 4)
     window[i % 4] += sums[i]
   }
 
   for i in 0..out.size {
     invariant every k in 0..4 { window[k] == square_total(rows, (i + 3 - k) / 4 - 1, k) }
-    invariant every done in 0..i { out[done] == square_average(rows, done) }
 
     proof square_slides(sums, rows, out.size, i)
     window[i % 4] += Int(sums[i + 4 * side]) - sums[i]

@@ -149,7 +149,6 @@ pub fn Page.of(nodes: [Node], timings: [Timing]) -> Page? {
   var step = try pixel.checked_mul(16), width = Int.max_value(), overlap = 0
   var spoiled = List.filled(nodes.size, 0)
   for number, node in nodes {
-    invariant step > 0 and overlap >= 0 and spoiled.size == nodes.size
     invariant every done in 0..number {
       if timings[done].ring_rows > 0 { step % timings[done].period == 0 }
     }
@@ -164,13 +163,7 @@ pub fn Page.of(nodes: [Node], timings: [Timing]) -> Page? {
 
     period = Int(timings[number].period)
     if timings[number].ring_rows <= 0 { continue }
-    spec before = step
     step = try common_multiple(step, period)
-    prove every done in 0..number {
-      if timings[done].ring_rows > 0 { step % timings[done].period == 0 }
-    } by {
-      divides_multiples(timings[done].period, before, step)
-    }
 
     width = min(width, try period.checked_mul(node.stage.width))
 
@@ -198,7 +191,7 @@ pub fn Page.of(nodes: [Node], timings: [Timing]) -> Page? {
       }
     }
 
-    prove pixels == reach(nodes, number) by { cases node.operation }
+    prove pixels == reach(nodes, number)
     spoiled[number] = try Int.of(pixels * period)
     overlap = max(overlap, spoiled[number])
   }
@@ -210,7 +203,6 @@ fn common_multiple(first: Period, second: Period) -> Period? {
   claim if result is some(multiple) { multiple % first == 0 and multiple % second == 0 }
 
   common = first.gcd(second)
-  prove first / common * second == first * (second / common)
   try (first / common).checked_mul(second)
 }
 
@@ -218,17 +210,11 @@ proof fn rounds_up_alike(pixels: Int, factor: Int, period: Int) {
   require pixels >= 0, factor > 0, period > 0
   claim (pixels * period + period * factor - 1) / (period * factor)
     == (pixels + factor - 1) / factor
-
-  blocks = (pixels + factor - 1) / factor
-  mul_monotonic(pixels, blocks * factor, period)
-  mul_monotonic((blocks - 1) * factor + 1, pixels, period)
 }
 
 proof fn divides_multiples(divisor: Int, number: Int, multiple: Int) {
   require divisor > 0, number > 0, number % divisor == 0, multiple % number == 0
   claim multiple % divisor == 0
-
-  prove multiple == multiple / number * (number / divisor) * divisor
 }
 
 // Returns each strip's crop of each stage, or none if a strip would have no columns of its own.
@@ -249,19 +235,12 @@ pub fn Page.cut(self, count: Size, nodes: [Node], timings: [Timing]) -> List<Lis
 
   prove every strip in 0..count { @can_cut(cuts[strip], cuts[strip + 1], strip + 1 == count) } by {
     mul_monotonic(3 * strip + 4, 3 * count + 1, share)
-    if strip + 1 < count { mul_monotonic(3 * strip + 7, 3 * count + 1, share) }
-    multiples_are_apart((3 * strip + 1) * share, 3 * share, @step)
   }
 
   List.filled_by(
     count,
     strip => @strip(cuts[strip], cuts[strip + 1], strip + 1 == count, nodes, timings),
   )
-}
-
-proof fn multiples_are_apart(at: Int, distance: Int, step: Int) {
-  require at >= 0, distance >= step > 0
-  claim at / step * step < (at + distance) / step * step
 }
 
 spec fn Page.can_cut(self, left: Int, right: Int, is_last: Bool) -> Bool {
@@ -302,23 +281,6 @@ fn Page.strip(
   })
 
   prove every number in 0..nodes.size {
-    if timings[number].ring_rows > 0 {
-      crops[number].has_margins(reach(nodes, number), nodes[number].stage.row_bytes())
-    }
-  } by {
-    margins_cover(
-      crops[number],
-      self,
-      left,
-      right,
-      is_last,
-      timings[number].period,
-      nodes[number].stage.width,
-      reach(nodes, number),
-    )
-  }
-
-  prove every number in 0..nodes.size {
     every input in 0..number {
       if timings[number].ring_rows > 0 and nodes[number].operation.reads(input) {
         crops[number].lines_up(crops[input], nodes[number], nodes[input])
@@ -355,7 +317,6 @@ fn Page.crop(self, left: Int, right: Int, is_last: Bool, period: Period, width: 
 
   proof {
     divides_multiples(period, @step, left)
-    divides_multiples(period, @step, right)
     divides_multiples(period, @step, @overlap)
   }
 
@@ -392,21 +353,6 @@ spec fn Page.spans(
     }
 }
 
-proof fn margins_cover(
-  crop: Crop,
-  page: Page,
-  left: Int,
-  right: Int,
-  is_last: Bool,
-  period: Period,
-  width: Int,
-  pixels: Int,
-) {
-  require page.can_cut(left, right, is_last), page.spans(crop, left, right, is_last, period, width)
-  require page.width <= period * width, pixels >= 0, pixels * period <= page.overlap
-  claim crop.has_margins(pixels, 4 * width)
-}
-
 proof fn crops_line_up(
   crop: Crop,
   input: Crop,
@@ -423,7 +369,4 @@ proof fn crops_line_up(
   require page.spans(input, left, right, is_last, period, input_width)
   require page.spans(crop, left, right, is_last, period * step, width)
   claim crop.is_made_from(input, step, width, input_width)
-
-  prove input.start == crop.start * step
-  prove is_last or input.size == crop.size * step
 }

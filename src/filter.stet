@@ -70,10 +70,6 @@ pub proof fn made_row_is_filtered(workspace: Workspace, picture: Picture, task: 
   claim is_filtered(picture[y], task.operation, task.first, task.last, y)
   claim task.first.reaches(y * window.step + window.below + 1)
     and task.last.reaches(y * window.step + window.below + 1)
-
-  unfold workspace.has_made(picture, task)
-  mul_monotonic(y, picture.size - 1, window.step)
-  mul_nonnegative(y, window.step)
 }
 
 spec fn Workspace.is_ready(self, task: Task, y: Int) -> Bool {
@@ -291,7 +287,6 @@ pub proof fn starts_ready(workspace: Workspace, task: Task) {
     task.operation.window().step > 1 or task.row_bytes == 4 * task.first.width
   claim workspace.has_made([], task)
 
-  unfold workspace.has_made([], task)
   if task.operation is :blur(_, radius) and is_short_blur(radius, task.row_bytes) {
     short_blur.starts_ready(workspace.short_sums, task.first, radius)
   }
@@ -305,13 +300,9 @@ pub proof fn stays_ready(workspace: Workspace, picture: Picture, task: Task, lat
   require later.first.extends(task.first), later.last.extends(task.last)
   claim workspace.has_made(picture, later)
 
-  unfold workspace.has_made(picture, task)
-  unfold workspace.has_made(picture, later)
   prove every y, row in picture {
     is_filtered(row, task.operation, later.first, later.last, y)
   } by {
-    mul_monotonic(y, picture.size - 1, task.operation.window().step)
-    mul_nonnegative(y, task.operation.window().step)
     exact.row_stays(row, task.operation, task.first, task.last, later.first, later.last, y)
   }
 

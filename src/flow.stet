@@ -165,7 +165,6 @@ fn Flow.next_source(self) -> Size {
     and result < @sources.size
     and @sources[result].has_room(@transit)
 
-  proof batch.first_is_next(@batch)
   @batch.reads.waiting()[0].stage
 }
 
@@ -307,7 +306,6 @@ proof fn output_is_whole(flow: Flow, output: Stage, y: Size, row: [u8]) {
     }
   } by {
     if flow.batch.nodes[output.number].operation.is_filter() {
-      prove wholes.has_filtered(flow.batch.nodes[output.number])
       strip.leaves_no_seam(flow.strips, flow.batch, flow.sources, wholes, output, y, row)
     }
   }

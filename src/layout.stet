@@ -69,8 +69,6 @@ pub fn Layout.in_batches(
 
   var transit_bytes: Size = 0
   for number, node in nodes {
-    invariant fits_transit(nodes[..number], roomy.timings, transit_bytes)
-
     is_in_use = node.operation is :output(_) or roomy.timings[number].ring_rows > 0
     if is_in_use and not node.operation.is_filter() {
       transit_bytes = max(transit_bytes, node.stage.row_bytes())

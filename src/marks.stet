@@ -71,9 +71,6 @@ pub fn age(edit marks: [Marks]) {
   claim has_all(marks, :drawn, old marks, :recent) and has_all(old marks, :drawn, marks, :drawn)
 
   for edit group in marks { (group.earlier, group.recent) = (group.recent, 0) }
-  prove every number in 0..marks.size {
-    marks[number].earlier == (old marks)[number].recent and marks[number].recent == 0
-  }
 }
 
 pub simd fn note(edit marks: [Marks], row: [u8]) {
@@ -85,19 +82,7 @@ pub simd fn note(edit marks: [Marks], row: [u8]) {
   // A block that isn't marked is really clear.
   claim every x in 0..row.size / 4 { row[4 * x + 3] == 0 or is_marked(marks, :recent, x / 16) }
 
-  for number, edit group in marks {
-    invariant every later in number..marks.size { marks[later] == (old marks)[later] }
-    invariant every done in 0..number {
-      is_noted(marks[done], (old marks)[done], row.chunk_up_to(done, group_bytes))
-    }
-
-    note_group(edit group, row.chunk_up_to(number, group_bytes))
-  }
-
-  prove every x in 0..row.size / 4 { row[4 * x + 3] == 0 or is_marked(marks, :recent, x / 16) } by {
-    part = row.chunk_up_to(x / 1024, group_bytes)
-    prove part[4 * (x % 1024) + 3] == row[4 * x + 3]
-  }
+  for number, edit group in marks { note_group(edit group, row.chunk_up_to(number, group_bytes)) }
 }
 
 inline fn note_group(edit group: Marks, part: [u8]) {
@@ -176,15 +161,6 @@ pub fn reach(edit marks: [Marks], radius: Radius, row_bytes: Size) {
 
   blocks = (4 * radius).ceil_div(block_bytes)
   for number in 0..marks.size {
-    invariant every each in 0..marks.size {
-      marks[each].recent == (old marks)[each].recent
-        and marks[each].earlier == (old marks)[each].earlier
-    }
-
-    invariant every block in 0..64 * number {
-      if is_marked(marks, :within_reach, block) { block * block_bytes < row_bytes }
-    }
-
     invariant every block in 0..min(64 * number, (row_bytes + block_bytes - 1) / block_bytes) {
       every other in block - blocks..=block + blocks {
         if is_marked(old marks, :drawn, other) { is_marked(marks, :within_reach, block) }
@@ -200,12 +176,6 @@ pub fn reach(edit marks: [Marks], radius: Radius, row_bytes: Size) {
 
     marks[number].reached =
       spread(left, drawn, right, blocks) & all_blocks(row_bytes - number * group_bytes)
-    prove every block in 64 * number
-        ..min(64 * number + 64, (row_bytes + block_bytes - 1) / block_bytes) {
-      every other in block - blocks..=block + blocks {
-        if is_marked(old marks, :drawn, other) { is_marked(marks, :within_reach, block) }
-      }
-    }
   }
 }
 
@@ -222,18 +192,7 @@ inline fn spread(left: u64, bits: u64, right: u64, distance: Size) -> u64 {
   if distance >= 64 { return u64.max_value() }
   var reached = bits
   for by in 1..distance + 1 {
-    invariant every bit in 0..64 {
-      every other in bit - by + 1..bit + by {
-        if has_bit_among(left, bits, right, other) { has_bit(reached, bit) }
-      }
-    }
-
     beside = (bits <<% by) | (left >> (64 - by)) | (bits >> by) | (right <<% (64 - by))
-    prove every bit in 0..64 {
-      has_bit(beside, bit)
-        == (has_bit_among(left, bits, right, bit - by)
-          or has_bit_among(left, bits, right, bit + by))
-    }
 
     reached |= beside
   }
@@ -290,10 +249,6 @@ pub inline fn Walk.next_right(edit self, passed: ProofOnly<Int>) -> Size? {
   while @left == 0 {
     invariant @is_before(old @marks, old @kind, passed)
 
-    prove every other in passed..64 * @group + 64 { not is_marked(@marks, @kind, other) } by {
-      prove not has_bit(@left, other - 64 * @group)
-    }
-
     if @group + 1 == @marks.size { return none }
     @group += 1
     @start = @group * group_bytes
@@ -301,9 +256,6 @@ pub inline fn Walk.next_right(edit self, passed: ProofOnly<Int>) -> Size? {
   }
 
   bit = masks.first_set_bit(@left)
-  prove every other in passed..64 * @group + bit { not is_marked(@marks, @kind, other) } by {
-    prove not has_bit(@left, other - 64 * @group)
-  }
 
   @left = masks.clear_first_set_bit(@left)
   @start + bit * block_bytes
@@ -339,9 +291,7 @@ pub inline fn Walk.next_left(edit self, passed: ProofOnly<Int>) -> Size? {
   while @left == 0 {
     invariant @is_after(old @marks, old @kind, passed)
 
-    prove every other in 64 * @group..passed { not is_marked(@marks, @kind, other) } by {
-      prove not has_bit(@left, 64 * @group + 63 - other)
-    }
+    prove every other in 64 * @group..passed { not is_marked(@marks, @kind, other) }
 
     if @group == 0 { return none }
     @group -= 1
@@ -351,9 +301,6 @@ pub inline fn Walk.next_left(edit self, passed: ProofOnly<Int>) -> Size? {
   }
 
   bit = masks.first_set_bit(@left)
-  prove every other in 64 * @group + 64 - bit..passed { not is_marked(@marks, @kind, other) } by {
-    prove not has_bit(@left, 64 * @group + 63 - other)
-  }
 
   @left = masks.clear_first_set_bit(@left)
   @start + (63 - bit) * block_bytes

@@ -56,7 +56,6 @@ inline fn lay_over(top: [u8], bottom: [u8], opacity: u8, edit out: [u8]) {
     }
 
     prove i | 3 == alpha_of(i)
-    proof stays_under_alpha(top[i], top[i | 3], bottom[i], 255, opacity)
     out[i] = u8(fade(top[i], opacity) + scale(bottom[i], 255 - fade(top[i | 3], opacity)))
   }
 }

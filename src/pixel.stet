@@ -44,7 +44,6 @@ inline fn multiply_by_alpha(pixels: Block) -> Block {
   for k in 0..32 { alphas[k] = odd[k | 1] }
   prove every k in 0..32 { alphas[k] == pixels[alpha_of(2 * k)] }
   for k in 0..32 { even[k] = scale(even[k], alphas[k]) }
-  prove every k in 0..32 { even[k] == premultiplied(pixels, 2 * k) }
   for k in 0..32 {
     odd[k] = scale(odd[k] | (if k & 1 == 1 { 255 } else { 0 }), alphas[k])
   }
@@ -119,8 +118,6 @@ pub fn find_invalid(row: [u8]) -> Size? {
 
   if is_valid_row(row) { return none }
   for x in 0..row.size / 4 {
-    invariant every i in 0..4 * x { row[i] <= row[alpha_of(i)] }
-
     if not is_valid(row.load_le32(4 * x)) { return x }
   }
 

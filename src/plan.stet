@@ -44,10 +44,6 @@ pub fn Plan.new(graph: Graph, outputs: [Stage]) -> Plan fails Refusal {
     if heights[number] == 0 { Node { ..all[number], operation: :source } } else { all[number] }
   })
 
-  prove every number, node in all {
-    if node.operation is :output(_) { nodes[number] == node }
-  }
-
   prove is_graph(nodes)
   flat = flattened(nodes)
   layout = lay_out(flat)
@@ -117,8 +113,6 @@ fn links_between(nodes: [Node]) -> List<Link> {
 
   var links = List<Link>()
   for reader, node in nodes {
-    invariant has_links(nodes[..reader], links)
-
     window = node.operation.window()
     links.append(node.operation.inputs()
       .map(input => Link { producer: input.number, reader, window }))

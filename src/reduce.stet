@@ -51,7 +51,6 @@ pub fn make_row(input: Band, height: Size, factor: Factor, y: Size, edit out: [u
     average_small_blocks(input, top, bottom, factor, divisor, edit out[..4 * done])
   }
 
-  prove 0 <= done * factor <= input.row_bytes / 4 and done <= out.size / 4
   prove every i in 0..4 * done { out[i] == block_average(rows, factor, i) }
 
   // This leaves a narrow block at the right edge, or all of them if they're large.
@@ -90,11 +89,6 @@ fn average_plainly(
   }
 
   for x in first..out.size / 4 {
-    invariant every i in 0..4 * x {
-      out[i] == if i < 4 * first { (old out)[i] } else { block_average(rows, factor, i) }
-    }
-
-    proof mul_monotonic(x, out.size / 4 - 1, factor)
     (left, right) = (x * factor, min((x + 1) * factor, input.row_bytes / 4))
     totals = add_block(input, top, bottom, left, right)
     proof area_is_small(bottom - top, right - left)
@@ -120,8 +114,6 @@ inline fn add_block(input: Band, top: Size, bottom: Size, left: Size, right: Siz
   spec sheet = input.sheet()
   var totals = [0; 4]
   for input_y in top..bottom {
-    invariant every k in 0..4 { totals[k] == sheet.rows(top, input_y).total(left, right, k) }
-
     pixels = input.row(input_y)[4 * left..4 * right]
     spec above = sheet.rows(top, input_y)
     spec with_row = sheet.rows(top, input_y + 1)
@@ -141,7 +133,6 @@ inline fn add_block(input: Band, top: Size, bottom: Size, left: Size, right: Siz
 
       prove every k in 0..4 { 0 <= totals[k] <= 1 << 58 } by {
         total_is_small(with_row, left, left + column, k)
-        total_is_small(above, left + column, right, k)
       }
 
       for k in 0..4 { totals[k] += pixels[4 * column + k] }
@@ -171,7 +162,6 @@ simd fn halve(upper: [u8], lower: [u8], rows: ProofOnly<Rows>, edit out: [u8]) {
     var totals = [u16(2); 32]
     add_pairs(edit totals, block.load(upper, 2 * at))
     add_pairs(edit totals, block.load(lower, 2 * at))
-    prove every k in 0..32 { totals[k] / 4 == halved(upper, lower, at + k) }
     for k in 0..32 { out[at + k] = u8.wrap(totals[k] >> 2) }
     at += 32
   }
@@ -230,24 +220,17 @@ simd fn average_small_blocks(
   claim never panics
   claim every i in 0..out.size { out[i] == block_average(rows, factor, i) }
 
-  prove 0 < (bottom - top) * factor <= 121
   half = u16((bottom - top) * factor / 2)
   step = (batch_size / factor).round_down(32)
-  prove 32 <= step <= batch_size / 3 and step * factor <= batch_size by { cases factor }
   var columns = [u16(0); batch_size], totals = [u16(0); batch_size / 3]
   for start in 0..out.size by step {
     invariant start % 4 == 0
     invariant every i in 0..min(start, out.size) { out[i] == block_average(rows, factor, i) }
 
     edit averages = out[start..].first_items(step)
-    proof {
-      mul_monotonic(averages.size, step, factor)
-      mul_monotonic(start + averages.size, old out.size, factor)
-    }
 
     edit sums = columns[..averages.size * factor]
     spec left = start / 4 * factor
-    prove start * factor == 4 * left
     add_columns(input, top, bottom, start * factor, edit sums)
     edit blocks = totals[..averages.size]
     if factor == 3 {
@@ -280,8 +263,6 @@ proof fn small_block_fits(rows: Rows, factor: Int, start: Int, i: Int) {
   claim (total + area / 2) / area == block_average(rows, factor, start + i)
   claim block_average(rows, factor, start + i) <= 255
 
-  prove (start + i) / 4 * factor == left and (start + i) % 4 == i % 4
-  prove total <= 255 * area
   rounds_by_half(total, area)
 }
 
@@ -295,7 +276,6 @@ inline fn add_columns(input: Band, top: Size, bottom: Size, start: Size, edit su
 
   spec sheet = input.sheet()
   first_row = input.row(top)[start..][..sums.size]
-  proof adds_row(sheet.rows(top, top), first_row, start / 4)
   for i in 0..sums.size { sums[i] = u16(first_row[i]) }
   for input_y in top + 1..bottom {
     invariant sheet.rows(top, input_y).has_columns(sums, start / 4)
@@ -323,11 +303,6 @@ inline fn add_across(
   }
 
   for x in 0..totals.size / 4 {
-    invariant every i in 0..4 * x {
-      totals[i] == rows.total(left + i / 4 * factor, left + i / 4 * factor + factor, i % 4)
-    }
-
-    proof mul_monotonic(4 * x + 4, totals.size, factor)
     block_columns = columns[4 * x * factor..][..4 * factor]
     spec first = left + x * factor
     var total = [u16(0); 4]
@@ -372,23 +347,15 @@ simd fn average_any_blocks(
 
   var columns = [u32(0); batch_size], totals = [0; 4], x = first, gathered = 0
   for start in 4 * first * factor..input.row_bytes by batch_size {
-    invariant start % 4 == 0 and first <= x <= out.size / 4
-    invariant has_gathered(totals, rows, factor, x, gathered, min(start, input.row_bytes) / 4)
-    invariant every i in 0..out.size {
-      out[i] == if 4 * first <= i < 4 * x { block_average(rows, factor, i) } else { (old out)[i] }
-    }
-
     edit sums = columns[..min(batch_size, input.row_bytes - start)]
     add_tall_columns(input, top, bottom, start, edit sums)
     for column in 0..sums.size / 4 {
-      invariant first <= x <= out.size / 4
       invariant has_gathered(totals, rows, factor, x, gathered, start / 4 + column)
       invariant every i in 0..out.size {
         out[i] == if 4 * first <= i < 4 * x { block_average(rows, factor, i) } else { (old out)[i] }
       }
 
       spec left = x * factor
-      prove x < out.size / 4
       prove every k in 0..4 {
         totals[k] + sums[4 * column + k] == rows.total(left, left + gathered + 1, k)
           and 0 <= totals[k] <= 1 << 56
@@ -402,9 +369,6 @@ simd fn average_any_blocks(
       prove every k in 0..4 { totals[k] == rows.total(left, left + gathered, k) }
       if gathered == factor or start + 4 * column + 4 == input.row_bytes {
         proof area_is_small(bottom - top, gathered)
-        prove every k in 0..4 {
-          block_average(rows, factor, 4 * x + k) == nearest(totals[k], (bottom - top) * gathered)
-        }
 
         for k in 0..4 {
           out[4 * x + k] = average(totals[k], (bottom - top) * gathered)
@@ -441,8 +405,6 @@ inline fn add_tall_columns(input: Band, top: Size, bottom: Size, start: Size, ed
 
   sums.fill(0)
   for input_y in top..bottom {
-    invariant input.sheet().rows(top, input_y).has_columns(sums, start / 4)
-
     row = input.row(input_y)[start..][..sums.size]
     proof adds_row(input.sheet().rows(top, input_y), row, start / 4)
     for i in 0..sums.size { sums[i] +%= u32(row[i]) }

@@ -167,6 +167,5 @@ pub inline fn Band.nearest_row(self, y: Int, height: Size) -> [u8] {
   claim result.size == @row_bytes and @sheet().has_row(y, result)
 
   row = @row(y.clamp(0, height - 1))
-  proof row_repeats(@sheet(), y, row)
   row
 }

@@ -147,6 +147,7 @@ pub proof fn turn_finds_window(schedule: Schedule, producer: Int, reader: Int, w
     stages[producer].height,
   )
 
+  // The next input row isn't due yet, so it's below the window. The last one left its top alone.
   order_of_rows(
     timings[producer],
     timings[reader],
@@ -176,6 +177,7 @@ pub proof fn slack_keeps_window(
   require producer.delay + input_y * producer.period <= reader.delay + y * reader.period + slack
   claim input_y - producer.ring_rows < y * window.step - window.above
 
+  // The input is no more rows ahead than fit in the lag and the slack.
   prove (input_y - y * window.step) * producer.period <= reader.delay - producer.delay + slack
 }
 

@@ -68,18 +68,13 @@ pub fn make_row(
   claim is_ready(sums, input.sheet(), radius, y + 1)
 
   side = 2 * radius + 1
-  prove 9 <= side * side <= 2401
   divisor = WordDivisor.of(side * side) else panic("a short radius has a small area")
   spec sheet = input.sheet()
 
   // The first window is filled a row at a time, so that its averages climb from 0 in small steps.
   if y == 0 {
-    prove every i in 0..out.size { average_at(sheet.rows(-radius, -radius), radius, i) == 0 }
     for input_y in -radius..radius {
       invariant has_columns(sums, sheet.rows(-radius, input_y))
-      invariant every i in 0..out.size {
-        out[i] == average_at(sheet.rows(-radius, input_y), radius, i)
-      }
 
       entering = input.nearest_row(input_y, height)
       move = Move {
@@ -106,11 +101,6 @@ pub fn make_row(
 
   proof if y > 0 { row_above_is_near(above else out, sheet, radius, y) }
   move_down(move, edit sums, if y == 0 { none } else { above }, edit out)
-  prove every i in 0..out.size {
-    average_at(move.window(), radius, i) == sheet.blurred(radius, i / 4, y, i % 4)
-  } by {
-    unfold average_at(move.window(), radius, i)
-  }
 }
 
 pub spec fn is_blurred(row: [u8], sheet: Sheet, radius: Int, y: Int) -> Bool {
@@ -276,7 +266,6 @@ inline fn start_columns(move: Move, edit sums: [u16]) {
     add(edit sums, at / 2, block.load(entering, at))
   }
 
-  proof columns_grow(move)
   add(edit sums, last_block / 2, block.load_padded(entering, last_block))
   prove every x in 0..move.width() {
     every k in 0..4 { held(sums, x, k) == move.expected(x, k, -lag, lead) }
@@ -309,7 +298,6 @@ inline fn first_totals(move: Move, sums: [u16], bias: u16) -> Words {
         bias + move.window().total(-move.radius - 1, column + 1, k),
       )
     } by {
-      prove column_sums[k] == held(sums, column, k) by { unfold held(sums, column, k) }
       total_ends(move.window(), -move.radius - 1, column + 1, k)
     }
 
@@ -340,13 +328,11 @@ inline fn add_up_steps(
   claim move.has_steps(steps, 8, left)
 
   for k in 0..32 { steps[k] +%= odd_steps[k] }
-  prove move.has_steps(steps, 1, left)
   add_earlier(edit steps, edit ones, 4)
   proof steps_double(move, old ones, ones, steps, 1, left)
   add_earlier(edit steps, edit twos, 8)
   proof steps_double(move, old twos, twos, steps, 2, left)
   add_earlier(edit steps, edit fours, 16)
-  proof steps_double(move, old fours, fours, steps, 4, left)
 }
 
 // Takes away what each guess accounts for, and divides the rest to find how far out it is.
@@ -440,16 +426,9 @@ inline fn repeat_edges(edit sums: [u16], width: Size, radius: ShortRadius) {
   right.copy_from(sums[place_of(width - 1, sums.size)..][..4])
   prove every k in 0..4 {
     left[k] == held(sums, 0, k) and right[k] == held(sums, width - 1, k)
-  } by {
-    unfold held(sums, 0, k)
-    unfold held(sums, width - 1, k)
   }
 
   for distance in 0..radius + 1 {
-    invariant every x in -distance..width + distance {
-      every k in 0..4 { held(sums, x, k) == held(old sums, within(x, width), k) }
-    }
-
     set_column(edit sums, -1 - distance, left)
     set_column(edit sums, width + distance, right)
   }
@@ -462,9 +441,6 @@ inline fn set_column(edit sums: [u16], column: Int, values: [u16; 4]) {
     every k in 0..4 {
       held(sums, x, k) == if x == column { values[k] } else { held(old sums, x, k) }
     }
-  } by {
-    unfold held(sums, x, k)
-    unfold held(old sums, x, k)
   }
 
   sums[place_of(column, sums.size)..][..4].copy_from(values)

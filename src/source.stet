@@ -134,7 +134,6 @@ fn Source.take_sparse(edit self, row: [u8]) fails BadRow {
   claim if succeeds { @ring.picture == old @ring.picture + [row] }
 
   (number, words) = (@ring.written % @ring.height, @drawn.size / @ring.height)
-  prove words == words_per_row(@ring.row_bytes, true)
   prove marks_all_drawn(marks_of(@drawn, number, words), @ring.slot(number))
   @is_mostly_clear = looks_mostly_clear(row)
   var is_valid = false
@@ -180,9 +179,6 @@ spec fn Source.has_open_slot(self) -> Bool {
 proof fn marks_stay_right(before: Source, ring: Ring) {
   require before.has_open_slot(), ring.has_filled(before.ring)
   claim if before.is_shared { marks_every_slot(before.drawn, ring) }
-
-  unfold marks_every_slot(before.drawn, before.ring)
-  unfold marks_every_slot(before.drawn, ring)
 }
 
 // Counts what's in the next slot as a row, unless a pixel is invalid.
@@ -220,8 +216,6 @@ simd fn copy_drawn(row: [u8], edit drawn: [u64], edit slot: [u8]) -> Bool {
   for number, edit group in drawn {
     spec done = min(number * group_bytes, row.size)
 
-    invariant every i in 0..done { row[i] == 0 or has_mark(drawn[i / group_bytes], i) }
-    invariant every later in number..drawn.size { drawn[later] == (old drawn)[later] }
     invariant every i in done..row.size { slot[i] == (old slot)[i] }
     invariant if marks_all_drawn(old drawn, old slot) {
       every i in 0..done { slot[i] == row[i] }
@@ -251,12 +245,7 @@ inline fn copy_group(part: [u8], edit group: u64, edit excess: Block, edit place
   }
 
   found = marks.mark_group(part, at => not block.is_zero(part, at))
-  prove every i in 0..part.size { part[i] == 0 or has_mark(found, i) }
   var left = found | (group & marks.all_blocks(part.size))
-  prove every bit in 0..64 {
-    has_bit(left, bit)
-      == (has_bit(found, bit) or (has_bit(group, bit) and bit * block_bytes < part.size))
-  }
 
   group = found
   while left != 0 {

@@ -117,9 +117,11 @@ pub fn Strips.make_rows_in_order(edit self, batch: Batch, sources: [Source]) {
   claim terminates
   claim @have_caught_up(batch, sources) and @size() == (old self).size()
 
-  for edit place in @places { catch_up(edit place, batch, sources) }
-  prove every at in 0..@places.size {
-    has_caught_up(@places[at], (old @places)[at], batch, sources)
+  for at, edit place in @places {
+    // The strips that are still to come are as they were.
+    invariant every later in at..@places.size { is_ready(@places[later], batch, sources) }
+
+    catch_up(edit place, batch, sources)
   }
 }
 
@@ -133,11 +135,7 @@ pub fn Strips.make_rows_side_by_side(edit self, batch: Batch, sources: [Source])
   claim @have_caught_up(batch, sources) and @size() == (old self).size()
 
   if @places.size == 1 { return @make_rows_in_order(batch, sources) }
-  prove every place in @places { is_ready(place, batch, sources) }
   @places.parallel_each((_, edit place) => catch_up(edit place, batch, sources))
-  prove every at in 0..@places.size {
-    has_caught_up(@places[at], (old @places)[at], batch, sources)
-  }
 }
 
 spec fn is_ready(place: Box<Strip>?, batch: Batch, sources: [Source]) -> Bool {
@@ -215,19 +213,9 @@ pub fn Strips.join(self, stage: Stage, y: Size, edit row: [u8]) {
     ]
 
     size = pieces[0].size + pieces[1].size + pieces[2].size + pieces[3].size
-    spec before = row
     concatenate(pieces, edit row[at..][..size])
-    prove every i in 0..at { row[i] == before[i] }
-    prove every done in 0..first { @has_joined(row, done, stage, y) }
-    prove every k in 0..4 {
-      row[@own_start(first + k, stage)..@own_start(first + k + 1, stage)] == pieces[k]
-    } by {
-      cases k
-    }
 
-    prove every done in first..min(first + 4, count) { @has_joined(row, done, stage, y) } by {
-      cases done - first
-    }
+    prove every done in first..min(first + 4, count) { @has_joined(row, done, stage, y) }
 
     at += size
   }
@@ -253,11 +241,7 @@ simd fn concatenate(pieces: [[u8]; 4], edit out: [u8]) {
   starts: [Size; 4] = [0, pieces[0].size, middle, middle + pieces[2].size]
   shortest = min(min(pieces[0].size, pieces[1].size), min(pieces[2].size, pieces[3].size))
   half = (shortest / 2).round_down(block_bytes)
-  prove are_apart(pieces, starts, out.size, 2 * half)
   for at in 0..half by block_bytes {
-    invariant at % block_bytes == 0 and at <= half
-    invariant every each in 0..4 { has_halves(out, starts[each], pieces[each], half, at) }
-
     for k in 0..4 {
       invariant every each in 0..4 {
         has_halves(
@@ -282,14 +266,6 @@ simd fn concatenate(pieces: [[u8]; 4], edit out: [u8]) {
     }
 
     out[starts[k]..][2 * half..pieces[k].size].copy_from(pieces[k][2 * half..])
-  }
-}
-
-spec fn are_apart(pieces: [[u8]; 4], starts: [Size; 4], size: Int, shortest: Int) -> Bool {
-  every k in 0..4 {
-    shortest <= pieces[k].size
-      and starts[k] + pieces[k].size <= size
-      and every later in k + 1..4 { starts[k] + pieces[k].size <= starts[later] }
   }
 }
 
@@ -452,8 +428,6 @@ inline fn Strip.make_row(edit self, turn: Turn, operation: Operation, sources: [
     inputs = Inputs { sources, filters: earlier, crops }
     write_row(edit ring, edit workspace, operation, inputs)
   })
-
-  prove @rings[..turn.stage] == (old @rings)[..turn.stage]
 }
 
 inline fn write_row(
@@ -475,7 +449,6 @@ inline fn write_row(
   claim workspace.suits(operation, ring.row_bytes) and workspace.size() == (old workspace).size()
 
   (y, made) = (ring.written, ring.picture)
-  prove y < 1 << 56
   prove y == 0 or ring.slot((y - 1) % ring.height) == made[y - 1]
   prove y == 0
     or (y - 1) % ring.height

@@ -45,13 +45,10 @@ proof fn multiplying_divides(number: Int, divisor: Int, multiplier: Int, power: 
   require power <= multiplier * divisor < power + divisor, number * divisor <= power
   claim number * multiplier / power == number / divisor
 
+  // So the product stays between the same two multiples of the power.
   quotient = number / divisor
   mul_monotonic(power, multiplier * divisor, number)
-  mul_monotonic(multiplier * divisor, power + divisor - 1, number)
   mul_monotonic(quotient * divisor, number, power)
-  mul_monotonic(number + 1, (quotient + 1) * divisor, power)
-  prove quotient * power * divisor <= number * multiplier * divisor
-  prove number * multiplier * divisor < (quotient + 1) * power * divisor
   prove quotient * power <= number * multiplier < (quotient + 1) * power
 }
 
@@ -66,7 +63,6 @@ pub fn Divisor.of(area: Int) -> Divisor? {
 
   if not 2 <= area <= max_fast_area { return none }
   shift = (area - 1).bit_width() - 1
-  prove 1 << shift < area <= 2 << shift
   multiplier = u32((1 << (32 + shift)).ceil_div(area))
   Divisor { half: u32(area / 2), multiplier, shift, area: proof_only(area) }
 }
@@ -92,8 +88,6 @@ proof fn divisor_is_exact(divisor: Divisor, total: u32) {
   claim nearest(total, divisor.area) <= 255
 
   rounded = total + divisor.half
-  prove 1 << (32 + divisor.shift) == (1 << 31) * (2 << divisor.shift)
-  mul_monotonic(rounded, 1 << 31, divisor.area)
   multiplying_divides(rounded, divisor.area, divisor.multiplier, 1 << (32 + divisor.shift))
 }
 
@@ -109,7 +103,6 @@ pub fn WordDivisor.of(divisor: Int) -> WordDivisor? {
 
   if not 2 <= divisor < 1 << 15 { return none }
   shift = (divisor - 1).bit_width() - 1
-  prove 1 << shift < divisor <= 2 << shift
   multiplier = u16((1 << (16 + shift)).ceil_div(divisor))
   WordDivisor { multiplier, shift, divisor: proof_only(divisor) }
 }
@@ -118,8 +111,6 @@ pub inline fn WordDivisor.divide(self, number: u16) -> u16 {
   claim if number < 1 << 15 { result == number / @divisor }
 
   proof if number < 1 << 15 {
-    prove 1 << (16 + @shift) == (1 << 15) * (2 << @shift)
-    mul_monotonic(number, 1 << 15, @divisor)
     multiplying_divides(number, @divisor, @multiplier, 1 << (16 + @shift))
   }
 

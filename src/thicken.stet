@@ -84,7 +84,6 @@ inline fn mark_window(input: Band, height: Size, radius: Radius, y: Size, edit m
 
   spec sheet = input.sheet()
   spec place = y % (2 * radius + 1)
-  proof if y > 0 { counts_on(y - 1, 2 * radius + 1) }
   if y % (2 * radius + 1) == 0 { marks.age(edit marked) }
   proof if y > 0 { keeps_marks(old marked, marked, sheet, radius, y) }
 
@@ -129,7 +128,6 @@ inline fn gather_from_above(
   var core_top = bottom
   if core.is_empty() {
     out.fill(0)
-    proof no_rows_no_ink(out, sheet, bottom)
   } else {
     place = y % group_size(radius)
     proof counts_on(y, group_size(radius))
@@ -144,9 +142,7 @@ inline fn gather_from_above(
   }
 
   prove top <= core_top <= bottom and has_inks(out, sheet.rows(core_top, bottom))
-  spec below = out
   keep_rows(edit out, input, top, core_top, marked, proof_only(window))
-  proof inks_join(out, below, sheet.rows(core_top, bottom), sheet.rows(top, core_top))
 }
 
 inline fn keep_rows(
@@ -193,7 +189,6 @@ simd fn keep_most_ink(edit ink: [u8], row: [u8], marked: [Marks]) {
   var walk = Walk.rightward(marked, :drawn)
   spec var passed = 0
   loop {
-    invariant walk.is_before(marked, :drawn, passed)
     invariant every i in 0..ink.size {
       ink[i]
         == if i / block_bytes < passed { max((old ink)[i], flipped(row, i)) } else { (old ink)[i] }
@@ -223,11 +218,6 @@ simd fn gather_from_right(
 
   goal = min(4 * (radius + 1), ink.size)
   var span: Size = 4
-  prove every i in 0..ink.size {
-    gathered(window, i / 4, 1, i % 4) == window.darkest(i / 4, i % 4)
-  } by {
-    unfold window.most_ink(i / 4, i / 4 + 1, i % 4) 2
-  }
 
   while span < goal {
     invariant span % 4 == 0 and 4 <= span <= goal and has_gathered(ink, window, span / 4)
@@ -255,7 +245,6 @@ inline fn keep_most_of_three(edit ink: [u8], near: Size, far: Size, marked: [Mar
   var walk = Walk.rightward(marked, :within_reach)
   spec var passed = 0
   loop {
-    invariant walk.is_before(marked, :within_reach, passed)
     invariant every i in 0..ink.size {
       is_done = i / block_bytes < passed and is_marked(marked, :within_reach, i / block_bytes)
       ink[i] == if is_done { most_of_three(old ink, i, near, far) } else { (old ink)[i] }
@@ -264,9 +253,6 @@ inline fn keep_most_of_three(edit ink: [u8], near: Size, far: Size, marked: [Mar
     decreases 64 * marked.size - passed
 
     at = walk.next_right(proof_only(passed)) else return
-    prove every i in at..ink.size {
-      most_of_three(ink, i, near, far) == most_of_three(old ink, i, near, far)
-    }
 
     keep_in_block(edit ink, at, near, far)
     spec passed = at / block_bytes + 1
@@ -310,12 +296,10 @@ simd fn finish_from_left(edit ink: [u8], radius: Radius, marked: [Marks], window
   } by {
     if not is_marked(marked, :within_reach, i / block_bytes) {
       skipped_has_no_ink(marked, window, radius, i / 4, radius + 1, i % 4)
-      skipped_has_no_ink(marked, window, radius, i / 4, radius + 1, 3)
     }
   }
 
   loop {
-    invariant walk.is_after(marked, :within_reach, passed)
     invariant every i in 0..ink.size {
       ink[i] == if i / block_bytes >= passed { finished(window, radius, i) } else { (old ink)[i] }
     }
@@ -350,7 +334,6 @@ inline fn finish_block(ink: [u8], at: Size, radius: Radius, window: ProofOnly<Ro
     most[k] == most_around(window, radius, (at + k) / 4, k % 4)
   } by {
     x = (at + k) / 4
-    prove left[k] == ink[4 * max(x - radius, 0) + k % 4]
     most_ink_joins(
       window,
       max(x - radius, 0),

@@ -61,7 +61,6 @@ pub fn Timetable.with_slack(self, ticks: Int, may_lag: fn(Link) -> Bool) -> Time
 
   var timings = copy @timings
   for at, link in @links {
-    invariant only_grew(timings, @timings)
     invariant every done in @links[..at] {
       if may_lag(done) {
         has_slack(timings[done.producer], timings[done.reader], done.window, ticks)

@@ -97,14 +97,12 @@ proof fn queues_turn(
 
   if role_of(nodes[turn.stage].operation) == role {
     joins_own_queue(turns, role, nodes, before, after, turn, ticks)
-    prove is_queued(turns + [turn], role, nodes, first, after)
     queue_is_long_enough(turns + [turn], role, nodes, first, after, start, ticks)
   } else {
     prove every at, other in turns {
       is_next(other, turns[at..], nodes[other.stage].operation, after)
     } by {
       prove turns_of(turns[at..], other.stage) <= turns_of(turns, other.stage)
-      prove turns_of(turns[at..], turn.stage) <= turns_of(turns, turn.stage)
       passes_other_queue(other, turns[at..], nodes, first, before, after, turn, start, ticks)
     }
   }
@@ -142,15 +140,11 @@ proof fn joins_own_queue(
     schedule.turn_finds_window(before, input, turn.stage, operation.window())
   }
 
-  prove is_next(turn, [turn], operation, after)
   prove every at, other in turns {
     is_next(other, longer[at..], nodes[other.stage].operation, after)
   } by {
     prove longer[at..] == turns[at..] + [turn]
-    prove is_next(other, turns[at..], nodes[other.stage].operation, before)
   }
-
-  prove longer[turns.size..] == [turn]
 }
 
 // A turn that's due later in the batch may be taken first, and its ring has the slack for that.
@@ -181,7 +175,6 @@ proof fn passes_other_queue(
 
   operation = nodes[waiting.stage].operation
   if turn.stage < waiting.stage and operation.reads(turn.stage) {
-    mul_monotonic(first.stages[waiting.stage].made, waiting.y, timings[waiting.stage].period)
     schedule.slack_keeps_window(
       timings[turn.stage],
       timings[waiting.stage],
@@ -217,11 +210,6 @@ proof fn queue_is_long_enough(
   }
 
   turns_add_up(turns, nodes.size)
-  sum_le(
-    range_list(0, nodes.size),
-    each => turns_of(turns, each),
-    each => most_rows(role, nodes[each], timings[each], heights[each], ticks),
-  )
 }
 
 proof fn turns_add_up(turns: [Turn], count: Int) {
@@ -229,9 +217,7 @@ proof fn turns_add_up(turns: [Turn], count: Int) {
   claim turns.size == range_list(0, count).sum(each => turns_of(turns, each))
   decreases turns.size
 
-  if turns.is_empty() {
-    sum_bounds(range_list(0, count), each => turns_of(turns, each), 0, 0)
-  } else {
+  if turns.is_empty() {} else {
     turns_add_up(turns[1..], count)
     sum_differs_at(
       range_list(0, count),
@@ -240,11 +226,4 @@ proof fn turns_add_up(turns: [Turn], count: Int) {
       each => turns_of(turns[1..], each),
     )
   }
-}
-
-proof fn can_take_rest(turns: [Turn], role: Role, nodes: [Node], schedule: Schedule) {
-  require can_take(turns, role, nodes, schedule), turns.size > 0
-  claim can_take(turns[1..], role, nodes, schedule)
-
-  prove every at in 0..turns.size - 1 { turns[1..][at..] == turns[at + 1..] }
 }

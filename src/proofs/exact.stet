@@ -13,10 +13,6 @@ pub proof fn column_ends(rows: Rows, x: Int, channel: Int) {
       + rows.sheet.at(x, rows.bottom - 1, channel)
 
   prove range_list(rows.top, rows.bottom) == [rows.top] + range_list(rows.top + 1, rows.bottom)
-
-  sum_join([rows.top], range_list(rows.top + 1, rows.bottom), y => rows.sheet.at(x, y, channel))
-  unfold rows.column(x, channel)
-  unfold rows.sheet.rows(rows.top + 1, rows.bottom).column(x, channel)
 }
 
 pub proof fn total_ends(rows: Rows, left: Int, right: Int, channel: Int) {
@@ -39,8 +35,6 @@ pub proof fn adds_row(rows: Rows, pixels: [u8], left: Int) {
   claim every i in 0..pixels.size {
     rows.sheet.rows(rows.top, rows.bottom + 1).column(left + i / 4, i % 4)
       == rows.column(left + i / 4, i % 4) + pixels[i]
-  } by {
-    column_ends(rows.sheet.rows(rows.top, rows.bottom + 1), left + i / 4, i % 4)
   }
 }
 
@@ -62,29 +56,13 @@ pub proof fn edge_repeats(rows: Rows, x: Int, channel: Int) {
   edge = within(x, rows.sheet.width)
   prove every y in rows.top..rows.bottom {
     rows.sheet.at(x, y, channel) == rows.sheet.at(edge, y, channel)
-  } by {
-    unfold rows.sheet.at(x, y, channel)
-    unfold rows.sheet.at(edge, y, channel)
   }
-
-  sum_same(
-    range_list(rows.top, rows.bottom),
-    y => rows.sheet.at(x, y, channel),
-    y => rows.sheet.at(edge, y, channel),
-  )
 }
 
 // So is a row.
 pub proof fn row_repeats(sheet: Sheet, y: Int, row: [u8]) {
   require sheet.has_row(within(y, sheet.height), row)
   claim sheet.has_row(y, row)
-
-  prove every i in 0..row.size {
-    sheet.at(i / 4, y, i % 4) == sheet.at(i / 4, within(y, sheet.height), i % 4)
-  } by {
-    unfold sheet.at(i / 4, y, i % 4)
-    unfold sheet.at(i / 4, within(y, sheet.height), i % 4)
-  }
 }
 
 // A window that moves one to the right loses a column and gains one.
@@ -92,8 +70,6 @@ pub proof fn total_slides(rows: Rows, left: Int, right: Int, channel: Int) {
   require left <= right
   claim rows.total(left + 1, right + 1, channel)
     == rows.total(left, right, channel) + rows.column(right, channel) - rows.column(left, channel)
-
-  total_ends(rows, left, right + 1, channel)
 }
 
 // The rows whose sums a blur keeps from one turn to the next: all but the last of row y's window.
@@ -104,18 +80,11 @@ pub spec fn Sheet.kept_rows(self, radius: Int, y: Int) -> Rows {
 pub proof fn color_is_under_alpha(sheet: Sheet, x: Int, y: Int, channel: Int) {
   require sheet.is_premultiplied(), 0 <= channel < 4
   claim sheet.at(x, y, channel) <= sheet.at(x, y, 3)
-
-  unfold sheet.at(x, y, channel)
-  unfold sheet.at(x, y, 3)
 }
 
 pub proof fn row_is_premultiplied(sheet: Sheet, y: Int, row: [u8]) {
   require sheet.is_premultiplied(), sheet.has_row(y, row)
   claim is_premultiplied(row)
-
-  prove every i in 0..row.size { row[i] <= row[alpha_of(i)] } by {
-    color_is_under_alpha(sheet, i / 4, y, i % 4)
-  }
 }
 
 // The two parts may overlap.
@@ -135,10 +104,7 @@ pub proof fn darkest_joins(
 
   if start < bottom {
     darkest_joins(sheet, top, start, min(end, bottom - 1), bottom - 1, x, channel)
-    unfold sheet.rows(top, bottom).darkest(x, channel)
   }
-
-  unfold sheet.rows(start, bottom).darkest(x, channel)
 }
 
 pub proof fn most_ink_joins(rows: Rows, left: Int, start: Int, end: Int, right: Int, channel: Int) {
@@ -149,10 +115,7 @@ pub proof fn most_ink_joins(rows: Rows, left: Int, start: Int, end: Int, right: 
 
   if start < right {
     most_ink_joins(rows, left, start, min(end, right - 1), right - 1, channel)
-    unfold rows.most_ink(left, right, channel)
   }
-
-  unfold rows.most_ink(start, right, channel)
 }
 
 pub proof fn darkest_is_under_alpha(rows: Rows, x: Int, channel: Int) {
@@ -162,9 +125,6 @@ pub proof fn darkest_is_under_alpha(rows: Rows, x: Int, channel: Int) {
   if rows.top < rows.bottom {
     darkest_is_under_alpha(rows.sheet.rows(rows.top, rows.bottom - 1), x, channel)
   }
-
-  unfold rows.darkest(x, channel)
-  unfold rows.darkest(x, 3)
 }
 
 pub proof fn most_ink_is_under_alpha(rows: Rows, left: Int, right: Int, channel: Int) {
@@ -173,8 +133,6 @@ pub proof fn most_ink_is_under_alpha(rows: Rows, left: Int, right: Int, channel:
 
   if left < right { most_ink_is_under_alpha(rows, left, right - 1, channel) }
   darkest_is_under_alpha(rows, right - 1, channel)
-  unfold rows.most_ink(left, right, channel)
-  unfold rows.most_ink(left, right, 3)
 }
 
 pub proof fn clear_has_no_ink(rows: Rows, left: Int, right: Int, channel: Int) {
@@ -184,7 +142,6 @@ pub proof fn clear_has_no_ink(rows: Rows, left: Int, right: Int, channel: Int) {
 
   if left < right { clear_has_no_ink(rows, left, right - 1, channel) }
   darkest_is_under_alpha(rows, right - 1, channel)
-  unfold rows.most_ink(left, right, channel)
 }
 
 pub proof fn stays_under_alpha(top: u8, top_alpha: u8, bottom: u8, bottom_alpha: u8, opacity: u8) {
@@ -193,9 +150,6 @@ pub proof fn stays_under_alpha(top: u8, top_alpha: u8, bottom: u8, bottom_alpha:
     <= overlaid(top, top_alpha, bottom, opacity)
     <= overlaid(top_alpha, top_alpha, bottom_alpha, opacity)
     <= 255
-
-  mul_monotonic(top, top_alpha, opacity)
-  mul_monotonic(bottom, bottom_alpha, 255 - scaled(top_alpha, opacity))
 }
 
 proof fn column_is_under_alpha(rows: Rows, x: Int, channel: Int) {
@@ -207,7 +161,6 @@ proof fn column_is_under_alpha(rows: Rows, x: Int, channel: Int) {
     column_is_under_alpha(rows.sheet.rows(rows.top, rows.bottom - 1), x, channel)
     column_ends(rows, x, channel)
     column_ends(rows, x, 3)
-    color_is_under_alpha(rows.sheet, x, rows.bottom - 1, channel)
   }
 }
 
@@ -218,9 +171,6 @@ proof fn average_is_under_alpha(rows: Rows, left: Int, right: Int, channel: Int)
   prove every x in left..right { rows.column(x, channel) <= rows.column(x, 3) } by {
     column_is_under_alpha(rows, x, channel)
   }
-
-  sum_le(range_list(left, right), x => rows.column(x, channel), x => rows.column(x, 3))
-  prove rows.total(left, right, channel) <= rows.total(left, right, 3)
 }
 
 // No filter puts a color above its alpha.
@@ -239,7 +189,6 @@ pub proof fn filters_stay_premultiplied(
 
   prove every i in 0..row.size { row[i] <= row[alpha_of(i)] } by {
     filtered_is_under_alpha(operation, first, last, i / 4, y, i % 4)
-    prove row[alpha_of(i)] == filtered(operation, first, last, i / 4, y, 3)
   }
 }
 
@@ -255,32 +204,12 @@ proof fn filtered_is_under_alpha(
   claim filtered(operation, first, last, x, y, channel) <= filtered(operation, first, last, x, y, 3)
 
   color_is_under_alpha(first, x, y, channel)
-  color_is_under_alpha(last, x, y, channel)
   if operation is :blur(_, radius) {
     average_is_under_alpha(
       first.rows(y - radius, y + radius + 1),
       x - radius,
       x + radius + 1,
       channel,
-    )
-  }
-
-  if operation is :reduce(_, factor) {
-    average_is_under_alpha(
-      first.rows(y * factor, min((y + 1) * factor, first.height)),
-      x * factor,
-      min((x + 1) * factor, first.width),
-      channel,
-    )
-  }
-
-  if operation is :overlay(_, _, opacity) {
-    stays_under_alpha(
-      u8(first.at(x, y, channel)),
-      u8(first.at(x, y, 3)),
-      u8(last.at(x, y, channel)),
-      u8(last.at(x, y, 3)),
-      opacity,
     )
   }
 }

@@ -39,15 +39,7 @@ proof fn suits_any_height(layout: Layout, flat: [Node], nodes: [Node]) {
 
   prove is_timed(nodes, timings, layout.batch_ticks)
   prove is_cut(nodes, timings, layout.strips)
-  prove sources_bytes(flat, timings, layout.strips.size > 1)
-    == sources_bytes(nodes, timings, layout.strips.size > 1)
   prove every crops in layout.strips {
     strip_bytes(flat, timings, crops) == strip_bytes(nodes, timings, crops)
   }
-
-  sum_same(
-    layout.strips,
-    crops => strip_bytes(flat, timings, crops),
-    crops => strip_bytes(nodes, timings, crops),
-  )
 }

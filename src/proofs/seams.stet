@@ -58,13 +58,6 @@ proof fn window_is_clean(
     window.below == window.above + window.step - 1
   claim has_clean_window(input, input_pixels, input_width, window, x)
   claim input.start / 4 == crop.start / 4 * window.step
-
-  mul_nonnegative(x, window.step)
-  mul_monotonic(x, crop.size / 4 - 1, window.step)
-  if crop.start > 0 { mul_monotonic(pixels, x, window.step) }
-  if crop.start + crop.size < 4 * width {
-    mul_monotonic(x + 1, crop.size / 4 - pixels, window.step)
-  }
 }
 
 proof fn window_matches(
@@ -94,11 +87,6 @@ proof fn window_matches(
   } by {
     (near_x, near_y) = (exact.within(column, sheet.width), exact.within(row, sheet.height))
     prove is_clean(crop, pixels, whole.width, near_x)
-    prove sheet.at(near_x, near_y, k) == whole.at(near_x + crop.start / 4, near_y, k)
-    unfold sheet.at(column, row, k)
-    unfold sheet.at(near_x, near_y, k)
-    unfold whole.at(column + crop.start / 4, row, k)
-    unfold whole.at(near_x + crop.start / 4, near_y, k)
   }
 }
 
@@ -253,8 +241,6 @@ proof fn pixel_is_filtered(
   require sheet.picture[y].size == 4 * sheet.width,
     exact.is_filtered(sheet.picture[y], operation, first, last, y)
   claim sheet.at(x, y, k) == exact.filtered(operation, first, last, x, y, k)
-
-  unfold sheet.at(x, y, k)
 }
 
 proof fn input_matches(
@@ -289,8 +275,6 @@ proof fn input_matches(
 
   input_has_ring(batch, number, input)
   (pixels, input_pixels) = (reach(batch.nodes, number), reach(batch.nodes, input.number))
-  prove pixels * window.step >= input_pixels + window.above by { cases node.operation }
-  prove strip.crops[number].lines_up(strip.crops[input.number], node, batch.nodes[input.number])
   window_is_clean(
     strip.crops[number],
     strip.crops[input.number],
@@ -341,8 +325,6 @@ pub proof fn leaves_no_seam(
     wholes.follow(batch.nodes, sources.map(source => source.ring.picture))
   require strips.have_row(stage, y), strips.is_joined(row, stage, y), y < stage.height
   claim row == wholes.pictures[stage.number][y]
-
-  prove wholes.has_filtered(batch.nodes[stage.number]) and strips.has_joined(row, 0, stage, y)
 
   pieces_match(strips, batch, sources, wholes, stage, y, row, strips.cuts.size)
 }

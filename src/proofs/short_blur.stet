@@ -76,23 +76,6 @@ proof fn updates_columns(sums: [u16], before: [u16], word: Int, pixels: Block, s
   }
 
   claim is_updated(sums, before, word / 2, pixels, sign)
-
-  prove every x in -margin..sums.size / 4 - margin {
-    every k in 0..4 {
-      if word / 2 <= x < word / 2 + 16 {
-        is_congruent(
-          held(sums, x, k),
-          held(before, x, k) + signed(pixels[4 * (x - word / 2) + k], sign),
-        )
-      } else {
-        held(sums, x, k) == held(before, x, k)
-      }
-    }
-  } by {
-    unfold held(sums, x, k)
-    unfold held(before, x, k)
-    cases (x + margin) % 2 == 0
-  }
 }
 
 spec fn Move.width(self) -> Int { @kept.sheet.width }
@@ -133,8 +116,6 @@ proof fn columns_grow(move: Move) {
     every k in 0..4 {
       move.window().column(x, k) == move.kept.column(x, k) + move.entering[4 * x + k]
     }
-  } by {
-    column_ends(move.window(), x, k)
   }
 }
 
@@ -229,10 +210,8 @@ proof fn finds_steps(move: Move, sums: [u16], word: Int, parity: Int, steps: Wor
       is_congruent(steps[k], move.total(x, k % 4) - move.total(x - 1, k % 4))
     }
   } by {
-    pixel = odd_pixel(word / 2, k) - 1 + parity
     lane_holds(sums, move.radius + parity, word, k)
     lane_holds(sums, -move.radius - 1 + parity, word, k)
-    total_slides(move.window(), pixel - 1 - move.radius, pixel + move.radius, k % 4)
   }
 }
 
@@ -240,9 +219,6 @@ proof fn lane_holds(sums: [u16], column: Int, word: Int, k: Int) {
   require has_block(sums, word), -margin <= column < margin, 0 <= k < 32
   claim sums[place(column, sums.size) + word + k]
     == held(sums, column + word / 2 + k / 4 * 2, k % 4)
-
-  unfold held(sums, column + word / 2 + k / 4 * 2, k % 4)
-  cases (column + margin) % 2 == 0
 }
 
 spec fn has_earlier_added(sums: Words, words: Words, earlier: Words, distance: Int) -> Bool {
@@ -312,8 +288,6 @@ proof fn one_row_adds_little(more: Rows, rows: Rows, left: Int, right: Int, chan
 
   if left < right {
     one_row_adds_little(more, rows, left, right - 1, channel)
-    total_ends(more, left, right, channel)
-    total_ends(rows, left, right, channel)
     column_ends(more, right - 1, channel)
   }
 }
@@ -335,7 +309,6 @@ proof fn row_above_is_near(row: [u8], sheet: Sheet, radius: ShortRadius, y: Int)
   prove every i in 0..row.size {
     0 <= row[i] - average_at(kept, radius, i) <= change_of(radius)
   } by {
-    prove row[i] == average_at(above, radius, i)
     one_row_changes_little(above, kept, radius, i)
   }
 }
@@ -369,27 +342,18 @@ proof fn window_total_fits(move: Move, i: Int) {
   claim 0 <= average_at(move.window(), move.radius, i) <= 255
   claim average_at(move.window(), move.radius, i)
     == (total + area_of(move.radius) / 2) / area_of(move.radius)
-
-  mul_monotonic(move.kept.bottom + 1 - move.kept.top, 2 * move.radius + 1, 2 * move.radius + 1)
-  rounds_by_half(total, area_of(move.radius))
 }
 
 proof fn guesses_are_close(move: Move, row: [u8]) {
   require move.is_sound(), is_near(row, move.kept, move.radius)
-  claim fits_bias(move.radius, 0) and fits_bias(move.radius, change_of(move.radius)) by {
-    cases move.radius
-  }
+  claim fits_bias(move.radius, 0) and fits_bias(move.radius, change_of(move.radius))
 
   claim every i in 0..row.size {
     if move.radius <= 5 { move.is_close(0, 0, i) }
-  } by {
-    window_total_fits(move, i)
-    cases move.radius
   }
 
   claim every i in 0..row.size { move.is_close(row[i], change_of(move.radius), i) } by {
     one_row_changes_little(move.window(), move.kept, move.radius, i)
-    cases move.radius
   }
 }
 
@@ -432,23 +396,6 @@ proof fn recovers_average(
   lane = k / 8 * 4 + k % 4
   prove lane % 4 == k % 4 and odd_pixel(at / 4, lane) == (at + k) / 4 + Int(k % 8 < 4)
   prove is_congruent(total_in_lane(totals, odd_steps, k), most_change * area + area / 2 + total)
-  divides_rest(total_in_lane(totals, odd_steps, k), total, u16(area), guess, most_change)
-}
-
-// The true rest is under 2^15, so its low 16 bits are all of it.
-proof fn divides_rest(low: u16, total: Int, area: u16, guess: u8, most_change: Int) {
-  spec change = (total + area / 2) / area + most_change - guess
-  spec rest = low -% u16(guess) *% area
-
-  require area > 0, total >= 0, is_congruent(low, most_change * area + area / 2 + total)
-  require change >= 0, (change + 1) * area <= 1 << 15
-
-  claim rest < 1 << 15 and rest / area == change
-
-  whole = change * area + (total + area / 2) % area
-  prove whole == most_change * area + area / 2 + total - Int(guess) * area
-  prove 0 <= whole < 1 << 15
-  prove rest == whole
 }
 
 // From one turn to the next

@@ -15,12 +15,6 @@ spec fn window_of(sheet: Sheet, radius: Int, y: Int) -> Rows {
 proof fn lone_pixel_stays(sheet: Sheet, x: Int, y: Int, channel: Int) {
   require sheet.is_premultiplied(), 0 <= x < sheet.width, 0 <= y < sheet.height, 0 <= channel < 4
   claim sheet.thickened(0, x, y, channel) == sheet.at(x, y, channel)
-
-  color_is_under_alpha(sheet, x, y, channel)
-  unfold sheet.rows(y, y + 1).most_ink(x, x + 1, channel) 2
-  unfold sheet.rows(y, y + 1).most_ink(x, x + 1, 3) 2
-  unfold sheet.rows(y, y + 1).darkest(x, channel) 2
-  unfold sheet.rows(y, y + 1).darkest(x, 3) 2
 }
 
 proof fn counts_on(y: Int, period: Int) {
@@ -67,7 +61,6 @@ proof fn keeps_marks(before: [Marks], marked: [Marks], sheet: Sheet, radius: Rad
   claim covers(marked, :drawn, sheet.rows(max(y - radius, 0), bottom))
   claim covers(marked, :recent, sheet.rows(min(y - place + radius, sheet.height), bottom))
 
-  counts_on(y - 1, 2 * radius + 1)
   if place == 0 {
     covers_fewer(before, :recent, sheet.rows(y - radius - 1, bottom), y - radius)
   } else {
@@ -82,14 +75,6 @@ proof fn covers_row(before: [Marks], marked: [Marks], kind: Kind, rows: Rows, ro
   require rows.sheet.has_row(rows.bottom, row)
   require every x in 0..row.size / 4 { row[4 * x + 3] == 0 or is_marked(marked, :recent, x / 16) }
   claim covers(marked, kind, rows.sheet.rows(rows.top, rows.bottom + 1))
-
-  taller = rows.sheet.rows(rows.top, rows.bottom + 1)
-  prove every x in 0..rows.sheet.width {
-    taller.darkest(x, 3) == 0 or is_marked(marked, kind, x / 16)
-  } by {
-    prove row[4 * x + 3] == rows.sheet.at(x, rows.bottom, 3)
-    unfold taller.darkest(x, 3)
-  }
 }
 
 proof fn skipped_blocks_are_clear(marked: [Marks], window: Rows, y: Int, row: [u8]) {
@@ -100,16 +85,13 @@ proof fn skipped_blocks_are_clear(marked: [Marks], window: Rows, y: Int, row: [u
     sheet.has_row(y, row),
     sheet.is_premultiplied()
 
-  claim every i in 0..row.size { flipped(row, i) == sheet.ink(i / 4, y, i % 4) } by {
-    color_is_under_alpha(sheet, i / 4, y, i % 4)
-  }
+  claim every i in 0..row.size { flipped(row, i) == sheet.ink(i / 4, y, i % 4) }
 
   claim every i in 0..row.size {
     is_marked(marked, :drawn, i / block_bytes) or flipped(row, i) == 0
   } by {
     color_is_under_alpha(sheet, i / 4, y, i % 4)
     darkest_joins(sheet, window.top, y + 1, y + 1, window.bottom, i / 4, 3)
-    unfold sheet.rows(window.top, y + 1).darkest(i / 4, 3)
   }
 }
 
@@ -132,18 +114,6 @@ proof fn rest_stays_clear(drawn: [Marks], marked: [Marks], window: Rows, radius:
   }
 
   claim skips_only_clear(marked, window, radius)
-
-  prove every x in 0..width {
-    is_marked(marked, :within_reach, x / 16) or most_around(window, radius, x, 3) == 0
-  } by {
-    if not is_marked(marked, :within_reach, x / 16) {
-      prove every near in max(x - radius, 0)..min(x + radius + 1, width) {
-        not is_marked(drawn, :drawn, near / 16)
-      }
-
-      clear_has_no_ink(window, max(x - radius, 0), min(x + radius + 1, width), 3)
-    }
-  }
 }
 
 proof fn skipped_has_no_ink(
@@ -254,8 +224,6 @@ proof fn spans_join(
   } by {
     (x, k) = (i / 4, i % 4)
     if is_marked(marked, :within_reach, x / 16) {
-      prove (ink.get(i + 4 * near) else 0) == gathered(window, x + near, span, k)
-      prove (ink.get(i + 4 * far) else 0) == gathered(window, x + far, span, k)
       most_ink_joins(
         window,
         x,

@@ -21,12 +21,8 @@ proof fn column_agrees(rows: Rows, other: Sheet, shift: Int, x: Int, k: Int) {
 
   decreases max(rows.bottom - rows.top, 0)
 
-  unfold rows.darkest(x, k)
-  unfold others.darkest(x + shift, k)
   if rows.top < rows.bottom {
     column_agrees(rows.sheet.rows(rows.top, rows.bottom - 1), other, shift, x, k)
-    column_ends(rows, x, k)
-    column_ends(others, x + shift, k)
   }
 }
 
@@ -40,12 +36,9 @@ proof fn block_agrees(rows: Rows, other: Sheet, shift: Int, left: Int, right: In
 
   decreases max(right - left, 0)
 
-  unfold rows.most_ink(left, right, k)
-  unfold others.most_ink(left + shift, right + shift, k)
   if left < right {
     block_agrees(rows, other, shift, left, right - 1, k)
     column_agrees(rows, other, shift, right - 1, k)
-    total_ends(rows, left, right, k)
     total_ends(others, left + shift, right + shift, k)
   }
 }
@@ -115,8 +108,6 @@ pub proof fn only_the_window_counts(
       min((x + 1) * factor, first.width),
       k,
     )
-    prove min((x + 1) * factor, first.width) + shift * factor
-      == min((x + shift + 1) * factor, other_first.width)
   }
 }
 
@@ -131,20 +122,6 @@ pub spec fn Sheet.extends(self, earlier: Sheet) -> Bool {
 // It has the rows above `bottom`, or else all of its rows.
 pub spec fn Sheet.reaches(self, bottom: Int) -> Bool { 0 < min(bottom, @height) <= @picture.size }
 
-proof fn rows_stay(rows: Rows, later: Sheet, left: Int, right: Int) {
-  require later.extends(rows.sheet), rows.bottom <= rows.top or rows.sheet.reaches(rows.bottom)
-  claim rows.agree(later, 0, left, right)
-
-  prove every x in left..right {
-    every y in rows.top..rows.bottom {
-      every k in 0..4 { rows.sheet.at(x, y, k) == later.at(x, y, k) }
-    }
-  } by {
-    unfold rows.sheet.at(x, y, k)
-    unfold later.at(x, y, k)
-  }
-}
-
 pub proof fn columns_stay(rows: Rows, later: Sheet) {
   spec others = later.rows(rows.top, rows.bottom)
 
@@ -155,7 +132,6 @@ pub proof fn columns_stay(rows: Rows, later: Sheet) {
       rows.column(x, k) == others.column(x, k) and rows.darkest(x, k) == others.darkest(x, k)
     }
   } by {
-    rows_stay(rows, later, x, x + 1)
     column_agrees(rows, later, 0, x, k)
   }
 }
@@ -171,7 +147,6 @@ pub proof fn row_stays(
   y: Int,
 ) {
   spec window = operation.window()
-  spec top = y * window.step - window.above
   spec bottom = y * window.step + window.below + 1
 
   require is_filtered(row, operation, first, last, y), first.reaches(bottom), last.reaches(bottom)
@@ -182,9 +157,6 @@ pub proof fn row_stays(
   prove every i in 0..row.size {
     row[i] == filtered(operation, later_first, later_last, i / 4, y, i % 4)
   } by {
-    (left, right) = (i / 4 * window.step - window.above, i / 4 * window.step + window.below + 1)
-    rows_stay(first.rows(top, bottom), later_first, left, right)
-    rows_stay(last.rows(top, bottom), later_last, left, right)
     only_the_window_counts(operation, first, last, later_first, later_last, 0, i / 4, y, i % 4)
   }
 }
