@@ -1,8 +1,8 @@
 // What each pixel has to be, as README.md defines it. Only claims use this.
 
-part proofs/exact, proofs/windows
+part proofs/exact, proofs/wholes, proofs/windows
 
-import ./graph { Node, Operation, Stage }
+import ./graph { Node, Operation, Stage, is_graph }
 import ./link { Window }
 
 // Rows from the top down. It may not have them all yet.

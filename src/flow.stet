@@ -98,6 +98,26 @@ pub spec fn Flow.has_made_all(self) -> Bool {
   }
 }
 
+// The caller has had the whole of each output, just as processing whole pictures would give it.
+pub spec fn Flow.has_delivered_all(self) -> Bool {
+  (any wholes: Wholes { wholes.follow(@batch.nodes, @supplied()) }) and every wholes: Wholes {
+    if wholes.follow(@batch.nodes, @supplied()) {
+      every number, node in @batch.nodes {
+        if node.operation is :output(output) {
+          @delivered[number].size == output.height
+            and @delivered[number].is_prefix_of(wholes.sheet(output).picture)
+        }
+      }
+    }
+  }
+}
+
+pub proof fn delivers_all(flow: Flow) {
+  claim if flow.has_made_all() { flow.has_delivered_all() }
+
+  exact.wholes_exist(flow.batch.nodes, flow.supplied())
+}
+
 // Nothing can be done until the caller supplies a row or takes one.
 pub spec fn Flow.is_waiting(self) -> Bool {
   not @batch.reads.waiting().is_empty()

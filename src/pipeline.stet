@@ -56,7 +56,7 @@ pub fn Pipeline.status(self) -> Status {
   claim never panics
   claim (result is :done)
     == (@flow.batch.reads.waiting().is_empty() and @flow.batch.writes.waiting().is_empty())
-  claim if result is :done { @flow.has_made_all() }
+  claim if result is :done { @flow.has_made_all() and @flow.has_delivered_all() }
 
   // Each picture goes from top to bottom, with no row left out or asked for twice.
   claim if result is :needs(source, y) {
@@ -76,6 +76,7 @@ pub fn Pipeline.status(self) -> Status {
 
   batch = @flow.batch
   proof first_is_next(batch)
+  proof flow.delivers_all(@flow)
   if batch.reads.waiting().first() is some(turn) {
     return :needs(batch.nodes[turn.stage].stage, turn.y)
   }
@@ -142,7 +143,9 @@ pub fn Pipeline.run<E>(
   read: fn(Stage, Size, edit [u8]) fails E | BadRow,
   write: fn(Stage, Size, [u8]) fails E | BadRow,
 ) fails E | BadRow {
-  claim if succeeds { @flow.batch.is_empty() and @flow.has_made_all() }
+  claim if succeeds {
+    @flow.batch.is_empty() and @flow.has_made_all() and @flow.has_delivered_all()
+  }
 
   loop {
     decreases @flow.batch.turns_left()
