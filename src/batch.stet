@@ -111,7 +111,7 @@ pub proof fn first_is_next(batch: Batch) {
 }
 
 // Starts with no turns.
-pub fn Batch.new(take nodes: List<Node>, take schedule: Schedule, ticks: Period) -> Batch {
+internal fn Batch.new(take nodes: List<Node>, take schedule: Schedule, ticks: Period) -> Batch {
   proved require is_graph(nodes), is_timed(nodes, schedule.timetable.timings, ticks)
   proved require has_heights(nodes, schedule.timetable.timings, schedule.heights())
   claim result.nodes == nodes and result.schedule == schedule and result.is_empty()
@@ -146,7 +146,7 @@ pub spec fn Batch.is_empty(self) -> Bool {
 }
 
 // Queues the turns of the next ticks. No turn is dropped or repeated, and no queue overflows.
-pub fn Batch.refill(edit self) {
+internal fn Batch.refill(edit self) {
   proved require @is_empty()
   claim never panics
   claim @schedule.timetable == old @schedule.timetable
@@ -212,7 +212,7 @@ pub spec fn Batch.turns_left(self) -> Int {
   @schedule.rows_left() + @reads.waiting().size + @filters.waiting().size + @writes.waiting().size
 }
 
-pub fn Batch.end_read(edit self) {
+internal fn Batch.end_read(edit self) {
   proved require not @reads.waiting().is_empty()
   claim never panics
   claim @reads.waiting() == (old @reads).waiting()[1..]
@@ -229,7 +229,7 @@ pub fn Batch.end_filters(edit self) {
   @filters.clear()
 }
 
-pub fn Batch.end_write(edit self) {
+internal fn Batch.end_write(edit self) {
   proved require not @writes.waiting().is_empty()
   claim never panics
   claim @writes.waiting() == (old @writes).waiting()[1..]

@@ -139,7 +139,7 @@ pub inline fn weave_pixels(even: Words, odd: Words) -> Block {
 }
 
 // Returns value * fraction / 255, to the nearest whole number.
-pub inline fn scale(value: u16, fraction: u16) -> u16 {
+internal inline fn scale(value: u16, fraction: u16) -> u16 {
   proved require value <= 255, fraction <= 255
   claim result == scaled(value, fraction)
 

@@ -29,7 +29,7 @@ pub proof fn stays_ready(sums: [u32], sheet: Sheet, later: Sheet, radius: Radius
 }
 
 // Rows have to be made in order, with the same sums, which start as zeros.
-pub fn make_row(
+internal fn make_row(
   input: Band,
   height: Size,
   radius: Radius,

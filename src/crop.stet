@@ -139,7 +139,7 @@ pub spec fn Page.measures(self, nodes: [Node], timings: [Timing]) -> Bool {
 
 // Returns none if the page is too vast to measure, or nothing is on it. Only stages with a ring
 // count.
-pub fn Page.of(nodes: [Node], timings: [Timing]) -> Page? {
+internal fn Page.of(nodes: [Node], timings: [Timing]) -> Page? {
   require timings.size == nodes.size
   proved require is_graph(nodes), is_timed(nodes, timings, 1)
   claim if result is some(page) { page.measures(nodes, timings) }
@@ -218,7 +218,7 @@ proof fn divides_multiples(divisor: Int, number: Int, multiple: Int) {
 }
 
 // Returns each strip's crop of each stage, or none if a strip would have no columns of its own.
-pub fn Page.cut(self, count: Size, nodes: [Node], timings: [Timing]) -> List<List<Crop>>? {
+internal fn Page.cut(self, count: Size, nodes: [Node], timings: [Timing]) -> List<List<Crop>>? {
   require count >= 1, timings.size == nodes.size
   proved require is_graph(nodes), is_timed(nodes, timings, 1), @measures(nodes, timings)
   claim if result is some(strips) { is_cut(nodes, timings, strips) }

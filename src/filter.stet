@@ -116,7 +116,7 @@ fn marks_count(operation: Operation, row_bytes: RowBytes) -> Size {
 
 // Makes a filter's row y from the rows of the stages before it. `above` is its last row, or none if
 // that's still in `out`.
-pub fn Workspace.make_row(
+internal fn Workspace.make_row(
   edit self,
   operation: Operation,
   y: Size,

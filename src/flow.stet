@@ -142,7 +142,7 @@ pub spec fn Flow.is_as_far_on(self, before: Flow) -> Bool {
 
 // Takes the first waiting read. A failure may spoil the ring's oldest row, but by this turn nothing
 // needs that one.
-pub fn Flow.take_in<E>(edit self, fill: fn(edit [u8]) fails E | BadRow) fails E | BadRow {
+internal fn Flow.take_in<E>(edit self, fill: fn(edit [u8]) fails E | BadRow) fails E | BadRow {
   proved require not @batch.reads.waiting().is_empty()
   claim if fails { @is_as_far_on(old self) }
   claim if succeeds { @batch.turns_left() < (old @batch).turns_left() }
@@ -158,7 +158,7 @@ pub fn Flow.take_in<E>(edit self, fill: fn(edit [u8]) fails E | BadRow) fails E 
 }
 
 // The same, for a row that's already drawn.
-pub fn Flow.copy_in(edit self, source: Stage, row: [u8]) fails BadRow {
+internal fn Flow.copy_in(edit self, source: Stage, row: [u8]) fails BadRow {
   spec supplied = (old self).supplied()
   proved require @needs(source), row.size == source.row_bytes()
   claim never panics
@@ -239,7 +239,7 @@ pub spec fn Flow.is_whole_row(self, row: [u8], output: Stage, y: Int) -> Bool {
 }
 
 // Takes the first waiting write, by lending its row to `write`.
-pub fn Flow.hand_over<E>(edit self, output: Stage, y: Size, write: fn([u8]) fails E) fails E {
+internal fn Flow.hand_over<E>(edit self, output: Stage, y: Size, write: fn([u8]) fails E) fails E {
   proved require @is_due(output, y)
   claim if fails { @batch == old @batch and @delivered == old @delivered }
   claim if succeeds { @batch.turns_left() < (old @batch).turns_left() }
@@ -253,7 +253,7 @@ pub fn Flow.hand_over<E>(edit self, output: Stage, y: Size, write: fn([u8]) fail
 }
 
 // Takes the first waiting write, by copying its row.
-pub fn Flow.copy_out(edit self, output: Stage, y: Size, edit row: [u8]) {
+internal fn Flow.copy_out(edit self, output: Stage, y: Size, edit row: [u8]) {
   proved require @is_due(output, y), row.size == output.row_bytes()
   claim never panics
   claim @delivered == (old self).delivered_with(row) and (old self).is_whole_row(row, output, y)

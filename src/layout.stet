@@ -31,7 +31,7 @@ const record_size = 176
 const most_batch_rows = 4
 
 // Nothing here depends on the machine or on a picture's height, so neither do the bytes.
-pub fn Layout.new(nodes: [Node], timetable: Timetable) -> Layout fails Refusal {
+internal fn Layout.new(nodes: [Node], timetable: Timetable) -> Layout fails Refusal {
   proved require timetable.timings.size == nodes.size, has_links(nodes, timetable.links)
   proved require is_graph(nodes)
   claim if succeeds {
@@ -52,7 +52,7 @@ pub fn Layout.new(nodes: [Node], timetable: Timetable) -> Layout fails Refusal {
 }
 
 // In a batch, a source runs ahead of its readers, and an output waits behind its input.
-pub fn Layout.in_batches(
+internal fn Layout.in_batches(
   nodes: [Node],
   timetable: Timetable,
   ticks: Period,

@@ -73,7 +73,7 @@ pub fn age(edit marks: [Marks]) {
   for edit group in marks { (group.earlier, group.recent) = (group.recent, 0) }
 }
 
-pub simd fn note(edit marks: [Marks], row: [u8]) {
+internal simd fn note(edit marks: [Marks], row: [u8]) {
   proved require fit(marks, :drawn, row.size)
   claim never panics
   claim fit(marks, :drawn, row.size)
@@ -108,7 +108,7 @@ spec fn is_noted(group: Marks, before: Marks, part: [u8]) -> Bool {
 
 // Returns a bit for each block of `part`. One that's cut short by the end of the row is always
 // marked.
-pub inline fn mark_group(part: [u8], wants_mark: fn(Size) -> Bool) -> u64 {
+internal inline fn mark_group(part: [u8], wants_mark: fn(Size) -> Bool) -> u64 {
   proved require part.size <= group_bytes
   claim every bit in 0..64 {
     has_bit(result, bit) == is_to_mark(part.size, bit * block_bytes, wants_mark)
@@ -148,7 +148,7 @@ pub inline fn all_blocks(bytes_left: Size) -> u64 {
 }
 
 // Works out which blocks are within `radius` pixels of a marked one.
-pub fn reach(edit marks: [Marks], radius: Radius, row_bytes: Size) {
+internal fn reach(edit marks: [Marks], radius: Radius, row_bytes: Size) {
   proved require fit(marks, :drawn, row_bytes)
   claim never panics
   claim fit(marks, :drawn, row_bytes) and fit(marks, :within_reach, row_bytes)
@@ -232,7 +232,7 @@ pub spec fn Walk.is_before(self, marks: [Marks], kind: Kind, block: Int) -> Bool
 }
 
 // Returns where the next block starts.
-pub inline fn Walk.next_right(edit self, passed: ProofOnly<Int>) -> Size? {
+internal inline fn Walk.next_right(edit self, passed: ProofOnly<Int>) -> Size? {
   proved require @is_before(@marks, @kind, passed)
   claim never panics
   claim if result is some(at) {
@@ -274,7 +274,7 @@ pub spec fn Walk.is_after(self, marks: [Marks], kind: Kind, block: Int) -> Bool 
     and every other in 64 * @group + 64..block { not is_marked(marks, kind, other) }
 }
 
-pub inline fn Walk.next_left(edit self, passed: ProofOnly<Int>) -> Size? {
+internal inline fn Walk.next_left(edit self, passed: ProofOnly<Int>) -> Size? {
   proved require @is_after(@marks, @kind, passed)
   claim never panics
   claim if result is some(at) {

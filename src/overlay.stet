@@ -4,7 +4,7 @@
 import ./block { Block, block_bytes, scale }
 import ./exact { alpha_of, is_premultiplied, overlaid, scaled, stays_under_alpha }
 
-pub simd fn make_row(top: [u8], bottom: [u8], opacity: u8, edit out: [u8]) {
+internal simd fn make_row(top: [u8], bottom: [u8], opacity: u8, edit out: [u8]) {
   require top.size == out.size, bottom.size == out.size
   proved require is_premultiplied(top)
   claim never panics

@@ -17,7 +17,7 @@ const batch_size = 2048
 // This much of a row takes less time to average than a batch does to set up.
 const few_bytes = 32
 
-pub fn make_row(input: Band, height: Size, factor: Factor, y: Size, edit out: [u8]) {
+internal fn make_row(input: Band, height: Size, factor: Factor, y: Size, edit out: [u8]) {
   proved require y * factor < height, input.has_rows(y * factor, (y + 1) * factor, height)
   proved require out.size % 4 == 0, is_reduced(input.row_bytes / 4, factor, out.size / 4)
   claim never panics

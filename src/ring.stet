@@ -115,7 +115,7 @@ pub inline fn Ring.write_below(edit self, fill: fn([u8]?, edit [u8])) {
   @count_row()
 }
 
-pub inline fn Ring.count_row(edit self) {
+internal inline fn Ring.count_row(edit self) {
   proved require @height > 0
   claim @picture == old @picture + [@slot(old @written % @height)] and not @is_spoiled
 
@@ -136,7 +136,7 @@ pub spec fn Ring.keeps_all(self, span: Span) -> Bool {
   @keeps(span.top) and @keeps(span.bottom - 1) and span.bottom <= span.height
 }
 
-pub fn Ring.band(self, start: Size, row_bytes: Size, span: ProofOnly<Span>) -> Band {
+internal fn Ring.band(self, start: Size, row_bytes: Size, span: ProofOnly<Span>) -> Band {
   require start + row_bytes <= @row_bytes
   proved require row_bytes % 4 == 0, row_bytes > 0, @keeps_all(span)
 
@@ -152,7 +152,7 @@ pub spec fn Band.has_rows(self, top: Int, bottom: Int, height: Int) -> Bool {
   @span.height == height and @span.top <= max(top, 0) and min(bottom, height) <= @span.bottom
 }
 
-pub fn Band.row(self, y: Int) -> [u8] {
+internal fn Band.row(self, y: Int) -> [u8] {
   proved require @span.top <= y < @span.bottom
   claim never panics
   claim result.size == @row_bytes and @sheet().has_row(y, result)
@@ -161,7 +161,7 @@ pub fn Band.row(self, y: Int) -> [u8] {
 }
 
 // Beyond the picture's top or bottom, its first or last row is repeated.
-pub inline fn Band.nearest_row(self, y: Int, height: Size) -> [u8] {
+internal inline fn Band.nearest_row(self, y: Int, height: Size) -> [u8] {
   proved require height == @span.height, @span.top <= within(y, height) < @span.bottom
   claim never panics
   claim result.size == @row_bytes and @sheet().has_row(y, result)

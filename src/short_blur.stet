@@ -43,7 +43,7 @@ pub spec fn is_ready(sums: [u16], sheet: Sheet, radius: Int, y: Int) -> Bool {
 
 // Rows have to be made in order, with the same sums, which start as zeros. `above` is the row that
 // was made last, or none if that's still in `out`, which also starts as zeros.
-pub fn make_row(
+internal fn make_row(
   input: Band,
   height: Size,
   radius: ShortRadius,

@@ -45,7 +45,7 @@ spec fn marks_all_drawn(drawn: [u64], row: [u8]) -> Bool {
     and every i in 0..row.size { row[i] == 0 or has_mark(drawn[i / group_bytes], i) }
 }
 
-pub fn Source.new(rows: Size, row_bytes: Size, is_shared: Bool) -> Source {
+internal fn Source.new(rows: Size, row_bytes: Size, is_shared: Bool) -> Source {
   proved require row_bytes % 4 == 0
   claim result.size() == rows * bytes_per_row(row_bytes, is_shared)
   claim result.ring.height == rows
@@ -81,7 +81,7 @@ pub spec fn Source.has_room(self, transit: [u8]) -> Bool {
 
 // Has `fill` write the next row. If it fails or a pixel is invalid, the row doesn't count as
 // written, but the oldest may be spoiled.
-pub inline fn Source.take_row<E>(
+internal inline fn Source.take_row<E>(
   edit self,
   edit transit: [u8],
   fill: fn(edit [u8]) fails E | BadRow,
@@ -107,7 +107,7 @@ pub inline fn Source.take_row<E>(
 }
 
 // Takes a row that's already drawn.
-pub fn Source.copy_row(edit self, edit transit: [u8], row: [u8]) fails BadRow {
+internal fn Source.copy_row(edit self, edit transit: [u8], row: [u8]) fails BadRow {
   proved require @has_room(transit), row.size == @ring.row_bytes
   claim never panics
   claim succeeds == is_premultiplied(row) and @has_taken(old self, succeeds)

@@ -26,7 +26,7 @@ pub type Strips { places: List<Box<Strip>?>, pub readonly cuts: ProofOnly<List<L
 // one core's cache.
 const spacing = 16
 
-pub fn Strips.new(nodes: [Node], layout: Layout) -> Strips {
+internal fn Strips.new(nodes: [Node], layout: Layout) -> Strips {
   spec timings = layout.timetable.timings
   proved require layout.suits(nodes)
   claim result.are_unused(nodes, timings) and result.cuts == layout.strips
@@ -109,7 +109,7 @@ pub spec fn Strips.have_made(self, number: Int, rows: Int) -> Bool {
   }
 }
 
-pub fn Strips.make_rows_in_order(edit self, batch: Batch, sources: [Source]) {
+internal fn Strips.make_rows_in_order(edit self, batch: Batch, sources: [Source]) {
   proved require @follow(batch, sources),
     has_sources(sources, batch),
     batch.reads.waiting().is_empty()
@@ -126,7 +126,7 @@ pub fn Strips.make_rows_in_order(edit self, batch: Batch, sources: [Source]) {
 }
 
 // This may have to start threads, so code that never allocates can't use it.
-pub fn Strips.make_rows_side_by_side(edit self, batch: Batch, sources: [Source]) {
+internal fn Strips.make_rows_side_by_side(edit self, batch: Batch, sources: [Source]) {
   proved require @follow(batch, sources),
     has_sources(sources, batch),
     batch.reads.waiting().is_empty()
@@ -182,7 +182,7 @@ pub spec fn Strips.is_joined(self, row: [u8], stage: Stage, y: Int) -> Bool {
 }
 
 // Returns a filter's row, unless it's in pieces.
-pub fn Strips.whole_row(self, stage: Stage, y: Size) -> [u8]? {
+internal fn Strips.whole_row(self, stage: Stage, y: Size) -> [u8]? {
   proved require @have_row(stage, y)
   claim never panics
   claim if result is some(row) { @is_joined(row, stage, y) } else { @cuts.size > 1 }
@@ -191,7 +191,7 @@ pub fn Strips.whole_row(self, stage: Stage, y: Size) -> [u8]? {
 }
 
 // Puts a filter's row together from its pieces.
-pub fn Strips.join(self, stage: Stage, y: Size, edit row: [u8]) {
+internal fn Strips.join(self, stage: Stage, y: Size, edit row: [u8]) {
   require row.size == stage.row_bytes()
   proved require @have_row(stage, y)
   claim never panics

@@ -20,7 +20,7 @@ pub simd fn subtract_row(edit sums: [u32], row: [u8]) {
 }
 
 // The average of `area` bytes that add up to `total`. A half is rounded up.
-pub fn average(total: Int, area: Int) -> u8 {
+internal fn average(total: Int, area: Int) -> u8 {
   proved require 0 <= total <= 255 * area, 0 < area <= 1 << 50
   claim never panics
   claim result == nearest(total, area)

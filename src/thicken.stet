@@ -37,7 +37,7 @@ pub spec fn is_ready(core: [u8], marked: [Marks], sheet: Sheet, radius: Radius, 
 }
 
 // Rows have to be made in order, with the same core and marks. The ink is worked out in `out`.
-pub fn make_row(
+internal fn make_row(
   input: Band,
   height: Size,
   radius: Radius,
