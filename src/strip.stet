@@ -381,7 +381,9 @@ fn Strip.make_rows(edit self, batch: Batch, sources: [Source]) {
 spec fn Strip.inputs(self, number: Int, sources: [Source]) -> Inputs {
   require 0 <= number <= @rings.size
 
-  Inputs { sources, filters: @rings[..number], crops: @crops }
+  // A proof's list may be longer than any that Inputs can hold.
+  held = if sources.size <= Size.max_items() { sources } else { [] }
+  Inputs { sources: held, filters: @rings[..number], crops: @crops }
 }
 
 spec fn Strip.task(self, number: Int, operation: Operation, sources: [Source]) -> Task {
