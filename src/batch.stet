@@ -5,7 +5,7 @@ part proofs/batch
 
 import ./graph { Node, Operation, is_graph }
 import ./pace { Period }
-import ./schedule { Progress, Schedule }
+import ./schedule { Schedule }
 import ./timetable { Timing }
 import ./wiring { has_heights, is_timed }
 

@@ -6,6 +6,8 @@
 // Distances across are in the timetable's ticks. A reduction makes pixels as much wider as it makes
 // rows slower, so a stage's pixel is one period wide, and strips line up across all the stages.
 
+part proofs/crop
+
 import ./graph { Node, RowBytes, Width, is_graph, is_reduced }
 import ./pace { Period }
 import ./timetable { Timing }
@@ -206,17 +208,6 @@ fn common_multiple(first: Period, second: Period) -> Period? {
   try (first / common).checked_mul(second)
 }
 
-proof fn rounds_up_alike(pixels: Int, factor: Int, period: Int) {
-  require pixels >= 0, factor > 0, period > 0
-  claim (pixels * period + period * factor - 1) / (period * factor)
-    == (pixels + factor - 1) / factor
-}
-
-proof fn divides_multiples(divisor: Int, number: Int, multiple: Int) {
-  require divisor > 0, number > 0, number % divisor == 0, multiple % number == 0
-  claim multiple % divisor == 0
-}
-
 // Returns each strip's crop of each stage, or none if a strip would have no columns of its own.
 internal fn Page.cut(self, count: Size, nodes: [Node], timings: [Timing]) -> List<List<Crop>>? {
   require count >= 1, timings.size == nodes.size
@@ -351,22 +342,4 @@ spec fn Page.spans(
     } else {
       end * period == 4 * (right + @overlap) and own_end * period == 4 * right
     }
-}
-
-proof fn crops_line_up(
-  crop: Crop,
-  input: Crop,
-  page: Page,
-  left: Int,
-  right: Int,
-  is_last: Bool,
-  period: Period,
-  step: Int,
-  width: Int,
-  input_width: Int,
-) {
-  require step > 0, is_reduced(input_width, step, width)
-  require page.spans(input, left, right, is_last, period, input_width)
-  require page.spans(crop, left, right, is_last, period * step, width)
-  claim crop.is_made_from(input, step, width, input_width)
 }

@@ -1,5 +1,7 @@
 // A pipeline's rings, and the turns that they keep step with.
 
+part proofs/flow
+
 import ./batch { Batch, role_of }
 import ./exact { Picture, Wholes, is_premultiplied }
 import ./graph { Node, Stage }
@@ -112,12 +114,6 @@ pub spec fn Flow.has_delivered_all(self) -> Bool {
   }
 }
 
-pub proof fn delivers_all(flow: Flow) {
-  claim if flow.has_made_all() { flow.has_delivered_all() }
-
-  exact.wholes_exist(flow.batch.nodes, flow.supplied())
-}
-
 // Nothing can be done until the caller supplies a row or takes one.
 pub spec fn Flow.is_waiting(self) -> Bool {
   not @batch.reads.waiting().is_empty()
@@ -186,33 +182,6 @@ fn Flow.next_source(self) -> Size {
     and @sources[result].has_room(@transit)
 
   @batch.reads.waiting()[0].stage
-}
-
-// Flow's claims still hold once a source has accepted or refused a row.
-proof fn keeps_step(flow: Flow, later: Batch, sources: [Source], number: Int, is_accepted: Bool) {
-  spec supplied = sources.map(source => source.ring.picture)
-
-  require flow.batch.reads.waiting().first() is some(turn) and turn.stage == number
-  require sources.size == flow.sources.size,
-    0 <= number < sources.size,
-    sources[number].has_taken(flow.sources[number], is_accepted)
-  require every other, source in sources { other == number or source == flow.sources[other] }
-  require later.nodes == flow.batch.nodes,
-    later.schedule == flow.batch.schedule,
-    later.filters == flow.batch.filters
-  require is_accepted or later == flow.batch
-  require every each in 0..sources.size {
-    later.taken(each) == flow.batch.taken(each) + Int(is_accepted and each == number)
-  }
-
-  claim has_sources(sources, later) and flow.strips.follow(later, sources)
-  claim is_accepted or supplied == flow.supplied()
-  claim sources_size(sources) == sources_size(flow.sources)
-  claim every wholes: Wholes {
-    if wholes.follow(later.nodes, supplied) { wholes.follow(later.nodes, flow.supplied()) }
-  }
-
-  strip.keep_following(flow.strips, flow.batch, later, flow.sources, sources)
 }
 
 pub spec fn Flow.has_output(self) -> Bool {
@@ -299,36 +268,6 @@ spec fn Flow.is_row(self, row: [u8], stage: Stage, y: Int) -> Bool {
     } else {
       @strips.is_joined(row, stage, y)
     }
-}
-
-// However late in its batch an output is taken, its row is still in the ring.
-proof fn finds_output(flow: Flow, output: Stage, y: Size) {
-  require flow.is_due(output, y)
-  claim flow.has_row(output, y)
-
-  (turns, nodes) = (flow.batch.writes.waiting(), flow.batch.nodes)
-  batch.first_is_next(flow.batch)
-  strip.input_has_ring(flow.batch, turns[0].stage, output)
-  prove batch.is_next(turns[0], turns[0..], nodes[turns[0].stage].operation, flow.batch.schedule)
-  prove batch.turns_of(turns[0..], output.number) == 0
-  if nodes[output.number].operation.is_filter() {
-    strip.finds_row(flow.strips, flow.batch, flow.sources, output, y)
-  }
-}
-
-proof fn output_is_whole(flow: Flow, output: Stage, y: Size, row: [u8]) {
-  require flow.is_row(row, output, y)
-  claim flow.is_whole_row(row, output, y)
-
-  prove every wholes: Wholes {
-    if wholes.follow(flow.batch.nodes, flow.supplied()) {
-      wholes.sheet(output).picture.get(y) is some(whole) and row == whole
-    }
-  } by {
-    if flow.batch.nodes[output.number].operation.is_filter() {
-      strip.leaves_no_seam(flow.strips, flow.batch, flow.sources, wholes, output, y, row)
-    }
-  }
 }
 
 pub spec fn Flow.delivered_with(self, row: [u8]) -> [Picture] {

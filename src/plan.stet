@@ -4,7 +4,7 @@ part proofs/plan
 
 import ./crop { is_cut, reach }
 import ./graph { Graph, Node, Stage, flattened, is_flattened, is_graph, nodes_with_outputs }
-import ./layout { Layout, sources_bytes, strip_bytes }
+import ./layout { Layout, strip_bytes }
 import ./link { Link }
 import ./refusal { Refusal }
 import ./timetable { Timetable }

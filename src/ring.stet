@@ -1,6 +1,6 @@
 // The last few rows that one stage has made, in a buffer that never grows.
 
-import ./exact { Picture, Sheet, is_blank, row_repeats, within }
+import ./exact { Picture, Sheet, is_blank, within }
 
 pub type Ring {
   bytes: List<u8>,
