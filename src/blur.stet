@@ -2,7 +2,6 @@
 
 import ./exact {
   Rows, Sheet, adds_row, column_ends, edge_repeats, nearest, total_ends, total_is_small,
-  total_slides,
 }
 import ./link { Radius, max_window_rows }
 import ./ring { Band }
@@ -181,9 +180,6 @@ simd fn slide_fast(sums: [u32], divisor: Divisor, rows: ProofOnly<Rows>, edit ou
 
   for start in 0..out.size by batch_size {
     invariant start % 4 == 0
-    invariant every k in 0..4 {
-      window[k] == square_total(rows, min(start, out.size) / 4 - 1, k)
-    }
 
     count = min(batch_size, out.size - start)
     (leaving, entering) = (sums[start..start + count], sums[start + span..start + span + count])
@@ -221,7 +217,6 @@ fn slide_wide(sums: [u32], side: Int, rows: ProofOnly<Rows>, edit out: [u8]) {
 
   var window = [0; 4]
   spec first = -(side / 2) - 1
-  prove 0 < side * side <= 1 << 48
   for i in 0..4 * side {
     invariant every k in 0..4 { window[k] == rows.total(first, first + (i + 3 - k) / 4, k) }
 

@@ -91,7 +91,6 @@ fn average_plainly(
   for x in first..out.size / 4 {
     (left, right) = (x * factor, min((x + 1) * factor, input.row_bytes / 4))
     totals = add_block(input, top, bottom, left, right)
-    proof area_is_small(bottom - top, right - left)
     for k in 0..4 {
       out[4 * x + k] = average(totals[k], (bottom - top) * (right - left))
     }

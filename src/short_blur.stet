@@ -8,8 +8,7 @@ part proofs/short_blur
 
 import ./block { Block, Words, block_bytes }
 import ./exact {
-  Rows, Sheet, column_ends, edge_repeats, is_blank, nearest, rounds_by_half, total_ends,
-  total_slides, within,
+  Rows, Sheet, column_ends, edge_repeats, is_blank, nearest, rounds_by_half, total_ends, within,
 }
 import ./ring { Band }
 import ./sums { WordDivisor }
@@ -74,8 +73,6 @@ internal fn make_row(
   // The first window is filled a row at a time, so that its averages climb from 0 in small steps.
   if y == 0 {
     for input_y in -radius..radius {
-      invariant has_columns(sums, sheet.rows(-radius, input_y))
-
       entering = input.nearest_row(input_y, height)
       move = Move {
         radius,

@@ -134,7 +134,6 @@ fn Source.take_sparse(edit self, row: [u8]) fails BadRow {
   claim if succeeds { @ring.picture == old @ring.picture + [row] }
 
   (number, words) = (@ring.written % @ring.height, @drawn.size / @ring.height)
-  prove marks_all_drawn(marks_of(@drawn, number, words), @ring.slot(number))
   @is_mostly_clear = looks_mostly_clear(row)
   var is_valid = false
   edit drawn = @drawn.chunk(number, words)

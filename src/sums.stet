@@ -45,10 +45,11 @@ proof fn multiplying_divides(number: Int, divisor: Int, multiplier: Int, power: 
   require power <= multiplier * divisor < power + divisor, number * divisor <= power
   claim number * multiplier / power == number / divisor
 
-  // So the product stays between the same two multiples of the power.
   quotient = number / divisor
   mul_monotonic(power, multiplier * divisor, number)
   mul_monotonic(quotient * divisor, number, power)
+
+  // So the product stays between the same two multiples of the power.
   prove quotient * power <= number * multiplier < (quotient + 1) * power
 }
 

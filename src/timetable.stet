@@ -60,13 +60,7 @@ pub fn Timetable.with_slack(self, ticks: Int, may_lag: fn(Link) -> Bool) -> Time
   }
 
   var timings = copy @timings
-  for at, link in @links {
-    invariant every done in @links[..at] {
-      if may_lag(done) {
-        has_slack(timings[done.producer], timings[done.reader], done.window, ticks)
-      }
-    }
-
+  for link in @links {
     if not may_lag(link) { continue }
     lag = i128(@timings[link.reader].delay) - @timings[link.producer].delay + ticks
     needed = countable(lag / @timings[link.producer].period + link.window.above + 1)

@@ -52,24 +52,6 @@ pub proof fn rounds_by_half(total: Int, area: Int) {
 // A column beyond an edge is the same as the one at that edge.
 pub proof fn edge_repeats(rows: Rows, x: Int, channel: Int) {
   claim rows.column(x, channel) == rows.column(within(x, rows.sheet.width), channel)
-
-  edge = within(x, rows.sheet.width)
-  prove every y in rows.top..rows.bottom {
-    rows.sheet.at(x, y, channel) == rows.sheet.at(edge, y, channel)
-  }
-}
-
-// So is a row.
-pub proof fn row_repeats(sheet: Sheet, y: Int, row: [u8]) {
-  require sheet.has_row(within(y, sheet.height), row)
-  claim sheet.has_row(y, row)
-}
-
-// A window that moves one to the right loses a column and gains one.
-pub proof fn total_slides(rows: Rows, left: Int, right: Int, channel: Int) {
-  require left <= right
-  claim rows.total(left + 1, right + 1, channel)
-    == rows.total(left, right, channel) + rows.column(right, channel) - rows.column(left, channel)
 }
 
 // The rows whose sums a blur keeps from one turn to the next: all but the last of row y's window.

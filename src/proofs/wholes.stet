@@ -8,7 +8,6 @@ pub proof fn wholes_exist(nodes: [Node], supplied: [Picture]) {
   claim any wholes: Wholes { wholes.follow(nodes, supplied) }
 
   builds_wholes(nodes, supplied, nodes.size)
-  prove built(nodes, supplied, nodes.size).follow(nodes, supplied)
 }
 
 pub spec fn are_premultiplied(pictures: [Picture]) -> Bool {
@@ -62,18 +61,10 @@ proof fn builds_wholes(nodes: [Node], supplied: [Picture], count: Int) {
   if count > 0 {
     builds_wholes(nodes, supplied, count - 1)
     (earlier, node) = (built(nodes, supplied, count - 1), nodes[count - 1])
-    prove every stage: Stage {
-      if stage.number < count - 1 { wholes.sheet(stage) == earlier.sheet(stage) }
-    }
-
-    prove every number in 0..count - 1 {
-      if nodes[number].operation.is_filter() { wholes.has_filtered(nodes[number]) }
-    }
 
     if node.operation.is_filter() {
       (first, last) =
         (earlier.sheet(node.operation.first_input()), earlier.sheet(node.operation.last_input()))
-      prove first.is_premultiplied() and last.is_premultiplied()
       prove every y, row in earlier.picture_of(node) {
         row.size == node.stage.row_bytes()
           and is_filtered(row, node.operation, first, last, y)
@@ -81,8 +72,6 @@ proof fn builds_wholes(nodes: [Node], supplied: [Picture], count: Int) {
       } by {
         builds_row(node, first, last, y)
       }
-
-      prove wholes.has_filtered(node)
     }
   }
 }
@@ -114,39 +103,16 @@ proof fn filtered_is_a_byte(
   require first.is_premultiplied(), last.is_premultiplied(), 0 <= k < 4
   claim 0 <= filtered(operation, first, last, x, y, k) <= 255
 
-  color_is_under_alpha(first, x, y, k)
   if operation is :blur(_, radius) {
     average_is_a_byte(first.rows(y - radius, y + radius + 1), x - radius, x + radius + 1, k)
-  }
-
-  if operation is :reduce(_, factor) {
-    average_is_a_byte(
-      first.rows(y * factor, min((y + 1) * factor, first.height)),
-      x * factor,
-      min((x + 1) * factor, first.width),
-      k,
-    )
   }
 
   if operation is :thicken(_, radius) {
     rows = first.rows(max(y - radius, 0), min(y + radius + 1, first.height))
     most_ink_is_under_alpha(rows, max(x - radius, 0), min(x + radius + 1, first.width), k)
   }
-
-  if operation is :overlay(_, _, opacity) {
-    stays_under_alpha(
-      u8(first.at(x, y, k)),
-      u8(first.at(x, y, 3)),
-      u8(last.at(x, y, k)),
-      255,
-      opacity,
-    )
-  }
 }
 
 proof fn average_is_a_byte(rows: Rows, left: Int, right: Int, k: Int) {
   claim 0 <= rows.average(left, right, k) <= 255
-
-  area = (rows.bottom - rows.top) * (right - left)
-  if area > 0 { rounds_by_half(rows.total(left, right, k), area) }
 }

@@ -39,7 +39,6 @@ proof fn block_agrees(rows: Rows, other: Sheet, shift: Int, left: Int, right: In
   if left < right {
     block_agrees(rows, other, shift, left, right - 1, k)
     column_agrees(rows, other, shift, right - 1, k)
-    total_ends(others, left + shift, right + shift, k)
   }
 }
 
