@@ -30,6 +30,7 @@ SPEC.md names the filters and doesn't define them, and doesn't mention cores. Th
 - The row that `read` is given may hold anything, including another stage's pixels.
 - A stage that no output depends on gets no memory and is never run. If it's a source, its rows are
   never asked for.
+- `unpremultiply` is for premultiplied rows, and may panic on a color that's above its alpha.
 - An output that's listed twice is delivered once.
 - A picture is at least one pixel wide and tall. A radius of 0 or a factor of 1 changes nothing.
 - Rings aren't shortened for a picture that's shorter than they are, so a budget that passes on a

@@ -86,26 +86,69 @@ A blur's time doesn't grow with its radius, apart from two steps to wider arithm
 clear parts of a picture, so line art is quicker than this.
 
 ## What's proved and what's tested
-Proved, for any timetable that the planner makes and any heights:
-- If turns are taken in the timetable's order, then on a stage's turn every row of its window has
-  been made and is still within its input's ring, and the row that it overwrites is in no window
-  that's still to come. The filters keep that order. Sources and outputs are moved to the two ends
-  of a batch of turns, and that their rings allow for this is only tested.
-- Each turn makes the next row of one stage. A run that succeeds has handed out a turn for every
-  planned row, and has none left waiting.
-- Writing to a ring changes none of its rows but the oldest.
-- A pipeline is refused exactly when `plan.bytes` is over the budget. Otherwise its buffers start
-  at just that size, less what's counted for the strips' bookkeeping.
-- `push` and `pull` never allocate, and never loop forever.
+The proofs are of the real code, for any graph, any pictures and any number of strips.
+`stet prove --list-claims` lists their claims, and the longer ones' steps are in src/proofs/.
 
-Checked as it runs: each read of a ring panics unless the ring holds that very row.
+### Proved
+**The picture**
+- Each row that's delivered is exactly the row that processing whole pictures would give, edges
+  included. So strips leave no seam. src/exact.stet has the definitions, with no rings, strips or
+  tricks in them.
+- That includes the arithmetic. Multiplying gives what dividing would, the 32-bit sums never wrap,
+  a short blur gets each average exactly from 16 bits, and a block is only skipped if it's clear.
+- A source's row is accepted only if no color is above its alpha, and no filter makes one that is.
+- `premultiply` and `unpremultiply` give each byte its exactly rounded value.
 
-Only tested:
-- The pixels. Each filter, and random graphs of them, are compared with a plain version that works
-  on whole pictures (tests/whole.tests). Random graphs in strips are compared with the same graphs
-  uncut, and test/pan.sh checks the whole pan with real threads.
-- That each filter's window is described correctly to the planner, and that graphs with consistent
-  speeds are accepted.
-- That no ring has a row to spare unless there are strips, that `plan.bytes` is the same at any
-  height, and that a run carries on correctly after a refused row.
-- That `run` ends, and allocates no buffer. The runtime may start threads for it.
+**The rows**
+- No row is read before it's made, or overwritten while it's needed. That's for the real rings, in
+  the order that batches really take their turns. A filter reads only the window that it declares,
+  and a batch's queues never overflow.
+- Each source's rows are asked for from top to bottom, and each output's are delivered that way.
+  None is left out, or repeated once it has gone through. Each strip makes each filter's row once.
+- The strips' own columns cover each row exactly once, and they overlap by the filters' reach.
+- When `run` succeeds or `status` says `:done`, every output has been delivered in full.
+- `push` and `pull` succeed exactly when they're given the stage that's due and a row of the right
+  size, which for `push` has to be premultiplied.
+- A row that's refused, or a `read` or `write` that fails, loses no row that's still needed, and
+  the pipeline waits for the same one. All that's above still holds when it carries on.
+
+**Memory and ending**
+- A pipeline is refused exactly when `plan.bytes` is over the budget. Otherwise its buffers come to
+  just that size from start to end, less the bookkeeping that's counted: 176 bytes for each stage
+  and output, in each strip after the first.
+- Two plans that differ only in their heights have the same `bytes`.
+- `push` and `pull` never allocate, panic or loop forever.
+- Nor does `run` panic or loop forever, on one core or several, unless your `read` or `write` does.
+  That can only be claimed for particular closures, so proved.stet claims it for two simple ones.
+
+### Where the proofs stop
+- They end at the few lines in which `run` calls your closures. That those are given the right stage
+  and `y`, that the bytes which `read` leaves are the ones accepted, and that `write` is called once
+  with the proved row, are only tested. `push` and `pull` are proved all the way to your buffer.
+- They start from the stages in a Graph. That `blur`, `thicken`, `reduce` and `overlay` add the
+  stage that you asked for, and that src/exact.stet says what the table above does, are only tested.
+- A plan may be refused, and nothing proves that it isn't. Nor are building a graph, `Plan.new`,
+  `Pipeline.new` or `unpremultiply` proved to return, so their claims are about the calls that do.
+- The sizes of the buffers are those of the lists that hold them, and not what the allocator takes.
+- The prover takes a parallel loop's passes in order, and trusts the compiler for threads and vector
+  instructions. It assumes that three calls in claims return: `lay_out`, `note_group` and
+  `copy_group`. The code makes the same calls.
+- The claims are proved in this package. A program that imports it needn't prove any, and can't yet
+  get `never panics` or `terminates` proved for a function of its own that calls `run`.
+
+### Checked as it runs
+Each source row is checked for a color above its alpha. A ring also keeps its guard against reading
+a row that it doesn't hold, though it's proved that no read fails it.
+
+### Only tested
+- The way from your calls to your picture, as a whole. Each filter, and random graphs of them, are
+  compared with a plain version that works on whole pictures (tests/whole.tests).
+- Real threads and vector instructions. test/threads.stet runs random graphs in strips against a
+  plain version of its own, with failing reads and writes, and several pipelines at once.
+  test/pan.sh checks the whole pan.
+- That graphs with consistent speeds are accepted, and that none needs more bytes than it did in the
+  first version.
+- That no ring has a row to spare unless there are strips.
+- That a pipeline allocates little more than its plan says, and `run` no buffer. The runtime may
+  start threads for it.
+- What a refusal says, such as which pixel was at fault.
