@@ -56,3 +56,15 @@ test "a pipeline in strips allocates what its plan says, and its run nothing mor
   expect sim.bytes_allocated(() => pipeline.run((_, _, edit row) => row.fill(9), (_, _, _) => {}))
     == 0
 }
+
+test "thickenings in strips allocate what their plan says" {
+  var graph = Graph.new()
+  paint = graph.source(66_000, 2)
+  var bold = paint
+  for _ in 0..10 { bold = graph.thicken(bold, 1) }
+  plan = Plan.new(graph, [bold])
+  expect plan.ring_rows(paint) > 3  // It has room for a batch, so there are strips: 32 of them.
+
+  allocated = sim.bytes_allocated(() => { _ = Pipeline.new(plan, budget: plan.bytes) })
+  expect plan.bytes <= allocated <= plan.bytes + 1000 * (12 + 32)
+}
