@@ -1,4 +1,5 @@
 import random { Rng }
+import sim
 import ./crop { Page }
 import ./pipeline { Pipeline }
 
@@ -140,4 +141,28 @@ test "any graph gives the same pictures in strips" (seed: u32) { _ = expect_same
 
 test "most of those graphs can be cut" {
   expect List.filled_by(20, seed => expect_same_in_strips(u32(seed))).count(was_cut => was_cut) > 10
+}
+
+// What a pipeline takes from the heap that its plan doesn't count.
+fn bookkeeping(plan: Plan) -> Int {
+  sim.bytes_allocated(() => { _ = Pipeline.new(plan, plan.bytes) }) - plan.bytes
+}
+
+// How much of that comes from having this many strips, and not two.
+fn bookkeeping_of_strips(plan: Plan, count: Size) -> Int {
+  many = plan.in_strips(count, 4) else panic("the pictures are wide enough to cut")
+  two = plan.in_strips(2, 4) else panic("the pictures are wide enough to cut")
+  expect 0 <= bookkeeping(many) <= 1000 * (plan.nodes.size + count)
+  bookkeeping(many) - bookkeeping(two)
+}
+
+type StripCount = Int where 3 <= it <= 32
+
+// The claims count the items of lists, so only this can see spare room, or a record that has grown.
+test "the plan counts all that a stage takes in a strip" (seed: u32, count: StripCount) {
+  var rng = random.new(seed), graph = Graph.new()
+  width = count * (1500 + rng.below(600))
+  paint = graph.source(width, 1)
+  expect bookkeeping_of_strips(any_plan(edit rng, width, 1), count)
+    == bookkeeping_of_strips(Plan.new(graph, [paint]), count)
 }
