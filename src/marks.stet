@@ -25,15 +25,11 @@ pub spec fn has_mark(group: u64, i: Int) -> Bool { has_bit(group, i % group_byte
 
 pub fn count_for(row_bytes: Size) -> Size { row_bytes.ceil_div(group_bytes) }
 
-// The spare room keeps one strip's marks out of the cache line that has the next one's.
 pub fn blank(count: Size) -> List<Marks> {
   claim result.size == count
     and every block in 0..64 * count { not is_marked(result, :drawn, block) }
 
-  var marks = List<Marks>()
-  if count > 0 { marks.reserve(count + 5) }
-  marks.grow_by(count, Marks { recent: 0, earlier: 0, reached: 0 })
-  marks
+  List.filled(count, Marks { recent: 0, earlier: 0, reached: 0 })
 }
 
 pub type Kind = recent | drawn | within_reach
