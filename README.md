@@ -114,7 +114,7 @@ The proofs are of the real code, for any graph, any pictures and any number of s
 
 **Memory and ending**
 - A pipeline is refused exactly when `plan.bytes` is over the budget. Otherwise its buffers come to
-  just that size from start to end, less the bookkeeping that's counted: 176 bytes for each stage
+  just that size from start to end, less the bookkeeping that's counted: 184 bytes for each stage
   and output, in each strip after the first.
 - Two plans that differ only in their heights have the same `bytes`.
 - `push` and `pull` never allocate, panic or loop forever.

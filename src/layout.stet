@@ -24,8 +24,8 @@ pub type Layout {
   pub readonly bytes: Int,
 }
 
-// A crop, a ring and a workspace, without their buffers.
-const record_size = 176
+// A crop, a ring and a workspace, without their buffers. plan.tests checks it against the heap.
+const record_size = 184
 
 // Cores have to wait for each other after every batch. Taller ones than this were no faster.
 const most_batch_rows = 4
@@ -123,7 +123,7 @@ spec fn fits_transit(nodes: [Node], timings: [Timing], transit_bytes: Int) -> Bo
 
 spec fn Layout.adds_up(self, nodes: [Node]) -> Bool {
   @timetable.timings.size == nodes.size
-    and @record_bytes == 176 * (@strips.size - 1) * nodes.size
+    and @record_bytes == 184 * (@strips.size - 1) * nodes.size
     and @bytes
       == @transit_bytes
         + @record_bytes
