@@ -91,6 +91,8 @@ The proofs are of the real code, for any graph, any pictures and any number of s
 
 ### Proved
 **The picture**
+- `source`, `blur`, `thicken`, `reduce` and `overlay` each add the stage that you asked for, and
+  change no other. An overlay is refused exactly when its two pictures differ in size.
 - Each row that's delivered is exactly the row that processing whole pictures would give, edges
   included. So strips leave no seam. src/exact.stet has the definitions, with no rings, strips or
   tricks in them.
@@ -125,8 +127,7 @@ The proofs are of the real code, for any graph, any pictures and any number of s
 - They end at the few lines in which `run` calls your closures. That those are given the right stage
   and `y`, that the bytes which `read` leaves are the ones accepted, and that `write` is called once
   with the proved row, are only tested. `push` and `pull` are proved all the way to your buffer.
-- They start from the stages in a Graph. That `blur`, `thicken`, `reduce` and `overlay` add the
-  stage that you asked for, and that src/exact.stet says what the table above does, are only tested.
+- That src/exact.stet says what the table above does is only tested.
 - A plan may be refused, and nothing proves that it isn't. Nor are building a graph, `Plan.new`,
   `Pipeline.new` or `unpremultiply` proved to return, so their claims are about the calls that do.
 - The sizes of the buffers are those of the lists that hold them, and not what the allocator takes.

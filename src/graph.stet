@@ -150,27 +150,39 @@ pub fn Graph.new() -> Graph { Graph { nodes: [] } }
 
 // Adds a picture whose rows the caller will supply.
 pub fn Graph.source(edit self, width: Width, height: Height) -> Stage {
+  claim @has_added(old self, result, :source) and result.width == width and result.height == height
+
   @add(width, height, :source)
 }
 
 // Averages the square that reaches `radius` pixels to each side. Edge pixels repeat outward.
 pub fn Graph.blur(edit self, input: Stage, radius: Radius) -> Stage {
+  claim @has_added(old self, result, :blur(input, radius))
+
   @add(input.width, input.height, :blur(input, radius))
 }
 
 // Spreads whatever is darker or more opaque than its surroundings by `radius` pixels to each side.
 pub fn Graph.thicken(edit self, input: Stage, radius: Radius) -> Stage {
+  claim @has_added(old self, result, :thicken(input, radius))
+
   @add(input.width, input.height, :thicken(input, radius))
 }
 
 // Averages each block of `factor` by `factor` pixels into one. The new size is rounded up.
 pub fn Graph.reduce(edit self, input: Stage, factor: Factor) -> Stage {
+  claim @has_added(old self, result, :reduce(input, factor))
+
   @add(input.width.ceil_div(factor), input.height.ceil_div(factor), :reduce(input, factor))
 }
 
 // Lays one picture over another of the same size. An opacity of 0 hides the top one.
 pub fn Graph.overlay(edit self, top: Stage, bottom: Stage, opacity: u8 = 255) -> Stage
     fails DifferentSizes {
+  claim succeeds == (top.width == bottom.width and top.height == bottom.height)
+  claim if succeeds { @has_added(old self, result, :overlay(top, bottom, opacity)) }
+  claim if fails { @nodes == old @nodes }
+
   if top.width != bottom.width or top.height != bottom.height {
     fail DifferentSizes { top, bottom }
   }
@@ -188,7 +200,7 @@ DifferentSizes is Shown {
 
 fn Graph.add(edit self, width: Width, height: Height, operation: Operation) -> Stage {
   proved require operation.gives(width, height)
-  claim @nodes == old @nodes + [Node { stage: result, operation }]
+  claim @has_added(old self, result, operation)
 
   if not operation.inputs().all(input => has_picture(@nodes, input)) {
     panic("the stage is from another graph")
@@ -197,6 +209,10 @@ fn Graph.add(edit self, width: Width, height: Height, operation: Operation) -> S
   stage = Stage { number: @nodes.size, width, height }
   @nodes.push(Node { stage, operation })
   stage
+}
+
+spec fn Graph.has_added(self, before: Graph, stage: Stage, operation: Operation) -> Bool {
+  @nodes == before.nodes + [Node { stage, operation }]
 }
 
 // Returns the graph's nodes, followed by one for each of the outputs.
