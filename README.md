@@ -34,8 +34,9 @@ demo/ composes two layers into a picture file:
 ## Pixels and filters
 A row has four bytes for each pixel: red, green, blue and alpha, with the colors **premultiplied** by
 the alpha. Opaque pixels need no conversion. For others, `rowpipe.premultiply(edit row)` and
-`rowpipe.unpremultiply(edit row)` convert from and to the straight alpha of PNG files. A source row
-with a color above its alpha is refused. Averages and products round to the nearest, and halves up.
+`rowpipe.unpremultiply(edit row)` convert from and to the straight alpha of PNG files. Both panic
+unless the row is whole pixels. A source row with a color above its alpha is refused. Averages and
+products round to the nearest, and halves up.
 
 | Stage | What each pixel is |
 |-|-|

@@ -29,7 +29,18 @@ pub type Status = pipeline.Status
 pub type BadRow = pipeline.BadRow
 
 // Converts a row from straight alpha, as PNG files have it, to what a pipeline takes.
-pub fn premultiply(edit row: [u8]) { pixel.premultiply(edit row) }
+pub fn premultiply(edit row: [u8]) {
+  require row.size % 4 == 0
+  claim never panics
+  claim every i in 0..row.size { row[i] == pixel.premultiplied(old row, i) }
 
-// Converts a row from a pipeline back to straight alpha.
-pub fn unpremultiply(edit row: [u8]) { pixel.unpremultiply(edit row) }
+  pixel.premultiply(edit row)
+}
+
+// Converts a row from a pipeline back to straight alpha. It may panic on a color above its alpha.
+pub fn unpremultiply(edit row: [u8]) {
+  require row.size % 4 == 0
+  claim every i in 0..row.size { row[i] == pixel.unpremultiplied(old row, i) }
+
+  pixel.unpremultiply(edit row)
+}

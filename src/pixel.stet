@@ -52,7 +52,7 @@ inline fn multiply_by_alpha(pixels: Block) -> Block {
   block.weave_bytes(even, odd)
 }
 
-spec fn premultiplied(straight: [u8], i: Int) -> Int {
+pub spec fn premultiplied(straight: [u8], i: Int) -> Int {
   require straight.size % 4 == 0, 0 <= i < straight.size
   claim 0 <= result <= straight[alpha_of(i)]
 
@@ -81,7 +81,7 @@ pub simd fn unpremultiply(edit row: [u8]) {
   divide_by_alpha(edit row[at..])
 }
 
-spec fn unpremultiplied(row: [u8], i: Int) -> Int {
+pub spec fn unpremultiplied(row: [u8], i: Int) -> Int {
   require row.size % 4 == 0, 0 <= i < row.size
   claim if row[alpha_of(i)] == 255 { result == row[i] }
 
