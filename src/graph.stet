@@ -144,7 +144,7 @@ fn Operation.flattened(self) -> Operation {
 }
 
 pub type Graph { internal readonly nodes: List<Node> }
-  claim is_graph(@nodes)
+  claim is_graph(@nodes) and every node in @nodes { node.operation is not :output(_) }
 
 pub fn Graph.new() -> Graph { Graph { nodes: [] } }
 
@@ -199,15 +199,22 @@ DifferentSizes is Shown {
 }
 
 fn Graph.add(edit self, width: Width, height: Height, operation: Operation) -> Stage {
-  proved require operation.gives(width, height)
+  proved require operation.gives(width, height), operation is not :output(_)
   claim @has_added(old self, result, operation)
 
-  if not operation.inputs().all(input => has_picture(@nodes, input)) {
+  add_node(edit @nodes, width, height, operation)
+}
+
+fn add_node(edit nodes: List<Node>, width: Width, height: Height, operation: Operation) -> Stage {
+  proved require is_graph(nodes), operation.gives(width, height)
+  claim is_graph(nodes) and nodes == old nodes + [Node { stage: result, operation }]
+
+  if not operation.inputs().all(input => has_picture(nodes, input)) {
     panic("the stage is from another graph")
   }
 
-  stage = Stage { number: @nodes.size, width, height }
-  @nodes.push(Node { stage, operation })
+  stage = Stage { number: nodes.size, width, height }
+  nodes.push(Node { stage, operation })
   stage
 }
 
@@ -215,11 +222,29 @@ spec fn Graph.has_added(self, before: Graph, stage: Stage, operation: Operation)
   @nodes == before.nodes + [Node { stage, operation }]
 }
 
+// Each of the outputs has one node, and nothing else is an output.
+pub spec fn has_outputs(nodes: [Node], outputs: [Stage]) -> Bool {
+  (every output in outputs { nodes.any(node => node.operation == :output(output)) })
+    and every number, node in nodes {
+      if node.operation is :output(output) {
+        outputs.has(output)
+          and every earlier in 0..number { nodes[earlier].operation != node.operation }
+      }
+    }
+}
+
 // Returns the graph's nodes, followed by one for each of the outputs.
 pub fn nodes_with_outputs(take graph: Graph, outputs: [Stage]) -> List<Node> {
   claim is_graph(result) and graph.nodes.is_prefix_of(result)
-  claim every output in outputs { result.any(node => node.operation == :output(output)) }
+  claim has_outputs(result, outputs)
 
-  for output in Set.of(outputs) { _ = graph.add(output.width, output.height, :output(output)) }
-  take graph.nodes
+  var nodes = take graph.nodes
+  distinct = Set.of(outputs).keys()
+  for at, output in distinct {
+    invariant has_outputs(nodes, distinct[..at])
+
+    _ = add_node(edit nodes, output.width, output.height, :output(output))
+  }
+
+  nodes
 }

@@ -3,7 +3,9 @@
 part proofs/plan
 
 import ./crop { is_cut, reach }
-import ./graph { Graph, Node, Stage, flattened, is_flattened, is_graph, nodes_with_outputs }
+import ./graph {
+  Graph, Node, Stage, flattened, has_outputs, is_flattened, is_graph, nodes_with_outputs,
+}
 import ./layout { Layout, strip_bytes }
 import ./link { Link }
 import ./refusal { Refusal }
@@ -25,11 +27,8 @@ pub type Plan {
 pub fn Plan.new(graph: Graph, outputs: [Stage]) -> Plan fails Refusal {
   claim if succeeds { lay_out(flattened(result.nodes)) == result.layout }
 
-  // Every output is planned, and each stage that's run does what the graph says.
-  claim if succeeds {
-    every output in outputs { result.nodes.any(node => node.operation == :output(output)) }
-  }
-
+  // Just these outputs are planned, once each, and each stage that's run does what the graph says.
+  claim if succeeds { has_outputs(result.nodes, outputs) }
   claim if succeeds {
     graph.nodes.size <= result.nodes.size and every number, node in graph.nodes {
       result.heights[number] == 0 or result.nodes[number] == node
