@@ -4,7 +4,7 @@ part proofs/plan
 
 import ./crop { is_cut, reach }
 import ./graph {
-  Graph, Node, Stage, flattened, has_outputs, is_flattened, is_graph, nodes_with_outputs,
+  Graph, Node, Operation, Stage, flattened, has_outputs, is_flattened, is_graph, nodes_with_outputs,
 }
 import ./layout { Layout, strip_bytes }
 import ./link { Link }
@@ -64,9 +64,38 @@ fn lay_out(nodes: [Node]) -> Layout fails Refusal {
 // A taller picture takes no more memory.
 pub proof fn bytes_ignore_heights(graph: Graph, outputs: [Stage], other: Graph, others: [Stage]) {
   claim if Plan.new(graph, outputs) returns short and Plan.new(other, others) returns tall {
-    if flattened(short.nodes) == flattened(tall.nodes) {
+    if differ_only_in_height(short.nodes, tall.nodes) {
       short.bytes == tall.bytes and short.layout == tall.layout
     }
+  }
+
+  if Plan.new(graph, outputs) returns short and Plan.new(other, others) returns tall {
+    if differ_only_in_height(short.nodes, tall.nodes) { flatten_alike(short.nodes, tall.nodes) }
+  }
+}
+
+// This doesn't use `flattened`, so that a height which that left in would fail the proof.
+spec fn differ_only_in_height(nodes: [Node], others: [Node]) -> Bool {
+  nodes.size == others.size and every number, node in nodes {
+    other = others[number]
+    node.stage.width == other.stage.width and does_the_same(node.operation, other.operation)
+  }
+}
+
+spec fn does_the_same(operation: Operation, other: Operation) -> Bool {
+  match (operation, other) {
+    (:source, :source) => true
+    (:blur(input, amount), :blur(twin, twin_amount))
+      | (:thicken(input, amount), :thicken(twin, twin_amount)) =>
+        input.number == twin.number and amount == twin_amount
+    (:reduce(input, factor), :reduce(twin, twin_factor)) =>
+      input.number == twin.number and factor == twin_factor
+    (:overlay(top, bottom, opacity), :overlay(twin_top, twin_bottom, twin_opacity)) => top.number
+        == twin_top.number
+      and bottom.number == twin_bottom.number
+      and opacity == twin_opacity
+    (:output(input), :output(twin)) => input.number == twin.number
+    else => false
   }
 }
 

@@ -43,3 +43,10 @@ proof fn suits_any_height(layout: Layout, flat: [Node], nodes: [Node]) {
     strip_bytes(flat, timings, crops) == strip_bytes(nodes, timings, crops)
   }
 }
+
+proof fn flatten_alike(nodes: List<Node>, others: List<Node>) {
+  require is_graph(nodes), is_graph(others), differ_only_in_height(nodes, others)
+  claim flattened(nodes) == flattened(others)
+
+  prove every number in 0..nodes.size { flattened(nodes)[number] == flattened(others)[number] }
+}
