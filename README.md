@@ -108,6 +108,7 @@ The proofs are of the real code, for any graph, any pictures and any number of s
   and a batch's queues never overflow.
 - Each source's rows are asked for from top to bottom, and each output's are delivered that way.
   None is left out, or repeated once it has gone through. Each strip makes each filter's row once.
+- A new pipeline starts at the top of each picture.
 - Only the outputs that you list are delivered, and one that's listed twice is delivered once.
 - The strips' own columns cover each row exactly once, and they overlap by the filters' reach.
 - When `run` succeeds or `status` says `:done`, every output has been delivered in full.

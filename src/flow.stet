@@ -52,7 +52,7 @@ spec fn has_delivered(delivered: [Picture], nodes: [Node], wholes: Wholes) -> Bo
 }
 
 pub fn Flow.new(plan: Plan) -> Flow {
-  claim result.plan == plan
+  claim result.plan == plan and result.is_at_top()
 
   layout = plan.layout
   sources = List.filled_by(plan.nodes.size, number => {
@@ -87,6 +87,12 @@ spec fn sources_size(sources: [Source]) -> Int {
 
 // The rows of each source that have been accepted.
 pub spec fn Flow.supplied(self) -> [Picture] { @sources.map(source => source.ring.picture) }
+
+// No row has come in or gone out.
+pub spec fn Flow.is_at_top(self) -> Bool {
+  (every picture in @supplied() { picture.is_empty() })
+    and every picture in @delivered { picture.is_empty() }
+}
 
 // Every row of every stage is really there: in each strip's ring, if it's a filter's.
 pub spec fn Flow.has_made_all(self) -> Bool {

@@ -43,7 +43,7 @@ pub fn Pipeline.new(plan: Plan, budget: Int) -> Pipeline fails Refusal {
     result.flow.buffer_bytes() + plan.layout.record_bytes == plan.bytes
   }
 
-  claim if succeeds { result.flow.plan == plan }
+  claim if succeeds { result.flow.plan == plan and result.flow.is_at_top() }
 
   if plan.bytes > budget { fail :over_budget(OverBudget { needed: plan.bytes, budget }) }
   var flow = Flow.new(plan)
@@ -120,6 +120,7 @@ pub fn Pipeline.pull(edit self, output: Stage, edit row: [u8]) fails BadRow {
   claim terminates
   claim never panics
   claim if fails { self == old self }
+  claim @flow.supplied() == (old @flow).supplied()
   claim succeeds
     == ((old self).status() is :ready(ready, _)
       and ready == output
