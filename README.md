@@ -52,7 +52,8 @@ alone. A window can be at most 2^24 rows tall, which is what its 32-bit sums can
 ## Planning and running
 `Plan.new` allocates no pixels. `plan.ring_rows(stage)` is how many rows a stage remembers, and
 `plan.bytes` is the size of all the rings and the filters' working buffers, which is what the budget
-limits. It's the same on every machine. Bookkeeping adds under 1 KB for each stage and strip.
+limits. It's the same on every machine. Bookkeeping adds under 1 KB for each stage, each output and
+each strip.
 
 A wide graph with enough work in it is cut into 4 to 32 upright strips, and `run` shares those among
 the cores. Your `read` and `write` are still called one at a time, on your own thread. `push` and
@@ -82,9 +83,11 @@ pixels a second. The six stages use four cores, and the others one.
 |-|-|-|-|-|-|-|-|
 | 1,300 | 590 | 1,150 | 400 | 5,400 | 3,500 | 2,600 | 700 |
 
-A blur's time doesn't grow with its radius, apart from two steps to wider arithmetic, at 25 and at
-1,448. Thickening's grows with the square root of its radius. Thickening and overlays pass over the
-clear parts of a picture, so line art is quicker than this.
+A blur's time goes with the picture's size plus a margin of `radius` on each side, and has two steps
+to wider arithmetic, at radii of 25 and 1,448. Thickening's grows with the square root of its
+radius. Thickening and overlays pass over the clear parts of a picture, so line art is quicker than
+this. Planning and taking turns grow with the square of the number of stages, which takes seconds
+at 40,000.
 
 ## What's proved and what's tested
 The proofs are of the real code, for any graph, any pictures and any number of strips.
@@ -153,6 +156,7 @@ a row that it doesn't hold, though it's proved that no read fails it.
 - That graphs with consistent speeds are accepted, and that none needs more bytes than it did in the
   first version.
 - That no ring has a row to spare unless there are strips.
-- That a pipeline allocates little more than its plan says, and `run` no buffer. The runtime may
-  start threads for it.
+- That a pipeline allocates little more than its plan says, that the 184 bytes are all that a stage
+  adds to a strip besides its buffers, and that `run` allocates no buffer. The runtime may start
+  threads for it.
 - What a refusal says, such as which pixel was at fault.

@@ -23,7 +23,7 @@ pub type Plan {
   claim @bytes == @layout.bytes and @layout.suits(@nodes)
   claim is_graph(@nodes) and has_heights(@nodes, @layout.timetable.timings, @heights)
 
-// Plans the stages that the outputs depend on. The others get no memory, and are never run.
+// Plans the stages that the outputs depend on. The others get no buffers, and are never run.
 pub fn Plan.new(graph: Graph, outputs: [Stage]) -> Plan fails Refusal {
   claim if succeeds { lay_out(flattened(result.nodes)) == result.layout }
 
