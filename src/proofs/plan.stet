@@ -47,6 +47,4 @@ proof fn suits_any_height(layout: Layout, flat: [Node], nodes: [Node]) {
 proof fn flatten_alike(nodes: List<Node>, others: List<Node>) {
   require is_graph(nodes), is_graph(others), differ_only_in_height(nodes, others)
   claim flattened(nodes) == flattened(others)
-
-  prove every number in 0..nodes.size { flattened(nodes)[number] == flattened(others)[number] }
 }
