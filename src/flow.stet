@@ -305,6 +305,7 @@ pub fn Flow.carry_on(edit self, make_rows: fn(edit Strips, Batch, [Source])) {
 
   while @batch.reads.waiting().is_empty() {
     invariant @batch.turns_left() <= (old @batch).turns_left()
+    invariant @strips.follow(@batch, @sources)
     decreases @batch.schedule.rows_left()
 
     if not @batch.filters.waiting().is_empty() {
