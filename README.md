@@ -49,6 +49,12 @@ products round to the nearest, and halves up.
 Each returns a `Stage`, which has its `width`, `height` and `row_bytes()`, and belongs to that graph
 alone. A window can be at most 2^24 rows tall, which is what its 32-bit sums can hold.
 
+**Two mistakes are yours to avoid:**
+- **A stage from another graph** panics, unless this graph has a stage with the same number and size.
+  Then it's taken for that one, and the picture is wrong with no warning.
+- **`unpremultiply` on a color above its alpha,** such as (200, 0, 0, 100), panics with the row partly
+  converted. If the alpha is 0, the pixel is left as it is. A pipeline's rows never have such a color.
+
 ## Planning and running
 `Plan.new` allocates no pixels. `plan.ring_rows(stage)` is how many rows a stage remembers, and
 `plan.bytes` is the size of all the rings and the filters' working buffers, which is what the budget
