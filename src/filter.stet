@@ -1,7 +1,7 @@
 // Connects each operation to the code that makes its rows, and to the memory that this needs.
 
 import ./blur
-import ./crop { Crop }
+import ./slat { Slat }
 import ./exact { Picture, Sheet, is_blank, is_filtered, is_premultiplied }
 import ./graph { Operation, RowBytes, Stage, is_reduced }
 import ./link { Radius, Window }
@@ -181,7 +181,7 @@ internal fn Workspace.make_row(
 }
 
 // Where a strip's filters find their rows. Each stage has a ring in just one of the two lists.
-pub data Inputs { sources: [Source], filters: [Ring], crops: [Crop] }
+pub data Inputs { sources: [Source], filters: [Ring], slats: [Slat] }
 
 pub spec fn Inputs.ring_of(self, number: Int) -> Ring {
   require 0 <= number < min(@sources.size, @filters.size)
@@ -203,40 +203,40 @@ pub spec fn Inputs.serve(self, operation: Operation, y: Int, row_bytes: Int) -> 
 pub spec fn Inputs.feed(self, input: Stage, window: Window, y: Int, row_bytes: Int) -> Bool {
   @have_window(input, window, y)
     and row_bytes % 4 == 0
-    and is_reduced(@crops[input.number].size / 4, window.step, row_bytes / 4)
+    and is_reduced(@slats[input.number].size / 4, window.step, row_bytes / 4)
 }
 
 spec fn Inputs.have_window(self, input: Stage, window: Window, y: Int) -> Bool {
   number = input.number
-  if number >= min(@sources.size, min(@filters.size, @crops.size)) { return false }
-  (ring, crop) = (@ring_of(number), @crops[number])
+  if number >= min(@sources.size, min(@filters.size, @slats.size)) { return false }
+  (ring, slat) = (@ring_of(number), @slats[number])
   0 <= y * window.step < input.height
     and window.is_in_ring(y, ring.height, ring.written, input.height)
     and not ring.is_spoiled
-    and crop.size % 4 == 0
-    and crop.size > 0
-    and @start_of(number) + crop.size <= ring.row_bytes
+    and slat.size % 4 == 0
+    and slat.size > 0
+    and @start_of(number) + slat.size <= ring.row_bytes
     and @sheet(input).is_premultiplied()
 }
 
 // A source's ring has whole rows, and a filter's has just the strip's columns.
 pub spec fn Inputs.start_of(self, number: Int) -> Int {
-  require 0 <= number < min(@sources.size, @crops.size)
+  require 0 <= number < min(@sources.size, @slats.size)
 
-  if @sources[number].ring.height > 0 { @crops[number].start } else { 0 }
+  if @sources[number].ring.height > 0 { @slats[number].start } else { 0 }
 }
 
 // A stage's picture, as this strip sees it.
 pub spec fn Inputs.sheet(self, stage: Stage) -> Sheet {
   number = stage.number
-  if number >= min(@sources.size, min(@filters.size, @crops.size)) {
+  if number >= min(@sources.size, min(@filters.size, @slats.size)) {
     return Sheet { picture: [], start: 0, width: 0, height: 0 }
   }
 
   Sheet {
     picture: @ring_of(number).picture,
     start: @start_of(number),
-    width: @crops[number].size / 4,
+    width: @slats[number].size / 4,
     height: stage.height,
   }
 }
@@ -262,7 +262,7 @@ fn Inputs.of(self, stage: Stage, operation: Operation, y: Size) -> Band {
     y * window.step + window.below + 1,
     stage.height,
   )
-  claim result.row_bytes == @crops[stage.number].size and result.sheet() == @sheet(stage)
+  claim result.row_bytes == @slats[stage.number].size and result.sheet() == @sheet(stage)
 
   span: ProofOnly<Span> = proof_only(
     Span {
@@ -272,12 +272,12 @@ fn Inputs.of(self, stage: Stage, operation: Operation, y: Size) -> Band {
     }
   )
 
-  crop = @crops[stage.number]
+  slat = @slats[stage.number]
   source = @sources[stage.number].ring
   if source.height > 0 {
-    source.band(crop.start, crop.size, span)
+    source.band(slat.start, slat.size, span)
   } else {
-    @filters[stage.number].band(0, crop.size, span)
+    @filters[stage.number].band(0, slat.size, span)
   }
 }
 

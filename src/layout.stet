@@ -1,7 +1,7 @@
 // Decides whether a graph is cut into strips for several cores, and counts the bytes that it needs.
 
 import ./blur
-import ./crop { Crop, Page, is_cut }
+import ./slat { Slat, Page, is_cut }
 import ./filter { workspace_bytes }
 import ./graph { Node, Operation, is_graph }
 import ./pace { Period }
@@ -14,8 +14,8 @@ import ./wiring { has_links, is_timed }
 pub type Layout {
   pub readonly timetable: Timetable,
   pub readonly batch_ticks: Period,
-  // Each strip has a crop of each stage.
-  pub readonly strips: List<List<Crop>>,
+  // Each strip has a slat of each stage.
+  pub readonly strips: List<List<Slat>>,
   // A row that passes between the caller and several strips goes through a buffer of this size.
   pub readonly transit_bytes: Size,
   // What the strips after the first take to keep track of their stages. It's counted so that a
@@ -24,7 +24,7 @@ pub type Layout {
   pub readonly bytes: Int,
 }
 
-// A crop, a ring and a workspace, without their buffers. plan.tests checks it against the heap.
+// A slat, a ring and a workspace, without their buffers. plan.tests checks it against the heap.
 const record_size = 184
 
 // Cores have to wait for each other after every batch. Taller ones than this were no faster.
@@ -38,7 +38,7 @@ internal fn Layout.new(nodes: [Node], timetable: Timetable) -> Layout fails Refu
     result.suits(nodes) and only_grew(result.timetable.timings, timetable.timings)
   }
 
-  alone = Layout.of(nodes, timetable, 1, [crop.whole(nodes)], 0)
+  alone = Layout.of(nodes, timetable, 1, [slat.whole(nodes)], 0)
   page = Page.of(nodes, timetable.timings) else return alone
   if not is_worth_sharing(nodes, timetable.timings, page) { return alone }
   strips = page.cut(strip_count(page), nodes, timetable.timings) else return alone
@@ -56,7 +56,7 @@ internal fn Layout.in_batches(
   nodes: [Node],
   timetable: Timetable,
   ticks: Period,
-  strips: [List<Crop>],
+  strips: [List<Slat>],
 ) -> Layout fails Refusal {
   proved require is_cut(nodes, timetable.timings, strips), has_links(nodes, timetable.links)
   claim if succeeds {
@@ -82,7 +82,7 @@ fn Layout.of(
   nodes: [Node],
   take timetable: Timetable,
   batch_ticks: Period,
-  take strips: List<List<Crop>>,
+  take strips: List<List<Slat>>,
   transit_bytes: Size,
 ) -> Layout fails Refusal {
   proved require is_timed(nodes, timetable.timings, batch_ticks),
@@ -95,10 +95,10 @@ fn Layout.of(
   var bytes = transit_bytes + record_bytes
   bytes = countable(i128(bytes) + count_source_bytes(nodes, timings, strips.size > 1))
   spec shared_bytes = bytes
-  for at, crops in strips {
+  for at, slats in strips {
     invariant bytes == shared_bytes + strips[..at].sum(each => strip_bytes(nodes, timings, each))
 
-    bytes = countable(i128(bytes) + count_strip_bytes(nodes, timings, crops))
+    bytes = countable(i128(bytes) + count_strip_bytes(nodes, timings, slats))
   }
 
   Layout { timetable, batch_ticks, strips, transit_bytes, record_bytes, bytes }
@@ -128,7 +128,7 @@ spec fn Layout.adds_up(self, nodes: [Node]) -> Bool {
       == @transit_bytes
         + @record_bytes
         + sources_bytes(nodes, @timetable.timings, @strips.size > 1)
-        + @strips.sum(crops => strip_bytes(nodes, @timetable.timings, crops))
+        + @strips.sum(slats => strip_bytes(nodes, @timetable.timings, slats))
 }
 
 // A source has one ring that all the strips read, and a filter has one in each strip.
@@ -147,10 +147,10 @@ pub spec fn sources_bytes(nodes: [Node], timings: [Timing], is_shared: Bool) -> 
   )
 }
 
-pub spec fn strip_bytes(nodes: [Node], timings: [Timing], crops: [Crop]) -> Int {
-  range_list(0, min(nodes.size, min(timings.size, crops.size))).sum(
-    number => filter_rows(nodes[number], timings[number]) * crops[number].size
-      + workspace_bytes(nodes[number].operation, crops[number].size)
+pub spec fn strip_bytes(nodes: [Node], timings: [Timing], slats: [Slat]) -> Int {
+  range_list(0, min(nodes.size, min(timings.size, slats.size))).sum(
+    number => filter_rows(nodes[number], timings[number]) * slats[number].size
+      + workspace_bytes(nodes[number].operation, slats[number].size)
   )
 }
 
@@ -167,13 +167,13 @@ fn count_source_bytes(nodes: [Node], timings: [Timing], is_shared: Bool) -> Int 
   total
 }
 
-fn count_strip_bytes(nodes: [Node], timings: [Timing], crops: [Crop]) -> Int fails Refusal {
-  require timings.size == nodes.size, crops.size == nodes.size
-  claim if succeeds { result == strip_bytes(nodes, timings, crops) }
+fn count_strip_bytes(nodes: [Node], timings: [Timing], slats: [Slat]) -> Int fails Refusal {
+  require timings.size == nodes.size, slats.size == nodes.size
+  claim if succeeds { result == strip_bytes(nodes, timings, slats) }
 
   var total = 0
   for number, node in nodes {
-    (rows, size) = (i128(filter_rows(node, timings[number])), crops[number].size)
+    (rows, size) = (i128(filter_rows(node, timings[number])), slats[number].size)
     total = countable(rows * size + workspace_bytes(node.operation, size) + total)
   }
 

@@ -2,7 +2,7 @@
 
 part proofs/plan
 
-import ./crop { is_cut, reach }
+import ./slat { is_cut, reach }
 import ./graph {
   Graph, Node, Operation, Stage, flattened, has_outputs, is_flattened, is_graph, nodes_with_outputs,
 }

@@ -1,6 +1,6 @@
 import random { Rng }
 import sim
-import ./crop { Page }
+import ./slat { Page }
 import ./pipeline { Pipeline }
 
 test "a source that goes straight out needs one row" {

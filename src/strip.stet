@@ -5,7 +5,7 @@ part proofs/seams, proofs/strip
 
 import ./batch { Batch, Turn, is_next, turns_of }
 import ./block { block_bytes }
-import ./crop { Crop, is_cut, is_strip, owns_each_column_once, reach }
+import ./slat { Slat, is_cut, is_strip, owns_each_column_once, reach }
 import ./exact { Sheet, Wholes, is_premultiplied }
 import ./filter { Inputs, Task, Workspace }
 import ./graph { Node, Operation, Stage, is_reduced }
@@ -15,10 +15,10 @@ import ./ring { Ring }
 import ./source { Source }
 import ./timetable { Timing }
 
-pub type Strips { places: List<Box<Strip>?>, pub readonly cuts: ProofOnly<List<List<Crop>>> }
+pub type Strips { places: List<Box<Strip>?>, pub readonly cuts: ProofOnly<List<List<Slat>>> }
   claim @cuts.size >= 1 and @places.size == if @cuts.size == 1 { 1 } else { @cuts.size * spacing }
-  claim every number, crops in @cuts {
-    @places[number * spacing] is some(strip) and strip.crops == crops
+  claim every number, slats in @cuts {
+    @places[number * spacing] is some(strip) and strip.slats == slats
   }
 
 // A parallel loop gives each core the same part of its list every time, but only if the passes are
@@ -30,13 +30,13 @@ internal fn Strips.new(nodes: [Node], layout: Layout) -> Strips {
   spec timings = layout.timetable.timings
   proved require layout.suits(nodes)
   claim result.are_unused(nodes, timings) and result.cuts == layout.strips
-  claim result.size() == layout.strips.sum(crops => strip_bytes(nodes, timings, crops))
+  claim result.size() == layout.strips.sum(slats => strip_bytes(nodes, timings, slats))
 
   var places = List<Box<Strip>?>()
-  for at, crops in layout.strips {
+  for at, slats in layout.strips {
     invariant places.size == if layout.strips.size == 1 { at } else { at * spacing }
     invariant every done in 0..at {
-      places[done * spacing] is some(strip) and strip.crops == layout.strips[done]
+      places[done * spacing] is some(strip) and strip.slats == layout.strips[done]
     }
 
     invariant places.sum(size_of)
@@ -45,7 +45,7 @@ internal fn Strips.new(nodes: [Node], layout: Layout) -> Strips {
       if place is some(strip) { strip.suits(nodes, timings) and strip.is_unused() }
     }
 
-    places.push(Box.of(Strip.new(nodes, layout.timetable.timings, crops)))
+    places.push(Box.of(Strip.new(nodes, layout.timetable.timings, slats)))
     if layout.strips.size > 1 { places.grow_by(spacing - 1, none) }
   }
 
@@ -95,7 +95,7 @@ spec fn has_caught_up(
 ) -> Bool {
   size_of(place) == size_of(before)
     and if place is some(strip) {
-      strip.follows(batch, sources, []) and before is some(was) and was.crops == strip.crops
+      strip.follows(batch, sources, []) and before is some(was) and was.slats == strip.slats
     } else {
       before is none
     }
@@ -161,19 +161,19 @@ pub spec fn Strips.have_row(self, stage: Stage, y: Int) -> Bool {
 spec fn Strips.has_piece(self, number: Int, stage: Stage, y: Int) -> Bool {
   0 <= number < @cuts.size
     and @places[number * spacing] is some(strip)
-    and stage.number < min(strip.crops.size, strip.rings.size)
+    and stage.number < min(strip.slats.size, strip.rings.size)
     and strip.rings[stage.number].keeps(y)
-    and strip.rings[stage.number].row_bytes == strip.crops[stage.number].size
-    and strip.crops[stage.number].has_margins(0, stage.row_bytes())
+    and strip.rings[stage.number].row_bytes == strip.slats[stage.number].size
+    and strip.slats[stage.number].has_margins(0, stage.row_bytes())
 }
 
 // The row has this strip's own columns, in their place.
 spec fn Strips.has_joined(self, row: [u8], number: Int, stage: Stage, y: Int) -> Bool {
   if not @has_piece(number, stage, y) or row.size != stage.row_bytes() { return false }
   strip = @places[number * spacing] else never
-  crop = strip.crops[stage.number]
-  every i in crop.own_start..crop.own_start + crop.own_size {
-    row[i] == strip.rings[stage.number].picture[y][i - crop.start]
+  slat = strip.slats[stage.number]
+  every i in slat.own_start..slat.own_start + slat.own_size {
+    row[i] == strip.rings[stage.number].picture[y][i - slat.start]
   }
 }
 
@@ -292,32 +292,32 @@ fn Strips.piece(self, number: Size, stage: Stage, y: Size) -> [u8] {
   claim @is_piece(result, number, stage, y)
 
   strip = @places[number * spacing] else panic("each run of places starts with a strip")
-  crop = strip.crops[stage.number]
-  strip.rings[stage.number].row(y)[crop.own_start - crop.start..][..crop.own_size]
+  slat = strip.slats[stage.number]
+  strip.rings[stage.number].row(y)[slat.own_start - slat.start..][..slat.own_size]
 }
 
 spec fn Strips.is_piece(self, piece: [u8], number: Int, stage: Stage, y: Int) -> Bool {
   if not @has_piece(number, stage, y) { return false }
   strip = @places[number * spacing] else never
-  crop = strip.crops[stage.number]
-  piece == strip.rings[stage.number].picture[y][crop.own_start - crop.start..][..crop.own_size]
+  slat = strip.slats[stage.number]
+  piece == strip.rings[stage.number].picture[y][slat.own_start - slat.start..][..slat.own_size]
 }
 
-type Strip { crops: List<Crop>, rings: List<Ring>, workspaces: List<Workspace> }
+type Strip { slats: List<Slat>, rings: List<Ring>, workspaces: List<Workspace> }
 
-fn Strip.new(nodes: [Node], timings: [Timing], crops: [Crop]) -> Strip {
-  require timings.size == nodes.size, crops.size == nodes.size
-  proved require is_strip(nodes, timings, crops)
-  claim result.size() == strip_bytes(nodes, timings, crops)
-  claim result.suits(nodes, timings) and result.is_unused() and result.crops == crops
+fn Strip.new(nodes: [Node], timings: [Timing], slats: [Slat]) -> Strip {
+  require timings.size == nodes.size, slats.size == nodes.size
+  proved require is_strip(nodes, timings, slats)
+  claim result.size() == strip_bytes(nodes, timings, slats)
+  claim result.suits(nodes, timings) and result.is_unused() and result.slats == slats
 
   rings = List.filled_by(
     nodes.size,
-    number => Ring.new(filter_rows(nodes[number], timings[number]), crops[number].size),
+    number => Ring.new(filter_rows(nodes[number], timings[number]), slats[number].size),
   )
   workspaces =
-    List.filled_by(nodes.size, number => Workspace.new(nodes[number].operation, crops[number].size))
-  Strip { crops, rings, workspaces }
+    List.filled_by(nodes.size, number => Workspace.new(nodes[number].operation, slats[number].size))
+  Strip { slats, rings, workspaces }
 }
 
 spec fn Strip.size(self) -> Int {
@@ -326,14 +326,14 @@ spec fn Strip.size(self) -> Int {
 }
 
 spec fn Strip.suits(self, nodes: [Node], timings: [Timing]) -> Bool {
-  is_strip(nodes, timings, @crops)
+  is_strip(nodes, timings, @slats)
     and @rings.size == nodes.size
     and @workspaces.size == nodes.size
     and every number, ring in @rings {
       ring.height == filter_rows(nodes[number], timings[number])
-        and ring.row_bytes == @crops[number].size
+        and ring.row_bytes == @slats[number].size
         and not ring.is_spoiled
-        and @workspaces[number].suits(nodes[number].operation, @crops[number].size)
+        and @workspaces[number].suits(nodes[number].operation, @slats[number].size)
         and every row in ring.picture { is_premultiplied(row) }
     }
 }
@@ -383,26 +383,26 @@ spec fn Strip.inputs(self, number: Int, sources: [Source]) -> Inputs {
 
   // A proof's list may be longer than any that Inputs can hold.
   held = if sources.size <= Size.max_items() { sources } else { [] }
-  Inputs { sources: held, filters: @rings[..number], crops: @crops }
+  Inputs { sources: held, filters: @rings[..number], slats: @slats }
 }
 
 spec fn Strip.task(self, number: Int, operation: Operation, sources: [Source]) -> Task {
-  require 0 <= number < min(@rings.size, @crops.size), operation.is_filter()
+  require 0 <= number < min(@rings.size, @slats.size), operation.is_filter()
 
-  @inputs(number, sources).task(operation, @crops[number].size)
+  @inputs(number, sources).task(operation, @slats[number].size)
 }
 
 // Every row that this filter has made is just what its operation makes of the strip's inputs.
 spec fn Strip.has_made(self, number: Int, operation: Operation, sources: [Source]) -> Bool {
-  0 <= number < min(@rings.size, min(@crops.size, @workspaces.size))
+  0 <= number < min(@rings.size, min(@slats.size, @workspaces.size))
     and operation.is_filter()
     and @workspaces[number].has_made(@rings[number].picture, @task(number, operation, sources))
 }
 
 spec fn Strip.is_ready_for(self, turn: Turn, operation: Operation, sources: [Source]) -> Bool {
   @has_made(turn.stage, operation, sources)
-    and @rings[turn.stage].row_bytes == @crops[turn.stage].size
-    and @workspaces[turn.stage].suits(operation, @crops[turn.stage].size)
+    and @rings[turn.stage].row_bytes == @slats[turn.stage].size
+    and @workspaces[turn.stage].suits(operation, @slats[turn.stage].size)
     and not @rings[turn.stage].is_spoiled
     and @rings[turn.stage].height > 0
     and @rings[turn.stage].written == turn.y
@@ -413,7 +413,7 @@ inline fn Strip.make_row(edit self, turn: Turn, operation: Operation, sources: [
   proved require @is_ready_for(turn, operation, sources)
   claim never panics
   claim @has_made(turn.stage, operation, sources) and @size() == (old self).size()
-  claim @workspaces[turn.stage].suits(operation, @crops[turn.stage].size)
+  claim @workspaces[turn.stage].suits(operation, @slats[turn.stage].size)
   claim @rings.size == old @rings.size and has_new_row(@rings[turn.stage], (old @rings)[turn.stage])
   claim @workspaces.size == old @workspaces.size
   claim every number in 0..@rings.size {
@@ -424,10 +424,10 @@ inline fn Strip.make_row(edit self, turn: Turn, operation: Operation, sources: [
     number == turn.stage or @workspaces[number] == (old @workspaces)[number]
   }
 
-  crops = @crops[..]
+  slats = @slats[..]
   edit workspace = @workspaces[turn.stage]
   @rings.edit_item(turn.stage, (edit earlier, edit ring, edit _) => {
-    inputs = Inputs { sources, filters: earlier, crops }
+    inputs = Inputs { sources, filters: earlier, slats }
     write_row(edit ring, edit workspace, operation, inputs)
   })
 }

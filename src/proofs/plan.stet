@@ -39,8 +39,8 @@ proof fn suits_any_height(layout: Layout, flat: [Node], nodes: [Node]) {
 
   prove is_timed(nodes, timings, layout.batch_ticks)
   prove is_cut(nodes, timings, layout.strips)
-  prove every crops in layout.strips {
-    strip_bytes(flat, timings, crops) == strip_bytes(nodes, timings, crops)
+  prove every slats in layout.strips {
+    strip_bytes(flat, timings, slats) == strip_bytes(nodes, timings, slats)
   }
 }
 

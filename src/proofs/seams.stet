@@ -3,23 +3,23 @@
 
 part of strip
 
-// Pixel x of the crop is at least `pixels` from any edge that was cut.
-spec fn is_clean(crop: Crop, pixels: Int, width: Int, x: Int) -> Bool {
-  0 <= x < crop.size / 4
-    and (crop.start == 0 or x >= pixels)
-    and (crop.start + crop.size == 4 * width or x < crop.size / 4 - pixels)
+// Pixel x of the slat is at least `pixels` from any edge that was cut.
+spec fn is_clean(slat: Slat, pixels: Int, width: Int, x: Int) -> Bool {
+  0 <= x < slat.size / 4
+    and (slat.start == 0 or x >= pixels)
+    and (slat.start + slat.size == 4 * width or x < slat.size / 4 - pixels)
 }
 
 // The rows that the strip's sheet has so far are the whole one's, in each clean column.
-spec fn matches(sheet: Sheet, whole: Sheet, crop: Crop, pixels: Int) -> Bool {
-  sheet.width == crop.size / 4
+spec fn matches(sheet: Sheet, whole: Sheet, slat: Slat, pixels: Int) -> Bool {
+  sheet.width == slat.size / 4
     and sheet.height == whole.height
-    and crop.has_margins(0, 4 * whole.width)
+    and slat.has_margins(0, 4 * whole.width)
     and every x in 0..sheet.width {
       every y in 0..min(sheet.picture.size, sheet.height) {
         every k in 0..4 {
-          if is_clean(crop, pixels, whole.width, x) {
-            sheet.at(x, y, k) == whole.at(x + crop.start / 4, y, k)
+          if is_clean(slat, pixels, whole.width, x) {
+            sheet.at(x, y, k) == whole.at(x + slat.start / 4, y, k)
           }
         }
       }
@@ -30,7 +30,7 @@ spec fn Strip.sheet(self, stage: Stage, sources: [Source]) -> Sheet {
   @inputs(@rings.size, sources).sheet(stage)
 }
 
-spec fn has_clean_window(input: Crop, pixels: Int, width: Int, window: Window, x: Int) -> Bool {
+spec fn has_clean_window(input: Slat, pixels: Int, width: Int, window: Window, x: Int) -> Bool {
   (left, right) = (x * window.step - window.above, x * window.step + window.below + 1)
   0 <= x * window.step < input.size / 4
     and (input.start == 0 or left >= pixels)
@@ -39,8 +39,8 @@ spec fn has_clean_window(input: Crop, pixels: Int, width: Int, window: Window, x
 
 // The overlap covers the reach: a clean pixel's window is clean in its input.
 proof fn window_is_clean(
-  crop: Crop,
-  input: Crop,
+  slat: Slat,
+  input: Slat,
   pixels: Int,
   input_pixels: Int,
   width: Int,
@@ -48,22 +48,22 @@ proof fn window_is_clean(
   window: Window,
   x: Int,
 ) {
-  require is_clean(crop, pixels, width, x),
-    crop.is_made_from(input, window.step, width, input_width)
-  require crop.has_margins(0, 4 * width),
+  require is_clean(slat, pixels, width, x),
+    slat.is_made_from(input, window.step, width, input_width)
+  require slat.has_margins(0, 4 * width),
     input.has_margins(0, 4 * input_width),
     is_reduced(input_width, window.step, width)
   require input_pixels >= 0,
     pixels * window.step >= input_pixels + window.above,
     window.below == window.above + window.step - 1
   claim has_clean_window(input, input_pixels, input_width, window, x)
-  claim input.start / 4 == crop.start / 4 * window.step
+  claim input.start / 4 == slat.start / 4 * window.step
 }
 
 proof fn window_matches(
   sheet: Sheet,
   whole: Sheet,
-  crop: Crop,
+  slat: Slat,
   pixels: Int,
   window: Window,
   x: Int,
@@ -71,22 +71,22 @@ proof fn window_matches(
 ) {
   spec bottom = y * window.step + window.below + 1
 
-  require matches(sheet, whole, crop, pixels),
-    has_clean_window(crop, pixels, whole.width, window, x),
+  require matches(sheet, whole, slat, pixels),
+    has_clean_window(slat, pixels, whole.width, window, x),
     sheet.reaches(bottom),
     pixels >= 0
 
-  claim sheet.shares_window(whole, crop.start / 4, window, x, y)
+  claim sheet.shares_window(whole, slat.start / 4, window, x, y)
 
   prove every column in x * window.step - window.above..x * window.step + window.below + 1 {
     every row in y * window.step - window.above..bottom {
       every k in 0..4 {
-        sheet.at(column, row, k) == whole.at(column + crop.start / 4, row, k)
+        sheet.at(column, row, k) == whole.at(column + slat.start / 4, row, k)
       }
     }
   } by {
     (near_x, near_y) = (exact.within(column, sheet.width), exact.within(row, sheet.height))
-    prove is_clean(crop, pixels, whole.width, near_x)
+    prove is_clean(slat, pixels, whole.width, near_x)
   }
 }
 
@@ -103,11 +103,11 @@ spec fn Strip.matches_whole(
   wholes: Wholes,
   number: Int,
 ) -> Bool {
-  0 <= number < min(batch.nodes.size, @crops.size)
+  0 <= number < min(batch.nodes.size, @slats.size)
     and matches(
       @sheet(batch.nodes[number].stage, sources),
       wholes.sheet(batch.nodes[number].stage),
-      @crops[number],
+      @slats[number],
       reach(batch.nodes, number),
     )
 }
@@ -122,8 +122,8 @@ proof fn strip_matches(strip: Strip, batch: Batch, sources: [Source], wholes: Wh
 
   decreases number
 
-  (sheet, whole, crop) =
-    (strip.sheet(node.stage, sources), wholes.sheet(node.stage), strip.crops[number])
+  (sheet, whole, slat) =
+    (strip.sheet(node.stage, sources), wholes.sheet(node.stage), strip.slats[number])
   if node.operation.is_filter() {
     (first, last) = (node.operation.first_input(), node.operation.last_input())
     input_has_ring(batch, number, first)
@@ -135,8 +135,8 @@ proof fn strip_matches(strip: Strip, batch: Batch, sources: [Source], wholes: Wh
   prove every x in 0..sheet.width {
     every y in 0..min(sheet.picture.size, sheet.height) {
       every k in 0..4 {
-        if is_clean(crop, reach(batch.nodes, number), whole.width, x) {
-          sheet.at(x, y, k) == whole.at(x + crop.start / 4, y, k)
+        if is_clean(slat, reach(batch.nodes, number), whole.width, x) {
+          sheet.at(x, y, k) == whole.at(x + slat.start / 4, y, k)
         }
       }
     }
@@ -146,7 +146,7 @@ proof fn strip_matches(strip: Strip, batch: Batch, sources: [Source], wholes: Wh
     } else {
       prove sheet.picture.is_prefix_of(whole.picture)
       unfold sheet.at(x, y, k)
-      unfold whole.at(x + crop.start / 4, y, k)
+      unfold whole.at(x + slat.start / 4, y, k)
     }
   }
 }
@@ -179,14 +179,14 @@ proof fn pixel_matches(
   spec node = batch.nodes[number]
   spec operation = node.operation
   spec sheet = strip.sheet(node.stage, sources)
-  spec shift = strip.crops[number].start / 4
+  spec shift = strip.slats[number].start / 4
 
   require strip.can_compare(batch, sources, wholes),
     0 <= number < batch.nodes.size,
     operation.is_filter()
   require strip.matches_whole(batch, sources, wholes, operation.first_input().number),
     strip.matches_whole(batch, sources, wholes, operation.last_input().number)
-  require is_clean(strip.crops[number], reach(batch.nodes, number), node.stage.width, x),
+  require is_clean(strip.slats[number], reach(batch.nodes, number), node.stage.width, x),
     0 <= y < min(sheet.picture.size, sheet.height),
     0 <= k < 4
 
@@ -213,7 +213,7 @@ proof fn pixel_matches(
     k,
   )
   pixel_is_filtered(sheet, operation, task.first, task.last, x, y, k)
-  prove wholes.has_filtered(node) and strip.crops[number].has_margins(0, node.stage.row_bytes())
+  prove wholes.has_filtered(node) and strip.slats[number].has_margins(0, node.stage.row_bytes())
   pixel_is_filtered(
     wholes.sheet(node.stage),
     operation,
@@ -263,11 +263,11 @@ proof fn input_matches(
   require input == node.operation.first_input() or input == node.operation.last_input()
   require strip.matches_whole(batch, sources, wholes, input.number),
     sheet.reaches(y * window.step + window.below + 1)
-  require is_clean(strip.crops[number], reach(batch.nodes, number), node.stage.width, x)
+  require is_clean(strip.slats[number], reach(batch.nodes, number), node.stage.width, x)
 
   claim sheet.shares_window(
     wholes.sheet(input),
-    strip.crops[number].start / 4 * window.step,
+    strip.slats[number].start / 4 * window.step,
     window,
     x,
     y,
@@ -276,8 +276,8 @@ proof fn input_matches(
   input_has_ring(batch, number, input)
   (pixels, input_pixels) = (reach(batch.nodes, number), reach(batch.nodes, input.number))
   window_is_clean(
-    strip.crops[number],
-    strip.crops[input.number],
+    strip.slats[number],
+    strip.slats[input.number],
     pixels,
     input_pixels,
     node.stage.width,
@@ -285,7 +285,7 @@ proof fn input_matches(
     window,
     x,
   )
-  window_matches(sheet, wholes.sheet(input), strip.crops[input.number], input_pixels, window, x, y)
+  window_matches(sheet, wholes.sheet(input), strip.slats[input.number], input_pixels, window, x, y)
 }
 
 pub spec fn can_join(strips: Strips, batch: Batch, sources: [Source], stage: Stage) -> Bool {
@@ -359,18 +359,18 @@ proof fn pieces_match(
     prove is_ready(strips.places[(count - 1) * spacing], batch, sources)
       and strips.has_joined(row, count - 1, stage, y)
     strip_matches(strip, batch, sources, wholes, stage.number)
-    (sheet, whole, crop) =
-      (strip.sheet(stage, sources), wholes.sheet(stage), strip.crops[stage.number])
-    prove crop.has_margins(reach(batch.nodes, stage.number), stage.row_bytes())
+    (sheet, whole, slat) =
+      (strip.sheet(stage, sources), wholes.sheet(stage), strip.slats[stage.number])
+    prove slat.has_margins(reach(batch.nodes, stage.number), stage.row_bytes())
     prove sheet.picture == strip.rings[stage.number].picture and sheet.start == 0
-    prove every i in crop.own_start..crop.own_start + crop.own_size {
+    prove every i in slat.own_start..slat.own_start + slat.own_size {
       row[i] == wholes.pictures[stage.number][y][i]
     } by {
-      x = (i - crop.start) / 4
-      prove is_clean(crop, reach(batch.nodes, stage.number), stage.width, x)
-      prove sheet.at(x, y, i % 4) == whole.at(x + crop.start / 4, y, i % 4)
+      x = (i - slat.start) / 4
+      prove is_clean(slat, reach(batch.nodes, stage.number), stage.width, x)
+      prove sheet.at(x, y, i % 4) == whole.at(x + slat.start / 4, y, i % 4)
       unfold sheet.at(x, y, i % 4)
-      unfold whole.at(x + crop.start / 4, y, i % 4)
+      unfold whole.at(x + slat.start / 4, y, i % 4)
     }
   }
 }

@@ -54,7 +54,7 @@ proof fn finds_input(strip: Strip, batch: Batch, sources: [Source], left: [Turn]
   prove batch.nodes[input.number].operation is not :output(_)
   prove batch.nodes[input.number].operation.is_filter() or turns_of(left, input.number) == 0
   prove strip.inputs(turn.stage, sources).sheet(input).is_premultiplied()
-  prove strip.crops[turn.stage].lines_up(strip.crops[input.number], node, batch.nodes[input.number])
+  prove strip.slats[turn.stage].lines_up(strip.slats[input.number], node, batch.nodes[input.number])
 }
 
 // Each ring has the same rows as before, and perhaps some more.
@@ -75,7 +75,7 @@ proof fn stays_exact(
 ) {
   require before.has_made(number, operation, earlier),
     have_grown(sources, earlier),
-    strip.crops == before.crops
+    strip.slats == before.slats
   require strip.rings.size == before.rings.size, strip.workspaces.size == before.workspaces.size
   require every each, ring in strip.rings { before.rings[each].picture.is_prefix_of(ring.picture) }
   require strip.rings[number].picture == before.rings[number].picture,
@@ -127,8 +127,8 @@ pub proof fn start_following(strips: Strips, batch: Batch, sources: [Source]) {
       } by {
         input = node.operation.first_input()
         prove node.operation.reads(input.number)
-          and strip.crops[number].lines_up(
-            strip.crops[input.number],
+          and strip.slats[number].lines_up(
+            strip.slats[input.number],
             node,
             batch.nodes[input.number],
           )

@@ -6,7 +6,7 @@
 // Distances across are in the timetable's ticks. A reduction makes pixels as much wider as it makes
 // rows slower, so a stage's pixel is one period wide, and strips line up across all the stages.
 
-part proofs/crop
+part proofs/slat
 
 import ./graph { Node, RowBytes, Width, is_graph, is_reduced }
 import ./pace { Period }
@@ -15,13 +15,13 @@ import ./wiring { is_timed }
 
 // One stage's part of a strip. All four are in bytes, and `start` and `own_start` are within the
 // whole row.
-pub data Crop { start: Size, size: RowBytes, own_start: Size, own_size: Size }
+pub data Slat { start: Size, size: RowBytes, own_start: Size, own_size: Size }
 
 // The strips are a way to cut up every picture that has a ring.
-pub spec fn is_cut(nodes: [Node], timings: [Timing], strips: [List<Crop>]) -> Bool {
+pub spec fn is_cut(nodes: [Node], timings: [Timing], strips: [List<Slat>]) -> Bool {
   strips.size >= 1
     and timings.size == nodes.size
-    and (every crops in strips { is_strip(nodes, timings, crops) })
+    and (every slats in strips { is_strip(nodes, timings, slats) })
     and every number in 0..nodes.size {
       if timings[number].ring_rows > 0 {
         owns_each_column_once(strips, number, nodes[number].stage.row_bytes())
@@ -30,33 +30,33 @@ pub spec fn is_cut(nodes: [Node], timings: [Timing], strips: [List<Crop>]) -> Bo
 }
 
 // The strips' own columns run from one edge of the row to the other, with no gap or overlap.
-pub spec fn owns_each_column_once(strips: [List<Crop>], number: Int, row_bytes: Int) -> Bool {
-  require number >= 0, every crops in strips { number < crops.size }
+pub spec fn owns_each_column_once(strips: [List<Slat>], number: Int, row_bytes: Int) -> Bool {
+  require number >= 0, every slats in strips { number < slats.size }
 
   every at in 0..strips.size {
-    crop = strips[at][number]
-    (at > 0 or crop.own_start == 0)
-      and crop.own_start + crop.own_size
+    slat = strips[at][number]
+    (at > 0 or slat.own_start == 0)
+      and slat.own_start + slat.own_size
         == if at + 1 < strips.size { strips[at + 1][number].own_start } else { row_bytes }
   }
 }
 
-pub spec fn is_strip(nodes: [Node], timings: [Timing], crops: [Crop]) -> Bool {
-  timings.size == nodes.size and crops.size == nodes.size and every number in 0..nodes.size {
+pub spec fn is_strip(nodes: [Node], timings: [Timing], slats: [Slat]) -> Bool {
+  timings.size == nodes.size and slats.size == nodes.size and every number in 0..nodes.size {
     if timings[number].ring_rows > 0 {
-      crops[number].has_margins(reach(nodes, number), nodes[number].stage.row_bytes())
+      slats[number].has_margins(reach(nodes, number), nodes[number].stage.row_bytes())
         and every input in 0..number {
           if nodes[number].operation.is_filter() and nodes[number].operation.reads(input) {
-            crops[number].lines_up(crops[input], nodes[number], nodes[input])
+            slats[number].lines_up(slats[input], nodes[number], nodes[input])
           }
         }
     }
   }
 }
 
-// The crop is whole pixels of the row, and its own are at least `pixels` from any edge that was
+// The slat is whole pixels of the row, and its own are at least `pixels` from any edge that was
 // cut.
-pub spec fn Crop.has_margins(self, pixels: Int, row_bytes: Int) -> Bool {
+pub spec fn Slat.has_margins(self, pixels: Int, row_bytes: Int) -> Bool {
   (end, own_end) = (@start + @size, @own_start + @own_size)
   @start % 4 == 0
     and @size % 4 == 0
@@ -67,13 +67,13 @@ pub spec fn Crop.has_margins(self, pixels: Int, row_bytes: Int) -> Bool {
     and (end == row_bytes or own_end + 4 * pixels <= end)
 }
 
-// Filtering the input's crop, as if it were a whole picture, gives this one.
-pub spec fn Crop.lines_up(self, input: Crop, node: Node, input_node: Node) -> Bool {
+// Filtering the input's slat, as if it were a whole picture, gives this one.
+pub spec fn Slat.lines_up(self, input: Slat, node: Node, input_node: Node) -> Bool {
   @is_made_from(input, node.operation.window().step, node.stage.width, input_node.stage.width)
 }
 
 // Only the picture's own right edge may cut a reduction's block short.
-pub spec fn Crop.is_made_from(self, input: Crop, step: Int, width: Int, input_width: Int) -> Bool {
+pub spec fn Slat.is_made_from(self, input: Slat, step: Int, width: Int, input_width: Int) -> Bool {
   input.start == @start * step
     and is_reduced(input.size / 4, step, @size / 4)
     and (input.size == @size * step
@@ -98,16 +98,16 @@ pub spec fn reach(nodes: [Node], number: Int) -> Int {
   }
 }
 
-pub fn whole(nodes: [Node]) -> List<Crop> {
-  claim result.size == nodes.size and every number, crop in result {
-    crop.start == 0
-      and crop.own_start == 0
-      and crop.size == nodes[number].stage.row_bytes()
-      and crop.own_size == crop.size
+pub fn whole(nodes: [Node]) -> List<Slat> {
+  claim result.size == nodes.size and every number, slat in result {
+    slat.start == 0
+      and slat.own_start == 0
+      and slat.size == nodes[number].stage.row_bytes()
+      and slat.own_size == slat.size
   }
 
   nodes.map(node => {
-    Crop { start: 0, size: node.stage.row_bytes(), own_start: 0, own_size: node.stage.row_bytes() }
+    Slat { start: 0, size: node.stage.row_bytes(), own_start: 0, own_size: node.stage.row_bytes() }
   })
 }
 
@@ -208,8 +208,8 @@ fn common_multiple(first: Period, second: Period) -> Period? {
   try (first / common).checked_mul(second)
 }
 
-// Returns each strip's crop of each stage, or none if a strip would have no columns of its own.
-internal fn Page.cut(self, count: Size, nodes: [Node], timings: [Timing]) -> List<List<Crop>>? {
+// Returns each strip's slat of each stage, or none if a strip would have no columns of its own.
+internal fn Page.cut(self, count: Size, nodes: [Node], timings: [Timing]) -> List<List<Slat>>? {
   require count >= 1, timings.size == nodes.size
   proved require is_graph(nodes), is_timed(nodes, timings, 1), @measures(nodes, timings)
   claim if result is some(strips) { is_cut(nodes, timings, strips) }
@@ -242,7 +242,7 @@ spec fn Page.can_cut(self, left: Int, right: Int, is_last: Bool) -> Bool {
     and (is_last or right + @overlap <= @width)
 }
 
-// The crops of a strip whose own columns are between two cuts.
+// The slats of a strip whose own columns are between two cuts.
 fn Page.strip(
   self,
   left: Int,
@@ -250,38 +250,38 @@ fn Page.strip(
   is_last: Bool,
   nodes: [Node],
   timings: [Timing],
-) -> List<Crop> {
+) -> List<Slat> {
   proved require is_graph(nodes), is_timed(nodes, timings, 1), @measures(nodes, timings)
   proved require @can_cut(left, right, is_last)
   claim is_strip(nodes, timings, result)
-  claim every number, crop in result {
+  claim every number, slat in result {
     period = timings[number].period
     if timings[number].ring_rows > 0 {
-      crop.own_start == 4 * (left / period)
-        and crop.own_start + crop.own_size
+      slat.own_start == 4 * (left / period)
+        and slat.own_start + slat.own_size
           == if is_last { nodes[number].stage.row_bytes() } else { 4 * (right / period) }
     }
   }
 
-  crops = List.filled_by(nodes.size, number => {
+  slats = List.filled_by(nodes.size, number => {
     if timings[number].ring_rows <= 0 {
-      return Crop { start: 0, size: 0, own_start: 0, own_size: 0 }
+      return Slat { start: 0, size: 0, own_start: 0, own_size: 0 }
     }
 
-    @crop(left, right, is_last, timings[number].period, nodes[number].stage.width)
+    @slat(left, right, is_last, timings[number].period, nodes[number].stage.width)
   })
 
   prove every number in 0..nodes.size {
     every input in 0..number {
       if timings[number].ring_rows > 0 and nodes[number].operation.reads(input) {
-        crops[number].lines_up(crops[input], nodes[number], nodes[input])
+        slats[number].lines_up(slats[input], nodes[number], nodes[input])
       }
     }
   } by {
     if timings[number].ring_rows > 0 and nodes[number].operation.reads(input) {
-      crops_line_up(
-        crops[number],
-        crops[input],
+      slats_line_up(
+        slats[number],
+        slats[input],
         self,
         left,
         right,
@@ -294,10 +294,10 @@ fn Page.strip(
     }
   }
 
-  crops
+  slats
 }
 
-fn Page.crop(self, left: Int, right: Int, is_last: Bool, period: Period, width: Width) -> Crop {
+fn Page.slat(self, left: Int, right: Int, is_last: Bool, period: Period, width: Width) -> Slat {
   proved require @can_cut(left, right, is_last),
     @step % period == 0,
     @overlap >= 0,
@@ -314,7 +314,7 @@ fn Page.crop(self, left: Int, right: Int, is_last: Bool, period: Period, width: 
   (first, margin) = (left / period, @overlap / period)
   (own_end, end) = if is_last { (width, width) } else { (right / period, right / period + margin) }
   start = max(first - margin, 0)
-  Crop {
+  Slat {
     start: 4 * start,
     size: 4 * (end - start),
     own_start: 4 * first,
@@ -322,21 +322,21 @@ fn Page.crop(self, left: Int, right: Int, is_last: Bool, period: Period, width: 
   }
 }
 
-// Where a crop lies on the page.
+// Where a slat lies on the page.
 spec fn Page.spans(
   self,
-  crop: Crop,
+  slat: Slat,
   left: Int,
   right: Int,
   is_last: Bool,
   period: Int,
   width: Int,
 ) -> Bool {
-  (end, own_end) = (crop.start + crop.size, crop.own_start + crop.own_size)
-  crop.start % 4 == 0
-    and crop.size % 4 == 0
-    and crop.start * period == 4 * max(left - @overlap, 0)
-    and crop.own_start * period == 4 * left
+  (end, own_end) = (slat.start + slat.size, slat.own_start + slat.own_size)
+  slat.start % 4 == 0
+    and slat.size % 4 == 0
+    and slat.start * period == 4 * max(left - @overlap, 0)
+    and slat.own_start * period == 4 * left
     and if is_last {
       end == 4 * width and own_end == end
     } else {

@@ -1,6 +1,6 @@
 // The arithmetic that lets strips line up across stages with pixels of different widths.
 
-part of crop
+part of slat
 
 proof fn rounds_up_alike(pixels: Int, factor: Int, period: Int) {
   require pixels >= 0, factor > 0, period > 0
@@ -13,9 +13,9 @@ proof fn divides_multiples(divisor: Int, number: Int, multiple: Int) {
   claim multiple % divisor == 0
 }
 
-proof fn crops_line_up(
-  crop: Crop,
-  input: Crop,
+proof fn slats_line_up(
+  slat: Slat,
+  input: Slat,
   page: Page,
   left: Int,
   right: Int,
@@ -27,6 +27,6 @@ proof fn crops_line_up(
 ) {
   require step > 0, is_reduced(input_width, step, width)
   require page.spans(input, left, right, is_last, period, input_width)
-  require page.spans(crop, left, right, is_last, period * step, width)
-  claim crop.is_made_from(input, step, width, input_width)
+  require page.spans(slat, left, right, is_last, period * step, width)
+  claim slat.is_made_from(input, step, width, input_width)
 }
