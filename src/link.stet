@@ -7,18 +7,31 @@ pub type Step = Int where 1 <= it <= max_window_rows
 pub type Reach = Int where 0 <= it < max_window_rows
 pub type Radius = Int where 0 <= it < max_window_rows / 2
 pub type Factor = Step
+pub type Offset = Int where -(1 << 48) <= it <= 1 << 48
 
-// Row y of a stage is made from rows `y * step - above` to `y * step + below` of its input.
-pub data Window { step: Step = 1, above: Reach = 0, below: Reach = 0 }
-
-pub spec fn Window.covers(self, y: Int, input_y: Int) -> Bool {
-  y * @step - @above <= input_y <= y * @step + @below
+// Row y of a stage is made from rows `y * step - above` to `y * step + below` of its input, and
+// columns likewise. A crop or a placed piece moves that window `down` and to the `right`, perhaps
+// off the input altogether.
+pub data Window {
+  step: Step = 1,
+  above: Reach = 0,
+  below: Reach = 0,
+  down: Offset = 0,
+  right: Offset = 0,
 }
+
+// Row y's window is rows `top(y)..bottom(y)`.
+pub spec fn Window.top(self, y: Int) -> Int { y * @step + @down - @above }
+pub spec fn Window.bottom(self, y: Int) -> Int { y * @step + @down + @below + 1 }
+
+pub spec fn Window.covers(self, y: Int, input_y: Int) -> Bool { @top(y) <= input_y < @bottom(y) }
 
 // Whether all of row y's window is in a ring that has had `written` rows of a picture this tall.
 pub spec fn Window.is_in_ring(self, y: Int, ring_rows: Int, written: Int, height: Int) -> Bool {
-  min(y * @step + @below + 1, height) <= written <= y * @step - @above + ring_rows
+  min(@bottom(y), height) <= written <= max(@top(y) + ring_rows, 0)
 }
 
-// Stages are numbered in the order that they were added, so a graph can't have a cycle.
-pub data Link { producer: Size, reader: Size, window: Window } where producer < reader
+// Stages are numbered in the order that they were added, so a graph can't have a cycle. A piece is
+// the top picture of a `place`.
+pub data Link { producer: Size, reader: Size, window: Window, is_piece: Bool = false }
+  where producer < reader

@@ -1,7 +1,7 @@
 // Goes through a timetable for pictures of known heights, one row of one stage at a time.
 
 import ./link { Link, Window }
-import ./timetable { Timetable, Timing, has_slack, serves }
+import ./timetable { Timetable, Timing, has_slack, lag, serves }
 
 // One stage's way down its picture. Its next row is due at tick `due`.
 pub data Progress { height: Size, made: Size, due: i128 } where made <= height
@@ -175,10 +175,11 @@ pub proof fn slack_keeps_window(
 ) {
   require serves(producer, reader, window), has_slack(producer, reader, window, slack), slack >= 0
   require producer.delay + input_y * producer.period <= reader.delay + y * reader.period + slack
-  claim input_y - producer.ring_rows < y * window.step - window.above
+  claim input_y - producer.ring_rows < window.top(y)
 
   // The input is no more rows ahead than fit in the lag and the slack.
-  prove (input_y - y * window.step) * producer.period <= reader.delay - producer.delay + slack
+  prove (input_y - y * window.step - window.down) * producer.period
+    <= lag(producer, reader, window) + slack
 }
 
 // An input row is due by the reader's row y if it's in that row's window or above it, and after it
@@ -188,6 +189,6 @@ proof fn order_of_rows(producer: Timing, reader: Timing, window: Window, y: Int,
 
   spec input_due = producer.delay + input_y * producer.period
   spec due = reader.delay + y * reader.period
-  claim if input_y <= y * window.step + window.below { input_due <= due }
-  claim if input_y - producer.ring_rows >= y * window.step - window.above { input_due > due }
+  claim if input_y < window.bottom(y) { input_due <= due }
+  claim if input_y - producer.ring_rows >= window.top(y) { input_due > due }
 }

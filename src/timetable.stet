@@ -2,6 +2,7 @@
 //
 // Nothing here knows how tall a picture is, which is why the rings can't depend on that.
 
+import ./align { line_up }
 import ./link { Link, Window }
 import ./pace { Period }
 import ./refusal { Refusal }
@@ -15,17 +16,21 @@ pub type Timetable { pub readonly links: List<Link>, pub readonly timings: List<
       and serves(@timings[link.producer], @timings[link.reader], link.window)
   }
 
+// The ticks from an input's row to the reader's row whose window starts there.
+pub spec fn lag(producer: Timing, reader: Timing, window: Window) -> Int {
+  reader.delay - producer.delay - window.down * producer.period
+}
+
 // The reader keeps pace, waits for the bottom of its window, and still finds the top in the ring.
 pub spec fn serves(producer: Timing, reader: Timing, window: Window) -> Bool {
-  lag = reader.delay - producer.delay
   reader.period == producer.period * window.step
-    and lag >= window.below * producer.period
-    and producer.ring_rows >= lag / producer.period + window.above + 1
+    and lag(producer, reader, window) >= window.below * producer.period
+    and producer.ring_rows >= lag(producer, reader, window) / producer.period + window.above + 1
 }
 
 // The top of the window is still in the ring if the reader takes its turn up to `ticks` late.
 pub spec fn has_slack(producer: Timing, reader: Timing, window: Window, ticks: Int) -> Bool {
-  producer.ring_rows >= (reader.delay - producer.delay + ticks) / producer.period + window.above + 1
+  producer.ring_rows >= (lag(producer, reader, window) + ticks) / producer.period + window.above + 1
 }
 
 // Plans stages whose rows have the given sizes.
@@ -42,7 +47,7 @@ pub fn Timetable.new(row_bytes: [Size], links: [Link]) -> Timetable fails Refusa
   }
 
   periods = pace.find_periods(row_bytes.size, links)
-  earliest = earliest_delays(links, periods)
+  earliest = earliest_delays(links, periods, find_starts(links, periods))
   early = with_rings(links, periods, earliest)
   late = with_rings(links, periods, latest_delays(links, periods, earliest))
   if early.ring_bytes(row_bytes) < late.ring_bytes(row_bytes) { early } else { late }
@@ -62,8 +67,7 @@ pub fn Timetable.with_slack(self, ticks: Int, may_lag: fn(Link) -> Bool) -> Time
   var timings = copy @timings
   for link in @links {
     if not may_lag(link) { continue }
-    lag = i128(@timings[link.reader].delay) - @timings[link.producer].delay + ticks
-    needed = countable(lag / @timings[link.producer].period + link.window.above + 1)
+    needed = rows_needed(@timings[link.producer], @timings[link.reader], link.window, ticks)
     timings[link.producer].ring_rows = max(timings[link.producer].ring_rows, needed)
   }
 
@@ -93,24 +97,47 @@ fn Timetable.ring_bytes(self, row_bytes: [Size]) -> Int fails Refusal {
 
 fn is_in_order(links: [Link]) -> Bool { links.is_sorted_by(link => link.reader) }
 
-// The ticks from the start of a window's own row until its last row is made.
+// The ticks from the producer's first row to the last row of the reader's first window.
 fn wait_for_window(link: Link, periods: [Period]) -> i128 {
-  i128(link.window.below) * periods[link.producer]
+  i128(link.window.down + link.window.below) * periods[link.producer]
 }
 
 spec fn waits_long_enough(link: Link, periods: [Period], delays: [Int]) -> Bool {
   link.reader < min(periods.size, delays.size)
-    and delays[link.reader] - delays[link.producer] >= link.window.below * periods[link.producer]
+    and delays[link.reader] - delays[link.producer]
+      >= (link.window.down + link.window.below) * periods[link.producer]
 }
 
-// Every stage runs as soon as its inputs allow.
-fn earliest_delays(links: [Link], periods: [Period]) -> List<Int> fails Refusal {
-  require is_in_order(links)
+// When each source starts. One that's placed or cropped starts as much later or sooner as its
+// offset says, so that no ring has to make up the distance. With no offsets, they all start at 0.
+fn find_starts(links: [Link], periods: [Period]) -> List<Int> fails Refusal {
+  // Each piece is timed apart from what it's placed on, and then moved so that it's just in time.
+  others = links.filter(link => not link.is_piece)
+  tops = line_up(periods.map(_ => 0), others, link => {
+    i128(link.window.down) * periods[link.producer]
+  })
+
+  apart = earliest_delays(others, periods, tops)
+  joined = line_up(apart, links, link => {
+    if link.is_piece { return wait_for_window(link, periods) }
+    i128(apart[link.reader]) - apart[link.producer]
+  })
+
+  // A piece that's placed twice may be late for one of them. It starts sooner, so that the rows
+  // between wait in its own ring, and not in the wide one below it.
+  latest = latest_delays(links, periods, joined)
+  List.filled_by(periods.size, stage => min(joined[stage], latest[stage]))
+}
+
+// Every stage runs as soon as its inputs allow, or at its start if it has none.
+fn earliest_delays(links: [Link], periods: [Period], starts: [Int]) -> List<Int> fails Refusal {
+  require is_in_order(links), starts.size == periods.size
   claim if succeeds {
     result.size == periods.size and every link in links { waits_long_enough(link, periods, result) }
   }
 
-  var delays = List.filled(periods.size, 0)
+  var delays = copy starts
+  for link in links { delays[link.reader] = Int.min_value() }
   for at, link in links {
     invariant every done in links[..at] { waits_long_enough(done, periods, delays) }
 
@@ -122,17 +149,18 @@ fn earliest_delays(links: [Link], periods: [Period]) -> List<Int> fails Refusal 
 }
 
 // Every stage runs as late as it can without holding up the stages that nothing reads.
-fn latest_delays(links: [Link], periods: [Period], earliest: [Int]) -> List<Int> {
+fn latest_delays(links: [Link], periods: [Period], earliest: [Int]) -> List<Int> fails Refusal {
   require is_in_order(links), earliest.size == periods.size
-  claim result.size == periods.size
-  claim every link in links { waits_long_enough(link, periods, result) }
+  claim if succeeds {
+    result.size == periods.size and every link in links { waits_long_enough(link, periods, result) }
+  }
 
   var delays = copy earliest
   for link in links { delays[link.producer] = Int.max_value() }
   for at, link in reverse links {
     invariant every done in links[at..] { waits_long_enough(done, periods, delays) }
 
-    deadline = Int(i128(delays[link.reader]) - wait_for_window(link, periods))
+    deadline = countable(i128(delays[link.reader]) - wait_for_window(link, periods))
     delays[link.producer] = min(delays[link.producer], deadline)
   }
 
@@ -155,12 +183,21 @@ fn with_rings(links: [Link], periods: [Period], delays: [Int]) -> Timetable fail
   })
 
   for link in links {
-    rows_ahead = (delays[link.reader] - delays[link.producer]) / periods[link.producer]
-    needed = countable(i128(rows_ahead) + link.window.above + 1)
+    needed = rows_needed(timings[link.producer], timings[link.reader], link.window, 0)
     timings[link.producer].ring_rows = max(timings[link.producer].ring_rows, needed)
   }
 
   Timetable { links, timings }
+}
+
+// How tall the producer's ring has to be, if the reader may take its turn up to `ticks` late.
+fn rows_needed(producer: Timing, reader: Timing, window: Window, ticks: Int) -> Int fails Refusal {
+  claim if succeeds {
+    result == (lag(producer, reader, window) + ticks) / producer.period + window.above + 1
+  }
+
+  behind = i128(reader.delay) - producer.delay - i128(window.down) * producer.period + ticks
+  countable(behind / producer.period + window.above + 1)
 }
 
 pub fn countable(number: i128) -> Int fails Refusal { Int.of(number) else fail :too_large }

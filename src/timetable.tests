@@ -1,4 +1,4 @@
-import ./link { Reach }
+import ./link { Offset, Reach }
 
 fn reads(reader: Size, producer: Size, radius: Reach = 0) -> Link {
   Link { producer, reader, window: Window { above: radius, below: radius } }
@@ -42,4 +42,32 @@ test "a branch that's reduced waits in its narrow rows" {
 
 test "rings whose bytes can't be counted are refused" {
   expect Timetable.new([1 << 56, 1], [reads(1, 0, 100)]) fails :too_large
+}
+
+fn places(reader: Size, producer: Size, y: Offset) -> Link {
+  Link { producer, reader, window: Window { down: -y }, is_piece: true }
+}
+
+test "a piece is made just in time, wherever it is" (y: Offset) {
+  // Stage 3 places the blurred piece on the pan. All three are outputs.
+  links = [reads(1, 0, 8), places(3, 1, y), reads(3, 2), reads(4, 1), reads(5, 2), reads(6, 3)]
+  expect rings([4, 4, 400, 400, 4, 400, 400], links) == [17, 1, 1, 1, 0, 0, 0]
+}
+
+test "two frames of one picture each take their rows as they pass" (down: Offset) {
+  frame = Link { producer: 0, reader: 2, window: Window { down } }
+  expect rings([8; 5], [reads(1, 0), frame, reads(3, 1), reads(4, 2)]) == [1, 1, 1, 0, 0]
+}
+
+test "a piece that's placed twice waits in its own ring, even if the pan is an output" {
+  (first, second) = each((100, 130), (130, 100))
+  links = [places(2, 0, first), reads(2, 1), places(3, 0, second), reads(3, 2)]
+  expect rings([4, 400, 400, 400, 400, 400], links.list() + [reads(4, 1), reads(5, 3)])
+    == [31, 1, 1, 1, 0, 0]
+}
+
+test "an offset whose ticks can't be counted is refused" {
+  slow = Link { producer: 0, reader: 1, window: Window { step: 1 << 20 } }
+  links = [slow, places(2, 1, each(1 << 48, -(1 << 48)))]
+  expect Timetable.new([4; 3], links) fails :too_large
 }
