@@ -3,11 +3,11 @@
 
 part proofs/batch
 
-import ./graph { Node, Operation, is_graph }
+import ./graph { Node, Operation, Side, is_graph }
 import ./pace { Period }
 import ./schedule { Schedule }
 import ./timetable { Timing }
-import ./wiring { has_heights, is_timed }
+import ./wiring { has_heights, is_on_time, is_timed }
 
 pub data Turn { stage: Size, y: Size }
 
@@ -59,16 +59,26 @@ pub spec fn is_next(turn: Turn, left: [Turn], operation: Operation, schedule: Sc
   stages = schedule.stages
   turn.stage < stages.size
     and turn.y == stages[turn.stage].made - turns_of(left, turn.stage)
-    and every input in 0..turn.stage {
-      if operation.reads(input) {
-        operation.window().is_in_ring(
-          turn.y,
-          schedule.timetable.timings[input].ring_rows,
-          stages[input].made - turns_of(left, input),
-          stages[input].height,
-        )
-      }
-    }
+    and finds_window(turn, left, operation, :first, schedule)
+    and finds_window(turn, left, operation, :last, schedule)
+}
+
+pub spec fn finds_window(
+  turn: Turn,
+  left: [Turn],
+  operation: Operation,
+  side: Side,
+  schedule: Schedule,
+) -> Bool {
+  if operation is :source { return true }
+  input = operation.input(side).number
+  input < schedule.stages.size
+    and operation.window(side).is_in_ring(
+      turn.y,
+      schedule.timetable.timings[input].ring_rows,
+      schedule.stages[input].made - turns_of(left, input),
+      schedule.stages[input].height,
+    )
 }
 
 pub spec fn turns_of(turns: [Turn], number: Int) -> Int {

@@ -187,7 +187,7 @@ pub spec fn Wholes.follow(self, nodes: [Node], supplied: [Picture]) -> Bool {
 pub spec fn Wholes.has_filtered(self, node: Node) -> Bool {
   require node.operation.is_filter()
 
-  (first, last) = (@sheet(node.operation.first_input()), @sheet(node.operation.last_input()))
+  (first, last) = (@sheet(node.operation.input(:first)), @sheet(node.operation.input(:last)))
   picture = @sheet(node.stage).picture
   picture.size == node.stage.height and every y, row in picture {
     row.size == node.stage.row_bytes() and is_filtered(row, node.operation, first, last, y)

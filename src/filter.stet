@@ -3,7 +3,7 @@
 import ./blur
 import ./slat { Slat }
 import ./exact { Picture, Sheet, is_blank, is_filtered, is_premultiplied }
-import ./graph { Operation, RowBytes, Stage, is_reduced }
+import ./graph { Operation, RowBytes, Side, Stage, is_reduced }
 import ./link { Radius, Window }
 import ./marks { Marks, marks_bytes }
 import ./overlay
@@ -48,14 +48,16 @@ pub spec fn Workspace.is_unused(self) -> Bool {
 // A filter's inputs, and the size of the rows that it makes of them.
 pub spec data Task { operation: Operation, row_bytes: RowBytes, first: Sheet, last: Sheet }
 
+pub spec fn Task.has_windows(self, y: Int) -> Bool {
+  @first.has_window(@operation.window(:first), y) and @last.has_window(@operation.window(:last), y)
+}
+
 // The picture's rows are just what the operation defines, and the workspace is ready for the next.
 pub spec fn Workspace.has_made(self, picture: Picture, task: Task) -> Bool {
   opaque
 
-  window = task.operation.window()
-  bottom = (picture.size - 1) * window.step + window.below + 1
   picture.size <= 1 << 56
-    and (picture.is_empty() or (task.first.reaches(bottom) and task.last.reaches(bottom)))
+    and (picture.is_empty() or task.has_windows(picture.size - 1))
     and (every y, row in picture {
       row.size == task.row_bytes and is_filtered(row, task.operation, task.first, task.last, y)
     })
@@ -63,13 +65,10 @@ pub spec fn Workspace.has_made(self, picture: Picture, task: Task) -> Bool {
 }
 
 pub proof fn made_row_is_filtered(workspace: Workspace, picture: Picture, task: Task, y: Int) {
-  spec window = task.operation.window()
-
   require workspace.has_made(picture, task), 0 <= y < picture.size
 
   claim is_filtered(picture[y], task.operation, task.first, task.last, y)
-  claim task.first.reaches(y * window.step + window.below + 1)
-    and task.last.reaches(y * window.step + window.below + 1)
+  claim task.has_windows(y)
 }
 
 spec fn Workspace.is_ready(self, task: Task, y: Int) -> Bool {
@@ -144,7 +143,7 @@ internal fn Workspace.make_row(
 
   match operation {
     :blur(input, radius) if is_short_blur(radius, out.size) => short_blur.make_row(
-      inputs.of(input, operation, y),
+      inputs.of(operation, :first, y),
       input.height,
       radius,
       y,
@@ -153,9 +152,9 @@ internal fn Workspace.make_row(
       edit out,
     )
     :blur(input, radius) =>
-      blur.make_row(inputs.of(input, operation, y), input.height, radius, y, edit @sums, edit out)
+      blur.make_row(inputs.of(operation, :first, y), input.height, radius, y, edit @sums, edit out)
     :thicken(input, radius) => thicken.make_row(
-      inputs.of(input, operation, y),
+      inputs.of(operation, :first, y),
       input.height,
       radius,
       y,
@@ -164,9 +163,10 @@ internal fn Workspace.make_row(
       edit out,
     )
     :reduce(input, factor) =>
-      reduce.make_row(inputs.of(input, operation, y), input.height, factor, y, edit out)
+      reduce.make_row(inputs.of(operation, :first, y), input.height, factor, y, edit out)
     :overlay(top, bottom, opacity) => {
-      (upper, lower) = (inputs.of(top, operation, y).row(y), inputs.of(bottom, operation, y).row(y))
+      (upper, lower) =
+        (inputs.of(operation, :first, y).row(y), inputs.of(operation, :last, y).row(y))
       proof exact.row_is_premultiplied(task.first, y, upper)
       overlay.make_row(upper, lower, opacity, edit out)
     }
@@ -191,16 +191,15 @@ pub spec fn Inputs.ring_of(self, number: Int) -> Ring {
 
 // The rings hold all that the operation declares that it reads, to make a row y of this size.
 pub spec fn Inputs.serve(self, operation: Operation, y: Int, row_bytes: Int) -> Bool {
-  window = operation.window()
-  match operation {
-    :blur(input, _) | :thicken(input, _) | :reduce(input, _) => @feed(input, window, y, row_bytes)
-    :overlay(top, bottom, _) =>
-      @feed(top, window, y, row_bytes) and @feed(bottom, window, y, row_bytes)
-    :source | :output(_) => false
-  }
+  operation.is_filter()
+    and @feed(operation, :first, y, row_bytes)
+    and @feed(operation, :last, y, row_bytes)
 }
 
-pub spec fn Inputs.feed(self, input: Stage, window: Window, y: Int, row_bytes: Int) -> Bool {
+pub spec fn Inputs.feed(self, operation: Operation, side: Side, y: Int, row_bytes: Int) -> Bool {
+  require operation.is_filter()
+
+  (input, window) = (operation.input(side), operation.window(side))
   @have_window(input, window, y)
     and row_bytes % 4 == 0
     and is_reduced(@slats[input.number].size / 4, window.step, row_bytes / 4)
@@ -247,44 +246,42 @@ pub spec fn Inputs.task(self, operation: Operation, row_bytes: RowBytes) -> Task
   Task {
     operation,
     row_bytes,
-    first: @sheet(operation.first_input()),
-    last: @sheet(operation.last_input()),
+    first: @sheet(operation.input(:first)),
+    last: @sheet(operation.input(:last)),
   }
 }
 
 // The band only has the rows that the operation has declared to the planner.
-fn Inputs.of(self, stage: Stage, operation: Operation, y: Size) -> Band {
-  spec window = operation.window()
-  proved require @have_window(stage, window, y)
+fn Inputs.of(self, operation: Operation, side: Side, y: Size) -> Band {
+  spec stage = operation.input(side)
+  spec window = operation.window(side)
+  proved require operation.is_filter(), @have_window(stage, window, y)
   claim never panics
-  claim result.has_rows(
-    y * window.step - window.above,
-    y * window.step + window.below + 1,
-    stage.height,
-  )
+  claim result.has_rows(window.top(y), window.bottom(y), stage.height)
   claim result.row_bytes == @slats[stage.number].size and result.sheet() == @sheet(stage)
 
   span: ProofOnly<Span> = proof_only(
     Span {
-      top: max(y * window.step - window.above, 0),
-      bottom: min(y * window.step + window.below + 1, stage.height),
+      top: max(window.top(y), 0),
+      bottom: min(window.bottom(y), stage.height),
       height: stage.height,
     }
   )
 
-  slat = @slats[stage.number]
-  source = @sources[stage.number].ring
+  number = operation.input(side).number
+  slat = @slats[number]
+  source = @sources[number].ring
   if source.height > 0 {
     source.band(slat.start, slat.size, span)
   } else {
-    @filters[stage.number].band(0, slat.size, span)
+    @filters[number].band(0, slat.size, span)
   }
 }
 
 pub proof fn starts_ready(workspace: Workspace, task: Task) {
   require workspace.is_unused(), workspace.suits(task.operation, task.row_bytes)
   require task.row_bytes > 0,
-    task.operation.window().step > 1 or task.row_bytes == 4 * task.first.width
+    task.operation.window(:first).step > 1 or task.row_bytes == 4 * task.first.width
   claim workspace.has_made([], task)
 
   if task.operation is :blur(_, radius) and is_short_blur(radius, task.row_bytes) {

@@ -23,6 +23,17 @@ pub type Operation =
   | overlay(Stage, Stage, u8)
   | output(Stage)
 
+// Which of an operation's inputs is meant. If it has only one, that's both.
+pub type Side = first | last
+
+pub fn Operation.sides(self) -> List<Side> {
+  match self {
+    :source => []
+    :blur(_, _) | :thicken(_, _) | :reduce(_, _) | :output(_) => [:first]
+    :overlay(_, _, _) => [:first, :last]
+  }
+}
+
 pub fn Operation.inputs(self) -> List<Stage> {
   match self {
     :source => []
@@ -40,28 +51,19 @@ pub spec fn Operation.reads(self, number: Int) -> Bool {
   }
 }
 
-pub spec fn Operation.first_input(self) -> Stage {
+pub fn Operation.input(self, side: Side) -> Stage {
   require self is not :source
 
   match self {
-    :blur(input, _)
-      | :thicken(input, _)
-      | :reduce(input, _)
-      | :output(input)
-      | :overlay(input, _, _) => input
+    :blur(input, _) | :thicken(input, _) | :reduce(input, _) | :output(input) => input
+    :overlay(top, bottom, _) => if side is :first { top } else { bottom }
     :source => never
   }
 }
 
-pub spec fn Operation.last_input(self) -> Stage {
-  require self is not :source
-
-  if self is :overlay(_, bottom, _) { bottom } else { @first_input() }
-}
-
 pub fn Operation.is_filter(self) -> Bool { self is not :source | :output(_) }
 
-pub fn Operation.window(self) -> Window {
+pub fn Operation.window(self, _side: Side) -> Window {
   match self {
     :source | :overlay(_, _, _) | :output(_) => Window {}
     :blur(_, radius) | :thicken(_, radius) => Window { above: radius, below: radius }

@@ -4,7 +4,8 @@ part proofs/plan
 
 import ./slat { is_cut, reach }
 import ./graph {
-  Graph, Node, Operation, Stage, flattened, has_outputs, is_flattened, is_graph, nodes_with_outputs,
+  Graph, Node, Operation, Side, Stage, flattened, has_outputs, is_flattened, is_graph,
+  nodes_with_outputs,
 }
 import ./layout { Layout, strip_bytes }
 import ./link { Link }
@@ -141,9 +142,11 @@ fn links_between(nodes: [Node]) -> List<Link> {
 
   var links = List<Link>()
   for reader, node in nodes {
-    window = node.operation.window()
-    links.append(node.operation.inputs()
-      .map(input => Link { producer: input.number, reader, window }))
+    links.append(node.operation.sides().map(side => Link {
+      producer: node.operation.input(side).number,
+      reader,
+      window: node.operation.window(side),
+    }))
   }
 
   links

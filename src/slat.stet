@@ -69,7 +69,7 @@ pub spec fn Slat.has_margins(self, pixels: Int, row_bytes: Int) -> Bool {
 
 // Filtering the input's slat, as if it were a whole picture, gives this one.
 pub spec fn Slat.lines_up(self, input: Slat, node: Node, input_node: Node) -> Bool {
-  @is_made_from(input, node.operation.window().step, node.stage.width, input_node.stage.width)
+  @is_made_from(input, node.operation.window(:first).step, node.stage.width, input_node.stage.width)
 }
 
 // Only the picture's own right edge may cut a reduction's block short.
@@ -177,7 +177,7 @@ internal fn Page.of(nodes: [Node], timings: [Timing]) -> Page? {
       :overlay(top, bottom, _) => max(spoiled[top.number], spoiled[bottom.number])
     }
 
-    pixels = i128(inherited.ceil_div(period)) + node.operation.window().above
+    pixels = i128(inherited.ceil_div(period)) + node.operation.window(:first).above
     proof {
       if node.operation is :reduce(input, factor) {
         prove node.operation.reads(input.number)
@@ -287,7 +287,7 @@ fn Page.strip(
         right,
         is_last,
         timings[input].period,
-        nodes[number].operation.window().step,
+        nodes[number].operation.window(:first).step,
         nodes[number].stage.width,
         nodes[input].stage.width,
       )

@@ -8,7 +8,7 @@ import ./block { block_bytes }
 import ./slat { Slat, is_cut, is_strip, owns_each_column_once, reach }
 import ./exact { Sheet, Wholes, is_premultiplied }
 import ./filter { Inputs, Task, Workspace }
-import ./graph { Node, Operation, Stage, is_reduced }
+import ./graph { Node, Operation, Side, Stage, is_reduced }
 import ./layout { Layout, filter_rows, source_rows, strip_bytes }
 import ./link { Window }
 import ./ring { Ring }

@@ -1,41 +1,49 @@
 // What the parts of a plan have to agree on. Only claims use this.
 
-import ./graph { Node }
+import ./graph { Node, Operation, Side }
 import ./link { Link }
 import ./timetable { Timing, has_slack, serves }
 
 // The planner is told of every read, with the window that its operation declares.
 pub spec fn has_links(nodes: [Node], links: [Link]) -> Bool {
-  every reader in 0..nodes.size {
-    every producer in 0..reader {
-      if nodes[reader].operation.reads(producer) {
-        has_link(links, producer, reader, nodes[reader])
-      }
-    }
+  every reader, node in nodes {
+    every side: Side { has_link(links, reader, node.operation, side) }
   }
 }
 
-pub spec fn has_link(links: [Link], producer: Int, reader: Int, node: Node) -> Bool {
-  links.any(
-    link => link.producer == producer
-      and link.reader == reader
-      and link.window == node.operation.window()
-  )
+pub spec fn has_link(links: [Link], reader: Int, operation: Operation, side: Side) -> Bool {
+  operation is :source
+    or links.any(
+      link => link.producer == operation.input(side).number
+        and link.reader == reader
+        and link.window == operation.window(side)
+    )
 }
 
 // Every ring serves its readers when turns are taken in batches of `ticks`. Only the filters keep
 // the timetable's order, so any other read may be up to a batch late.
 pub spec fn is_timed(nodes: [Node], timings: [Timing], ticks: Int) -> Bool {
   timings.size == nodes.size and every reader in 0..nodes.size {
-    every producer in 0..reader {
-      if nodes[reader].operation.reads(producer) {
-        window = nodes[reader].operation.window()
-        is_in_order = nodes[producer].operation.is_filter() and nodes[reader].operation.is_filter()
-        serves(timings[producer], timings[reader], window)
-          and (is_in_order or has_slack(timings[producer], timings[reader], window, ticks - 1))
-      }
-    }
+    every side: Side { is_on_time(nodes, timings, ticks, reader, side) }
   }
+}
+
+pub spec fn is_on_time(
+  nodes: [Node],
+  timings: [Timing],
+  ticks: Int,
+  reader: Int,
+  side: Side,
+) -> Bool {
+  require 0 <= reader < nodes.size, timings.size == nodes.size
+
+  operation = nodes[reader].operation
+  if operation is :source { return true }
+  (producer, window) = (operation.input(side).number, operation.window(side))
+  if producer >= reader { return false }
+  is_in_order = nodes[producer].operation.is_filter() and operation.is_filter()
+  serves(timings[producer], timings[reader], window)
+    and (is_in_order or has_slack(timings[producer], timings[reader], window, ticks - 1))
 }
 
 // A stage makes all of its rows, in a ring unless it's an output. Or else it's a source that makes

@@ -127,17 +127,16 @@ proof fn joins_own_queue(
   claim can_take(turns + [turn], role, nodes, after)
 
   (longer, operation) = (turns + [turn], nodes[turn.stage].operation)
-  prove every input in 0..turn.stage {
-    if operation.reads(input) {
-      operation.window().is_in_ring(
-        turn.y,
-        before.timetable.timings[input].ring_rows,
-        before.stages[input].made,
-        before.stages[input].height,
+  prove every side: Side { finds_window(turn, [], operation, side, before) } by {
+    prove is_on_time(nodes, before.timetable.timings, ticks, turn.stage, side)
+    if operation is not :source {
+      schedule.turn_finds_window(
+        before,
+        operation.input(side).number,
+        turn.stage,
+        operation.window(side),
       )
     }
-  } by {
-    schedule.turn_finds_window(before, input, turn.stage, operation.window())
   }
 
   prove every at, other in turns {
@@ -174,15 +173,19 @@ proof fn passes_other_queue(
   claim is_next(waiting, left, nodes[waiting.stage].operation, after)
 
   operation = nodes[waiting.stage].operation
-  if turn.stage < waiting.stage and operation.reads(turn.stage) {
-    schedule.slack_keeps_window(
-      timings[turn.stage],
-      timings[waiting.stage],
-      operation.window(),
-      ticks - 1,
-      waiting.y,
-      before.stages[turn.stage].made,
-    )
+  prove every side: Side { finds_window(waiting, left, operation, side, after) } by {
+    prove is_on_time(nodes, timings, ticks, waiting.stage, side)
+    prove finds_window(waiting, left, operation, side, before)
+    if operation is not :source and operation.input(side).number == turn.stage {
+      schedule.slack_keeps_window(
+        timings[turn.stage],
+        timings[waiting.stage],
+        operation.window(side),
+        ticks - 1,
+        waiting.y,
+        before.stages[turn.stage].made,
+      )
+    }
   }
 }
 

@@ -9,12 +9,12 @@ proof fn reaches_as_far(flat: [Node], nodes: [Node], number: Int) {
 
   operation = nodes[number].operation
   if operation is not :source {
-    if operation.first_input().number < number {
-      reaches_as_far(flat, nodes, operation.first_input().number)
+    if operation.input(:first).number < number {
+      reaches_as_far(flat, nodes, operation.input(:first).number)
     }
 
-    if operation.last_input().number < number {
-      reaches_as_far(flat, nodes, operation.last_input().number)
+    if operation.input(:last).number < number {
+      reaches_as_far(flat, nodes, operation.input(:last).number)
     }
   }
 }
@@ -28,9 +28,13 @@ proof fn suits_any_height(layout: Layout, flat: [Node], nodes: [Node]) {
 
   prove every number, node in nodes {
     operation = flat[number].operation
-    operation.window() == node.operation.window()
-      and operation.is_filter() == node.operation.is_filter()
-      and every input in 0..number { operation.reads(input) == node.operation.reads(input) }
+    operation.is_filter() == node.operation.is_filter()
+      and (operation is :source) == (node.operation is :source)
+      and every side: Side {
+        operation is :source
+          or (operation.window(side) == node.operation.window(side)
+            and operation.input(side).number == node.operation.input(side).number)
+      }
   }
 
   prove every number in 0..nodes.size { reach(flat, number) == reach(nodes, number) } by {

@@ -125,7 +125,7 @@ proof fn strip_matches(strip: Strip, batch: Batch, sources: [Source], wholes: Wh
   (sheet, whole, slat) =
     (strip.sheet(node.stage, sources), wholes.sheet(node.stage), strip.slats[number])
   if node.operation.is_filter() {
-    (first, last) = (node.operation.first_input(), node.operation.last_input())
+    (first, last) = (node.operation.input(:first), node.operation.input(:last))
     input_has_ring(batch, number, first)
     input_has_ring(batch, number, last)
     strip_matches(strip, batch, sources, wholes, first.number)
@@ -156,7 +156,7 @@ pub proof fn input_has_ring(batch: Batch, number: Int, input: Stage) {
 
   require 0 <= number < batch.nodes.size,
     operation is not :source,
-    input == operation.first_input() or input == operation.last_input()
+    input == operation.input(:first) or input == operation.input(:last)
 
   claim input.number < number
     and operation.reads(input.number)
@@ -184,15 +184,15 @@ proof fn pixel_matches(
   require strip.can_compare(batch, sources, wholes),
     0 <= number < batch.nodes.size,
     operation.is_filter()
-  require strip.matches_whole(batch, sources, wholes, operation.first_input().number),
-    strip.matches_whole(batch, sources, wholes, operation.last_input().number)
+  require strip.matches_whole(batch, sources, wholes, operation.input(:first).number),
+    strip.matches_whole(batch, sources, wholes, operation.input(:last).number)
   require is_clean(strip.slats[number], reach(batch.nodes, number), node.stage.width, x),
     0 <= y < min(sheet.picture.size, sheet.height),
     0 <= k < 4
 
   claim sheet.at(x, y, k) == wholes.sheet(node.stage).at(x + shift, y, k)
 
-  (first, last) = (operation.first_input(), operation.last_input())
+  (first, last) = (operation.input(:first), operation.input(:last))
   input_has_ring(batch, number, first)
   input_has_ring(batch, number, last)
   task = strip.task(number, operation, sources)
@@ -254,13 +254,13 @@ proof fn input_matches(
   y: Int,
 ) {
   spec node = batch.nodes[number]
-  spec window = node.operation.window()
+  spec window = node.operation.window(:first)
   spec sheet = strip.sheet(input, sources)
 
   require strip.suits(batch.nodes, batch.schedule.timetable.timings),
     0 <= number < batch.nodes.size,
     node.operation.is_filter()
-  require input == node.operation.first_input() or input == node.operation.last_input()
+  require input == node.operation.input(:first) or input == node.operation.input(:last)
   require strip.matches_whole(batch, sources, wholes, input.number),
     sheet.reaches(y * window.step + window.below + 1)
   require is_clean(strip.slats[number], reach(batch.nodes, number), node.stage.width, x)

@@ -15,18 +15,11 @@ proof fn finds_inputs(strip: Strip, batch: Batch, sources: [Source], left: [Turn
   require is_next(left[0], left, batch.nodes[left[0].stage].operation, batch.schedule)
   claim strip.is_ready_for(left[0], batch.nodes[left[0].stage].operation, sources)
 
-  operation = batch.nodes[left[0].stage].operation
-  if operation is :blur(input, _) | :thicken(input, _) | :reduce(input, _) {
-    finds_input(strip, batch, sources, left, input)
-  }
-
-  if operation is :overlay(top, bottom, _) {
-    finds_input(strip, batch, sources, left, top)
-    finds_input(strip, batch, sources, left, bottom)
-  }
+  finds_input(strip, batch, sources, left, :first)
+  finds_input(strip, batch, sources, left, :last)
 }
 
-proof fn finds_input(strip: Strip, batch: Batch, sources: [Source], left: [Turn], input: Stage) {
+proof fn finds_input(strip: Strip, batch: Batch, sources: [Source], left: [Turn], side: Side) {
   spec turn = left[0]
   spec node = batch.nodes[turn.stage]
 
@@ -39,14 +32,12 @@ proof fn finds_input(strip: Strip, batch: Batch, sources: [Source], left: [Turn]
   }
 
   require is_next(turn, left, node.operation, batch.schedule)
-  require input.number < turn.stage,
-    node.operation.reads(input.number),
-    batch.nodes[input.number].stage == input
 
   claim strip.inputs(turn.stage, sources)
-    .feed(input, node.operation.window(), turn.y, strip.rings[turn.stage].row_bytes)
+    .feed(node.operation, side, turn.y, strip.rings[turn.stage].row_bytes)
 
-  window = node.operation.window()
+  (input, window) = (node.operation.input(side), node.operation.window(side))
+  input_has_ring(batch, turn.stage, input)
   prove turn.y < node.stage.height and is_reduced(input.height, window.step, node.stage.height)
   mul_monotonic(turn.y, node.stage.height - 1, window.step)
   prove batch.schedule.timetable.timings[input.number].ring_rows > 0
@@ -125,7 +116,7 @@ pub proof fn start_following(strips: Strips, batch: Batch, sources: [Source]) {
       prove every number, node in batch.nodes {
         if node.operation.is_filter() { strip.has_made(number, node.operation, sources) }
       } by {
-        input = node.operation.first_input()
+        input = node.operation.input(:first)
         prove node.operation.reads(input.number)
           and strip.slats[number].lines_up(
             strip.slats[input.number],

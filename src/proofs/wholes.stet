@@ -31,7 +31,7 @@ spec fn built(nodes: [Node], supplied: [Picture], count: Int) -> Wholes {
 spec fn Wholes.picture_of(self, node: Node) -> Picture {
   require node.operation.is_filter()
 
-  (first, last) = (@sheet(node.operation.first_input()), @sheet(node.operation.last_input()))
+  (first, last) = (@sheet(node.operation.input(:first)), @sheet(node.operation.input(:last)))
   range_list(0, node.stage.height).map(y => row_of(node, first, last, y))
 }
 
@@ -64,7 +64,7 @@ proof fn builds_wholes(nodes: [Node], supplied: [Picture], count: Int) {
 
     if node.operation.is_filter() {
       (first, last) =
-        (earlier.sheet(node.operation.first_input()), earlier.sheet(node.operation.last_input()))
+        (earlier.sheet(node.operation.input(:first)), earlier.sheet(node.operation.input(:last)))
       prove every y, row in earlier.picture_of(node) {
         row.size == node.stage.row_bytes()
           and is_filtered(row, node.operation, first, last, y)

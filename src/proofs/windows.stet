@@ -72,7 +72,7 @@ pub proof fn only_the_window_counts(
   y: Int,
   k: Int,
 ) {
-  spec window = operation.window()
+  spec window = operation.window(:first)
 
   require first.shares_window(other_first, shift * window.step, window, x, y), 0 <= k < 4
   require last.shares_window(other_last, shift * window.step, window, x, y)
@@ -121,6 +121,11 @@ pub spec fn Sheet.extends(self, earlier: Sheet) -> Bool {
 // It has the rows above `bottom`, or else all of its rows.
 pub spec fn Sheet.reaches(self, bottom: Int) -> Bool { 0 < min(bottom, @height) <= @picture.size }
 
+// It has the rows of row y's window, unless that's above the picture.
+pub spec fn Sheet.has_window(self, window: Window, y: Int) -> Bool {
+  window.bottom(y) <= 0 or @reaches(window.bottom(y))
+}
+
 pub proof fn columns_stay(rows: Rows, later: Sheet) {
   spec others = later.rows(rows.top, rows.bottom)
 
@@ -145,10 +150,8 @@ pub proof fn row_stays(
   later_last: Sheet,
   y: Int,
 ) {
-  spec window = operation.window()
-  spec bottom = y * window.step + window.below + 1
-
-  require is_filtered(row, operation, first, last, y), first.reaches(bottom), last.reaches(bottom)
+  require is_filtered(row, operation, first, last, y), y >= 0
+  require first.has_window(operation.window(:first), y), last.has_window(operation.window(:last), y)
   require later_first.extends(first), later_last.extends(last)
 
   claim is_filtered(row, operation, later_first, later_last, y)
