@@ -61,7 +61,7 @@ pub spec fn Workspace.has_made(self, picture: Picture, task: Task) -> Bool {
     and (every y, row in picture {
       row.size == task.row_bytes and is_filtered(row, task.operation, task.first, task.last, y)
     })
-    and @is_ready(task, picture.size)
+    and (task.row_bytes == 0 or @is_ready(task, picture.size))
 }
 
 pub proof fn made_row_is_filtered(workspace: Workspace, picture: Picture, task: Task, y: Int) {
@@ -90,7 +90,11 @@ pub fn workspace_bytes(operation: Operation, row_bytes: RowBytes) -> Size {
 
 fn sum_count(operation: Operation, row_bytes: RowBytes) -> Size {
   :blur(_, radius) = operation else return 0
-  if is_short_blur(radius, row_bytes) { 0 } else { blur.sum_count(row_bytes, radius) }
+  if row_bytes == 0 or is_short_blur(radius, row_bytes) {
+    0
+  } else {
+    blur.sum_count(row_bytes, radius)
+  }
 }
 
 fn short_sum_count(operation: Operation, row_bytes: RowBytes) -> Size {
@@ -141,6 +145,7 @@ internal fn Workspace.make_row(
     prove y == 0 or is_filtered(above else out, operation, task.first, task.last, y - 1)
   }
 
+  if out.is_empty() { return }
   match operation {
     :blur(input, radius) if is_short_blur(radius, out.size) => short_blur.make_row(
       inputs.of(operation, :first, y),
@@ -180,8 +185,9 @@ internal fn Workspace.make_row(
   }
 }
 
-// Where a strip's filters find their rows. Each stage has a ring in just one of the two lists.
-pub data Inputs { sources: [Source], filters: [Ring], slats: [Slat] }
+// Where one of a strip's filters finds its rows. Each stage has a ring in just one of the two
+// lists. `reader` is that filter's own slat.
+pub data Inputs { sources: [Source], filters: [Ring], slats: [Slat], reader: Slat }
 
 pub spec fn Inputs.ring_of(self, number: Int) -> Ring {
   require 0 <= number < min(@sources.size, @filters.size)
@@ -202,20 +208,22 @@ pub spec fn Inputs.feed(self, operation: Operation, side: Side, y: Int, row_byte
   (input, window) = (operation.input(side), operation.window(side))
   @have_window(input, window, y)
     and row_bytes % 4 == 0
-    and is_reduced(@slats[input.number].size / 4, window.step, row_bytes / 4)
+    and row_bytes == @reader.size
+    and 0 <= y * window.step < input.height
+    and is_reduced(@reader.view(window, input.width).size / 4, window.step, row_bytes / 4)
 }
 
 spec fn Inputs.have_window(self, input: Stage, window: Window, y: Int) -> Bool {
   number = input.number
   if number >= min(@sources.size, min(@filters.size, @slats.size)) { return false }
   (ring, slat) = (@ring_of(number), @slats[number])
-  0 <= y * window.step < input.height
-    and window.is_in_ring(y, ring.height, ring.written, input.height)
+  view = @reader.view(window, input.width)
+  window.is_in_ring(y, ring.height, ring.written, input.height)
     and not ring.is_spoiled
-    and slat.size % 4 == 0
-    and slat.size > 0
+    and view.size % 4 == 0
+    and slat.surrounds(view.start, view.size, 0, input.row_bytes())
     and @start_of(number) + slat.size <= ring.row_bytes
-    and @sheet(input).is_premultiplied()
+    and @sheet(input, window).is_premultiplied()
 }
 
 // A source's ring has whole rows, and a filter's has just the strip's columns.
@@ -225,17 +233,18 @@ pub spec fn Inputs.start_of(self, number: Int) -> Int {
   if @sources[number].ring.height > 0 { @slats[number].start } else { 0 }
 }
 
-// A stage's picture, as this strip sees it.
-pub spec fn Inputs.sheet(self, stage: Stage) -> Sheet {
+// A stage's picture, as the reader sees it in this strip.
+pub spec fn Inputs.sheet(self, stage: Stage, window: Window) -> Sheet {
   number = stage.number
   if number >= min(@sources.size, min(@filters.size, @slats.size)) {
     return Sheet { picture: [], start: 0, width: 0, height: 0 }
   }
 
+  view = @reader.view(window, stage.width)
   Sheet {
     picture: @ring_of(number).picture,
-    start: @start_of(number),
-    width: @slats[number].size / 4,
+    start: @start_of(number) + max(view.start - @slats[number].start, 0),
+    width: view.size / 4,
     height: stage.height,
   }
 }
@@ -246,8 +255,8 @@ pub spec fn Inputs.task(self, operation: Operation, row_bytes: RowBytes) -> Task
   Task {
     operation,
     row_bytes,
-    first: @sheet(operation.input(:first)),
-    last: @sheet(operation.input(:last)),
+    first: @sheet(operation.input(:first), operation.window(:first)),
+    last: @sheet(operation.input(:last), operation.window(:last)),
   }
 }
 
@@ -255,10 +264,12 @@ pub spec fn Inputs.task(self, operation: Operation, row_bytes: RowBytes) -> Task
 fn Inputs.of(self, operation: Operation, side: Side, y: Size) -> Band {
   spec stage = operation.input(side)
   spec window = operation.window(side)
+  spec size = @reader.view(window, stage.width).size
   proved require operation.is_filter(), @have_window(stage, window, y)
+  proved require size > 0, window.bottom(y) > 0, window.top(y) < stage.height
   claim never panics
   claim result.has_rows(window.top(y), window.bottom(y), stage.height)
-  claim result.row_bytes == @slats[stage.number].size and result.sheet() == @sheet(stage)
+  claim result.row_bytes == size and result.sheet() == @sheet(stage, window)
 
   span: ProofOnly<Span> = proof_only(
     Span {
@@ -268,13 +279,13 @@ fn Inputs.of(self, operation: Operation, side: Side, y: Size) -> Band {
     }
   )
 
-  number = operation.input(side).number
-  slat = @slats[number]
-  source = @sources[number].ring
+  input = operation.input(side)
+  view = @reader.view(operation.window(side), input.width)
+  source = @sources[input.number].ring
   if source.height > 0 {
-    source.band(slat.start, slat.size, span)
+    source.band(view.start, view.size, span)
   } else {
-    @filters[number].band(0, slat.size, span)
+    @filters[input.number].band(view.start - @slats[input.number].start, view.size, span)
   }
 }
 

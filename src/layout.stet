@@ -1,7 +1,8 @@
 // Decides whether a graph is cut into strips for several cores, and counts the bytes that it needs.
 
 import ./blur
-import ./slat { Slat, Page, is_cut }
+import ./slat { Slat, is_cut }
+import ./page { Page }
 import ./filter { workspace_bytes }
 import ./graph { Node, Operation, is_graph }
 import ./pace { Period }
@@ -39,9 +40,9 @@ internal fn Layout.new(nodes: [Node], timetable: Timetable) -> Layout fails Refu
   }
 
   alone = Layout.of(nodes, timetable, 1, [slat.whole(nodes)], 0)
-  page = Page.of(nodes, timetable.timings) else return alone
+  page = Page.of(nodes, timetable) else return alone
   if not is_worth_sharing(nodes, timetable.timings, page) { return alone }
-  strips = page.cut(strip_count(page), nodes, timetable.timings) else return alone
+  strips = page.cut(strip_count(page), nodes) else return alone
 
   for rows in reverse 1..=most_batch_rows {
     shared = Layout.in_batches(nodes, timetable, rows * page.pixel, strips) catch _ { continue }
@@ -58,7 +59,7 @@ internal fn Layout.in_batches(
   ticks: Period,
   strips: [List<Slat>],
 ) -> Layout fails Refusal {
-  proved require is_cut(nodes, timetable.timings, strips), has_links(nodes, timetable.links)
+  proved require is_cut(nodes, strips), has_links(nodes, timetable.links)
   claim if succeeds {
     result.suits(nodes) and only_grew(result.timetable.timings, timetable.timings)
   }
@@ -85,8 +86,7 @@ fn Layout.of(
   take strips: List<List<Slat>>,
   transit_bytes: Size,
 ) -> Layout fails Refusal {
-  proved require is_timed(nodes, timetable.timings, batch_ticks),
-    is_cut(nodes, timetable.timings, strips)
+  proved require is_timed(nodes, timetable.timings, batch_ticks), is_cut(nodes, strips)
   proved require strips.size == 1 or fits_transit(nodes, timetable.timings, transit_bytes)
   claim if succeeds { result.suits(nodes) and result.timetable == timetable }
 
@@ -107,7 +107,7 @@ fn Layout.of(
 pub spec fn Layout.suits(self, nodes: [Node]) -> Bool {
   @adds_up(nodes)
     and is_timed(nodes, @timetable.timings, @batch_ticks)
-    and is_cut(nodes, @timetable.timings, @strips)
+    and is_cut(nodes, @strips)
     and (@strips.size == 1 or fits_transit(nodes, @timetable.timings, @transit_bytes))
 }
 

@@ -1,6 +1,6 @@
 import random { Rng }
 import sim
-import ./slat { Page }
+import ./page { Page }
 import ./pipeline { Pipeline }
 
 test "a source that goes straight out needs one row" {
@@ -74,8 +74,8 @@ fn any_plan(edit rng: Rng, width: Int, height: Int) -> Plan {
 // Returns the plan in strips whether or not that pays, or none if its pictures are too narrow.
 fn Plan.in_strips(self, count: Size, rows: Size) -> Plan? {
   timetable = @layout.timetable
-  page = try Page.of(@nodes, timetable.timings)
-  strips = try page.cut(count, @nodes, timetable.timings)
+  page = try Page.of(@nodes, timetable)
+  strips = try page.cut(count, @nodes)
   layout = Layout.in_batches(@nodes, timetable, rows * page.pixel, strips)
   Plan { ..self, bytes: layout.bytes, layout }
 }

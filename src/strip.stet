@@ -5,7 +5,7 @@ part proofs/seams, proofs/strip
 
 import ./batch { Batch, Turn, is_next, turns_of }
 import ./block { block_bytes }
-import ./slat { Slat, is_cut, is_strip, owns_each_column_once, reach }
+import ./slat { Slat, is_cut, is_strip, lines_up, owns_each_column_once, reach }
 import ./exact { Sheet, Wholes, is_premultiplied }
 import ./filter { Inputs, Task, Workspace }
 import ./graph { Node, Operation, Side, Stage, is_reduced }
@@ -293,6 +293,7 @@ fn Strips.piece(self, number: Size, stage: Stage, y: Size) -> [u8] {
 
   strip = @places[number * spacing] else panic("each run of places starts with a strip")
   slat = strip.slats[stage.number]
+  if slat.own_size == 0 { return [] }
   strip.rings[stage.number].row(y)[slat.own_start - slat.start..][..slat.own_size]
 }
 
@@ -300,6 +301,7 @@ spec fn Strips.is_piece(self, piece: [u8], number: Int, stage: Stage, y: Int) ->
   if not @has_piece(number, stage, y) { return false }
   strip = @places[number * spacing] else never
   slat = strip.slats[stage.number]
+  if slat.own_size == 0 { return piece.is_empty() }
   piece == strip.rings[stage.number].picture[y][slat.own_start - slat.start..][..slat.own_size]
 }
 
@@ -307,7 +309,7 @@ type Strip { slats: List<Slat>, rings: List<Ring>, workspaces: List<Workspace> }
 
 fn Strip.new(nodes: [Node], timings: [Timing], slats: [Slat]) -> Strip {
   require timings.size == nodes.size, slats.size == nodes.size
-  proved require is_strip(nodes, timings, slats)
+  proved require is_strip(nodes, slats)
   claim result.size() == strip_bytes(nodes, timings, slats)
   claim result.suits(nodes, timings) and result.is_unused() and result.slats == slats
 
@@ -326,7 +328,7 @@ spec fn Strip.size(self) -> Int {
 }
 
 spec fn Strip.suits(self, nodes: [Node], timings: [Timing]) -> Bool {
-  is_strip(nodes, timings, @slats)
+  is_strip(nodes, @slats)
     and @rings.size == nodes.size
     and @workspaces.size == nodes.size
     and every number, ring in @rings {
@@ -379,11 +381,11 @@ fn Strip.make_rows(edit self, batch: Batch, sources: [Source]) {
 }
 
 spec fn Strip.inputs(self, number: Int, sources: [Source]) -> Inputs {
-  require 0 <= number <= @rings.size
+  require 0 <= number < min(@rings.size, @slats.size)
 
   // A proof's list may be longer than any that Inputs can hold.
   held = if sources.size <= Size.max_items() { sources } else { [] }
-  Inputs { sources: held, filters: @rings[..number], slats: @slats }
+  Inputs { sources: held, filters: @rings[..number], slats: @slats, reader: @slats[number] }
 }
 
 spec fn Strip.task(self, number: Int, operation: Operation, sources: [Source]) -> Task {
@@ -427,7 +429,7 @@ inline fn Strip.make_row(edit self, turn: Turn, operation: Operation, sources: [
   slats = @slats[..]
   edit workspace = @workspaces[turn.stage]
   @rings.edit_item(turn.stage, (edit earlier, edit ring, edit _) => {
-    inputs = Inputs { sources, filters: earlier, slats }
+    inputs = Inputs { sources, filters: earlier, slats, reader: slats[turn.stage] }
     write_row(edit ring, edit workspace, operation, inputs)
   })
 }

@@ -42,7 +42,7 @@ proof fn suits_any_height(layout: Layout, flat: [Node], nodes: [Node]) {
   }
 
   prove is_timed(nodes, timings, layout.batch_ticks)
-  prove is_cut(nodes, timings, layout.strips)
+  prove is_cut(nodes, layout.strips)
   prove every slats in layout.strips {
     strip_bytes(flat, timings, slats) == strip_bytes(nodes, timings, slats)
   }

@@ -27,7 +27,52 @@ spec fn matches(sheet: Sheet, whole: Sheet, slat: Slat, pixels: Int) -> Bool {
 }
 
 spec fn Strip.sheet(self, stage: Stage, sources: [Source]) -> Sheet {
-  @inputs(@rings.size, sources).sheet(stage)
+  number = stage.number
+  if number >= min(sources.size, min(@rings.size, @slats.size)) {
+    return Sheet { picture: [], start: 0, width: 0, height: 0 }
+  }
+
+  is_source = sources[number].ring.height > 0
+  Sheet {
+    picture: if is_source { sources[number].ring.picture } else { @rings[number].picture },
+    start: if is_source { @slats[number].start } else { 0 },
+    width: @slats[number].size / 4,
+    height: stage.height,
+  }
+}
+
+// What's clean in some of a slat's columns, taken as a slat of their own, is clean in all of them.
+proof fn view_matches(
+  sheet: Sheet,
+  part: Sheet,
+  whole: Sheet,
+  slat: Slat,
+  view: Slat,
+  pixels: Int,
+  margin: Int,
+) {
+  require matches(sheet, whole, slat, pixels), 0 <= margin <= pixels
+  require view.has_margins(0, 4 * whole.width),
+    slat.surrounds(view.start, view.size, margin, 4 * whole.width)
+  require part
+    == Sheet { ..sheet, start: sheet.start + max(view.start - slat.start, 0), width: view.size / 4 }
+  claim matches(part, whole, view, pixels - margin)
+
+  prove every x in 0..part.width {
+    every y in 0..min(part.picture.size, part.height) {
+      every k in 0..4 {
+        if is_clean(view, pixels - margin, whole.width, x) {
+          part.at(x, y, k) == whole.at(x + view.start / 4, y, k)
+        }
+      }
+    }
+  } by {
+    column = x + (view.start - slat.start) / 4
+    prove is_clean(slat, pixels, whole.width, column)
+    prove sheet.at(column, y, k) == whole.at(column + slat.start / 4, y, k)
+    unfold part.at(x, y, k)
+    unfold sheet.at(column, y, k)
+  }
 }
 
 spec fn has_clean_window(input: Slat, pixels: Int, width: Int, window: Window, x: Int) -> Bool {
@@ -196,11 +241,10 @@ proof fn pixel_matches(
   input_has_ring(batch, number, first)
   input_has_ring(batch, number, last)
   task = strip.task(number, operation, sources)
-  prove task.first == strip.sheet(first, sources) and task.last == strip.sheet(last, sources)
   prove sheet.picture == strip.rings[number].picture and sheet.start == 0
   filter.made_row_is_filtered(strip.workspaces[number], sheet.picture, task, y)
-  input_matches(strip, batch, sources, wholes, number, first, x, y)
-  input_matches(strip, batch, sources, wholes, number, last, x, y)
+  input_matches(strip, batch, sources, wholes, number, :first, x, y)
+  input_matches(strip, batch, sources, wholes, number, :last, x, y)
   exact.only_the_window_counts(
     operation,
     task.first,
@@ -249,50 +293,47 @@ proof fn input_matches(
   sources: [Source],
   wholes: Wholes,
   number: Int,
-  input: Stage,
+  side: Side,
   x: Int,
   y: Int,
 ) {
   spec node = batch.nodes[number]
-  spec window = node.operation.window(:first)
-  spec sheet = strip.sheet(input, sources)
+  spec input = node.operation.input(side)
+  spec window = node.operation.window(side)
+  spec sheet = strip.inputs(number, sources).sheet(input, window)
+  spec slat = strip.slats[number]
 
   require strip.suits(batch.nodes, batch.schedule.timetable.timings),
     0 <= number < batch.nodes.size,
     node.operation.is_filter()
-  require input == node.operation.input(:first) or input == node.operation.input(:last)
-  require strip.matches_whole(batch, sources, wholes, input.number),
-    sheet.reaches(y * window.step + window.below + 1)
-  require is_clean(strip.slats[number], reach(batch.nodes, number), node.stage.width, x)
+  require sources.size == batch.nodes.size, y >= 0
+  require strip.matches_whole(batch, sources, wholes, input.number), sheet.has_window(window, y)
+  require is_clean(slat, reach(batch.nodes, number), node.stage.width, x)
 
-  claim sheet.shares_window(
-    wholes.sheet(input),
-    strip.slats[number].start / 4 * window.step,
-    window,
-    x,
-    y,
-  )
+  claim sheet.shares_window(wholes.sheet(input), slat.start / 4 * window.step, window, x, y)
 
   input_has_ring(batch, number, input)
+  prove lines_up(batch.nodes, strip.slats, number, side)
   (pixels, input_pixels) = (reach(batch.nodes, number), reach(batch.nodes, input.number))
-  window_is_clean(
-    strip.slats[number],
+  (view, whole) = (slat.view(window, input.width), wholes.sheet(input))
+  view_matches(
+    strip.sheet(input, sources),
+    sheet,
+    whole,
     strip.slats[input.number],
-    pixels,
+    view,
     input_pixels,
-    node.stage.width,
-    input.width,
-    window,
-    x,
+    0,
   )
-  window_matches(sheet, wholes.sheet(input), strip.slats[input.number], input_pixels, window, x, y)
+  window_is_clean(slat, view, pixels, input_pixels, node.stage.width, input.width, window, x)
+  window_matches(sheet, whole, view, input_pixels, window, x, y)
 }
 
 pub spec fn can_join(strips: Strips, batch: Batch, sources: [Source], stage: Stage) -> Bool {
   strips.follow(batch, sources)
     and has_sources(sources, batch)
     and batch.filters.waiting().is_empty()
-    and is_cut(batch.nodes, batch.schedule.timetable.timings, strips.cuts)
+    and is_cut(batch.nodes, strips.cuts)
     and stage.number < batch.nodes.size
     and batch.nodes[stage.number].stage == stage
     and batch.nodes[stage.number].operation.is_filter()

@@ -44,8 +44,8 @@ proof fn finds_input(strip: Strip, batch: Batch, sources: [Source], left: [Turn]
   prove batch.schedule.stages[input.number].height == input.height
   prove batch.nodes[input.number].operation is not :output(_)
   prove batch.nodes[input.number].operation.is_filter() or turns_of(left, input.number) == 0
-  prove strip.inputs(turn.stage, sources).sheet(input).is_premultiplied()
-  prove strip.slats[turn.stage].lines_up(strip.slats[input.number], node, batch.nodes[input.number])
+  prove strip.inputs(turn.stage, sources).sheet(input, window).is_premultiplied()
+  prove lines_up(batch.nodes, strip.slats, turn.stage, side)
 }
 
 // Each ring has the same rows as before, and perhaps some more.
@@ -116,14 +116,7 @@ pub proof fn start_following(strips: Strips, batch: Batch, sources: [Source]) {
       prove every number, node in batch.nodes {
         if node.operation.is_filter() { strip.has_made(number, node.operation, sources) }
       } by {
-        input = node.operation.input(:first)
-        prove node.operation.reads(input.number)
-          and strip.slats[number].lines_up(
-            strip.slats[input.number],
-            node,
-            batch.nodes[input.number],
-          )
-        prove batch.schedule.timetable.timings[input.number].ring_rows > 0
+        prove lines_up(batch.nodes, strip.slats, number, :first)
         filter.starts_ready(strip.workspaces[number], strip.task(number, node.operation, sources))
       }
     }
