@@ -18,6 +18,7 @@ pub type Width = graph.Width
 pub type Height = graph.Height
 pub type Radius = link.Radius
 pub type Factor = link.Factor
+pub type Offset = link.Offset
 pub type DifferentSizes = graph.DifferentSizes
 
 pub type Plan = plan.Plan

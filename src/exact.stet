@@ -46,6 +46,8 @@ pub spec fn Sheet.at(self, x: Int, y: Int, channel: Int) -> Int {
   if 0 <= row < @picture.size and 0 <= i < @picture[row].size { @picture[row][i] } else { 0 }
 }
 
+pub spec fn Sheet.has_pixel(self, x: Int, y: Int) -> Bool { 0 <= x < @width and 0 <= y < @height }
+
 pub spec fn within(at: Int, size: Int) -> Int { max(min(at, size - 1), 0) }
 
 pub spec fn Sheet.has_row(self, y: Int, row: [u8]) -> Bool {
@@ -146,6 +148,11 @@ pub spec fn filtered(
     :reduce(_, factor) => first.reduced(factor, x, y, channel)
     :overlay(_, _, opacity) =>
       overlaid(first.at(x, y, channel), first.at(x, y, 3), last.at(x, y, channel), opacity)
+    :crop(_, left, top) => if first.has_pixel(left + x, top + y) {
+      first.at(left + x, top + y, channel)
+    } else {
+      0
+    }
     :source | :output(_) => first.at(x, y, channel)
   }
 }

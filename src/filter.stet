@@ -1,6 +1,7 @@
 // Connects each operation to the code that makes its rows, and to the memory that this needs.
 
 import ./blur
+import ./crop
 import ./slat { Slat }
 import ./exact { Picture, Sheet, is_blank, is_filtered, is_premultiplied }
 import ./graph { Operation, RowBytes, Side, Stage, is_reduced }
@@ -142,7 +143,7 @@ internal fn Workspace.make_row(
   proof {
     unfold @has_made(made, task)
     prove task.first.is_premultiplied() and task.last.is_premultiplied()
-    prove y == 0 or is_filtered(above else out, operation, task.first, task.last, y - 1)
+    prove y == 0 or is_filtered(above else out, task.operation, task.first, task.last, y - 1)
   }
 
   if out.is_empty() { return }
@@ -175,12 +176,17 @@ internal fn Workspace.make_row(
       proof exact.row_is_premultiplied(task.first, y, upper)
       overlay.make_row(upper, lower, opacity, edit out)
     }
+    :crop(_, _, _) => crop.make_row(
+      inputs.moved_row(operation, y),
+      inputs.reader.indent(operation.window(:first)),
+      edit out,
+    )
     :source | :output(_) => panic("sources and outputs are left to the caller")
   }
 
-  prove is_filtered(out, operation, task.first, task.last, y) and @is_ready(task, y + 1)
+  prove is_filtered(out, task.operation, task.first, task.last, y) and @is_ready(task, y + 1)
   proof {
-    exact.filters_stay_premultiplied(out, operation, task.first, task.last, y)
+    exact.filters_stay_premultiplied(out, task.operation, task.first, task.last, y)
     unfold @has_made(made + [out], task)
   }
 }
@@ -209,8 +215,9 @@ pub spec fn Inputs.feed(self, operation: Operation, side: Side, y: Int, row_byte
   @have_window(input, window, y)
     and row_bytes % 4 == 0
     and row_bytes == @reader.size
-    and 0 <= y * window.step < input.height
-    and is_reduced(@reader.view(window, input.width).size / 4, window.step, row_bytes / 4)
+    and (operation.moves(side)
+      or (0 <= y * window.step < input.height
+        and is_reduced(@reader.view(window, input.width).size / 4, window.step, row_bytes / 4)))
 }
 
 spec fn Inputs.have_window(self, input: Stage, window: Window, y: Int) -> Bool {
@@ -252,8 +259,12 @@ pub spec fn Inputs.sheet(self, stage: Stage, window: Window) -> Sheet {
 pub spec fn Inputs.task(self, operation: Operation, row_bytes: RowBytes) -> Task {
   require operation is not :source
 
+  // An offset is now between the left edges of the slat and of its view.
   Task {
-    operation,
+    operation: match operation {
+      :crop(input, x, y) => :crop(input, min(x + @reader.start, 0), y)
+      else => operation
+    },
     row_bytes,
     first: @sheet(operation.input(:first), operation.window(:first)),
     last: @sheet(operation.input(:last), operation.window(:last)),
@@ -287,6 +298,16 @@ fn Inputs.of(self, operation: Operation, side: Side, y: Size) -> Band {
   } else {
     @filters[input.number].band(view.start - @slats[input.number].start, view.size, span)
   }
+}
+
+// What the reader's row y has of an input that's moved, which may be nothing.
+fn Inputs.moved_row(self, operation: Operation, y: Size) -> [u8] {
+  (input, window) = (operation.input(:first), operation.window(:first))
+  if not 0 <= y + window.down < input.height or @reader.view(window, input.width).size == 0 {
+    return []
+  }
+
+  @of(operation, :first, y).row(y + window.down)
 }
 
 pub proof fn starts_ready(workspace: Workspace, task: Task) {

@@ -1,6 +1,6 @@
 // A description of the work to do. It holds no pixels.
 
-import ./link { Factor, Radius, Window }
+import ./link { Factor, Offset, Radius, Window }
 
 // A row takes four bytes for each pixel, and a List holds at most 2^48.
 pub type Width = Int where 1 <= it <= 1 << 46
@@ -21,6 +21,7 @@ pub type Operation =
   | thicken(Stage, Radius)
   | reduce(Stage, Factor)
   | overlay(Stage, Stage, u8)
+  | crop(Stage, Offset, Offset)
   | output(Stage)
 
 // Which of an operation's inputs is meant. If it has only one, that's both.
@@ -29,7 +30,7 @@ pub type Side = first | last
 pub fn Operation.sides(self) -> List<Side> {
   match self {
     :source => []
-    :blur(_, _) | :thicken(_, _) | :reduce(_, _) | :output(_) => [:first]
+    :blur(_, _) | :thicken(_, _) | :reduce(_, _) | :crop(_, _, _) | :output(_) => [:first]
     :overlay(_, _, _) => [:first, :last]
   }
 }
@@ -37,7 +38,11 @@ pub fn Operation.sides(self) -> List<Side> {
 pub fn Operation.inputs(self) -> List<Stage> {
   match self {
     :source => []
-    :blur(input, _) | :thicken(input, _) | :reduce(input, _) | :output(input) => [input]
+    :blur(input, _)
+      | :thicken(input, _)
+      | :reduce(input, _)
+      | :crop(input, _, _)
+      | :output(input) => [input]
     :overlay(top, bottom, _) => [top, bottom]
   }
 }
@@ -45,8 +50,11 @@ pub fn Operation.inputs(self) -> List<Stage> {
 pub spec fn Operation.reads(self, number: Int) -> Bool {
   match self {
     :source => false
-    :blur(input, _) | :thicken(input, _) | :reduce(input, _) | :output(input) =>
-      input.number == number
+    :blur(input, _)
+      | :thicken(input, _)
+      | :reduce(input, _)
+      | :crop(input, _, _)
+      | :output(input) => input.number == number
     :overlay(top, bottom, _) => top.number == number or bottom.number == number
   }
 }
@@ -55,7 +63,11 @@ pub fn Operation.input(self, side: Side) -> Stage {
   require self is not :source
 
   match self {
-    :blur(input, _) | :thicken(input, _) | :reduce(input, _) | :output(input) => input
+    :blur(input, _)
+      | :thicken(input, _)
+      | :reduce(input, _)
+      | :crop(input, _, _)
+      | :output(input) => input
     :overlay(top, bottom, _) => if side is :first { top } else { bottom }
     :source => never
   }
@@ -68,8 +80,12 @@ pub fn Operation.window(self, _side: Side) -> Window {
     :source | :overlay(_, _, _) | :output(_) => Window {}
     :blur(_, radius) | :thicken(_, radius) => Window { above: radius, below: radius }
     :reduce(_, factor) => Window { step: factor, below: factor - 1 }
+    :crop(_, x, y) => Window { down: y, right: x }
   }
 }
+
+// Whether this input is read at an offset, so that its edges needn't be the stage's own.
+pub fn Operation.moves(self, _side: Side) -> Bool { self is :crop(_, _, _) }
 
 pub data Node { stage: Stage, operation: Operation }
 
@@ -84,7 +100,7 @@ pub spec fn is_graph(nodes: [Node]) -> Bool {
 
 spec fn Operation.gives(self, width: Int, height: Int) -> Bool {
   match self {
-    :source => true
+    :source | :crop(_, _, _) => true
     :blur(input, _) | :thicken(input, _) | :output(input) =>
       input.width == width and input.height == height
     :reduce(input, factor) =>
@@ -103,8 +119,11 @@ pub spec fn is_reduced(size: Int, factor: Int, reduced: Int) -> Bool {
 spec fn Operation.reads_among(self, nodes: [Node], count: Int) -> Bool {
   match self {
     :source => true
-    :blur(input, _) | :thicken(input, _) | :reduce(input, _) | :output(input) =>
-      input.number < count and has_picture(nodes, input)
+    :blur(input, _)
+      | :thicken(input, _)
+      | :reduce(input, _)
+      | :crop(input, _, _)
+      | :output(input) => input.number < count and has_picture(nodes, input)
     :overlay(top, bottom, _) => max(top.number, bottom.number) < count
       and has_picture(nodes, top)
       and has_picture(nodes, bottom)
@@ -141,6 +160,7 @@ fn Operation.flattened(self) -> Operation {
     :thicken(input, radius) => :thicken(input.flattened(), radius)
     :reduce(input, factor) => :reduce(input.flattened(), factor)
     :overlay(top, bottom, opacity) => :overlay(top.flattened(), bottom.flattened(), opacity)
+    :crop(input, x, y) => :crop(input.flattened(), x, y)
     :output(input) => :output(input.flattened())
   }
 }
@@ -190,6 +210,21 @@ pub fn Graph.overlay(edit self, top: Stage, bottom: Stage, opacity: u8 = 255) ->
   }
 
   @add(top.width, top.height, :overlay(top, bottom, opacity))
+}
+
+// Cuts out the frame whose upper left pixel is the input's (x, y). It's clear outside the input.
+pub fn Graph.crop(
+  edit self,
+  input: Stage,
+  x: Offset,
+  y: Offset,
+  width: Width,
+  height: Height,
+) -> Stage {
+  claim @has_added(old self, result, :crop(input, x, y))
+  claim result.width == width and result.height == height
+
+  @add(width, height, :crop(input, x, y))
 }
 
 pub data DifferentSizes { top: Stage, bottom: Stage }

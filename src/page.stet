@@ -94,17 +94,18 @@ fn Page.strip(self, at: Size, count: Size, nodes: [Node], reaches: [Int]) -> Lis
   })
 
   for number in reverse 0..nodes.size {
-    widen_input(edit slats, number, :first, nodes)
-    widen_input(edit slats, number, :last, nodes)
+    widen_input(edit slats, number, :first, nodes, reaches)
+    widen_input(edit slats, number, :last, nodes, reaches)
   }
 
   slats
 }
 
-fn widen_input(edit slats: [Slat], number: Size, side: Side, nodes: [Node]) {
+fn widen_input(edit slats: [Slat], number: Size, side: Side, nodes: [Node], reaches: [Int]) {
   operation = nodes[number].operation
   if not operation.is_filter() { return }
   input = operation.input(side)
   view = slats[number].view(operation.window(side), input.width)
-  slats[input.number] = slats[input.number].widened(view, 0, input.width)
+  margin = if operation.moves(side) { reaches[input.number] } else { 0 }
+  slats[input.number] = slats[input.number].widened(view, margin, input.width)
 }

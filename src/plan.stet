@@ -95,6 +95,8 @@ spec fn does_the_same(operation: Operation, other: Operation) -> Bool {
         == twin_top.number
       and bottom.number == twin_bottom.number
       and opacity == twin_opacity
+    (:crop(input, x, y), :crop(twin, twin_x, twin_y)) =>
+      input.number == twin.number and x == twin_x and y == twin_y
     (:output(input), :output(twin)) => input.number == twin.number
     else => false
   }

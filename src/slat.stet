@@ -55,7 +55,8 @@ pub spec fn Slat.surrounds(self, start: Int, size: Int, pixels: Int, row_bytes: 
       and min(start + size + 4 * pixels, row_bytes) <= @start + @size)
 }
 
-// The strip has all of the input's columns that this stage's slat is made from.
+// The strip has all of the input's columns that this stage's slat is made from. If the input is
+// moved, none of them is spoiled, since any of them may land on an edge of this stage's picture.
 pub spec fn lines_up(nodes: [Node], slats: [Slat], number: Int, side: Side) -> Bool {
   require 0 <= number < nodes.size, slats.size == nodes.size
 
@@ -63,8 +64,9 @@ pub spec fn lines_up(nodes: [Node], slats: [Slat], number: Int, side: Side) -> B
   if not operation.is_filter() { return true }
   input = operation.input(side)
   view = slats[number].view(operation.window(side), input.width)
+  margin = if operation.moves(side) { reach(nodes, input.number) } else { 0 }
   input.number < number
-    and slats[input.number].surrounds(view.start, view.size, 0, input.row_bytes())
+    and slats[input.number].surrounds(view.start, view.size, margin, input.row_bytes())
 }
 
 // The columns that this slat is made from, in an input of this width.
@@ -75,6 +77,9 @@ pub fn Slat.view(self, window: Window, width: Width) -> Slat {
   size = byte_in_input(@start + @size, window, width) - start
   Slat { start, size, own_start: start, own_size: size }
 }
+
+// How many of this slat's bytes are to the left of an input that's moved.
+pub fn Slat.indent(self, window: Window) -> Size { (-4 * window.right - @start).clamp(0, @size) }
 
 fn byte_in_input(at: Int, window: Window, width: Width) -> RowBytes {
   Int((i128(at) * window.step + 4 * window.right).clamp(0, 4 * width))
@@ -130,7 +135,7 @@ internal fn find_reaches(nodes: [Node]) -> List<Int> {
       and every done in 0..number { reaches[done] == reach(nodes, done) }
 
     reaches.push(match node.operation {
-      :source => 0
+      :source | :crop(_, _, _) => 0
       :blur(input, radius) | :thicken(input, radius) => reaches[input.number] + radius
       :reduce(input, factor) => reaches[input.number].ceil_div(factor)
       :overlay(top, bottom, _) => max(reaches[top.number], reaches[bottom.number])

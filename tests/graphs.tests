@@ -77,24 +77,5 @@ test "pushing and pulling gives the same rows, even after refused ones" (
   height: SmallHeight,
 ) {
   drawn = sample(seed, 3, height)
-  plan = Plan.new(drawn.scene.graph, drawn.outputs)
-  var pipeline = Pipeline.new(plan, budget: plan.bytes), rows_pulled = 0
-  loop {
-    match pipeline.status() {
-      :needs(source, y) => {
-        glare = [u8(255), 255, 255, 0].repeat(source.width)
-        expect pipeline.push(source, glare) fails :not_premultiplied(0, _)
-        pipeline.push(source, drawn.scene.picture(source).row(y))
-      }
-      :ready(output, y) => {
-        var row = List.filled(output.row_bytes(), u8(0))
-        pipeline.pull(output, edit row)
-        expect row == drawn.scene.picture(output).row(y)
-        rows_pulled += 1
-      }
-      :done => break
-    }
-  }
-
-  expect rows_pulled == Set.of(drawn.outputs).keys().sum(output => Int(output.height))
+  drawn.scene.expect_match_by_hand(drawn.outputs)
 }

@@ -17,6 +17,18 @@ pub fn draw(width: Int, height: Int, value_at: fn(Int, Int, Int) -> Int) -> Pict
   Picture { width, height, bytes }
 }
 
+pub const clear = -1
+
+// Opaque grays, or `clear`, row after row.
+pub fn grays(width: Int, levels: [Int]) -> Picture {
+  draw(width, levels.size / width, (x, y, channel) => {
+    level = levels[y * width + x]
+    if level == clear { 0 } else if channel == 3 { 255 } else { level }
+  })
+}
+
+pub fn nine_grays() -> Picture { grays(3, [10, 20, 30, 40, 50, 60, 70, 80, 90]) }
+
 // Random pixels, which are often clear, opaque, black or white.
 pub fn noise(width: Int, height: Int, seed: Int) -> Picture {
   var rng = random.new(u64(seed)), bytes = List<u8>()
@@ -96,5 +108,12 @@ pub fn Picture.over(self, bottom: Picture, opacity: Int) -> Picture {
     alpha = nearest(@at(x, y, 3) * opacity, 255)
     nearest(@at(x, y, channel) * opacity, 255)
       + nearest(bottom.at(x, y, channel) * (255 - alpha), 255)
+  })
+}
+
+pub fn Picture.cropped(self, left: Int, top: Int, width: Int, height: Int) -> Picture {
+  draw(width, height, (x, y, channel) => {
+    is_inside = 0 <= left + x < @width and 0 <= top + y < @height
+    if is_inside { @at(left + x, top + y, channel) } else { 0 }
   })
 }
