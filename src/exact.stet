@@ -133,7 +133,7 @@ pub spec fn overlaid(top: Int, top_alpha: Int, bottom: Int, opacity: Int) -> Int
   scaled(top, opacity) + scaled(bottom, 255 - scaled(top_alpha, opacity))
 }
 
-// One channel of a filter's pixel. Only an overlay has two different inputs.
+// One channel of a filter's pixel. Only `overlay` and `place` have two different inputs.
 pub spec fn filtered(
   operation: Operation,
   first: Sheet,
@@ -148,6 +148,11 @@ pub spec fn filtered(
     :reduce(_, factor) => first.reduced(factor, x, y, channel)
     :overlay(_, _, opacity) =>
       overlaid(first.at(x, y, channel), first.at(x, y, 3), last.at(x, y, channel), opacity)
+    :place(_, _, left, top, opacity) => {
+      (column, row, below) = (x - left, y - top, last.at(x, y, channel))
+      if not first.has_pixel(column, row) { return below }
+      overlaid(first.at(column, row, channel), first.at(column, row, 3), below, opacity)
+    }
     :crop(_, left, top) => if first.has_pixel(left + x, top + y) {
       first.at(left + x, top + y, channel)
     } else {

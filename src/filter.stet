@@ -176,6 +176,10 @@ internal fn Workspace.make_row(
       proof exact.row_is_premultiplied(task.first, y, upper)
       overlay.make_row(upper, lower, opacity, edit out)
     }
+    :place(_, _, _, _, opacity) => {
+      (upper, lower) = (inputs.moved_row(operation, y), inputs.of(operation, :last, y).row(y))
+      overlay.place(upper, inputs.reader.indent(operation.window(:first)), lower, opacity, edit out)
+    }
     :crop(_, _, _) => crop.make_row(
       inputs.moved_row(operation, y),
       inputs.reader.indent(operation.window(:first)),
@@ -262,7 +266,9 @@ pub spec fn Inputs.task(self, operation: Operation, row_bytes: RowBytes) -> Task
   // An offset is now between the left edges of the slat and of its view.
   Task {
     operation: match operation {
-      :crop(input, x, y) => :crop(input, min(x + @reader.start, 0), y)
+      :place(top, bottom, x, y, opacity) =>
+        :place(top, bottom, max(x - @reader.start / 4, 0), y, opacity)
+      :crop(input, x, y) => :crop(input, min(x + @reader.start / 4, 0), y)
       else => operation
     },
     row_bytes,

@@ -21,6 +21,7 @@ pub type Operation =
   | thicken(Stage, Radius)
   | reduce(Stage, Factor)
   | overlay(Stage, Stage, u8)
+  | place(Stage, Stage, Offset, Offset, u8)
   | crop(Stage, Offset, Offset)
   | output(Stage)
 
@@ -31,7 +32,7 @@ pub fn Operation.sides(self) -> List<Side> {
   match self {
     :source => []
     :blur(_, _) | :thicken(_, _) | :reduce(_, _) | :crop(_, _, _) | :output(_) => [:first]
-    :overlay(_, _, _) => [:first, :last]
+    :overlay(_, _, _) | :place(_, _, _, _, _) => [:first, :last]
   }
 }
 
@@ -43,7 +44,7 @@ pub fn Operation.inputs(self) -> List<Stage> {
       | :reduce(input, _)
       | :crop(input, _, _)
       | :output(input) => [input]
-    :overlay(top, bottom, _) => [top, bottom]
+    :overlay(top, bottom, _) | :place(top, bottom, _, _, _) => [top, bottom]
   }
 }
 
@@ -55,7 +56,8 @@ pub spec fn Operation.reads(self, number: Int) -> Bool {
       | :reduce(input, _)
       | :crop(input, _, _)
       | :output(input) => input.number == number
-    :overlay(top, bottom, _) => top.number == number or bottom.number == number
+    :overlay(top, bottom, _) | :place(top, bottom, _, _, _) =>
+      top.number == number or bottom.number == number
   }
 }
 
@@ -68,24 +70,31 @@ pub fn Operation.input(self, side: Side) -> Stage {
       | :reduce(input, _)
       | :crop(input, _, _)
       | :output(input) => input
-    :overlay(top, bottom, _) => if side is :first { top } else { bottom }
+    :overlay(top, bottom, _) | :place(top, bottom, _, _, _) => if side is :first {
+      top
+    } else {
+      bottom
+    }
     :source => never
   }
 }
 
 pub fn Operation.is_filter(self) -> Bool { self is not :source | :output(_) }
 
-pub fn Operation.window(self, _side: Side) -> Window {
+pub fn Operation.window(self, side: Side) -> Window {
   match self {
     :source | :overlay(_, _, _) | :output(_) => Window {}
     :blur(_, radius) | :thicken(_, radius) => Window { above: radius, below: radius }
     :reduce(_, factor) => Window { step: factor, below: factor - 1 }
+    :place(_, _, x, y, _) => if side is :first { Window { down: -y, right: -x } } else { Window {} }
     :crop(_, x, y) => Window { down: y, right: x }
   }
 }
 
 // Whether this input is read at an offset, so that its edges needn't be the stage's own.
-pub fn Operation.moves(self, _side: Side) -> Bool { self is :crop(_, _, _) }
+pub fn Operation.moves(self, side: Side) -> Bool {
+  self is :crop(_, _, _) or (self is :place(_, _, _, _, _) and side is :first)
+}
 
 pub data Node { stage: Stage, operation: Operation }
 
@@ -105,6 +114,7 @@ spec fn Operation.gives(self, width: Int, height: Int) -> Bool {
       input.width == width and input.height == height
     :reduce(input, factor) =>
       is_reduced(input.width, factor, width) and is_reduced(input.height, factor, height)
+    :place(_, bottom, _, _, _) => bottom.width == width and bottom.height == height
     :overlay(top, bottom, _) => top.width == width
       and top.height == height
       and bottom.width == width
@@ -124,7 +134,8 @@ spec fn Operation.reads_among(self, nodes: [Node], count: Int) -> Bool {
       | :reduce(input, _)
       | :crop(input, _, _)
       | :output(input) => input.number < count and has_picture(nodes, input)
-    :overlay(top, bottom, _) => max(top.number, bottom.number) < count
+    :overlay(top, bottom, _) | :place(top, bottom, _, _, _) => max(top.number, bottom.number)
+        < count
       and has_picture(nodes, top)
       and has_picture(nodes, bottom)
   }
@@ -160,6 +171,7 @@ fn Operation.flattened(self) -> Operation {
     :thicken(input, radius) => :thicken(input.flattened(), radius)
     :reduce(input, factor) => :reduce(input.flattened(), factor)
     :overlay(top, bottom, opacity) => :overlay(top.flattened(), bottom.flattened(), opacity)
+    :place(top, bottom, x, y, opacity) => :place(top.flattened(), bottom.flattened(), x, y, opacity)
     :crop(input, x, y) => :crop(input.flattened(), x, y)
     :output(input) => :output(input.flattened())
   }
@@ -210,6 +222,21 @@ pub fn Graph.overlay(edit self, top: Stage, bottom: Stage, opacity: u8 = 255) ->
   }
 
   @add(top.width, top.height, :overlay(top, bottom, opacity))
+}
+
+// Lays a picture of any size over another, with its upper left pixel on column x of row y. The
+// result has the bottom one's size.
+pub fn Graph.place(
+  edit self,
+  top: Stage,
+  bottom: Stage,
+  x: Offset,
+  y: Offset,
+  opacity: u8 = 255,
+) -> Stage {
+  claim @has_added(old self, result, :place(top, bottom, x, y, opacity))
+
+  @add(bottom.width, bottom.height, :place(top, bottom, x, y, opacity))
 }
 
 // Cuts out the frame whose upper left pixel is the input's (x, y). It's clear outside the input.

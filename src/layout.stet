@@ -200,7 +200,7 @@ fn gain_per_pixel(operation: Operation) -> Int {
   match operation {
     :blur(_, radius) => if radius <= short_blur.max_radius { 5 } else { 12 }
     :thicken(_, _) => 4
-    :overlay(_, _, _) => 1
+    :overlay(_, _, _) | :place(_, _, _, _, _) => 1
     :crop(_, _, _) => 0
     :reduce(_, factor) => factor * factor
     :source | :output(_) => -4

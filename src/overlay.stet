@@ -18,6 +18,26 @@ internal simd fn make_row(top: [u8], bottom: [u8], opacity: u8, edit out: [u8]) 
   }
 }
 
+// The same, for a top that covers only the bottom's bytes from `at` on, or none of them.
+internal fn place(top: [u8], at: Size, bottom: [u8], opacity: u8, edit out: [u8]) {
+  require at + top.size <= out.size, bottom.size == out.size
+  proved require is_premultiplied(top)
+  claim never panics
+  claim every i in 0..out.size {
+    out[i]
+      == if at <= i < at + top.size {
+        overlaid(top[i - at], top[alpha_of(i - at)], bottom[i], opacity)
+      } else {
+        bottom[i]
+      }
+  }
+
+  end = at + top.size
+  out[..at].copy_from(bottom[..at])
+  make_row(top, bottom[at..end], opacity, edit out[at..end])
+  out[end..].copy_from(bottom[end..])
+}
+
 pub spec fn is_overlay(out: [u8], top: [u8], bottom: [u8], opacity: Int) -> Bool {
   out.size % 4 == 0
     and top.size == out.size

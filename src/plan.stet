@@ -95,6 +95,10 @@ spec fn does_the_same(operation: Operation, other: Operation) -> Bool {
         == twin_top.number
       and bottom.number == twin_bottom.number
       and opacity == twin_opacity
+    (:place(top, bottom, x, y, opacity), :place(twin_top, twin_bottom, _, _, _)) => top.number
+        == twin_top.number
+      and bottom.number == twin_bottom.number
+      and other == :place(twin_top, twin_bottom, x, y, opacity)
     (:crop(input, x, y), :crop(twin, twin_x, twin_y)) =>
       input.number == twin.number and x == twin_x and y == twin_y
     (:output(input), :output(twin)) => input.number == twin.number
@@ -148,6 +152,7 @@ fn links_between(nodes: [Node]) -> List<Link> {
       producer: node.operation.input(side).number,
       reader,
       window: node.operation.window(side),
+      is_piece: node.operation is :place(_, _, _, _, _) and side is :first,
     }))
   }
 

@@ -120,7 +120,8 @@ pub spec fn reach(nodes: [Node], number: Int) -> Int {
       (reach(nodes, input.number) + factor - 1) / factor
     :overlay(top, bottom, _) if max(top.number, bottom.number) < number =>
       max(reach(nodes, top.number), reach(nodes, bottom.number))
-    :output(input) if input.number < number => reach(nodes, input.number)
+    :place(_, input, _, _, _) | :output(input) if input.number < number =>
+      reach(nodes, input.number)
     else => 0
   }
 }
@@ -139,7 +140,7 @@ internal fn find_reaches(nodes: [Node]) -> List<Int> {
       :blur(input, radius) | :thicken(input, radius) => reaches[input.number] + radius
       :reduce(input, factor) => reaches[input.number].ceil_div(factor)
       :overlay(top, bottom, _) => max(reaches[top.number], reaches[bottom.number])
-      :output(input) => reaches[input.number]
+      :place(_, input, _, _, _) | :output(input) => reaches[input.number]
     })
   }
 

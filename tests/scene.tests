@@ -49,6 +49,22 @@ pub fn Scene.overlay(edit self, top: Stage, bottom: Stage, opacity: u8) -> Stage
   both
 }
 
+pub fn Scene.place(
+  edit self,
+  top: Stage,
+  bottom: Stage,
+  x: Int,
+  y: Int,
+  opacity: u8 = 255,
+) -> Stage {
+  @add(@picture(top).placed(@picture(bottom), x, y, opacity), [top, bottom])
+  if opacity == 255 {
+    @graph.place(top, bottom, x, y)
+  } else {
+    @graph.place(top, bottom, x, y, opacity)
+  }
+}
+
 pub fn Scene.crop(edit self, input: Stage, x: Int, y: Int, width: Int, height: Int) -> Stage {
   @add(@picture(input).cropped(x, y, width, height), [input])
   @graph.crop(input, x, y, width, height)

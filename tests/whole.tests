@@ -117,3 +117,11 @@ pub fn Picture.cropped(self, left: Int, top: Int, width: Int, height: Int) -> Pi
     if is_inside { @at(left + x, top + y, channel) } else { 0 }
   })
 }
+
+pub fn Picture.placed(self, bottom: Picture, left: Int, top: Int, opacity: Int) -> Picture {
+  both = @over(bottom.cropped(left, top, @width, @height), opacity)
+  draw(bottom.width, bottom.height, (x, y, channel) => {
+    is_covered = left <= x < left + @width and top <= y < top + @height
+    if is_covered { both.at(x - left, y - top, channel) } else { bottom.at(x, y, channel) }
+  })
+}
