@@ -1,5 +1,6 @@
 import random { Rng }
 import sim
+import /tests/collage { Collage }
 import ./page { Page }
 import ./pipeline { Pipeline }
 
@@ -95,21 +96,24 @@ fn draw_row(source: Stage, y: Int, edit row: [u8]) {
   }
 }
 
-fn run_pictures(plan: Plan) -> Map<Stage, List<u8>> {
+fn run_pictures(plan: Plan, draw: fn(Stage, Int, edit [u8])) -> Map<Stage, List<u8>> {
   var pipeline = Pipeline.new(plan, plan.bytes), pictures = Map<Stage, List<u8>>()
-  pipeline.run(draw_row, (output, _, row) => pictures.get_or_insert(output, []).extend(row))
+  pipeline.run(
+    (source, y, edit row) => draw(source, y, edit row),
+    (output, _, row) => pictures.get_or_insert(output, []).extend(row),
+  )
   pictures
 }
 
 // Each row is refused once before it's supplied.
-fn pull_pictures(plan: Plan) -> Map<Stage, List<u8>> {
+fn pull_pictures(plan: Plan, draw: fn(Stage, Int, edit [u8])) -> Map<Stage, List<u8>> {
   var pipeline = Pipeline.new(plan, plan.bytes), pictures = Map<Stage, List<u8>>()
   loop {
     match pipeline.status() {
       :needs(source, y) => {
         var row = [u8(255), 255, 255, 0].repeat(source.width)
         expect pipeline.push(source, row) fails :not_premultiplied(0, _)
-        draw_row(source, y, edit row)
+        draw(source, y, edit row)
         pipeline.push(source, row)
       }
       :ready(output, y) => {
@@ -131,9 +135,9 @@ fn expect_same_in_strips(seed: u32) -> Bool {
   (width, height) = (count * (50 + rng.below(100)), 1 + rng.below(24))
   plan = any_plan(edit rng, width + rng.below(count), height)
   cut = plan.in_strips(count, 1 + rng.below(4)) else return false
-  expected = run_pictures(plan)
-  expect run_pictures(cut) == expected
-  expect pull_pictures(cut) == expected
+  expected = run_pictures(plan, draw_row)
+  expect run_pictures(cut, draw_row) == expected
+  expect pull_pictures(cut, draw_row) == expected
   true
 }
 
@@ -142,6 +146,21 @@ test "any graph gives the same pictures in strips" (seed: u32) { _ = expect_same
 test "most of those graphs can be cut" {
   expect List.filled_by(20, seed => expect_same_in_strips(u32(seed))).count(was_cut => was_cut) > 10
 }
+
+// Returns whether the collage could be cut.
+fn expect_collage_in_strips(seed: u32) -> Bool {
+  var rng = random.new(seed)
+  count = 2 + rng.below(3)
+  collage = Collage.new(seed, count * 60 + rng.below(60), 1 + rng.below(12))
+  plan = Plan.new(collage.scene.graph, collage.outputs)
+  cut = plan.in_strips(count, 1 + rng.below(4)) else return false
+  expected = Map.of(collage.outputs, output => (output, copy collage.scene.picture(output).bytes))
+  expect run_pictures(cut, (source, y, edit row) => collage.draw(source, y, edit row)) == expected
+  expect pull_pictures(cut, (source, y, edit row) => collage.draw(source, y, edit row)) == expected
+  true
+}
+
+test "pieces and crops leave no seams" (seed: u32) { _ = expect_collage_in_strips(seed) }
 
 // What a pipeline takes from the heap that its plan doesn't count.
 fn bookkeeping(plan: Plan) -> Int {
