@@ -26,7 +26,8 @@
 - A plan is made before its budget is known, so a tight budget doesn't give up the strips. Eight
   blurs of radius 1 at 8,192 pixels are refused with 1.5 MB, though they'd fit in 1.35 on one core.
 - No graph needs more bytes than it did in the first version, so a budget that passed then still
-  does. A graph stays on one core if strips wouldn't fit in that, however large its budget.
+  does. A graph stays on one core if strips wouldn't fit in that, however large its budget. One that
+  places or crops may take a quarter more than it would by the first version's count.
 - The row that `read` is given may hold anything, including another stage's pixels.
 - A stage that no output depends on gets no buffers and is never run. If it's a source, its rows are
   never asked for. With strips, its bookkeeping still counts toward `plan.bytes`, so a great many

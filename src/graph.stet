@@ -98,6 +98,8 @@ pub fn Operation.moves(self, side: Side) -> Bool {
 
 pub data Node { stage: Stage, operation: Operation }
 
+pub fn has_offsets(nodes: [Node]) -> Bool { nodes.any(node => node.operation.moves(:first)) }
+
 // Each node reads pictures that came before it, and has the size that its operation gives them.
 pub spec fn is_graph(nodes: [Node]) -> Bool {
   every number, node in nodes {

@@ -4,7 +4,7 @@ import ./blur
 import ./slat { Slat, is_cut }
 import ./page { Page }
 import ./filter { workspace_bytes }
-import ./graph { Node, Operation, is_graph }
+import ./graph { Node, Operation, has_offsets, is_graph }
 import ./pace { Period }
 import ./refusal { Refusal }
 import ./short_blur
@@ -45,11 +45,23 @@ internal fn Layout.new(nodes: [Node], timetable: Timetable) -> Layout fails Refu
   strips = page.cut(strip_count(page), nodes) else return alone
 
   for rows in reverse 1..=most_batch_rows {
-    shared = Layout.in_batches(nodes, timetable, rows * page.pixel, strips) catch _ { continue }
+    ticks = limit_batch(rows * page.pixel, timetable.timings)
+    shared = Layout.in_batches(nodes, timetable, ticks, strips) catch _ { continue }
     if shared.bytes <= allowance(nodes, timetable.timings) { return shared }
   }
 
   alone
+}
+
+// A piece that's much reduced has many rows for each of the page's. A batch has a turn for each of
+// those, which `bytes` doesn't count, so this keeps them within a stage's 1 KB of bookkeeping.
+fn limit_batch(ticks: Period, timings: [Timing]) -> Period {
+  var limited = ticks
+  for timing in timings {
+    if timing.ring_rows > 0 and timing.period <= limited / 8 { limited = 8 * timing.period }
+  }
+
+  limited
 }
 
 // In a batch, a source runs ahead of its readers, and an output waits behind its input.
@@ -209,7 +221,8 @@ fn gain_per_pixel(operation: Operation) -> Int {
 
 // The most that a layout may take. This is what the graph took when every filter had a plain
 // workspace, and callers have set their budgets by it. So strips only spend what's been saved
-// since.
+// since. That may be too little for many pieces, and a graph with offsets has no such budget to
+// keep, so it gets a quarter more.
 fn allowance(nodes: [Node], timings: [Timing]) -> i128 {
   var total: i128 = 0
   for number, node in nodes {
@@ -222,5 +235,5 @@ fn allowance(nodes: [Node], timings: [Timing]) -> i128 {
     }
   }
 
-  total
+  if has_offsets(nodes) { total + total / 4 } else { total }
 }

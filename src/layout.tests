@@ -1,13 +1,17 @@
 import ./graph { Graph, Stage }
 import ./plan { Plan }
 
-fn pan(width: Int, height: Int) -> Plan {
+fn pan(width: Int, height: Int) -> Plan { pan_with(width, height, (edit _, full) => full) }
+
+// `finish` adds stages before the reductions.
+fn pan_with(width: Int, height: Int, finish: fn(edit Graph, Stage) -> Stage) -> Plan {
   var graph = Graph.new()
   (paint, lines) = (graph.source(width, height), graph.source(width, height))
   glow = graph.blur(graph.blur(graph.blur(paint, 12), 12), 12)
   ground =
     graph.overlay(graph.blur(graph.thicken(lines, 16), 4), graph.overlay(glow, paint, 110), 70)
-  full = graph.overlay(graph.thicken(lines, 2), ground)
+  inked = graph.overlay(graph.thicken(lines, 2), ground)
+  full = finish(edit graph, inked)
   half = graph.reduce(full, 2)
   preview = graph.reduce(half, 3)
   Plan.new(graph, [full, half, preview])
@@ -53,4 +57,58 @@ test "no filter's workspace has outgrown its plain one" (width: u16, radius: u16
     expect plan.layout.strips.size > 1
       or plan.bytes <= allowance(plan.nodes, plan.layout.timetable.timings)
   }
+}
+
+fn with_pieces(edit graph: Graph, ground: Stage, count: Int) -> Stage {
+  var full = ground
+  for at in 0..count {
+    full = graph.place(graph.source(600, 400), full, 1001 * at % 7600, 7000 * at)
+  }
+
+  full
+}
+
+// Each strip has between a fifth and a third of the pan's first output.
+fn expect_even_strips(plan: Plan) {
+  expect plan.layout.strips.size == 4
+  full = plan.nodes[plan.nodes.size - 3].operation.input(:first)
+  for slats in plan.layout.strips {
+    expect full.row_bytes() / 5 < slats[full.number].size < full.row_bytes() / 3
+  }
+}
+
+test "a pan with pieces gets even strips, and so does its frame" {
+  (count, is_cropped) = (each(0, 8, 200), each(false, true))
+  plan = pan_with(8192, 60_000, (edit graph, ground) => {
+    full = with_pieces(edit graph, ground, count)
+    if is_cropped { graph.crop(full, 253, 3, 7680, 50_000) } else { full }
+  })
+
+  expect_even_strips(plan)
+  expect plan.layout.batch_ticks == 4
+}
+
+test "a pan keeps its strips under a piece that's far away, very soft or much reduced" {
+  (x, radius, factor) = each((1 << 48, 0, 1), (-(1 << 48), 0, 1), (2400, 3000, 1), (99, 1, 37))
+  expect_even_strips(pan_with(8192, 100, (edit graph, ground) => {
+    piece = graph.reduce(graph.blur(graph.source(600, 400), radius), factor)
+    graph.place(piece, ground, x, 0)
+  }))
+}
+
+test "a piece takes memory only in the strips that it lands on" {
+  plan = pan_with(66_000, 100, (edit graph, ground) => {
+    graph.place(graph.blur(graph.source(600, 400), 100), ground, 100, 0)
+  })
+
+  blur = plan.nodes.first_where(node => node.operation is :blur(_, 100)) else never
+  expect plan.layout.strips.size == 32
+  for slats in plan.layout.strips[1..] {
+    expect slats[blur.stage.number].size == 0 and workspace_bytes(blur.operation, 0) == 0
+  }
+}
+
+test "strips that would each hold most of the picture are given up" {
+  plan = pan_with(8192, 100, (edit graph, ground) => graph.place(ground, ground, 4000, 0))
+  expect plan.layout.strips.size == 1
 }

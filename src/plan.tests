@@ -162,6 +162,11 @@ fn expect_collage_in_strips(seed: u32) -> Bool {
 
 test "pieces and crops leave no seams" (seed: u32) { _ = expect_collage_in_strips(seed) }
 
+test "most of those collages can be cut" {
+  expect List.filled_by(20, seed => expect_collage_in_strips(u32(seed))).count(was_cut => was_cut)
+    > 10
+}
+
 // What a pipeline takes from the heap that its plan doesn't count.
 fn bookkeeping(plan: Plan) -> Int {
   sim.bytes_allocated(() => { _ = Pipeline.new(plan, plan.bytes) }) - plan.bytes

@@ -68,3 +68,23 @@ test "thickenings in strips allocate what their plan says" {
   allocated = sim.bytes_allocated(() => { _ = Pipeline.new(plan, budget: plan.bytes) })
   expect plan.bytes <= allocated <= plan.bytes + 1000 * (12 + 32)
 }
+
+test "pieces and a frame in strips allocate what their plan says, and their run nothing more" {
+  factor = each(1, 2, 3, 100)
+  var graph = Graph.new()
+  paint = graph.source(8192, 2)
+  var full = paint
+  for at in 0..8 {
+    piece = graph.reduce(graph.blur(graph.source(600, 2), 1), factor)
+    full = graph.place(piece, graph.blur(full, 1), 1000 * at, 0)
+  }
+
+  frame = graph.crop(full, 253, 0, 7680, 2)
+  plan = Plan.new(graph, [frame])
+  allocated = sim.bytes_allocated(() => { _ = Pipeline.new(plan, budget: plan.bytes) })
+  expect plan.bytes <= allocated <= plan.bytes + 1000 * (frame.number + 2 + 4)
+
+  var pipeline = Pipeline.new(plan, budget: plan.bytes)
+  expect sim.bytes_allocated(() => pipeline.run((_, _, edit row) => row.fill(9), (_, _, _) => {}))
+    == 0
+}
