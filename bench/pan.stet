@@ -1,11 +1,34 @@
 // Times a studio's long pan: a painting and its line art, composed and delivered at three sizes.
 //
-// usage: pan [WIDTH HEIGHT [PIXELS_BETWEEN_LINES]]
+// usage: pan [placed | padded | cropped] [WIDTH HEIGHT [PIXELS_BETWEEN_LINES]]
 
-import rowpipe { Graph, Pipeline, Plan }
+import rowpipe { Graph, Pipeline, Plan, Stage }
 import ./artwork { LineArt, Painting }
 
-fn pan(width: Int, height: Int, line_spacing: Int) {
+// Eight pieces may be placed on it, or padded by hand and overlaid, or placed and then cropped.
+type Variant = plain | placed | padded | cropped
+
+const piece_width = 600
+const piece_height = 400
+
+data Piece { source: Stage, x: Int, y: Int }
+
+// A cloud, which is thicker in the middle.
+fn draw_piece(y: Int, edit row: [u8]) {
+  for x in 0..row.size / 4 {
+    alpha = min(min(x, piece_width - x), min(y, piece_height - y))
+    row.store_le32(4 * x, u32(alpha) * 0x0101_0101)
+  }
+}
+
+fn Piece.draw_padded(self, y: Int, edit row: [u8]) {
+  row.fill(0)
+  if @y <= y < @y + piece_height {
+    draw_piece(y - @y, edit row[4 * @x..].first_items(4 * piece_width))
+  }
+}
+
+fn pan(variant: Variant, width: Int, height: Int, line_spacing: Int) {
   painting = Painting.new(width)
   line_art = LineArt.new(width, line_spacing)
   start = Clock.monotonic()
@@ -16,7 +39,19 @@ fn pan(width: Int, height: Int, line_spacing: Int) {
   glow = graph.blur(graph.blur(graph.blur(paint, 12), 12), 12)
   shadow = graph.blur(graph.thicken(lines, 16), 4)
   ground = graph.overlay(shadow, graph.overlay(glow, paint, opacity: 110), opacity: 70)
-  full = graph.overlay(graph.thicken(lines, 2), ground)
+  var full = graph.overlay(graph.thicken(lines, 2), ground), pieces = List<Piece>()
+  for at in 0..if variant is :plain { 0 } else { 8 } {
+    (x, y) = (width * (3 * at % 8) / 9 + width / 30, height * at / 8)
+    if variant is :padded {
+      pieces.push(Piece { source: graph.source(width, height), x, y })
+      full = graph.overlay(pieces[at].source, full)
+    } else {
+      pieces.push(Piece { source: graph.source(piece_width, piece_height), x, y })
+      full = graph.place(pieces[at].source, full, x, y)
+    }
+  }
+
+  if variant is :cropped { full = graph.crop(full, 253, 0, width - width / 16, height) }
   half = graph.reduce(full, 2)
   preview = graph.reduce(half, 3)
 
@@ -27,6 +62,8 @@ fn pan(width: Int, height: Int, line_spacing: Int) {
     read: (source, y, edit row) => {
       if source == paint {
         painting.draw(y, edit row)
+      } else if pieces.first_where(each => each.source == source) is some(piece) {
+        if variant is :padded { piece.draw_padded(y, edit row) } else { draw_piece(y, edit row) }
       } else {
         line_art.draw(y, edit row)
         rowpipe.premultiply(edit row)
@@ -60,12 +97,16 @@ simd fn hash(y: Int, row: [u8]) -> u32 {
 }
 
 fn main() -> u8 {
-  match Env.args().map(arg => arg.to_int() else 0)[..] {
-    [] => pan(8192, 60_000, 200)
-    [width, height] if min(width, height) > 0 => pan(width, height, 200)
-    [width, height, spacing] if min(width, min(height, spacing)) > 0 => pan(width, height, spacing)
+  args = Env.args()
+  named = Variant.all.first_where(each => args.first() is some(word) and word == each.name)
+  variant = named else Variant.plain
+  match args[Int(named is not none)..].map(arg => arg.to_int() else 0)[..] {
+    [] => pan(variant, 8192, 60_000, 200)
+    [width, height] if min(width, height) > 0 => pan(variant, width, height, 200)
+    [width, height, spacing] if min(width, min(height, spacing)) > 0 =>
+      pan(variant, width, height, spacing)
     else => {
-      Log.line("usage: pan [WIDTH HEIGHT [PIXELS_BETWEEN_LINES]]")
+      Log.line("usage: pan [placed | padded | cropped] [WIDTH HEIGHT [PIXELS_BETWEEN_LINES]]")
       return 2
     }
   }

@@ -170,7 +170,7 @@ internal fn Workspace.make_row(
     )
     :reduce(input, factor) =>
       reduce.make_row(inputs.of(operation, :first, y), input.height, factor, y, edit out)
-    :overlay(top, bottom, opacity) => {
+    :overlay(_, _, opacity) => {
       (upper, lower) =
         (inputs.of(operation, :first, y).row(y), inputs.of(operation, :last, y).row(y))
       proof exact.row_is_premultiplied(task.first, y, upper)

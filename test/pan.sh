@@ -18,3 +18,8 @@ check f9856f03 4099 6000
 check 3064c93e 1000000 40
 check 16753364 7 200000
 STET_CORES=1 check f9856f03 4099 6000
+
+# Placing pieces gives what padding them by hand does. The frame's is that of a plan with no strips.
+check fccd7a78 padded
+check fccd7a78 placed
+check ab8cbfee cropped
