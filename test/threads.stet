@@ -1,4 +1,5 @@
 // Runs random graphs in strips on real threads, and compares every byte with whole pictures.
+// With the argument `frame`, it runs the studio's pan with pieces and a frame instead.
 
 import parallel
 import random
@@ -71,11 +72,18 @@ fn Picture.over(self, bottom: Picture, opacity: Int) -> Picture {
   })
 }
 
+fn Picture.cropped(self, left: Int, top: Int, width: Int, height: Int) -> Picture {
+  draw(width, height, (x, y, channel) => {
+    is_inside = 0 <= left + x < @width and 0 <= top + y < @height
+    if is_inside { @at(left + x, top + y, channel) } else { 0 }
+  })
+}
+
 // Bands of noise, between others that are nearly clear.
-fn artwork(seed: Int, width: Int, height: Int) -> Picture {
+fn artwork(seed: Int, width: Int, height: Int, clear_rows: Int = 9) -> Picture {
   var rng = random.new(u64(seed)), values = List.filled(4 * width * height, 0)
   for at in 0..width * height {
-    if at / width % 12 < 9 and rng.below(150) > 0 { continue }
+    if at / width % 12 < clear_rows and rng.below(150) > 0 { continue }
     alpha = rng.below(256)
     for channel in 0..3 { values[4 * at + channel] = rng.below(alpha + 1) }
     values[4 * at + 3] = alpha
@@ -119,6 +127,18 @@ fn Scene.overlay(edit self, top: Stage, bottom: Stage, opacity: Int) -> Stage {
   @graph.overlay(top, bottom, u8(opacity)) catch e { panic("{e}") }
 }
 
+// The whole picture pads the piece by hand.
+fn Scene.place(edit self, top: Stage, bottom: Stage, x: Int, y: Int, opacity: Int) -> Stage {
+  padded = @pictures[top.number].cropped(-x, -y, bottom.width, bottom.height)
+  @pictures.push(padded.over(@pictures[bottom.number], opacity))
+  @graph.place(top, bottom, x, y, u8(opacity))
+}
+
+fn Scene.crop(edit self, input: Stage, x: Int, y: Int, width: Int, height: Int) -> Stage {
+  @pictures.push(@pictures[input.number].cropped(x, y, width, height))
+  @graph.crop(input, x, y, width, height)
+}
+
 // Most stages are short blurs, since strips only spend the memory that those save.
 fn any_scene(seed: Int, width: Int, height: Int) -> Scene {
   var rng = random.new(u64(seed)), scene = Scene {}
@@ -146,6 +166,35 @@ fn any_scene(seed: Int, width: Int, height: Int) -> Scene {
   }
 
   scene.outputs.push_unique(stage)
+  scene
+}
+
+// Goes on from the last output with a glowing piece, a drop shadow, and a frame that's reduced.
+fn Scene.add_collage(edit self, seed: Int) {
+  var rng = random.new(u64(seed)), stage = @outputs[@outputs.size - 1]
+  (width, height) = (stage.width, stage.height)
+  piece = @source(artwork(seed + 2, 1 + rng.below(width), 13))
+  glow = @blur(@crop(piece, -3, -3, piece.width + 6, piece.height + 6), 3)
+  stage =
+    @place(@reduce(glow, 1 + seed % 3), stage, rng.below(width) - width / 4, rng.below(9) - 8, 200)
+  stage = @place(stage, stage, rng.below(41) - 20, rng.below(7) - 3, 90)
+  frame = @crop(stage, rng.below(200) - 100, rng.below(5) - 2, width - width / 16, height)
+  @outputs.extend([glow, @reduce(@blur(frame, 2), 3)])
+}
+
+fn framed_pan() -> Scene {
+  var scene = Scene {}
+  (paint, lines) = (scene.source(artwork(1, 8192, 60)), scene.source(artwork(2, 8192, 60)))
+  glow = scene.blur(scene.blur(scene.blur(paint, 12), 12), 12)
+  shadow = scene.blur(scene.thicken(lines, 16), 4)
+  ground = scene.overlay(shadow, scene.overlay(glow, paint, 110), 70)
+  var full = scene.overlay(scene.thicken(lines, 2), ground, 255)
+  full = scene.place(scene.source(artwork(3, 5001, 9, 0)), full, 1237, 7, 255)
+  full = scene.place(scene.blur(scene.source(artwork(4, 600, 40, 0)), 5), full, 7901, -13, 255)
+  frame = scene.crop(full, 253, 3, 7680, 50)
+  half = scene.reduce(frame, 2)
+  preview = scene.reduce(half, 3)
+  scene.outputs = [frame, half, preview]
   scene
 }
 
@@ -194,7 +243,33 @@ fn check_run(scene: Scene, plan: Plan, seed: Int) {
   }
 }
 
+fn check_framed_pan() {
+  scene = framed_pan()
+  plan = Plan.new(scene.graph, scene.outputs)
+  if plan.ring_rows(scene.outputs[0]) == 1 { panic("the framed pan wasn't cut into strips") }
+  check_run(scene, plan, 0)
+}
+
+fn check_collages() {
+  var cut = 0
+  for seed in 0..9 {
+    width = [8192, 16_411, 40_003][seed / 3]
+    var scene = any_scene(seed, width, 12)
+    scene.add_collage(seed)
+    plan = Plan.new(scene.graph, scene.outputs)
+
+    // With no strips, the piece's source needs only one row.
+    cut += Int(plan.ring_rows(scene.sources[scene.sources.size - 1]) > 1)
+    check_run(scene, plan, seed)
+  }
+
+  if cut < 6 { panic("only {cut} of the collages were cut into strips") }
+}
+
 fn main() {
+  if Env.args() is ["frame"] { return check_framed_pan() }
+  check_collages()
+
   var cut = 0
   for seed in 6..18 {
     width = [3001, 4099, 8192, 16_411, 40_003, 66_000][seed % 6]

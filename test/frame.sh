@@ -1,0 +1,9 @@
+#!/bin/sh
+# The studio's pan, with two pieces and a frame, matches whole pictures on one core and on four.
+set -eu
+folder=$(mktemp -d)
+trap 'rm -rf "$folder"' EXIT
+stet build test/threads.stet -o "$folder/threads" >/dev/null
+
+STET_CORES=1 "$folder/threads" frame
+STET_CORES=4 "$folder/threads" frame
