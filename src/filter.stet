@@ -146,7 +146,12 @@ internal fn Workspace.make_row(
     prove y == 0 or is_filtered(above else out, task.operation, task.first, task.last, y - 1)
   }
 
-  if out.is_empty() { return }
+  if out.is_empty() {
+    prove task.has_windows(y)
+    proof { unfold @has_made(made + [out], task) }
+    return
+  }
+
   match operation {
     :blur(input, radius) if is_short_blur(radius, out.size) => short_blur.make_row(
       inputs.of(operation, :first, y),
@@ -176,15 +181,8 @@ internal fn Workspace.make_row(
       proof exact.row_is_premultiplied(task.first, y, upper)
       overlay.make_row(upper, lower, opacity, edit out)
     }
-    :place(_, _, _, _, opacity) => {
-      (upper, lower) = (inputs.moved_row(operation, y), inputs.of(operation, :last, y).row(y))
-      overlay.place(upper, inputs.reader.indent(operation.window(:first)), lower, opacity, edit out)
-    }
-    :crop(_, _, _) => crop.make_row(
-      inputs.moved_row(operation, y),
-      inputs.reader.indent(operation.window(:first)),
-      edit out,
-    )
+    :place(_, _, _, _, opacity) => inputs.place(operation, opacity, y, edit out)
+    :crop(_, _, _) => inputs.crop(operation, y, edit out)
     :source | :output(_) => panic("sources and outputs are left to the caller")
   }
 
@@ -208,6 +206,7 @@ pub spec fn Inputs.ring_of(self, number: Int) -> Ring {
 // The rings hold all that the operation declares that it reads, to make a row y of this size.
 pub spec fn Inputs.serve(self, operation: Operation, y: Int, row_bytes: Int) -> Bool {
   operation.is_filter()
+    and y < 1 << 56
     and @feed(operation, :first, y, row_bytes)
     and @feed(operation, :last, y, row_bytes)
 }
@@ -219,6 +218,7 @@ pub spec fn Inputs.feed(self, operation: Operation, side: Side, y: Int, row_byte
   @have_window(input, window, y)
     and row_bytes % 4 == 0
     and row_bytes == @reader.size
+    and @reader.start % 4 == 0
     and (operation.moves(side)
       or (0 <= y * window.step < input.height
         and is_reduced(@reader.view(window, input.width).size / 4, window.step, row_bytes / 4)))
@@ -263,17 +263,20 @@ pub spec fn Inputs.sheet(self, stage: Stage, window: Window) -> Sheet {
 pub spec fn Inputs.task(self, operation: Operation, row_bytes: RowBytes) -> Task {
   require operation is not :source
 
-  // An offset is now between the left edges of the slat and of its view.
   Task {
-    operation: match operation {
-      :place(top, bottom, x, y, opacity) =>
-        :place(top, bottom, max(x - @reader.start / 4, 0), y, opacity)
-      :crop(input, x, y) => :crop(input, min(x + @reader.start / 4, 0), y)
-      else => operation
-    },
+    operation: as_seen_from(operation, @reader.start / 4),
     row_bytes,
     first: @sheet(operation.input(:first), operation.window(:first)),
     last: @sheet(operation.input(:last), operation.window(:last)),
+  }
+}
+
+// In a slat that starts at this column, an offset is between the slat's left edge and its view's.
+pub spec fn as_seen_from(operation: Operation, left: Size) -> Operation {
+  match operation {
+    :place(top, bottom, x, y, opacity) => :place(top, bottom, max(x - left, 0), y, opacity)
+    :crop(input, x, y) => :crop(input, min(x + left, 0), y)
+    else => operation
   }
 }
 
@@ -306,20 +309,52 @@ fn Inputs.of(self, operation: Operation, side: Side, y: Size) -> Band {
   }
 }
 
+fn Inputs.place(self, operation: Operation, opacity: u8, y: Size, edit out: [u8]) {
+  spec task = @task(operation, @reader.size)
+  proved require operation is :place(_, _, _, _, given) and given == opacity,
+    @serve(operation, y, out.size),
+    out.size > 0
+  claim never panics
+  claim is_filtered(out, task.operation, task.first, task.last, y)
+
+  (upper, lower) = (@moved_row(operation, y), @of(operation, :last, y).row(y))
+  overlay.place(upper, @reader.indent(operation.window(:first)), lower, opacity, edit out)
+}
+
+fn Inputs.crop(self, operation: Operation, y: Size, edit out: [u8]) {
+  spec task = @task(operation, @reader.size)
+  proved require operation is :crop(_, _, _), @serve(operation, y, out.size)
+  claim never panics
+  claim is_filtered(out, task.operation, task.first, task.last, y)
+
+  crop.make_row(@moved_row(operation, y), @reader.indent(operation.window(:first)), edit out)
+}
+
 // What the reader's row y has of an input that's moved, which may be nothing.
 fn Inputs.moved_row(self, operation: Operation, y: Size) -> [u8] {
+  spec sheet = @sheet(operation.input(:first), operation.window(:first))
+  spec input_y = y + operation.window(:first).down
+  proved require operation.moves(:first),
+    @have_window(operation.input(:first), operation.window(:first), y)
+  claim never panics
+  claim is_premultiplied(result)
+  claim if 0 <= input_y < sheet.height { sheet.has_row(input_y, result) } else { result.is_empty() }
+
   (input, window) = (operation.input(:first), operation.window(:first))
   if not 0 <= y + window.down < input.height or @reader.view(window, input.width).size == 0 {
     return []
   }
 
-  @of(operation, :first, y).row(y + window.down)
+  row = @of(operation, :first, y).row(y + window.down)
+  proof exact.row_is_premultiplied(sheet, input_y, row)
+  row
 }
 
 pub proof fn starts_ready(workspace: Workspace, task: Task) {
   require workspace.is_unused(), workspace.suits(task.operation, task.row_bytes)
-  require task.row_bytes > 0,
-    task.operation.window(:first).step > 1 or task.row_bytes == 4 * task.first.width
+  require task.operation.moves(:first)
+    or task.operation.window(:first).step > 1
+    or task.row_bytes == 4 * task.first.width
   claim workspace.has_made([], task)
 
   if task.operation is :blur(_, radius) and is_short_blur(radius, task.row_bytes) {
@@ -341,7 +376,7 @@ pub proof fn stays_ready(workspace: Workspace, picture: Picture, task: Task, lat
     exact.row_stays(row, task.operation, task.first, task.last, later.first, later.last, y)
   }
 
-  if task.operation is :blur(_, radius) {
+  if task.row_bytes > 0 and task.operation is :blur(_, radius) {
     if is_short_blur(radius, task.row_bytes) {
       short_blur.stays_ready(workspace.short_sums, task.first, later.first, radius, picture.size)
     } else {
@@ -349,7 +384,7 @@ pub proof fn stays_ready(workspace: Workspace, picture: Picture, task: Task, lat
     }
   }
 
-  if task.operation is :thicken(_, radius) {
+  if task.row_bytes > 0 and task.operation is :thicken(_, radius) {
     thicken.stays_ready(
       workspace.core, workspace.marks, task.first, later.first, radius, picture.size,
     )

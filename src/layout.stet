@@ -71,15 +71,13 @@ internal fn Layout.in_batches(
   ticks: Period,
   strips: [List<Slat>],
 ) -> Layout fails Refusal {
+  require timetable.timings.size == nodes.size
   proved require is_cut(nodes, strips), has_links(nodes, timetable.links)
   claim if succeeds {
     result.suits(nodes) and only_grew(result.timetable.timings, timetable.timings)
   }
 
-  roomy = timetable.with_slack(ticks - 1, link => {
-    not (nodes[link.producer].operation.is_filter() and nodes[link.reader].operation.is_filter())
-  })
-
+  roomy = timetable.with_slack(ticks - 1, nodes.map(node => node.operation.is_filter()))
   var transit_bytes: Size = 0
   for number, node in nodes {
     is_in_use = node.operation is :output(_) or roomy.timings[number].ring_rows > 0

@@ -4,10 +4,10 @@
 // rows slower, so a stage's pixel is one period wide, and strips line up across all the stages.
 
 import ./align { line_up }
-import ./graph { Node, Side, has_offsets, is_graph }
+import ./graph { Node, Width, has_offsets, is_graph }
 import ./pace { Period }
 import ./refusal { Refusal }
-import ./slat { Slat, are_reaches, find_reaches, is_cut, is_strip, lines_up, reach }
+import ./slat { Slat, are_reaches, find_reaches, is_cut, is_strip, with_inputs }
 import ./timetable { Timetable, countable }
 
 // How a graph's pictures lie across the page, in ticks. One of them is the page, and is shared out
@@ -87,54 +87,51 @@ fn common_multiple(first: Period, second: Period) -> Period? {
 
 // Returns each strip's slat of each stage, or none if a strip would have no columns of its own.
 internal fn Page.cut(self, count: Size, nodes: [Node]) -> List<List<Slat>>? {
-  require count >= 1
+  require count >= 1, nodes.size == @extents.size
   proved require is_graph(nodes)
   claim if result is some(strips) { is_cut(nodes, strips) }
 
-  if (3 * @share(count)).round_down(@step) < max(@overlap, 1) { return none }
-  reaches = find_reaches(nodes)
-  List.filled_by(count, at => @strip(at, count, nodes, reaches))
-}
-
-// The first strip gets four shares to the others' three. It runs on the caller's core, so its rows
-// don't have to travel.
-fn Page.share(self, count: Size) -> Int { @width / (3 * count + 1) }
-
-// The first of a stage's columns that's in this strip or a later one. The first and last strips
-// take whatever hangs off the page.
-fn Page.column(self, at: Size, count: Size, node: Node) -> Int {
-  if at == 0 { return 0 }
-  if at == count { return node.stage.width }
-  cut = i128(@left) + ((3 * at + 1) * @share(count)).round_down(@step)
-  extent = @extents[node.stage.number]
-  Int(((cut - extent.left) / extent.pixel).clamp(0, node.stage.width))
-}
-
-fn Page.strip(self, at: Size, count: Size, nodes: [Node], reaches: [Int]) -> List<Slat> {
-  proved require is_graph(nodes), are_reaches(reaches, nodes)
-  claim is_strip(nodes, result)
-
-  var slats = List.filled_by(nodes.size, number => {
-    node = nodes[number]
-    start = 4 * @column(at, count, node)
-    size = 4 * @column(at + 1, count, node) - start
-    own = Slat { start, size, own_start: start, own_size: size }
-    own.widened(own, max(@overlap / @extents[number].pixel, reaches[number]), node.stage.width)
+  // The first strip gets four shares to the others' three. It runs on the caller's core, so its
+  // rows don't have to travel.
+  share = @width / (3 * count + 1)
+  if (3 * share).round_down(@step) < max(@overlap, 1) { return none }
+  edges = List.filled_by(count + 1, at => {
+    if at == 0 { return Edge.far_left }
+    if at == count { return Edge.far_right }
+    Edge.cut(((3 * at + 1) * share).round_down(@step))
   })
 
-  for number in reverse 0..nodes.size {
-    widen_input(edit slats, number, :first, nodes, reaches)
-    widen_input(edit slats, number, :last, nodes, reaches)
-  }
-
-  slats
+  reaches = find_reaches(nodes)
+  List.filled_by(count, at => @strip(edges[at], edges[at + 1], nodes, reaches))
 }
 
-fn widen_input(edit slats: [Slat], number: Size, side: Side, nodes: [Node], reaches: [Int]) {
-  operation = nodes[number].operation
-  if not operation.is_filter() { return }
-  input = operation.input(side)
-  view = slats[number].view(operation.window(side), input.width)
-  margin = if operation.moves(side) { reaches[input.number] } else { 0 }
-  slats[input.number] = slats[input.number].widened(view, margin, input.width)
+// A cut is measured from the page's left edge. The outer strips take whatever hangs off the page.
+type Edge = far_left | cut(Int) | far_right
+
+// The slats of a strip whose own columns are between two edges.
+fn Page.strip(self, left: Edge, right: Edge, nodes: [Node], reaches: [Int]) -> List<Slat> {
+  proved require is_graph(nodes), are_reaches(reaches, nodes), nodes.size == @extents.size
+  claim is_strip(nodes, result)
+  claim every number, slat in result {
+    (extent, width) = (@extents[number], nodes[number].stage.width)
+    slat.own_start == 4 * @column(left, extent, width)
+      and slat.own_start + slat.own_size == 4 * @column(right, extent, width)
+  }
+
+  own = List.filled_by(nodes.size, number => {
+    (extent, width) = (@extents[number], nodes[number].stage.width)
+    margin = max(@overlap / extent.pixel, reaches[number])
+    Slat.around(@column(left, extent, width), @column(right, extent, width), margin, width)
+  })
+
+  with_inputs(own, nodes, reaches)
+}
+
+// How many of a picture's columns are to the left of an edge.
+fn Page.column(self, edge: Edge, extent: Extent, width: Width) -> Int {
+  match edge {
+    :far_left => 0
+    :cut(at) => Int(((i128(@left) + at - extent.left) / extent.pixel).clamp(0, width))
+    :far_right => width
+  }
 }

@@ -148,12 +148,14 @@ fn links_between(nodes: [Node]) -> List<Link> {
 
   var links = List<Link>()
   for reader, node in nodes {
-    links.append(node.operation.sides().map(side => Link {
-      producer: node.operation.input(side).number,
-      reader,
-      window: node.operation.window(side),
-      is_piece: node.operation is :place(_, _, _, _, _) and side is :first,
-    }))
+    for side in node.operation.sides() {
+      links.push(Link {
+        producer: node.operation.input(side).number,
+        reader,
+        window: node.operation.window(side),
+        is_piece: node.operation is :place(_, _, _, _, _) and side is :first,
+      })
+    }
   }
 
   links

@@ -31,11 +31,14 @@ pub spec fn owns_each_column_once(strips: [List<Slat>], number: Int, row_bytes: 
   }
 }
 
-pub spec fn is_strip(nodes: [Node], slats: [Slat]) -> Bool {
+pub spec fn is_strip(nodes: [Node], slats: [Slat]) -> Bool { is_strip_from(nodes, slats, 0) }
+
+// Only the stages from `first` on have to line up.
+pub spec fn is_strip_from(nodes: [Node], slats: [Slat], first: Int) -> Bool {
   slats.size == nodes.size and every number in 0..nodes.size {
     slats[number].has_margins(reach(nodes, number), nodes[number].stage.row_bytes())
-      and lines_up(nodes, slats, number, :first)
-      and lines_up(nodes, slats, number, :last)
+      and (number < first
+        or (lines_up(nodes, slats, number, :first) and lines_up(nodes, slats, number, :last)))
   }
 }
 
@@ -94,8 +97,70 @@ pub spec fn Slat.is_made_from(self, input: Slat, step: Int, width: Int, input_wi
       or (@start + @size == 4 * width and input.start + input.size == 4 * input_width))
 }
 
+// That's so of a slat's view, if its input isn't moved.
+pub proof fn view_lines_up(slat: Slat, window: Window, width: Width, input_width: Width) {
+  spec view = slat.view(window, input_width)
+
+  require slat.has_margins(0, 4 * width)
+
+  claim view.has_margins(0, 4 * input_width)
+  claim if window.right == 0 and is_reduced(input_width, window.step, width) {
+    (slat.size == 0 and view.size == 0) or slat.is_made_from(view, window.step, width, input_width)
+  }
+}
+
+// The slat whose own columns are `left..right`, with `pixels` more to each side.
+internal fn Slat.around(left: Int, right: Int, pixels: Int, width: Width) -> Slat {
+  proved require right <= width, pixels >= 0
+  claim result.own_start == 4 * left and result.own_start + result.own_size == 4 * right
+  claim result.has_margins(pixels, 4 * width)
+
+  (start, size) = (4 * left, 4 * (right - left))
+  own = Slat { start, size, own_start: start, own_size: size }
+  own.widened(own, pixels, width)
+}
+
+// Widens each stage's slat until it has all that its readers' are made from.
+internal fn with_inputs(own: [Slat], nodes: [Node], reaches: [Int]) -> List<Slat> {
+  proved require is_graph(nodes), are_reaches(reaches, nodes), is_strip_from(nodes, own, nodes.size)
+  claim is_strip(nodes, result) and own_the_same(result, own)
+
+  var slats = copy own
+  for number in reverse 0..nodes.size {
+    invariant is_strip_from(nodes, slats, number) and own_the_same(slats, own)
+
+    widen_input(edit slats, number, :first, nodes, reaches)
+    widen_input(edit slats, number, :last, nodes, reaches)
+  }
+
+  slats
+}
+
+spec fn own_the_same(slats: [Slat], others: [Slat]) -> Bool {
+  slats.size == others.size and every number, slat in slats {
+    slat.own_start == others[number].own_start and slat.own_size == others[number].own_size
+  }
+}
+
+fn widen_input(edit slats: [Slat], number: Size, side: Side, nodes: [Node], reaches: [Int]) {
+  proved require is_graph(nodes), are_reaches(reaches, nodes)
+  proved require number < nodes.size, is_strip_from(nodes, slats, number + 1)
+  claim is_strip_from(nodes, slats, number + 1) and own_the_same(slats, old slats)
+  claim lines_up(nodes, slats, number, side)
+  claim if lines_up(nodes, old slats, number, :first) { lines_up(nodes, slats, number, :first) }
+
+  operation = nodes[number].operation
+  if not operation.is_filter() { return }
+  input = operation.input(side)
+  view = slats[number].view(operation.window(side), input.width)
+  margin = if operation.moves(side) { reaches[input.number] } else { 0 }
+  prove input.number < number and nodes[input.number].stage == input
+  proof view_lines_up(slats[number], operation.window(side), nodes[number].stage.width, input.width)
+  slats[input.number] = slats[input.number].widened(view, margin, input.width)
+}
+
 // Returns the slat with these columns too, and `pixels` to each side of them.
-pub fn Slat.widened(self, columns: Slat, pixels: Int, width: Width) -> Slat {
+fn Slat.widened(self, columns: Slat, pixels: Int, width: Width) -> Slat {
   if columns.size == 0 { return self }
 
   var start = max(columns.start - 4 * pixels, 0)

@@ -3,12 +3,12 @@
 
 part proofs/seams, proofs/strip
 
-import ./batch { Batch, Turn, is_next, turns_of }
+import ./batch { Batch, Turn, finds_window, is_next, turns_of }
 import ./block { block_bytes }
-import ./slat { Slat, is_cut, is_strip, lines_up, owns_each_column_once, reach }
+import ./slat { Slat, is_cut, is_strip, lines_up, owns_each_column_once, reach, view_lines_up }
 import ./exact { Sheet, Wholes, is_premultiplied }
 import ./filter { Inputs, Task, Workspace }
-import ./graph { Node, Operation, Side, Stage, is_reduced }
+import ./graph { Node, Operation, Side, Stage, Width, is_reduced }
 import ./layout { Layout, filter_rows, source_rows, strip_bytes }
 import ./link { Window }
 import ./ring { Ring }

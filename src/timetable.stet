@@ -53,12 +53,13 @@ pub fn Timetable.new(row_bytes: [Size], links: [Link]) -> Timetable fails Refusa
   if early.ring_bytes(row_bytes) < late.ring_bytes(row_bytes) { early } else { late }
 }
 
-// Makes the rings tall enough for some readers to take their turns up to `ticks` late.
-pub fn Timetable.with_slack(self, ticks: Int, may_lag: fn(Link) -> Bool) -> Timetable
-    fails Refusal {
+// Makes the rings tall enough for a reader to take its turn up to `ticks` late, unless both it and
+// its producer keep the timetable's order.
+pub fn Timetable.with_slack(self, ticks: Int, keeps_order: [Bool]) -> Timetable fails Refusal {
+  require keeps_order.size == @timings.size
   claim if succeeds {
     result.links == @links and only_grew(result.timings, @timings) and every link in @links {
-      if may_lag(link) {
+      if not (keeps_order[link.producer] and keeps_order[link.reader]) {
         has_slack(result.timings[link.producer], result.timings[link.reader], link.window, ticks)
       }
     }
@@ -66,7 +67,7 @@ pub fn Timetable.with_slack(self, ticks: Int, may_lag: fn(Link) -> Bool) -> Time
 
   var timings = copy @timings
   for link in @links {
-    if not may_lag(link) { continue }
+    if keeps_order[link.producer] and keeps_order[link.reader] { continue }
     needed = rows_needed(@timings[link.producer], @timings[link.reader], link.window, ticks)
     timings[link.producer].ring_rows = max(timings[link.producer].ring_rows, needed)
   }

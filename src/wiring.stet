@@ -12,12 +12,9 @@ pub spec fn has_links(nodes: [Node], links: [Link]) -> Bool {
 }
 
 pub spec fn has_link(links: [Link], reader: Int, operation: Operation, side: Side) -> Bool {
-  operation is :source
-    or links.any(
-      link => link.producer == operation.input(side).number
-        and link.reader == reader
-        and link.window == operation.window(side)
-    )
+  if operation is :source { return true }
+  (producer, window) = (operation.input(side).number, operation.window(side))
+  links.any(link => link.producer == producer and link.reader == reader and link.window == window)
 }
 
 // Every ring serves its readers when turns are taken in batches of `ticks`. Only the filters keep

@@ -243,20 +243,29 @@ proof fn pixel_matches(
   task = strip.task(number, operation, sources)
   prove sheet.picture == strip.rings[number].picture and sheet.start == 0
   filter.made_row_is_filtered(strip.workspaces[number], sheet.picture, task, y)
-  input_matches(strip, batch, sources, wholes, number, :first, x, y)
-  input_matches(strip, batch, sources, wholes, number, :last, x, y)
-  exact.only_the_window_counts(
-    operation,
-    task.first,
-    task.last,
-    wholes.sheet(first),
-    wholes.sheet(last),
-    shift,
-    x,
-    y,
-    k,
-  )
-  pixel_is_filtered(sheet, operation, task.first, task.last, x, y, k)
+  if operation is not :crop(_, _, _) {
+    input_matches(strip, batch, sources, wholes, number, :last, x, y)
+  }
+
+  if operation.moves(:first) {
+    moved_input_matches(strip, batch, sources, wholes, number, x, y)
+    moves_alike(operation, task, wholes.sheet(first), wholes.sheet(last), shift, x, y, k)
+  } else {
+    input_matches(strip, batch, sources, wholes, number, :first, x, y)
+    exact.only_the_window_counts(
+      operation,
+      task.first,
+      task.last,
+      wholes.sheet(first),
+      wholes.sheet(last),
+      shift,
+      x,
+      y,
+      k,
+    )
+  }
+
+  pixel_is_filtered(sheet, task.operation, task.first, task.last, x, y, k)
   prove wholes.has_filtered(node) and strip.slats[number].has_margins(0, node.stage.row_bytes())
   pixel_is_filtered(
     wholes.sheet(node.stage),
@@ -306,7 +315,7 @@ proof fn input_matches(
   require strip.suits(batch.nodes, batch.schedule.timetable.timings),
     0 <= number < batch.nodes.size,
     node.operation.is_filter()
-  require sources.size == batch.nodes.size, y >= 0
+  require sources.size == batch.nodes.size, y >= 0, not node.operation.moves(side)
   require strip.matches_whole(batch, sources, wholes, input.number), sheet.has_window(window, y)
   require is_clean(slat, reach(batch.nodes, number), node.stage.width, x)
 
@@ -316,6 +325,7 @@ proof fn input_matches(
   prove lines_up(batch.nodes, strip.slats, number, side)
   (pixels, input_pixels) = (reach(batch.nodes, number), reach(batch.nodes, input.number))
   (view, whole) = (slat.view(window, input.width), wholes.sheet(input))
+  view_lines_up(slat, window, node.stage.width, input.width)
   view_matches(
     strip.sheet(input, sources),
     sheet,
@@ -327,6 +337,96 @@ proof fn input_matches(
   )
   window_is_clean(slat, view, pixels, input_pixels, node.stage.width, input.width, window, x)
   window_matches(sheet, whole, view, input_pixels, window, x, y)
+}
+
+// Both sheets have the same pixel in these columns of row y, or neither has one.
+spec fn shares_pixel(sheet: Sheet, x: Int, whole: Sheet, whole_x: Int, y: Int) -> Bool {
+  sheet.has_pixel(x, y) == whole.has_pixel(whole_x, y)
+    and (not sheet.has_pixel(x, y)
+      or every k in 0..4 { sheet.at(x, y, k) == whole.at(whole_x, y, k) })
+}
+
+// A strip sees just what lands on its slat of an input that's moved, and all of that is clean.
+proof fn moved_input_matches(
+  strip: Strip,
+  batch: Batch,
+  sources: [Source],
+  wholes: Wholes,
+  number: Int,
+  x: Int,
+  y: Int,
+) {
+  spec node = batch.nodes[number]
+  spec input = node.operation.input(:first)
+  spec window = node.operation.window(:first)
+  spec sheet = strip.inputs(number, sources).sheet(input, window)
+  spec slat = strip.slats[number]
+  spec right = slat.start / 4 + window.right
+
+  require strip.suits(batch.nodes, batch.schedule.timetable.timings),
+    0 <= number < batch.nodes.size,
+    node.operation.moves(:first)
+  require sources.size == batch.nodes.size, 0 <= x < slat.size / 4
+  require strip.matches_whole(batch, sources, wholes, input.number), sheet.has_window(window, y)
+
+  claim shares_pixel(sheet, x + min(right, 0), wholes.sheet(input), x + right, y + window.down)
+
+  input_has_ring(batch, number, input)
+  prove lines_up(batch.nodes, strip.slats, number, :first)
+  (view, whole, pixels) =
+    (slat.view(window, input.width), wholes.sheet(input), reach(batch.nodes, input.number))
+  view_lines_up(slat, window, node.stage.width, input.width)
+  view_matches(
+    strip.sheet(input, sources),
+    sheet,
+    whole,
+    strip.slats[input.number],
+    view,
+    pixels,
+    pixels,
+  )
+  moved_pixel_matches(sheet, whole, slat, window, input.width, x, y)
+}
+
+proof fn moved_pixel_matches(
+  sheet: Sheet,
+  whole: Sheet,
+  slat: Slat,
+  window: Window,
+  width: Width,
+  x: Int,
+  y: Int,
+) {
+  spec right = slat.start / 4 + window.right
+
+  require window.step == 1, whole.width == width, sheet.has_window(window, y)
+  require matches(sheet, whole, slat.view(window, width), 0)
+  require slat.start % 4 == 0, slat.size % 4 == 0, 0 <= x < slat.size / 4
+
+  claim shares_pixel(sheet, x + min(right, 0), whole, x + right, y + window.down)
+}
+
+proof fn moves_alike(
+  operation: Operation,
+  task: Task,
+  first: Sheet,
+  last: Sheet,
+  shift: Size,
+  x: Int,
+  y: Int,
+  k: Int,
+) {
+  spec window = operation.window(:first)
+  spec right = shift + window.right
+
+  require operation.moves(:first),
+    task.operation == filter.as_seen_from(operation, shift),
+    0 <= k < 4
+  require shares_pixel(task.first, x + min(right, 0), first, x + right, y + window.down)
+  require operation is :crop(_, _, _) or task.last.shares_window(last, shift, Window {}, x, y)
+
+  claim exact.filtered(task.operation, task.first, task.last, x, y, k)
+    == exact.filtered(operation, first, last, x + shift, y, k)
 }
 
 pub spec fn can_join(strips: Strips, batch: Batch, sources: [Source], stage: Stage) -> Bool {

@@ -38,7 +38,13 @@ proof fn finds_input(strip: Strip, batch: Batch, sources: [Source], left: [Turn]
 
   (input, window) = (node.operation.input(side), node.operation.window(side))
   input_has_ring(batch, turn.stage, input)
-  prove turn.y < node.stage.height and is_reduced(input.height, window.step, node.stage.height)
+  prove turn.y < node.stage.height
+  prove node.operation.moves(side)
+    or (window.right == 0
+      and is_reduced(input.height, window.step, node.stage.height)
+      and is_reduced(input.width, window.step, node.stage.width))
+  view_lines_up(strip.slats[turn.stage], window, node.stage.width, input.width)
+  prove finds_window(turn, left, node.operation, side, batch.schedule)
   mul_monotonic(turn.y, node.stage.height - 1, window.step)
   prove batch.schedule.timetable.timings[input.number].ring_rows > 0
   prove batch.schedule.stages[input.number].height == input.height
@@ -116,7 +122,12 @@ pub proof fn start_following(strips: Strips, batch: Batch, sources: [Source]) {
       prove every number, node in batch.nodes {
         if node.operation.is_filter() { strip.has_made(number, node.operation, sources) }
       } by {
-        prove lines_up(batch.nodes, strip.slats, number, :first)
+        view_lines_up(
+          strip.slats[number],
+          node.operation.window(:first),
+          node.stage.width,
+          node.operation.input(:first).width,
+        )
         filter.starts_ready(strip.workspaces[number], strip.task(number, node.operation, sources))
       }
     }
