@@ -39,8 +39,8 @@
 - Two branches of one picture can't meet if they were reduced by different amounts, even when
   rounding gives them the same size. On a taller picture they'd need ever taller rings.
 - A graph is refused as too large if its bytes, its delays or the product of its reductions don't
-  fit in an Int. An offset's delay is its y times the reductions before it, so y = 2^48 is too large
-  on a picture that's been reduced by 2^15.
+  fit in an Int. Offsets don't count toward those delays. They're added up in 128 bits, which only
+  thousands of the largest, on a picture that's reduced by about 2^60, could exceed.
 - A size, radius, factor or offset outside its type's range is the caller's mistake, and panics. So
   does asking a plan about a stage that was added after it was made, unless it's taken for one of
   the plan's outputs, whose `ring_rows` is 0.

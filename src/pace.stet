@@ -6,6 +6,13 @@ import ./refusal { Refusal }
 // The ticks from one row of a stage to its next.
 pub type Period = Int where it >= 1
 
+pub const last_tick: i128 = 1 << 125
+
+// A time, or a distance across the page. One offset can come to 2^111 ticks.
+pub type Tick = i128 where -last_tick <= it <= last_tick
+
+pub fn as_tick(number: i128) -> Tick fails Refusal { Tick.of(number) else fail :too_large }
+
 // A reader that steps k rows at a time has to be k times as slow, or it would drift from its input.
 pub fn keeps_pace(link: Link, periods: [Period]) -> Bool {
   require link.reader < periods.size

@@ -5,7 +5,7 @@
 
 import ./align { line_up }
 import ./graph { Node, Width, has_offsets, is_graph }
-import ./pace { Period }
+import ./pace { Period, Tick }
 import ./refusal { Refusal }
 import ./slat { Slat, are_reaches, find_reaches, is_cut, is_strip, with_inputs }
 import ./timetable { Timetable, countable }
@@ -15,7 +15,7 @@ import ./timetable { Timetable, countable }
 // say in the measures below.
 pub type Page {
   extents: List<Extent>,
-  left: Int,
+  left: Tick,
   pub readonly width: Int,
   // The narrowest pixel.
   pub readonly pixel: Int,
@@ -27,7 +27,7 @@ pub type Page {
 }
 
 // Where one stage's picture lies, and how wide each of its pixels is.
-data Extent { left: Int, width: Int, pixel: Period }
+data Extent { left: Tick, width: Int, pixel: Period }
 
 // Returns none if the page is too vast to measure, or nothing is on it. Only stages with a ring
 // count.
@@ -53,7 +53,7 @@ internal fn Page.of(nodes: [Node], timetable: Timetable) -> Page? {
 
 fn find_extents(nodes: [Node], timetable: Timetable) -> List<Extent> fails Refusal {
   timings = timetable.timings
-  lefts = line_up(nodes.map(_ => 0), timetable.links, link => {
+  lefts = line_up(List<Tick>.filled(nodes.size, 0), timetable.links, link => {
     i128(link.window.right) * timings[link.producer].period
   })
 
@@ -131,7 +131,7 @@ fn Page.strip(self, left: Edge, right: Edge, nodes: [Node], reaches: [Int]) -> L
 fn Page.column(self, edge: Edge, extent: Extent, width: Width) -> Int {
   match edge {
     :far_left => 0
-    :cut(at) => Int(((i128(@left) + at - extent.left) / extent.pixel).clamp(0, width))
+    :cut(at) => Int(((@left + at - extent.left) / extent.pixel).clamp(0, width))
     :far_right => width
   }
 }

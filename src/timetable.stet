@@ -4,11 +4,11 @@
 
 import ./align { line_up }
 import ./link { Link, Window }
-import ./pace { Period }
+import ./pace { Period, Tick, as_tick, last_tick }
 import ./refusal { Refusal }
 
 // The stage makes row y at tick `delay + y * period`. Within a tick, stages go in order.
-pub data Timing { period: Period, delay: Int, ring_rows: Int }
+pub data Timing { period: Period, delay: Tick, ring_rows: Int }
 
 pub type Timetable { pub readonly links: List<Link>, pub readonly timings: List<Timing> }
   claim every link in @links {
@@ -47,6 +47,7 @@ pub fn Timetable.new(row_bytes: [Size], links: [Link]) -> Timetable fails Refusa
   }
 
   periods = pace.find_periods(row_bytes.size, links)
+  refuse_vast_delays(links, periods)
   earliest = earliest_delays(links, periods, find_starts(links, periods))
   early = with_rings(links, periods, earliest)
   late = with_rings(links, periods, latest_delays(links, periods, earliest))
@@ -103,25 +104,32 @@ fn wait_for_window(link: Link, periods: [Period]) -> i128 {
   i128(link.window.down + link.window.below) * periods[link.producer]
 }
 
-spec fn waits_long_enough(link: Link, periods: [Period], delays: [Int]) -> Bool {
+spec fn waits_long_enough(link: Link, periods: [Period], delays: [Tick]) -> Bool {
   link.reader < min(periods.size, delays.size)
     and delays[link.reader] - delays[link.producer]
       >= (link.window.down + link.window.below) * periods[link.producer]
 }
 
+// The delays that the filters cause have to fit in an Int. Offsets don't count toward that.
+fn refuse_vast_delays(links: [Link], periods: [Period]) fails Refusal {
+  unmoved = links.map(link => Link { ..link, window: Window { ..link.window, down: 0 } })
+  delays = earliest_delays(unmoved, periods, List<Tick>.filled(periods.size, 0))
+  if delays.any(delay => delay > Int.max_value()) { fail :too_large }
+}
+
 // When each source starts. One that's placed or cropped starts as much later or sooner as its
 // offset says, so that no ring has to make up the distance. With no offsets, they all start at 0.
-fn find_starts(links: [Link], periods: [Period]) -> List<Int> fails Refusal {
+fn find_starts(links: [Link], periods: [Period]) -> List<Tick> fails Refusal {
   // Each piece is timed apart from what it's placed on, and then moved so that it's just in time.
   others = links.filter(link => not link.is_piece)
-  tops = line_up(periods.map(_ => 0), others, link => {
+  tops = line_up(List<Tick>.filled(periods.size, 0), others, link => {
     i128(link.window.down) * periods[link.producer]
   })
 
   apart = earliest_delays(others, periods, tops)
   joined = line_up(apart, links, link => {
     if link.is_piece { return wait_for_window(link, periods) }
-    i128(apart[link.reader]) - apart[link.producer]
+    apart[link.reader] - apart[link.producer]
   })
 
   // A piece that's placed twice may be late for one of them. It starts sooner, so that the rows
@@ -131,18 +139,18 @@ fn find_starts(links: [Link], periods: [Period]) -> List<Int> fails Refusal {
 }
 
 // Every stage runs as soon as its inputs allow, or at its start if it has none.
-fn earliest_delays(links: [Link], periods: [Period], starts: [Int]) -> List<Int> fails Refusal {
+fn earliest_delays(links: [Link], periods: [Period], starts: [Tick]) -> List<Tick> fails Refusal {
   require is_in_order(links), starts.size == periods.size
   claim if succeeds {
     result.size == periods.size and every link in links { waits_long_enough(link, periods, result) }
   }
 
   var delays = copy starts
-  for link in links { delays[link.reader] = Int.min_value() }
+  for link in links { delays[link.reader] = -last_tick }
   for at, link in links {
     invariant every done in links[..at] { waits_long_enough(done, periods, delays) }
 
-    ready = countable(i128(delays[link.producer]) + wait_for_window(link, periods))
+    ready = as_tick(delays[link.producer] + wait_for_window(link, periods))
     delays[link.reader] = max(delays[link.reader], ready)
   }
 
@@ -150,18 +158,18 @@ fn earliest_delays(links: [Link], periods: [Period], starts: [Int]) -> List<Int>
 }
 
 // Every stage runs as late as it can without holding up the stages that nothing reads.
-fn latest_delays(links: [Link], periods: [Period], earliest: [Int]) -> List<Int> fails Refusal {
+fn latest_delays(links: [Link], periods: [Period], earliest: [Tick]) -> List<Tick> fails Refusal {
   require is_in_order(links), earliest.size == periods.size
   claim if succeeds {
     result.size == periods.size and every link in links { waits_long_enough(link, periods, result) }
   }
 
   var delays = copy earliest
-  for link in links { delays[link.producer] = Int.max_value() }
+  for link in links { delays[link.producer] = last_tick }
   for at, link in reverse links {
     invariant every done in links[at..] { waits_long_enough(done, periods, delays) }
 
-    deadline = countable(i128(delays[link.reader]) - wait_for_window(link, periods))
+    deadline = as_tick(delays[link.reader] - wait_for_window(link, periods))
     delays[link.producer] = min(delays[link.producer], deadline)
   }
 
@@ -169,7 +177,7 @@ fn latest_delays(links: [Link], periods: [Period], earliest: [Int]) -> List<Int>
 }
 
 // Gives each stage a ring that reaches back to the oldest row that any of its readers looks at.
-fn with_rings(links: [Link], periods: [Period], delays: [Int]) -> Timetable fails Refusal {
+fn with_rings(links: [Link], periods: [Period], delays: [Tick]) -> Timetable fails Refusal {
   proved require delays.size == periods.size
   proved require every link in links {
     waits_long_enough(link, periods, delays) and pace.keeps_pace(link, periods)
@@ -197,7 +205,7 @@ fn rows_needed(producer: Timing, reader: Timing, window: Window, ticks: Int) -> 
     result == (lag(producer, reader, window) + ticks) / producer.period + window.above + 1
   }
 
-  behind = i128(reader.delay) - producer.delay - i128(window.down) * producer.period + ticks
+  behind = reader.delay - producer.delay - i128(window.down) * producer.period + ticks
   countable(behind / producer.period + window.above + 1)
 }
 

@@ -66,8 +66,19 @@ test "a piece that's placed twice waits in its own ring, even if the pan is an o
     == [31, 1, 1, 1, 0, 0]
 }
 
-test "an offset whose ticks can't be counted is refused" {
+test "an offset's ticks needn't fit in an Int" {
   slow = Link { producer: 0, reader: 1, window: Window { step: 1 << 20 } }
   links = [slow, places(2, 1, each(1 << 48, -(1 << 48)))]
-  expect Timetable.new([4; 3], links) fails :too_large
+  expect rings([4; 3], links) == [1, 1, 0]
+}
+
+test "a filter's delay has to fit in an Int" {
+  slow = List.filled_by(3, stage => Link {
+    producer: stage,
+    reader: stage + 1,
+    window: Window { step: 1 << 20 },
+  })
+
+  expect Timetable.new([4; 5], slow + [reads(4, 3, 7)]) succeeds
+  expect Timetable.new([4; 5], slow + [reads(4, 3, 8)]) fails :too_large
 }

@@ -101,6 +101,13 @@ test "a piece can be reduced, unless it's a branch of what's below" {
   expect Plan.new(scene.graph, [inset]) fails :different_speeds(5)
 }
 
+test "a piece that's much reduced can be as far away as any other" {
+  var scene = Scene {}
+  dot = scene.reduce(scene.reduce(scene.source(grays(2, [1, 2, 3, 4])), 1000), 1000)
+  both = scene.place(dot, scene.source(nine_grays()), 1 << 48, each(1 << 48, -(1 << 48)))
+  scene.expect_picture(both, nine_grays())
+}
+
 test "an offset beyond 2^48 is the caller's mistake" {
   sim.allow_panics(1)
   (far, is_crop) = (each(1, -1) * ((1 << 48) + 1), each(false, true))
