@@ -7,7 +7,7 @@ import ./graph { Node, Operation, Side, is_graph }
 import ./pace { Period }
 import ./schedule { Schedule }
 import ./timetable { Timing }
-import ./wiring { has_heights, is_on_time, is_timed }
+import ./wiring { has_heights, is_timed }
 
 pub data Turn { stage: Size, y: Size }
 

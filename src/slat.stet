@@ -127,6 +127,7 @@ internal fn with_inputs(own: [Slat], nodes: [Node], reaches: [Int]) -> List<Slat
 
   var slats = copy own
   for number in reverse 0..nodes.size {
+    // Readers come later in the graph, so a slat that lines up is never widened again.
     invariant is_strip_from(nodes, slats, number) and own_the_same(slats, own)
 
     widen_input(edit slats, number, :first, nodes, reaches)

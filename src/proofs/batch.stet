@@ -128,7 +128,6 @@ proof fn joins_own_queue(
 
   (longer, operation) = (turns + [turn], nodes[turn.stage].operation)
   prove every side: Side { finds_window(turn, [], operation, side, before) } by {
-    prove is_on_time(nodes, before.timetable.timings, ticks, turn.stage, side)
     if operation is not :source {
       schedule.turn_finds_window(
         before,
@@ -174,7 +173,6 @@ proof fn passes_other_queue(
 
   operation = nodes[waiting.stage].operation
   prove every side: Side { finds_window(waiting, left, operation, side, after) } by {
-    prove is_on_time(nodes, timings, ticks, waiting.stage, side)
     prove finds_window(waiting, left, operation, side, before)
     if operation is not :source and operation.input(side).number == turn.stage {
       schedule.slack_keeps_window(

@@ -57,22 +57,6 @@ proof fn view_matches(
   require part
     == Sheet { ..sheet, start: sheet.start + max(view.start - slat.start, 0), width: view.size / 4 }
   claim matches(part, whole, view, pixels - margin)
-
-  prove every x in 0..part.width {
-    every y in 0..min(part.picture.size, part.height) {
-      every k in 0..4 {
-        if is_clean(view, pixels - margin, whole.width, x) {
-          part.at(x, y, k) == whole.at(x + view.start / 4, y, k)
-        }
-      }
-    }
-  } by {
-    column = x + (view.start - slat.start) / 4
-    prove is_clean(slat, pixels, whole.width, column)
-    prove sheet.at(column, y, k) == whole.at(column + slat.start / 4, y, k)
-    unfold part.at(x, y, k)
-    unfold sheet.at(column, y, k)
-  }
 }
 
 spec fn has_clean_window(input: Slat, pixels: Int, width: Int, window: Window, x: Int) -> Bool {
@@ -372,7 +356,6 @@ proof fn moved_input_matches(
   claim shares_pixel(sheet, x + min(right, 0), wholes.sheet(input), x + right, y + window.down)
 
   input_has_ring(batch, number, input)
-  prove lines_up(batch.nodes, strip.slats, number, :first)
   (view, whole, pixels) =
     (slat.view(window, input.width), wholes.sheet(input), reach(batch.nodes, input.number))
   view_lines_up(slat, window, node.stage.width, input.width)

@@ -160,19 +160,8 @@ pub proof fn row_stays(
   prove every i in 0..row.size {
     row[i] == filtered(operation, later_first, later_last, i / 4, y, i % 4)
   } by {
-    window = operation.window(:first)
-    if operation.moves(:first) {
-      pixel_stays(first, later_first, i / 4 + window.right, y + window.down)
-      pixel_stays(last, later_last, i / 4, y)
-    } else {
+    if not operation.moves(:first) {
       only_the_window_counts(operation, first, last, later_first, later_last, 0, i / 4, y, i % 4)
     }
-  }
-}
-
-proof fn pixel_stays(sheet: Sheet, later: Sheet, x: Int, y: Int) {
-  require later.extends(sheet)
-  claim if sheet.reaches(y + 1) {
-    every k in 0..4 { sheet.at(x, y, k) == later.at(x, y, k) }
   }
 }
