@@ -281,7 +281,7 @@ pub spec fn as_seen_from(operation: Operation, left: Size) -> Operation {
 }
 
 // The band only has the rows that the operation has declared to the planner.
-fn Inputs.of(self, operation: Operation, side: Side, y: Size) -> Band {
+inline fn Inputs.of(self, operation: Operation, side: Side, y: Size) -> Band {
   spec stage = operation.input(side)
   spec window = operation.window(side)
   spec size = @reader.view(window, stage.width).size

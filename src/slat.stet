@@ -73,8 +73,13 @@ pub spec fn lines_up(nodes: [Node], slats: [Slat], number: Int, side: Side) -> B
 }
 
 // The columns that this slat is made from, in an input of this width.
-pub fn Slat.view(self, window: Window, width: Width) -> Slat {
+pub inline fn Slat.view(self, window: Window, width: Width) -> Slat {
   claim never panics
+
+  // Most filters read just their own columns. On a narrow picture, working that out would show.
+  if window.step == 1 and window.right == 0 and @start + @size <= 4 * width {
+    return Slat { ..self, own_start: @start, own_size: @size }
+  }
 
   start = byte_in_input(@start, window, width)
   size = byte_in_input(@start + @size, window, width) - start
