@@ -1,7 +1,8 @@
 # rowpipe
-A Stet package that passes very tall pictures through a graph of blurs, line thickenings, reductions
-and overlays. Each stage keeps a small ring of the rows that later stages still need, so memory
-doesn't depend on the picture's height. The result is the same as processing whole pictures.
+A Stet package that passes very tall pictures through a graph of blurs, line thickenings, reductions,
+overlays, placed pieces and crops. Each stage keeps a small ring of the rows that later stages still
+need, so memory doesn't depend on the picture's height. The result is the same as processing whole
+pictures.
 
 Add it with `stet add PATH/TO/rowpipe studio/rowpipe`.
 
@@ -45,15 +46,43 @@ products round to the nearest, and halves up.
 | `thicken(input, radius)` | The most alpha and, for each color, the most ink (alpha minus color) in that square. Dark lines grow on an opaque picture, and lines of any color on a clear one. |
 | `reduce(input, factor)` | The average of a square block. Sizes round up, and a block at an edge averages the pixels that it has. |
 | `overlay(top, bottom, opacity)` | The top times `opacity / 255`, plus the bottom times what that leaves uncovered. The two have to be the same size. |
+| `place(top, bottom, x, y, opacity)` | An overlay's where the top lands, with its upper left pixel on column `x` of row `y`, and elsewhere the bottom's. The result has the bottom's size, and whatever hangs outside it is dropped. |
+| `crop(input, x, y, width, height)` | Pixel (i, j) is the input's (x + i, y + j), or clear where there is none. Later filters take the crop's edges as the picture's. |
 
 Each returns a `Stage`, which has its `width`, `height` and `row_bytes()`, and belongs to that graph
-alone. A window can be at most 2^24 rows tall, which is what its 32-bit sums can hold.
+alone. A window can be at most 2^24 rows tall, which is what its 32-bit sums can hold. An opacity
+is 255 unless you give one.
 
 **Two mistakes are yours to avoid:**
 - **A stage from another graph** panics, unless this graph has a stage with the same number and size.
   Then it's taken for that one, and the picture is wrong with no warning.
 - **`unpremultiply` on a color above its alpha,** such as (200, 0, 0, 100), panics with the row partly
   converted. If the alpha is 0, the pixel is left as it is. A pipeline's rows never have such a color.
+
+## Pieces and frames
+```stet
+// A margin gives the glow room to spread.
+glow = graph.blur(graph.crop(sign, -8, -8, sign.width + 16, sign.height + 16), 8)
+lit = graph.place(sign, glow, 8, 8)
+street = graph.place(lit, paint, x: 1200, y: 40_000)
+frame = graph.crop(street, 128, 0, 3840, street.height)
+```
+
+Offsets run from -2^48 to 2^48, and one outside that panics. A piece or a frame may miss the picture
+altogether, and the distance to it takes no time. Each source that an output depends on is still
+asked for every row, once and in order, even those that are cropped or hang outside. Each stage
+makes all of its rows too, so a crop's clear margin does take time.
+
+A piece's rings and filters are as wide as the piece. If a placed top or a crop's input is joined to
+the rest of the graph by that link alone, its `y` doesn't change `plan.bytes`, and its rows are asked
+for when they're nearly due.
+
+**Where a picture meets itself at an offset, the rows between have to be remembered.** That's so for
+a drop shadow, and for one piece that's placed twice. The plan counts those rows by the distance,
+whatever the heights, and the budget applies. A picture 1,000 wide that's placed on itself takes
+48 KB at 10 rows down, and 4 GB at a million. So **give each far-apart copy of a piece its own
+source.** Do the same for a reduced inset, since branches of one picture that were reduced by
+different amounts are refused where they meet.
 
 ## Planning and running
 `Plan.new` allocates no pixels. `plan.ring_rows(stage)` is how many rows a stage remembers, and
@@ -82,6 +111,18 @@ bench/pan.stet times a studio's pan: two sources of 8,192 by 60,000 pixels, elev
 outputs. On four cores of a shared Xeon server it takes 1.1 to 1.5 s, and on one about 2.4 s, with
 5,091 KiB of buffers. It takes about 30% longer without AVX-512.
 
+With an argument, it adds eight pieces of 600 by 400 before the reductions, each its own source.
+These are medians of nine runs, which varied by up to 45%. The bare pan's was about 1.3 s.
+
+| Argument | The pieces are | Four cores | One core | Buffers |
+|-|-|-|-|-|
+| `placed` | placed | 1.4 s | 3.1 s | 5,440 KiB |
+| `cropped` | placed, and the pan is cropped to 7,680 wide | 1.6 s | 3.4 s | 5,537 KiB |
+| `padded` | padded by hand, and overlaid | It uses only one | 3.4 s | 5,207 KiB |
+
+A picture that meets itself far to one side may stay on one core, since each strip would need most
+of its columns.
+
 bench/main.stet times an opaque picture of 8,192 by 20,000 pixels. These are millions of source
 pixels a second. The six stages use four cores, and the others one.
 
@@ -101,11 +142,11 @@ The proofs are of the real code, for any graph, any pictures and any number of s
 
 ### Proved
 **The picture**
-- `source`, `blur`, `thicken`, `reduce` and `overlay` each add the stage that you asked for, and
-  change no other. An overlay is refused exactly when its two pictures differ in size.
+- `source`, `blur`, `thicken`, `reduce`, `overlay`, `place` and `crop` each add the stage that you
+  asked for, and change no other. An overlay is refused exactly when its two pictures differ in size.
 - Each row that's delivered is exactly the row that processing whole pictures would give, edges
-  included. So strips leave no seam. src/exact.stet has the definitions, with no rings, strips or
-  tricks in them.
+  included, with pieces and crops anywhere. So strips leave no seam. src/exact.stet has the
+  definitions, with no rings, strips or tricks in them.
 - That includes the arithmetic. Multiplying gives what dividing would, the 32-bit sums never wrap,
   a short blur gets each average exactly from 16 bits, and a block is only skipped if it's clear.
 - A source's row is accepted only if no color is above its alpha, and no filter makes one that is.
@@ -130,7 +171,7 @@ The proofs are of the real code, for any graph, any pictures and any number of s
 - A pipeline is refused exactly when `plan.bytes` is over the budget. Otherwise its buffers come to
   just that size from start to end, less the bookkeeping that's counted: 184 bytes for each stage
   and output, in each strip after the first.
-- Two plans that differ only in their heights have the same `bytes`.
+- Two plans that differ only in their sources' and crops' heights have the same `bytes`.
 - `push` and `pull` never allocate, panic or loop forever.
 - Nor does `run` panic or loop forever, on one core or several, unless your `read` or `write` does.
   That can only be claimed for particular closures, so proved.stet claims it for two simple ones.
@@ -158,10 +199,13 @@ a row that it doesn't hold, though it's proved that no read fails it.
   compared with a plain version that works on whole pictures (tests/whole.tests).
 - Real threads and vector instructions. test/threads.stet runs random graphs in strips against a
   plain version of its own, with failing reads and writes, and several pipelines at once.
-  test/pan.sh checks the whole pan.
+  test/pan.sh checks the whole pan, and test/frame.sh a short one with pieces and a frame.
+- That moving a separate piece or frame up or down leaves `plan.bytes` alone, which is tried on random
+  graphs. Also that a piece costs only its own width, is asked for when it's nearly due, and leaves a
+  pan its strips, and that distance takes no time.
 - That graphs with consistent speeds are accepted, and that none needs more bytes than it did in the
   first version.
-- That no ring has a row to spare unless there are strips.
+- That no ring has a row to spare unless there are strips or offsets.
 - That a pipeline allocates little more than its plan says, that the 184 bytes are all that a stage
   adds to a strip besides its buffers, and that `run` allocates no buffer. The runtime may start
   threads for it.
