@@ -73,14 +73,17 @@ test "pieces and a frame in strips allocate what their plan says, and their run 
   factor = each(1, 2, 3, 100)
   var graph = Graph.new()
   paint = graph.source(8192, 2)
-  var full = paint
+  var full = paint, sign = paint
   for at in 0..8 {
-    piece = graph.reduce(graph.blur(graph.source(600, 2), 1), factor)
+    sign = graph.source(600, 2)
+    piece = graph.reduce(graph.blur(sign, 1), factor)
     full = graph.place(piece, graph.blur(full, 1), 1000 * at, 0)
   }
 
   frame = graph.crop(full, 253, 0, 7680, 2)
   plan = Plan.new(graph, [frame])
+  expect plan.ring_rows(sign) > 3  // It has room for a batch, so there are strips.
+
   allocated = sim.bytes_allocated(() => { _ = Pipeline.new(plan, budget: plan.bytes) })
   expect plan.bytes <= allocated <= plan.bytes + 1000 * (frame.number + 2 + 4)
 
