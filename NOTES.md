@@ -1,19 +1,22 @@
 # Notes
 
 ## Open questions about the spec
-- **Are a crop's clear rows "empty distance"?** They're taken not to be. The distance to a piece or a
-  frame takes no time, but by rule 3 a crop makes every row of the size that it was given, even if a
-  later stage drops them. So a margin of a billion rows takes a billion turns.
+- **Is a frame or a placing that misses a picture one of its "uses"?** It's taken not to be, since it
+  uses no row. So a source that can skip, with one frame wholly above it and another on its row 4, is
+  asked for row 4 alone, and not for rows 0 to 4.
 
 ## Rules that must always hold
 1. My picture comes out just as if each stage had processed the whole image, edges included, with
    pieces and crops anywhere, and with no seams.
 2. No row is read before it's made, or overwritten while a later stage needs it.
-3. Every row is made once, from top to bottom. None is asked for twice, and none is left out, even
-   if it's cropped or hangs outside the picture.
+3. Every row is made once, from top to bottom, and none is asked for twice. A source that I mark as
+   able to skip is asked for one unbroken run, from its first used row to its last. Any other is
+   asked for every row, even if it's cropped or hangs outside the picture.
 4. A taller picture takes no more memory, and nor does moving a separate piece or frame up or down.
 5. A graph that's over my budget is refused before it starts, and one that fits stays within it.
 6. A row that's refused changes nothing, so I can supply it again.
+7. Marking a source doesn't change my picture, the plan's bytes, or which graphs are refused. Graphs
+   with no marks keep their speed.
 
 ## Other rules
 - Strips overlap. Each row is made once, but in parts, and the columns within the filters' reach of
@@ -31,7 +34,9 @@
 - The row that `read` is given may hold anything, including another stage's pixels.
 - A stage that no output depends on gets no buffers and is never run. If it's a source, its rows are
   never asked for. With strips, its bookkeeping still counts toward `plan.bytes`, so a great many
-  such stages can keep a graph on one core.
+  such stages can keep a graph on one core. It uses none of its inputs' rows.
+- A crop's clear rows aren't empty distance. It makes every row of the size that it was given, even
+  if a later stage drops them, so a margin of a billion rows takes a billion turns.
 - An output that's listed twice is delivered once.
 - A picture is at least one pixel wide and tall. A radius of 0 or a factor of 1 changes nothing.
 - Rings aren't shortened for a picture that's shorter than they are, so a budget that passes on a
