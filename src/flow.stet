@@ -11,11 +11,14 @@ import ./plan { Plan }
 import ./schedule { Schedule }
 import ./source { Source }
 import ./strip { Strips, has_sources }
+import ./usage { RowRange }
 
 pub type Flow {
   pub readonly batch: Batch,
   // There's one for each stage, which is empty unless that's a source.
   sources: List<Source>,
+  // The rows of each source that the caller is asked for. Its other turns are skipped.
+  asked: List<RowRange>,
   strips: Strips,
   transit: List<u8>,
   // The rows of each output that the caller has had.
@@ -70,6 +73,7 @@ pub fn Flow.new(plan: Plan) -> Flow {
   Flow {
     batch,
     sources,
+    asked: List.filled_by(plan.nodes.size, number => plan.rows_to_ask(number)),
     strips,
     transit: List.filled(layout.transit_bytes, u8(0)),
     delivered: proof_only(plan.nodes.map(_ => [])),
@@ -178,6 +182,14 @@ internal fn Flow.copy_in(edit self, source: Stage, row: [u8]) fails BadRow {
 
   @batch.end_read()
   proof keeps_step(old self, @batch, @sources, source.number, true)
+}
+
+// Takes the waiting reads, up to the first that the caller has to supply.
+fn Flow.skip_reads(edit self) {
+  while @batch.reads.waiting().first() is some(turn) and not @asked[turn.stage].has(turn.y) {
+    @sources[turn.stage].skip_row()
+    @batch.end_read()
+  }
 }
 
 fn Flow.next_source(self) -> Size {
@@ -303,6 +315,7 @@ pub fn Flow.carry_on(edit self, make_rows: fn(edit Strips, Batch, [Source])) {
   claim terminates
   claim @is_waiting() and @batch.turns_left() <= (old @batch).turns_left()
 
+  @skip_reads()
   while @batch.reads.waiting().is_empty() {
     invariant @batch.turns_left() <= (old @batch).turns_left()
     invariant @strips.follow(@batch, @sources)
@@ -315,5 +328,6 @@ pub fn Flow.carry_on(edit self, make_rows: fn(edit Strips, Batch, [Source])) {
 
     if not @batch.writes.waiting().is_empty() or @batch.schedule.turn is none { return }
     @batch.refill()
+    @skip_reads()
   }
 }

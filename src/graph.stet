@@ -96,7 +96,7 @@ pub fn Operation.moves(self, side: Side) -> Bool {
   self is :crop(_, _, _) or (self is :place(_, _, _, _, _) and side is :first)
 }
 
-pub data Node { stage: Stage, operation: Operation }
+pub data Node { stage: Stage, operation: Operation, can_skip: Bool = false }
 
 pub fn has_offsets(nodes: [Node]) -> Bool { nodes.any(node => node.operation.moves(:first)) }
 
@@ -149,7 +149,7 @@ fn has_picture(nodes: [Node], stage: Stage) -> Bool {
     and nodes[stage.number].operation is not :output(_)
 }
 
-// The same graph, with each picture one row tall.
+// The same graph, with each picture one row tall, and no source able to skip.
 pub fn flattened(nodes: [Node]) -> List<Node> {
   claim is_flattened(result, nodes)
   claim if is_graph(nodes) { is_graph(result) }
@@ -184,11 +184,13 @@ pub type Graph { internal readonly nodes: List<Node> }
 
 pub fn Graph.new() -> Graph { Graph { nodes: [] } }
 
-// Adds a picture whose rows the caller will supply.
-pub fn Graph.source(edit self, width: Width, height: Height) -> Stage {
-  claim @has_added(old self, result, :source) and result.width == width and result.height == height
+// Adds a picture whose rows the caller will supply. With `can_skip`, it isn't asked for the rows at
+// its top and bottom that are cropped off, or hang outside the picture that they're placed on.
+pub fn Graph.source(edit self, width: Width, height: Height, can_skip: Bool = false) -> Stage {
+  claim @nodes == old @nodes + [Node { stage: result, operation: :source, can_skip }]
+  claim result.width == width and result.height == height
 
-  @add(width, height, :source)
+  @add(width, height, :source, can_skip)
 }
 
 // Averages the square that reaches `radius` pixels to each side. Edge pixels repeat outward.
@@ -264,23 +266,35 @@ DifferentSizes is Shown {
   }
 }
 
-fn Graph.add(edit self, width: Width, height: Height, operation: Operation) -> Stage {
+fn Graph.add(
+  edit self,
+  width: Width,
+  height: Height,
+  operation: Operation,
+  can_skip: Bool = false,
+) -> Stage {
   proved require operation.gives(width, height), operation is not :output(_)
-  claim @has_added(old self, result, operation)
+  claim @nodes == old @nodes + [Node { stage: result, operation, can_skip }]
 
-  add_node(edit @nodes, width, height, operation)
+  add_node(edit @nodes, width, height, operation, can_skip)
 }
 
-fn add_node(edit nodes: List<Node>, width: Width, height: Height, operation: Operation) -> Stage {
+fn add_node(
+  edit nodes: List<Node>,
+  width: Width,
+  height: Height,
+  operation: Operation,
+  can_skip: Bool = false,
+) -> Stage {
   proved require is_graph(nodes), operation.gives(width, height)
-  claim is_graph(nodes) and nodes == old nodes + [Node { stage: result, operation }]
+  claim is_graph(nodes) and nodes == old nodes + [Node { stage: result, operation, can_skip }]
 
   if not operation.inputs().all(input => has_picture(nodes, input)) {
     panic("the stage is from another graph")
   }
 
   stage = Stage { number: nodes.size, width, height }
-  nodes.push(Node { stage, operation })
+  nodes.push(Node { stage, operation, can_skip })
   stage
 }
 

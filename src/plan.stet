@@ -11,12 +11,15 @@ import ./layout { Layout, strip_bytes }
 import ./link { Link }
 import ./refusal { Refusal }
 import ./timetable { Timetable }
+import ./usage { RowRange, find_used }
 import ./wiring { has_heights, has_links, is_timed }
 
 pub type Plan {
   internal readonly nodes: List<Node>,
   // How many rows each stage makes: all of its picture's, or none if no output depends on it.
   internal readonly heights: List<Size>,
+  // The rows of each stage that the outputs use.
+  internal readonly used: List<RowRange>,
   internal readonly layout: Layout,
   // The size of all the buffers that a pipeline will allocate.
   pub readonly bytes: Int,
@@ -49,7 +52,7 @@ pub fn Plan.new(graph: Graph, outputs: [Stage]) -> Plan fails Refusal {
   layout = lay_out(flat)
   proof suits_any_height(layout, flat, nodes)
   prove has_heights(nodes, layout.timetable.timings, heights)
-  Plan { bytes: layout.bytes, nodes, heights, layout }
+  Plan { bytes: layout.bytes, used: find_used(nodes), nodes, heights, layout }
 }
 
 // This is only given flattened graphs, so nothing that it decides can depend on a height.
@@ -111,6 +114,13 @@ pub fn Plan.ring_rows(self, stage: Stage) -> Int {
   require @nodes.get(stage.number)?.stage == stage
 
   @layout.timetable.timings[stage.number].ring_rows
+}
+
+// The rows that a source is asked for.
+internal fn Plan.rows_to_ask(self, number: Size) -> RowRange {
+  require number < @nodes.size
+
+  if @nodes[number].can_skip { @used[number] } else { RowRange { bottom: @heights[number] } }
 }
 
 fn heights_to_make(nodes: [Node]) -> List<Size> {

@@ -116,6 +116,10 @@ internal fn Source.copy_row(edit self, edit transit: [u8], row: [u8]) fails BadR
   @take_row(edit transit, (edit slot) => slot.copy_from(row))
 }
 
+// Counts a row that no output uses. Its slot keeps the zeros or the earlier row that it has, which
+// the filters can work on as well as any other.
+internal fn Source.skip_row(edit self) { @ring.count_row() }
+
 // The ring has one more row. Or else it has the same ones, though the oldest may be spoiled.
 pub spec fn Source.has_taken(self, before: Source, is_accepted: Bool) -> Bool {
   @size() == before.size()

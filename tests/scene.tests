@@ -8,7 +8,12 @@ pub data Scene {
   pictures: List<Picture> = [],
   // The sources that each stage depends on.
   sources: List<List<Stage>> = [],
+  skippers: List<Stage> = [],
+  uses: List<Use> = [],
 }
+
+// The rows of an input that each of the reader's rows is made from. Some may be outside it.
+pub data Use { reader: Int, input: Stage, rows: List<List<Int>> }
 
 pub fn Scene.picture(self, stage: Stage) -> read Picture { @pictures[stage.number] }
 
@@ -21,8 +26,45 @@ fn Scene.add(edit self, take picture: Picture, inputs: [Stage]) {
   @sources.push(@sources_of(inputs))
 }
 
-pub fn Scene.source(edit self, take picture: Picture) -> Stage {
-  stage = @graph.source(picture.width, picture.height)
+// Row y of the newest picture is made from `count` of the input's rows, from `first(y)` on.
+fn Scene.add_use(edit self, input: Stage, count: Int, first: fn(Int) -> Int) {
+  reader = @pictures.size - 1
+  rows = List.filled_by(@pictures[reader].height, y => List.filled_by(count, at => first(y) + at))
+  @uses.push(Use { reader, input, rows })
+}
+
+// Follows each row back from the outputs, and fills in the gaps at each stage.
+fn Scene.used_rows(self, number: Int, outputs: [Stage]) -> List<Int> {
+  all = List.filled_by(@pictures[number].height, y => Int(y))
+  if outputs.any(output => output.number == number) { return all }
+
+  wanted = @uses
+    .filter(use => use.input.number == number)
+    .flat_map(use => @used_rows(use.reader, outputs).flat_map(y => use.rows[y]))
+    .filter(y => 0 <= y < all.size)
+  all.filter(y => wanted.any(above => above <= y) and wanted.any(below => below >= y))
+}
+
+// The rows that a source has to be asked for, if the outputs depend on it.
+pub fn Scene.rows_to_ask(self, source: Stage, outputs: [Stage]) -> List<Int> {
+  if @skippers.has(source) { return @used_rows(source.number, outputs) }
+  List.filled_by(source.height, y => Int(y))
+}
+
+fn Scene.expect_asked(self, asked: Map<Stage, List<Int>>, outputs: [Stage], needed: [Stage]) {
+  for source in asked.keys() + needed {
+    expect (asked.get(source) else []) == @rows_to_ask(source, outputs)
+  }
+}
+
+pub fn Scene.source(edit self, take picture: Picture, can_skip: Bool = false) -> Stage {
+  stage = if can_skip {
+    @graph.source(picture.width, picture.height, can_skip: true)
+  } else {
+    @graph.source(picture.width, picture.height)
+  }
+
+  if can_skip { @skippers.push(stage) }
   @pictures.push(picture)
   @sources.push([stage])
   stage
@@ -30,22 +72,26 @@ pub fn Scene.source(edit self, take picture: Picture) -> Stage {
 
 pub fn Scene.blur(edit self, input: Stage, radius: Int) -> Stage {
   @add(@picture(input).blurred(radius), [input])
+  @add_use(input, 2 * radius + 1, y => y - radius)
   @graph.blur(input, radius)
 }
 
 pub fn Scene.thicken(edit self, input: Stage, radius: Int) -> Stage {
   @add(@picture(input).thickened(radius), [input])
+  @add_use(input, 2 * radius + 1, y => y - radius)
   @graph.thicken(input, radius)
 }
 
 pub fn Scene.reduce(edit self, input: Stage, factor: Int) -> Stage {
   @add(@picture(input).reduced(factor), [input])
+  @add_use(input, factor, y => y * factor)
   @graph.reduce(input, factor)
 }
 
 pub fn Scene.overlay(edit self, top: Stage, bottom: Stage, opacity: u8) -> Stage {
   both = @graph.overlay(top, bottom, opacity)
   @add(@picture(top).over(@picture(bottom), opacity), [top, bottom])
+  for input in [top, bottom] { @add_use(input, 1, y => y) }
   both
 }
 
@@ -58,6 +104,8 @@ pub fn Scene.place(
   opacity: u8 = 255,
 ) -> Stage {
   @add(@picture(top).placed(@picture(bottom), x, y, opacity), [top, bottom])
+  @add_use(top, 1, row => row - y)
+  @add_use(bottom, 1, row => row)
   if opacity == 255 {
     @graph.place(top, bottom, x, y)
   } else {
@@ -67,19 +115,20 @@ pub fn Scene.place(
 
 pub fn Scene.crop(edit self, input: Stage, x: Int, y: Int, width: Int, height: Int) -> Stage {
   @add(@picture(input).cropped(x, y, width, height), [input])
+  @add_use(input, 1, row => y + row)
   @graph.crop(input, x, y, width, height)
 }
 
 // Streams the sources through a pipeline that has no memory to spare, and returns the outputs.
-// Every row has to come and go once, in order, and no source that's `needed` may be passed over.
+// Every row has to come and go once, in order, apart from those that have to be skipped, and no
+// source that's `needed` may be passed over.
 pub fn Scene.stream(self, outputs: [Stage], needed: [Stage] = []) -> List<Picture> {
   plan = Plan.new(@graph, outputs)
   var pipeline = Pipeline.new(plan, budget: plan.bytes)
-  var rows_read = Map<Stage, Int>(), written = Map<Stage, List<u8>>()
+  var rows_read = Map<Stage, List<Int>>(), written = Map<Stage, List<u8>>()
   pipeline.run(
     read: (source, y, edit row) => {
-      expect y == (rows_read.get(source) else 0)
-      rows_read.increment(source)
+      rows_read.get_or_insert(source, []).push(y)
       row.copy_from(@picture(source).row(y))
     },
     write: (output, y, row) => {
@@ -89,8 +138,7 @@ pub fn Scene.stream(self, outputs: [Stage], needed: [Stage] = []) -> List<Pictur
     },
   )
 
-  expect rows_read.all((source, count) => count == source.height)
-  expect needed.all(source => rows_read.has(source))
+  @expect_asked(rows_read, outputs, needed)
   outputs.map(output => Picture {
     width: output.width,
     height: output.height,
@@ -113,15 +161,14 @@ pub fn Scene.expect_picture(self, output: Stage, picture: Picture) {
 pub fn Scene.expect_match_by_hand(self, outputs: [Stage]) {
   plan = Plan.new(@graph, outputs)
   var pipeline = Pipeline.new(plan, budget: plan.bytes)
-  var rows_pushed = Map<Stage, Int>(), rows_pulled = 0
+  var rows_pushed = Map<Stage, List<Int>>(), rows_pulled = 0
   loop {
     match pipeline.status() {
       :needs(source, y) => {
-        expect y == (rows_pushed.get(source) else 0)
         glare = [u8(255), 255, 255, 0].repeat(source.width)
         expect pipeline.push(source, glare) fails :not_premultiplied(0, _)
         pipeline.push(source, @picture(source).row(y))
-        rows_pushed.increment(source)
+        rows_pushed.get_or_insert(source, []).push(y)
       }
       :ready(output, y) => {
         var row = List.filled(output.row_bytes(), u8(0))
@@ -133,6 +180,7 @@ pub fn Scene.expect_match_by_hand(self, outputs: [Stage]) {
     }
   }
 
-  expect rows_pushed == Map.of(@sources_of(outputs), source => (source, Int(source.height)))
+  expect rows_pushed.all((source, _) => @sources_of(outputs).has(source))
+  @expect_asked(rows_pushed, outputs, @sources_of(outputs))
   expect rows_pulled == Set.of(outputs).keys().sum(output => Int(output.height))
 }
