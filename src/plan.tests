@@ -148,10 +148,10 @@ test "most of those graphs can be cut" {
 }
 
 // Returns whether the collage could be cut.
-fn expect_collage_in_strips(seed: u32) -> Bool {
+fn expect_collage_in_strips(seed: u32, skips: [Bool] = []) -> Bool {
   var rng = random.new(seed)
   count = 2 + rng.below(3)
-  collage = Collage.new(seed, count * 60 + rng.below(60), 1 + rng.below(12))
+  collage = Collage.new(seed, count * 60 + rng.below(60), 1 + rng.below(12), skips: skips)
   plan = Plan.new(collage.scene.graph, collage.outputs)
   cut = plan.in_strips(count, 1 + rng.below(4)) else return false
   expected = Map.of(collage.outputs, output => (output, copy collage.scene.picture(output).bytes))
@@ -161,6 +161,10 @@ fn expect_collage_in_strips(seed: u32) -> Bool {
 }
 
 test "pieces and crops leave no seams" (seed: u32) { _ = expect_collage_in_strips(seed) }
+
+test "sources that skip leave no seams" (seed: u32, skips: [Bool; 8]) {
+  _ = expect_collage_in_strips(seed, skips)
+}
 
 test "most of those collages can be cut" {
   expect List.filled_by(20, seed => expect_collage_in_strips(u32(seed))).count(was_cut => was_cut)

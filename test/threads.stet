@@ -98,10 +98,11 @@ data Scene {
   pictures: List<Picture> = [],
   sources: List<Stage> = [],
   outputs: List<Stage> = [],
+  can_skip: Bool = false,
 }
 
 fn Scene.source(edit self, take picture: Picture) -> Stage {
-  stage = @graph.source(picture.width, picture.height)
+  stage = @graph.source(picture.width, picture.height, @can_skip)
   @pictures.push(picture)
   @sources.push(stage)
   stage
@@ -182,16 +183,18 @@ fn Scene.add_collage(edit self, seed: Int) {
   @outputs.extend([glow, @reduce(@blur(frame, 2), 3)])
 }
 
-fn framed_pan() -> Scene {
-  var scene = Scene {}
-  (paint, lines) = (scene.source(artwork(1, 8192, 60)), scene.source(artwork(2, 8192, 60)))
+// The frame has a margin of `top` rows above it, and four more than that below.
+fn framed_pan(top: Int, can_skip: Bool) -> Scene {
+  var scene = Scene { can_skip }
+  height = 2 * top + 54
+  (paint, lines) = (scene.source(artwork(1, 8192, height)), scene.source(artwork(2, 8192, height)))
   glow = scene.blur(scene.blur(scene.blur(paint, 12), 12), 12)
   shadow = scene.blur(scene.thicken(lines, 16), 4)
   ground = scene.overlay(shadow, scene.overlay(glow, paint, 110), 70)
   var full = scene.overlay(scene.thicken(lines, 2), ground, 255)
-  full = scene.place(scene.source(artwork(3, 5001, 9, 0)), full, 1237, 7, 255)
-  full = scene.place(scene.blur(scene.source(artwork(4, 600, 40, 0)), 5), full, 7901, -13, 255)
-  frame = scene.crop(full, 253, 3, 7680, 50)
+  full = scene.place(scene.source(artwork(3, 5001, 9, 0)), full, 1237, top + 4, 255)
+  full = scene.place(scene.blur(scene.source(artwork(4, 600, 40, 0)), 5), full, 7901, top - 16, 255)
+  frame = scene.crop(full, 253, top, 7680, 50)
   half = scene.reduce(frame, 2)
   preview = scene.reduce(half, 3)
   scene.outputs = [frame, half, preview]
@@ -201,9 +204,11 @@ fn framed_pan() -> Scene {
 data Interruption {}
 
 // Some reads and writes fail, and a read that does leaves rubbish in its row.
-fn check_run(scene: Scene, plan: Plan, seed: Int) {
+// `rows` has the first that each source is asked for, and the one after its last.
+fn check_run_of(rows: [(Int, Int)], scene: Scene, plan: Plan, seed: Int) {
   var pipeline = Pipeline.new(plan, budget: plan.bytes) catch e { panic("{e}") }
   var rng = random.new(u64(seed)), next_rows = List.filled(scene.pictures.size, 0)
+  for at, source in scene.sources { next_rows[source.number] = rows[at].0 }
   var rows_written = List.filled(scene.pictures.size, 0), was_interrupted = false
   while pipeline.status() is not :done {
     pipeline.run(
@@ -241,13 +246,27 @@ fn check_run(scene: Scene, plan: Plan, seed: Int) {
   if scene.outputs.any(output => rows_written[output.number] != output.height) {
     panic("graph {seed} left rows out")
   }
+
+  if scene.sources.map(source => next_rows[source.number]) != rows.map(range => range.1) {
+    panic("graph {seed} stopped reading at the wrong row")
+  }
 }
 
-fn check_framed_pan() {
-  scene = framed_pan()
+fn check_run(scene: Scene, plan: Plan, seed: Int) {
+  check_run_of(scene.sources.map(source => (0, Int(source.height))), scene, plan, seed)
+}
+
+fn check_framed_pans() {
+  check_framed_pan(framed_pan(3, can_skip: false), [(0, 60), (0, 60), (0, 9), (0, 40)])
+
+  // The frame is rows 45..95. The glow reaches 36 rows, the shadow 20, and the last piece's blur 5.
+  check_framed_pan(framed_pan(45, can_skip: true), [(9, 131), (25, 115), (0, 9), (11, 40)])
+}
+
+fn check_framed_pan(scene: Scene, rows: [(Int, Int)]) {
   plan = Plan.new(scene.graph, scene.outputs)
   if plan.ring_rows(scene.outputs[0]) == 1 { panic("the framed pan wasn't cut into strips") }
-  check_run(scene, plan, 0)
+  check_run_of(rows, scene, plan, 0)
 }
 
 fn check_collages() {
@@ -267,7 +286,7 @@ fn check_collages() {
 }
 
 fn main() {
-  if Env.args() is ["frame"] { return check_framed_pan() }
+  if Env.args() is ["frame"] { return check_framed_pans() }
   check_collages()
 
   var cut = 0

@@ -11,14 +11,22 @@ pub type Collage {
   rng: Rng,
   // How much further down each separate piece or frame is than the seed alone would put it.
   moves: List<Int>,
+  // Whether each source is able to skip.
+  skips: List<Bool>,
 }
 
 // A stage, and how many source rows go into each of its rows.
 data Branch { stage: Stage, scale: Int }
 
 // The same seed gives the same graph at any height.
-pub fn Collage.new(seed: u32, width: Int, height: Int, moves: [Int] = []) -> Collage {
-  var collage = Collage { rng: random.new(seed), moves }
+pub fn Collage.new(
+  seed: u32,
+  width: Int,
+  height: Int,
+  moves: [Int] = [],
+  skips: [Bool] = [],
+) -> Collage {
+  var collage = Collage { rng: random.new(seed), moves, skips }
   last = collage.add_group(width, height, 0)
   collage.outputs.push(last)
   collage
@@ -26,7 +34,7 @@ pub fn Collage.new(seed: u32, width: Int, height: Int, moves: [Int] = []) -> Col
 
 // Adds stages that share nothing with the others, and returns the last. Any may be an output.
 fn Collage.add_group(edit self, width: Int, height: Int, depth: Int) -> Stage {
-  source = @scene.source(noise(width, height, @rng.below(1000)))
+  source = @scene.source(noise(width, height, @rng.below(1000)), @skips.pop() else false)
   var branches: List<Branch> = [Branch { stage: source, scale: 1 }]
   for _ in 0..[2 + @rng.below(7), @rng.below(4), 0][depth] {
     input = branches[min(@rng.below(3 * branches.size), branches.size - 1)]
@@ -83,6 +91,38 @@ test "any collage matches its whole pictures" (seed: u32, width: SmallWidth, hei
   collage = Collage.new(seed, width, height)
   collage.scene.expect_match(collage.outputs)
   collage.scene.expect_match_by_hand(collage.outputs)
+}
+
+test "sources that skip are asked for just their used rows, and change no pixel or byte count" (
+  seed: u32,
+  height: SmallHeight,
+  skips: [Bool; 8],
+) {
+  collage = Collage.new(seed, 3, height, skips: skips)
+  collage.scene.expect_match(collage.outputs)
+  collage.scene.expect_match_by_hand(collage.outputs)
+  expect collage.bytes() == Collage.new(seed, 3, height).bytes()
+}
+
+test "at least half of those collages have rows to skip" {
+  var skipping = 0
+  for seed in 0..20 {
+    collage = Collage.new(u32(seed), 1, 20, skips: [true; 8])
+    skipping += Int(collage.scene.skippers.any(source => {
+      collage.scene.rows_to_ask(source, collage.outputs).size < source.height
+    }))
+  }
+
+  expect skipping >= 10
+}
+
+type SmallOffset = Int where -4 <= it <= 20
+
+test "a frame of any collage is right when every source skips" (seed: u32, y: SmallOffset) {
+  var collage = Collage.new(seed, 3, 20, skips: [true; 8])
+  last = collage.outputs[collage.outputs.size - 1]
+  frame = collage.scene.crop(last, 0, y, last.width, 3)
+  collage.scene.expect_match([frame])
 }
 
 test "moving separate pieces, or a taller picture, takes the same memory" (

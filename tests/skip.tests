@@ -121,3 +121,17 @@ test "a refused row goes by its own number, and can be supplied again" {
 
   expect written == grays(1, [30, 40]).bytes
 }
+
+test "a graph is refused just the same, even for a source that would never be asked" {
+  var graph = Graph.new()
+  can_skip = each(false, true)
+  (paint, vast) = (graph.source(4, 4, can_skip), graph.source(1 << 46, 1, can_skip))
+  inset = graph.crop(graph.place(graph.reduce(paint, 2), paint, 0, 0), 0, 9, 1, 1)
+  expect Plan.new(graph, [inset]) fails :different_speeds(3)
+
+  soft = graph.crop(graph.blur(vast, 16_382), 0, 9, 1, 1)
+  expect Plan.new(graph, [soft]) fails :too_large
+
+  shadow = graph.crop(graph.place(paint, paint, 0, 1 << 20), 0, 9, 1, 1)
+  expect Pipeline.new(Plan.new(graph, [shadow]), budget: 1 << 20) fails :over_budget(_)
+}
