@@ -1,12 +1,13 @@
 // Times a studio's long pan: a painting and its line art, composed and delivered at three sizes.
 //
-// usage: pan [placed | padded | cropped] [WIDTH HEIGHT [PIXELS_BETWEEN_LINES]]
+// usage: pan [placed | padded | cropped | frame | skipping] [WIDTH HEIGHT [PIXELS_BETWEEN_LINES]]
 
 import rowpipe { Graph, Pipeline, Plan, Stage }
 import ./artwork { LineArt, Painting }
 
-// Eight pieces may be placed on it, or padded by hand and overlaid, or placed and then cropped.
-type Variant = plain | placed | padded | cropped
+// Eight pieces may be placed on it, or padded by hand and overlaid, or placed and then cropped. The
+// last two crop it to one camera frame, from sources that can't skip and from ones that can.
+type Variant = plain | placed | padded | cropped | frame | skipping
 
 const piece_width = 600
 const piece_height = 400
@@ -34,8 +35,9 @@ fn pan(variant: Variant, width: Int, height: Int, line_spacing: Int) {
   start = Clock.monotonic()
 
   var graph = Graph.new()
-  paint = graph.source(width, height)
-  lines = graph.source(width, height)
+  can_skip = variant is :skipping
+  paint = graph.source(width, height, can_skip)
+  lines = graph.source(width, height, can_skip)
   glow = graph.blur(graph.blur(graph.blur(paint, 12), 12), 12)
   shadow = graph.blur(graph.thicken(lines, 16), 4)
   ground = graph.overlay(shadow, graph.overlay(glow, paint, opacity: 110), opacity: 70)
@@ -46,12 +48,16 @@ fn pan(variant: Variant, width: Int, height: Int, line_spacing: Int) {
       pieces.push(Piece { source: graph.source(width, height), x, y })
       full = graph.overlay(pieces[at].source, full)
     } else {
-      pieces.push(Piece { source: graph.source(piece_width, piece_height), x, y })
+      pieces.push(Piece { source: graph.source(piece_width, piece_height, can_skip), x, y })
       full = graph.place(pieces[at].source, full, x, y)
     }
   }
 
   if variant is :cropped { full = graph.crop(full, 253, 0, width - width / 16, height) }
+  if variant is :frame | :skipping {
+    full = graph.crop(full, 253, height / 2, width - width / 16, 2160)
+  }
+
   half = graph.reduce(full, 2)
   preview = graph.reduce(half, 3)
 
@@ -106,7 +112,9 @@ fn main() -> u8 {
     [width, height, spacing] if min(width, min(height, spacing)) > 0 =>
       pan(variant, width, height, spacing)
     else => {
-      Log.line("usage: pan [placed | padded | cropped] [WIDTH HEIGHT [PIXELS_BETWEEN_LINES]]")
+      Log.line(
+        "usage: pan [placed | padded | cropped | frame | skipping] [WIDTH HEIGHT [PIXELS_BETWEEN_LINES]]"
+      )
       return 2
     }
   }

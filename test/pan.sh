@@ -23,3 +23,7 @@ STET_CORES=1 check f9856f03 4099 6000
 check fccd7a78 padded
 check fccd7a78 placed
 check ab8cbfee cropped
+
+# Skipping the rows outside a camera frame doesn't change it.
+check 8a2cb640 frame
+check 8a2cb640 skipping
