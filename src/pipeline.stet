@@ -37,6 +37,7 @@ BadRow is Shown {
 }
 
 // Allocates all the buffers that the run will need, unless they come to more than `budget` bytes.
+// Then it goes as far as the first row that has to be supplied or taken.
 pub fn Pipeline.new(plan: Plan, budget: Int) -> Pipeline fails Refusal {
   claim fails == (plan.bytes > budget)
   claim if succeeds {
@@ -47,7 +48,14 @@ pub fn Pipeline.new(plan: Plan, budget: Int) -> Pipeline fails Refusal {
 
   if plan.bytes > budget { fail :over_budget(OverBudget { needed: plan.bytes, budget }) }
   var flow = Flow.new(plan)
-  flow.carry_on(Strips.make_rows_in_order)
+
+  // Most of the filters' work may come before the first row that a skipping source is asked for.
+  if plan.nodes.any(node => node.can_skip) {
+    flow.carry_on(Strips.make_rows_side_by_side)
+  } else {
+    flow.carry_on(Strips.make_rows_in_order)
+  }
+
   Pipeline { flow }
 }
 
