@@ -116,9 +116,19 @@ internal fn Source.copy_row(edit self, edit transit: [u8], row: [u8]) fails BadR
   @take_row(edit transit, (edit slot) => slot.copy_from(row))
 }
 
-// Counts a row that no output uses. Its slot keeps the zeros or the earlier row that it has, which
-// the filters can work on as well as any other.
-internal fn Source.skip_row(edit self) { @ring.count_row() }
+// Takes a clear row in place of one that no output uses. The slot's old row would give the same
+// picture, but a dense one that came round again and again would slow the filters down.
+internal fn Source.skip_row(edit self) {
+  @ring.fill_next(erase)
+  @ring.count_row()
+}
+
+// A slot that's already clear isn't written to, so it stays in the other cores' caches.
+simd fn erase(edit slot: [u8]) {
+  var bits: u8 = 0
+  for byte in slot { bits |= byte }
+  if bits != 0 { slot.fill(0) }
+}
 
 // The ring has one more row. Or else it has the same ones, though the oldest may be spoiled.
 pub spec fn Source.has_taken(self, before: Source, is_accepted: Bool) -> Bool {

@@ -37,3 +37,13 @@ test "a shared ring gets each row exactly, through clear rows, full ones and ref
 }
 
 expect looks_mostly_clear([0; 400]) and not looks_mostly_clear([255; 400])
+
+test "a skipped row is clear, and keeps its place among the others" {
+  var source = Source.new(each(1, 2), 400, is_shared: each(false, true)), transit = [u8(0); 400]
+  var row = [u8(0); 400]
+  row[each(0, 396)..].fill(7)
+  for y, is_skipped in [true, false, false, true, true, true] {
+    if is_skipped { source.skip_row() } else { source.copy_row(edit transit, row) }
+    expect source.ring.row(y) == if is_skipped { [u8(0); 400] } else { row }
+  }
+}
