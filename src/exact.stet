@@ -4,6 +4,7 @@ part proofs/exact, proofs/wholes, proofs/windows
 
 import ./graph { Node, Operation, Stage, is_graph }
 import ./link { Window }
+import ./usage { RowRange }
 
 // Rows from the top down. It may not have them all yet.
 pub type Picture = List<List<u8>>
@@ -184,16 +185,24 @@ pub spec fn Wholes.sheet(self, stage: Stage) -> Sheet {
   }
 }
 
-// Each source starts with the rows that have been supplied, and each filter has processed the whole
-// of its inputs, with no rings and no strips.
-pub spec fn Wholes.follow(self, nodes: [Node], supplied: [Picture]) -> Bool {
-  @pictures.size == nodes.size and supplied.size == nodes.size and every number, node in nodes {
-    if node.operation is :source {
-      supplied[number].is_prefix_of(@pictures[number])
-    } else {
-      not node.operation.is_filter() or @has_filtered(node)
+// The picture has these rows, from its row `top` on.
+pub spec fn has_rows_from(picture: Picture, top: Size, rows: Picture) -> Bool {
+  every y in top..top + rows.size { y < picture.size and picture[y] == rows[y - top] }
+}
+
+// Each source has the rows that have been supplied, where they were asked for, and anything at all
+// in its others. Each filter has processed the whole of its inputs, with no rings and no strips.
+pub spec fn Wholes.follow(self, nodes: [Node], asked: [RowRange], supplied: [Picture]) -> Bool {
+  @pictures.size == nodes.size
+    and asked.size == nodes.size
+    and supplied.size == nodes.size
+    and every number, node in nodes {
+      if node.operation is :source {
+        has_rows_from(@pictures[number], asked[number].top, supplied[number])
+      } else {
+        not node.operation.is_filter() or @has_filtered(node)
+      }
     }
-  }
 }
 
 pub spec fn Wholes.has_filtered(self, node: Node) -> Bool {

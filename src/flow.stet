@@ -18,7 +18,7 @@ pub type Flow {
   // There's one for each stage, which is empty unless that's a source.
   sources: List<Source>,
   // The rows of each source that the caller is asked for. Its other turns are skipped.
-  asked: List<RowRange>,
+  pub readonly asked: List<RowRange>,
   strips: Strips,
   transit: List<u8>,
   // The rows of each output that the caller has had.
@@ -31,6 +31,9 @@ pub type Flow {
   claim @transit.size == @plan.layout.transit_bytes
     and every source in @sources { source.is_shared == (@strips.cuts.size > 1) }
 
+  claim @asked.size == @plan.nodes.size
+    and every number, rows in @asked { rows == @plan.rows_to_ask(number) }
+
   // The buffers stay the size that was planned.
   claim @buffer_bytes() + @plan.layout.record_bytes == @plan.bytes
 
@@ -41,9 +44,12 @@ pub type Flow {
     if node.operation is :output(_) { @delivered[number].size == @batch.taken(number) }
   }
 
-  // Each row that's been delivered is just what processing the whole pictures would give.
+  // Each row that's been delivered is just what processing the whole pictures would give,
+  // whatever is in the rows that were skipped.
   claim every wholes: Wholes {
-    if wholes.follow(@batch.nodes, @supplied()) { has_delivered(@delivered, @batch.nodes, wholes) }
+    if wholes.follow(@batch.nodes, @asked, @supplied()) {
+      has_delivered(@delivered, @batch.nodes, wholes)
+    }
   }
 
 spec fn has_delivered(delivered: [Picture], nodes: [Node], wholes: Wholes) -> Bool {
@@ -90,7 +96,24 @@ spec fn sources_size(sources: [Source]) -> Int {
 }
 
 // The rows of each source that have been accepted.
-pub spec fn Flow.supplied(self) -> [Picture] { @sources.map(source => source.ring.picture) }
+pub spec fn Flow.supplied(self) -> [Picture] { supplied_to(@sources, @asked) }
+
+spec fn supplied_to(sources: [Source], asked: [RowRange]) -> [Picture] {
+  range_list(0, min(sources.size, asked.size))
+    .map(number => part_of(sources[number].ring.picture, asked[number]))
+}
+
+spec fn part_of(picture: Picture, rows: RowRange) -> Picture {
+  picture[min(rows.top, picture.size)..min(rows.bottom, picture.size)]
+}
+
+pub spec fn Flow.was_supplied_all(self) -> Bool {
+  every number, node in @batch.nodes {
+    if node.operation is :source {
+      @asked[number].top + @supplied()[number].size == @asked[number].bottom
+    }
+  }
+}
 
 // No row has come in or gone out.
 pub spec fn Flow.is_at_top(self) -> Bool {
@@ -112,27 +135,37 @@ pub spec fn Flow.has_made_all(self) -> Bool {
 
 // The caller has had the whole of each output, just as processing whole pictures would give it.
 pub spec fn Flow.has_delivered_all(self) -> Bool {
-  (any wholes: Wholes { wholes.follow(@batch.nodes, @supplied()) }) and every wholes: Wholes {
-    if wholes.follow(@batch.nodes, @supplied()) {
-      every number, node in @batch.nodes {
-        if node.operation is :output(output) {
-          @delivered[number].size == output.height
-            and @delivered[number].is_prefix_of(wholes.sheet(output).picture)
+  (any wholes: Wholes { wholes.follow(@batch.nodes, @asked, @supplied()) })
+    and every wholes: Wholes {
+      if wholes.follow(@batch.nodes, @asked, @supplied()) {
+        every number, node in @batch.nodes {
+          if node.operation is :output(output) {
+            @delivered[number].size == output.height
+              and @delivered[number].is_prefix_of(wholes.sheet(output).picture)
+          }
         }
       }
     }
-  }
 }
 
 // Nothing can be done until the caller supplies a row or takes one.
 pub spec fn Flow.is_waiting(self) -> Bool {
-  not @batch.reads.waiting().is_empty()
-    or (@batch.filters.waiting().is_empty()
+  @is_asking()
+    or (@batch.reads.waiting().is_empty()
+      and @batch.filters.waiting().is_empty()
       and (not @batch.writes.waiting().is_empty() or @batch.schedule.turn is none))
 }
 
-pub spec fn Flow.needs(self, source: Stage) -> Bool {
+// The first waiting read is one that the caller has to supply.
+pub spec fn Flow.is_asking(self) -> Bool {
   @batch.reads.waiting().first() is some(turn)
+    and turn.stage < @asked.size
+    and @asked[turn.stage].has(turn.y)
+}
+
+pub spec fn Flow.needs(self, source: Stage) -> Bool {
+  @is_asking()
+    and @batch.reads.waiting().first() is some(turn)
     and turn.stage == source.number
     and turn.stage < @batch.nodes.size
     and @batch.nodes[turn.stage].stage == source
@@ -149,7 +182,7 @@ pub spec fn Flow.is_as_far_on(self, before: Flow) -> Bool {
 // Takes the first waiting read. A failure may spoil the ring's oldest row, but by this turn nothing
 // needs that one.
 internal fn Flow.take_in<E>(edit self, fill: fn(edit [u8]) fails E | BadRow) fails E | BadRow {
-  proved require not @batch.reads.waiting().is_empty()
+  proved require @is_asking()
   claim if fails { @is_as_far_on(old self) }
   claim if succeeds { @batch.turns_left() < (old @batch).turns_left() }
 
@@ -186,10 +219,32 @@ internal fn Flow.copy_in(edit self, source: Stage, row: [u8]) fails BadRow {
 
 // Takes the waiting reads, up to the first that the caller has to supply.
 fn Flow.skip_reads(edit self) {
+  claim never panics
+  claim terminates
+  claim @is_asking() or @batch.reads.waiting().is_empty()
+  claim @supplied() == (old self).supplied() and @batch.schedule == old @batch.schedule
+  claim @batch.turns_left() <= (old @batch).turns_left()
+
   while @batch.reads.waiting().first() is some(turn) and not @asked[turn.stage].has(turn.y) {
-    @sources[turn.stage].skip_row()
-    @batch.end_read()
+    invariant @supplied() == (old self).supplied() and @batch.schedule == old @batch.schedule
+    invariant @batch.turns_left() <= (old @batch).turns_left()
+    decreases @batch.turns_left()
+
+    @skip_read()
   }
+}
+
+fn Flow.skip_read(edit self) {
+  proved require not @batch.reads.waiting().is_empty(), not @is_asking()
+  claim never panics
+  claim @supplied() == (old self).supplied() and @batch.schedule == old @batch.schedule
+  claim @batch.turns_left() < (old @batch).turns_left()
+
+  number = @next_source()
+  proof batch.first_is_next(@batch)
+  @sources[number].skip_row()
+  @batch.end_read()
+  proof keeps_step(old self, @batch, @sources, number, true)
 }
 
 fn Flow.next_source(self) -> Size {
@@ -219,7 +274,7 @@ pub spec fn Flow.is_due(self, output: Stage, y: Int) -> Bool {
 
 pub spec fn Flow.is_whole_row(self, row: [u8], output: Stage, y: Int) -> Bool {
   every wholes: Wholes {
-    if wholes.follow(@batch.nodes, @supplied()) {
+    if wholes.follow(@batch.nodes, @asked, @supplied()) {
       wholes.sheet(output).picture.get(y) is some(whole) and row == whole
     }
   }
@@ -314,11 +369,14 @@ pub fn Flow.carry_on(edit self, make_rows: fn(edit Strips, Batch, [Source])) {
   claim never panics
   claim terminates
   claim @is_waiting() and @batch.turns_left() <= (old @batch).turns_left()
+  claim @supplied() == (old self).supplied()
 
   @skip_reads()
   while @batch.reads.waiting().is_empty() {
     invariant @batch.turns_left() <= (old @batch).turns_left()
     invariant @strips.follow(@batch, @sources)
+    invariant @is_asking() or @batch.reads.waiting().is_empty()
+    invariant @supplied() == (old self).supplied()
     decreases @batch.schedule.rows_left()
 
     if not @batch.filters.waiting().is_empty() {

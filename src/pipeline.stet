@@ -64,12 +64,16 @@ pub fn Pipeline.status(self) -> Status {
   claim never panics
   claim (result is :done)
     == (@flow.batch.reads.waiting().is_empty() and @flow.batch.writes.waiting().is_empty())
-  claim if result is :done { @flow.has_made_all() and @flow.has_delivered_all() }
+  claim if result is :done {
+    @flow.was_supplied_all() and @flow.has_made_all() and @flow.has_delivered_all()
+  }
 
-  // Each picture goes from top to bottom, with no row left out or asked for twice.
+  // Each picture goes from top to bottom, with no row asked for twice. None is left out, except
+  // above and below those that the plan asks a source for.
   claim if result is :needs(source, y) {
     source.number < @flow.supplied().size
-      and y == @flow.supplied()[source.number].size
+      and y == @flow.plan.rows_to_ask(source.number).top + @flow.supplied()[source.number].size
+      and y < @flow.plan.rows_to_ask(source.number).bottom
       and y < source.height
   }
 
@@ -153,7 +157,10 @@ pub fn Pipeline.run<E>(
   write: fn(Stage, Size, [u8]) fails E | BadRow,
 ) fails E | BadRow {
   claim if succeeds {
-    @flow.batch.is_empty() and @flow.has_made_all() and @flow.has_delivered_all()
+    @flow.batch.is_empty()
+      and @flow.was_supplied_all()
+      and @flow.has_made_all()
+      and @flow.has_delivered_all()
   }
 
   loop {

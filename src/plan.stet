@@ -11,7 +11,7 @@ import ./layout { Layout, strip_bytes }
 import ./link { Link }
 import ./refusal { Refusal }
 import ./timetable { Timetable }
-import ./usage { RowRange, find_used }
+import ./usage { RowRange, are_enough, find_used, waste_nothing }
 import ./wiring { has_heights, has_links, is_timed }
 
 pub type Plan {
@@ -26,6 +26,7 @@ pub type Plan {
 }
   claim @bytes == @layout.bytes and @layout.suits(@nodes)
   claim is_graph(@nodes) and has_heights(@nodes, @layout.timetable.timings, @heights)
+  claim are_enough(@used, @nodes) and waste_nothing(@used, @nodes, 0)
 
 // Plans the stages that the outputs depend on. The others get no buffers, and are never run.
 pub fn Plan.new(graph: Graph, outputs: [Stage]) -> Plan fails Refusal {
@@ -65,7 +66,7 @@ fn lay_out(nodes: [Node]) -> Layout fails Refusal {
   Layout.new(nodes, timetable)
 }
 
-// A taller picture takes no more memory.
+// A taller picture takes no more memory, and nor does it matter which sources can skip.
 pub proof fn bytes_ignore_heights(graph: Graph, outputs: [Stage], other: Graph, others: [Stage]) {
   claim if Plan.new(graph, outputs) returns short and Plan.new(other, others) returns tall {
     if differ_only_in_height(short.nodes, tall.nodes) {
@@ -78,7 +79,8 @@ pub proof fn bytes_ignore_heights(graph: Graph, outputs: [Stage], other: Graph, 
   }
 }
 
-// This doesn't use `flattened`, so that a height which that left in would fail the proof.
+// This doesn't use `flattened`, so that a height which that left in would fail the proof. It
+// doesn't compare `can_skip`, so that may differ too.
 spec fn differ_only_in_height(nodes: [Node], others: [Node]) -> Bool {
   nodes.size == others.size and every number, node in nodes {
     other = others[number]
@@ -119,6 +121,12 @@ pub fn Plan.ring_rows(self, stage: Stage) -> Int {
 // The rows that a source is asked for.
 internal fn Plan.rows_to_ask(self, number: Size) -> RowRange {
   require number < @nodes.size
+  claim if @nodes[number].can_skip { result == @used[number] }
+
+  // A source that can't skip is asked for every row, if an output depends on it.
+  claim if not @nodes[number].can_skip and @heights[number] > 0 {
+    result.top == 0 and result.bottom == @nodes[number].stage.height
+  }
 
   if @nodes[number].can_skip { @used[number] } else { RowRange { bottom: @heights[number] } }
 }

@@ -119,14 +119,27 @@ internal fn Source.copy_row(edit self, edit transit: [u8], row: [u8]) fails BadR
 // Takes a clear row in place of one that no output uses. The slot's old row would give the same
 // picture, but a dense one that came round again and again would slow the filters down.
 internal fn Source.skip_row(edit self) {
+  proved require @ring.height > 0, @ring.written < 1 << 56
+  claim never panics
+  claim @has_taken(old self, true)
+
   @ring.fill_next(erase)
+  prove is_blank(@ring.slot(@ring.written % @ring.height))
   @ring.count_row()
 }
 
 // A slot that's already clear isn't written to, so it stays in the other cores' caches.
 simd fn erase(edit slot: [u8]) {
+  claim never panics
+  claim is_blank(slot)
+
   var bits: u8 = 0
-  for byte in slot { bits |= byte }
+  for at, byte in slot {
+    invariant if bits == 0 { is_blank(slot[..at]) }
+
+    bits |= byte
+  }
+
   if bits != 0 { slot.fill(0) }
 }
 

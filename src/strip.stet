@@ -14,6 +14,7 @@ import ./link { Window }
 import ./ring { Ring }
 import ./source { Source }
 import ./timetable { Timing }
+import ./usage { RowRange, are_enough, has_window }
 
 pub type Strips { places: List<Box<Strip>?>, pub readonly cuts: ProofOnly<List<List<Slat>>> }
   claim @cuts.size >= 1 and @places.size == if @cuts.size == 1 { 1 } else { @cuts.size * spacing }

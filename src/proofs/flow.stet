@@ -2,9 +2,10 @@
 
 part of flow
 
-// Flow's claims still hold once a source has accepted or refused a row.
+// Flow's claims still hold once a source has refused a row, or its ring has accepted one, which may
+// have been skipped.
 proof fn keeps_step(flow: Flow, later: Batch, sources: [Source], number: Int, is_accepted: Bool) {
-  spec supplied = sources.map(source => source.ring.picture)
+  spec supplied = supplied_to(sources, flow.asked)
 
   require flow.batch.reads.waiting().first() is some(turn) and turn.stage == number
   require sources.size == flow.sources.size,
@@ -20,12 +21,22 @@ proof fn keeps_step(flow: Flow, later: Batch, sources: [Source], number: Int, is
   }
 
   claim has_sources(sources, later) and flow.strips.follow(later, sources)
-  claim is_accepted or supplied == flow.supplied()
-  claim sources_size(sources) == sources_size(flow.sources)
-  claim every wholes: Wholes {
-    if wholes.follow(later.nodes, supplied) { wholes.follow(later.nodes, flow.supplied()) }
+  claim flow.asked[number].has(flow.sources[number].ring.written) == flow.is_asking()
+  claim if is_accepted and flow.is_asking() {
+    row = sources[number].ring.picture[flow.sources[number].ring.written]
+    supplied == flow.supplied().with_item_at(number, flow.supplied()[number] + [row])
+  } else {
+    supplied == flow.supplied()
   }
 
+  claim sources_size(sources) == sources_size(flow.sources)
+  claim every wholes: Wholes {
+    if wholes.follow(later.nodes, flow.asked, supplied) {
+      wholes.follow(later.nodes, flow.asked, flow.supplied())
+    }
+  }
+
+  batch.first_is_next(flow.batch)
   strip.keep_following(flow.strips, flow.batch, later, flow.sources, sources)
 }
 
@@ -44,23 +55,49 @@ proof fn finds_output(flow: Flow, output: Stage, y: Size) {
   }
 }
 
+proof fn output_is_used(flow: Flow, output: Stage, y: Size) {
+  require flow.is_due(output, y), y < output.height
+  claim flow.plan.used[output.number].has(y)
+
+  number = flow.batch.writes.waiting()[0].stage
+  prove flow.plan.nodes[number].stage.height == output.height
+  prove flow.plan.used[number].has(y)
+  strip.input_has_ring(flow.batch, number, output)
+  usage.window_is_used(flow.plan.used, flow.plan.nodes, number, :first, y)
+}
+
+// No row that's used is ever skipped.
+proof fn used_rows_were_supplied(flow: Flow, wholes: Wholes) {
+  require wholes.follow(flow.batch.nodes, flow.asked, flow.supplied())
+  claim strip.share_used_rows(flow.batch.nodes, flow.sources, wholes, flow.plan.used)
+}
+
 proof fn output_is_whole(flow: Flow, output: Stage, y: Size, row: [u8]) {
-  require flow.is_row(row, output, y)
+  require flow.is_due(output, y), flow.is_row(row, output, y)
   claim flow.is_whole_row(row, output, y)
 
+  output_is_used(flow, output, y)
   prove every wholes: Wholes {
-    if wholes.follow(flow.batch.nodes, flow.supplied()) {
+    if wholes.follow(flow.batch.nodes, flow.asked, flow.supplied()) {
       wholes.sheet(output).picture.get(y) is some(whole) and row == whole
     }
   } by {
+    used_rows_were_supplied(flow, wholes)
     if flow.batch.nodes[output.number].operation.is_filter() {
-      strip.leaves_no_seam(flow.strips, flow.batch, flow.sources, wholes, output, y, row)
+      strip.leaves_no_seam(
+        flow.strips, flow.batch, flow.sources, wholes, flow.plan.used, output, y, row,
+      )
     }
   }
 }
 
 pub proof fn delivers_all(flow: Flow) {
-  claim if flow.has_made_all() { flow.has_delivered_all() }
+  claim if flow.has_made_all() { flow.was_supplied_all() and flow.has_delivered_all() }
 
-  exact.wholes_exist(flow.batch.nodes, flow.supplied())
+  exact.wholes_exist(
+    flow.batch.nodes,
+    flow.asked,
+    flow.supplied(),
+    flow.sources.map(source => source.ring.picture),
+  )
 }

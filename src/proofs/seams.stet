@@ -1,5 +1,6 @@
 // Why strips leave no seams. A strip's picture is the whole one's, except within the filters' reach
-// of a cut, and its own columns are beyond that.
+// of a cut, and its own columns are beyond that. Only the rows that are used are compared, since
+// the others may have been made from rows that were skipped.
 
 part of strip
 
@@ -10,13 +11,13 @@ spec fn is_clean(slat: Slat, pixels: Int, width: Int, x: Int) -> Bool {
     and (slat.start + slat.size == 4 * width or x < slat.size / 4 - pixels)
 }
 
-// The rows that the strip's sheet has so far are the whole one's, in each clean column.
-spec fn matches(sheet: Sheet, whole: Sheet, slat: Slat, pixels: Int) -> Bool {
+// Those of the rows that the strip's sheet has so far are the whole one's, in each clean column.
+spec fn matches(sheet: Sheet, whole: Sheet, slat: Slat, pixels: Int, rows: RowRange) -> Bool {
   sheet.width == slat.size / 4
     and sheet.height == whole.height
     and slat.has_margins(0, 4 * whole.width)
     and every x in 0..sheet.width {
-      every y in 0..min(sheet.picture.size, sheet.height) {
+      every y in rows.top..min(rows.bottom, min(sheet.picture.size, sheet.height)) {
         every k in 0..4 {
           if is_clean(slat, pixels, whole.width, x) {
             sheet.at(x, y, k) == whole.at(x + slat.start / 4, y, k)
@@ -50,13 +51,14 @@ proof fn view_matches(
   view: Slat,
   pixels: Int,
   margin: Int,
+  rows: RowRange,
 ) {
-  require matches(sheet, whole, slat, pixels), 0 <= margin <= pixels
+  require matches(sheet, whole, slat, pixels, rows), 0 <= margin <= pixels
   require view.has_margins(0, 4 * whole.width),
     slat.surrounds(view.start, view.size, margin, 4 * whole.width)
   require part
     == Sheet { ..sheet, start: sheet.start + max(view.start - slat.start, 0), width: view.size / 4 }
-  claim matches(part, whole, view, pixels - margin)
+  claim matches(part, whole, view, pixels - margin, rows)
 }
 
 spec fn has_clean_window(input: Slat, pixels: Int, width: Int, window: Window, x: Int) -> Bool {
@@ -94,13 +96,17 @@ proof fn window_matches(
   whole: Sheet,
   slat: Slat,
   pixels: Int,
+  rows: RowRange,
   window: Window,
   x: Int,
   y: Int,
 ) {
   spec bottom = y * window.step + window.below + 1
 
-  require matches(sheet, whole, slat, pixels),
+  require window.down == 0,
+    0 <= y * window.step < sheet.height,
+    has_window(rows, window, y, sheet.height)
+  require matches(sheet, whole, slat, pixels, rows),
     has_clean_window(slat, pixels, whole.width, window, x),
     sheet.reaches(bottom),
     pixels >= 0
@@ -116,13 +122,43 @@ proof fn window_matches(
   } by {
     (near_x, near_y) = (exact.within(column, sheet.width), exact.within(row, sheet.height))
     prove is_clean(slat, pixels, whole.width, near_x)
+    prove rows.has(near_y)
   }
 }
 
-spec fn Strip.can_compare(self, batch: Batch, sources: [Source], wholes: Wholes) -> Bool {
+// Each source's whole picture has those of its ring's rows that are used, and each filter has
+// processed the whole of its inputs.
+pub spec fn share_used_rows(
+  nodes: [Node],
+  sources: [Source],
+  wholes: Wholes,
+  used: [RowRange],
+) -> Bool {
+  are_enough(used, nodes)
+    and wholes.pictures.size == nodes.size
+    and sources.size == nodes.size
+    and every number, node in nodes {
+      (picture, whole) = (sources[number].ring.picture, wholes.pictures[number])
+      if node.operation is :source {
+        every y in used[number].top..min(used[number].bottom, picture.size) {
+          y < whole.size and whole[y] == picture[y]
+        }
+      } else {
+        not node.operation.is_filter() or wholes.has_filtered(node)
+      }
+    }
+}
+
+spec fn Strip.can_compare(
+  self,
+  batch: Batch,
+  sources: [Source],
+  wholes: Wholes,
+  used: [RowRange],
+) -> Bool {
   @follows(batch, sources, [])
     and has_sources(sources, batch)
-    and wholes.follow(batch.nodes, sources.map(source => source.ring.picture))
+    and share_used_rows(batch.nodes, sources, wholes, used)
 }
 
 spec fn Strip.matches_whole(
@@ -130,6 +166,7 @@ spec fn Strip.matches_whole(
   batch: Batch,
   sources: [Source],
   wholes: Wholes,
+  used: [RowRange],
   number: Int,
 ) -> Bool {
   0 <= number < min(batch.nodes.size, @slats.size)
@@ -138,31 +175,40 @@ spec fn Strip.matches_whole(
       wholes.sheet(batch.nodes[number].stage),
       @slats[number],
       reach(batch.nodes, number),
+      used[number],
     )
 }
 
-proof fn strip_matches(strip: Strip, batch: Batch, sources: [Source], wholes: Wholes, number: Int) {
+proof fn strip_matches(
+  strip: Strip,
+  batch: Batch,
+  sources: [Source],
+  wholes: Wholes,
+  used: [RowRange],
+  number: Int,
+) {
   spec node = batch.nodes[number]
 
-  require strip.can_compare(batch, sources, wholes), 0 <= number < batch.nodes.size
+  require strip.can_compare(batch, sources, wholes, used), 0 <= number < batch.nodes.size
   require batch.schedule.timetable.timings[number].ring_rows > 0, node.operation is not :output(_)
 
-  claim strip.matches_whole(batch, sources, wholes, number)
+  claim strip.matches_whole(batch, sources, wholes, used, number)
 
   decreases number
 
   (sheet, whole, slat) =
     (strip.sheet(node.stage, sources), wholes.sheet(node.stage), strip.slats[number])
+  rows = used[number]
   if node.operation.is_filter() {
     (first, last) = (node.operation.input(:first), node.operation.input(:last))
     input_has_ring(batch, number, first)
     input_has_ring(batch, number, last)
-    strip_matches(strip, batch, sources, wholes, first.number)
-    strip_matches(strip, batch, sources, wholes, last.number)
+    strip_matches(strip, batch, sources, wholes, used, first.number)
+    strip_matches(strip, batch, sources, wholes, used, last.number)
   }
 
   prove every x in 0..sheet.width {
-    every y in 0..min(sheet.picture.size, sheet.height) {
+    every y in rows.top..min(rows.bottom, min(sheet.picture.size, sheet.height)) {
       every k in 0..4 {
         if is_clean(slat, reach(batch.nodes, number), whole.width, x) {
           sheet.at(x, y, k) == whole.at(x + slat.start / 4, y, k)
@@ -171,9 +217,9 @@ proof fn strip_matches(strip: Strip, batch: Batch, sources: [Source], wholes: Wh
     }
   } by {
     if node.operation.is_filter() {
-      pixel_matches(strip, batch, sources, wholes, number, x, y, k)
+      pixel_matches(strip, batch, sources, wholes, used, number, x, y, k)
     } else {
-      prove sheet.picture.is_prefix_of(whole.picture)
+      prove y < whole.picture.size and sheet.picture[y] == whole.picture[y]
       unfold sheet.at(x, y, k)
       unfold whole.at(x + slat.start / 4, y, k)
     }
@@ -200,6 +246,7 @@ proof fn pixel_matches(
   batch: Batch,
   sources: [Source],
   wholes: Wholes,
+  used: [RowRange],
   number: Int,
   x: Int,
   y: Int,
@@ -210,13 +257,14 @@ proof fn pixel_matches(
   spec sheet = strip.sheet(node.stage, sources)
   spec shift = strip.slats[number].start / 4
 
-  require strip.can_compare(batch, sources, wholes),
+  require strip.can_compare(batch, sources, wholes, used),
     0 <= number < batch.nodes.size,
     operation.is_filter()
-  require strip.matches_whole(batch, sources, wholes, operation.input(:first).number),
-    strip.matches_whole(batch, sources, wholes, operation.input(:last).number)
+  require strip.matches_whole(batch, sources, wholes, used, operation.input(:first).number),
+    strip.matches_whole(batch, sources, wholes, used, operation.input(:last).number)
   require is_clean(strip.slats[number], reach(batch.nodes, number), node.stage.width, x),
     0 <= y < min(sheet.picture.size, sheet.height),
+    used[number].top <= y < used[number].bottom,
     0 <= k < 4
 
   claim sheet.at(x, y, k) == wholes.sheet(node.stage).at(x + shift, y, k)
@@ -228,14 +276,14 @@ proof fn pixel_matches(
   prove sheet.picture == strip.rings[number].picture and sheet.start == 0
   filter.made_row_is_filtered(strip.workspaces[number], sheet.picture, task, y)
   if operation is not :crop(_, _, _) {
-    input_matches(strip, batch, sources, wholes, number, :last, x, y)
+    input_matches(strip, batch, sources, wholes, used, number, :last, x, y)
   }
 
   if operation.moves(:first) {
-    moved_input_matches(strip, batch, sources, wholes, number, x, y)
+    moved_input_matches(strip, batch, sources, wholes, used, number, x, y)
     moves_alike(operation, task, wholes.sheet(first), wholes.sheet(last), shift, x, y, k)
   } else {
-    input_matches(strip, batch, sources, wholes, number, :first, x, y)
+    input_matches(strip, batch, sources, wholes, used, number, :first, x, y)
     exact.only_the_window_counts(
       operation,
       task.first,
@@ -285,6 +333,7 @@ proof fn input_matches(
   batch: Batch,
   sources: [Source],
   wholes: Wholes,
+  used: [RowRange],
   number: Int,
   side: Side,
   x: Int,
@@ -299,13 +348,18 @@ proof fn input_matches(
   require strip.suits(batch.nodes, batch.schedule.timetable.timings),
     0 <= number < batch.nodes.size,
     node.operation.is_filter()
-  require sources.size == batch.nodes.size, y >= 0, not node.operation.moves(side)
-  require strip.matches_whole(batch, sources, wholes, input.number), sheet.has_window(window, y)
+  require sources.size == batch.nodes.size, not node.operation.moves(side)
+  require are_enough(used, batch.nodes), used[number].top <= y < used[number].bottom
+  require strip.matches_whole(batch, sources, wholes, used, input.number),
+    sheet.has_window(window, y)
   require is_clean(slat, reach(batch.nodes, number), node.stage.width, x)
 
   claim sheet.shares_window(wholes.sheet(input), slat.start / 4 * window.step, window, x, y)
 
   input_has_ring(batch, number, input)
+  usage.window_is_used(used, batch.nodes, number, side, y)
+  prove is_reduced(input.height, window.step, node.stage.height)
+  mul_monotonic(y, node.stage.height - 1, window.step)
   prove lines_up(batch.nodes, strip.slats, number, side)
   (pixels, input_pixels) = (reach(batch.nodes, number), reach(batch.nodes, input.number))
   (view, whole) = (slat.view(window, input.width), wholes.sheet(input))
@@ -318,9 +372,10 @@ proof fn input_matches(
     view,
     input_pixels,
     0,
+    used[input.number],
   )
   window_is_clean(slat, view, pixels, input_pixels, node.stage.width, input.width, window, x)
-  window_matches(sheet, whole, view, input_pixels, window, x, y)
+  window_matches(sheet, whole, view, input_pixels, used[input.number], window, x, y)
 }
 
 // Both sheets have the same pixel in these columns of row y, or neither has one.
@@ -336,6 +391,7 @@ proof fn moved_input_matches(
   batch: Batch,
   sources: [Source],
   wholes: Wholes,
+  used: [RowRange],
   number: Int,
   x: Int,
   y: Int,
@@ -351,11 +407,14 @@ proof fn moved_input_matches(
     0 <= number < batch.nodes.size,
     node.operation.moves(:first)
   require sources.size == batch.nodes.size, 0 <= x < slat.size / 4
-  require strip.matches_whole(batch, sources, wholes, input.number), sheet.has_window(window, y)
+  require are_enough(used, batch.nodes), used[number].top <= y < used[number].bottom
+  require strip.matches_whole(batch, sources, wholes, used, input.number),
+    sheet.has_window(window, y)
 
   claim shares_pixel(sheet, x + min(right, 0), wholes.sheet(input), x + right, y + window.down)
 
   input_has_ring(batch, number, input)
+  usage.window_is_used(used, batch.nodes, number, :first, y)
   (view, whole, pixels) =
     (slat.view(window, input.width), wholes.sheet(input), reach(batch.nodes, input.number))
   view_lines_up(slat, window, node.stage.width, input.width)
@@ -367,14 +426,16 @@ proof fn moved_input_matches(
     view,
     pixels,
     pixels,
+    used[input.number],
   )
-  moved_pixel_matches(sheet, whole, slat, window, input.width, x, y)
+  moved_pixel_matches(sheet, whole, slat, used[input.number], window, input.width, x, y)
 }
 
 proof fn moved_pixel_matches(
   sheet: Sheet,
   whole: Sheet,
   slat: Slat,
+  rows: RowRange,
   window: Window,
   width: Width,
   x: Int,
@@ -383,7 +444,8 @@ proof fn moved_pixel_matches(
   spec right = slat.start / 4 + window.right
 
   require window.step == 1, whole.width == width, sheet.has_window(window, y)
-  require matches(sheet, whole, slat.view(window, width), 0)
+  require matches(sheet, whole, slat.view(window, width), 0, rows),
+    has_window(rows, window, y, sheet.height)
   require slat.start % 4 == 0, slat.size % 4 == 0, 0 <= x < slat.size / 4
 
   claim shares_pixel(sheet, x + min(right, 0), whole, x + right, y + window.down)
@@ -441,16 +503,18 @@ pub proof fn leaves_no_seam(
   batch: Batch,
   sources: [Source],
   wholes: Wholes,
+  used: [RowRange],
   stage: Stage,
   y: Size,
   row: [u8],
 ) {
   require can_join(strips, batch, sources, stage),
-    wholes.follow(batch.nodes, sources.map(source => source.ring.picture))
+    share_used_rows(batch.nodes, sources, wholes, used)
   require strips.have_row(stage, y), strips.is_joined(row, stage, y), y < stage.height
+  require used[stage.number].has(y)
   claim row == wholes.pictures[stage.number][y]
 
-  pieces_match(strips, batch, sources, wholes, stage, y, row, strips.cuts.size)
+  pieces_match(strips, batch, sources, wholes, used, stage, y, row, strips.cuts.size)
 }
 
 proof fn pieces_match(
@@ -458,16 +522,18 @@ proof fn pieces_match(
   batch: Batch,
   sources: [Source],
   wholes: Wholes,
+  used: [RowRange],
   stage: Stage,
   y: Size,
   row: [u8],
   count: Int,
 ) {
   require can_join(strips, batch, sources, stage),
-    wholes.follow(batch.nodes, sources.map(source => source.ring.picture))
+    share_used_rows(batch.nodes, sources, wholes, used)
   require strips.have_row(stage, y),
     strips.is_joined(row, stage, y),
     y < stage.height,
+    used[stage.number].has(y),
     0 <= count <= strips.cuts.size
   require row.size == stage.row_bytes(), wholes.has_filtered(batch.nodes[stage.number])
   claim every i in 0..min(strips.own_start(count, stage), row.size) {
@@ -479,10 +545,10 @@ proof fn pieces_match(
   prove strips.has_piece(max(count - 1, 0), stage, y)
 
   if count > 0 and strips.places[(count - 1) * spacing] is some(strip) {
-    pieces_match(strips, batch, sources, wholes, stage, y, row, count - 1)
+    pieces_match(strips, batch, sources, wholes, used, stage, y, row, count - 1)
     prove is_ready(strips.places[(count - 1) * spacing], batch, sources)
       and strips.has_joined(row, count - 1, stage, y)
-    strip_matches(strip, batch, sources, wholes, stage.number)
+    strip_matches(strip, batch, sources, wholes, used, stage.number)
     (sheet, whole, slat) =
       (strip.sheet(stage, sources), wholes.sheet(stage), strip.slats[stage.number])
     prove slat.has_margins(reach(batch.nodes, stage.number), stage.row_bytes())

@@ -3,11 +3,19 @@
 
 part of exact
 
-pub proof fn wholes_exist(nodes: [Node], supplied: [Picture]) {
-  require is_graph(nodes), supplied.size == nodes.size, are_premultiplied(supplied)
-  claim any wholes: Wholes { wholes.follow(nodes, supplied) }
+pub proof fn wholes_exist(
+  nodes: [Node],
+  asked: [RowRange],
+  supplied: [Picture],
+  sources: [Picture],
+) {
+  require is_graph(nodes), sources.size == nodes.size, are_premultiplied(sources)
+  require asked.size == nodes.size, supplied.size == nodes.size
+  require every number, rows in supplied { has_rows_from(sources[number], asked[number].top, rows) }
+  claim any wholes: Wholes { wholes.follow(nodes, asked, supplied) }
 
-  builds_wholes(nodes, supplied, nodes.size)
+  builds_wholes(nodes, sources, nodes.size)
+  prove built(nodes, sources, nodes.size).follow(nodes, asked, supplied)
 }
 
 pub spec fn are_premultiplied(pictures: [Picture]) -> Bool {
