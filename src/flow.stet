@@ -226,8 +226,6 @@ fn Flow.skip_reads(edit self) {
   claim @batch.turns_left() <= (old @batch).turns_left()
 
   while @batch.reads.waiting().first() is some(turn) and not @asked[turn.stage].has(turn.y) {
-    invariant @supplied() == (old self).supplied() and @batch.schedule == old @batch.schedule
-    invariant @batch.turns_left() <= (old @batch).turns_left()
     decreases @batch.turns_left()
 
     @skip_read()
@@ -241,7 +239,6 @@ fn Flow.skip_read(edit self) {
   claim @batch.turns_left() < (old @batch).turns_left()
 
   number = @next_source()
-  proof batch.first_is_next(@batch)
   @sources[number].skip_row()
   @batch.end_read()
   proof keeps_step(old self, @batch, @sources, number, true)

@@ -134,11 +134,7 @@ simd fn erase(edit slot: [u8]) {
   claim is_blank(slot)
 
   var bits: u8 = 0
-  for at, byte in slot {
-    invariant if bits == 0 { is_blank(slot[..at]) }
-
-    bits |= byte
-  }
+  for byte in slot { bits |= byte }
 
   if bits != 0 { slot.fill(0) }
 }

@@ -72,10 +72,6 @@ pub proof fn window_is_used(used: [RowRange], nodes: [Node], number: Int, side: 
   require used[number].top <= y < used[number].bottom
 
   claim has_window(used[input.number], window, y, input.height)
-
-  prove is_served(used, nodes, number, side)
-  mul_monotonic(used[number].top, y, window.step)
-  mul_monotonic(y, used[number].bottom - 1, window.step)
 }
 
 // No picture could do without its first row or its last, since a stage from `first` on reads them.

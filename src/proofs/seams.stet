@@ -122,7 +122,6 @@ proof fn window_matches(
   } by {
     (near_x, near_y) = (exact.within(column, sheet.width), exact.within(row, sheet.height))
     prove is_clean(slat, pixels, whole.width, near_x)
-    prove rows.has(near_y)
   }
 }
 

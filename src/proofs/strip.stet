@@ -15,6 +15,7 @@ proof fn finds_inputs(strip: Strip, batch: Batch, sources: [Source], left: [Turn
   require is_next(left[0], left, batch.nodes[left[0].stage].operation, batch.schedule)
   claim strip.is_ready_for(left[0], batch.nodes[left[0].stage].operation, sources)
 
+  // The same reasons hold for each of the two inputs.
   finds_input(strip, batch, sources, left, :first)
   finds_input(strip, batch, sources, left, :last)
 }

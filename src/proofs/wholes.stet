@@ -15,7 +15,6 @@ pub proof fn wholes_exist(
   claim any wholes: Wholes { wholes.follow(nodes, asked, supplied) }
 
   builds_wholes(nodes, sources, nodes.size)
-  prove built(nodes, sources, nodes.size).follow(nodes, asked, supplied)
 }
 
 pub spec fn are_premultiplied(pictures: [Picture]) -> Bool {
