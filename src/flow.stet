@@ -19,6 +19,8 @@ pub type Flow {
   sources: List<Source>,
   // The rows of each source that the caller is asked for. Its other turns are skipped.
   pub readonly asked: List<RowRange>,
+  // Whether any source can skip. On a narrow picture, looking in `asked` for each row would show.
+  pub readonly can_skip: Bool,
   strips: Strips,
   transit: List<u8>,
   // The rows of each output that the caller has had.
@@ -33,6 +35,7 @@ pub type Flow {
 
   claim @asked.size == @plan.nodes.size
     and every number, rows in @asked { rows == @plan.rows_to_ask(number) }
+  claim @can_skip or every node in @plan.nodes { not node.can_skip }
 
   // The buffers stay the size that was planned.
   claim @buffer_bytes() + @plan.layout.record_bytes == @plan.bytes
@@ -80,6 +83,7 @@ pub fn Flow.new(plan: Plan) -> Flow {
     batch,
     sources,
     asked: List.filled_by(plan.nodes.size, number => plan.rows_to_ask(number)),
+    can_skip: plan.nodes.any(node => node.can_skip),
     strips,
     transit: List.filled(layout.transit_bytes, u8(0)),
     delivered: proof_only(plan.nodes.map(_ => [])),
@@ -218,12 +222,15 @@ internal fn Flow.copy_in(edit self, source: Stage, row: [u8]) fails BadRow {
 }
 
 // Takes the waiting reads, up to the first that the caller has to supply.
-fn Flow.skip_reads(edit self) {
+inline fn Flow.skip_reads(edit self) {
   claim never panics
   claim terminates
   claim @is_asking() or @batch.reads.waiting().is_empty()
   claim @supplied() == (old self).supplied() and @batch.schedule == old @batch.schedule
   claim @batch.turns_left() <= (old @batch).turns_left()
+
+  proof batch.first_is_next(@batch)
+  if not @can_skip { return }
 
   while @batch.reads.waiting().first() is some(turn) and not @asked[turn.stage].has(turn.y) {
     decreases @batch.turns_left()

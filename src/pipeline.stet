@@ -50,7 +50,7 @@ pub fn Pipeline.new(plan: Plan, budget: Int) -> Pipeline fails Refusal {
   var flow = Flow.new(plan)
 
   // Most of the filters' work may come before the first row that a skipping source is asked for.
-  if plan.nodes.any(node => node.can_skip) {
+  if flow.can_skip {
     flow.carry_on(Strips.make_rows_side_by_side)
   } else {
     flow.carry_on(Strips.make_rows_in_order)
