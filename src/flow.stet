@@ -389,7 +389,18 @@ pub fn Flow.carry_on(edit self, make_rows: fn(edit Strips, Batch, [Source])) {
     }
 
     if not @batch.writes.waiting().is_empty() or @batch.schedule.turn is none { return }
-    @batch.refill()
-    @skip_reads()
+    @start_batch()
   }
+}
+
+inline fn Flow.start_batch(edit self) {
+  proved require @batch.is_empty(), @batch.schedule.turn is not none
+  claim never panics
+  claim terminates
+  claim @is_asking() or @batch.reads.waiting().is_empty()
+  claim @supplied() == (old self).supplied() and @batch.turns_left() <= (old @batch).turns_left()
+  claim 0 <= @batch.schedule.rows_left() < (old @batch.schedule).rows_left()
+
+  @batch.refill()
+  @skip_reads()
 }
