@@ -37,6 +37,8 @@
   such stages can keep a graph on one core. It uses none of its inputs' rows.
 - A crop's clear rows aren't empty distance. It makes every row of the size that it was given, even
   if a later stage drops them, so a margin of a billion rows takes a billion turns.
+- A skipped row isn't read, but it still takes its turn, as a clear row. So a frame of a source
+  that's a billion rows tall takes a billion turns, marked or not.
 - An output that's listed twice is delivered once.
 - A picture is at least one pixel wide and tall. A radius of 0 or a factor of 1 changes nothing.
 - Rings aren't shortened for a picture that's shorter than they are, so a budget that passes on a

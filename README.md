@@ -41,7 +41,7 @@ products round to the nearest, and halves up.
 
 | Stage | What each pixel is |
 |-|-|
-| `source(width, height)` | Yours. A graph can have any number of sources and outputs. |
+| `source(width, height, can_skip)` | Yours. A graph can have any number of sources and outputs. |
 | `blur(input, radius)` | The average of the square that reaches `radius` to each side. Edge pixels repeat outward. |
 | `thicken(input, radius)` | The most alpha and, for each color, the most ink (alpha minus color) in that square. Dark lines grow on an opaque picture, and lines of any color on a clear one. |
 | `reduce(input, factor)` | The average of a square block. Sizes round up, and a block at an edge averages the pixels that it has. |
@@ -70,8 +70,8 @@ frame = graph.crop(street, 128, 0, 3840, street.height)
 
 Offsets run from -2^48 to 2^48, and one outside that panics. A piece or a frame may miss the picture
 altogether, and the distance to it takes no time. Each source that an output depends on is still
-asked for every row, once and in order, even those that are cropped or hang outside. Each stage
-makes all of its rows too, so a crop's clear margin does take time.
+asked for every row, once and in order, even those that are cropped or hang outside, unless you mark
+it as able to skip. Each stage makes all of its rows too, so a crop's clear margin does take time.
 
 A piece's rings and filters are as wide as the piece. If a placed top or a crop's input is joined to
 the rest of the graph by that link alone, its `y` doesn't change `plan.bytes`, and its rows are asked
@@ -83,6 +83,30 @@ whatever the heights, and the budget applies. A picture 1,000 wide that's placed
 48 KB at 10 rows down, and 4 GB at a million. So **give each far-apart copy of a piece its own
 source.** Do the same for a reduced inset, since branches of one picture that were reduced by
 different amounts are refused where they meet.
+
+## Skipping rows
+If a painting's file can start at any row, mark its source with `can_skip`:
+
+```stet
+paint = graph.source(width: 8192, height: 60_000, can_skip: true)
+frame = graph.crop(graph.blur(paint, 12), 256, 30_000, 7680, 2160)
+plan = Plan.new(graph, outputs: [frame])  // `paint` is asked for rows 29,988 to 32,171.
+```
+
+It isn't asked for the rows at its top and bottom that a crop cuts off, or that hang outside the
+picture that they're placed on, anywhere later in the graph. It's asked for one unbroken run, by its
+own row numbers, so **go by the `y` that you're given.** That's the same for `run` and for `push`.
+If it lies wholly above or below, it's never asked.
+
+- A blur, thickening or reduction before the crop needs the rows that it reaches, as above.
+- An output uses all of its rows. Where any picture is used more than once, the rows between those
+  uses count too.
+- Only up and down matter. Being off to one side, hidden by an opacity of 0 or covered skips nothing.
+
+A mark doesn't change the picture, `plan.bytes` or which graphs are refused. It saves the reading,
+but the filters still make every row. `Pipeline.new` makes those that come before the first row that
+you supply or take, on several cores if there are strips. Later ones are made by `run`, or by the
+`push` or `pull` just before them, so one such call can take a while.
 
 ## Planning and running
 `Plan.new` allocates no pixels. `plan.ring_rows(stage)` is how many rows a stage remembers, and
@@ -120,6 +144,10 @@ These are medians of nine runs, which varied by up to 45%. The bare pan's was ab
 | `cropped` | placed, and the pan is cropped to 7,680 wide | 1.6 s | 3.4 s | 5,537 KiB |
 | `padded` | padded by hand, and overlaid | It uses only one | 3.4 s | 5,207 KiB |
 
+`frame` crops the placed pan to one camera frame of 7,680 by 2,160, which takes 1.2 s on four cores
+and 2.9 s on one. `skipping` marks its sources too, and takes 0.9 s and 2.1 s. The benchmark's rows
+are cheap to draw, so a real decoder would save more.
+
 A picture that meets itself far to one side may stay on one core, since each strip would need most
 of its columns.
 
@@ -147,7 +175,8 @@ The proofs are of the real code, for any graph, any pictures and any number of s
 - Each row that's delivered is exactly the row that processing whole pictures would give, edges
   included, with pieces and crops anywhere. So strips leave no seam. src/exact.stet has the
   definitions, with no rings, strips or tricks in them.
-- That includes the arithmetic. Multiplying gives what dividing would, the 32-bit sums never wrap,
+- That's so whatever your pictures have in the rows that were skipped.
+- It includes the arithmetic. Multiplying gives what dividing would, the 32-bit sums never wrap,
   a short blur gets each average exactly from 16 bits, and a block is only skipped if it's clear.
 - A source's row is accepted only if no color is above its alpha, and no filter makes one that is.
 - `premultiply` and `unpremultiply` give each byte its exactly rounded value.
@@ -157,11 +186,16 @@ The proofs are of the real code, for any graph, any pictures and any number of s
   the order that batches really take their turns. A filter reads only the window that it declares,
   and a batch's queues never overflow.
 - Each source's rows are asked for from top to bottom, and each output's are delivered that way.
-  None is left out, or repeated once it has gone through. Each strip makes each filter's row once.
-- A new pipeline starts at the top of each picture.
+  None is left out unless it's skipped, or repeated once it has gone through. Each strip makes each
+  filter's row once.
+- A source that can skip is asked for just one run of rows, and any other for all of its rows. The
+  run has each row that a used row of a later stage reads, and starts and ends with such a row. The
+  used rows of each filter are found by the same rule, and an output's are all of them.
+- A new pipeline starts at the top of each picture, or of a skipping source's run.
 - Only the outputs that you list are delivered, and one that's listed twice is delivered once.
 - The strips' own columns cover each row exactly once, and they overlap by the filters' reach.
-- When `run` succeeds or `status` says `:done`, every output has been delivered in full.
+- When `run` succeeds or `status` says `:done`, every output has been delivered in full, and every
+  source has supplied all the rows that it doesn't skip.
 - `push` and `pull` succeed exactly when they're given the stage that's due and a row of the right
   size, which for `push` has to be premultiplied.
 - A row that's refused, or a `read` or `write` that fails, loses no row that's still needed, and
@@ -171,7 +205,8 @@ The proofs are of the real code, for any graph, any pictures and any number of s
 - A pipeline is refused exactly when `plan.bytes` is over the budget. Otherwise its buffers come to
   just that size from start to end, less the bookkeeping that's counted: 184 bytes for each stage
   and output, in each strip after the first.
-- Two plans that differ only in their sources' and crops' heights have the same `bytes`.
+- Two plans that differ only in their sources' and crops' heights, or in which sources can skip,
+  have the same `bytes`.
 - `push` and `pull` never allocate, panic or loop forever.
 - Nor does `run` panic or loop forever, on one core or several, unless your `read` or `write` does.
   That can only be claimed for particular closures, so proved.stet claims it for two simple ones.
@@ -199,7 +234,10 @@ a row that it doesn't hold, though it's proved that no read fails it.
   compared with a plain version that works on whole pictures (tests/whole.tests).
 - Real threads and vector instructions. test/threads.stet runs random graphs in strips against a
   plain version of its own, with failing reads and writes, and several pipelines at once.
-  test/pan.sh checks the whole pan, and test/frame.sh a short one with pieces and a frame.
+  test/pan.sh checks the whole pan, and test/frame.sh a short one with pieces and a frame, and a
+  full-size camera frame from sources that skip.
+- That marking a source doesn't change which graphs `Plan.new` refuses. That the rows asked for are
+  the ones described under "Skipping rows" is also tried on random graphs, against a plain version.
 - That moving a separate piece or frame up or down leaves `plan.bytes` alone, which is tried on random
   graphs. Also that a piece costs only its own width, is asked for when it's nearly due, and leaves a
   pan its strips, and that distance takes no time.

@@ -135,3 +135,19 @@ test "a graph is refused just the same, even for a source that would never be as
   shadow = graph.crop(graph.place(paint, paint, 0, 1 << 20), 0, 9, 1, 1)
   expect Pipeline.new(Plan.new(graph, [shadow]), budget: 1 << 20) fails :over_budget(_)
 }
+
+test "a blur before the frame needs the rows that it reaches, as README.md shows" {
+  var graph = Graph.new(), asked = List<Int>()
+  paint = graph.source(width: 1, height: 60_000, can_skip: true)
+  frame = graph.crop(graph.blur(paint, 12), 0, 30_000, 1, 2160)
+  var pipeline = Pipeline.new(Plan.new(graph, [frame]), budget: 1000)
+  pipeline.run(
+    read: (_, y, edit row) => {
+      asked.push(y)
+      row.fill(255)
+    },
+    write: (_, _, row) => { expect row == [255; 4] },
+  )
+
+  expect asked == List.filled_by(32_172 - 29_988, at => 29_988 + at)
+}
