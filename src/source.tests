@@ -43,7 +43,12 @@ test "a skipped row is clear, and keeps its place among the others" {
   var row = [u8(0); 400]
   row[each(0, 396)..].fill(7)
   for y, is_skipped in [true, false, false, true, true, true] {
-    if is_skipped { source.skip_row() } else { source.copy_row(edit transit, row) }
+    if is_skipped {
+      source.skip_row()
+    } else {
+      source.take_row(edit transit, (edit slot) => slot.copy_from(row))
+    }
+
     expect source.ring.row(y) == if is_skipped { [u8(0); 400] } else { row }
   }
 }
