@@ -188,9 +188,9 @@ The proofs are of the real code, for any graph, any pictures and any number of s
 - Each source's rows are asked for from top to bottom, and each output's are delivered that way.
   None is left out unless it's skipped, or repeated once it has gone through. Each strip makes each
   filter's row once.
-- A source that can skip is asked for just one run of rows, and any other for all of its rows. The
-  run has each row that a used row of a later stage reads, and starts and ends with such a row. The
-  used rows of each filter are found by the same rule, and an output's are all of them.
+- A source that can't skip is asked for all of its rows, if an output depends on it.
+- One that can is asked for just its used rows. An output uses all of its rows, and any other stage's
+  run from the first to the last that its readers' used rows reach.
 - A new pipeline starts at the top of each picture, or of a skipping source's run.
 - Only the outputs that you list are delivered, and one that's listed twice is delivered once.
 - The strips' own columns cover each row exactly once, and they overlap by the filters' reach.
