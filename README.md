@@ -172,53 +172,50 @@ The proofs are of the real code, for any graph, any pictures and any number of s
 **The picture**
 - `source`, `blur`, `thicken`, `reduce`, `overlay`, `place` and `crop` each add the stage that you
   asked for, and change no other. An overlay is refused exactly when its two pictures differ in size.
-- Each row that's delivered is exactly the row that processing whole pictures would give, edges
-  included, with pieces and crops anywhere. So strips leave no seam. src/exact.stet has the
-  definitions, with no rings, strips or tricks in them.
-- That's so whatever your pictures have in the rows that were skipped.
-- It includes the arithmetic. Multiplying gives what dividing would, the 32-bit sums never wrap,
-  a short blur gets each average exactly from 16 bits, and a block is only skipped if it's clear.
+- Each row that's delivered is exactly the row that processing whole pictures would give, edges and
+  rounding included, with pieces and crops anywhere. So strips leave no seam, and the rows that were
+  skipped never show. src/exact.stet defines each filter on whole pictures.
 - A source's row is accepted only if no color is above its alpha, and no filter makes one that is.
 - `premultiply` and `unpremultiply` give each byte its exactly rounded value.
 
 **The rows**
-- No row is read before it's made, or overwritten while it's needed. That's for the real rings, in
-  the order that batches really take their turns. A filter reads only the window that it declares,
-  and a batch's queues never overflow.
+- No row is read before it's made, or overwritten while it's needed.
 - Each source's rows are asked for from top to bottom, and each output's are delivered that way.
-  None is left out unless it's skipped, or repeated once it has gone through. Each strip makes each
-  filter's row once.
+  Once a row has been accepted or delivered, it never comes up again.
 - A source that can't skip is asked for all of its rows, if an output depends on it.
-- One that can is asked for just its used rows. An output uses all of its rows, and any other stage's
-  run from the first to the last that its readers' used rows reach.
-- A new pipeline starts at the top of each picture, or of a skipping source's run.
+- One that can is asked for one unbroken run, which has every row that the outputs need. The run
+  is no longer than the later stages call for. That they call for no row to spare is only tested.
 - Only the outputs that you list are delivered, and one that's listed twice is delivered once.
-- The strips' own columns cover each row exactly once, and they overlap by the filters' reach.
+- Each strip makes each filter's row once. Strips overlap, but each column of an output comes from
+  just one of them.
 - When `run` succeeds or `status` says `:done`, every output has been delivered in full, and every
   source has supplied all the rows that it doesn't skip.
 - `push` and `pull` succeed exactly when they're given the stage that's due and a row of the right
   size, which for `push` has to be premultiplied.
-- A row that's refused, or a `read` or `write` that fails, loses no row that's still needed, and
-  the pipeline waits for the same one. All that's above still holds when it carries on.
+- If a row is refused, or a `read` or `write` fails, the pipeline waits for the same row. Nothing
+  that's still needed is lost, and these rules still hold when it carries on.
 
 **Memory and ending**
-- A pipeline is refused exactly when `plan.bytes` is over the budget. Otherwise its buffers come to
-  just that size from start to end, less the bookkeeping that's counted: 184 bytes for each stage
-  and output, in each strip after the first.
+- A pipeline is refused exactly when `plan.bytes` is over the budget.
+- From start to end, its buffers come to `plan.bytes`, less what that sets aside for bookkeeping:
+  184 bytes for each stage and output, in each strip after the first.
 - Two plans that differ only in their sources' and crops' heights, or in which sources can skip,
   have the same `bytes`.
 - `push` and `pull` never allocate, panic or loop forever.
-- Nor does `run` panic or loop forever, on one core or several, unless your `read` or `write` does.
-  That can only be claimed for particular closures, so proved.stet claims it for two simple ones.
+- `run` doesn't panic or loop forever, on one core or several, with the simple `read` and `write` in
+  proved.stet.
 
 ### Where the proofs stop
-- They end at the few lines in which `run` calls your closures. That those are given the right stage
-  and `y`, that the bytes which `read` leaves are the ones accepted, and that `write` is called once
-  with the proved row, are only tested. `push` and `pull` are proved all the way to your buffer.
+- **The rules about `run` are proved for this package's own `read` and `write` closures,** including
+  some that fail, and not for yours. `push` and `pull` are proved all the way to your buffer.
+- It's only tested that `run` gives your closures the right stage and `y`, takes the bytes that
+  `read` leaves, calls `write` once with the proved row, and never fails without cause.
+- **Nothing proves that `plan.bytes` is small.** Where a picture meets itself at an offset, it can be
+  over a hundred times what's needed, so look at it before you set a budget by it.
 - That src/exact.stet says what the table above does is only tested.
-- A plan may be refused, and nothing proves that it isn't. Nor are building a graph, `Plan.new`,
-  `Pipeline.new` or `unpremultiply` proved to return, so their claims are about the calls that do.
-- The sizes of the buffers are those of the lists that hold them, and not what the allocator takes.
+- Nothing proves that `Plan.new` accepts a good graph. Nor is it proved that building a graph,
+  `Plan.new`, `Pipeline.new` or `unpremultiply` can't panic or loop forever.
+- A buffer's size is the bytes that it holds. The allocator may take more.
 - The prover takes a parallel loop's passes in order, and trusts the compiler for threads and vector
   instructions. It assumes that three calls in claims return: `lay_out`, `note_group` and
   `copy_group`. The code makes the same calls.
@@ -236,11 +233,11 @@ a row that it doesn't hold, though it's proved that no read fails it.
   plain version of its own, with failing reads and writes, and several pipelines at once.
   test/pan.sh checks the whole pan, and test/frame.sh a short one with pieces and a frame, and a
   full-size camera frame from sources that skip.
-- That marking a source doesn't change which graphs `Plan.new` refuses. That the rows asked for are
-  the ones described under "Skipping rows" is also tried on random graphs, against a plain version.
+- That marking a source doesn't change which graphs `Plan.new` refuses, and that it's asked for
+  exactly the rows described under "Skipping rows", which is tried on random graphs.
 - That moving a separate piece or frame up or down leaves `plan.bytes` alone, which is tried on random
-  graphs. Also that a piece costs only its own width, is asked for when it's nearly due, and leaves a
-  pan its strips, and that distance takes no time.
+  graphs. Also that such a piece's rings and filters cost only its own width, that it's asked for
+  when it's nearly due and leaves a pan its strips, and that distance takes no time.
 - That graphs with consistent speeds are accepted, and that none needs more bytes than it did in the
   first version.
 - That no ring has a row to spare unless there are strips or offsets.
