@@ -75,3 +75,92 @@ All of it was from a separate program that imports the package.
 - **Slips, in a scratch copy.** Losing a row when `read` or `write` fails is caught by the proofs.
   Having a crop declare five rows too many above it isn't, though a marked source is then asked for
   them. The tests catch that one.
+
+## 2027-01-08, at 1d72b01
+A second look at the same code, where the review above didn't go. It found three bugs: a good graph
+that's refused, a slow blur, and a plan that's too large. No wrong pixel, wrong row or panic was seen.
+
+### Bug: a contact sheet of twelve paintings is refused as too large
+Each painting has its own source, as README.md advises, and is reduced to 500 rows.
+
+```stet
+var sheet = graph.source(1200, 500)
+for at in 0..12 {
+  factor = 100 + at
+  small = graph.reduce(graph.source(8192, 500 * factor), factor)
+  sheet = graph.place(small, sheet, 100 * at, 0)  // The last is the only output.
+}
+```
+
+- **Right:** a plan of about 42 MB. The first eleven take 37,908,100 bytes, and twelve that all have
+  the largest factor, 111, take 43,712,928. Both of those run. No picture meets itself, and README.md
+  says that graphs with consistent speeds are accepted.
+- **Seen:** `Plan.new` fails with "the graph's rows or bytes can't be counted in 64 bits".
+
+With random factors from 40 to 120, 25% of 1,000 sheets of 16 paintings were refused, and 86% of
+those of 24. So are 43 pieces of 600 by 400 on one painting, reduced by 1 to 43.
+
+NOTES.md does refuse a graph if "the product of its reductions" doesn't fit in an Int. But that line
+is older than `place`, and here no pixel is reduced more than once, or by more than 111.
+
+### Bug: a blur of radius 0 takes 16 to 29 times as long as one of radius 1
+Turning eight layers' softness down to 0 takes a run from 3 seconds to a minute and a half.
+
+```stet
+var full = graph.source(8192, 60_000)
+for _ in 0..8 {
+  var layer = graph.source(8192, 60_000)
+  for _ in 0..3 { layer = graph.blur(layer, radius) }
+  full = graph.overlay(layer, full)  // The last is the only output. `read` fills each row with 200.
+}
+```
+
+- **Right:** no slower than radius 1, which takes 3.2 s on four cores. Radius 12 takes 3.9 s. NOTES.md
+  allows a radius of 0, which changes nothing, and README.md has a blur slow down only at radii of 25
+  and 1,448.
+- **Seen:** radius 0 takes 94 s.
+
+One such blur alone takes 3.9 s, against 0.24 s for radius 1, and 0.11 s for a thickening of 0. The
+studio's pan with its glow's radius at 0 takes about 5 s, against 1.2 s at radius 1.
+
+### Bug: with no offsets at all, a small preview's wait is paid for at the painting's width
+This is like the first review's bug, but needs no `place` or `crop`, so README.md's warning about a
+picture that meets itself at an offset doesn't describe it.
+
+```stet
+var full = graph.blur(graph.source(8192, 60_000), 50)
+for _ in 0..20 { full = graph.overlay(graph.source(8192, 60_000), full) }
+haze = graph.blur(graph.reduce(full, 16), 60)
+bold = graph.reduce(graph.thicken(full, 2), 16)
+preview = graph.overlay(haze, bold, 100)  // The only output.
+```
+
+- **Right:** about 6 MB, by SPEC.md's "sized from what later stages still need". Without the blur of
+  60 the plan is 5,873,424 bytes, and that blur calls for only about 180 more rows of 512 pixels.
+  Without the blur of 50 it's 2,744,400 bytes, with 16 rows of `full` and 60 of `bold`.
+- **Seen:** `plan.bytes` is 37,097,120, with 963 rows of `full` and 1 of `bold`.
+
+### For the owner to decide
+- **One reduced logo can put the whole pan on one core.** A source of 4,096 by 4,096, reduced by 16
+  and placed on the studio's pan, takes it from 1.5 s on four cores to 2.4 s on one. So does one of
+  2,048 reduced by 32. A logo that's supplied at 256 doesn't. README.md lists it as tested that a
+  separate piece "leaves a pan its strips".
+- **The process can take well over its budget.** A thousand layers 4,100 pixels wide, each blurred by
+  0 and overlaid, have a plan of 115 MB, and the process peaked at 136 MB. README.md's bookkeeping
+  explains 3 MB of that. It says that the allocator may take more, but not how much. Two plans with a
+  few large rings, of 404 and 530 MB, were within 2 MB.
+
+### What was tried
+All but the demo was from a separate program that imports the package.
+- **Many scales at once.** 300 random collages of 6 to 17 pieces, each with its own factor, some at
+  `y` = ±2^48. `Plan.new` refused 19. The other 281, of which 111 had strips, matched whole pictures.
+- **Where the filters change method.** Twelve radii and factors from 2 to 1,448, on eleven widths from
+  1 to 3,100, all matched. These and the collages used the plain filters of test/threads.stet.
+- **Other builds.** Both sets also pass with `--no-avx512`, with `--min`, and as JavaScript.
+- **Tasks.** A `read` and `write` that wait, four runs of one plan taking turns, a run that's canceled
+  or passes its deadline, and a fresh run after each of 20 that a CPU limit stopped. Each run that
+  finished gave the same checksum.
+- **Moving a group.** On 200,000 random pans, moving a piece together with its glows and near copies,
+  or a pair of frames, never changed `plan.bytes`.
+- **The demo,** with heights of 1, 0 and below, a missing folder, a link and an odd name. Stopped
+  partway, it leaves the old picture in place, and a hidden partial file beside it.
