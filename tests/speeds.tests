@@ -1,8 +1,9 @@
 // Graphs whose pictures are reduced by different amounts.
 
-import rowpipe { Graph, Plan, Refusal }
+import random
+import rowpipe { Graph, Plan, Refusal, Stage }
 
-fn expect_advice(graph: Graph, outputs: [rowpipe.Stage], stage: Size) {
+fn expect_advice(graph: Graph, outputs: [Stage], stage: Size) {
   expect Plan.new(graph, outputs) fails :different_speeds(stage)
   expect "{Refusal.different_speeds(stage)}"
     == "stage {stage} would need a picture's rows at two speeds, since one of its uses is "
@@ -26,4 +27,60 @@ test "so does a painting's own reduction that's placed on it" {
   paint = graph.source(8192, 60_000)
   inset = graph.place(graph.reduce(paint, 2), paint, 0, 0)
   expect_advice(graph, [inset], 2)
+}
+
+// Each names earlier stages by their numbers.
+type Step = source | reduce(Size, Int) | place(Size, Size)
+
+fn any_steps(seed: u32) -> List<Step> {
+  var rng = random.new(seed)
+  List.filled_by(9, count => match if count < 2 { 0 } else { rng.below(6) } {
+    0 => Step.source
+    1 | 2 => Step.reduce(rng.below(count), 1 + rng.below(3))
+    else => Step.place(rng.below(count), rng.below(count))
+  })
+}
+
+fn Step.add_to(self, edit graph: Graph, input: fn(edit Graph, Size) -> Stage) -> Stage {
+  match self {
+    :source => graph.source(40, 40)
+    :reduce(number, factor) => graph.reduce(input(edit graph, number), factor)
+    :place(top, bottom) => {
+      piece = input(edit graph, top)
+      graph.place(piece, input(edit graph, bottom), 1, 1)
+    }
+  }
+}
+
+fn with_own_sources(edit graph: Graph, steps: [Step], number: Size) -> Stage {
+  steps[number].add_to(edit graph, (edit same, input) => with_own_sources(edit same, steps, input))
+}
+
+// Returns whether the graph was refused. Every stage is an output.
+fn expect_true_advice(seed: u32) -> Bool {
+  steps = any_steps(seed)
+  var graph = Graph.new(), stages = List<Stage>()
+  for number, step in steps {
+    stages.push(step.add_to(edit graph, (edit _, input) => stages[input]))
+    _ = Plan.new(graph, stages) catch _ {
+      // The stages before this one were accepted, so it's the one at fault.
+      expect_advice(graph, stages, number)
+      expect steps[..number].any(earlier => earlier is :reduce(_, factor) and factor > 1)
+
+      var cured = Graph.new()
+      outputs = List.filled_by(steps.size, output => with_own_sources(edit cured, steps, output))
+      expect Plan.new(cured, outputs) succeeds
+      return true
+    }
+  }
+
+  false
+}
+
+test "any refusal for different speeds names the stage at fault, and its cure works" (seed: u32) {
+  _ = expect_true_advice(seed)
+}
+
+test "many of those graphs are refused" {
+  expect List.filled_by(40, seed => expect_true_advice(u32(seed))).count(refused => refused) > 8
 }
