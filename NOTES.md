@@ -1,9 +1,7 @@
 # Notes
 
 ## Open questions about the spec
-- **Is a frame or a placing that misses a picture one of its "uses"?** It's taken not to be, since it
-  uses no row. So a source that can skip, with one frame wholly above it and another on its row 4, is
-  asked for row 4 alone, and not for rows 0 to 4.
+There are none.
 
 ## Rules that must always hold
 1. My picture comes out just as if each stage had processed the whole image, edges included, with
@@ -39,6 +37,8 @@
   if a later stage drops them, so a margin of a billion rows takes a billion turns.
 - A skipped row isn't read, but it still takes its turn, as a clear row. So a frame of a source
   that's a billion rows tall takes a billion turns, marked or not.
+- A frame or a placing that misses a picture isn't one of its uses. So a source that can skip, with
+  one frame wholly above it and another on its row 4, is asked for row 4 alone.
 - An output that's listed twice is delivered once.
 - A picture is at least one pixel wide and tall. A radius of 0 or a factor of 1 changes nothing.
 - Rings aren't shortened for a picture that's shorter than they are, so a budget that passes on a

@@ -81,8 +81,11 @@ for when they're nearly due.
 a drop shadow, and for one piece that's placed twice. The plan counts those rows by the distance,
 whatever the heights, and the budget applies. A picture 1,000 wide that's placed on itself takes
 48 KB at 10 rows down, and 4 GB at a million. So **give each far-apart copy of a piece its own
-source.** Do the same for a reduced inset, since branches of one picture that were reduced by
-different amounts are refused where they meet.
+source.**
+
+**A picture is read at one speed.** So a picture's own reduction can't be placed on it, and one logo
+can't go on both a painting and its half-size copy, whose rows come half as fast. Such a graph is
+refused with `:different_speeds`, and the cure is a source for each use.
 
 ## Skipping rows
 If a painting's file can start at any row, mark its source with `can_skip`:
