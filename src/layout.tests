@@ -112,3 +112,20 @@ test "strips that would each hold most of the picture are given up" {
   plan = pan_with(8192, 100, (edit graph, ground) => graph.place(ground, ground, 4000, 0))
   expect plan.layout.strips.size == 1
 }
+
+fn soft_layers(radius: Int) -> Plan {
+  var graph = Graph.new()
+  var full = graph.source(8192, 60_000)
+  for _ in 0..8 {
+    var layer = graph.source(8192, 60_000)
+    for _ in 0..3 { layer = graph.blur(layer, radius) }
+    full = graph.overlay(layer, full)
+  }
+
+  Plan.new(graph, [full])
+}
+
+test "layers still share the cores when their softness is turned down to 0" {
+  layout = soft_layers(each(0, 1)).layout
+  expect layout.strips.size == 4 and layout.batch_ticks == 4
+}

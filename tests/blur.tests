@@ -1,5 +1,5 @@
 import ./scene { Scene }
-import ./whole { draw, nearest, noise }
+import ./whole { draw, grays, nearest, noise }
 
 test "a dot spreads evenly, and counts again beyond an edge" {
   var scene = Scene {}
@@ -7,6 +7,12 @@ test "a dot spreads evenly, and counts again beyond an edge" {
   blurred = scene.blur(dot, 1)
   expected = [[40, 20, 0], [20, 10, 0], [0, 0, 0]]
   expect scene.stream([blurred]) == [draw(3, 3, (x, y, _) => expected[y][x])]
+}
+
+test "a blur of radius 0 changes nothing" {
+  var scene = Scene {}
+  same = scene.blur(scene.source(grays(1, [10, 20, 30])), 0)
+  scene.expect_picture(same, grays(1, [10, 20, 30]))
 }
 
 test "a blur matches the whole picture's, even one that's smaller than its window" {
