@@ -209,8 +209,10 @@ simd fn slide_fast(sums: [u32], divisor: Divisor, rows: ProofOnly<Rows>, edit ou
   }
 }
 
-// The same, for the windows that have no Divisor.
+// The same, for the windows that have no Divisor. It divides for each byte, which is many times as
+// slow, so it's only for the radii that README.md warns of.
 fn slide_wide(sums: [u32], side: Int, rows: ProofOnly<Rows>, edit out: [u8]) {
+  proved require side / 2 >= 1448
   proved require can_slide(sums, rows, out.size), side == rows.bottom - rows.top
   claim never panics
   claim every i in 0..out.size { out[i] == square_average(rows, i) }

@@ -60,7 +60,7 @@ const max_fast_area = 1 << 23
 // Returns none if 32 bits can't do it, for a single pixel or a vast window.
 pub fn Divisor.of(area: Int) -> Divisor? {
   claim never panics
-  claim if result is some(divisor) { divisor.area == area }
+  claim if result is some(divisor) { divisor.area == area } else { not 2 <= area <= max_fast_area }
 
   if not 2 <= area <= max_fast_area { return none }
   shift = (area - 1).bit_width() - 1

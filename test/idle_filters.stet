@@ -4,9 +4,9 @@ import rowpipe { Graph, Pipeline, Plan, Stage }
 
 fn time(width: Int, filter: fn(edit Graph, Stage) -> Stage) -> Duration {
   var graph = Graph.new()
-  var stage = graph.source(width, 4_000_000 / (width + 50))
-  stage = filter(edit graph, stage)
-  plan = Plan.new(graph, [stage])
+  paint = graph.source(width, 4_000_000 / (width + 50))
+  filtered = filter(edit graph, paint)
+  plan = Plan.new(graph, [filtered])
   var pipeline = Pipeline.new(plan, budget: plan.bytes)
   start = Clock.monotonic()
   pipeline.run((_, y, edit row) => row.fill(u8.wrap(y)), (_, _, _) => {})
@@ -27,5 +27,9 @@ fn check(name: Str, width: Int, filter: fn(edit Graph, Stage) -> Stage) {
 }
 
 fn main() {
-  check("a blur of 0", 8192, (edit graph, paint) => graph.blur(paint, 0))
+  for width in [79, 600, 8192] {
+    check("a blur of 0", width, (edit graph, paint) => graph.blur(paint, 0))
+    check("a thickening of 0", width, (edit graph, paint) => graph.thicken(paint, 0))
+    check("a reduction by 1", width, (edit graph, paint) => graph.reduce(paint, 1))
+  }
 }
