@@ -162,10 +162,10 @@ pixels a second. The six stages use four cores, and the others one.
 | 1,300 | 590 | 1,150 | 400 | 5,400 | 3,500 | 2,600 | 700 |
 
 A blur's time goes with the picture's size plus a margin of `radius` on each side, and has two steps
-to wider arithmetic, at radii of 25 and 1,448. Thickening's grows with the square root of its
-radius. Thickening and overlays pass over the clear parts of a picture, so line art is quicker than
-this. Planning and taking turns grow with the square of the number of stages, which takes seconds
-at 40,000.
+to wider arithmetic, at radii of 25 and 1,448. One of radius 0 only copies its rows. Thickening's
+time grows with the square root of its radius. Thickening and overlays pass over the clear parts of
+a picture, so line art is quicker than this. Planning and taking turns grow with the square of the
+number of stages, which takes seconds at 40,000.
 
 ## What's proved and what's tested
 The proofs are of the real code, for any graph, any pictures and any number of strips.

@@ -27,6 +27,25 @@ pub proof fn stays_ready(sums: [u32], sheet: Sheet, later: Sheet, radius: Radius
   exact.columns_stay(sheet.kept_rows(radius, y), later)
 }
 
+// A radius of 0 changes nothing, and needs no sums.
+internal fn copy_row(input: Band, y: Size, edit out: [u8]) {
+  spec sheet = input.sheet()
+  proved require y < sheet.height,
+    input.has_rows(y, y + 1, sheet.height),
+    input.row_bytes == out.size
+  claim never panics
+  claim every i in 0..out.size { out[i] == sheet.blurred(0, i / 4, y, i % 4) }
+
+  prove every i in 0..out.size {
+    sheet.blurred(0, i / 4, y, i % 4) == sheet.at(i / 4, y, i % 4)
+  } by {
+    total_ends(sheet.rows(y, y + 1), i / 4, i / 4 + 1, i % 4)
+    column_ends(sheet.rows(y, y + 1), i / 4, i % 4)
+  }
+
+  out.copy_from(input.row(y))
+}
+
 // Rows have to be made in order, with the same sums, which start as zeros.
 internal fn make_row(
   input: Band,
@@ -37,7 +56,8 @@ internal fn make_row(
   edit out: [u8],
 ) {
   require sums.size == sum_count(out.size, radius)
-  proved require y < height,
+  proved require radius >= 1,
+    y < height,
     input.has_rows(y - radius, y + radius + 1, height),
     input.row_bytes == out.size
   proved require is_ready(sums, input.sheet(), radius, y)

@@ -76,7 +76,7 @@ spec fn Workspace.is_ready(self, task: Task, y: Int) -> Bool {
   match task.operation {
     :blur(_, radius) if is_short_blur(radius, task.row_bytes) =>
       short_blur.is_ready(@short_sums, task.first, radius, y)
-    :blur(_, radius) => blur.is_ready(@sums, task.first, radius, y)
+    :blur(_, radius) => radius == 0 or blur.is_ready(@sums, task.first, radius, y)
     :thicken(_, radius) => thicken.is_ready(@core, @marks, task.first, radius, y)
     else => true
   }
@@ -91,7 +91,7 @@ pub fn workspace_bytes(operation: Operation, row_bytes: RowBytes) -> Size {
 
 fn sum_count(operation: Operation, row_bytes: RowBytes) -> Size {
   :blur(_, radius) = operation else return 0
-  if row_bytes == 0 or is_short_blur(radius, row_bytes) {
+  if row_bytes == 0 or radius == 0 or is_short_blur(radius, row_bytes) {
     0
   } else {
     blur.sum_count(row_bytes, radius)
@@ -153,6 +153,7 @@ internal fn Workspace.make_row(
   }
 
   match operation {
+    :blur(_, 0) => blur.copy_row(inputs.of(operation, :first, y), y, edit out)
     :blur(input, radius) if is_short_blur(radius, out.size) => short_blur.make_row(
       inputs.of(operation, :first, y),
       input.height,
@@ -376,7 +377,7 @@ pub proof fn stays_ready(workspace: Workspace, picture: Picture, task: Task, lat
     exact.row_stays(row, task.operation, task.first, task.last, later.first, later.last, y)
   }
 
-  if task.row_bytes > 0 and task.operation is :blur(_, radius) {
+  if task.row_bytes > 0 and task.operation is :blur(_, radius) and radius > 0 {
     if is_short_blur(radius, task.row_bytes) {
       short_blur.stays_ready(workspace.short_sums, task.first, later.first, radius, picture.size)
     } else {

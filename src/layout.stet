@@ -44,13 +44,31 @@ internal fn Layout.new(nodes: [Node], timetable: Timetable) -> Layout fails Refu
   if not is_worth_sharing(nodes, timetable.timings, page) { return alone }
   strips = page.cut(strip_count(page), nodes) else return alone
 
+  var choices = List<Layout>()
   for rows in reverse 1..=most_batch_rows {
     ticks = limit_batch(rows * page.pixel, timetable.timings)
-    shared = Layout.in_batches(nodes, timetable, ticks, strips) catch _ { continue }
-    if shared.bytes <= allowance(nodes, timetable.timings) { return shared }
+    choices.push(Layout.in_batches(nodes, timetable, ticks, strips) catch _ { continue })
   }
 
-  alone
+  // Callers also set their budgets while a blur of radius 0 had sums. The strips may spend those,
+  // but no more than the layout that was chosen then.
+  most = allowance(nodes, timetable.timings)
+  former = choices.first_where(choice => choice.bytes_with_idle_sums(nodes) <= most) else alone
+  budget = former.bytes_with_idle_sums(nodes)
+  choices.first_where(choice => choice.bytes <= budget) else alone
+}
+
+fn Layout.bytes_with_idle_sums(self, nodes: [Node]) -> i128 {
+  var total = i128(@bytes)
+  for slats in @strips {
+    for number, slat in slats {
+      if nodes[number].operation is :blur(_, 0) and slat.size > 0 {
+        total += 4 * blur.sum_count(slat.size, 0)
+      }
+    }
+  }
+
+  total
 }
 
 // A piece that's much reduced has many rows for each of the page's. A batch has a turn for each of

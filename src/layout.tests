@@ -129,3 +129,12 @@ test "layers still share the cores when their softness is turned down to 0" {
   layout = soft_layers(each(0, 1)).layout
   expect layout.strips.size == 4 and layout.batch_ticks == 4
 }
+
+// These are what the graphs needed while a blur of radius 0 had sums.
+test "the sums that a blur of radius 0 saves never buy strips that cost more" {
+  (last_radius, bytes) = each((25, 2_660_504), (50, 4_131_936))
+  var graph = Graph.new()
+  var soft = graph.source(8192, 100)
+  for radius in [0, 1, 1, 1, last_radius] { soft = graph.blur(soft, radius) }
+  expect Plan.new(graph, [soft]).bytes <= bytes
+}
