@@ -84,3 +84,15 @@ test "any refusal for different speeds names the stage at fault, and its cure wo
 test "many of those graphs are refused" {
   expect List.filled_by(40, seed => expect_true_advice(u32(seed))).count(refused => refused) > 8
 }
+
+test "a contact sheet of paintings with factors of their own fits in 64 MiB" {
+  (first, count, spacing) = each((100, 12, 100), (41, 24, 200))
+  var graph = Graph.new()
+  var sheet = graph.source(count * spacing, 500)
+  for at in 0..count {
+    small = graph.reduce(graph.source(8192, 500 * (first + at)), first + at)
+    sheet = graph.place(small, sheet, spacing * at, 0)
+  }
+
+  expect Plan.new(graph, [sheet]).bytes <= 64 << 20
+}
