@@ -8,7 +8,9 @@ data Piece { width: Int, height: Int, factor: Int, x: Int, y: Int }
 fn Piece.gray(self, y: Int, stripes: Int) -> u8 { u8(@factor + y / @factor % stripes) }
 
 fn fill_gray(edit row: [u8], level: u8) {
-  for x in 0..row.size / 4 { row.store_le32(4 * x, 0xff00_0000 | (u32(level) * 0x01_0101)) }
+  for x in 0..row.size / 4 {
+    row.store_le32(4 * x, 0xff00_0000 | (u32(level) * 0x01_0101))
+  }
 }
 
 // Reduces the pieces, and places them on a clear sheet.

@@ -78,6 +78,19 @@ fn Collage.grow(edit self, input: Branch, peer: Stage, depth: Int) -> Branch {
   Branch { ..input, stage: grown }
 }
 
+// Places pieces on the last output, each reduced by a prime of its own. The product of those is far
+// more than an Int holds.
+pub fn Collage.add_insets(edit self) {
+  var sheet = @outputs[@outputs.size - 1]
+  for factor in [2, 3, 5, 7, 11, 13, 17, 19, 23, 29, 31, 37, 41, 43, 47, 53, 59] {
+    large = @add_group(1 + @rng.below(3), 1 + @rng.below(2 * factor), 1 + @rng.below(2))
+    (x, y) = (@rng.below(sheet.width), @rng.below(sheet.height + 2) - 2)
+    sheet = @scene.place(@scene.reduce(large, factor), sheet, x, y, 150)
+  }
+
+  @outputs.push(sheet)
+}
+
 pub fn Collage.draw(self, source: Stage, y: Int, edit row: [u8]) {
   row.copy_from(@scene.picture(source).row(y))
 }
@@ -91,6 +104,12 @@ test "any collage matches its whole pictures" (seed: u32, width: SmallWidth, hei
   collage = Collage.new(seed, width, height)
   collage.scene.expect_match(collage.outputs)
   collage.scene.expect_match_by_hand(collage.outputs)
+}
+
+test "so does one with insets at many scales" (seed: u32, height: SmallHeight) {
+  var collage = Collage.new(seed, 3, height)
+  collage.add_insets()
+  collage.scene.expect_match(collage.outputs)
 }
 
 test "sources that skip are asked for just their used rows, and change no pixel or byte count" (

@@ -1,7 +1,7 @@
 // Graphs whose pictures are reduced by different amounts.
 
 import random
-import rowpipe { Graph, Plan, Refusal, Stage }
+import rowpipe { Factor, Graph, Offset, Plan, Refusal, Stage }
 
 fn expect_advice(graph: Graph, outputs: [Stage], stage: Size) {
   expect Plan.new(graph, outputs) fails :different_speeds(stage)
@@ -95,4 +95,35 @@ test "a contact sheet of paintings with factors of their own fits in 64 MiB" {
   }
 
   expect Plan.new(graph, [sheet]).bytes <= 64 << 20
+}
+
+// A piece's source is blurred, reduced, blurred and reduced again.
+data Piece { radii: [u8; 2], factors: [Factor; 2], y: Offset }
+
+fn sheet_bytes(pieces: [Piece]) -> Int {
+  var graph = Graph.new()
+  var sheet = graph.source(10, 10)
+  for piece in pieces {
+    var small = graph.source(100, 100)
+    for at in 0..2 {
+      small = graph.reduce(graph.blur(small, piece.radii[at]), piece.factors[at])
+    }
+
+    sheet = graph.place(small, sheet, 0, piece.y)
+  }
+
+  Plan.new(graph, [sheet]).bytes
+}
+
+test "separate pieces cost what each would alone, whatever their factors" (seed: u32) {
+  var rng = random.new(seed)
+  most = 4 << rng.below(14)
+  pieces = List.filled_by(rng.below(30), _ => Piece {
+    radii: [u8(rng.below(30)), u8(rng.below(30))],
+    factors: [1 + rng.below(most), 1 + rng.below(most)],
+    y: rng.below(1 << 49) - (1 << 48),
+  })
+
+  bare = sheet_bytes([])
+  expect sheet_bytes(pieces) - bare == pieces.sum(piece => sheet_bytes([piece]) - bare)
 }
