@@ -45,9 +45,9 @@ There are none.
   test strip passes on the whole pan, and one that fails, fails on both.
 - Two branches of one picture can't meet if they were reduced by different amounts, even when
   rounding gives them the same size. On a taller picture they'd need ever taller rings.
-- A graph is refused as too large if its bytes, its delays or the product of its reductions don't
-  fit in an Int. Offsets don't count toward those delays. They're added up in 128 bits, which only
-  thousands of the largest, on a picture that's reduced by about 2^60, could exceed.
+- Besides README.md's limit on factors, a graph is refused as too large if its bytes don't fit in an
+  Int. Offsets and delays are added up in 128 bits, which only thousands of the largest, on a picture
+  that's reduced by about 2^40 or among many different factors, could exceed.
 - A size, radius, factor or offset outside its type's range is the caller's mistake, and panics. So
   does asking a plan about a stage that was added after it was made, unless it's taken for one of
   the plan's outputs, whose `ring_rows` is 0.

@@ -117,6 +117,12 @@ you supply or take, on several cores if there are strips. Later ones are made by
 limits. It's the same on every machine. Bookkeeping adds under 1 KB for each stage, each output and
 each strip.
 
+The factors of separate pictures don't count against each other, so a sheet can have any number of
+paintings, each with its own. **Only the factors along one route multiply.** Go from any stage to
+any other, along links in either direction and through no stage twice, and multiply the factors of
+the reductions that you pass from input to result. If that's always under 2^63, the graph is never
+refused as `:too_large` for its factors. On a contact sheet, it's just the largest factor.
+
 A wide graph with enough work in it is cut into 4 to 32 upright strips, and `run` shares those among
 the cores. Your `read` and `write` are still called one at a time, on your own thread. `push` and
 `pull` use only that thread, so **prefer `run` for speed.** `STET_CORES` limits the cores. With

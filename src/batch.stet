@@ -4,7 +4,7 @@
 part proofs/batch
 
 import ./graph { Node, Operation, Side, is_graph }
-import ./pace { Period }
+import ./pace { Ticks }
 import ./schedule { Schedule }
 import ./timetable { Timing }
 import ./wiring { has_heights, is_timed }
@@ -25,7 +25,7 @@ pub type Batch {
   // What each of the schedule's stages is.
   pub readonly nodes: List<Node>,
   pub readonly schedule: Schedule,
-  ticks: Period,
+  ticks: Ticks,
   pub readonly reads: Queue,
   pub readonly filters: Queue,
   pub readonly writes: Queue,
@@ -121,7 +121,7 @@ pub proof fn first_is_next(batch: Batch) {
 }
 
 // Starts with no turns.
-internal fn Batch.new(take nodes: List<Node>, take schedule: Schedule, ticks: Period) -> Batch {
+internal fn Batch.new(take nodes: List<Node>, take schedule: Schedule, ticks: Ticks) -> Batch {
   proved require is_graph(nodes), is_timed(nodes, schedule.timetable.timings, ticks)
   proved require has_heights(nodes, schedule.timetable.timings, schedule.heights())
   claim result.nodes == nodes and result.schedule == schedule and result.is_empty()
@@ -132,7 +132,7 @@ internal fn Batch.new(take nodes: List<Node>, take schedule: Schedule, ticks: Pe
   Batch { nodes, schedule, ticks, reads, filters, writes }
 }
 
-fn count_turns(role: Role, nodes: [Node], schedule: Schedule, ticks: Period) -> Size {
+fn count_turns(role: Role, nodes: [Node], schedule: Schedule, ticks: Ticks) -> Size {
   proved require nodes.size == schedule.stages.size
   spec timings = schedule.timetable.timings
   spec heights = schedule.heights()
@@ -144,7 +144,7 @@ fn count_turns(role: Role, nodes: [Node], schedule: Schedule, ticks: Period) -> 
       .sum(each => most_rows(role, nodes[each], timings[each], heights[each], ticks))
 
     if role_of(node.operation) == role and schedule.stages[number].height > 0 {
-      total += ticks.ceil_div(schedule.timetable.timings[number].period)
+      total += ticks.ceil_div(schedule.timetable.timings[number].period.rounded_down())
     }
   }
 

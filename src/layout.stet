@@ -5,7 +5,7 @@ import ./slat { Slat, is_cut }
 import ./page { Page }
 import ./filter { workspace_bytes }
 import ./graph { Node, Operation, has_offsets, is_graph }
-import ./pace { Period }
+import ./pace { Ticks }
 import ./refusal { Refusal }
 import ./short_blur
 import ./source
@@ -14,7 +14,7 @@ import ./wiring { has_links, is_timed }
 
 pub type Layout {
   pub readonly timetable: Timetable,
-  pub readonly batch_ticks: Period,
+  pub readonly batch_ticks: Ticks,
   // Each strip has a slat of each stage.
   pub readonly strips: List<List<Slat>>,
   // A row that passes between the caller and several strips goes through a buffer of this size.
@@ -73,10 +73,11 @@ fn Layout.bytes_with_idle_sums(self, nodes: [Node]) -> i128 {
 
 // A piece that's much reduced has many rows for each of the page's. A batch has a turn for each of
 // those, which `bytes` doesn't count, so this keeps them within a stage's 1 KB of bookkeeping.
-fn limit_batch(ticks: Period, timings: [Timing]) -> Period {
+fn limit_batch(ticks: Ticks, timings: [Timing]) -> Ticks {
   var limited = ticks
   for timing in timings {
-    if timing.ring_rows > 0 and timing.period <= limited / 8 { limited = 8 * timing.period }
+    period = timing.period.rounded_down()
+    if timing.ring_rows > 0 and period <= limited / 8 { limited = 8 * period }
   }
 
   limited
@@ -86,7 +87,7 @@ fn limit_batch(ticks: Period, timings: [Timing]) -> Period {
 internal fn Layout.in_batches(
   nodes: [Node],
   timetable: Timetable,
-  ticks: Period,
+  ticks: Ticks,
   strips: [List<Slat>],
 ) -> Layout fails Refusal {
   require timetable.timings.size == nodes.size
@@ -110,7 +111,7 @@ internal fn Layout.in_batches(
 fn Layout.of(
   nodes: [Node],
   take timetable: Timetable,
-  batch_ticks: Period,
+  batch_ticks: Ticks,
   take strips: List<List<Slat>>,
   transit_bytes: Size,
 ) -> Layout fails Refusal {
@@ -217,7 +218,7 @@ fn is_worth_sharing(nodes: [Node], timings: [Timing], page: Page) -> Bool {
   var gain: i128 = -24_000
   for number, node in nodes {
     if node.operation is :source and timings[number].ring_rows == 0 { continue }
-    pixels = i128(node.stage.width) * page.pixel / timings[number].period
+    pixels = i128(node.stage.width) * page.pixel / timings[number].period.rounded_down()
     gain += pixels * gain_per_pixel(node.operation)
   }
 

@@ -5,7 +5,7 @@
 
 import ./align { line_up }
 import ./graph { Node, Width, has_offsets, is_graph }
-import ./pace { Period, Tick }
+import ./pace { Tick, Ticks }
 import ./refusal { Refusal }
 import ./slat { Slat, are_reaches, find_reaches, is_cut, is_strip, with_inputs }
 import ./timetable { Timetable, countable }
@@ -27,7 +27,7 @@ pub type Page {
 }
 
 // Where one stage's picture lies, and how wide each of its pixels is.
-data Extent { left: Tick, width: Int, pixel: Period }
+data Extent { left: Tick, width: Int, pixel: Ticks }
 
 // Returns none if the page is too vast to measure, or nothing is on it. Only stages with a ring
 // count.
@@ -44,7 +44,11 @@ internal fn Page.of(nodes: [Node], timetable: Timetable) -> Page? {
   reaches = find_reaches(nodes)
   var step = try pixel.checked_mul(16), overlap = 0
   for number in wide {
-    step = try common_multiple(step, extents[number].pixel)
+    // No cut can fall between all the pixels of a picture whose period was rounded.
+    if timetable.timings[number].period.rows == 1 {
+      step = try common_multiple(step, extents[number].pixel)
+    }
+
     overlap = max(overlap, try reaches[number].checked_mul(extents[number].pixel))
   }
 
@@ -54,11 +58,11 @@ internal fn Page.of(nodes: [Node], timetable: Timetable) -> Page? {
 fn find_extents(nodes: [Node], timetable: Timetable) -> List<Extent> fails Refusal {
   timings = timetable.timings
   lefts = line_up(List<Tick>.filled(nodes.size, 0), timetable.links, link => {
-    i128(link.window.right) * timings[link.producer].period
+    timings[link.producer].period.times(link.window.right)
   })
 
   nodes.map(node => {
-    pixel = timings[node.stage.number].period
+    pixel = timings[node.stage.number].period.rounded_down()
     Extent {
       left: lefts[node.stage.number],
       width: countable(i128(pixel) * node.stage.width),
@@ -78,7 +82,7 @@ fn choose_page(nodes: [Node], extents: [Extent]) -> Extent? {
   filters.map(node => extents[node.stage.number]).max_by(extent => extent.width)
 }
 
-fn common_multiple(first: Period, second: Period) -> Period? {
+fn common_multiple(first: Ticks, second: Ticks) -> Ticks? {
   claim if result is some(multiple) { multiple % first == 0 and multiple % second == 0 }
 
   common = first.gcd(second)

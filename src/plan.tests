@@ -148,10 +148,11 @@ test "most of those graphs can be cut" {
 }
 
 // Returns whether the collage could be cut.
-fn expect_collage_in_strips(seed: u32, skips: [Bool] = []) -> Bool {
+fn expect_collage_in_strips(seed: u32, skips: [Bool] = [], has_insets: Bool = false) -> Bool {
   var rng = random.new(seed)
   count = 2 + rng.below(3)
-  collage = Collage.new(seed, count * 60 + rng.below(60), 1 + rng.below(12), skips: skips)
+  var collage = Collage.new(seed, count * 60 + rng.below(60), 1 + rng.below(12), skips: skips)
+  if has_insets { collage.add_insets() }
   plan = Plan.new(collage.scene.graph, collage.outputs)
   cut = plan.in_strips(count, 1 + rng.below(4)) else return false
   expected = Map.of(collage.outputs, output => (output, copy collage.scene.picture(output).bytes))
@@ -169,6 +170,11 @@ test "sources that skip leave no seams" (seed: u32, skips: [Bool; 8]) {
 test "most of those collages can be cut" {
   expect List.filled_by(20, seed => expect_collage_in_strips(u32(seed))).count(was_cut => was_cut)
     > 10
+}
+
+test "insets at many scales leave no seams" {
+  were_cut = List.filled_by(8, seed => expect_collage_in_strips(u32(seed), has_insets: true))
+  expect were_cut.count(was_cut => was_cut) > 4
 }
 
 // What a pipeline takes from the heap that its plan doesn't count.

@@ -15,9 +15,7 @@ pub type Schedule {
   pub readonly turn: Size?,
 }
   claim @stages.size == @timetable.timings.size
-  claim every number, stage in @stages {
-    stage.due == @timetable.timings[number].delay + stage.made * @timetable.timings[number].period
-  }
+  claim every number, stage in @stages { stage.due == @timetable.timings[number].due(stage.made) }
 
   claim if @turn is some(current) {
     is_first_due(@stages, current) and follows_all_made(@stages, @timetable.timings, current)
@@ -31,7 +29,7 @@ pub fn Schedule.new(take timetable: Timetable, heights: [Size]) -> Schedule {
   claim every number, stage in result.stages { stage.height == heights[number] and stage.made == 0 }
 
   stages = List.filled_by(heights.size, number => {
-    Progress { height: heights[number], made: 0, due: timetable.timings[number].delay }
+    Progress { height: heights[number], made: 0, due: timetable.timings[number].tick_of(0) }
   })
 
   turn = first_due(stages)
@@ -56,7 +54,7 @@ pub fn Schedule.advance(edit self) {
   current = @turn else panic("the require rules this out")
   now = @stages[current].due
   @stages[current].made += 1
-  @stages[current].due += @timetable.timings[current].period
+  @stages[current].due = @timetable.timings[current].tick_of(@stages[current].made)
 
   // Most turns pass to a stage soon after this one in the same tick, which saves a full search.
   for number in current + 1..@stages.size {
@@ -100,7 +98,7 @@ spec fn is_first_due(stages: [Progress], first: Int) -> Bool {
 spec fn follows_all_made(stages: [Progress], timings: [Timing], current: Int) -> Bool {
   0 <= current < stages.size and timings.size == stages.size and every number, stage in stages {
     stage.made == 0
-      or is_before(stage.due - timings[number].period, number, stages[current].due, current)
+      or is_before(timings[number].due(stage.made - 1), number, stages[current].due, current)
   }
 }
 
@@ -174,12 +172,8 @@ pub proof fn slack_keeps_window(
   input_y: Int,
 ) {
   require serves(producer, reader, window), has_slack(producer, reader, window, slack), slack >= 0
-  require producer.delay + input_y * producer.period <= reader.delay + y * reader.period + slack
+  require producer.due(input_y) <= reader.due(y) + slack
   claim input_y - producer.ring_rows < window.top(y)
-
-  // The input is no more rows ahead than fit in the lag and the slack.
-  prove (input_y - y * window.step - window.down) * producer.period
-    <= lag(producer, reader, window) + slack
 }
 
 // An input row is due by the reader's row y if it's in that row's window or above it, and after it
@@ -187,8 +181,8 @@ pub proof fn slack_keeps_window(
 proof fn order_of_rows(producer: Timing, reader: Timing, window: Window, y: Int, input_y: Int) {
   require serves(producer, reader, window)
 
-  spec input_due = producer.delay + input_y * producer.period
-  spec due = reader.delay + y * reader.period
+  spec input_due = producer.due(input_y)
+  spec due = reader.due(y)
   claim if input_y < window.bottom(y) { input_due <= due }
   claim if input_y - producer.ring_rows >= window.top(y) { input_due > due }
 }

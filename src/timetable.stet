@@ -7,8 +7,25 @@ import ./link { Link, Window }
 import ./pace { Period, Tick, as_tick, last_tick }
 import ./refusal { Refusal }
 
-// The stage makes row y at tick `delay + y * period`. Within a tick, stages go in order.
 pub data Timing { period: Period, delay: Tick, ring_rows: Int }
+
+// The tick at which the stage makes row y. Within a tick, stages go in order.
+pub spec fn Timing.due(self, y: Int) -> Int {
+  opaque
+
+  @delay + (y * @period.ticks).floor_div(@period.rows)
+}
+
+pub inline fn Timing.tick_of(self, y: Size) -> i128 {
+  claim never panics
+  claim result == @due(y)
+
+  proof { unfold @due(y) }
+
+  // On a narrow picture, dividing for each row would show.
+  ticks = i128(y) * @period.ticks
+  @delay + if @period.rows == 1 { ticks } else { ticks / @period.rows }
+}
 
 pub type Timetable { pub readonly links: List<Link>, pub readonly timings: List<Timing> }
   claim every link in @links {
@@ -16,21 +33,27 @@ pub type Timetable { pub readonly links: List<Link>, pub readonly timings: List<
       and serves(@timings[link.producer], @timings[link.reader], link.window)
   }
 
-// The ticks from an input's row to the reader's row whose window starts there.
+// The time from an input's row to the reader's row whose window starts there. It's counted in parts
+// of a tick, of which each of the input's rows takes `period.ticks`.
 pub spec fn lag(producer: Timing, reader: Timing, window: Window) -> Int {
-  reader.delay - producer.delay - window.down * producer.period
+  (reader.delay - producer.delay) * producer.period.rows - window.down * producer.period.ticks
 }
 
 // The reader keeps pace, waits for the bottom of its window, and still finds the top in the ring.
 pub spec fn serves(producer: Timing, reader: Timing, window: Window) -> Bool {
-  reader.period == producer.period * window.step
-    and lag(producer, reader, window) >= window.below * producer.period
-    and producer.ring_rows >= lag(producer, reader, window) / producer.period + window.above + 1
+  reader.period.is_multiple(producer.period, window.step)
+    and lag(producer, reader, window) >= window.below * producer.period.ticks
+    and has_slack(producer, reader, window, 0)
 }
 
 // The top of the window is still in the ring if the reader takes its turn up to `ticks` late.
 pub spec fn has_slack(producer: Timing, reader: Timing, window: Window, ticks: Int) -> Bool {
-  producer.ring_rows >= (lag(producer, reader, window) + ticks) / producer.period + window.above + 1
+  producer.ring_rows >= rows_behind(producer, reader, window, ticks) + window.above + 1
+}
+
+// How many more rows the input has made by the end of that tick.
+pub spec fn rows_behind(producer: Timing, reader: Timing, window: Window, ticks: Int) -> Int {
+  (lag(producer, reader, window) + (ticks + 1) * producer.period.rows - 1) / producer.period.ticks
 }
 
 // Plans stages whose rows have the given sizes.
@@ -47,7 +70,6 @@ pub fn Timetable.new(row_bytes: [Size], links: [Link]) -> Timetable fails Refusa
   }
 
   periods = pace.find_periods(row_bytes.size, links)
-  refuse_vast_delays(links, periods)
   earliest = earliest_delays(links, periods, find_starts(links, periods))
   early = with_rings(links, periods, earliest)
   late = with_rings(links, periods, latest_delays(links, periods, earliest))
@@ -101,20 +123,13 @@ fn is_in_order(links: [Link]) -> Bool { links.is_sorted_by(link => link.reader) 
 
 // The ticks from the producer's first row to the last row of the reader's first window.
 fn wait_for_window(link: Link, periods: [Period]) -> i128 {
-  i128(link.window.down + link.window.below) * periods[link.producer]
+  periods[link.producer].times(link.window.down + link.window.below)
 }
 
 spec fn waits_long_enough(link: Link, periods: [Period], delays: [Tick]) -> Bool {
   link.reader < min(periods.size, delays.size)
-    and delays[link.reader] - delays[link.producer]
-      >= (link.window.down + link.window.below) * periods[link.producer]
-}
-
-// The delays that the filters cause have to fit in an Int. Offsets don't count toward that.
-fn refuse_vast_delays(links: [Link], periods: [Period]) fails Refusal {
-  unmoved = links.map(link => Link { ..link, window: Window { ..link.window, down: 0 } })
-  delays = earliest_delays(unmoved, periods, List<Tick>.filled(periods.size, 0))
-  if delays.any(delay => delay > Int.max_value()) { fail :too_large }
+    and (delays[link.reader] - delays[link.producer]) * periods[link.producer].rows
+      >= (link.window.down + link.window.below) * periods[link.producer].ticks
 }
 
 // When each source starts. One that's placed or cropped starts as much later or sooner as its
@@ -123,7 +138,7 @@ fn find_starts(links: [Link], periods: [Period]) -> List<Tick> fails Refusal {
   // Each piece is timed apart from what it's placed on, and then moved so that it's just in time.
   others = links.filter(link => not link.is_piece)
   tops = line_up(List<Tick>.filled(periods.size, 0), others, link => {
-    i128(link.window.down) * periods[link.producer]
+    periods[link.producer].times(link.window.down)
   })
 
   apart = earliest_delays(others, periods, tops)
@@ -180,7 +195,8 @@ fn latest_delays(links: [Link], periods: [Period], earliest: [Tick]) -> List<Tic
 fn with_rings(links: [Link], periods: [Period], delays: [Tick]) -> Timetable fails Refusal {
   proved require delays.size == periods.size
   proved require every link in links {
-    waits_long_enough(link, periods, delays) and pace.keeps_pace(link, periods)
+    waits_long_enough(link, periods, delays)
+      and periods[link.reader].is_multiple(periods[link.producer], link.window.step)
   }
 
   claim if succeeds {
@@ -202,11 +218,13 @@ fn with_rings(links: [Link], periods: [Period], delays: [Tick]) -> Timetable fai
 // How tall the producer's ring has to be, if the reader may take its turn up to `ticks` late.
 fn rows_needed(producer: Timing, reader: Timing, window: Window, ticks: Int) -> Int fails Refusal {
   claim if succeeds {
-    result == (lag(producer, reader, window) + ticks) / producer.period + window.above + 1
+    result == rows_behind(producer, reader, window, ticks) + window.above + 1
   }
 
-  behind = reader.delay - producer.delay - i128(window.down) * producer.period + ticks
-  countable(behind / producer.period + window.above + 1)
+  period = producer.period
+  until = (reader.delay - producer.delay + ticks + 1).checked_mul(period.rows) else fail :too_large
+  behind = until.checked_sub(i128(window.down) * period.ticks + 1) else fail :too_large
+  countable(behind / period.ticks + window.above + 1)
 }
 
 pub fn countable(number: i128) -> Int fails Refusal { Int.of(number) else fail :too_large }

@@ -31,7 +31,7 @@ test "a wait is free in a ring that's tall enough already" {
 
 test "a source that's needed late is read late" {
   timetable = Timetable.new([8; 4], [reads(2, 0, 10), reads(3, 2), reads(3, 1)])
-  expect timetable.timings[1] == Timing { period: 1, delay: 10, ring_rows: 1 }
+  expect timetable.timings[1] == Timing { period: Period { ticks: 1 }, delay: 10, ring_rows: 1 }
 }
 
 test "a branch that's reduced waits in its narrow rows" {
@@ -72,13 +72,13 @@ test "an offset's ticks needn't fit in an Int" {
   expect rings([4; 3], links) == [1, 1, 0]
 }
 
-test "a filter's delay has to fit in an Int" {
+test "nor need a filter's delay" {
   slow = List.filled_by(3, stage => Link {
     producer: stage,
     reader: stage + 1,
     window: Window { step: 1 << 20 },
   })
 
-  expect Timetable.new([4; 5], slow + [reads(4, 3, 7)]) succeeds
-  expect Timetable.new([4; 5], slow + [reads(4, 3, 8)]) fails :too_large
+  radius = each(7, 8)
+  expect rings([4; 5], slow + [reads(4, 3, radius)]) == [1, 1, 1, 2 * radius + 1, 0]
 }

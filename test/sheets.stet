@@ -7,7 +7,7 @@ data Piece { width: Int, height: Int, factor: Int, x: Int, y: Int }
 // A piece is the gray of its factor. With stripes, each block of its rows is a step lighter.
 fn Piece.gray(self, y: Int, stripes: Int) -> u8 { u8(@factor + y / @factor % stripes) }
 
-fn fill_gray(edit row: [u8], level: u8) {
+simd fn fill_gray(edit row: [u8], level: u8) {
   for x in 0..row.size / 4 {
     row.store_le32(4 * x, 0xff00_0000 | (u32(level) * 0x01_0101))
   }

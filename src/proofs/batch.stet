@@ -15,7 +15,7 @@ spec fn most_turns(
 
 spec fn most_rows(role: Role, node: Node, timing: Timing, height: Int, ticks: Int) -> Int {
   if role_of(node.operation) == role and height > 0 {
-    (ticks + timing.period - 1) / timing.period
+    (ticks + timing.period.rounded_down() - 1) / timing.period.rounded_down()
   } else {
     0
   }
@@ -30,7 +30,7 @@ spec fn is_within(first: Schedule, now: Schedule, start: Int, ticks: Int) -> Boo
       was.made <= stage.made
         and (was.made == was.height or start <= was.due)
         and (stage.made == was.made
-          or stage.due - now.timetable.timings[number].period < start + ticks)
+          or now.timetable.timings[number].due(stage.made - 1) < start + ticks)
     }
 }
 
@@ -78,7 +78,7 @@ proof fn queues_turn(
   after: Schedule,
   turn: Turn,
   start: Int,
-  ticks: Period,
+  ticks: Ticks,
 ) {
   spec timings = before.timetable.timings
 
@@ -116,7 +116,7 @@ proof fn joins_own_queue(
   before: Schedule,
   after: Schedule,
   turn: Turn,
-  ticks: Period,
+  ticks: Ticks,
 ) {
   require is_timed(nodes, before.timetable.timings, ticks),
     can_take(turns, role, nodes, before),
@@ -155,7 +155,7 @@ proof fn passes_other_queue(
   after: Schedule,
   turn: Turn,
   start: Int,
-  ticks: Period,
+  ticks: Ticks,
 ) {
   spec timings = before.timetable.timings
 
@@ -194,7 +194,7 @@ proof fn queue_is_long_enough(
   first: Schedule,
   now: Schedule,
   start: Int,
-  ticks: Period,
+  ticks: Ticks,
 ) {
   spec timings = now.timetable.timings
   spec heights = now.heights()
@@ -207,7 +207,7 @@ proof fn queue_is_long_enough(
     turns_of(turns, each) <= most_rows(role, nodes[each], timings[each], heights[each], ticks)
   } by {
     rows = now.stages[each].made - first.stages[each].made
-    prove rows == 0 or (rows - 1) * timings[each].period < ticks
+    prove rows == 0 or (rows - 1) * timings[each].period.rounded_down() < ticks
   }
 
   turns_add_up(turns, nodes.size)
