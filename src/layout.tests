@@ -138,3 +138,13 @@ test "the sums that a blur of radius 0 saves never buy strips that cost more" {
   for radius in [0, 1, 1, 1, last_radius] { soft = graph.blur(soft, radius) }
   expect Plan.new(graph, [soft]).bytes <= bytes
 }
+
+test "a pan shares the cores as well under a large logo that's reduced" {
+  (size, factor) = each((4096, 16), (2048, 32))
+  plan = pan_with(8192, 60_000, (edit graph, ground) => {
+    graph.place(graph.reduce(graph.source(size, size), factor), ground, 100, 100)
+  })
+
+  expect_even_strips(plan)
+  expect plan.layout.batch_ticks == 4 * factor
+}
