@@ -1,3 +1,4 @@
+import random
 import ./graph { Graph, Stage }
 import ./plan { Plan }
 
@@ -147,4 +148,26 @@ test "a pan shares the cores as well under a large logo that's reduced" {
 
   expect_even_strips(plan)
   expect plan.layout.batch_ticks == 4 * factor
+}
+
+// Once it's reduced, a piece may be a speck, or nearly as wide as the pan.
+test "a pan keeps its strips under any pieces that are reduced" (seed: u32) {
+  var rng = random.new(seed)
+  expect_even_strips(pan_with(8192, 60_000, (edit graph, ground) => {
+    var full = ground
+    for _ in 0..1 + rng.below(1 << rng.below(5)) {
+      factor = 2 + rng.below(2 << rng.below(13))
+      width = (1 + rng.below(8191)) * [1, factor][rng.below(2)]
+      var piece = graph.source(width, 100)
+      if rng.below(3) == 0 { piece = graph.blur(piece, rng.below(30)) }
+      piece = graph.reduce(piece, factor)
+      if rng.below(3) == 0 {
+        piece = graph.reduce(graph.thicken(piece, 2), 1 + rng.below(100))
+      }
+
+      full = graph.place(piece, full, rng.below(9000) - 500, rng.below(60_000))
+    }
+
+    full
+  }))
 }
