@@ -29,6 +29,9 @@ There are none.
 - No graph needs more bytes than it did in the first version, so a budget that passed then still
   does. A graph stays on one core if strips wouldn't fit in that, however large its budget. One that
   places or crops may take a quarter more than it would by the first version's count.
+- If a reduced piece would leave a pan on one core, or cut it into more strips, the pan decides as if
+  the piece weren't there. The piece then takes what the strips need of it, besides that quarter,
+  which is usually seven more rows of its source. A piece that isn't reduced always has its say.
 - The row that `read` is given may hold anything, including another stage's pixels.
 - A stage that no output depends on gets no buffers and is never run. If it's a source, its rows are
   never asked for. With strips, its bookkeeping still counts toward `plan.bytes`, so a great many

@@ -157,6 +157,11 @@ These are medians of nine runs, which varied by up to 45%. The bare pan's was ab
 and 2.9 s on one. `skipping` marks its sources too, and takes 0.9 s and 2.1 s. The benchmark's rows
 are cheap to draw, so a real decoder would save more.
 
+`logo` has just one piece, of 4,096 by 4,096, which is reduced by 16, and `badge` one of 2,048 that's
+reduced by 32. Each takes about as long as the bare pan, in 5,496 and 5,439 KiB. **A separate piece
+leaves a pan its strips, however much it's reduced.** Its rows are still read on one core, and the
+pan's batches are shorter while they are, so one that's as tall as the pan may gain nothing by them.
+
 A picture that meets itself far to one side may stay on one core, since each strip would need most
 of its columns.
 

@@ -1,13 +1,14 @@
 // Times a studio's long pan: a painting and its line art, composed and delivered at three sizes.
 //
-// usage: pan [placed | padded | cropped | frame | skipping] [WIDTH HEIGHT [PIXELS_BETWEEN_LINES]]
+// usage: pan [VARIANT] [WIDTH HEIGHT [PIXELS_BETWEEN_LINES]]
 
 import rowpipe { Graph, Pipeline, Plan, Stage }
 import ./artwork { LineArt, Painting }
 
 // Eight pieces may be placed on it, or padded by hand and overlaid, or placed and then cropped. The
-// last two crop it to one camera frame, from sources that can't skip and from ones that can.
-type Variant = plain | placed | padded | cropped | frame | skipping
+// next two crop it to one camera frame, from sources that can't skip and from ones that can. The
+// last two have just one piece, which is large, and is reduced.
+type Variant = plain | placed | padded | cropped | frame | skipping | logo | badge
 
 const piece_width = 600
 const piece_height = 400
@@ -19,6 +20,12 @@ fn draw_piece(y: Int, edit row: [u8]) {
   for x in 0..row.size / 4 {
     alpha = min(min(x, piece_width - x), min(y, piece_height - y))
     row.store_le32(4 * x, u32(alpha) * 0x0101_0101)
+  }
+}
+
+fn draw_logo(y: Int, edit row: [u8]) {
+  for x in 0..row.size / 4 {
+    row.store_le32(4 * x, u32(u8.wrap((x + 3 * y) / 16)) * 0x0101_0001)
   }
 }
 
@@ -42,7 +49,7 @@ fn pan(variant: Variant, width: Int, height: Int, line_spacing: Int) {
   shadow = graph.blur(graph.thicken(lines, 16), 4)
   ground = graph.overlay(shadow, graph.overlay(glow, paint, opacity: 110), opacity: 70)
   var full = graph.overlay(graph.thicken(lines, 2), ground), pieces = List<Piece>()
-  for at in 0..if variant is :plain { 0 } else { 8 } {
+  for at in 0..if variant is :plain | :logo | :badge { 0 } else { 8 } {
     (x, y) = (width * (3 * at % 8) / 9 + width / 30, height * at / 8)
     if variant is :padded {
       pieces.push(Piece { source: graph.source(width, height), x, y })
@@ -51,6 +58,11 @@ fn pan(variant: Variant, width: Int, height: Int, line_spacing: Int) {
       pieces.push(Piece { source: graph.source(piece_width, piece_height, can_skip), x, y })
       full = graph.place(pieces[at].source, full, x, y)
     }
+  }
+
+  if variant is :logo | :badge {
+    (size, factor) = if variant is :logo { (4096, 16) } else { (2048, 32) }
+    full = graph.place(graph.reduce(graph.source(size, size), factor), full, 100, 100)
   }
 
   if variant is :cropped { full = graph.crop(full, 253, 0, width - width / 16, height) }
@@ -70,9 +82,11 @@ fn pan(variant: Variant, width: Int, height: Int, line_spacing: Int) {
         painting.draw(y, edit row)
       } else if pieces.first_where(each => each.source == source) is some(piece) {
         if variant is :padded { piece.draw_padded(y, edit row) } else { draw_piece(y, edit row) }
-      } else {
+      } else if source == lines {
         line_art.draw(y, edit row)
         rowpipe.premultiply(edit row)
+      } else {
+        draw_logo(y, edit row)
       }
     },
     write: (output, y, row) => {
@@ -112,9 +126,8 @@ fn main() -> u8 {
     [width, height, spacing] if min(width, min(height, spacing)) > 0 =>
       pan(variant, width, height, spacing)
     else => {
-      Log.line(
-        "usage: pan [placed | padded | cropped | frame | skipping] [WIDTH HEIGHT [PIXELS_BETWEEN_LINES]]"
-      )
+      Log.line("usage: pan [VARIANT] [WIDTH HEIGHT [PIXELS_BETWEEN_LINES]]")
+      Log.line("VARIANT is placed, padded, cropped, frame, skipping, logo or badge")
       return 2
     }
   }

@@ -144,7 +144,8 @@ fn count_turns(role: Role, nodes: [Node], schedule: Schedule, ticks: Ticks) -> S
       .sum(each => most_rows(role, nodes[each], timings[each], heights[each], ticks))
 
     if role_of(node.operation) == role and schedule.stages[number].height > 0 {
-      total += ticks.ceil_div(schedule.timetable.timings[number].period.rounded_down())
+      timing = schedule.timetable.timings[number]
+      total += timing.share_of(ticks).ceil_div(timing.period.rounded_down())
     }
   }
 
@@ -174,7 +175,9 @@ internal fn Batch.refill(edit self) {
   first = @schedule.turn else return
   start = @schedule.stages[first].due
   spec at_start = @schedule
-  while @schedule.turn is some(stage) and @schedule.stages[stage].due < start + @ticks {
+  while @schedule.turn is some(stage)
+      and @schedule.stages[stage].due
+        < start + @schedule.timetable.timings[stage].share_of(@ticks) {
     invariant @schedule == at_start or 0 <= @schedule.rows_left() < at_start.rows_left()
     decreases @schedule.rows_left()
 

@@ -5,6 +5,7 @@ import ./slat { Slat, is_cut }
 import ./page { Page }
 import ./filter { workspace_bytes }
 import ./graph { Node, Operation, has_offsets, is_graph }
+import ./link { Link }
 import ./pace { Ticks }
 import ./refusal { Refusal }
 import ./short_blur
@@ -40,22 +41,96 @@ internal fn Layout.new(nodes: [Node], timetable: Timetable) -> Layout fails Refu
   }
 
   alone = Layout.of(nodes, timetable, 1, [slat.whole(nodes)], 0)
-  page = Page.of(nodes, timetable) else return alone
-  if not is_worth_sharing(nodes, timetable.timings, page) { return alone }
-  strips = page.cut(strip_count(page), nodes) else return alone
+  for_all = alone.shared(nodes, timetable, nodes.map(_ => false))
+
+  // A reduced piece has many rows for each of the pan's, though it's usually soon over. So it can
+  // outweigh the pan, and leave it on one core or in slivers. Then the pan decides without it.
+  is_left_out = find_reduced_pieces(nodes, timetable.links)
+  if not is_left_out.has(true) { return for_all else alone }
+  for_pan = alone.shared(nodes, timetable, is_left_out) else return for_all else alone
+  if for_all is some(layout) and layout.strips.size <= for_pan.strips.size {
+    layout
+  } else {
+    for_pan
+  }
+}
+
+// Returns this layout in strips, or none if that wouldn't pay or fit. The stages that are left out
+// have no say in that, or in how tall a batch is.
+fn Layout.shared(self, nodes: [Node], timetable: Timetable, is_left_out: [Bool]) -> Layout? {
+  require is_left_out.size == nodes.size
+  proved require timetable.timings.size == nodes.size, has_links(nodes, timetable.links)
+  proved require is_graph(nodes)
+  claim if result is some(layout) {
+    layout.suits(nodes) and only_grew(layout.timetable.timings, timetable.timings)
+  }
+
+  timings = timetable.timings
+  counted = nodes.filter(node => {
+    number = node.stage.number
+    not is_left_out[number] and (timings[number].ring_rows > 0 or node.operation is :output(_))
+  })
+
+  page = try Page.of(nodes, timetable, counted)
+  if not is_worth_sharing(counted, timings, page, is_left_out) { return none }
+  strips = try page.cut(strip_count(page), nodes)
 
   var choices = List<Layout>()
   for rows in reverse 1..=most_batch_rows {
-    ticks = limit_batch(rows * page.pixel, timetable.timings)
+    var ticks = page.pixel.checked_mul(rows) else continue
+    for node in counted { ticks = timings[node.stage.number].share_of(ticks) }
     choices.push(Layout.in_batches(nodes, timetable, ticks, strips) catch _ { continue })
   }
 
   // Callers also set their budgets while a blur of radius 0 had sums. The strips may spend those,
   // but no more than the layout that was chosen then.
-  most = allowance(nodes, timetable.timings)
-  former = choices.first_where(choice => choice.bytes_with_idle_sums(nodes) <= most) else alone
-  budget = former.bytes_with_idle_sums(nodes)
-  choices.first_where(choice => choice.bytes <= budget) else alone
+  most = allowance(nodes, timings)
+  former = choices.first_where(choice => {
+    choice.bytes_with_idle_sums(nodes) - choice.bytes_of(is_left_out, nodes) <= most
+  })
+
+  budget = (former else self).bytes_with_idle_sums(nodes)
+  choices.first_where(choice => choice.bytes <= budget)
+}
+
+// Returns which stages only make a piece that's reduced, or deliver part of one.
+fn find_reduced_pieces(nodes: [Node], links: [Link]) -> List<Bool> {
+  // A stage is in a piece if it's placed, or feeds a piece, and no other filter reads it.
+  var feeds_piece = nodes.map(_ => false), feeds_other = nodes.map(_ => false)
+  var is_reduced = nodes.map(_ => false)
+  for link in reverse links {
+    if nodes[link.reader].operation is :output(_) { continue }
+    if feeds_piece[link.reader] and not feeds_other[link.reader] {
+      feeds_piece[link.producer] = true
+      if link.window.step > 1 or is_reduced[link.reader] { is_reduced[link.producer] = true }
+    } else if link.is_piece {
+      feeds_piece[link.producer] = true
+    } else {
+      feeds_other[link.producer] = true
+    }
+  }
+
+  var found = List.filled_by(nodes.size, number => is_reduced[number] and not feeds_other[number])
+  for link in links {
+    if found[link.producer] and not link.is_piece { found[link.reader] = true }
+  }
+
+  found
+}
+
+// What a row of this stage's ring takes, in all the strips together.
+fn Layout.bytes_per_row(self, node: Node) -> Int {
+  if node.operation.is_filter() { return @strips.sum(slats => slats[node.stage.number].size) }
+  source.bytes_per_row(node.stage.row_bytes(), @strips.size > 1)
+}
+
+// What the chosen stages' rings and workspaces take.
+fn Layout.bytes_of(self, is_chosen: [Bool], nodes: [Node]) -> Int {
+  nodes.filter(node => is_chosen[node.stage.number]).sum(node => {
+    number = node.stage.number
+    @timetable.timings[number].ring_rows * @bytes_per_row(node)
+      + @strips.sum(slats => workspace_bytes(node.operation, slats[number].size))
+  })
 }
 
 fn Layout.bytes_with_idle_sums(self, nodes: [Node]) -> i128 {
@@ -71,18 +146,6 @@ fn Layout.bytes_with_idle_sums(self, nodes: [Node]) -> i128 {
   total
 }
 
-// A piece that's much reduced has many rows for each of the page's. A batch has a turn for each of
-// those, which `bytes` doesn't count, so this keeps them within a stage's 1 KB of bookkeeping.
-fn limit_batch(ticks: Ticks, timings: [Timing]) -> Ticks {
-  var limited = ticks
-  for timing in timings {
-    period = timing.period.rounded_down()
-    if timing.ring_rows > 0 and period <= limited / 8 { limited = 8 * period }
-  }
-
-  limited
-}
-
 // In a batch, a source runs ahead of its readers, and an output waits behind its input.
 internal fn Layout.in_batches(
   nodes: [Node],
@@ -96,7 +159,7 @@ internal fn Layout.in_batches(
     result.suits(nodes) and only_grew(result.timetable.timings, timetable.timings)
   }
 
-  roomy = timetable.with_slack(ticks - 1, nodes.map(node => node.operation.is_filter()))
+  roomy = timetable.with_slack(ticks, nodes.map(node => node.operation.is_filter()))
   var transit_bytes: Size = 0
   for number, node in nodes {
     is_in_use = node.operation is :output(_) or roomy.timings[number].ring_rows > 0
@@ -210,16 +273,16 @@ fn count_strip_bytes(nodes: [Node], timings: [Timing], slats: [Slat]) -> Int fai
 }
 
 // A strip of about 2,000 pixels keeps its rings in one core's cache.
-fn strip_count(page: Page) -> Size { 4 * (page.width / page.pixel / 8192).clamp(1, 8) }
+fn strip_count(page: Page) -> Size { 4 * Int((page.width / page.pixel / 8192).clamp(1, 8)) }
 
 // Sharing has to save more than it costs to move each source's and output's rows from one core's
 // cache to another's, and for the cores to meet. These were measured, in overlaid pixels.
-fn is_worth_sharing(nodes: [Node], timings: [Timing], page: Page) -> Bool {
+fn is_worth_sharing(counted: [Node], timings: [Timing], page: Page, is_left_out: [Bool]) -> Bool {
   var gain: i128 = -24_000
-  for number, node in nodes {
-    if node.operation is :source and timings[number].ring_rows == 0 { continue }
-    pixels = i128(node.stage.width) * page.pixel / timings[number].period.rounded_down()
-    gain += pixels * gain_per_pixel(node.operation)
+  for node in counted {
+    if node.operation is :place(top, _, _, _, _) and is_left_out[top.number] { continue }
+    period = timings[node.stage.number].period.rounded_down()
+    gain += i128(node.stage.width) * page.pixel / period * gain_per_pixel(node.operation)
   }
 
   gain > 0

@@ -8,7 +8,7 @@ import ./graph { Node, Width, has_offsets, is_graph }
 import ./pace { Tick, Ticks }
 import ./refusal { Refusal }
 import ./slat { Slat, are_reaches, find_reaches, is_cut, is_strip, with_inputs }
-import ./timetable { Timetable, countable }
+import ./timetable { Timetable }
 
 // How a graph's pictures lie across the page, in ticks. One of them is the page, and is shared out
 // evenly. Those that are less than half as wide go to whichever strips they land on, and have no
@@ -16,43 +16,43 @@ import ./timetable { Timetable, countable }
 pub type Page {
   extents: List<Extent>,
   left: Tick,
-  pub readonly width: Int,
+  pub readonly width: i128,
   // The narrowest pixel.
-  pub readonly pixel: Int,
+  pub readonly pixel: Ticks,
   // Cuts are at multiples of this, which fall between blocks of the narrowest pixels, and between
   // pixels in every stage that starts at the page's edge.
-  step: Int,
+  step: i128,
   // How far from a cut the filters can spoil a picture.
-  overlap: Int,
+  overlap: i128,
 }
 
 // Where one stage's picture lies, and how wide each of its pixels is.
-data Extent { left: Tick, width: Int, pixel: Ticks }
+data Extent { left: Tick, width: i128, pixel: Ticks }
 
-// Returns none if the page is too vast to measure, or nothing is on it. Only stages with a ring
-// count.
-internal fn Page.of(nodes: [Node], timetable: Timetable) -> Page? {
+// Returns none if the page is too vast to measure, or nothing is on it. Only the stages that are
+// `counted`, and have a ring, have a say.
+internal fn Page.of(nodes: [Node], timetable: Timetable, counted: [Node]) -> Page? {
   require timetable.timings.size == nodes.size
   proved require is_graph(nodes)
 
   extents = find_extents(nodes, timetable) catch _ { return none }
-  used = nodes.filter(node => timetable.timings[node.stage.number].ring_rows > 0)
+  used = counted.filter(node => timetable.timings[node.stage.number].ring_rows > 0)
   Extent { left, width, .. } = try choose_page(used, extents)
   wide = used.map(node => node.stage.number).filter(number => extents[number].width >= width / 2)
 
-  pixel = try wide.map(number => Int(extents[number].pixel)).min()
+  pixel = try wide.map(number => extents[number].pixel).min()
   reaches = find_reaches(nodes)
-  var step = try pixel.checked_mul(16), overlap = 0
+  var step = 16 * i128(pixel), overlap: i128 = 0
   for number in wide {
     // No cut can fall between all the pixels of a picture whose period was rounded.
     if timetable.timings[number].period.rows == 1 {
       step = try common_multiple(step, extents[number].pixel)
     }
 
-    overlap = max(overlap, try reaches[number].checked_mul(extents[number].pixel))
+    overlap = max(overlap, i128(reaches[number]) * extents[number].pixel)
   }
 
-  Page { extents, left, width, pixel, step, overlap: try overlap.ceil_div(step).checked_mul(step) }
+  Page { extents, left, width, pixel, step, overlap: overlap + (-overlap).floor_mod(step) }
 }
 
 fn find_extents(nodes: [Node], timetable: Timetable) -> List<Extent> fails Refusal {
@@ -63,11 +63,7 @@ fn find_extents(nodes: [Node], timetable: Timetable) -> List<Extent> fails Refus
 
   nodes.map(node => {
     pixel = timings[node.stage.number].period.rounded_down()
-    Extent {
-      left: lefts[node.stage.number],
-      width: countable(i128(pixel) * node.stage.width),
-      pixel,
-    }
+    Extent { left: lefts[node.stage.number], width: i128(pixel) * node.stage.width, pixel }
   })
 }
 
@@ -82,10 +78,11 @@ fn choose_page(nodes: [Node], extents: [Extent]) -> Extent? {
   filters.map(node => extents[node.stage.number]).max_by(extent => extent.width)
 }
 
-fn common_multiple(first: Ticks, second: Ticks) -> Ticks? {
+fn common_multiple(first: i128, second: Ticks) -> i128? {
+  require first >= 1
   claim if result is some(multiple) { multiple % first == 0 and multiple % second == 0 }
 
-  common = first.gcd(second)
+  common = second.gcd(Int(first % second))
   try (first / common).checked_mul(second)
 }
 
@@ -98,19 +95,21 @@ internal fn Page.cut(self, count: Size, nodes: [Node]) -> List<List<Slat>>? {
   // The first strip gets four shares to the others' three. It runs on the caller's core, so its
   // rows don't have to travel.
   share = @width / (3 * count + 1)
-  if (3 * share).round_down(@step) < max(@overlap, 1) { return none }
+  if @round_down(3 * share) < max(@overlap, 1) { return none }
   edges = List.filled_by(count + 1, at => {
     if at == 0 { return Edge.far_left }
     if at == count { return Edge.far_right }
-    Edge.cut(((3 * at + 1) * share).round_down(@step))
+    Edge.cut(@round_down((3 * at + 1) * share))
   })
 
   reaches = find_reaches(nodes)
   List.filled_by(count, at => @strip(edges[at], edges[at + 1], nodes, reaches))
 }
 
+fn Page.round_down(self, distance: i128) -> i128 { distance - distance % @step }
+
 // A cut is measured from the page's left edge. The outer strips take whatever hangs off the page.
-type Edge = far_left | cut(Int) | far_right
+type Edge = far_left | cut(i128) | far_right
 
 // The slats of a strip whose own columns are between two edges.
 fn Page.strip(self, left: Edge, right: Edge, nodes: [Node], reaches: [Int]) -> List<Slat> {
@@ -124,7 +123,7 @@ fn Page.strip(self, left: Edge, right: Edge, nodes: [Node], reaches: [Int]) -> L
 
   own = List.filled_by(nodes.size, number => {
     (extent, width) = (@extents[number], nodes[number].stage.width)
-    margin = max(@overlap / extent.pixel, reaches[number])
+    margin = max(Int(min(@overlap / extent.pixel, width)), reaches[number])
     Slat.around(@column(left, extent, width), @column(right, extent, width), margin, width)
   })
 

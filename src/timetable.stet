@@ -4,7 +4,7 @@
 
 import ./align { line_up }
 import ./link { Link, Window }
-import ./pace { Period, Tick, as_tick, last_tick }
+import ./pace { Period, Tick, Ticks, as_tick, last_tick }
 import ./refusal { Refusal }
 
 pub data Timing { period: Period, delay: Tick, ring_rows: Int }
@@ -33,6 +33,19 @@ pub type Timetable { pub readonly links: List<Link>, pub readonly timings: List<
       and serves(@timings[link.producer], @timings[link.reader], link.window)
   }
 
+// A batch has a turn for each of its rows, which a plan's bytes don't count. This many keep those
+// within a stage's 1 KB of bookkeeping.
+const most_batch_turns = 8
+
+// How many of a batch's ticks this stage may take part in. The batch ends at its next turn.
+pub fn Timing.share_of(self, ticks: Ticks) -> Ticks {
+  claim never panics
+  claim result <= ticks
+
+  period = @period.rounded_down()
+  if period <= ticks / most_batch_turns { most_batch_turns * period } else { ticks }
+}
+
 // The time from an input's row to the reader's row whose window starts there. It's counted in parts
 // of a tick, of which each of the input's rows takes `period.ticks`.
 pub spec fn lag(producer: Timing, reader: Timing, window: Window) -> Int {
@@ -49,6 +62,11 @@ pub spec fn serves(producer: Timing, reader: Timing, window: Window) -> Bool {
 // The top of the window is still in the ring if the reader takes its turn up to `ticks` late.
 pub spec fn has_slack(producer: Timing, reader: Timing, window: Window, ticks: Int) -> Bool {
   producer.ring_rows >= rows_behind(producer, reader, window, ticks) + window.above + 1
+}
+
+// It's still there when the producer has made all of its rows of a batch.
+pub spec fn fits_batch(producer: Timing, reader: Timing, window: Window, ticks: Ticks) -> Bool {
+  has_slack(producer, reader, window, producer.share_of(ticks) - 1)
 }
 
 // How many more rows the input has made by the end of that tick.
@@ -76,14 +94,14 @@ pub fn Timetable.new(row_bytes: [Size], links: [Link]) -> Timetable fails Refusa
   if early.ring_bytes(row_bytes) < late.ring_bytes(row_bytes) { early } else { late }
 }
 
-// Makes the rings tall enough for a reader to take its turn up to `ticks` late, unless both it and
-// its producer keep the timetable's order.
-pub fn Timetable.with_slack(self, ticks: Int, keeps_order: [Bool]) -> Timetable fails Refusal {
+// Makes the rings tall enough for a reader to take its turn at the end of a batch of `ticks`,
+// unless both it and its producer keep the timetable's order.
+pub fn Timetable.with_slack(self, ticks: Ticks, keeps_order: [Bool]) -> Timetable fails Refusal {
   require keeps_order.size == @timings.size
   claim if succeeds {
     result.links == @links and only_grew(result.timings, @timings) and every link in @links {
       if not (keeps_order[link.producer] and keeps_order[link.reader]) {
-        has_slack(result.timings[link.producer], result.timings[link.reader], link.window, ticks)
+        fits_batch(result.timings[link.producer], result.timings[link.reader], link.window, ticks)
       }
     }
   }
@@ -91,7 +109,8 @@ pub fn Timetable.with_slack(self, ticks: Int, keeps_order: [Bool]) -> Timetable 
   var timings = copy @timings
   for link in @links {
     if keeps_order[link.producer] and keeps_order[link.reader] { continue }
-    needed = rows_needed(@timings[link.producer], @timings[link.reader], link.window, ticks)
+    producer = @timings[link.producer]
+    needed = rows_needed(producer, @timings[link.reader], link.window, producer.share_of(ticks) - 1)
     timings[link.producer].ring_rows = max(timings[link.producer].ring_rows, needed)
   }
 

@@ -2,7 +2,8 @@
 
 import ./graph { Node, Operation, Side }
 import ./link { Link }
-import ./timetable { Timing, has_slack, serves }
+import ./pace { Ticks }
+import ./timetable { Timing, fits_batch, serves }
 
 // The planner is told of every read, with the window that its operation declares.
 pub spec fn has_links(nodes: [Node], links: [Link]) -> Bool {
@@ -19,7 +20,7 @@ pub spec fn has_link(links: [Link], reader: Int, operation: Operation, side: Sid
 
 // Every ring serves its readers when turns are taken in batches of `ticks`. Only the filters keep
 // the timetable's order, so any other read may be up to a batch late.
-pub spec fn is_timed(nodes: [Node], timings: [Timing], ticks: Int) -> Bool {
+pub spec fn is_timed(nodes: [Node], timings: [Timing], ticks: Ticks) -> Bool {
   timings.size == nodes.size and every reader in 0..nodes.size {
     every side: Side { is_on_time(nodes, timings, ticks, reader, side) }
   }
@@ -28,7 +29,7 @@ pub spec fn is_timed(nodes: [Node], timings: [Timing], ticks: Int) -> Bool {
 pub spec fn is_on_time(
   nodes: [Node],
   timings: [Timing],
-  ticks: Int,
+  ticks: Ticks,
   reader: Int,
   side: Side,
 ) -> Bool {
@@ -40,7 +41,7 @@ pub spec fn is_on_time(
   if producer >= reader { return false }
   is_in_order = nodes[producer].operation.is_filter() and operation.is_filter()
   serves(timings[producer], timings[reader], window)
-    and (is_in_order or has_slack(timings[producer], timings[reader], window, ticks - 1))
+    and (is_in_order or fits_batch(timings[producer], timings[reader], window, ticks))
 }
 
 // A stage makes all of its rows, in a ring unless it's an output. Or else it's a source that makes

@@ -27,3 +27,7 @@ check ab8cbfee cropped
 # Skipping the rows outside a camera frame doesn't change it.
 check 8a2cb640 frame
 check 8a2cb640 skipping
+
+# These are from plans with no strips.
+check 3c422eb6 logo
+check 5e5a3045 badge

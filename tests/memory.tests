@@ -91,3 +91,15 @@ test "pieces and a frame in strips allocate what their plan says, and their run 
   expect sim.bytes_allocated(() => pipeline.run((_, _, edit row) => row.fill(9), (_, _, _) => {}))
     == 0
 }
+
+test "a batch's bookkeeping doesn't grow with how much a logo is reduced" {
+  var graph = Graph.new()
+  var full = graph.source(8192, 2)
+  for _ in 0..8 { full = graph.blur(full, 1) }
+  full = graph.place(graph.reduce(graph.source(2048, 20), each(64, 2048)), full, 100, 0)
+  plan = Plan.new(graph, [full])
+  expect plan.ring_rows(full) == 4  // It has room for a whole batch, so there are strips.
+
+  allocated = sim.bytes_allocated(() => { _ = Pipeline.new(plan, budget: plan.bytes) })
+  expect plan.bytes <= allocated <= plan.bytes + 1000 * (full.number + 2 + 4)
+}

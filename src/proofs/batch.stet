@@ -7,30 +7,31 @@ spec fn most_turns(
   nodes: [Node],
   timings: [Timing],
   heights: [Size],
-  ticks: Int,
+  ticks: Ticks,
 ) -> Int {
   range_list(0, min(nodes.size, min(timings.size, heights.size)))
     .sum(each => most_rows(role, nodes[each], timings[each], heights[each], ticks))
 }
 
-spec fn most_rows(role: Role, node: Node, timing: Timing, height: Int, ticks: Int) -> Int {
+spec fn most_rows(role: Role, node: Node, timing: Timing, height: Int, ticks: Ticks) -> Int {
   if role_of(node.operation) == role and height > 0 {
-    (ticks + timing.period.rounded_down() - 1) / timing.period.rounded_down()
+    (timing.share_of(ticks) + timing.period.rounded_down() - 1) / timing.period.rounded_down()
   } else {
     0
   }
 }
 
-// The rows that `now` has made since `first` were all due in the ticks from `start` on.
-spec fn is_within(first: Schedule, now: Schedule, start: Int, ticks: Int) -> Bool {
+// The rows that `now` has made since `first` were all due in their stages' shares of the ticks from
+// `start` on.
+spec fn is_within(first: Schedule, now: Schedule, start: Int, ticks: Ticks) -> Bool {
   now.timetable == first.timetable
     and now.heights() == first.heights()
     and every number in 0..now.stages.size {
       (was, stage) = (first.stages[number], now.stages[number])
+      timing = now.timetable.timings[number]
       was.made <= stage.made
         and (was.made == was.height or start <= was.due)
-        and (stage.made == was.made
-          or now.timetable.timings[number].due(stage.made - 1) < start + ticks)
+        and (stage.made == was.made or timing.due(stage.made - 1) < start + timing.share_of(ticks))
     }
 }
 
@@ -63,9 +64,16 @@ spec fn is_advanced(before: Schedule, after: Schedule) -> Bool {
     }
 }
 
-proof fn stays_within(first: Schedule, before: Schedule, after: Schedule, start: Int, ticks: Int) {
+proof fn stays_within(
+  first: Schedule,
+  before: Schedule,
+  after: Schedule,
+  start: Int,
+  ticks: Ticks,
+) {
   require is_within(first, before, start, ticks), is_advanced(before, after)
-  require before.turn is some(stage) and before.stages[stage].due < start + ticks
+  require before.turn is some(stage)
+    and before.stages[stage].due < start + before.timetable.timings[stage].share_of(ticks)
   claim is_within(first, after, start, ticks)
 }
 
@@ -179,7 +187,7 @@ proof fn passes_other_queue(
         timings[turn.stage],
         timings[waiting.stage],
         operation.window(side),
-        ticks - 1,
+        timings[turn.stage].share_of(ticks) - 1,
         waiting.y,
         before.stages[turn.stage].made,
       )
@@ -207,7 +215,8 @@ proof fn queue_is_long_enough(
     turns_of(turns, each) <= most_rows(role, nodes[each], timings[each], heights[each], ticks)
   } by {
     rows = now.stages[each].made - first.stages[each].made
-    prove rows == 0 or (rows - 1) * timings[each].period.rounded_down() < ticks
+    prove rows == 0
+      or (rows - 1) * timings[each].period.rounded_down() < timings[each].share_of(ticks)
   }
 
   turns_add_up(turns, nodes.size)
