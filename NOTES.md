@@ -12,6 +12,7 @@ There are none.
    asked for every row, even if it's cropped or hangs outside the picture.
 4. A taller picture takes no more memory, and nor does moving a separate piece or frame up or down.
 5. A graph that's over my budget is refused before it starts, and one that fits stays within it.
+   Its plan is near the smallest that delivers each output as early as it can be.
 6. A row that's refused changes nothing, so I can supply it again.
 7. Marking a source doesn't change my picture, the plan's bytes, or which graphs are refused. Graphs
    with no marks keep their speed.
@@ -24,6 +25,10 @@ There are none.
   bookkeeping, which is a fixed amount for each stage and strip.
 - Each output is delivered as early as it can be, even if that takes taller rings. Twenty layers
   over a blur of radius 100, all 1,000 pixels wide, take 1 MB, and 9 MB if they're outputs too.
+  For that, sources that meet with no crop or placing between them are taken to start together.
+  Others start wherever is cheapest.
+- Strips are chosen before the waits are moved to their cheapest rings, so moving them never costs a
+  graph its strips, or gains it any.
 - A plan is made before its budget is known, so a tight budget doesn't give up the strips. Eight
   blurs of radius 1 at 8,192 pixels are refused with 1.5 MB, though they'd fit in 1.35 on one core.
 - No graph needs more bytes than it did in the first version, so a budget that passed then still

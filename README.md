@@ -123,6 +123,10 @@ any other, along links in either direction and through no stage twice, and multi
 the reductions that you pass from input to result. If that's always under 2^63, the graph is never
 refused as `:too_large` for its factors. On a contact sheet, it's just the largest factor.
 
+Where one branch is ahead of another, **its rows wait in the rings where that costs least,** such as
+before a patch is widened, or after a preview is reduced. But each output is delivered as early as
+it can be, even if that takes taller rings.
+
 A wide graph with enough work in it is cut into 4 to 32 upright strips, and `run` shares those among
 the cores. Your `read` and `write` are still called one at a time, on your own thread. `push` and
 `pull` use only that thread, so **prefer `run` for speed.** `STET_CORES` limits the cores. With
@@ -224,8 +228,7 @@ The proofs are of the real code, for any graph, any pictures and any number of s
   some that fail, and not for yours. `push` and `pull` are proved all the way to your buffer.
 - It's only tested that `run` gives your closures the right stage and `y`, takes the bytes that
   `read` leaves, calls `write` once with the proved row, and never fails without cause.
-- **Nothing proves that `plan.bytes` is small.** Where a picture meets itself at an offset, it can be
-  over a hundred times what's needed, so look at it before you set a budget by it.
+- Nothing proves that `plan.bytes` is small.
 - That src/exact.stet says what the table above does is only tested.
 - Nothing proves that `Plan.new` accepts a good graph. Nor is it proved that building a graph,
   `Plan.new`, `Pipeline.new` or `unpremultiply` can't panic or loop forever.
@@ -254,6 +257,8 @@ a row that it doesn't hold, though it's proved that no read fails it.
   when it's nearly due and leaves a pan its strips, and that distance takes no time.
 - That graphs with consistent speeds are accepted, and that none needs more bytes than it did in the
   first version.
+- That rows wait where they cost least. Random graphs with one output are compared with an order of
+  rows in which only narrow pictures wait. Also that outputs are still as early as they can be.
 - That no ring has a row to spare unless there are strips or offsets.
 - That a pipeline allocates little more than its plan says, that the 184 bytes are all that a stage
   adds to a strip besides its buffers, and that `run` allocates no buffer. The runtime may start

@@ -1,112 +1,140 @@
-// Finds where points on a line come to rest, when each is pulled along it and some can't pass
-// others. That's the least cost, if moving a point later saves as much as it's pulled.
+// Finds where points on a line come to rest, when some are drawn together and can't pass each
+// other. That's where the gaps' forces, times the room that's left in them, add up to the least.
 //
-// It's the dual of a minimum-cost flow, found by shortest paths. std's flows have only 32-bit
-// costs.
+// This is the network simplex method, since the problem is the dual of a minimum-cost flow. std's
+// flows have only 32-bit costs.
 
 import ./pace { Tick, as_tick }
 import ./refusal { Refusal }
 
-// The point `behind` can gain `room` on the one `ahead`, and then has to push it along.
-pub data Gap { behind: Size, ahead: Size, room: Tick } where room >= 0
+// The point `behind` can gain `room` on the one `ahead`, and `force` draws the two together.
+pub data Gap { behind: Size, ahead: Size, room: Tick, force: i128 = 0 } where room >= 0, force >= 0
 
-// Returns how much later each point comes to rest. One whose pull is negative is pulled earlier.
-// The pulls have to cancel out, among each set of points that could otherwise run on forever.
-pub fn settle(take pulls: List<i128>, gaps: [Gap]) -> List<Tick> fails Refusal {
-  var touching = List.filled(pulls.size, List<Size>())
-  for number, gap in gaps {
-    touching[gap.behind].push(number)
-    touching[gap.ahead].push(number)
-  }
+// Returns how much later each point comes to rest. The gaps that have a force mustn't form a loop.
+pub fn settle(count: Size, take gaps: List<Gap>) -> List<Tick> fails Refusal {
+  total = gaps.size
+  var forest = Forest.new(count, gaps)
 
-  var line = Line {
-    gaps,
-    touching,
-    moves: List<Tick>.filled(pulls.size, 0),
-    forces: List.filled(gaps.size, i128(0)),
-    is_reached: List.filled(pulls.size, false),
-    pulls,
-  }
+  // This goes round the gaps a block at a time, and shuts the one that's been overrun the most.
+  block = total.isqrt() + 1
+  var next = 0, found_clear = 0
+  while found_clear < total {
+    var worst = next
+    for _ in 0..block {
+      if forest.room_in(next) < forest.room_in(worst) { worst = next }
+      next = (next + 1) % total
+    }
 
-  for point in 0..line.pulls.size {
-    while line.pulls[point] > 0 { line.pass_on_pull(line.push_from(point)) }
-  }
-
-  take line.moves
-}
-
-type Line {
-  gaps: [Gap],
-  // The gaps on either side of each point.
-  touching: List<List<Size>>,
-  moves: List<Tick>,
-  // What's left of each pull, that no other has balanced.
-  pulls: List<i128>,
-  // How hard each gap is pressed. One that's pressed has no room, and has to stay shut.
-  forces: List<i128>,
-  // This is all false between pushes, so that a short one takes little time.
-  is_reached: List<Bool>,
-}
-
-// A push gets to this point once it has gone `distance`, through a gap from an earlier contact.
-data Contact { point: Size, distance: Tick, via: Via?, order: Size }
-data Via { gap: Size, contact: Size }
-
-// Ties go to the contact that was found first, which keeps the paths short.
-fn is_sooner(contact: Contact, other: Contact) -> Bool {
-  (contact.distance, contact.order) < (other.distance, other.order)
-}
-
-// Moves a point later, with all that it pushes or drags, until they meet one that's pulled earlier.
-// Returns the contacts in the order that they were made, so that's the last.
-fn Line.push_from(edit self, first: Size) -> List<Contact> fails Refusal {
-  var contacts = List<Contact>(), coming = Heap<Contact>(), found: Size = 0
-  coming.push(Contact { point: first, distance: 0, via: none, order: 0 }, is_sooner)
-  loop {
-    contact = coming.pop(is_sooner) else panic("the pulls cancel out")
-    if @is_reached[contact.point] { continue }
-    @is_reached[contact.point] = true
-    contacts.push(contact)
-    if @pulls[contact.point] < 0 { break }
-
-    for number in @touching[contact.point] {
-      gap = @gaps[number]
-      point = if gap.behind == contact.point { gap.ahead } else { gap.behind }
-      if @is_reached[point] or (point == gap.behind and @forces[number] == 0) { continue }
-      room = as_tick(gap.room + @moves[gap.ahead] - @moves[gap.behind])
-      via = Via { gap: number, contact: contacts.size - 1 }
-      found += 1
-      coming.push(
-        Contact { point, distance: as_tick(contact.distance + room), via, order: found },
-        is_sooner,
-      )
+    if forest.room_in(worst) < 0 {
+      forest.shut(worst)
+      found_clear = 0
+    } else {
+      found_clear += block
     }
   }
 
-  distance = contacts[contacts.size - 1].distance
-  for contact in contacts {
-    @moves[contact.point] = as_tick(@moves[contact.point] + distance - contact.distance)
-    @is_reached[contact.point] = false
-  }
-
-  contacts
+  forest.points.map(point => point.move)
 }
 
-// Balances as much as it can of the first contact's pull against the last's, through the gaps
-// between.
-fn Line.pass_on_pull(edit self, contacts: [Contact]) {
-  (first, last) = (contacts[0], contacts[contacts.size - 1])
-  var pushed = List<Size>(), dragged = List<Size>(), contact = last
-  while contact.via is some(via) {
-    if @gaps[via.gap].ahead == contact.point { pushed.push(via.gap) } else { dragged.push(via.gap) }
-    contact = contacts[via.contact]
+// The gaps that are shut join the points into trees. Only those gaps bear any force.
+type Forest { gaps: List<Gap>, points: List<Point> }
+
+// `shut` has all of the point's gaps that are, and `stem` is the one that leads to its tree's root.
+data Point { shut: List<Size> = [], stem: Size? = none, depth: Size = 0, move: Tick = 0 }
+
+fn Gap.other(self, point: Size) -> Size {
+  if point == @behind { @ahead } else { @behind }
+}
+
+fn Forest.new(count: Size, take gaps: List<Gap>) -> Forest fails Refusal {
+  var forest = Forest { gaps, points: List.filled(count, Point {}) }
+  for number in 0..forest.gaps.size {
+    if forest.gaps[number].force > 0 { forest.join(number) }
   }
 
-  var force = min(@pulls[first.point], -@pulls[last.point])
-  for gap in dragged { force = min(force, @forces[gap]) }
+  for point in reverse 0..count {
+    if forest.points[point].stem is none { forest.hang(point, none) }
+  }
 
-  for gap in pushed { @forces[gap] += force }
-  for gap in dragged { @forces[gap] -= force }
-  @pulls[first.point] -= force
-  @pulls[last.point] += force
+  forest
+}
+
+fn Forest.room_in(self, number: Size) -> i128 {
+  gap = @gaps[number]
+  gap.room + @points[gap.ahead].move - @points[gap.behind].move
+}
+
+fn Forest.join(edit self, number: Size) {
+  for point in [@gaps[number].behind, @gaps[number].ahead] { @points[point].shut.push(number) }
+}
+
+fn Forest.open(edit self, number: Size) {
+  for point in [@gaps[number].behind, @gaps[number].ahead] {
+    @points[point].shut.retain(other => other != number)
+  }
+}
+
+// Hangs a point from this gap, or makes it a root. All that's joined to it moves with it.
+fn Forest.hang(edit self, first: Size, first_stem: Size?) fails Refusal {
+  var waiting: List<(Size, Size?)> = [(first, first_stem)]
+  while waiting.pop() is some((point, stem)) {
+    @points[point].stem = stem
+    if stem is some(number) {
+      gap = @gaps[number]
+      parent = gap.other(point)
+      @points[point].depth = @points[parent].depth + 1
+      @points[point].move =
+        as_tick(@points[parent].move + if point == gap.behind { gap.room } else { -gap.room })
+    }
+
+    for number in @points[point].shut {
+      if number != stem { waiting.push((@gaps[number].other(point), number)) }
+    }
+  }
+}
+
+// A gap on the way round a loop. If it opens, the point `loose` is cut off from the root.
+data Step { gap: Size, is_against: Bool, loose: Size }
+
+// Shuts a gap that's been overrun. If that closes a loop, force goes round it until another opens.
+fn Forest.shut(edit self, number: Size) fails Refusal {
+  (steps, is_loop) = @way_round(@gaps[number])
+
+  // Opening the last of the weakest gaps keeps the search from going round in circles.
+  var force = if is_loop { i128.max_value() } else { 0 }, weakest: Step? = none
+  for step in steps {
+    if step.is_against and @gaps[step.gap].force <= force {
+      (force, weakest) = (@gaps[step.gap].force, step)
+    }
+  }
+
+  for step in steps {
+    @gaps[step.gap].force += if step.is_against { -force } else { force }
+  }
+
+  @gaps[number].force = force
+  if weakest is some(step) { @open(step.gap) }
+  @join(number)
+  @hang(weakest?.loose else @gaps[number].behind, number)
+}
+
+// Returns the stems down to the point behind this gap, and then those up from the one ahead. They
+// start and end where the two ways meet, or at two roots. It also returns whether they meet.
+fn Forest.way_round(self, gap: Gap) -> (List<Step>, Bool) {
+  var steps = List<Step>(), up = List<Step>(), behind = gap.behind, ahead = gap.ahead
+  while behind != ahead {
+    if @points[behind].depth >= @points[ahead].depth {
+      stem = @points[behind].stem else break
+      steps.push(Step { gap: stem, is_against: @gaps[stem].behind == behind, loose: gap.behind })
+      behind = @gaps[stem].other(behind)
+    } else {
+      stem = @points[ahead].stem else panic("a root is deeper than no other point")
+      up.push(Step { gap: stem, is_against: @gaps[stem].ahead == ahead, loose: gap.ahead })
+      ahead = @gaps[stem].other(ahead)
+    }
+  }
+
+  steps.reverse()
+  steps.append(up)
+  (steps, behind == ahead)
 }

@@ -11,6 +11,7 @@ import ./refusal { Refusal }
 import ./short_blur
 import ./source
 import ./timetable { Timetable, Timing, countable, only_grew }
+import ./waits
 import ./wiring { has_links, is_timed }
 
 pub type Layout {
@@ -53,6 +54,28 @@ internal fn Layout.new(nodes: [Node], timetable: Timetable) -> Layout fails Refu
   } else {
     for_pan
   }
+}
+
+// Returns the same strips and batches, with the waits moved to where they cost least in those.
+internal fn Layout.with_cheapest_waits(self, nodes: [Node], timetable: Timetable) -> Layout {
+  proved require @suits(nodes)
+  proved require timetable.timings.size == nodes.size, has_links(nodes, timetable.links)
+  claim result.suits(nodes) and result.bytes <= @bytes
+
+  moved = {
+    delays = waits.cheapest_delays(timetable, nodes.map(node => @bytes_per_row(node)))
+    cheapest = timetable.with_delays(delays)
+    if @strips.size == 1 {
+      Layout.of(nodes, cheapest, 1, @strips, 0)
+    } else {
+      Layout.in_batches(nodes, cheapest, @batch_ticks, @strips)
+    }
+  } catch _ {
+    return self
+  }  // It's too large to count, so it's no better.
+
+  // That's the least for rings of any height, but real ones are whole rows.
+  if moved.bytes < @bytes { moved } else { self }
 }
 
 // Returns this layout in strips, or none if that wouldn't pay or fit. The stages that are left out

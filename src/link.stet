@@ -32,6 +32,11 @@ pub spec fn Window.is_in_ring(self, y: Int, ring_rows: Int, written: Int, height
 }
 
 // Stages are numbered in the order that they were added, so a graph can't have a cycle. A piece is
-// the top picture of a `place`.
-pub data Link { producer: Size, reader: Size, window: Window, is_piece: Bool = false }
-  where producer < reader
+// the top picture of a `place`. It's moved, as a crop's input is, even if its offset is 0.
+pub data Link {
+  producer: Size,
+  reader: Size,
+  window: Window,
+  is_piece: Bool = false,
+  is_moved: Bool = false,
+} where producer < reader

@@ -63,7 +63,8 @@ fn lay_out(nodes: [Node]) -> Layout fails Refusal {
 
   // allow(slow-guard): The links are checked once for each plan.
   timetable = Timetable.new(nodes.map(node => node.stage.row_bytes()), links_between(nodes))
-  Layout.new(nodes, timetable)
+  layout = Layout.new(nodes, timetable)
+  layout.with_cheapest_waits(nodes, timetable)
 }
 
 // A taller picture takes no more memory, and nor does it matter which sources can skip.
@@ -172,6 +173,7 @@ fn links_between(nodes: [Node]) -> List<Link> {
         reader,
         window: node.operation.window(side),
         is_piece: node.operation is :place(_, _, _, _, _) and side is :first,
+        is_moved: node.operation.moves(side),
       })
     }
   }

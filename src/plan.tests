@@ -200,3 +200,19 @@ test "the plan counts all that a stage takes in a strip" (seed: u32, count: Stri
   expect bookkeeping_of_strips(any_plan(edit rng, width, 1), count)
     == bookkeeping_of_strips(Plan.new(graph, [paint]), count)
 }
+
+test "however the waits are moved, each output is as early as its sources allow" (seed: u32) {
+  collage = Collage.new(seed, 40, 1)
+  plan = Plan.new(collage.scene.graph, collage.outputs)
+  timings = plan.layout.timetable.timings
+  var earliest = List<i128>()
+  for number, node in plan.nodes {
+    readies = node.operation.sides().map(side => {
+      (input, window) = (node.operation.input(side).number, node.operation.window(side))
+      earliest[input] + i128(window.down + window.below) * timings[input].period.ticks
+    })
+
+    earliest.push(readies.max() else timings[number].delay)
+    if node.operation is :output(_) { expect timings[number].delay == earliest[number] }
+  }
+}

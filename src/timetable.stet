@@ -79,7 +79,7 @@ pub spec fn rows_behind(producer: Timing, reader: Timing, window: Window, ticks:
 // A short branch has to wait for a long one somewhere. If stages run early, it waits where they
 // meet, which is best once it's been reduced. If they run late, it waits where they part, in a ring
 // that's often tall enough already, or at a source, for free. This takes whichever needs less
-// memory.
+// memory. The strips are chosen by it, and then waits.stet finds the best place for each wait.
 pub fn Timetable.new(row_bytes: [Size], links: [Link]) -> Timetable fails Refusal {
   require every link in links { link.reader < row_bytes.size }
   require is_in_order(links)
@@ -92,6 +92,19 @@ pub fn Timetable.new(row_bytes: [Size], links: [Link]) -> Timetable fails Refusa
   early = with_rings(links, periods, earliest)
   late = with_rings(links, periods, latest_delays(links, periods, earliest))
   if early.ring_bytes(row_bytes) < late.ring_bytes(row_bytes) { early } else { late }
+}
+
+pub fn Timetable.periods(self) -> List<Period> { @timings.map(timing => timing.period) }
+
+// The same stages at other times. Whatever those are, the rings serve their readers.
+pub fn Timetable.with_delays(self, delays: [Tick]) -> Timetable fails Refusal {
+  require is_in_order(@links), delays.size == @timings.size
+  claim if succeeds {
+    result.links == @links and result.timings.size == @timings.size
+  }
+
+  periods = @periods()
+  with_rings(@links, periods, put_off(@links, periods, delays))
 }
 
 // Makes the rings tall enough for a reader to take its turn at the end of a batch of `ticks`,
@@ -141,7 +154,7 @@ fn Timetable.ring_bytes(self, row_bytes: [Size]) -> Int fails Refusal {
 fn is_in_order(links: [Link]) -> Bool { links.is_sorted_by(link => link.reader) }
 
 // The ticks from the producer's first row to the last row of the reader's first window.
-fn wait_for_window(link: Link, periods: [Period]) -> i128 {
+pub fn wait_for_window(link: Link, periods: [Period]) -> i128 {
   periods[link.producer].times(link.window.down + link.window.below)
 }
 
@@ -173,7 +186,8 @@ fn find_starts(links: [Link], periods: [Period]) -> List<Tick> fails Refusal {
 }
 
 // Every stage runs as soon as its inputs allow, or at its start if it has none.
-fn earliest_delays(links: [Link], periods: [Period], starts: [Tick]) -> List<Tick> fails Refusal {
+pub fn earliest_delays(links: [Link], periods: [Period], starts: [Tick]) -> List<Tick>
+    fails Refusal {
   require is_in_order(links), starts.size == periods.size
   claim if succeeds {
     result.size == periods.size and every link in links { waits_long_enough(link, periods, result) }
@@ -181,6 +195,16 @@ fn earliest_delays(links: [Link], periods: [Period], starts: [Tick]) -> List<Tic
 
   var delays = copy starts
   for link in links { delays[link.reader] = -last_tick }
+  put_off(links, periods, delays)
+}
+
+// Puts off each stage that would run before its inputs allow.
+fn put_off(links: [Link], periods: [Period], take delays: List<Tick>) -> List<Tick> fails Refusal {
+  require is_in_order(links), delays.size == periods.size
+  claim if succeeds {
+    result.size == periods.size and every link in links { waits_long_enough(link, periods, result) }
+  }
+
   for at, link in links {
     invariant every done in links[..at] { waits_long_enough(done, periods, delays) }
 

@@ -1,7 +1,7 @@
 // Where rows wait, when one branch is ahead of another.
 
 import random { Rng }
-import rowpipe { Graph, Plan, Stage }
+import rowpipe { Graph, Pipeline, Plan, Stage }
 
 fn painting(edit graph: Graph) -> Stage { graph.source(8192, 60_000) }
 
@@ -47,16 +47,25 @@ data Sketch {
   rng: Rng,
 }
 
-// The stage makes row y at `start + y * period`.
-data Timed { stage: Stage, start: Int, period: Int = 1 }
+// The stage makes row y at `start + y * period`. It depends on some sources, and is `prompt` for
+// those whose rows have a way to it with no wait.
+data Timed { stage: Stage, start: Int, period: Int = 1, sources: Set<Stage>, prompt: Set<Stage> }
+
+fn Timed.after(self, wait: Int) -> Timed {
+  if wait == 0 { self } else { Timed { ..self, prompt: Set() } }
+}
+
+fn Timed.joined(self, top: Timed, stage: Stage) -> Timed {
+  Timed { ..self, stage, sources: @sources.union(top.sources), prompt: @prompt.union(top.prompt) }
+}
 
 const wide = 500
 const narrow = 2
 
-fn Sketch.add(edit self, stage: Stage, start: Int, period: Int = 1) -> Timed {
-  @stages.push(Timed { stage, start, period })
+fn Sketch.add(edit self, timed: Timed) -> Timed {
+  @stages.push(timed)
   @ring_rows.push(1)
-  Timed { stage, start, period }
+  timed
 }
 
 // A reader needs the input's rows from `top` on, for a first row that it makes at `start`.
@@ -66,28 +75,31 @@ fn Sketch.keep(edit self, input: Timed, top: Int, start: Int) {
 }
 
 fn Sketch.source(edit self, width: Int, start: Int) -> Timed {
-  @add(@graph.source(width, 10), start)
+  stage = @graph.source(width, 10)
+  @add(Timed { stage, start, sources: Set.of([stage]), prompt: Set.of([stage]) })
 }
 
 fn Sketch.blur(edit self, input: Timed, radius: Int) -> Timed {
   start = input.start + radius * input.period
   @keep(input, -radius, start)
-  @add(@graph.blur(input.stage, radius), start, input.period)
+  @add(Timed { ..input, stage: @graph.blur(input.stage, radius), start })
 }
 
 fn Sketch.reduce(edit self, input: Timed, factor: Int) -> Timed {
-  @keep(input, 0, input.start + factor - 1)
-  @add(@graph.reduce(input.stage, factor), input.start + factor - 1, factor)
+  start = input.start + factor - 1
+  @keep(input, 0, start)
+  @add(Timed { ..input, stage: @graph.reduce(input.stage, factor), start, period: factor })
 }
 
 fn Sketch.crop(edit self, input: Timed, y: Int, width: Int, start: Int) -> Timed {
   @keep(input, y, start)
-  @add(@graph.crop(input.stage, 0, y, width, 10), start)
+  stage = @graph.crop(input.stage, 0, y, width, 10)
+  @add(Timed { ..input.after(start - input.start - y), stage, start })
 }
 
 fn Sketch.overlay(edit self, top: Timed, bottom: Timed) -> Timed {
   @keep(top, 0, bottom.start)
-  @add(@graph.overlay(top.stage, bottom.stage), bottom.start, bottom.period)
+  @add(bottom.joined(top.after(bottom.start - top.start), @graph.overlay(top.stage, bottom.stage)))
 }
 
 // Puts one picture on another, in either of the ways that this can be written.
@@ -99,7 +111,7 @@ fn Sketch.put(edit self, top: Timed, bottom: Timed) -> Timed {
   }
 
   @keep(top, y, bottom.start)
-  @add(@graph.place(top.stage, bottom.stage, 0, -y), bottom.start)
+  @add(bottom.joined(top.after(wait), @graph.place(top.stage, bottom.stage, 0, -y)))
 }
 
 fn Sketch.any(edit self) -> Timed {
@@ -122,26 +134,60 @@ fn Sketch.preview(edit self, full: Timed) -> Timed {
   @overlay(@reduce(@blur(full, 2), 16), @blur(@reduce(full, 16), 1 + @rng.below(60)))
 }
 
-// Returns the bytes of the plan's rings, and of the sketch's.
-fn ring_bytes(seed: u32) -> (Int, Int) {
+// Returns whether the sketch counts. It doesn't if its output could come sooner, since a plan has
+// to deliver that as early as it can, whatever the cost.
+fn expect_small_plan(seed: u32) -> Bool {
   var sketch = Sketch { rng: random.new(seed) }
   var last = sketch.source(wide, 0)
   _ = sketch.source(narrow, 0)
   for _ in 0..1 + sketch.rng.below(16) { last = sketch.grow() }
   if sketch.rng.below(3) == 0 { last = sketch.preview(last) }
+  if last.prompt != last.sources { return false }
 
   plan = Plan.new(sketch.graph, [last.stage])
   used = sketch.stages.map(timed => timed.stage).filter(stage => plan.ring_rows(stage) > 0)
-  (
-    used.sum(stage => plan.ring_rows(stage) * stage.row_bytes()),
-    used.sum(stage => sketch.ring_rows[stage.number] * stage.row_bytes()),
-  )
+  planned = used.sum(stage => plan.ring_rows(stage) * stage.row_bytes())
+  sketched = used.sum(stage => sketch.ring_rows[stage.number] * stage.row_bytes())
+
+  // Strips may add a few rows to a ring.
+  expect planned <= sketched + sketched / 4
+  true
 }
 
-// Strips may add a few rows to a ring.
 test "a plan is about as small as any order of rows in which only narrow pictures wait" (
   seed: u32,
 ) {
-  (planned, sketched) = ring_bytes(seed)
-  expect planned <= sketched + sketched / 4
+  _ = expect_small_plan(seed)
+}
+
+test "most of those sketches count" {
+  expect List.filled_by(200, seed => expect_small_plan(u32(seed))).count(counts => counts) > 100
+}
+
+test "layers that are outputs are delivered at once, though they then have to wait" {
+  var graph = Graph.new(), outputs = List<Stage>()
+  paint = graph.source(1000, 120)
+  var full = graph.blur(paint, 100)
+  for at in 0..20 {
+    outputs.push(graph.source(1000, 120))
+    full = graph.overlay(outputs[at], full)
+  }
+
+  if each(false, true) { full = graph.place(graph.source(2, 2), full, 0, 50) }
+  expect Plan.new(graph, [full]).bytes < 1_000_000
+
+  var pipeline = Pipeline.new(Plan.new(graph, outputs + [full]), budget: 9 << 20), delivered = 0
+  var row = List.filled(paint.row_bytes(), u8(0))
+  while pipeline.status() != :needs(paint, 1) {
+    match pipeline.status() {
+      :needs(source, _) => pipeline.push(source, row[..source.row_bytes()])
+      :ready(output, _) => {
+        pipeline.pull(output, edit row)
+        delivered += 1
+      }
+      :done => break
+    }
+  }
+
+  expect delivered == 20
 }
