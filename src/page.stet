@@ -109,7 +109,7 @@ internal fn Page.cut(self, count: Size, nodes: [Node]) -> List<List<Slat>>? {
 fn Page.round_down(self, distance: i128) -> i128 { distance - distance % @step }
 
 // A cut is measured from the page's left edge. The outer strips take whatever hangs off the page.
-type Edge = far_left | cut(i128) | far_right
+type Edge = far_left | cut(Tick) | far_right
 
 // The slats of a strip whose own columns are between two edges.
 fn Page.strip(self, left: Edge, right: Edge, nodes: [Node], reaches: [Int]) -> List<Slat> {

@@ -52,6 +52,7 @@ pub fn Plan.new(graph: Graph, outputs: [Stage]) -> Plan fails Refusal {
   flat = flattened(nodes)
   layout = lay_out(flat)
   proof suits_any_height(layout, flat, nodes)
+  proof inputs_have_rings(layout, nodes)
   prove has_heights(nodes, layout.timetable.timings, heights)
   Plan { bytes: layout.bytes, used: find_used(nodes), nodes, heights, layout }
 }

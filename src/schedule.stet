@@ -1,7 +1,7 @@
 // Goes through a timetable for pictures of known heights, one row of one stage at a time.
 
 import ./link { Link, Window }
-import ./timetable { Timetable, Timing, has_slack, lag, serves }
+import ./timetable { Timetable, Timing, has_slack, serves }
 
 // One stage's way down its picture. Its next row is due at tick `due`.
 pub data Progress { height: Size, made: Size, due: i128 } where made <= height
@@ -174,6 +174,10 @@ pub proof fn slack_keeps_window(
   require serves(producer, reader, window), has_slack(producer, reader, window, slack), slack >= 0
   require producer.due(input_y) <= reader.due(y) + slack
   claim input_y - producer.ring_rows < window.top(y)
+
+  if input_y - producer.ring_rows >= window.top(y) {
+    timetable.overwrite_comes_later(producer, reader, window, slack, y, input_y)
+  }
 }
 
 // An input row is due by the reader's row y if it's in that row's window or above it, and after it
@@ -185,4 +189,12 @@ proof fn order_of_rows(producer: Timing, reader: Timing, window: Window, y: Int,
   spec due = reader.due(y)
   claim if input_y < window.bottom(y) { input_due <= due }
   claim if input_y - producer.ring_rows >= window.top(y) { input_due > due }
+
+  if input_y < window.bottom(y) {
+    timetable.window_comes_first(producer, reader, window, y, input_y)
+  }
+
+  if input_y - producer.ring_rows >= window.top(y) {
+    timetable.overwrite_comes_later(producer, reader, window, 0, y, input_y)
+  }
 }

@@ -2,6 +2,8 @@
 //
 // Nothing here knows how tall a picture is, which is why the rings can't depend on that.
 
+part proofs/timetable
+
 import ./align { line_up }
 import ./link { Link, Window }
 import ./pace { Period, Tick, Ticks, as_tick, last_tick }
@@ -38,10 +40,12 @@ pub type Timetable { pub readonly links: List<Link>, pub readonly timings: List<
 const most_batch_turns = 8
 
 // How many of a batch's ticks this stage may take part in. The batch ends at its next turn.
-pub fn Timing.share_of(self, ticks: Ticks) -> Ticks {
+pub inline fn Timing.share_of(self, ticks: Ticks) -> Ticks {
   claim never panics
   claim result <= ticks
 
+  // This is asked on every turn, and on a narrow picture, dividing would show.
+  if ticks <= most_batch_turns { return ticks }
   period = @period.rounded_down()
   if period <= ticks / most_batch_turns { most_batch_turns * period } else { ticks }
 }
@@ -56,6 +60,7 @@ pub spec fn lag(producer: Timing, reader: Timing, window: Window) -> Int {
 pub spec fn serves(producer: Timing, reader: Timing, window: Window) -> Bool {
   reader.period.is_multiple(producer.period, window.step)
     and lag(producer, reader, window) >= window.below * producer.period.ticks
+    and producer.ring_rows > 0
     and has_slack(producer, reader, window, 0)
 }
 

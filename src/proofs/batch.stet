@@ -183,6 +183,7 @@ proof fn passes_other_queue(
   prove every side: Side { finds_window(waiting, left, operation, side, after) } by {
     prove finds_window(waiting, left, operation, side, before)
     if operation is not :source and operation.input(side).number == turn.stage {
+      timetable.rows_take_time(timings[waiting.stage], first.stages[waiting.stage].made, waiting.y)
       schedule.slack_keeps_window(
         timings[turn.stage],
         timings[waiting.stage],
@@ -215,6 +216,10 @@ proof fn queue_is_long_enough(
     turns_of(turns, each) <= most_rows(role, nodes[each], timings[each], heights[each], ticks)
   } by {
     rows = now.stages[each].made - first.stages[each].made
+    if rows > 0 {
+      timetable.rows_take_time(timings[each], first.stages[each].made, now.stages[each].made - 1)
+    }
+
     prove rows == 0
       or (rows - 1) * timings[each].period.rounded_down() < timings[each].share_of(ticks)
   }

@@ -48,6 +48,21 @@ proof fn suits_any_height(layout: Layout, flat: [Node], nodes: [Node]) {
   }
 }
 
+proof fn inputs_have_rings(layout: Layout, nodes: [Node]) {
+  spec timings = layout.timetable.timings
+
+  require is_timed(nodes, timings, layout.batch_ticks)
+
+  claim every reader, node in nodes {
+    every number in 0..nodes.size {
+      if node.operation.reads(number) { timings[number].ring_rows > 0 }
+    }
+  } by {
+    prove wiring.is_on_time(nodes, timings, layout.batch_ticks, reader, :first)
+    prove wiring.is_on_time(nodes, timings, layout.batch_ticks, reader, :last)
+  }
+}
+
 proof fn flatten_alike(nodes: List<Node>, others: List<Node>) {
   require is_graph(nodes), is_graph(others), differ_only_in_height(nodes, others)
   claim flattened(nodes) == flattened(others)
