@@ -40,7 +40,6 @@ internal fn copy_row(input: Band, y: Size, edit out: [u8]) {
     sheet.blurred(0, i / 4, y, i % 4) == sheet.at(i / 4, y, i % 4)
   } by {
     total_ends(sheet.rows(y, y + 1), i / 4, i / 4 + 1, i % 4)
-    column_ends(sheet.rows(y, y + 1), i / 4, i % 4)
   }
 
   out.copy_from(input.row(y))

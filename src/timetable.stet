@@ -22,8 +22,6 @@ pub inline fn Timing.tick_of(self, y: Size) -> i128 {
   claim never panics
   claim result == @due(y)
 
-  proof { unfold @due(y) }
-
   // On a narrow picture, dividing for each row would show.
   ticks = i128(y) * @period.ticks
   @delay + if @period.rows == 1 { ticks } else { ticks / @period.rows }
