@@ -1,7 +1,12 @@
 # Notes
 
 ## Open questions about the spec
-There are none.
+- **May a blur of radius 0 take more bytes than it used to, in order to share the cores?** It's
+  taken not to. So a graph that only just affords its strips with a radius of 1 can still be on one
+  core, and slower, with a radius of 0.
+- **May a reduced piece that already leaves a pan its strips take more bytes, for full batches?**
+  It's taken not to. So under a small logo that's reduced by 8 or more, the pan shares the cores a
+  row at a time, which can take 40% longer than under a large one.
 
 ## Rules that must always hold
 1. My picture comes out just as if each stage had processed the whole image, edges included, with
@@ -34,8 +39,8 @@ There are none.
 - No graph needs more bytes than it did in the first version, so a budget that passed then still
   does. A graph stays on one core if strips wouldn't fit in that, however large its budget. One that
   places or crops may take a quarter more than it would by the first version's count.
-- If a reduced piece would leave a pan on one core, or cut it into more strips, the pan decides as if
-  the piece weren't there. The piece then takes what the strips need of it, besides that quarter,
+- If a reduced piece would leave a pan on one core, or cut it into more strips, the pan decides as
+  if the piece weren't there. The piece then takes what the strips need of it, besides that quarter,
   which is usually seven more rows of its source. A piece that isn't reduced always has its say.
 - The row that `read` is given may hold anything, including another stage's pixels.
 - A stage that no output depends on gets no buffers and is never run. If it's a source, its rows are
@@ -54,8 +59,8 @@ There are none.
 - Two branches of one picture can't meet if they were reduced by different amounts, even when
   rounding gives them the same size. On a taller picture they'd need ever taller rings.
 - Besides README.md's limit on factors, a graph is refused as too large if its bytes don't fit in an
-  Int. Offsets and delays are added up in 128 bits, which only thousands of the largest, on a picture
-  that's reduced by about 2^40 or among many different factors, could exceed.
+  Int. Offsets and delays are added up in 128 bits, which only thousands of the largest, on a
+  picture that's reduced by about 2^40 or among many different factors, could exceed.
 - A size, radius, factor or offset outside its type's range is the caller's mistake, and panics. So
   does asking a plan about a stage that was added after it was made, unless it's taken for one of
   the plan's outputs, whose `ring_rows` is 0.

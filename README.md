@@ -249,12 +249,16 @@ a row that it doesn't hold, though it's proved that no read fails it.
 - Real threads and vector instructions. test/threads.stet runs random graphs in strips against a
   plain version of its own, with failing reads and writes, and several pipelines at once.
   test/pan.sh checks the whole pan, and test/frame.sh a short one with pieces and a frame, and a
-  full-size camera frame from sources that skip.
+  full-size camera frame from sources that skip. test/sheets.stet and test/waits.stet run contact
+  sheets and collages at full size.
 - That marking a source doesn't change which graphs `Plan.new` refuses, and that it's asked for
   exactly the rows described under "Skipping rows", which is tried on random graphs.
 - That moving a separate piece or frame up or down leaves `plan.bytes` alone, which is tried on random
   graphs. Also that such a piece's rings and filters cost only its own width, that it's asked for
   when it's nearly due and leaves a pan its strips, and that distance takes no time.
+- That a reduced piece leaves a pan its strips, and that separate pieces cost what each would alone,
+  whatever their factors.
+- That a filter which changes nothing is no slower than a blur of radius 1.
 - That graphs with consistent speeds are accepted, and that none needs more bytes than it did in the
   first version.
 - That rows wait where they cost least. Random graphs with one output are compared with an order of

@@ -71,15 +71,15 @@ internal fn Layout.with_cheapest_waits(self, nodes: [Node], timetable: Timetable
       Layout.in_batches(nodes, cheapest, @batch_ticks, @strips)
     }
   } catch _ {
-    return self
-  }  // It's too large to count, so it's no better.
+    return self  // It's too large to count, so it's no better.
+  }
 
   // That's the least for rings of any height, but real ones are whole rows.
   if moved.bytes < @bytes { moved } else { self }
 }
 
-// Returns this layout in strips, or none if that wouldn't pay or fit. The stages that are left out
-// have no say in that, or in how tall a batch is.
+// Returns this one-core layout in strips, or none if that wouldn't pay or fit. The stages that are
+// left out have no say in that, or in how tall a batch is.
 fn Layout.shared(self, nodes: [Node], timetable: Timetable, is_left_out: [Bool]) -> Layout? {
   require is_left_out.size == nodes.size
   proved require timetable.timings.size == nodes.size, has_links(nodes, timetable.links)
@@ -156,6 +156,7 @@ fn Layout.bytes_of(self, is_chosen: [Bool], nodes: [Node]) -> Int {
   })
 }
 
+// What this would take if each blur of radius 0 had a plain blur's sums.
 fn Layout.bytes_with_idle_sums(self, nodes: [Node]) -> i128 {
   var total = i128(@bytes)
   for slats in @strips {
