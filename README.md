@@ -161,7 +161,7 @@ These are medians of nine runs, which varied by up to 45%. The bare pan's was ab
 and 2.9 s on one. `skipping` marks its sources too, and takes 0.9 s and 2.1 s. The benchmark's rows
 are cheap to draw, so a real decoder would save more.
 
-`logo` has just one piece, of 4,096 by 4,096, which is reduced by 16, and `badge` one of 2,048 that's
+`logo` has just one piece, of 4,096 by 4,096, that's reduced by 16, and `badge` one of 2,048 that's
 reduced by 32. Each takes about as long as the bare pan, in 5,496 and 5,439 KiB. **A separate piece
 leaves a pan its strips, however much it's reduced.** Its rows are still read on one core, and the
 pan's batches are shorter while they are, so one that's as tall as the pan may gain nothing by them.
@@ -256,8 +256,8 @@ a row that it doesn't hold, though it's proved that no read fails it.
 - That moving a separate piece or frame up or down leaves `plan.bytes` alone, which is tried on random
   graphs. Also that such a piece's rings and filters cost only its own width, that it's asked for
   when it's nearly due and leaves a pan its strips, and that distance takes no time.
-- That a reduced piece leaves a pan its strips, and that separate pieces cost what each would alone,
-  whatever their factors.
+- That a reduced piece leaves a pan its strips, and that without strips, separate pieces cost what
+  each would alone, whatever their factors.
 - That a filter which changes nothing is no slower than a blur of radius 1.
 - That graphs with consistent speeds are accepted, and that none needs more bytes than it did in the
   first version.

@@ -100,11 +100,12 @@ test "a contact sheet of paintings with factors of their own fits in 64 MiB" {
 // A piece's source is blurred, reduced, blurred and reduced again.
 data Piece { radii: [u8; 2], factors: [Factor; 2], y: Offset }
 
+// The pictures are too narrow to cut into strips, which would add bytes of their own.
 fn sheet_bytes(pieces: [Piece]) -> Int {
   var graph = Graph.new()
   var sheet = graph.source(10, 10)
   for piece in pieces {
-    var small = graph.source(100, 100)
+    var small = graph.source(12, 100)
     for at in 0..2 {
       small = graph.reduce(graph.blur(small, piece.radii[at]), piece.factors[at])
     }
