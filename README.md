@@ -249,7 +249,7 @@ a row that it doesn't hold, though it's proved that no read fails it.
 - Real threads and vector instructions. test/threads.stet runs random graphs in strips against a
   plain version of its own, with failing reads and writes, and several pipelines at once.
   test/pan.sh checks the whole pan, and test/frame.sh a short one with pieces and a frame, and a
-  full-size camera frame from sources that skip. test/sheets.stet and test/waits.stet run contact
+  full-size camera frame from sources that skip. test/sheets.sh and test/waits.sh run contact
   sheets and collages at full size.
 - That marking a source doesn't change which graphs `Plan.new` refuses, and that it's asked for
   exactly the rows described under "Skipping rows", which is tried on random graphs.
