@@ -34,6 +34,14 @@ test "a graph that no machine could hold is refused without allocating it" {
   expect Pipeline.new(Plan.new(graph, [vast]), budget: 1 << 30) fails :over_budget(_)
 }
 
+test "a graph with no outputs runs in no bytes, and neither reads nor writes" {
+  var graph = Graph.new(), reads = 0
+  _ = graph.source(8192, 60_000)
+  var pipeline = Pipeline.new(Plan.new(graph, []), budget: 0), writes = 0
+  pipeline.run((_, _, edit _) => { reads += 1 }, (_, _, _) => { writes += 1 })
+  expect reads == 0 and writes == 0
+}
+
 test "a refused row can be supplied again" {
   var graph = Graph.new()
   (paint, other) = (graph.source(2, 1), graph.source(2, 1))
@@ -82,4 +90,10 @@ test "a stage from another graph isn't taken for one of the plan's outputs" {
   paint = graph.source(4, 4)
   foreign = other.blur(other.source(4, 4), 1)
   expect tasks.isolated(() => Plan.new(graph, [paint, foreign]).bytes) fails tasks.StopReport
+}
+
+test "unpremultiply leaves a pixel whose alpha is 0 as it is, even one with a color" {
+  var row = [u8(200), 0, 0, 0, 50, 25, 0, 100]
+  unpremultiply(edit row)
+  expect row == [200, 0, 0, 0, 128, 64, 0, 100]
 }

@@ -140,12 +140,15 @@ test "the sums that a blur of radius 0 saves never buy strips that cost more" {
   expect Plan.new(graph, [soft]).bytes <= bytes
 }
 
-test "a pan shares the cores as well under a large logo that's reduced" {
-  (size, factor) = each((4096, 16), (2048, 32))
-  plan = pan_with(8192, 60_000, (edit graph, ground) => {
+fn pan_with_logo(size: Int, factor: Int) -> Plan {
+  pan_with(8192, 60_000, (edit graph, ground) => {
     graph.place(graph.reduce(graph.source(size, size), factor), ground, 100, 100)
   })
+}
 
+test "a pan shares the cores as well under a large logo that's reduced" {
+  (size, factor) = each((4096, 16), (2048, 32))
+  plan = pan_with_logo(size, factor)
   expect_even_strips(plan)
   expect plan.layout.batch_ticks == 4 * factor
 }
@@ -170,4 +173,24 @@ test "a pan keeps its strips under any pieces that are reduced" (seed: u32) {
 
     full
   }))
+}
+
+// Returns the plan's strips, its bytes, and how many rows of its first source it keeps.
+fn figures(plan: Plan) -> (Int, Int, Int) {
+  (plan.layout.strips.size, plan.bytes, plan.ring_rows(plan.nodes[0].stage))
+}
+
+test "the studio's pan takes exactly these bytes" {
+  expect figures(pan(8192, 60_000)) == (4, 5_213_832, 40)
+}
+
+test "a large reduced logo leaves the pan its full batches, and a small one shortens them" {
+  (size, factor, bytes, rows) =
+    each((4096, 16, 5_628_000, 40), (2048, 32, 5_569_776, 40), (256, 8, 5_000_184, 37))
+  expect figures(pan_with_logo(size, factor)) == (4, bytes, rows)
+}
+
+test "layers take exactly these bytes, with their softness at 0 and at 1" {
+  expect soft_layers(0).bytes == 2_384_784
+  expect soft_layers(1).bytes == 5_624_848
 }

@@ -61,6 +61,15 @@ test "a picture that meets itself remembers the rows between, whatever its heigh
   expect Pipeline.new(on_itself(sign * 1_000_000, height), budget: 1 << 20) fails :over_budget(_)
 }
 
+test "a piece that's placed twice counts the distance, even if one copy misses the picture" {
+  var graph = Graph.new()
+  dot = graph.source(1, 1)
+  once = graph.place(dot, graph.source(3, 3), 0, 0)
+  twice = graph.place(dot, once, 0, 1000)
+  plan = Plan.new(graph, [twice])
+  expect plan.ring_rows(dot) == 1001 and plan.bytes == 4040
+}
+
 fn cloud_bytes(y: Offset, height: Int, are_all_outputs: Bool) -> Int {
   var graph = Graph.new()
   (cloud, pan) = (graph.blur(graph.source(600, 400), 8), graph.source(8192, height))

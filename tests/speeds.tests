@@ -2,6 +2,8 @@
 
 import random
 import rowpipe { Factor, Graph, Offset, Plan, Refusal, Stage }
+import ./scene { Scene }
+import ./whole { grays }
 
 fn expect_advice(graph: Graph, outputs: [Stage], stage: Size) {
   expect Plan.new(graph, outputs) fails :different_speeds(stage)
@@ -127,4 +129,17 @@ test "separate pieces cost what each would alone, whatever their factors" (seed:
 
   bare = sheet_bytes([])
   expect sheet_bytes(pieces) - bare == pieces.sum(piece => sheet_bytes([piece]) - bare)
+}
+
+test "the factors along one route can multiply to just under 2^63" {
+  var scene = Scene {}
+  dot = scene.source(grays(1, [10]))
+  small = scene.graph.reduce(scene.graph.reduce(dot, 1 << 21), 1 << 21)
+  smallest = scene.graph.reduce(small, (1 << 21) - 1)
+  expect Plan.new(scene.graph, [smallest]).bytes == 25_165_824
+  expect scene.stream([smallest]) == [grays(1, [10])]
+
+  too_small = scene.graph.reduce(small, 1 << 21)
+  expect Plan.new(scene.graph, [too_small]) fails :too_large
+  expect "{Refusal.too_large}" == "the graph's rows or bytes can't be counted in 64 bits"
 }

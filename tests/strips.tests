@@ -21,3 +21,12 @@ test "a pan in strips matches the whole pictures'" {
   expect_strips(scene, [ground, small], paint, 3)
   scene.expect_match([ground, small])
 }
+
+test "a tight budget doesn't give up the strips" {
+  var graph = Graph.new(), words = ""
+  var soft = graph.source(8192, 60_000)
+  for _ in 0..8 { soft = graph.blur(soft, 1) }
+  plan = Plan.new(graph, [soft])
+  _ = Pipeline.new(plan, budget: 1_500_000) catch refusal { words = "{refusal}" }
+  expect words == "the graph needs 1610896 bytes, and its budget is 1500000"
+}

@@ -19,6 +19,14 @@ test "a line keeps its color as it spreads over white paper or a clear sheet" {
   expect scene.stream([thick]) == [line(2, color, background)]
 }
 
+test "where lines of two colors meet, thickening takes the most ink of each" {
+  var scene = Scene {}
+  (red, blue, black, clear) = ([255, 0, 0, 255], [0, 0, 255, 255], [0, 0, 0, 255], [0, 0, 0, 0])
+  lines = scene.source(draw(3, 1, (x, _, channel) => [red, clear, blue][x][channel]))
+  thick = scene.thicken(lines, 1)
+  scene.expect_picture(thick, draw(3, 1, (x, _, channel) => [red, black, blue][x][channel]))
+}
+
 test "thickening matches the whole picture's, even one that's smaller than its window" {
   var scene = Scene {}
   lines = scene.source(noise(each(1, 7, 8, 21), each(1, 2, 9), 3))
