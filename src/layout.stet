@@ -1,14 +1,11 @@
-// Decides whether a graph is cut into strips for several cores, and counts the bytes that it needs.
+// A graph's rings, strips and batches, with an exact count of the bytes that they take.
+// sharing.stet chooses among layouts.
 
-import ./blur
-import ./slat { Slat, is_cut }
-import ./page { Page }
 import ./filter { workspace_bytes }
-import ./graph { Node, Operation, has_offsets, is_graph }
-import ./link { Link }
+import ./graph { Node, is_graph }
 import ./pace { Ticks }
 import ./refusal { Refusal }
-import ./short_blur
+import ./slat { Slat, is_cut }
 import ./source
 import ./timetable { Timetable, Timing, countable, only_grew }
 import ./waits
@@ -30,30 +27,37 @@ pub type Layout {
 // A slat, a ring and a workspace, without their buffers. plan.tests checks it against the heap.
 const record_size = 184
 
-// Cores have to wait for each other after every batch. Taller ones than this were no faster.
-const most_batch_rows = 4
-
-// Nothing here depends on the machine or on a picture's height, so neither do the bytes.
-internal fn Layout.new(nodes: [Node], timetable: Timetable) -> Layout fails Refusal {
+// One strip has all the columns, and a batch is one tick.
+internal fn Layout.on_one_core(nodes: [Node], take timetable: Timetable) -> Layout fails Refusal {
   proved require timetable.timings.size == nodes.size, has_links(nodes, timetable.links)
   proved require is_graph(nodes)
+  claim if succeeds { result.suits(nodes) and result.timetable == timetable }
+
+  Layout.of(nodes, timetable, 1, [slat.whole(nodes)], 0)
+}
+
+// In a batch, a source runs ahead of its readers, and an output waits behind its input.
+internal fn Layout.in_batches(
+  nodes: [Node],
+  timetable: Timetable,
+  ticks: Ticks,
+  strips: [List<Slat>],
+) -> Layout fails Refusal {
+  require timetable.timings.size == nodes.size
+  proved require is_cut(nodes, strips), has_links(nodes, timetable.links)
   claim if succeeds {
     result.suits(nodes) and only_grew(result.timetable.timings, timetable.timings)
   }
 
-  alone = Layout.of(nodes, timetable, 1, [slat.whole(nodes)], 0)
-  for_all = alone.shared(nodes, timetable, nodes.map(_ => false))
-
-  // A reduced piece has many rows for each of the pan's, though it's usually soon over. So it can
-  // outweigh the pan, and leave it on one core or in slivers. Then the pan decides without it.
-  is_left_out = find_reduced_pieces(nodes, timetable.links)
-  if not is_left_out.has(true) { return for_all else alone }
-  for_pan = alone.shared(nodes, timetable, is_left_out) else return for_all else alone
-  if for_all is some(layout) and layout.strips.size <= for_pan.strips.size {
-    layout
-  } else {
-    for_pan
+  roomy = timetable.with_slack(ticks, nodes.map(node => node.operation.is_filter()))
+  var transit_bytes: Size = 0
+  for number, node in nodes {
+    if is_in_use(node, roomy.timings[number]) and not node.operation.is_filter() {
+      transit_bytes = max(transit_bytes, node.stage.row_bytes())
+    }
   }
+
+  Layout.of(nodes, roomy, ticks, strips, transit_bytes)
 }
 
 // Returns the same strips and batches, with the waits moved to where they cost least in those.
@@ -76,123 +80,6 @@ internal fn Layout.with_cheapest_waits(self, nodes: [Node], timetable: Timetable
 
   // That's the least for rings of any height, but real ones are whole rows.
   if moved.bytes < @bytes { moved } else { self }
-}
-
-// Returns this one-core layout in strips, or none if that wouldn't pay or fit. The stages that are
-// left out have no say in that, or in how tall a batch is.
-fn Layout.shared(self, nodes: [Node], timetable: Timetable, is_left_out: [Bool]) -> Layout? {
-  require is_left_out.size == nodes.size
-  proved require timetable.timings.size == nodes.size, has_links(nodes, timetable.links)
-  proved require is_graph(nodes)
-  claim if result is some(layout) {
-    layout.suits(nodes) and only_grew(layout.timetable.timings, timetable.timings)
-  }
-
-  timings = timetable.timings
-  counted = nodes.filter(node => {
-    number = node.stage.number
-    not is_left_out[number] and (timings[number].ring_rows > 0 or node.operation is :output(_))
-  })
-
-  page = try Page.of(nodes, timetable, counted)
-  if not is_worth_sharing(counted, timings, page, is_left_out) { return none }
-  strips = try page.cut(strip_count(page), nodes)
-
-  var choices = List<Layout>()
-  for rows in reverse 1..=most_batch_rows {
-    var ticks = page.pixel.checked_mul(rows) else continue
-    for node in counted { ticks = timings[node.stage.number].share_of(ticks) }
-    choices.push(Layout.in_batches(nodes, timetable, ticks, strips) catch _ { continue })
-  }
-
-  // Callers also set their budgets while a blur of radius 0 had sums. The strips may spend those,
-  // but no more than the layout that was chosen then.
-  most = allowance(nodes, timings)
-  former = choices.first_where(choice => {
-    choice.bytes_with_idle_sums(nodes) - choice.bytes_of(is_left_out, nodes) <= most
-  })
-
-  budget = (former else self).bytes_with_idle_sums(nodes)
-  choices.first_where(choice => choice.bytes <= budget)
-}
-
-// Returns which stages only make a piece that's reduced, or deliver part of one.
-fn find_reduced_pieces(nodes: [Node], links: [Link]) -> List<Bool> {
-  // A stage is in a piece if it's placed, or feeds a piece, and no other filter reads it.
-  var feeds_piece = nodes.map(_ => false), feeds_other = nodes.map(_ => false)
-  var is_reduced = nodes.map(_ => false)
-  for link in reverse links {
-    if nodes[link.reader].operation is :output(_) { continue }
-    if feeds_piece[link.reader] and not feeds_other[link.reader] {
-      feeds_piece[link.producer] = true
-      if link.window.step > 1 or is_reduced[link.reader] { is_reduced[link.producer] = true }
-    } else if link.is_piece {
-      feeds_piece[link.producer] = true
-    } else {
-      feeds_other[link.producer] = true
-    }
-  }
-
-  var found = List.filled_by(nodes.size, number => is_reduced[number] and not feeds_other[number])
-  for link in links {
-    if found[link.producer] and not link.is_piece { found[link.reader] = true }
-  }
-
-  found
-}
-
-// What a row of this stage's ring takes, in all the strips together.
-fn Layout.bytes_per_row(self, node: Node) -> Int {
-  if node.operation.is_filter() { return @strips.sum(slats => slats[node.stage.number].size) }
-  source.bytes_per_row(node.stage.row_bytes(), @strips.size > 1)
-}
-
-// What the chosen stages' rings and workspaces take.
-fn Layout.bytes_of(self, is_chosen: [Bool], nodes: [Node]) -> Int {
-  nodes.filter(node => is_chosen[node.stage.number]).sum(node => {
-    number = node.stage.number
-    @timetable.timings[number].ring_rows * @bytes_per_row(node)
-      + @strips.sum(slats => workspace_bytes(node.operation, slats[number].size))
-  })
-}
-
-// What this would take if each blur of radius 0 had a plain blur's sums.
-fn Layout.bytes_with_idle_sums(self, nodes: [Node]) -> i128 {
-  var total = i128(@bytes)
-  for slats in @strips {
-    for number, slat in slats {
-      if nodes[number].operation is :blur(_, 0) and slat.size > 0 {
-        total += 4 * blur.sum_count(slat.size, 0)
-      }
-    }
-  }
-
-  total
-}
-
-// In a batch, a source runs ahead of its readers, and an output waits behind its input.
-internal fn Layout.in_batches(
-  nodes: [Node],
-  timetable: Timetable,
-  ticks: Ticks,
-  strips: [List<Slat>],
-) -> Layout fails Refusal {
-  require timetable.timings.size == nodes.size
-  proved require is_cut(nodes, strips), has_links(nodes, timetable.links)
-  claim if succeeds {
-    result.suits(nodes) and only_grew(result.timetable.timings, timetable.timings)
-  }
-
-  roomy = timetable.with_slack(ticks, nodes.map(node => node.operation.is_filter()))
-  var transit_bytes: Size = 0
-  for number, node in nodes {
-    is_in_use = node.operation is :output(_) or roomy.timings[number].ring_rows > 0
-    if is_in_use and not node.operation.is_filter() {
-      transit_bytes = max(transit_bytes, node.stage.row_bytes())
-    }
-  }
-
-  Layout.of(nodes, roomy, ticks, strips, transit_bytes)
 }
 
 fn Layout.of(
@@ -247,6 +134,11 @@ spec fn Layout.adds_up(self, nodes: [Node]) -> Bool {
         + @strips.sum(slats => strip_bytes(nodes, @timetable.timings, slats))
 }
 
+// Whether any output depends on the stage.
+pub fn is_in_use(node: Node, timing: Timing) -> Bool {
+  node.operation is :output(_) or timing.ring_rows > 0
+}
+
 // A source has one ring that all the strips read, and a filter has one in each strip.
 pub fn source_rows(node: Node, timing: Timing) -> Int {
   if node.operation.is_filter() { 0 } else { timing.ring_rows }
@@ -296,48 +188,15 @@ fn count_strip_bytes(nodes: [Node], timings: [Timing], slats: [Slat]) -> Int fai
   total
 }
 
-// A strip of about 2,000 pixels keeps its rings in one core's cache.
-fn strip_count(page: Page) -> Size { 4 * Int((page.width / page.pixel / 8192).clamp(1, 8)) }
-
-// Sharing has to save more than it costs to move each source's and output's rows from one core's
-// cache to another's, and for the cores to meet. These were measured, in overlaid pixels.
-fn is_worth_sharing(counted: [Node], timings: [Timing], page: Page, is_left_out: [Bool]) -> Bool {
-  var gain: i128 = -24_000
-  for node in counted {
-    if node.operation is :place(top, _, _, _, _) and is_left_out[top.number] { continue }
-    period = timings[node.stage.number].period.rounded_down()
-    gain += i128(node.stage.width) * page.pixel / period * gain_per_pixel(node.operation)
-  }
-
-  gain > 0
+// What a row of this stage's ring takes, in all the strips together.
+fn Layout.bytes_per_row(self, node: Node) -> Int {
+  if node.operation.is_filter() { return @strips.sum(slats => slats[node.stage.number].size) }
+  source.bytes_per_row(node.stage.row_bytes(), @strips.size > 1)
 }
 
-fn gain_per_pixel(operation: Operation) -> Int {
-  match operation {
-    :blur(_, radius) => if radius <= short_blur.max_radius { 5 } else { 12 }
-    :thicken(_, _) => 4
-    :overlay(_, _, _) | :place(_, _, _, _, _) => 1
-    :crop(_, _, _) => 0
-    :reduce(_, factor) => factor * factor
-    :source | :output(_) => -4
-  }
-}
-
-// The most that a layout may take. This is what the graph took when every filter had a plain
-// workspace, and callers have set their budgets by it. So strips only spend what's been saved
-// since. That may be too little for many pieces, and a graph with offsets has no such budget to
-// keep, so it gets a quarter more.
-fn allowance(nodes: [Node], timings: [Timing]) -> i128 {
-  var total: i128 = 0
-  for number, node in nodes {
-    total += i128(timings[number].ring_rows) * node.stage.row_bytes()
-    total += match node.operation {
-      :blur(input, radius) => 4 * blur.sum_count(input.row_bytes(), radius)
-      :thicken(input, radius) => 2 * (input.row_bytes() + 8 * radius)
-      :reduce(input, factor) if factor != 2 => 4 * input.row_bytes()
-      else => 0
-    }
-  }
-
-  if has_offsets(nodes) { total + total / 4 } else { total }
+// What this stage's rings and workspaces take.
+internal fn Layout.bytes_of(self, node: Node) -> Int {
+  number = node.stage.number
+  @timetable.timings[number].ring_rows * @bytes_per_row(node)
+    + @strips.sum(slats => workspace_bytes(node.operation, slats[number].size))
 }

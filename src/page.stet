@@ -29,14 +29,17 @@ pub type Page {
 // Where one stage's picture lies, and how wide each of its pixels is.
 data Extent { left: Tick, width: i128, pixel: Ticks }
 
-// Returns none if the page is too vast to measure, or nothing is on it. Only the stages that are
-// `counted`, and have a ring, have a say.
-internal fn Page.of(nodes: [Node], timetable: Timetable, counted: [Node]) -> Page? {
+// Returns none if the page is too vast to measure, or nothing is on it. It's measured by just the
+// stages that have both a say and a ring.
+internal fn Page.of(nodes: [Node], timetable: Timetable, has_say: [Bool]) -> Page? {
   require timetable.timings.size == nodes.size
   proved require is_graph(nodes)
 
   extents = find_extents(nodes, timetable) catch _ { return none }
-  used = counted.filter(node => timetable.timings[node.stage.number].ring_rows > 0)
+  used = nodes.filter(node => {
+    has_say[node.stage.number] and timetable.timings[node.stage.number].ring_rows > 0
+  })
+
   Extent { left, width, .. } = try choose_page(used, extents)
   wide = used.map(node => node.stage.number).filter(number => extents[number].width >= width / 2)
 

@@ -10,6 +10,7 @@ import ./graph {
 import ./layout { Layout, strip_bytes }
 import ./link { Link }
 import ./refusal { Refusal }
+import ./sharing
 import ./timetable { Timetable }
 import ./usage { RowRange, are_enough, find_used, waste_nothing }
 import ./wiring { has_heights, has_links, is_timed }
@@ -64,7 +65,7 @@ fn lay_out(nodes: [Node]) -> Layout fails Refusal {
 
   // allow(slow-guard): The links are checked once for each plan.
   timetable = Timetable.new(nodes.map(node => node.stage.row_bytes()), links_between(nodes))
-  layout = Layout.new(nodes, timetable)
+  layout = sharing.choose_layout(nodes, timetable)
   layout.with_cheapest_waits(nodes, timetable)
 }
 

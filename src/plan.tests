@@ -75,7 +75,7 @@ fn any_plan(edit rng: Rng, width: Int, height: Int) -> Plan {
 // Returns the plan in strips whether or not that pays, or none if its pictures are too narrow.
 fn Plan.in_strips(self, count: Size, rows: Size) -> Plan? {
   timetable = @layout.timetable
-  page = try Page.of(@nodes, timetable, @nodes)
+  page = try Page.of(@nodes, timetable, @nodes.map(_ => true))
   strips = try page.cut(count, @nodes)
   layout = Layout.in_batches(@nodes, timetable, rows * page.pixel, strips)
   Plan { ..self, bytes: layout.bytes, layout }

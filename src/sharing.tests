@@ -1,4 +1,5 @@
 import random
+import ./filter { workspace_bytes }
 import ./graph { Graph, Stage }
 import ./plan { Plan }
 
@@ -32,8 +33,8 @@ test "a narrow graph, or one that does little, stays on one core" {
   expect Plan.new(graph, [small]).layout.strips.size == 1
 }
 
-// These are what the first version of the package needed.
-test "a budget that was once enough still is" {
+// The caps are written out, since callers' budgets go by them, and a slip could raise `memory_cap`.
+test "a pan of any width stays within its cap" {
   (width, bytes) = each(
     (1, 2288),
     (80, 52728),
@@ -56,7 +57,7 @@ test "no filter's workspace has outgrown its plain one" (width: u16, radius: u16
   for output in outputs {
     plan = Plan.new(graph, [output])
     expect plan.layout.strips.size > 1
-      or plan.bytes <= allowance(plan.nodes, plan.layout.timetable.timings)
+      or plan.bytes <= memory_cap(plan.nodes, plan.layout.timetable.timings)
   }
 }
 
@@ -131,7 +132,7 @@ test "layers still share the cores when their softness is turned down to 0" {
   expect layout.strips.size == 4 and layout.batch_ticks == 4
 }
 
-// These are what the graphs needed while a blur of radius 0 had sums.
+// These are what the graphs would need if their blur of radius 0 had sums.
 test "the sums that a blur of radius 0 saves never buy strips that cost more" {
   (last_radius, bytes) = each((25, 2_660_504), (50, 4_131_936))
   var graph = Graph.new()
