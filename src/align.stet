@@ -1,5 +1,6 @@
 // Works out where stages lie against each other, in time or across the page.
 
+import ./groups { Groups }
 import ./link { Link }
 import ./pace { Tick, as_tick }
 import ./refusal { Refusal }
@@ -9,24 +10,12 @@ import ./refusal { Refusal }
 // last, so that it's one of those where there's a choice.
 pub fn line_up(take positions: List<Tick>, links: [Link], distance: fn(Link) -> i128) -> List<Tick>
     fails Refusal {
-  var groups = List.filled_by(positions.size, stage => stage)
-  var members = List.filled_by(positions.size, stage => List.filled(1, stage))
+  var groups = Groups.new(positions.size)
   for link in links.sorted_by(link => link.is_piece) {
-    (producers, readers) = (groups[link.producer], groups[link.reader])
-    if producers == readers { continue }
-
+    moved = groups.join(link) else continue
     gap = distance(link) + positions[link.producer] - positions[link.reader]
-    (smaller, larger, shift) = if members[readers].size <= members[producers].size {
-      (readers, producers, gap)
-    } else {
-      (producers, readers, -gap)
-    }
-
-    for stage in replace(edit members[smaller], []) {
-      positions[stage] = as_tick(shift + positions[stage])
-      groups[stage] = larger
-      members[larger].push(stage)
-    }
+    shift = if moved.end is :reader { gap } else { -gap }
+    for stage in moved.stages { positions[stage] = as_tick(shift + positions[stage]) }
   }
 
   positions

@@ -1,5 +1,6 @@
 // How often each stage makes a row. Time is counted in ticks of one imaginary clock.
 
+import ./groups { Groups }
 import ./link { Link }
 import ./refusal { Refusal }
 
@@ -50,32 +51,19 @@ pub fn find_periods(stage_count: Size, links: [Link]) -> List<Period> fails Refu
     }
   }
 
-  // Stages are in one group once a chain of links has fixed their speeds against each other. Each
-  // one's ratio is its period over that of the stage that the group is named for.
-  var groups = List.filled_by(stage_count, stage => stage)
-  var members = List.filled_by(stage_count, stage => List.filled(1, stage))
-  var ratios = List.filled(stage_count, Ratio {})
+  // Stages are in one group once a chain of links has fixed their speeds against each other. Within
+  // a group, the ratios are in proportion to the periods.
+  var groups = Groups.new(stage_count), ratios = List.filled(stage_count, Ratio {})
   for link in links {
-    (producers, readers) = (groups[link.producer], groups[link.reader])
-    if producers == readers { continue }
-
+    moved = groups.join(link) else continue
     wanted = ratios[link.producer].times(Ratio { over: link.window.step })
     change = wanted.times(ratios[link.reader].inverse())
-    (smaller, larger, scale) = if members[readers].size <= members[producers].size {
-      (readers, producers, change)
-    } else {
-      (producers, readers, change.inverse())
-    }
-
-    for stage in replace(edit members[smaller], []) {
-      ratios[stage] = ratios[stage].times(scale)
-      groups[stage] = larger
-      members[larger].push(stage)
-    }
+    scale = if moved.end is :reader { change } else { change.inverse() }
+    for stage in moved.stages { ratios[stage] = ratios[stage].times(scale) }
   }
 
   var periods = List.filled(stage_count, Period { ticks: 1 })
-  for group in members {
+  for group in groups.members {
     for at, period in in_ticks(group.map(stage => ratios[stage])) { periods[group[at]] = period }
   }
 

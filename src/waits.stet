@@ -3,8 +3,8 @@
 // A ring's size goes with the time from a row being made to its last use. So each stage and
 // the end of its ring are drawn together, by the bytes that it makes in a tick.
 
-import graph { UnionFind }
 import ./balance { Gap, settle }
+import ./groups { Groups }
 import ./link { Link }
 import ./pace { Period, Tick, as_tick }
 import ./refusal { Refusal }
@@ -18,7 +18,7 @@ pub fn cheapest_delays(timetable: Timetable, row_bytes: [Int]) -> List<Tick> fai
     (is_source[link.reader], is_output[link.producer]) = (false, false)
   }
 
-  // A sheet is the stages that are joined by links that aren't moved. The sheets lie wherever is
+  // A group is the stages that are joined by links that aren't moved. The groups lie wherever is
   // cheapest. Each one's sources start together, so that an output isn't held back for a source
   // that only another output needs.
   leaders = find_leaders(timetable, is_source)
@@ -50,23 +50,21 @@ pub fn cheapest_delays(timetable: Timetable, row_bytes: [Int]) -> List<Tick> fai
 // The first can't be put off by more than the second is.
 fn no_later(behind: Size, ahead: Size) -> Gap { Gap { behind, ahead, room: 0 } }
 
-// Returns, for each source, the one on its sheet that starts first. Any other stage leads itself.
+// Returns, for each source, the one in its group that starts first. Any other stage leads itself.
 fn find_leaders(timetable: Timetable, is_source: [Bool]) -> List<Size> {
-  var sheets = UnionFind.new()
+  var groups = Groups.new(is_source.size)
   for link in timetable.links {
-    if not link.is_moved { _ = sheets.union(link.producer, link.reader) }
+    if not link.is_moved { _ = groups.join(link) }
   }
 
-  var firsts = Map<Size, Size>()
-  for stage, timing in timetable.timings {
-    if not is_source[stage] { continue }
-    edit first = firsts.get_or_insert(sheets.find(stage), stage)
-    if timing.delay < timetable.timings[first].delay { first = stage }
+  var leaders: List<Size> = List.filled_by(is_source.size, stage => stage)
+  for group in groups.members {
+    sources = group.filter(stage => is_source[stage])
+    first = sources.min_by(stage => (timetable.timings[stage].delay, stage)) else continue
+    for source in sources { leaders[source] = first }
   }
 
-  List.filled_by(is_source.size, stage => {
-    if is_source[stage] { firsts[sheets.find(stage)] } else { stage }
-  })
+  leaders
 }
 
 // The points are the stages, then a clock that stands still, and then the end of each stage's ring.
