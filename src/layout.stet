@@ -8,7 +8,6 @@ import ./refusal { Refusal }
 import ./slat { Slat, is_cut }
 import ./source
 import ./timetable { Timetable, Timing, countable, only_grew }
-import ./waits
 import ./wiring { has_links, is_timed }
 
 pub type Layout {
@@ -60,26 +59,17 @@ internal fn Layout.in_batches(
   Layout.of(nodes, roomy, ticks, strips, transit_bytes)
 }
 
-// Returns the same strips and batches, with the waits moved to where they cost least in those.
-internal fn Layout.with_cheapest_waits(self, nodes: [Node], timetable: Timetable) -> Layout {
+// The same strips and batches, for stages that run at other times.
+internal fn Layout.retimed(self, nodes: [Node], take timetable: Timetable) -> Layout fails Refusal {
   proved require @suits(nodes)
   proved require timetable.timings.size == nodes.size, has_links(nodes, timetable.links)
-  claim result.suits(nodes) and result.bytes <= @bytes
+  claim if succeeds { result.suits(nodes) }
 
-  moved = {
-    delays = waits.cheapest_delays(timetable, nodes.map(node => @bytes_per_row(node)))
-    cheapest = timetable.with_delays(delays)
-    if @strips.size == 1 {
-      Layout.of(nodes, cheapest, 1, @strips, 0)
-    } else {
-      Layout.in_batches(nodes, cheapest, @batch_ticks, @strips)
-    }
-  } catch _ {
-    return self  // It's too large to count, so it's no better.
+  if @strips.size == 1 {
+    Layout.of(nodes, timetable, 1, @strips, 0)
+  } else {
+    Layout.in_batches(nodes, timetable, @batch_ticks, @strips)
   }
-
-  // That's the least for rings of any height, but real ones are whole rows.
-  if moved.bytes < @bytes { moved } else { self }
 }
 
 fn Layout.of(
@@ -189,7 +179,7 @@ fn count_strip_bytes(nodes: [Node], timings: [Timing], slats: [Slat]) -> Int fai
 }
 
 // What a row of this stage's ring takes, in all the strips together.
-fn Layout.bytes_per_row(self, node: Node) -> Int {
+internal fn Layout.bytes_per_row(self, node: Node) -> Int {
   if node.operation.is_filter() { return @strips.sum(slats => slats[node.stage.number].size) }
   source.bytes_per_row(node.stage.row_bytes(), @strips.size > 1)
 }

@@ -2,7 +2,7 @@
 
 part proofs/plan
 
-import ./slat { is_cut, reach }
+import ./delays
 import ./graph {
   Graph, Node, Operation, Side, Stage, flattened, has_outputs, is_flattened, is_graph,
   nodes_with_outputs,
@@ -11,7 +11,7 @@ import ./layout { Layout, strip_bytes }
 import ./link { Link }
 import ./refusal { Refusal }
 import ./sharing
-import ./timetable { Timetable }
+import ./slat { is_cut, reach }
 import ./usage { RowRange, are_enough, find_used, waste_nothing }
 import ./wiring { has_heights, has_links, is_timed }
 
@@ -59,14 +59,15 @@ pub fn Plan.new(graph: Graph, outputs: [Stage]) -> Plan fails Refusal {
 }
 
 // This is only given flattened graphs, so nothing that it decides can depend on a height.
+// delays.stet explains the order of its steps.
 fn lay_out(nodes: [Node]) -> Layout fails Refusal {
   proved require is_graph(nodes)
   claim if succeeds { result.suits(nodes) }
 
   // allow(slow-guard): The links are checked once for each plan.
-  timetable = Timetable.new(nodes.map(node => node.stage.row_bytes()), links_between(nodes))
-  layout = sharing.choose_layout(nodes, timetable)
-  layout.with_cheapest_waits(nodes, timetable)
+  guess = delays.first_guess(nodes.map(node => node.stage.row_bytes()), links_between(nodes))
+  layout = sharing.choose_layout(nodes, guess)
+  delays.with_cheapest_waits(layout, nodes, guess)
 }
 
 // A taller picture takes no more memory, and nor does it matter which sources can skip.

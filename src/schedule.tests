@@ -1,6 +1,8 @@
+import ./delays { first_guess }
+
 // Returns each turn as a stage and its row.
 fn turns(links: [Link], heights: [Size]) -> List<(Int, Int)> {
-  var schedule = Schedule.new(Timetable.new(heights.map(_ => 4), links), heights)
+  var schedule = Schedule.new(first_guess(heights.map(_ => 4), links), heights)
   var taken = List<(Int, Int)>()
   while schedule.turn is some(stage) {
     taken.push((stage, schedule.stages[stage].made))
@@ -54,7 +56,7 @@ test "every row of every ring is needed at some point" (readers: Readers) {
   }
 
   // Watch how far back each stage's rows are read, in pictures that outlast every delay.
-  timetable = Timetable.new(scales.map(scale => 64 / scale), links)
+  timetable = first_guess(scales.map(scale => 64 / scale), links)
   var schedule = Schedule.new(timetable, scales.map(scale => 1024 / scale))
   var most_needed = List.filled(scales.size, 0)
   while schedule.turn is some(stage) {

@@ -1,4 +1,7 @@
-import ./link { Offset, Reach }
+// These are of the first guess. tests/waits.tests looks at where the waits end up in a plan.
+
+import ./link { Offset, Reach, Window }
+import ./timetable { Timing }
 
 fn reads(reader: Size, producer: Size, radius: Reach = 0) -> Link {
   Link { producer, reader, window: Window { above: radius, below: radius } }
@@ -9,12 +12,12 @@ fn quarters(reader: Size, producer: Size) -> Link {
 }
 
 fn rings(row_bytes: [Size], links: [Link]) -> List<Int> {
-  Timetable.new(row_bytes, links).timings.map(timing => timing.ring_rows)
+  first_guess(row_bytes, links).timings.map(timing => timing.ring_rows)
 }
 
 test "in a chain, each ring is as tall as the next stage's window" {
   links = [reads(1, 0, 2), quarters(2, 1), reads(3, 2, 1), reads(4, 3)]
-  timetable = Timetable.new([16, 16, 4, 4, 4], links)
+  timetable = first_guess([16, 16, 4, 4, 4], links)
   expect timetable.timings.map(timing => timing.ring_rows) == [5, 4, 3, 1, 0]
   expect timetable.timings.map(timing => timing.delay) == [0, 2, 5, 9, 9]
 }
@@ -30,7 +33,7 @@ test "a wait is free in a ring that's tall enough already" {
 }
 
 test "a source that's needed late is read late" {
-  timetable = Timetable.new([8; 4], [reads(2, 0, 10), reads(3, 2), reads(3, 1)])
+  timetable = first_guess([8; 4], [reads(2, 0, 10), reads(3, 2), reads(3, 1)])
   expect timetable.timings[1] == Timing { period: Period { ticks: 1 }, delay: 10, ring_rows: 1 }
 }
 
@@ -41,7 +44,7 @@ test "a branch that's reduced waits in its narrow rows" {
 }
 
 test "rings whose bytes can't be counted are refused" {
-  expect Timetable.new([1 << 56, 1], [reads(1, 0, 100)]) fails :too_large
+  expect first_guess([1 << 56, 1], [reads(1, 0, 100)]) fails :too_large
 }
 
 fn places(reader: Size, producer: Size, y: Offset) -> Link {
