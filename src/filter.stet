@@ -14,6 +14,17 @@ import ./short_blur
 import ./source { Source }
 import ./thicken
 
+// The three ways to blur: by copying the row, with short_blur.stet's 16-bit sums, or with
+// blur.stet's 32-bit ones.
+type BlurMethod = no_sums | short_sums | long_sums
+
+fn blur_method(radius: Radius, row_bytes: RowBytes) -> BlurMethod {
+  if radius == 0 or row_bytes == 0 { return :no_sums }
+
+  // On a very narrow picture, a short blur's margins would take more memory than its 16 bits save.
+  if radius <= short_blur.max_radius and row_bytes >= 4 * 80 { :short_sums } else { :long_sums }
+}
+
 // What a filter works in, apart from the rings. Its size depends on the size of the rows it makes.
 pub type Workspace { sums: List<u32>, short_sums: List<u16>, core: List<u8>, marks: List<Marks> }
 
@@ -74,9 +85,11 @@ pub proof fn made_row_is_filtered(workspace: Workspace, picture: Picture, task: 
 
 spec fn Workspace.is_ready(self, task: Task, y: Int) -> Bool {
   match task.operation {
-    :blur(_, radius) if is_short_blur(radius, task.row_bytes) =>
-      short_blur.is_ready(@short_sums, task.first, radius, y)
-    :blur(_, radius) => radius == 0 or blur.is_ready(@sums, task.first, radius, y)
+    :blur(_, radius) => match blur_method(radius, task.row_bytes) {
+      :no_sums => true
+      :short_sums => short_blur.is_ready(@short_sums, task.first, radius, y)
+      :long_sums => blur.is_ready(@sums, task.first, radius, y)
+    }
     :thicken(_, radius) => thicken.is_ready(@core, @marks, task.first, radius, y)
     else => true
   }
@@ -91,21 +104,12 @@ pub fn workspace_bytes(operation: Operation, row_bytes: RowBytes) -> Size {
 
 fn sum_count(operation: Operation, row_bytes: RowBytes) -> Size {
   :blur(_, radius) = operation else return 0
-  if row_bytes == 0 or radius == 0 or is_short_blur(radius, row_bytes) {
-    0
-  } else {
-    blur.sum_count(row_bytes, radius)
-  }
+  if blur_method(radius, row_bytes) is :long_sums { blur.sum_count(row_bytes, radius) } else { 0 }
 }
 
 fn short_sum_count(operation: Operation, row_bytes: RowBytes) -> Size {
   :blur(_, radius) = operation else return 0
-  if is_short_blur(radius, row_bytes) { short_blur.sum_count(row_bytes) } else { 0 }
-}
-
-// On a very narrow picture, a short blur's margins would take more memory than its 16 bits save.
-fn is_short_blur(radius: Radius, row_bytes: RowBytes) -> Bool {
-  1 <= radius <= short_blur.max_radius and row_bytes >= 4 * 80
+  if blur_method(radius, row_bytes) is :short_sums { short_blur.sum_count(row_bytes) } else { 0 }
 }
 
 fn core_size(operation: Operation, row_bytes: RowBytes) -> Size {
@@ -153,18 +157,15 @@ internal fn Workspace.make_row(
   }
 
   match operation {
-    :blur(_, 0) => blur.copy_row(inputs.of(operation, :first, y), y, edit out)
-    :blur(input, radius) if is_short_blur(radius, out.size) => short_blur.make_row(
-      inputs.of(operation, :first, y),
-      input.height,
-      radius,
-      y,
-      edit @short_sums,
-      above,
-      edit out,
-    )
-    :blur(input, radius) =>
-      blur.make_row(inputs.of(operation, :first, y), input.height, radius, y, edit @sums, edit out)
+    :blur(input, radius) => {
+      band = inputs.of(operation, :first, y)
+      match blur_method(radius, out.size) {
+        :no_sums => blur.copy_row(band, y, edit out)
+        :short_sums =>
+          short_blur.make_row(band, input.height, radius, y, edit @short_sums, above, edit out)
+        :long_sums => blur.make_row(band, input.height, radius, y, edit @sums, edit out)
+      }
+    }
     :thicken(input, radius) => thicken.make_row(
       inputs.of(operation, :first, y),
       input.height,
@@ -358,7 +359,7 @@ pub proof fn starts_ready(workspace: Workspace, task: Task) {
     or task.row_bytes == 4 * task.first.width
   claim workspace.has_made([], task)
 
-  if task.operation is :blur(_, radius) and is_short_blur(radius, task.row_bytes) {
+  if task.operation is :blur(_, radius) and blur_method(radius, task.row_bytes) is :short_sums {
     short_blur.starts_ready(workspace.short_sums, task.first, radius)
   }
 }
@@ -377,11 +378,12 @@ pub proof fn stays_ready(workspace: Workspace, picture: Picture, task: Task, lat
     exact.row_stays(row, task.operation, task.first, task.last, later.first, later.last, y)
   }
 
-  if task.row_bytes > 0 and task.operation is :blur(_, radius) and radius > 0 {
-    if is_short_blur(radius, task.row_bytes) {
-      short_blur.stays_ready(workspace.short_sums, task.first, later.first, radius, picture.size)
-    } else {
-      blur.stays_ready(workspace.sums, task.first, later.first, radius, picture.size)
+  if task.operation is :blur(_, radius) {
+    match blur_method(radius, task.row_bytes) {
+      :no_sums => {}
+      :short_sums =>
+        short_blur.stays_ready(workspace.short_sums, task.first, later.first, radius, picture.size)
+      :long_sums => blur.stays_ready(workspace.sums, task.first, later.first, radius, picture.size)
     }
   }
 
