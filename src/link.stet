@@ -24,8 +24,6 @@ pub data Window {
 pub spec fn Window.top(self, y: Int) -> Int { y * @step + @down - @above }
 pub spec fn Window.bottom(self, y: Int) -> Int { y * @step + @down + @below + 1 }
 
-pub spec fn Window.covers(self, y: Int, input_y: Int) -> Bool { @top(y) <= input_y < @bottom(y) }
-
 // Whether all of row y's window is in a ring that has had `written` rows of a picture this tall.
 pub spec fn Window.is_in_ring(self, y: Int, ring_rows: Int, written: Int, height: Int) -> Bool {
   min(@bottom(y), height) <= written <= max(@top(y) + ring_rows, 0)

@@ -102,35 +102,8 @@ spec fn follows_all_made(stages: [Progress], timings: [Timing], current: Int) ->
   }
 }
 
-// On its turn, a stage finds every row of its window made, and not yet overwritten.
-pub proof fn window_is_in_ring(schedule: Schedule, link: Link, input_y: Int) {
-  require schedule.timetable.links.has(link), schedule.turn == link.reader
-  require link.window.covers(schedule.stages[link.reader].made, input_y)
-  require 0 <= input_y < schedule.stages[link.producer].height
-
-  spec made = schedule.stages[link.producer].made
-  claim made - schedule.timetable.timings[link.producer].ring_rows <= input_y < made
-
-  spec timings = schedule.timetable.timings
-  spec y = schedule.stages[link.reader].made
-  order_of_rows(timings[link.producer], timings[link.reader], link.window, y, made)
-  order_of_rows(timings[link.producer], timings[link.reader], link.window, y, made - 1)
-}
-
-// The row that a stage overwrites on its turn isn't in the window of any row that's still to come.
-pub proof fn overwritten_row_is_spent(schedule: Schedule, link: Link, later_y: Int) {
-  require schedule.timetable.links.has(link), schedule.turn == link.producer
-  require schedule.stages[link.reader].made <= later_y < schedule.stages[link.reader].height
-
-  spec ring_rows = schedule.timetable.timings[link.producer].ring_rows
-  claim not link.window.covers(later_y, schedule.stages[link.producer].made - ring_rows)
-
-  spec timings = schedule.timetable.timings
-  spec y = schedule.stages[link.reader].made
-  spec made = schedule.stages[link.producer].made
-  order_of_rows(timings[link.producer], timings[link.reader], link.window, y, made)
-}
-
+// On its turn, a stage finds its window in the ring. Turns are really taken in batches, so this is
+// only a step toward Batch's claims, which are the rings' guarantee.
 pub proof fn turn_finds_window(schedule: Schedule, producer: Int, reader: Int, window: Window) {
   spec stages = schedule.stages
   spec timings = schedule.timetable.timings

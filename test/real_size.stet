@@ -43,7 +43,8 @@ fn check_long_pan() {
   if long_bytes != short_bytes { panic("the long pan took more memory") }
 }
 
-// 2896 is the last factor that's averaged in 32 bits, and at 4200 these blocks' totals don't fit.
+// An even factor's average is exactly halfway between two levels, and an odd one's is a hair above.
+// At 4200, a block's total doesn't fit in 32 bits.
 fn check_vast_reduction(factor: Int) {
   var graph = Graph.new(), dot = List<u8>()
   paint = graph.source(factor, factor)
