@@ -30,7 +30,7 @@ pub simd fn Painting.draw(self, y: Size, edit row: [u8]) {
   }
 }
 
-// Wandering strokes with soft edges, and now and then a rule across the sheet, in straight alpha.
+// Wandering strokes with soft edges, and now and then a rule across the layer, in straight alpha.
 pub type LineArt { strokes: List<Stroke> }
 
 data Stroke { x: Int, phase: Size, slope: Size, color: u32 }

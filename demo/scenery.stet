@@ -15,7 +15,7 @@ pub fn paint_dusk(y: Int, height: Int, edit row: [u8]) {
   }
 }
 
-// Near stalks with hairline outlines, on a clear sheet.
+// Near stalks with hairline outlines, on a clear background.
 pub fn draw_bamboo(y: Int, edit row: [u8]) {
   row.fill(0)
   for stalk in 0..row.size / 4 / 380 {

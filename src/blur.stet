@@ -1,7 +1,7 @@
 // A box blur, whose time for each pixel doesn't depend on its radius.
 
 import ./exact {
-  Rows, Sheet, adds_row, column_ends, edge_repeats, nearest, total_ends, total_is_small,
+  Rows, Grid, adds_row, column_ends, edge_repeats, nearest, total_ends, total_is_small,
 }
 import ./link { Radius, max_window_rows }
 import ./ring { Band }
@@ -12,34 +12,28 @@ import ./sums { Divisor, add_row, average, batch_size, subtract_row }
 pub fn sum_count(row_bytes: Size, radius: Radius) -> Int { row_bytes + 4 * (2 * radius + 1) }
 
 // The sums are as the rows before y have left them.
-pub spec fn is_ready(sums: [u32], sheet: Sheet, radius: Radius, y: Int) -> Bool {
-  sheet.width > 0
-    and sums.size == 4 * (sheet.width + 2 * radius + 1)
-    and sheet.kept_rows(radius, y).has_columns(sums[4 * (radius + 1)..][..4 * sheet.width], 0)
+pub spec fn is_ready(sums: [u32], grid: Grid, radius: Radius, y: Int) -> Bool {
+  grid.width > 0
+    and sums.size == 4 * (grid.width + 2 * radius + 1)
+    and grid.kept_rows(radius, y).has_columns(sums[4 * (radius + 1)..][..4 * grid.width], 0)
 }
 
-pub proof fn stays_ready(sums: [u32], sheet: Sheet, later: Sheet, radius: Radius, y: Int) {
-  require is_ready(sums, sheet, radius, y),
-    later.extends(sheet),
-    y == 0 or sheet.reaches(y + radius)
+pub proof fn stays_ready(sums: [u32], grid: Grid, later: Grid, radius: Radius, y: Int) {
+  require is_ready(sums, grid, radius, y), later.extends(grid), y == 0 or grid.reaches(y + radius)
   claim is_ready(sums, later, radius, y)
 
-  exact.columns_stay(sheet.kept_rows(radius, y), later)
+  exact.columns_stay(grid.kept_rows(radius, y), later)
 }
 
 // A radius of 0 changes nothing, and needs no sums.
 internal fn copy_row(input: Band, y: Size, edit out: [u8]) {
-  spec sheet = input.sheet()
-  proved require y < sheet.height,
-    input.has_rows(y, y + 1, sheet.height),
-    input.row_bytes == out.size
+  spec grid = input.grid()
+  proved require y < grid.height, input.has_rows(y, y + 1, grid.height), input.row_bytes == out.size
   claim never panics
-  claim every i in 0..out.size { out[i] == sheet.blurred(0, i / 4, y, i % 4) }
+  claim every i in 0..out.size { out[i] == grid.blurred(0, i / 4, y, i % 4) }
 
-  prove every i in 0..out.size {
-    sheet.blurred(0, i / 4, y, i % 4) == sheet.at(i / 4, y, i % 4)
-  } by {
-    total_ends(sheet.rows(y, y + 1), i / 4, i / 4 + 1, i % 4)
+  prove every i in 0..out.size { grid.blurred(0, i / 4, y, i % 4) == grid.at(i / 4, y, i % 4) } by {
+    total_ends(grid.rows(y, y + 1), i / 4, i / 4 + 1, i % 4)
   }
 
   out.copy_from(input.row(y))
@@ -59,19 +53,19 @@ internal fn make_row(
     y < height,
     input.has_rows(y - radius, y + radius + 1, height),
     input.row_bytes == out.size
-  proved require is_ready(sums, input.sheet(), radius, y)
+  proved require is_ready(sums, input.grid(), radius, y)
   claim never panics
-  claim every i in 0..out.size { out[i] == input.sheet().blurred(radius, i / 4, y, i % 4) }
-  claim is_ready(sums, input.sheet(), radius, y + 1)
+  claim every i in 0..out.size { out[i] == input.grid().blurred(radius, i / 4, y, i % 4) }
+  claim is_ready(sums, input.grid(), radius, y + 1)
 
-  spec sheet = input.sheet()
+  spec grid = input.grid()
   (left, right) = (4 * (radius + 1), sums.size - 4 * radius)
   if y == 0 {
     for above in -radius..radius {
       add_below(
         edit sums[left..right],
         input.nearest_row(above, height),
-        proof_only(sheet.rows(-radius, above)),
+        proof_only(grid.rows(-radius, above)),
       )
     }
   }
@@ -79,9 +73,9 @@ internal fn make_row(
   add_below(
     edit sums[left..right],
     input.nearest_row(y + radius, height),
-    proof_only(sheet.rows(y - radius, y + radius)),
+    proof_only(grid.rows(y - radius, y + radius)),
   )
-  spec window = sheet.rows(y - radius, y + radius + 1)
+  spec window = grid.rows(y - radius, y + radius + 1)
   repeat_edges(edit sums, radius, proof_only(window))
 
   side = 2 * radius + 1
@@ -98,19 +92,19 @@ internal fn make_row(
 // A column has at most `max_window_rows` bytes, so its sum never wraps.
 inline fn add_below(edit sums: [u32], row: [u8], rows: ProofOnly<Rows>) {
   proved require sums.size == row.size, 0 <= rows.bottom - rows.top < max_window_rows
-  proved require rows.has_columns(sums, 0), rows.sheet.has_row(rows.bottom, row)
-  claim rows.sheet.rows(rows.top, rows.bottom + 1).has_columns(sums, 0)
+  proved require rows.has_columns(sums, 0), rows.grid.has_row(rows.bottom, row)
+  claim rows.grid.rows(rows.top, rows.bottom + 1).has_columns(sums, 0)
 
   add_row(edit sums, row)
 }
 
 inline fn subtract_top(edit sums: [u32], row: [u8], rows: ProofOnly<Rows>) {
   proved require sums.size == row.size, rows.top < rows.bottom
-  proved require rows.has_columns(sums, 0), rows.sheet.has_row(rows.top, row)
-  claim rows.sheet.rows(rows.top + 1, rows.bottom).has_columns(sums, 0)
+  proved require rows.has_columns(sums, 0), rows.grid.has_row(rows.top, row)
+  claim rows.grid.rows(rows.top + 1, rows.bottom).has_columns(sums, 0)
 
   prove every i in 0..row.size {
-    sums[i] == row[i] + rows.sheet.rows(rows.top + 1, rows.bottom).column(i / 4, i % 4)
+    sums[i] == row[i] + rows.grid.rows(rows.top + 1, rows.bottom).column(i / 4, i % 4)
   } by {
     column_ends(rows, i / 4, i % 4)
   }
@@ -119,8 +113,8 @@ inline fn subtract_top(edit sums: [u32], row: [u8], rows: ProofOnly<Rows>) {
 }
 
 inline fn repeat_edges(edit sums: [u32], radius: Radius, rows: ProofOnly<Rows>) {
-  proved require rows.sheet.width > 0, sums.size == 4 * (rows.sheet.width + 2 * radius + 1)
-  proved require rows.has_columns(sums[4 * (radius + 1)..][..4 * rows.sheet.width], 0)
+  proved require rows.grid.width > 0, sums.size == 4 * (rows.grid.width + 2 * radius + 1)
+  proved require rows.has_columns(sums[4 * (radius + 1)..][..4 * rows.grid.width], 0)
   claim never panics
   claim rows.has_columns(sums, -radius - 1)
 

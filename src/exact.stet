@@ -35,10 +35,10 @@ pub spec fn is_premultiplied(row: [u8]) -> Bool {
 }
 
 // What a filter takes for a whole picture: `width` pixels of each row, from byte `start` on.
-pub spec data Sheet { picture: Picture, start: Int, width: Int, height: Int }
+pub spec data Grid { picture: Picture, start: Int, width: Int, height: Int }
 
 // Beyond an edge, the nearest pixel is repeated.
-pub spec fn Sheet.at(self, x: Int, y: Int, channel: Int) -> Int {
+pub spec fn Grid.at(self, x: Int, y: Int, channel: Int) -> Int {
   opaque
 
   claim 0 <= result <= 255
@@ -47,25 +47,25 @@ pub spec fn Sheet.at(self, x: Int, y: Int, channel: Int) -> Int {
   if 0 <= row < @picture.size and 0 <= i < @picture[row].size { @picture[row][i] } else { 0 }
 }
 
-pub spec fn Sheet.has_pixel(self, x: Int, y: Int) -> Bool { 0 <= x < @width and 0 <= y < @height }
+pub spec fn Grid.has_pixel(self, x: Int, y: Int) -> Bool { 0 <= x < @width and 0 <= y < @height }
 
 pub spec fn within(at: Int, size: Int) -> Int { max(min(at, size - 1), 0) }
 
-pub spec fn Sheet.has_row(self, y: Int, row: [u8]) -> Bool {
+pub spec fn Grid.has_row(self, y: Int, row: [u8]) -> Bool {
   row.size == 4 * @width and every i in 0..row.size { row[i] == @at(i / 4, y, i % 4) }
 }
 
-// Rows `top..bottom` of a sheet, which may go beyond its edges.
-pub spec data Rows { sheet: Sheet, top: Int, bottom: Int }
+// Rows `top..bottom` of a grid, which may go beyond its edges.
+pub spec data Rows { grid: Grid, top: Int, bottom: Int }
 
-pub spec fn Sheet.rows(self, top: Int, bottom: Int) -> Rows { Rows { sheet: self, top, bottom } }
+pub spec fn Grid.rows(self, top: Int, bottom: Int) -> Rows { Rows { grid: self, top, bottom } }
 
 pub spec fn Rows.column(self, x: Int, channel: Int) -> Int {
   opaque
 
   claim 0 <= result <= 255 * max(@bottom - @top, 0)
 
-  range_list(@top, @bottom).sum(y => @sheet.at(x, y, channel))
+  range_list(@top, @bottom).sum(y => @grid.at(x, y, channel))
 }
 
 pub spec fn Rows.total(self, left: Int, right: Int, channel: Int) -> Int {
@@ -82,17 +82,17 @@ pub spec fn Rows.average(self, left: Int, right: Int, channel: Int) -> Int {
   nearest(@total(left, right, channel), (@bottom - @top) * (right - left))
 }
 
-pub spec fn Sheet.blurred(self, radius: Int, x: Int, y: Int, channel: Int) -> Int {
+pub spec fn Grid.blurred(self, radius: Int, x: Int, y: Int, channel: Int) -> Int {
   @rows(y - radius, y + radius + 1).average(x - radius, x + radius + 1, channel)
 }
 
-pub spec fn Sheet.reduced(self, factor: Int, x: Int, y: Int, channel: Int) -> Int {
+pub spec fn Grid.reduced(self, factor: Int, x: Int, y: Int, channel: Int) -> Int {
   rows = @rows(y * factor, min((y + 1) * factor, @height))
   rows.average(x * factor, min((x + 1) * factor, @width), channel)
 }
 
 // A color's ink is how much it would darken white paper. An alpha is its own ink.
-pub spec fn Sheet.ink(self, x: Int, y: Int, channel: Int) -> Int {
+pub spec fn Grid.ink(self, x: Int, y: Int, channel: Int) -> Int {
   @at(x, y, 3) - if channel == 3 { 0 } else { @at(x, y, channel) }
 }
 
@@ -103,7 +103,7 @@ pub spec fn Rows.darkest(self, x: Int, channel: Int) -> Int {
   claim 0 <= result <= 255
 
   if @bottom <= @top { return 0 }
-  max(@sheet.rows(@top, @bottom - 1).darkest(x, channel), @sheet.ink(x, @bottom - 1, channel))
+  max(@grid.rows(@top, @bottom - 1).darkest(x, channel), @grid.ink(x, @bottom - 1, channel))
 }
 
 pub spec fn Rows.most_ink(self, left: Int, right: Int, channel: Int) -> Int {
@@ -119,13 +119,13 @@ pub spec fn Rows.most_ink(self, left: Int, right: Int, channel: Int) -> Int {
   }
 }
 
-pub spec fn Sheet.thickened(self, radius: Int, x: Int, y: Int, channel: Int) -> Int {
+pub spec fn Grid.thickened(self, radius: Int, x: Int, y: Int, channel: Int) -> Int {
   rows = @rows(max(y - radius, 0), min(y + radius + 1, @height))
   (left, right) = (max(x - radius, 0), min(x + radius + 1, @width))
   rows.most_ink(left, right, 3) - if channel == 3 { 0 } else { rows.most_ink(left, right, channel) }
 }
 
-pub spec fn Sheet.is_premultiplied(self) -> Bool {
+pub spec fn Grid.is_premultiplied(self) -> Bool {
   @start % 4 == 0 and @start >= 0 and every row in @picture { is_premultiplied(row) }
 }
 
@@ -137,8 +137,8 @@ pub spec fn overlaid(top: Int, top_alpha: Int, bottom: Int, opacity: Int) -> Int
 // One channel of a filter's pixel. Only `overlay` and `place` have two different inputs.
 pub spec fn filtered(
   operation: Operation,
-  first: Sheet,
-  last: Sheet,
+  first: Grid,
+  last: Grid,
   x: Int,
   y: Int,
   channel: Int,
@@ -163,21 +163,15 @@ pub spec fn filtered(
   }
 }
 
-pub spec fn is_filtered(
-  row: [u8],
-  operation: Operation,
-  first: Sheet,
-  last: Sheet,
-  y: Int,
-) -> Bool {
+pub spec fn is_filtered(row: [u8], operation: Operation, first: Grid, last: Grid, y: Int) -> Bool {
   every i in 0..row.size { row[i] == filtered(operation, first, last, i / 4, y, i % 4) }
 }
 
 // A whole picture for each stage of a graph.
 pub spec data Wholes { pictures: List<Picture> }
 
-pub spec fn Wholes.sheet(self, stage: Stage) -> Sheet {
-  Sheet {
+pub spec fn Wholes.grid(self, stage: Stage) -> Grid {
+  Grid {
     picture: @pictures.get(stage.number) else [],
     start: 0,
     width: stage.width,
@@ -208,8 +202,8 @@ pub spec fn Wholes.follow(self, nodes: [Node], asked: [RowRange], supplied: [Pic
 pub spec fn Wholes.has_filtered(self, node: Node) -> Bool {
   require node.operation.is_filter()
 
-  (first, last) = (@sheet(node.operation.input(:first)), @sheet(node.operation.input(:last)))
-  picture = @sheet(node.stage).picture
+  (first, last) = (@grid(node.operation.input(:first)), @grid(node.operation.input(:last)))
+  picture = @grid(node.stage).picture
   picture.size == node.stage.height and every y, row in picture {
     row.size == node.stage.row_bytes() and is_filtered(row, node.operation, first, last, y)
   }

@@ -3,7 +3,7 @@
 import ./blur
 import ./crop
 import ./slat { Slat }
-import ./exact { Picture, Sheet, is_blank, is_filtered, is_premultiplied }
+import ./exact { Picture, Grid, is_blank, is_filtered, is_premultiplied }
 import ./graph { Operation, RowBytes, Side, Stage, is_reduced }
 import ./link { Radius, Window }
 import ./marks { Marks, marks_bytes }
@@ -58,7 +58,7 @@ pub spec fn Workspace.is_unused(self) -> Bool {
 }
 
 // A filter's inputs, and the size of the rows that it makes of them.
-pub spec data Task { operation: Operation, row_bytes: RowBytes, first: Sheet, last: Sheet }
+pub spec data Task { operation: Operation, row_bytes: RowBytes, first: Grid, last: Grid }
 
 pub spec fn Task.has_windows(self, y: Int) -> Bool {
   @first.has_window(@operation.window(:first), y) and @last.has_window(@operation.window(:last), y)
@@ -236,7 +236,7 @@ spec fn Inputs.have_window(self, input: Stage, window: Window, y: Int) -> Bool {
     and view.size % 4 == 0
     and slat.surrounds(view.start, view.size, 0, input.row_bytes())
     and @start_of(number) + slat.size <= ring.row_bytes
-    and @sheet(input, window).is_premultiplied()
+    and @grid(input, window).is_premultiplied()
 }
 
 // A source's ring has whole rows, and a filter's has just the strip's columns.
@@ -247,14 +247,14 @@ pub spec fn Inputs.start_of(self, number: Int) -> Int {
 }
 
 // A stage's picture, as the reader sees it in this strip.
-pub spec fn Inputs.sheet(self, stage: Stage, window: Window) -> Sheet {
+pub spec fn Inputs.grid(self, stage: Stage, window: Window) -> Grid {
   number = stage.number
   if number >= min(@sources.size, min(@filters.size, @slats.size)) {
-    return Sheet { picture: [], start: 0, width: 0, height: 0 }
+    return Grid { picture: [], start: 0, width: 0, height: 0 }
   }
 
   view = @reader.view(window, stage.width)
-  Sheet {
+  Grid {
     picture: @ring_of(number).picture,
     start: @start_of(number) + max(view.start - @slats[number].start, 0),
     width: view.size / 4,
@@ -268,8 +268,8 @@ pub spec fn Inputs.task(self, operation: Operation, row_bytes: RowBytes) -> Task
   Task {
     operation: as_seen_from(operation, @reader.start / 4),
     row_bytes,
-    first: @sheet(operation.input(:first), operation.window(:first)),
-    last: @sheet(operation.input(:last), operation.window(:last)),
+    first: @grid(operation.input(:first), operation.window(:first)),
+    last: @grid(operation.input(:last), operation.window(:last)),
   }
 }
 
@@ -291,7 +291,7 @@ inline fn Inputs.of(self, operation: Operation, side: Side, y: Size) -> Band {
   proved require size > 0, window.bottom(y) > 0, window.top(y) < stage.height
   claim never panics
   claim result.has_rows(window.top(y), window.bottom(y), stage.height)
-  claim result.row_bytes == size and result.sheet() == @sheet(stage, window)
+  claim result.row_bytes == size and result.grid() == @grid(stage, window)
 
   span: ProofOnly<Span> = proof_only(
     Span {
@@ -334,13 +334,13 @@ fn Inputs.crop(self, operation: Operation, y: Size, edit out: [u8]) {
 
 // What the reader's row y has of an input that's moved, which may be nothing.
 fn Inputs.moved_row(self, operation: Operation, y: Size) -> [u8] {
-  spec sheet = @sheet(operation.input(:first), operation.window(:first))
+  spec grid = @grid(operation.input(:first), operation.window(:first))
   spec input_y = y + operation.window(:first).down
   proved require operation.moves(:first),
     @have_window(operation.input(:first), operation.window(:first), y)
   claim never panics
   claim is_premultiplied(result)
-  claim if 0 <= input_y < sheet.height { sheet.has_row(input_y, result) } else { result.is_empty() }
+  claim if 0 <= input_y < grid.height { grid.has_row(input_y, result) } else { result.is_empty() }
 
   (input, window) = (operation.input(:first), operation.window(:first))
   if not 0 <= y + window.down < input.height or @reader.view(window, input.width).size == 0 {
@@ -348,7 +348,7 @@ fn Inputs.moved_row(self, operation: Operation, y: Size) -> [u8] {
   }
 
   row = @of(operation, :first, y).row(y + window.down)
-  proof exact.row_is_premultiplied(sheet, input_y, row)
+  proof exact.row_is_premultiplied(grid, input_y, row)
   row
 }
 

@@ -58,7 +58,7 @@ pub type Flow {
 spec fn has_delivered(delivered: [Picture], nodes: [Node], wholes: Wholes) -> Bool {
   delivered.size == nodes.size and every number, node in nodes {
     if node.operation is :output(output) {
-      delivered[number].is_prefix_of(wholes.sheet(output).picture)
+      delivered[number].is_prefix_of(wholes.grid(output).picture)
     }
   }
 }
@@ -145,7 +145,7 @@ pub spec fn Flow.has_delivered_all(self) -> Bool {
         every number, node in @batch.nodes {
           if node.operation is :output(output) {
             @delivered[number].size == output.height
-              and @delivered[number].is_prefix_of(wholes.sheet(output).picture)
+              and @delivered[number].is_prefix_of(wholes.grid(output).picture)
           }
         }
       }
@@ -279,7 +279,7 @@ pub spec fn Flow.is_due(self, output: Stage, y: Int) -> Bool {
 pub spec fn Flow.is_whole_row(self, row: [u8], output: Stage, y: Int) -> Bool {
   every wholes: Wholes {
     if wholes.follow(@batch.nodes, @asked, @supplied()) {
-      wholes.sheet(output).picture.get(y) is some(whole) and row == whole
+      wholes.grid(output).picture.get(y) is some(whole) and row == whole
     }
   }
 }

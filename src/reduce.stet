@@ -21,14 +21,14 @@ internal fn make_row(input: Band, height: Size, factor: Factor, y: Size, edit ou
   proved require y * factor < height, input.has_rows(y * factor, (y + 1) * factor, height)
   proved require out.size % 4 == 0, is_reduced(input.row_bytes / 4, factor, out.size / 4)
   claim never panics
-  claim every i in 0..out.size { out[i] == input.sheet().reduced(factor, i / 4, y, i % 4) }
+  claim every i in 0..out.size { out[i] == input.grid().reduced(factor, i / 4, y, i % 4) }
 
   top = y * factor
   bottom = min(top + factor, height)
-  spec rows = input.sheet().rows(top, bottom)
+  spec rows = input.grid().rows(top, bottom)
   if factor == 1 {
     prove every i in 0..out.size {
-      block_average(rows, 1, i) == input.sheet().at(i / 4, y, i % 4)
+      block_average(rows, 1, i) == input.grid().at(i / 4, y, i % 4)
     } by {
       total_ends(rows, i / 4, i / 4 + 1, i % 4)
       column_ends(rows, i / 4, i % 4)
@@ -63,12 +63,12 @@ internal fn make_row(input: Band, height: Size, factor: Factor, y: Size, edit ou
 
 // Byte i of the reduced row.
 spec fn block_average(rows: Rows, factor: Int, i: Int) -> Int {
-  rows.average(i / 4 * factor, min((i / 4 + 1) * factor, rows.sheet.width), i % 4)
+  rows.average(i / 4 * factor, min((i / 4 + 1) * factor, rows.grid.width), i % 4)
 }
 
 spec fn can_read(input: Band, top: Int, bottom: Int, factor: Int) -> Bool {
-  top < bottom <= min(top + factor, input.sheet().height)
-    and input.has_rows(top, bottom, input.sheet().height)
+  top < bottom <= min(top + factor, input.grid().height)
+    and input.has_rows(top, bottom, input.grid().height)
 }
 
 // Averages the blocks from number `first` on, a pixel at a time.
@@ -80,7 +80,7 @@ fn average_plainly(
   first: Size,
   edit out: [u8],
 ) {
-  spec rows = input.sheet().rows(top, bottom)
+  spec rows = input.grid().rows(top, bottom)
   proved require can_read(input, top, bottom, factor), first <= out.size / 4
   proved require out.size % 4 == 0, is_reduced(input.row_bytes / 4, factor, out.size / 4)
   claim never panics
@@ -107,15 +107,15 @@ inline fn add_block(input: Band, top: Size, bottom: Size, left: Size, right: Siz
     left < right <= min(left + max_window_rows, input.row_bytes / 4)
   claim never panics
   claim every k in 0..4 {
-    result[k] == input.sheet().rows(top, bottom).total(left, right, k)
+    result[k] == input.grid().rows(top, bottom).total(left, right, k)
   }
 
-  spec sheet = input.sheet()
+  spec grid = input.grid()
   var totals = [0; 4]
   for input_y in top..bottom {
     pixels = input.row(input_y)[4 * left..4 * right]
-    spec above = sheet.rows(top, input_y)
-    spec with_row = sheet.rows(top, input_y + 1)
+    spec above = grid.rows(top, input_y)
+    spec with_row = grid.rows(top, input_y + 1)
     for column in 0..pixels.size / 4 {
       invariant every k in 0..4 {
         totals[k] == with_row.total(left, left + column, k) + above.total(left + column, right, k)
@@ -145,7 +145,7 @@ inline fn add_block(input: Band, top: Size, bottom: Size, left: Size, right: Siz
 // average the same.
 simd fn halve(upper: [u8], lower: [u8], rows: ProofOnly<Rows>, edit out: [u8]) {
   require lower.size == upper.size
-  proved require rows.sheet.has_row(rows.top, upper), rows.sheet.has_row(rows.bottom - 1, lower)
+  proved require rows.grid.has_row(rows.top, upper), rows.grid.has_row(rows.bottom - 1, lower)
   proved require 1 <= rows.bottom - rows.top <= 2,
     out.size % 4 == 0,
     is_reduced(upper.size / 4, 2, out.size / 4)
@@ -179,9 +179,9 @@ simd fn halve(upper: [u8], lower: [u8], rows: ProofOnly<Rows>, edit out: [u8]) {
     total_ends(rows, x, x + 1, i % 4)
     column_ends(rows, x, i % 4)
     column_ends(rows, x + 1, i % 4)
-    column_ends(rows.sheet.rows(rows.top, rows.top + 1), x, i % 4)
-    column_ends(rows.sheet.rows(rows.top, rows.top + 1), x + 1, i % 4)
-    cases rows.bottom - rows.top == 1, x + 1 == rows.sheet.width
+    column_ends(rows.grid.rows(rows.top, rows.top + 1), x, i % 4)
+    column_ends(rows.grid.rows(rows.top, rows.top + 1), x + 1, i % 4)
+    cases rows.bottom - rows.top == 1, x + 1 == rows.grid.width
   }
 }
 
@@ -212,7 +212,7 @@ simd fn average_small_blocks(
   divisor: WordDivisor,
   edit out: [u8],
 ) {
-  spec rows = input.sheet().rows(top, bottom)
+  spec rows = input.grid().rows(top, bottom)
   proved require can_read(input, top, bottom, factor), 3 <= factor <= max_small_factor
   proved require divisor.divisor == (bottom - top) * factor
   proved require out.size % 4 == 0, out.size * factor <= input.row_bytes
@@ -256,7 +256,7 @@ proof fn small_block_fits(rows: Rows, factor: Int, start: Int, i: Int) {
   spec total = rows.total(left, left + factor, i % 4)
 
   require 0 < area <= 121, factor > 0, start >= 0, start % 4 == 0, i >= 0
-  require ((start + i) / 4 + 1) * factor <= rows.sheet.width
+  require ((start + i) / 4 + 1) * factor <= rows.grid.width
 
   claim total + area / 2 < 1 << 15
   claim (total + area / 2) / area == block_average(rows, factor, start + i)
@@ -271,16 +271,16 @@ inline fn add_columns(input: Band, top: Size, bottom: Size, start: Size, edit su
     start % 4 == 0,
     start + sums.size <= input.row_bytes
   claim never panics
-  claim input.sheet().rows(top, bottom).has_columns(sums, start / 4)
+  claim input.grid().rows(top, bottom).has_columns(sums, start / 4)
 
-  spec sheet = input.sheet()
+  spec grid = input.grid()
   first_row = input.row(top)[start..][..sums.size]
   for i in 0..sums.size { sums[i] = u16(first_row[i]) }
   for input_y in top + 1..bottom {
-    invariant sheet.rows(top, input_y).has_columns(sums, start / 4)
+    invariant grid.rows(top, input_y).has_columns(sums, start / 4)
 
     row = input.row(input_y)[start..][..sums.size]
-    proof adds_row(sheet.rows(top, input_y), row, start / 4)
+    proof adds_row(grid.rows(top, input_y), row, start / 4)
     for i in 0..sums.size { sums[i] +%= u16(row[i]) }
   }
 }
@@ -336,7 +336,7 @@ simd fn average_any_blocks(
   first: Size,
   edit out: [u8],
 ) {
-  spec rows = input.sheet().rows(top, bottom)
+  spec rows = input.grid().rows(top, bottom)
   proved require can_read(input, top, bottom, factor), first * factor < input.row_bytes / 4
   proved require out.size % 4 == 0, is_reduced(input.row_bytes / 4, factor, out.size / 4)
   claim never panics
@@ -388,7 +388,7 @@ spec fn has_gathered(
   gathered: Int,
   next: Int,
 ) -> Bool {
-  if next == rows.sheet.width { return x * factor >= next }
+  if next == rows.grid.width { return x * factor >= next }
   0 <= gathered < factor
     and next == x * factor + gathered
     and every k in 0..4 { totals[k] == rows.total(x * factor, next, k) }
@@ -400,12 +400,12 @@ inline fn add_tall_columns(input: Band, top: Size, bottom: Size, start: Size, ed
     start % 4 == 0,
     start + sums.size <= input.row_bytes
   claim never panics
-  claim input.sheet().rows(top, bottom).has_columns(sums, start / 4)
+  claim input.grid().rows(top, bottom).has_columns(sums, start / 4)
 
   sums.fill(0)
   for input_y in top..bottom {
     row = input.row(input_y)[start..][..sums.size]
-    proof adds_row(input.sheet().rows(top, input_y), row, start / 4)
+    proof adds_row(input.grid().rows(top, input_y), row, start / 4)
     for i in 0..sums.size { sums[i] +%= u32(row[i]) }
   }
 }

@@ -1,6 +1,6 @@
 // The last few rows that one stage has made, in a buffer that never grows.
 
-import ./exact { Picture, Sheet, is_blank, within }
+import ./exact { Picture, Grid, is_blank, within }
 
 pub type Ring {
   bytes: List<u8>,
@@ -143,8 +143,8 @@ internal fn Ring.band(self, start: Size, row_bytes: Size, span: ProofOnly<Span>)
   Band { ring: self, start, row_bytes, span }
 }
 
-pub spec fn Band.sheet(self) -> Sheet {
-  Sheet { picture: @ring.picture, start: @start, width: @row_bytes / 4, height: @span.height }
+pub spec fn Band.grid(self) -> Grid {
+  Grid { picture: @ring.picture, start: @start, width: @row_bytes / 4, height: @span.height }
 }
 
 // Whether these rows may be read, apart from any that are outside a picture of this height.
@@ -155,7 +155,7 @@ pub spec fn Band.has_rows(self, top: Int, bottom: Int, height: Int) -> Bool {
 internal fn Band.row(self, y: Int) -> [u8] {
   proved require @span.top <= y < @span.bottom
   claim never panics
-  claim result.size == @row_bytes and @sheet().has_row(y, result)
+  claim result.size == @row_bytes and @grid().has_row(y, result)
 
   @ring.row(y)[@start..][..@row_bytes]
 }
@@ -164,7 +164,7 @@ internal fn Band.row(self, y: Int) -> [u8] {
 internal inline fn Band.nearest_row(self, y: Int, height: Size) -> [u8] {
   proved require height == @span.height, @span.top <= within(y, height) < @span.bottom
   claim never panics
-  claim result.size == @row_bytes and @sheet().has_row(y, result)
+  claim result.size == @row_bytes and @grid().has_row(y, result)
 
   row = @row(y.clamp(0, height - 1))
   row

@@ -8,7 +8,7 @@ part proofs/short_blur
 
 import ./block { Block, Words, block_bytes }
 import ./exact {
-  Rows, Sheet, column_ends, edge_repeats, is_blank, nearest, rounds_by_half, total_ends, within,
+  Rows, Grid, column_ends, edge_repeats, is_blank, nearest, rounds_by_half, total_ends, within,
 }
 import ./ring { Band }
 import ./sums { WordDivisor }
@@ -36,8 +36,8 @@ inline fn place_of(column: Int, count: Size) -> Size {
 }
 
 // The sums are as the rows before y have left them.
-pub spec fn is_ready(sums: [u16], sheet: Sheet, radius: Int, y: Int) -> Bool {
-  has_columns(sums, sheet.kept_rows(radius, y))
+pub spec fn is_ready(sums: [u16], grid: Grid, radius: Int, y: Int) -> Bool {
+  has_columns(sums, grid.kept_rows(radius, y))
 }
 
 // Rows have to be made in order, with the same sums, which start as zeros. `above` is the row that
@@ -55,20 +55,20 @@ internal fn make_row(
   proved require y < height,
     input.has_rows(y - radius, y + radius + 1, height),
     input.row_bytes == out.size
-  proved require is_ready(sums, input.sheet(), radius, y), out.size <= 1 << 48
+  proved require is_ready(sums, input.grid(), radius, y), out.size <= 1 << 48
   proved require if y == 0 {
     is_blank(out)
   } else {
-    is_blurred(above else out, input.sheet(), radius, y - 1)
+    is_blurred(above else out, input.grid(), radius, y - 1)
   }
 
   claim never panics
-  claim is_blurred(out, input.sheet(), radius, y)
-  claim is_ready(sums, input.sheet(), radius, y + 1)
+  claim is_blurred(out, input.grid(), radius, y)
+  claim is_ready(sums, input.grid(), radius, y + 1)
 
   side = 2 * radius + 1
   divisor = WordDivisor.of(side * side) else panic("a short radius has a small area")
-  spec sheet = input.sheet()
+  spec grid = input.grid()
 
   // The first window is filled a row at a time, so that its averages climb from 0 in small steps.
   if y == 0 {
@@ -79,7 +79,7 @@ internal fn make_row(
         divisor,
         entering,
         leaving: [],
-        kept: proof_only(sheet.rows(-radius, input_y)),
+        kept: proof_only(grid.rows(-radius, input_y)),
       }
 
       move_down(move, edit sums, none, edit out)
@@ -93,16 +93,16 @@ internal fn make_row(
     divisor,
     entering,
     leaving,
-    kept: proof_only(sheet.rows(y - radius, y + radius)),
+    kept: proof_only(grid.rows(y - radius, y + radius)),
   }
 
-  proof if y > 0 { row_above_is_near(above else out, sheet, radius, y) }
+  proof if y > 0 { row_above_is_near(above else out, grid, radius, y) }
   move_down(move, edit sums, if y == 0 { none } else { above }, edit out)
 }
 
-pub spec fn is_blurred(row: [u8], sheet: Sheet, radius: Int, y: Int) -> Bool {
-  row.size == 4 * sheet.width
-    and every i in 0..row.size { row[i] == sheet.blurred(radius, i / 4, y, i % 4) }
+pub spec fn is_blurred(row: [u8], grid: Grid, radius: Int, y: Int) -> Bool {
+  row.size == 4 * grid.width
+    and every i in 0..row.size { row[i] == grid.blurred(radius, i / 4, y, i % 4) }
 }
 
 // One row enters the window before it's averaged, and one leaves afterward. Taking that one out

@@ -6,7 +6,7 @@ part proofs/seams, proofs/strip
 import ./batch { Batch, Turn, finds_window, is_next, turns_of }
 import ./block { block_bytes }
 import ./slat { Slat, is_cut, is_strip, lines_up, owns_each_column_once, reach, view_lines_up }
-import ./exact { Sheet, Wholes, is_premultiplied }
+import ./exact { Grid, Wholes, is_premultiplied }
 import ./filter { Inputs, Task, Workspace }
 import ./graph { Node, Operation, Side, Stage, Width, is_reduced }
 import ./layout { Layout, filter_rows, source_rows, strip_bytes }

@@ -7,7 +7,7 @@ part proofs/thicken
 
 import ./block { Block, block_bytes }
 import ./exact {
-  Rows, Sheet, alpha_of, clear_has_no_ink, color_is_under_alpha, darkest_joins, is_blank,
+  Rows, Grid, alpha_of, clear_has_no_ink, color_is_under_alpha, darkest_joins, is_blank,
   most_ink_is_under_alpha, most_ink_joins,
 }
 import ./link { Radius }
@@ -31,9 +31,8 @@ pub fn marks_count(row_bytes: Size, radius: Radius) -> Size {
 }
 
 // The core and the marks are as the rows before y have left them.
-pub spec fn is_ready(core: [u8], marked: [Marks], sheet: Sheet, radius: Radius, y: Int) -> Bool {
-  radius == 0
-    or (marks_are_ready(marked, sheet, radius, y) and core_is_ready(core, sheet, radius, y))
+pub spec fn is_ready(core: [u8], marked: [Marks], grid: Grid, radius: Radius, y: Int) -> Bool {
+  radius == 0 or (marks_are_ready(marked, grid, radius, y) and core_is_ready(core, grid, radius, y))
 }
 
 // Rows have to be made in order, with the same core and marks. The ink is worked out in `out`.
@@ -48,17 +47,17 @@ internal fn make_row(
 ) {
   require core.size == core_size(out.size, radius), marked.size == marks_count(out.size, radius)
   proved require has_window(input, height, radius, y), input.row_bytes == out.size
-  proved require is_ready(core, marked, input.sheet(), radius, y)
+  proved require is_ready(core, marked, input.grid(), radius, y)
   claim never panics
-  claim every i in 0..out.size { out[i] == input.sheet().thickened(radius, i / 4, y, i % 4) }
-  claim is_ready(core, marked, input.sheet(), radius, y + 1)
+  claim every i in 0..out.size { out[i] == input.grid().thickened(radius, i / 4, y, i % 4) }
+  claim is_ready(core, marked, input.grid(), radius, y + 1)
 
-  spec sheet = input.sheet()
+  spec grid = input.grid()
   if radius == 0 {
     prove every i in 0..out.size {
-      sheet.thickened(0, i / 4, y, i % 4) == sheet.at(i / 4, y, i % 4)
+      grid.thickened(0, i / 4, y, i % 4) == grid.at(i / 4, y, i % 4)
     } by {
-      lone_pixel_stays(sheet, i / 4, y, i % 4)
+      lone_pixel_stays(grid, i / 4, y, i % 4)
     }
 
     return out.copy_from(input.row(y))
@@ -67,7 +66,7 @@ internal fn make_row(
   mark_window(input, height, radius, y, edit marked)
   gather_from_above(input, height, radius, y, marked, edit core, edit out)
 
-  spec window = window_of(sheet, radius, y)
+  spec window = window_of(grid, radius, y)
   spec drawn = marked
   marks.reach(edit marked, radius, out.size)
   proof rest_stays_clear(drawn, marked, window, radius)
@@ -78,28 +77,28 @@ internal fn make_row(
 // Marks the blocks that the window's new rows have drawn in.
 inline fn mark_window(input: Band, height: Size, radius: Radius, y: Size, edit marked: [Marks]) {
   proved require has_window(input, height, radius, y),
-    marks_are_ready(marked, input.sheet(), radius, y)
+    marks_are_ready(marked, input.grid(), radius, y)
   claim never panics
-  claim marks_are_ready(marked, input.sheet(), radius, y + 1)
+  claim marks_are_ready(marked, input.grid(), radius, y + 1)
 
-  spec sheet = input.sheet()
+  spec grid = input.grid()
   spec place = y % (2 * radius + 1)
   if y % (2 * radius + 1) == 0 { marks.age(edit marked) }
-  proof if y > 0 { keeps_marks(old marked, marked, sheet, radius, y) }
+  proof if y > 0 { keeps_marks(old marked, marked, grid, radius, y) }
 
   spec top = max(y - radius, 0)
   spec recent = min(y - place + radius, height)
   for input_y in (if y == 0 { 0 } else { y + radius })..min(y + radius + 1, height) {
     invariant marks.fit(marked, :drawn, input.row_bytes)
-    invariant covers(marked, :drawn, sheet.rows(top, min(input_y, height)))
-    invariant covers(marked, :recent, sheet.rows(recent, min(input_y, height)))
+    invariant covers(marked, :drawn, grid.rows(top, min(input_y, height)))
+    invariant covers(marked, :recent, grid.rows(recent, min(input_y, height)))
 
     spec before = marked
     row = input.row(input_y)
     marks.note(edit marked, row)
     proof {
-      covers_row(before, marked, :drawn, sheet.rows(top, input_y), row)
-      covers_row(before, marked, :recent, sheet.rows(recent, input_y), row)
+      covers_row(before, marked, :drawn, grid.rows(top, input_y), row)
+      covers_row(before, marked, :recent, grid.rows(recent, input_y), row)
     }
   }
 }
@@ -115,16 +114,16 @@ inline fn gather_from_above(
   edit out: [u8],
 ) {
   proved require has_window(input, height, radius, y),
-    marks_are_ready(marked, input.sheet(), radius, y + 1)
-  proved require core_is_ready(core, input.sheet(), radius, y)
+    marks_are_ready(marked, input.grid(), radius, y + 1)
+  proved require core_is_ready(core, input.grid(), radius, y)
   proved require out.size == input.row_bytes, core.size == 0 or core.size == out.size
   claim never panics
-  claim has_inks(out, window_of(input.sheet(), radius, y))
-  claim core_is_ready(core, input.sheet(), radius, y + 1)
+  claim has_inks(out, window_of(input.grid(), radius, y))
+  claim core_is_ready(core, input.grid(), radius, y + 1)
 
-  spec sheet = input.sheet()
+  spec grid = input.grid()
   (top, bottom) = (max(y - radius, 0), min(y + radius + 1, height))
-  spec window = sheet.rows(top, bottom)
+  spec window = grid.rows(top, bottom)
   var core_top = bottom
   if core.is_empty() {
     out.fill(0)
@@ -133,15 +132,15 @@ inline fn gather_from_above(
     proof counts_on(y, group_size(radius))
     core_top = max(y - place + group_size(radius) - 1 - radius, 0)
     if place == 0 { core.fill(0) }
-    proof if place == 0 { no_rows_no_ink(core, sheet, core_top) }
+    proof if place == 0 { no_rows_no_ink(core, grid, core_top) }
     entering = if place == 0 { core_top } else { min(y + radius, height) }
     spec kept = core
     keep_rows(edit core, input, entering, bottom, marked, proof_only(window))
-    proof inks_join(core, kept, sheet.rows(core_top, entering), sheet.rows(entering, bottom))
+    proof inks_join(core, kept, grid.rows(core_top, entering), grid.rows(entering, bottom))
     out.copy_from(core)
   }
 
-  prove top <= core_top <= bottom and has_inks(out, sheet.rows(core_top, bottom))
+  prove top <= core_top <= bottom and has_inks(out, grid.rows(core_top, bottom))
   keep_rows(edit out, input, top, core_top, marked, proof_only(window))
 }
 
@@ -153,25 +152,25 @@ inline fn keep_rows(
   marked: [Marks],
   window: ProofOnly<Rows>,
 ) {
-  proved require window.sheet == input.sheet(),
-    window.sheet.is_premultiplied(),
+  proved require window.grid == input.grid(),
+    window.grid.is_premultiplied(),
     ink.size == input.row_bytes
-  proved require 0 <= window.top <= top <= bottom <= window.bottom <= window.sheet.height,
-    input.has_rows(window.top, window.bottom, window.sheet.height)
+  proved require 0 <= window.top <= top <= bottom <= window.bottom <= window.grid.height,
+    input.has_rows(window.top, window.bottom, window.grid.height)
   proved require marks.fit(marked, :drawn, ink.size), covers(marked, :drawn, window)
   claim never panics
-  claim has_more_ink(ink, old ink, window.sheet.rows(top, bottom))
+  claim has_more_ink(ink, old ink, window.grid.rows(top, bottom))
 
   for input_y in top..bottom {
-    invariant has_more_ink(ink, old ink, window.sheet.rows(top, input_y))
+    invariant has_more_ink(ink, old ink, window.grid.rows(top, input_y))
 
     row = input.row(input_y)
     proof skipped_blocks_are_clear(marked, window, input_y, row)
     keep_most_ink(edit ink, row, marked)
     prove every i in 0..ink.size {
-      ink[i] == max(Int((old ink)[i]), window.sheet.rows(top, input_y + 1).darkest(i / 4, i % 4))
+      ink[i] == max(Int((old ink)[i]), window.grid.rows(top, input_y + 1).darkest(i / 4, i % 4))
     } by {
-      unfold window.sheet.rows(top, input_y + 1).darkest(i / 4, i % 4)
+      unfold window.grid.rows(top, input_y + 1).darkest(i / 4, i % 4)
     }
   }
 }
@@ -313,7 +312,7 @@ simd fn finish_from_left(edit ink: [u8], radius: Radius, marked: [Marks], window
 }
 
 inline fn finish_block(ink: [u8], at: Size, radius: Radius, window: ProofOnly<Rows>) -> Block {
-  proved require at % 4 == 0, at < ink.size, ink.size == 4 * window.sheet.width
+  proved require at % 4 == 0, at < ink.size, ink.size == 4 * window.grid.width
   proved require every i in 0..min(at + block_bytes, ink.size) {
     ink[i] == gathered(window, i / 4, radius + 1, i % 4)
   }
@@ -338,8 +337,8 @@ inline fn finish_block(ink: [u8], at: Size, radius: Radius, window: ProofOnly<Ro
       window,
       max(x - radius, 0),
       x,
-      min(max(x - radius, 0) + radius + 1, window.sheet.width),
-      min(x + radius + 1, window.sheet.width),
+      min(max(x - radius, 0) + radius + 1, window.grid.width),
+      min(x + radius + 1, window.grid.width),
       k % 4,
     )
   }

@@ -81,14 +81,14 @@ fn Collage.grow(edit self, input: Branch, peer: Stage, depth: Int) -> Branch {
 // Places pieces on the last output, each reduced by a prime of its own. The product of those is far
 // more than an Int holds.
 pub fn Collage.add_insets(edit self) {
-  var sheet = @outputs[@outputs.size - 1]
+  var ground = @outputs[@outputs.size - 1]
   for factor in [2, 3, 5, 7, 11, 13, 17, 19, 23, 29, 31, 37, 41, 43, 47, 53, 59] {
     large = @add_group(1 + @rng.below(3), 1 + @rng.below(2 * factor), 1 + @rng.below(2))
-    (x, y) = (@rng.below(sheet.width), @rng.below(sheet.height + 2) - 2)
-    sheet = @scene.place(@scene.reduce(large, factor), sheet, x, y, 150)
+    (x, y) = (@rng.below(ground.width), @rng.below(ground.height + 2) - 2)
+    ground = @scene.place(@scene.reduce(large, factor), ground, x, y, 150)
   }
 
-  @outputs.push(sheet)
+  @outputs.push(ground)
 }
 
 pub fn Collage.draw(self, source: Stage, y: Int, edit row: [u8]) {

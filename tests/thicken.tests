@@ -10,7 +10,7 @@ fn line(radius: Int, color: [Int], background: [Int]) -> Picture {
   })
 }
 
-test "a line keeps its color as it spreads over white paper or a clear sheet" {
+test "a line keeps its color as it spreads over white paper or a clear background" {
   color = each([0, 0, 0, 255], [120, 40, 10, 255], [255, 255, 254, 255])
   background = each([255, 255, 255, 255], [0, 0, 0, 0])
   var scene = Scene {}
@@ -78,7 +78,7 @@ type SpeckledWidth = Int where 1 <= it <= 100
 type SpeckledHeight = Int where 1 <= it <= 60
 type SpeckRadius = Int where 0 <= it <= 35
 
-test "specks spread over a clear sheet" (
+test "specks spread over a clear background" (
   seed: u32,
   width: SpeckledWidth,
   height: SpeckledHeight,

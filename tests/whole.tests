@@ -44,7 +44,7 @@ pub fn noise(width: Int, height: Int, seed: Int) -> Picture {
   Picture { width, height, bytes }
 }
 
-// A clear sheet with a patch of noise here and there, as line art is.
+// A clear background with a patch of noise here and there, as line art is.
 pub fn specks(width: Int, height: Int, seed: Int) -> Picture {
   var rng = random.new(u64(seed)), bytes = List.filled(4 * width * height, u8(0))
   for _ in 0..1 + width * height / 300 {

@@ -6,11 +6,11 @@ part of exact
 pub proof fn column_ends(rows: Rows, x: Int, channel: Int) {
   require rows.top < rows.bottom
   claim rows.column(x, channel)
-    == rows.sheet.at(x, rows.top, channel)
-      + rows.sheet.rows(rows.top + 1, rows.bottom).column(x, channel)
+    == rows.grid.at(x, rows.top, channel)
+      + rows.grid.rows(rows.top + 1, rows.bottom).column(x, channel)
   claim rows.column(x, channel)
-    == rows.sheet.rows(rows.top, rows.bottom - 1).column(x, channel)
-      + rows.sheet.at(x, rows.bottom - 1, channel)
+    == rows.grid.rows(rows.top, rows.bottom - 1).column(x, channel)
+      + rows.grid.at(x, rows.bottom - 1, channel)
 
   prove range_list(rows.top, rows.bottom) == [rows.top] + range_list(rows.top + 1, rows.bottom)
 }
@@ -31,9 +31,9 @@ pub spec fn Rows.has_columns(self, sums: [Int], left: Int) -> Bool {
 // Adding the next row's pixels, from `left` on, gives the sums of columns that are one taller.
 pub proof fn adds_row(rows: Rows, pixels: [u8], left: Int) {
   require rows.top <= rows.bottom
-  require every i in 0..pixels.size { pixels[i] == rows.sheet.at(left + i / 4, rows.bottom, i % 4) }
+  require every i in 0..pixels.size { pixels[i] == rows.grid.at(left + i / 4, rows.bottom, i % 4) }
   claim every i in 0..pixels.size {
-    rows.sheet.rows(rows.top, rows.bottom + 1).column(left + i / 4, i % 4)
+    rows.grid.rows(rows.top, rows.bottom + 1).column(left + i / 4, i % 4)
       == rows.column(left + i / 4, i % 4) + pixels[i]
   }
 }
@@ -51,27 +51,27 @@ pub proof fn rounds_by_half(total: Int, area: Int) {
 
 // A column beyond an edge is the same as the one at that edge.
 pub proof fn edge_repeats(rows: Rows, x: Int, channel: Int) {
-  claim rows.column(x, channel) == rows.column(within(x, rows.sheet.width), channel)
+  claim rows.column(x, channel) == rows.column(within(x, rows.grid.width), channel)
 }
 
 // The rows whose sums a blur keeps from one turn to the next: all but the last of row y's window.
-pub spec fn Sheet.kept_rows(self, radius: Int, y: Int) -> Rows {
+pub spec fn Grid.kept_rows(self, radius: Int, y: Int) -> Rows {
   if y == 0 { @rows(-radius, -radius) } else { @rows(y - radius, y + radius) }
 }
 
-pub proof fn color_is_under_alpha(sheet: Sheet, x: Int, y: Int, channel: Int) {
-  require sheet.is_premultiplied(), 0 <= channel < 4
-  claim sheet.at(x, y, channel) <= sheet.at(x, y, 3)
+pub proof fn color_is_under_alpha(grid: Grid, x: Int, y: Int, channel: Int) {
+  require grid.is_premultiplied(), 0 <= channel < 4
+  claim grid.at(x, y, channel) <= grid.at(x, y, 3)
 }
 
-pub proof fn row_is_premultiplied(sheet: Sheet, y: Int, row: [u8]) {
-  require sheet.is_premultiplied(), sheet.has_row(y, row)
+pub proof fn row_is_premultiplied(grid: Grid, y: Int, row: [u8]) {
+  require grid.is_premultiplied(), grid.has_row(y, row)
   claim is_premultiplied(row)
 }
 
 // The two parts may overlap.
 pub proof fn darkest_joins(
-  sheet: Sheet,
+  grid: Grid,
   top: Int,
   start: Int,
   end: Int,
@@ -80,12 +80,12 @@ pub proof fn darkest_joins(
   channel: Int,
 ) {
   require top <= start <= end <= bottom
-  claim sheet.rows(top, bottom).darkest(x, channel)
-    == max(sheet.rows(top, end).darkest(x, channel), sheet.rows(start, bottom).darkest(x, channel))
+  claim grid.rows(top, bottom).darkest(x, channel)
+    == max(grid.rows(top, end).darkest(x, channel), grid.rows(start, bottom).darkest(x, channel))
   decreases bottom - start
 
   if start < bottom {
-    darkest_joins(sheet, top, start, min(end, bottom - 1), bottom - 1, x, channel)
+    darkest_joins(grid, top, start, min(end, bottom - 1), bottom - 1, x, channel)
   }
 }
 
@@ -105,7 +105,7 @@ pub proof fn darkest_is_under_alpha(rows: Rows, x: Int, channel: Int) {
   decreases max(rows.bottom - rows.top, 0)
 
   if rows.top < rows.bottom {
-    darkest_is_under_alpha(rows.sheet.rows(rows.top, rows.bottom - 1), x, channel)
+    darkest_is_under_alpha(rows.grid.rows(rows.top, rows.bottom - 1), x, channel)
   }
 }
 
@@ -135,19 +135,19 @@ pub proof fn stays_under_alpha(top: u8, top_alpha: u8, bottom: u8, bottom_alpha:
 }
 
 proof fn column_is_under_alpha(rows: Rows, x: Int, channel: Int) {
-  require rows.sheet.is_premultiplied(), 0 <= channel < 4
+  require rows.grid.is_premultiplied(), 0 <= channel < 4
   claim rows.column(x, channel) <= rows.column(x, 3)
   decreases max(rows.bottom - rows.top, 0)
 
   if rows.top < rows.bottom {
-    column_is_under_alpha(rows.sheet.rows(rows.top, rows.bottom - 1), x, channel)
+    column_is_under_alpha(rows.grid.rows(rows.top, rows.bottom - 1), x, channel)
     column_ends(rows, x, channel)
     column_ends(rows, x, 3)
   }
 }
 
 proof fn average_is_under_alpha(rows: Rows, left: Int, right: Int, channel: Int) {
-  require rows.sheet.is_premultiplied(), 0 <= channel < 4
+  require rows.grid.is_premultiplied(), 0 <= channel < 4
   claim rows.average(left, right, channel) <= rows.average(left, right, 3)
 
   prove every x in left..right { rows.column(x, channel) <= rows.column(x, 3) } by {
@@ -159,8 +159,8 @@ proof fn average_is_under_alpha(rows: Rows, left: Int, right: Int, channel: Int)
 pub proof fn filters_stay_premultiplied(
   row: [u8],
   operation: Operation,
-  first: Sheet,
-  last: Sheet,
+  first: Grid,
+  last: Grid,
   y: Int,
 ) {
   require is_filtered(row, operation, first, last, y),
@@ -176,8 +176,8 @@ pub proof fn filters_stay_premultiplied(
 
 proof fn filtered_is_under_alpha(
   operation: Operation,
-  first: Sheet,
-  last: Sheet,
+  first: Grid,
+  last: Grid,
   x: Int,
   y: Int,
   channel: Int,

@@ -79,7 +79,7 @@ proof fn output_is_whole(flow: Flow, output: Stage, y: Size, row: [u8]) {
   output_is_used(flow, output, y)
   prove every wholes: Wholes {
     if wholes.follow(flow.batch.nodes, flow.asked, flow.supplied()) {
-      wholes.sheet(output).picture.get(y) is some(whole) and row == whole
+      wholes.grid(output).picture.get(y) is some(whole) and row == whole
     }
   } by {
     used_rows_were_supplied(flow, wholes)

@@ -11,30 +11,30 @@ spec fn is_clean(slat: Slat, pixels: Int, width: Int, x: Int) -> Bool {
     and (slat.start + slat.size == 4 * width or x < slat.size / 4 - pixels)
 }
 
-// Those of the rows that the strip's sheet has so far are the whole one's, in each clean column.
-spec fn matches(sheet: Sheet, whole: Sheet, slat: Slat, pixels: Int, rows: RowRange) -> Bool {
-  sheet.width == slat.size / 4
-    and sheet.height == whole.height
+// Those of the rows that the strip's grid has so far are the whole one's, in each clean column.
+spec fn matches(grid: Grid, whole: Grid, slat: Slat, pixels: Int, rows: RowRange) -> Bool {
+  grid.width == slat.size / 4
+    and grid.height == whole.height
     and slat.has_margins(0, 4 * whole.width)
-    and every x in 0..sheet.width {
-      every y in rows.top..min(rows.bottom, min(sheet.picture.size, sheet.height)) {
+    and every x in 0..grid.width {
+      every y in rows.top..min(rows.bottom, min(grid.picture.size, grid.height)) {
         every k in 0..4 {
           if is_clean(slat, pixels, whole.width, x) {
-            sheet.at(x, y, k) == whole.at(x + slat.start / 4, y, k)
+            grid.at(x, y, k) == whole.at(x + slat.start / 4, y, k)
           }
         }
       }
     }
 }
 
-spec fn Strip.sheet(self, stage: Stage, sources: [Source]) -> Sheet {
+spec fn Strip.grid(self, stage: Stage, sources: [Source]) -> Grid {
   number = stage.number
   if number >= min(sources.size, min(@rings.size, @slats.size)) {
-    return Sheet { picture: [], start: 0, width: 0, height: 0 }
+    return Grid { picture: [], start: 0, width: 0, height: 0 }
   }
 
   is_source = sources[number].ring.height > 0
-  Sheet {
+  Grid {
     picture: if is_source { sources[number].ring.picture } else { @rings[number].picture },
     start: if is_source { @slats[number].start } else { 0 },
     width: @slats[number].size / 4,
@@ -44,20 +44,20 @@ spec fn Strip.sheet(self, stage: Stage, sources: [Source]) -> Sheet {
 
 // What's clean in some of a slat's columns, taken as a slat of their own, is clean in all of them.
 proof fn view_matches(
-  sheet: Sheet,
-  part: Sheet,
-  whole: Sheet,
+  grid: Grid,
+  part: Grid,
+  whole: Grid,
   slat: Slat,
   view: Slat,
   pixels: Int,
   margin: Int,
   rows: RowRange,
 ) {
-  require matches(sheet, whole, slat, pixels, rows), 0 <= margin <= pixels
+  require matches(grid, whole, slat, pixels, rows), 0 <= margin <= pixels
   require view.has_margins(0, 4 * whole.width),
     slat.surrounds(view.start, view.size, margin, 4 * whole.width)
   require part
-    == Sheet { ..sheet, start: sheet.start + max(view.start - slat.start, 0), width: view.size / 4 }
+    == Grid { ..grid, start: grid.start + max(view.start - slat.start, 0), width: view.size / 4 }
   claim matches(part, whole, view, pixels - margin, rows)
 }
 
@@ -92,8 +92,8 @@ proof fn window_is_clean(
 }
 
 proof fn window_matches(
-  sheet: Sheet,
-  whole: Sheet,
+  grid: Grid,
+  whole: Grid,
   slat: Slat,
   pixels: Int,
   rows: RowRange,
@@ -104,23 +104,23 @@ proof fn window_matches(
   spec bottom = y * window.step + window.below + 1
 
   require window.down == 0,
-    0 <= y * window.step < sheet.height,
-    has_window(rows, window, y, sheet.height)
-  require matches(sheet, whole, slat, pixels, rows),
+    0 <= y * window.step < grid.height,
+    has_window(rows, window, y, grid.height)
+  require matches(grid, whole, slat, pixels, rows),
     has_clean_window(slat, pixels, whole.width, window, x),
-    sheet.reaches(bottom),
+    grid.reaches(bottom),
     pixels >= 0
 
-  claim sheet.shares_window(whole, slat.start / 4, window, x, y)
+  claim grid.shares_window(whole, slat.start / 4, window, x, y)
 
   prove every column in x * window.step - window.above..x * window.step + window.below + 1 {
     every row in y * window.step - window.above..bottom {
       every k in 0..4 {
-        sheet.at(column, row, k) == whole.at(column + slat.start / 4, row, k)
+        grid.at(column, row, k) == whole.at(column + slat.start / 4, row, k)
       }
     }
   } by {
-    (near_x, near_y) = (exact.within(column, sheet.width), exact.within(row, sheet.height))
+    (near_x, near_y) = (exact.within(column, grid.width), exact.within(row, grid.height))
     prove is_clean(slat, pixels, whole.width, near_x)
   }
 }
@@ -170,8 +170,8 @@ spec fn Strip.matches_whole(
 ) -> Bool {
   0 <= number < min(batch.nodes.size, @slats.size)
     and matches(
-      @sheet(batch.nodes[number].stage, sources),
-      wholes.sheet(batch.nodes[number].stage),
+      @grid(batch.nodes[number].stage, sources),
+      wholes.grid(batch.nodes[number].stage),
       @slats[number],
       reach(batch.nodes, number),
       used[number],
@@ -195,8 +195,8 @@ proof fn strip_matches(
 
   decreases number
 
-  (sheet, whole, slat) =
-    (strip.sheet(node.stage, sources), wholes.sheet(node.stage), strip.slats[number])
+  (grid, whole, slat) =
+    (strip.grid(node.stage, sources), wholes.grid(node.stage), strip.slats[number])
   rows = used[number]
   if node.operation.is_filter() {
     (first, last) = (node.operation.input(:first), node.operation.input(:last))
@@ -206,11 +206,11 @@ proof fn strip_matches(
     strip_matches(strip, batch, sources, wholes, used, last.number)
   }
 
-  prove every x in 0..sheet.width {
-    every y in rows.top..min(rows.bottom, min(sheet.picture.size, sheet.height)) {
+  prove every x in 0..grid.width {
+    every y in rows.top..min(rows.bottom, min(grid.picture.size, grid.height)) {
       every k in 0..4 {
         if is_clean(slat, reach(batch.nodes, number), whole.width, x) {
-          sheet.at(x, y, k) == whole.at(x + slat.start / 4, y, k)
+          grid.at(x, y, k) == whole.at(x + slat.start / 4, y, k)
         }
       }
     }
@@ -218,8 +218,8 @@ proof fn strip_matches(
     if node.operation.is_filter() {
       pixel_matches(strip, batch, sources, wholes, used, number, x, y, k)
     } else {
-      prove y < whole.picture.size and sheet.picture[y] == whole.picture[y]
-      unfold sheet.at(x, y, k)
+      prove y < whole.picture.size and grid.picture[y] == whole.picture[y]
+      unfold grid.at(x, y, k)
       unfold whole.at(x + slat.start / 4, y, k)
     }
   }
@@ -253,7 +253,7 @@ proof fn pixel_matches(
 ) {
   spec node = batch.nodes[number]
   spec operation = node.operation
-  spec sheet = strip.sheet(node.stage, sources)
+  spec grid = strip.grid(node.stage, sources)
   spec shift = strip.slats[number].start / 4
 
   require strip.can_compare(batch, sources, wholes, used),
@@ -262,33 +262,33 @@ proof fn pixel_matches(
   require strip.matches_whole(batch, sources, wholes, used, operation.input(:first).number),
     strip.matches_whole(batch, sources, wholes, used, operation.input(:last).number)
   require is_clean(strip.slats[number], reach(batch.nodes, number), node.stage.width, x),
-    0 <= y < min(sheet.picture.size, sheet.height),
+    0 <= y < min(grid.picture.size, grid.height),
     used[number].top <= y < used[number].bottom,
     0 <= k < 4
 
-  claim sheet.at(x, y, k) == wholes.sheet(node.stage).at(x + shift, y, k)
+  claim grid.at(x, y, k) == wholes.grid(node.stage).at(x + shift, y, k)
 
   (first, last) = (operation.input(:first), operation.input(:last))
   input_has_ring(batch, number, first)
   input_has_ring(batch, number, last)
   task = strip.task(number, operation, sources)
-  prove sheet.picture == strip.rings[number].picture and sheet.start == 0
-  filter.made_row_is_filtered(strip.workspaces[number], sheet.picture, task, y)
+  prove grid.picture == strip.rings[number].picture and grid.start == 0
+  filter.made_row_is_filtered(strip.workspaces[number], grid.picture, task, y)
   if operation is not :crop(_, _, _) {
     input_matches(strip, batch, sources, wholes, used, number, :last, x, y)
   }
 
   if operation.moves(:first) {
     moved_input_matches(strip, batch, sources, wholes, used, number, x, y)
-    moves_alike(operation, task, wholes.sheet(first), wholes.sheet(last), shift, x, y, k)
+    moves_alike(operation, task, wholes.grid(first), wholes.grid(last), shift, x, y, k)
   } else {
     input_matches(strip, batch, sources, wholes, used, number, :first, x, y)
     exact.only_the_window_counts(
       operation,
       task.first,
       task.last,
-      wholes.sheet(first),
-      wholes.sheet(last),
+      wholes.grid(first),
+      wholes.grid(last),
       shift,
       x,
       y,
@@ -296,13 +296,13 @@ proof fn pixel_matches(
     )
   }
 
-  pixel_is_filtered(sheet, task.operation, task.first, task.last, x, y, k)
+  pixel_is_filtered(grid, task.operation, task.first, task.last, x, y, k)
   prove wholes.has_filtered(node) and strip.slats[number].has_margins(0, node.stage.row_bytes())
   pixel_is_filtered(
-    wholes.sheet(node.stage),
+    wholes.grid(node.stage),
     operation,
-    wholes.sheet(first),
-    wholes.sheet(last),
+    wholes.grid(first),
+    wholes.grid(last),
     x + shift,
     y,
     k,
@@ -310,21 +310,21 @@ proof fn pixel_matches(
 }
 
 proof fn pixel_is_filtered(
-  sheet: Sheet,
+  grid: Grid,
   operation: Operation,
-  first: Sheet,
-  last: Sheet,
+  first: Grid,
+  last: Grid,
   x: Int,
   y: Int,
   k: Int,
 ) {
-  require sheet.start == 0,
-    0 <= x < sheet.width,
-    0 <= y < min(sheet.picture.size, sheet.height),
+  require grid.start == 0,
+    0 <= x < grid.width,
+    0 <= y < min(grid.picture.size, grid.height),
     0 <= k < 4
-  require sheet.picture[y].size == 4 * sheet.width,
-    exact.is_filtered(sheet.picture[y], operation, first, last, y)
-  claim sheet.at(x, y, k) == exact.filtered(operation, first, last, x, y, k)
+  require grid.picture[y].size == 4 * grid.width,
+    exact.is_filtered(grid.picture[y], operation, first, last, y)
+  claim grid.at(x, y, k) == exact.filtered(operation, first, last, x, y, k)
 }
 
 proof fn input_matches(
@@ -341,7 +341,7 @@ proof fn input_matches(
   spec node = batch.nodes[number]
   spec input = node.operation.input(side)
   spec window = node.operation.window(side)
-  spec sheet = strip.inputs(number, sources).sheet(input, window)
+  spec grid = strip.inputs(number, sources).grid(input, window)
   spec slat = strip.slats[number]
 
   require strip.suits(batch.nodes, batch.schedule.timetable.timings),
@@ -350,10 +350,10 @@ proof fn input_matches(
   require sources.size == batch.nodes.size, not node.operation.moves(side)
   require are_enough(used, batch.nodes), used[number].top <= y < used[number].bottom
   require strip.matches_whole(batch, sources, wholes, used, input.number),
-    sheet.has_window(window, y)
+    grid.has_window(window, y)
   require is_clean(slat, reach(batch.nodes, number), node.stage.width, x)
 
-  claim sheet.shares_window(wholes.sheet(input), slat.start / 4 * window.step, window, x, y)
+  claim grid.shares_window(wholes.grid(input), slat.start / 4 * window.step, window, x, y)
 
   input_has_ring(batch, number, input)
   usage.window_is_used(used, batch.nodes, number, side, y)
@@ -361,11 +361,11 @@ proof fn input_matches(
   mul_monotonic(y, node.stage.height - 1, window.step)
   prove lines_up(batch.nodes, strip.slats, number, side)
   (pixels, input_pixels) = (reach(batch.nodes, number), reach(batch.nodes, input.number))
-  (view, whole) = (slat.view(window, input.width), wholes.sheet(input))
+  (view, whole) = (slat.view(window, input.width), wholes.grid(input))
   view_lines_up(slat, window, node.stage.width, input.width)
   view_matches(
-    strip.sheet(input, sources),
-    sheet,
+    strip.grid(input, sources),
+    grid,
     whole,
     strip.slats[input.number],
     view,
@@ -374,14 +374,14 @@ proof fn input_matches(
     used[input.number],
   )
   window_is_clean(slat, view, pixels, input_pixels, node.stage.width, input.width, window, x)
-  window_matches(sheet, whole, view, input_pixels, used[input.number], window, x, y)
+  window_matches(grid, whole, view, input_pixels, used[input.number], window, x, y)
 }
 
-// Both sheets have the same pixel in these columns of row y, or neither has one.
-spec fn shares_pixel(sheet: Sheet, x: Int, whole: Sheet, whole_x: Int, y: Int) -> Bool {
-  sheet.has_pixel(x, y) == whole.has_pixel(whole_x, y)
-    and (not sheet.has_pixel(x, y)
-      or every k in 0..4 { sheet.at(x, y, k) == whole.at(whole_x, y, k) })
+// Both grids have the same pixel in these columns of row y, or neither has one.
+spec fn shares_pixel(grid: Grid, x: Int, whole: Grid, whole_x: Int, y: Int) -> Bool {
+  grid.has_pixel(x, y) == whole.has_pixel(whole_x, y)
+    and (not grid.has_pixel(x, y)
+      or every k in 0..4 { grid.at(x, y, k) == whole.at(whole_x, y, k) })
 }
 
 // A strip sees just what lands on its slat of an input that's moved, and all of that is clean.
@@ -398,7 +398,7 @@ proof fn moved_input_matches(
   spec node = batch.nodes[number]
   spec input = node.operation.input(:first)
   spec window = node.operation.window(:first)
-  spec sheet = strip.inputs(number, sources).sheet(input, window)
+  spec grid = strip.inputs(number, sources).grid(input, window)
   spec slat = strip.slats[number]
   spec right = slat.start / 4 + window.right
 
@@ -408,18 +408,18 @@ proof fn moved_input_matches(
   require sources.size == batch.nodes.size, 0 <= x < slat.size / 4
   require are_enough(used, batch.nodes), used[number].top <= y < used[number].bottom
   require strip.matches_whole(batch, sources, wholes, used, input.number),
-    sheet.has_window(window, y)
+    grid.has_window(window, y)
 
-  claim shares_pixel(sheet, x + min(right, 0), wholes.sheet(input), x + right, y + window.down)
+  claim shares_pixel(grid, x + min(right, 0), wholes.grid(input), x + right, y + window.down)
 
   input_has_ring(batch, number, input)
   usage.window_is_used(used, batch.nodes, number, :first, y)
   (view, whole, pixels) =
-    (slat.view(window, input.width), wholes.sheet(input), reach(batch.nodes, input.number))
+    (slat.view(window, input.width), wholes.grid(input), reach(batch.nodes, input.number))
   view_lines_up(slat, window, node.stage.width, input.width)
   view_matches(
-    strip.sheet(input, sources),
-    sheet,
+    strip.grid(input, sources),
+    grid,
     whole,
     strip.slats[input.number],
     view,
@@ -427,12 +427,12 @@ proof fn moved_input_matches(
     pixels,
     used[input.number],
   )
-  moved_pixel_matches(sheet, whole, slat, used[input.number], window, input.width, x, y)
+  moved_pixel_matches(grid, whole, slat, used[input.number], window, input.width, x, y)
 }
 
 proof fn moved_pixel_matches(
-  sheet: Sheet,
-  whole: Sheet,
+  grid: Grid,
+  whole: Grid,
   slat: Slat,
   rows: RowRange,
   window: Window,
@@ -442,19 +442,19 @@ proof fn moved_pixel_matches(
 ) {
   spec right = slat.start / 4 + window.right
 
-  require window.step == 1, whole.width == width, sheet.has_window(window, y)
-  require matches(sheet, whole, slat.view(window, width), 0, rows),
-    has_window(rows, window, y, sheet.height)
+  require window.step == 1, whole.width == width, grid.has_window(window, y)
+  require matches(grid, whole, slat.view(window, width), 0, rows),
+    has_window(rows, window, y, grid.height)
   require slat.start % 4 == 0, slat.size % 4 == 0, 0 <= x < slat.size / 4
 
-  claim shares_pixel(sheet, x + min(right, 0), whole, x + right, y + window.down)
+  claim shares_pixel(grid, x + min(right, 0), whole, x + right, y + window.down)
 }
 
 proof fn moves_alike(
   operation: Operation,
   task: Task,
-  first: Sheet,
-  last: Sheet,
+  first: Grid,
+  last: Grid,
   shift: Size,
   x: Int,
   y: Int,
@@ -548,17 +548,17 @@ proof fn pieces_match(
     prove is_ready(strips.places[(count - 1) * spacing], batch, sources)
       and strips.has_joined(row, count - 1, stage, y)
     strip_matches(strip, batch, sources, wholes, used, stage.number)
-    (sheet, whole, slat) =
-      (strip.sheet(stage, sources), wholes.sheet(stage), strip.slats[stage.number])
+    (grid, whole, slat) =
+      (strip.grid(stage, sources), wholes.grid(stage), strip.slats[stage.number])
     prove slat.has_margins(reach(batch.nodes, stage.number), stage.row_bytes())
-    prove sheet.picture == strip.rings[stage.number].picture and sheet.start == 0
+    prove grid.picture == strip.rings[stage.number].picture and grid.start == 0
     prove every i in slat.own_start..slat.own_start + slat.own_size {
       row[i] == wholes.pictures[stage.number][y][i]
     } by {
       x = (i - slat.start) / 4
       prove is_clean(slat, reach(batch.nodes, stage.number), stage.width, x)
-      prove sheet.at(x, y, i % 4) == whole.at(x + slat.start / 4, y, i % 4)
-      unfold sheet.at(x, y, i % 4)
+      prove grid.at(x, y, i % 4) == whole.at(x + slat.start / 4, y, i % 4)
+      unfold grid.at(x, y, i % 4)
       unfold whole.at(x + slat.start / 4, y, i % 4)
     }
   }

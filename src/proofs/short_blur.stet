@@ -33,7 +33,7 @@ spec fn held(sums: [u16], x: Int, channel: Int) -> Int {
 }
 
 spec fn has_columns(sums: [u16], rows: Rows) -> Bool {
-  has_room(sums, rows.sheet.width) and every x in 0..rows.sheet.width {
+  has_room(sums, rows.grid.width) and every x in 0..rows.grid.width {
     every k in 0..4 { held(sums, x, k) == rows.column(x, k) }
   }
 }
@@ -78,22 +78,22 @@ proof fn updates_columns(sums: [u16], before: [u16], word: Int, pixels: Block, s
   claim is_updated(sums, before, word / 2, pixels, sign)
 }
 
-spec fn Move.width(self) -> Int { @kept.sheet.width }
+spec fn Move.width(self) -> Int { @kept.grid.width }
 
 spec fn Move.last_block(self) -> Int { (4 * @width() - 1) / block_bytes * block_bytes }
 
-spec fn Move.window(self) -> Rows { @kept.sheet.rows(@kept.top, @kept.bottom + 1) }
+spec fn Move.window(self) -> Rows { @kept.grid.rows(@kept.top, @kept.bottom + 1) }
 
 spec fn Move.left_over(self) -> Rows {
-  if @leaving.is_empty() { @window() } else { @kept.sheet.rows(@kept.top + 1, @kept.bottom + 1) }
+  if @leaving.is_empty() { @window() } else { @kept.grid.rows(@kept.top + 1, @kept.bottom + 1) }
 }
 
 spec fn Move.is_sound(self) -> Bool {
   0 < @width() <= 1 << 46
     and 0 <= @kept.bottom - @kept.top <= 2 * @radius
     and @divisor.divisor == area_of(@radius)
-    and @kept.sheet.has_row(@kept.bottom, @entering)
-    and (@leaving.is_empty() or @kept.sheet.has_row(@kept.top, @leaving))
+    and @kept.grid.has_row(@kept.bottom, @entering)
+    and (@leaving.is_empty() or @kept.grid.has_row(@kept.top, @leaving))
 }
 
 // The entering row has been added up to byte `added` and in the last block, and the leaving one
@@ -267,7 +267,7 @@ spec fn average_at(rows: Rows, radius: Int, i: Int) -> Int {
 
 // The row has the averages of these rows, and perhaps of one more.
 spec fn is_near(row: [u8], rows: Rows, radius: ShortRadius) -> Bool {
-  row.size == 4 * rows.sheet.width and every i in 0..row.size {
+  row.size == 4 * rows.grid.width and every i in 0..row.size {
     0 <= row[i] - average_at(rows, radius, i) <= change_of(radius)
   }
 }
@@ -275,8 +275,8 @@ spec fn is_near(row: [u8], rows: Rows, radius: ShortRadius) -> Bool {
 // `more` is `rows` with one more, at its top or its bottom.
 spec fn has_one_more(more: Rows, rows: Rows) -> Bool {
   rows.top <= rows.bottom
-    and (more == rows.sheet.rows(rows.top - 1, rows.bottom)
-      or more == rows.sheet.rows(rows.top, rows.bottom + 1))
+    and (more == rows.grid.rows(rows.top - 1, rows.bottom)
+      or more == rows.grid.rows(rows.top, rows.bottom + 1))
 }
 
 proof fn one_row_adds_little(more: Rows, rows: Rows, left: Int, right: Int, channel: Int) {
@@ -300,12 +300,12 @@ proof fn one_row_changes_little(more: Rows, rows: Rows, radius: ShortRadius, i: 
   cases radius
 }
 
-proof fn row_above_is_near(row: [u8], sheet: Sheet, radius: ShortRadius, y: Int) {
-  require is_blurred(row, sheet, radius, y - 1)
-  claim is_near(row, sheet.rows(y - radius, y + radius), radius)
+proof fn row_above_is_near(row: [u8], grid: Grid, radius: ShortRadius, y: Int) {
+  require is_blurred(row, grid, radius, y - 1)
+  claim is_near(row, grid.rows(y - radius, y + radius), radius)
 
-  above = sheet.rows(y - 1 - radius, y + radius)
-  kept = sheet.rows(y - radius, y + radius)
+  above = grid.rows(y - 1 - radius, y + radius)
+  kept = grid.rows(y - radius, y + radius)
   prove every i in 0..row.size {
     0 <= row[i] - average_at(kept, radius, i) <= change_of(radius)
   } by {
@@ -400,18 +400,16 @@ proof fn recovers_average(
 
 // From one turn to the next
 
-pub proof fn starts_ready(sums: [u16], sheet: Sheet, radius: Int) {
-  require sheet.width > 0,
-    sums.size == (sheet.width + 15) / 16 * block_bytes + margin_count,
+pub proof fn starts_ready(sums: [u16], grid: Grid, radius: Int) {
+  require grid.width > 0,
+    sums.size == (grid.width + 15) / 16 * block_bytes + margin_count,
     every sum in sums { sum == 0 }
-  claim is_ready(sums, sheet, radius, 0)
+  claim is_ready(sums, grid, radius, 0)
 }
 
-pub proof fn stays_ready(sums: [u16], sheet: Sheet, later: Sheet, radius: Int, y: Int) {
-  require is_ready(sums, sheet, radius, y),
-    later.extends(sheet),
-    y == 0 or sheet.reaches(y + radius)
+pub proof fn stays_ready(sums: [u16], grid: Grid, later: Grid, radius: Int, y: Int) {
+  require is_ready(sums, grid, radius, y), later.extends(grid), y == 0 or grid.reaches(y + radius)
   claim is_ready(sums, later, radius, y)
 
-  exact.columns_stay(sheet.kept_rows(radius, y), later)
+  exact.columns_stay(grid.kept_rows(radius, y), later)
 }

@@ -51,7 +51,7 @@ proof fn finds_input(strip: Strip, batch: Batch, sources: [Source], left: [Turn]
   prove batch.schedule.stages[input.number].height == input.height
   prove batch.nodes[input.number].operation is not :output(_)
   prove batch.nodes[input.number].operation.is_filter() or turns_of(left, input.number) == 0
-  prove strip.inputs(turn.stage, sources).sheet(input, window).is_premultiplied()
+  prove strip.inputs(turn.stage, sources).grid(input, window).is_premultiplied()
   prove lines_up(batch.nodes, strip.slats, turn.stage, side)
 }
 

@@ -38,11 +38,11 @@ spec fn built(nodes: [Node], supplied: [Picture], count: Int) -> Wholes {
 spec fn Wholes.picture_of(self, node: Node) -> Picture {
   require node.operation.is_filter()
 
-  (first, last) = (@sheet(node.operation.input(:first)), @sheet(node.operation.input(:last)))
+  (first, last) = (@grid(node.operation.input(:first)), @grid(node.operation.input(:last)))
   range_list(0, node.stage.height).map(y => row_of(node, first, last, y))
 }
 
-spec fn row_of(node: Node, first: Sheet, last: Sheet, y: Int) -> List<u8> {
+spec fn row_of(node: Node, first: Grid, last: Grid, y: Int) -> List<u8> {
   range_list(0, node.stage.row_bytes())
     .map(i => u8(within(filtered(node.operation, first, last, i / 4, y, i % 4), 256)))
 }
@@ -71,7 +71,7 @@ proof fn builds_wholes(nodes: [Node], supplied: [Picture], count: Int) {
 
     if node.operation.is_filter() {
       (first, last) =
-        (earlier.sheet(node.operation.input(:first)), earlier.sheet(node.operation.input(:last)))
+        (earlier.grid(node.operation.input(:first)), earlier.grid(node.operation.input(:last)))
       prove every y, row in earlier.picture_of(node) {
         row.size == node.stage.row_bytes()
           and is_filtered(row, node.operation, first, last, y)
@@ -83,7 +83,7 @@ proof fn builds_wholes(nodes: [Node], supplied: [Picture], count: Int) {
   }
 }
 
-proof fn builds_row(node: Node, first: Sheet, last: Sheet, y: Int) {
+proof fn builds_row(node: Node, first: Grid, last: Grid, y: Int) {
   spec row = row_of(node, first, last, y)
 
   require first.is_premultiplied(), last.is_premultiplied()
@@ -99,14 +99,7 @@ proof fn builds_row(node: Node, first: Sheet, last: Sheet, y: Int) {
   filters_stay_premultiplied(row, node.operation, first, last, y)
 }
 
-proof fn filtered_is_a_byte(
-  operation: Operation,
-  first: Sheet,
-  last: Sheet,
-  x: Int,
-  y: Int,
-  k: Int,
-) {
+proof fn filtered_is_a_byte(operation: Operation, first: Grid, last: Grid, x: Int, y: Int, k: Int) {
   require first.is_premultiplied(), last.is_premultiplied(), 0 <= k < 4
   claim 0 <= filtered(operation, first, last, x, y, k) <= 255
 

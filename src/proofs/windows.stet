@@ -2,16 +2,16 @@
 
 part of exact
 
-// In these rows and columns, the other sheet has the same pixels, `shift` further to the right.
-pub spec fn Rows.agree(self, other: Sheet, shift: Int, left: Int, right: Int) -> Bool {
+// In these rows and columns, the other grid has the same pixels, `shift` further to the right.
+pub spec fn Rows.agree(self, other: Grid, shift: Int, left: Int, right: Int) -> Bool {
   every x in left..right {
     every y in @top..@bottom {
-      every k in 0..4 { @sheet.at(x, y, k) == other.at(x + shift, y, k) }
+      every k in 0..4 { @grid.at(x, y, k) == other.at(x + shift, y, k) }
     }
   }
 }
 
-proof fn column_agrees(rows: Rows, other: Sheet, shift: Int, x: Int, k: Int) {
+proof fn column_agrees(rows: Rows, other: Grid, shift: Int, x: Int, k: Int) {
   spec others = other.rows(rows.top, rows.bottom)
 
   require rows.agree(other, shift, x, x + 1), 0 <= k < 4
@@ -22,11 +22,11 @@ proof fn column_agrees(rows: Rows, other: Sheet, shift: Int, x: Int, k: Int) {
   decreases max(rows.bottom - rows.top, 0)
 
   if rows.top < rows.bottom {
-    column_agrees(rows.sheet.rows(rows.top, rows.bottom - 1), other, shift, x, k)
+    column_agrees(rows.grid.rows(rows.top, rows.bottom - 1), other, shift, x, k)
   }
 }
 
-proof fn block_agrees(rows: Rows, other: Sheet, shift: Int, left: Int, right: Int, k: Int) {
+proof fn block_agrees(rows: Rows, other: Grid, shift: Int, left: Int, right: Int, k: Int) {
   spec others = other.rows(rows.top, rows.bottom)
 
   require rows.agree(other, shift, left, right), 0 <= k < 4
@@ -42,10 +42,10 @@ proof fn block_agrees(rows: Rows, other: Sheet, shift: Int, left: Int, right: In
   }
 }
 
-// The sheets agree on pixel (x, y)'s window, and any edge that cuts it short is the same in both.
-pub spec fn Sheet.shares_window(
+// The grids agree on pixel (x, y)'s window, and any edge that cuts it short is the same in both.
+pub spec fn Grid.shares_window(
   self,
-  other: Sheet,
+  other: Grid,
   shift: Int,
   window: Window,
   x: Int,
@@ -63,10 +63,10 @@ pub spec fn Sheet.shares_window(
 
 pub proof fn only_the_window_counts(
   operation: Operation,
-  first: Sheet,
-  last: Sheet,
-  other_first: Sheet,
-  other_last: Sheet,
+  first: Grid,
+  last: Grid,
+  other_first: Grid,
+  other_last: Grid,
   shift: Int,
   x: Int,
   y: Int,
@@ -111,8 +111,8 @@ pub proof fn only_the_window_counts(
   }
 }
 
-// It's the same sheet, perhaps with more rows.
-pub spec fn Sheet.extends(self, earlier: Sheet) -> Bool {
+// It's the same grid, perhaps with more rows.
+pub spec fn Grid.extends(self, earlier: Grid) -> Bool {
   @start == earlier.start
     and @width == earlier.width
     and @height == earlier.height
@@ -120,17 +120,17 @@ pub spec fn Sheet.extends(self, earlier: Sheet) -> Bool {
 }
 
 // It has the rows above `bottom`, or else all of its rows.
-pub spec fn Sheet.reaches(self, bottom: Int) -> Bool { 0 < min(bottom, @height) <= @picture.size }
+pub spec fn Grid.reaches(self, bottom: Int) -> Bool { 0 < min(bottom, @height) <= @picture.size }
 
 // It has the rows of row y's window, unless that's above the picture.
-pub spec fn Sheet.has_window(self, window: Window, y: Int) -> Bool {
+pub spec fn Grid.has_window(self, window: Window, y: Int) -> Bool {
   window.bottom(y) <= 0 or @reaches(window.bottom(y))
 }
 
-pub proof fn columns_stay(rows: Rows, later: Sheet) {
+pub proof fn columns_stay(rows: Rows, later: Grid) {
   spec others = later.rows(rows.top, rows.bottom)
 
-  require later.extends(rows.sheet), rows.bottom <= rows.top or rows.sheet.reaches(rows.bottom)
+  require later.extends(rows.grid), rows.bottom <= rows.top or rows.grid.reaches(rows.bottom)
 
   claim every x in 0..later.width {
     every k in 0..4 {
@@ -145,10 +145,10 @@ pub proof fn columns_stay(rows: Rows, later: Sheet) {
 pub proof fn row_stays(
   row: [u8],
   operation: Operation,
-  first: Sheet,
-  last: Sheet,
-  later_first: Sheet,
-  later_last: Sheet,
+  first: Grid,
+  last: Grid,
+  later_first: Grid,
+  later_last: Grid,
   y: Int,
 ) {
   require is_filtered(row, operation, first, last, y), y >= 0
