@@ -5,7 +5,7 @@ import ./exact {
 }
 import ./link { Radius, max_window_rows }
 import ./ring { Band }
-import ./sums { Divisor, add_row, average, batch_size, subtract_row }
+import ./sums { Divisor, add_row, average, chunk_size, subtract_row }
 
 // A blur keeps the sum of each column of its window from one row to the next. They have a margin
 // of radius + 1 columns on the left and radius on the right, where the edge's sums are repeated.
@@ -175,7 +175,7 @@ simd fn slide_fast(sums: [u32], divisor: Divisor, rows: ProofOnly<Rows>, edit ou
   claim every i in 0..out.size { out[i] == square_average(rows, i) }
 
   span = sums.size - out.size
-  var window = [u32(0); 4], totals = [u32(0); batch_size]
+  var window = [u32(0); 4], totals = [u32(0); chunk_size]
   spec first = -(side / 2) - 1
   for x in 0..span / 4 {
     invariant every k in 0..4 { window[k] == rows.total(first, first + x, k) }
@@ -191,10 +191,10 @@ simd fn slide_fast(sums: [u32], divisor: Divisor, rows: ProofOnly<Rows>, edit ou
     for k in 0..4 { window[k] = window[k] +% sums[4 * x + k] }
   }
 
-  for start in 0..out.size by batch_size {
+  for start in 0..out.size by chunk_size {
     invariant start % 4 == 0
 
-    count = min(batch_size, out.size - start)
+    count = min(chunk_size, out.size - start)
     (leaving, entering) = (sums[start..start + count], sums[start + span..start + span + count])
     for x in 0..count / 4 {
       invariant every k in 0..4 { window[k] == square_total(rows, start / 4 + x - 1, k) }

@@ -354,7 +354,7 @@ pub spec fn Flow.delivered_with(self, row: [u8]) -> [Picture] {
   @delivered.with_item_at(number, @delivered[number] + [row])
 }
 
-// Returns a stage's row, unless it's in pieces among the strips.
+// Returns a stage's row, unless it's in segments among the strips.
 fn Flow.whole_row(self, stage: Stage, y: Size) -> [u8]? {
   proved require @has_row(stage, y)
   claim never panics

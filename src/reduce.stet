@@ -12,9 +12,9 @@ import ./sums { WordDivisor, average }
 const max_small_factor = 11
 
 // How many columns' sums are collected at once. It's few enough to stay in the nearest cache.
-const batch_size = 2048
+const chunk_size = 2048
 
-// This much of a row takes less time to average than a batch does to set up.
+// This much of a row takes less time to average than a chunk does to set up.
 const few_bytes = 32
 
 internal fn make_row(input: Band, height: Size, factor: Factor, y: Size, edit out: [u8]) {
@@ -220,8 +220,8 @@ simd fn average_small_blocks(
   claim every i in 0..out.size { out[i] == block_average(rows, factor, i) }
 
   half = u16((bottom - top) * factor / 2)
-  step = (batch_size / factor).round_down(32)
-  var columns = [u16(0); batch_size], totals = [u16(0); batch_size / 3]
+  step = (chunk_size / factor).round_down(32)
+  var columns = [u16(0); chunk_size], totals = [u16(0); chunk_size / 3]
   for start in 0..out.size by step {
     invariant start % 4 == 0
     invariant every i in 0..min(start, out.size) { out[i] == block_average(rows, factor, i) }
@@ -326,8 +326,8 @@ inline fn add_across(
   }
 }
 
-// Averages the blocks from number `first` on. One may be wider than a batch, so it carries its
-// totals from each batch to the next.
+// Averages the blocks from number `first` on. One may be wider than a chunk, so it carries its
+// totals from each chunk to the next.
 simd fn average_any_blocks(
   input: Band,
   top: Size,
@@ -344,9 +344,9 @@ simd fn average_any_blocks(
     out[i] == if i < 4 * first { (old out)[i] } else { block_average(rows, factor, i) }
   }
 
-  var columns = [u32(0); batch_size], totals = [0; 4], x = first, gathered = 0
-  for start in 4 * first * factor..input.row_bytes by batch_size {
-    edit sums = columns[..min(batch_size, input.row_bytes - start)]
+  var columns = [u32(0); chunk_size], totals = [0; 4], x = first, gathered = 0
+  for start in 4 * first * factor..input.row_bytes by chunk_size {
+    edit sums = columns[..min(chunk_size, input.row_bytes - start)]
     add_tall_columns(input, top, bottom, start, edit sums)
     for column in 0..sums.size / 4 {
       invariant has_gathered(totals, rows, factor, x, gathered, start / 4 + column)

@@ -43,7 +43,7 @@ test "a row may end anywhere in a block" {
   expect_same_as_blur(each(1..=49), 3, each(1, 6, 24), 2, _ => u8(rng.below(256)))
 }
 
-test "a wide row is the same, where the other blur goes from one batch to the next" {
+test "a wide row is the same, where the other blur goes from one chunk to the next" {
   var rng = random.new(2)
   expect_same_as_blur(each(255, 256, 257, 600), 3, each(2, 12), 2, _ => u8(rng.below(256)))
 }

@@ -155,11 +155,11 @@ inline fn catch_up(edit place: Box<Strip>?, batch: Batch, sources: [Source]) {
 
 // Every strip's ring has this row, and their own columns make up the whole of it.
 pub spec fn Strips.have_row(self, stage: Stage, y: Int) -> Bool {
-  (every number in 0..@cuts.size { @has_piece(number, stage, y) })
+  (every number in 0..@cuts.size { @has_segment(number, stage, y) })
     and owns_each_column_once(@cuts, stage.number, stage.row_bytes())
 }
 
-spec fn Strips.has_piece(self, number: Int, stage: Stage, y: Int) -> Bool {
+spec fn Strips.has_segment(self, number: Int, stage: Stage, y: Int) -> Bool {
   0 <= number < @cuts.size
     and @places[number * spacing] is some(strip)
     and stage.number < min(strip.slats.size, strip.rings.size)
@@ -170,7 +170,7 @@ spec fn Strips.has_piece(self, number: Int, stage: Stage, y: Int) -> Bool {
 
 // The row has this strip's own columns, in their place.
 spec fn Strips.has_joined(self, row: [u8], number: Int, stage: Stage, y: Int) -> Bool {
-  if not @has_piece(number, stage, y) or row.size != stage.row_bytes() { return false }
+  if not @has_segment(number, stage, y) or row.size != stage.row_bytes() { return false }
   strip = @places[number * spacing] else never
   slat = strip.slats[stage.number]
   every i in slat.own_start..slat.own_start + slat.own_size {
@@ -182,16 +182,16 @@ pub spec fn Strips.is_joined(self, row: [u8], stage: Stage, y: Int) -> Bool {
   every number in 0..@cuts.size { @has_joined(row, number, stage, y) }
 }
 
-// Returns a filter's row, unless it's in pieces.
+// Returns a filter's row, unless it's in segments.
 internal fn Strips.whole_row(self, stage: Stage, y: Size) -> [u8]? {
   proved require @have_row(stage, y)
   claim never panics
   claim if result is some(row) { @is_joined(row, stage, y) } else { @cuts.size > 1 }
 
-  if @places.size == 1 { @piece(0, stage, y) } else { none }
+  if @places.size == 1 { @segment(0, stage, y) } else { none }
 }
 
-// Puts a filter's row together from its pieces.
+// Puts a filter's row together from its segments.
 internal fn Strips.join(self, stage: Stage, y: Size, edit row: [u8]) {
   require row.size == stage.row_bytes()
   proved require @have_row(stage, y)
@@ -206,15 +206,15 @@ internal fn Strips.join(self, stage: Stage, y: Size, edit row: [u8]) {
       @own_start(done + 1, stage) <= at and @has_joined(row, done, stage, y)
     }
 
-    pieces = [
-      @piece_or_nothing(first, stage, y),
-      @piece_or_nothing(first + 1, stage, y),
-      @piece_or_nothing(first + 2, stage, y),
-      @piece_or_nothing(first + 3, stage, y),
+    segments = [
+      @segment_or_nothing(first, stage, y),
+      @segment_or_nothing(first + 1, stage, y),
+      @segment_or_nothing(first + 2, stage, y),
+      @segment_or_nothing(first + 3, stage, y),
     ]
 
-    size = pieces[0].size + pieces[1].size + pieces[2].size + pieces[3].size
-    concatenate(pieces, edit row[at..][..size])
+    size = segments[0].size + segments[1].size + segments[2].size + segments[3].size
+    concatenate(segments, edit row[at..][..size])
 
     prove every done in first..min(first + 4, count) { @has_joined(row, done, stage, y) }
 
@@ -231,16 +231,17 @@ spec fn Strips.own_start(self, number: Int, stage: Stage) -> Int {
   }
 }
 
-// The pieces are in other cores' caches. Those are slow to answer, and reading from eight places at
-// once gets the processor to ask for more at a time.
-simd fn concatenate(pieces: [[u8]; 4], edit out: [u8]) {
-  proved require out.size == pieces[0].size + pieces[1].size + pieces[2].size + pieces[3].size
+// The segments are in other cores' caches. Those are slow to answer, and reading from eight places
+// at once gets the processor to ask for more at a time.
+simd fn concatenate(segments: [[u8]; 4], edit out: [u8]) {
+  proved require out.size
+    == segments[0].size + segments[1].size + segments[2].size + segments[3].size
   claim never panics
-  claim out == pieces[0] + pieces[1] + pieces[2] + pieces[3]
+  claim out == segments[0] + segments[1] + segments[2] + segments[3]
 
-  middle = pieces[0].size + pieces[1].size
-  starts: [Size; 4] = [0, pieces[0].size, middle, middle + pieces[2].size]
-  shortest = min(min(pieces[0].size, pieces[1].size), min(pieces[2].size, pieces[3].size))
+  middle = segments[0].size + segments[1].size
+  starts: [Size; 4] = [0, segments[0].size, middle, middle + segments[2].size]
+  shortest = min(min(segments[0].size, segments[1].size), min(segments[2].size, segments[3].size))
   half = (shortest / 2).round_down(block_bytes)
   for at in 0..half by block_bytes {
     for k in 0..4 {
@@ -248,49 +249,52 @@ simd fn concatenate(pieces: [[u8]; 4], edit out: [u8]) {
         has_halves(
           out,
           starts[each],
-          pieces[each],
+          segments[each],
           half,
           if each < k { at + block_bytes } else { at },
         )
       }
 
-      block.store(edit out, starts[k] + at, block.load(pieces[k], at))
-      block.store(edit out, starts[k] + half + at, block.load(pieces[k], half + at))
+      block.store(edit out, starts[k] + at, block.load(segments[k], at))
+      block.store(edit out, starts[k] + half + at, block.load(segments[k], half + at))
     }
   }
 
   for k in 0..4 {
     invariant every each in 0..4 {
-      every i in starts[each]..starts[each] + if each < k { pieces[each].size } else { 2 * half } {
-        out[i] == pieces[each][i - starts[each]]
+      every i in starts[each]
+          ..starts[each] + if each < k { segments[each].size } else { 2 * half } {
+        out[i] == segments[each][i - starts[each]]
       }
     }
 
-    out[starts[k]..][2 * half..pieces[k].size].copy_from(pieces[k][2 * half..])
+    out[starts[k]..][2 * half..segments[k].size].copy_from(segments[k][2 * half..])
   }
 }
 
-// The first `done` bytes of each half of the piece have been copied.
-spec fn has_halves(out: [u8], start: Size, piece: [u8], half: Int, done: Int) -> Bool {
-  2 * half <= piece.size and start + piece.size <= out.size and every i in start..start + 2 * half {
-    if i - start < done or half <= i - start < half + done { out[i] == piece[i - start] }
-  }
+// The first `done` bytes of each half of the segment have been copied.
+spec fn has_halves(out: [u8], start: Size, segment: [u8], half: Int, done: Int) -> Bool {
+  2 * half <= segment.size
+    and start + segment.size <= out.size
+    and every i in start..start + 2 * half {
+      if i - start < done or half <= i - start < half + done { out[i] == segment[i - start] }
+    }
 }
 
-inline fn Strips.piece_or_nothing(self, number: Size, stage: Stage, y: Size) -> [u8] {
+inline fn Strips.segment_or_nothing(self, number: Size, stage: Stage, y: Size) -> [u8] {
   proved require @have_row(stage, y)
   claim never panics
   claim @own_start(number, stage) + result.size == @own_start(number + 1, stage)
-  claim number >= @cuts.size or @is_piece(result, number, stage, y)
+  claim number >= @cuts.size or @is_segment(result, number, stage, y)
 
-  if number * spacing < @places.size { @piece(number, stage, y) } else { [] }
+  if number * spacing < @places.size { @segment(number, stage, y) } else { [] }
 }
 
-// A strip's own columns of a row.
-fn Strips.piece(self, number: Size, stage: Stage, y: Size) -> [u8] {
-  proved require @has_piece(number, stage, y)
+// A segment is a strip's own columns of a row.
+fn Strips.segment(self, number: Size, stage: Stage, y: Size) -> [u8] {
+  proved require @has_segment(number, stage, y)
   claim never panics
-  claim @is_piece(result, number, stage, y)
+  claim @is_segment(result, number, stage, y)
 
   strip = @places[number * spacing] else panic("each run of places starts with a strip")
   slat = strip.slats[stage.number]
@@ -298,12 +302,12 @@ fn Strips.piece(self, number: Size, stage: Stage, y: Size) -> [u8] {
   strip.rings[stage.number].row(y)[slat.own_start - slat.start..][..slat.own_size]
 }
 
-spec fn Strips.is_piece(self, piece: [u8], number: Int, stage: Stage, y: Int) -> Bool {
-  if not @has_piece(number, stage, y) { return false }
+spec fn Strips.is_segment(self, segment: [u8], number: Int, stage: Stage, y: Int) -> Bool {
+  if not @has_segment(number, stage, y) { return false }
   strip = @places[number * spacing] else never
   slat = strip.slats[stage.number]
-  if slat.own_size == 0 { return piece.is_empty() }
-  piece == strip.rings[stage.number].picture[y][slat.own_start - slat.start..][..slat.own_size]
+  if slat.own_size == 0 { return segment.is_empty() }
+  segment == strip.rings[stage.number].picture[y][slat.own_start - slat.start..][..slat.own_size]
 }
 
 type Strip { slats: List<Slat>, rings: List<Ring>, workspaces: List<Workspace> }

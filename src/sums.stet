@@ -119,4 +119,4 @@ pub inline fn WordDivisor.divide(self, number: u16) -> u16 {
 }
 
 // How many totals to collect before averaging them. It's few enough to stay in the nearest cache.
-pub const batch_size = 1024
+pub const chunk_size = 1024

@@ -22,7 +22,7 @@ test "a blur matches the whole picture's, even one that's smaller than its windo
   scene.expect_match([blurred])
 }
 
-test "a blur carries on from one batch of pixels to the next" {
+test "a blur carries on from one chunk of pixels to the next" {
   var scene = Scene {}
   paint = scene.source(noise(each(255, 256, 257, 600), 3, 2))
   blurred = scene.blur(paint, 2)

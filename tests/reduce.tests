@@ -17,15 +17,15 @@ test "a reduction matches the whole picture's, whatever is left over at its edge
   scene.expect_match([small])
 }
 
-test "a reduction carries on from one batch of pixels to the next" {
+test "a reduction carries on from one chunk of pixels to the next" {
   var scene = Scene {}
   paint = scene.source(noise(each(767, 768, 1601), 4, 5))
   small = scene.reduce(paint, each(2, 3))
   scene.expect_match([small])
 }
 
-// 11 is the last factor that's added up in 16 bits, and a batch is 512 pixels.
-test "large blocks are exact, even white ones that are wider than a batch" {
+// 11 is the last factor that's added up in 16 bits, and a chunk is 512 pixels.
+test "large blocks are exact, even white ones that are wider than a chunk" {
   (width, height, factor) =
     each((530, 12, 11), (538, 12, 11), (530, 13, 12), (1100, 3, 512), (1100, 3, 700))
   var scene = Scene {}

@@ -28,15 +28,15 @@ test "a source is asked for just the rows that are level with its frame" {
   expect scene.rows_to_ask(paint, [frame]) == case.rows
 }
 
-test "a source that isn't marked is asked for every row, in the same bytes" {
-  var scene = Scene {}, marked = Scene {}
+test "a source that can't skip is asked for every row, in the same bytes" {
+  var scene = Scene {}, skipping = Scene {}
   paint = tens(edit scene, can_skip: false)
   frame = scene.crop(paint, 0, 2, 1, 2)
   scene.expect_picture(frame, grays(1, [30, 40]))
   expect scene.rows_to_ask(paint, [frame]) == [0, 1, 2, 3, 4, 5]
 
-  twin = marked.crop(tens(edit marked), 0, 2, 1, 2)
-  expect Plan.new(scene.graph, [frame]).bytes == Plan.new(marked.graph, [twin]).bytes
+  twin = skipping.crop(tens(edit skipping), 0, 2, 1, 2)
+  expect Plan.new(scene.graph, [frame]).bytes == Plan.new(skipping.graph, [twin]).bytes
 }
 
 test "a piece isn't asked for the rows that hang outside" {

@@ -491,7 +491,7 @@ pub proof fn finds_row(strips: Strips, batch: Batch, sources: [Source], stage: S
 
   claim strips.have_row(stage, y)
 
-  prove every number in 0..strips.cuts.size { strips.has_piece(number, stage, y) } by {
+  prove every number in 0..strips.cuts.size { strips.has_segment(number, stage, y) } by {
     prove is_ready(strips.places[number * spacing], batch, sources)
   }
 }
@@ -513,10 +513,10 @@ pub proof fn leaves_no_seam(
   require used[stage.number].has(y)
   claim row == wholes.pictures[stage.number][y]
 
-  pieces_match(strips, batch, sources, wholes, used, stage, y, row, strips.cuts.size)
+  segments_match(strips, batch, sources, wholes, used, stage, y, row, strips.cuts.size)
 }
 
-proof fn pieces_match(
+proof fn segments_match(
   strips: Strips,
   batch: Batch,
   sources: [Source],
@@ -541,10 +541,10 @@ proof fn pieces_match(
 
   decreases count
 
-  prove strips.has_piece(max(count - 1, 0), stage, y)
+  prove strips.has_segment(max(count - 1, 0), stage, y)
 
   if count > 0 and strips.places[(count - 1) * spacing] is some(strip) {
-    pieces_match(strips, batch, sources, wholes, used, stage, y, row, count - 1)
+    segments_match(strips, batch, sources, wholes, used, stage, y, row, count - 1)
     prove is_ready(strips.places[(count - 1) * spacing], batch, sources)
       and strips.has_joined(row, count - 1, stage, y)
     strip_matches(strip, batch, sources, wholes, used, stage.number)
