@@ -1,6 +1,6 @@
 import random { Rng }
 import sim
-import /tests/collage { Collage }
+import /tests/support/collage { Collage }
 import ./page { Page }
 import ./pipeline { Pipeline }
 

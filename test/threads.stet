@@ -6,7 +6,7 @@ import random
 import rowpipe { Graph, Pipeline, Plan, Stage }
 
 // The filters as README.md defines them. This shares no code with the package. Unlike
-// tests/whole.tests it goes down and then across, which is quick enough for wide pictures.
+// tests/support/whole.tests it goes down and then across, which is quick enough for wide pictures.
 data Picture { width: Int, height: Int, values: List<Int> }
 
 fn draw(width: Int, height: Int, value_at: fn(Int, Int, Int) -> Int) -> Picture {

@@ -1,5 +1,5 @@
-import ./scene { Scene }
-import ./whole { draw, grays, nearest, noise }
+import ./support/scene { Scene }
+import ./support/whole { draw, grays, nearest, noise }
 
 test "a dot spreads evenly, and counts again beyond an edge" {
   var scene = Scene {}

@@ -1,6 +1,6 @@
 import rowpipe { Graph, Offset, Plan }
-import ./scene { Scene }
-import ./whole { Picture, clear, draw, grays, nine_grays, noise }
+import ./support/scene { Scene }
+import ./support/whole { Picture, clear, draw, grays, nine_grays, noise }
 
 test "a frame has the pixels inside it, and is clear outside the picture" {
   var scene = Scene {}

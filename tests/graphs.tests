@@ -2,8 +2,8 @@
 
 import random { Rng }
 import rowpipe { Pipeline, Plan, Stage }
-import ./scene { Scene }
-import ./whole { noise }
+import ./support/scene { Scene }
+import ./support/whole { SmallHeight, SmallWidth, noise }
 
 // A stage, and how many source rows go into each of its rows.
 data Branch { stage: Stage, scale: Int }
@@ -52,9 +52,6 @@ fn grow(edit scene: Scene, edit rng: Rng, input: Branch, peers: [Branch]) -> Bra
     }
   }
 }
-
-type SmallWidth = Int where 1 <= it <= 10
-type SmallHeight = Int where 1 <= it <= 40
 
 test "any graph matches its whole pictures" (seed: u32, width: SmallWidth, height: SmallHeight) {
   drawn = sample(seed, width, height)

@@ -1,6 +1,6 @@
 import rowpipe { DifferentSizes, Graph, Plan }
-import ./scene { Scene }
-import ./whole { draw, noise, specks }
+import ./support/scene { Scene }
+import ./support/whole { draw, noise, specks }
 
 test "half-clear red over blue is purple" {
   var scene = Scene {}

@@ -1,8 +1,8 @@
 import rowpipe { Graph, Offset, Pipeline, Plan }
 import sim
 import tasks
-import ./scene { Scene }
-import ./whole { Picture, grays, nine_grays, noise }
+import ./support/scene { Scene }
+import ./support/whole { Picture, grays, nine_grays, noise }
 
 test "a piece covers what it lands on, and the rest of it is dropped" {
   (x, y, levels) =

@@ -1,5 +1,5 @@
-import ./scene { Scene }
-import ./whole { draw, noise }
+import ./support/scene { Scene }
+import ./support/whole { draw, noise }
 
 test "a block at an edge averages just the pixels that it has" {
   values = [[10, 20, 100], [30, 42, 201], [1, 2, 77]]

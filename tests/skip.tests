@@ -2,8 +2,8 @@
 // that the pipeline asks for just its `rows_to_ask`.
 
 import rowpipe { Graph, Pipeline, Plan, Stage }
-import ./scene { Scene }
-import ./whole { clear, grays }
+import ./support/scene { Scene }
+import ./support/whole { clear, grays }
 
 fn tens(edit scene: Scene, can_skip: Bool = true) -> Stage {
   scene.source(grays(1, [10, 20, 30, 40, 50, 60]), can_skip)

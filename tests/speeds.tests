@@ -2,8 +2,8 @@
 
 import random
 import rowpipe { Factor, Graph, Offset, Plan, Refusal, Stage }
-import ./scene { Scene }
-import ./whole { grays }
+import ./support/scene { Scene }
+import ./support/whole { grays }
 
 fn expect_advice(graph: Graph, outputs: [Stage], stage: Size) {
   expect Plan.new(graph, outputs) fails :different_speeds(stage)

@@ -2,8 +2,8 @@
 
 import random
 import rowpipe { Graph, Pipeline, Plan, Stage }
-import ./scene { Scene }
-import ./whole { noise, specks }
+import ./support/scene { Scene }
+import ./support/whole { noise, specks }
 
 fn expect_strips(scene: Scene, outputs: [Stage], tallest: Stage, rows_alone: Int) {
   // A source's ring has to hold a batch's rows as well.

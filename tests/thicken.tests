@@ -1,5 +1,5 @@
-import ./scene { Scene }
-import ./whole { Picture, draw, noise, specks }
+import ./support/scene { Scene }
+import ./support/whole { Picture, draw, noise, specks }
 
 // A picture 7 pixels wide, with a vertical line that reaches `radius` pixels from the middle.
 fn line(radius: Int, color: [Int], background: [Int]) -> Picture {

@@ -5,6 +5,10 @@ import random
 
 pub data Picture { width: Int, height: Int, bytes: List<u8> }
 
+// These sizes keep a random graph's whole pictures quick to work out.
+pub type SmallWidth = Int where 1 <= it <= 10
+pub type SmallHeight = Int where 1 <= it <= 40
+
 pub fn Picture.row(self, y: Int) -> [u8] { @bytes[4 * @width * y..4 * @width * (y + 1)] }
 
 // Beyond an edge, the nearest pixel is repeated.
