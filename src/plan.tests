@@ -1,6 +1,7 @@
 import random { Rng }
 import sim
 import /tests/support/collage { Collage }
+import /tests/support/sample { Limits, Sample }
 import ./page { Page }
 import ./pipeline { Pipeline }
 
@@ -37,39 +38,11 @@ test "a plan whose bytes can't be counted is refused" {
   expect Plan.new(graph, [blurred]) fails :too_large
 }
 
-// A stage, and how many pixels of the first source go across each of its own.
-data Branch { stage: Stage, scale: Int }
-
-fn any_plan(edit rng: Rng, width: Int, height: Int) -> Plan {
-  var graph = Graph.new()
-  var branches: List<Branch> = [Branch { stage: graph.source(width, height), scale: 1 }]
-  for _ in 0..1 + rng.below(8) {
-    input = branches[min(rng.below(2 * branches.size), branches.size - 1)]
-    (stage, factor) = (input.stage, 1 + rng.below(3))
-    peers = branches.filter(branch => branch.scale == input.scale)
-    grown = match rng.below(7) {
-      0 | 1 => Branch { ..input, stage: graph.blur(stage, rng.below(14)) }
-      2 => Branch { ..input, stage: graph.thicken(stage, rng.below(18)) }
-      3 if input.scale <= 3 => Branch {
-        stage: graph.reduce(stage, factor),
-        scale: input.scale * factor,
-      }
-      4 => {
-        large = graph.source(stage.width * factor - rng.below(factor), stage.height * factor)
-        Branch { ..input, stage: graph.overlay(graph.reduce(large, factor), stage, 200) }
-      }
-      else => Branch {
-        ..input,
-        stage: graph.overlay(peers[rng.below(peers.size)].stage, stage, 150),
-      }
-    }
-
-    branches.push(grown)
-  }
-
-  var outputs: List<Stage> = [branches[branches.size - 1].stage]
-  for _ in 0..rng.below(3) { outputs.push(branches[rng.below(branches.size)].stage) }
-  Plan.new(graph, outputs)
+// These graphs need no whole pictures, so their filters can reach far.
+fn far_reaching_plan(edit rng: Rng, width: Int, height: Int) -> Plan {
+  limits = Limits { steps: 8, blur: 13, thicken: 17 }
+  sample = Sample.new(u32(rng.below(1 << 32)), width, height, limits)
+  Plan.new(sample.graph, sample.outputs)
 }
 
 // Returns the plan in strips whether or not that pays, or none if its pictures are too narrow.
@@ -133,7 +106,7 @@ fn expect_same_in_strips(seed: u32) -> Bool {
   var rng = random.new(seed)
   count = 2 + rng.below(5)
   (width, height) = (count * (50 + rng.below(100)), 1 + rng.below(24))
-  plan = any_plan(edit rng, width + rng.below(count), height)
+  plan = far_reaching_plan(edit rng, width + rng.below(count), height)
   cut = plan.in_strips(count, 1 + rng.below(4)) else return false
   expected = run_pictures(plan, draw_row)
   expect run_pictures(cut, draw_row) == expected
@@ -197,7 +170,7 @@ test "the plan counts all that a stage takes in a strip" (seed: u32, count: Stri
   var rng = random.new(seed), graph = Graph.new()
   width = count * (1500 + rng.below(600))
   paint = graph.source(width, 1)
-  expect bookkeeping_of_strips(any_plan(edit rng, width, 1), count)
+  expect bookkeeping_of_strips(far_reaching_plan(edit rng, width, 1), count)
     == bookkeeping_of_strips(Plan.new(graph, [paint]), count)
 }
 

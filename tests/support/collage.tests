@@ -2,6 +2,7 @@
 
 import random { Rng }
 import rowpipe { Plan, Stage }
+import ./sample { Branch }
 import ./scene { Scene }
 import ./whole { noise }
 
@@ -14,9 +15,6 @@ pub type Collage {
   // Whether each source is able to skip.
   skips: List<Bool>,
 }
-
-// A stage, and how many source rows go into each of its rows.
-data Branch { stage: Stage, scale: Int }
 
 // The same seed gives the same graph at any height.
 pub fn Collage.new(
