@@ -1,6 +1,7 @@
 import random { Rng }
 import sim
 import /tests/support/collage { Collage }
+import /tests/support/drive
 import /tests/support/sample { Limits, Sample }
 import ./page { Page }
 import ./pipeline { Pipeline }
@@ -69,38 +70,6 @@ fn draw_row(source: Stage, y: Int, edit row: [u8]) {
   }
 }
 
-fn run_pictures(plan: Plan, draw: fn(Stage, Int, edit [u8])) -> Map<Stage, List<u8>> {
-  var pipeline = Pipeline.new(plan, plan.bytes), pictures = Map<Stage, List<u8>>()
-  pipeline.run(
-    (source, y, edit row) => draw(source, y, edit row),
-    (output, _, row) => pictures.get_or_insert(output, []).extend(row),
-  )
-  pictures
-}
-
-// Each row is refused once before it's supplied.
-fn pull_pictures(plan: Plan, draw: fn(Stage, Int, edit [u8])) -> Map<Stage, List<u8>> {
-  var pipeline = Pipeline.new(plan, plan.bytes), pictures = Map<Stage, List<u8>>()
-  loop {
-    match pipeline.status() {
-      :needs(source, y) => {
-        var row = [u8(255), 255, 255, 0].repeat(source.width)
-        expect pipeline.push(source, row) fails :not_premultiplied(0, _)
-        draw(source, y, edit row)
-        pipeline.push(source, row)
-      }
-      :ready(output, y) => {
-        var row = List.filled(output.row_bytes(), u8(0))
-        pipeline.pull(output, edit row)
-        edit picture = pictures.get_or_insert(output, [])
-        expect picture.size == y * row.size
-        picture.extend(row)
-      }
-      :done => return pictures
-    }
-  }
-}
-
 // Returns whether the graph could be cut.
 fn expect_same_in_strips(seed: u32) -> Bool {
   var rng = random.new(seed)
@@ -108,9 +77,9 @@ fn expect_same_in_strips(seed: u32) -> Bool {
   (width, height) = (count * (50 + rng.below(100)), 1 + rng.below(24))
   plan = far_reaching_plan(edit rng, width + rng.below(count), height)
   cut = plan.in_strips(count, 1 + rng.below(4)) else return false
-  expected = run_pictures(plan, draw_row)
-  expect run_pictures(cut, draw_row) == expected
-  expect pull_pictures(cut, draw_row) == expected
+  expected = drive.by_run(plan, draw_row)
+  expect drive.by_run(cut, draw_row) == expected
+  expect drive.by_hand(cut, draw_row) == expected
   true
 }
 
@@ -128,9 +97,9 @@ fn expect_collage_in_strips(seed: u32, skips: [Bool] = [], has_insets: Bool = fa
   if has_insets { collage.add_insets() }
   plan = Plan.new(collage.scene.graph, collage.outputs)
   cut = plan.in_strips(count, 1 + rng.below(4)) else return false
-  expected = Map.of(collage.outputs, output => (output, copy collage.scene.picture(output).bytes))
-  expect run_pictures(cut, (source, y, edit row) => collage.draw(source, y, edit row)) == expected
-  expect pull_pictures(cut, (source, y, edit row) => collage.draw(source, y, edit row)) == expected
+  scene = collage.scene
+  scene.expect_traffic(scene.by_run(cut), collage.outputs)
+  scene.expect_traffic(scene.by_hand(cut), collage.outputs)
   true
 }
 

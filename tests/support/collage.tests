@@ -89,8 +89,4 @@ pub fn Collage.add_insets(edit self) {
   @outputs.push(ground)
 }
 
-pub fn Collage.draw(self, source: Stage, y: Int, edit row: [u8]) {
-  row.copy_from(@scene.picture(source).row(y))
-}
-
 pub fn Collage.bytes(self) -> Int { Plan.new(@scene.graph, @outputs).bytes }

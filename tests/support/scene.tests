@@ -1,6 +1,7 @@
 // Builds a graph and works out each of its pictures whole, so that the two can be compared.
 
-import rowpipe { Graph, Pipeline, Plan, Stage }
+import rowpipe { Graph, Plan, Stage }
+import ./drive { Traffic }
 import ./whole { Picture }
 
 pub data Scene {
@@ -119,35 +120,41 @@ pub fn Scene.crop(edit self, input: Stage, x: Int, y: Int, width: Int, height: I
   @graph.crop(input, x, y, width, height)
 }
 
-// Streams the sources through a pipeline that has no memory to spare, and returns the outputs.
-// Every row has to come and go once, in order, apart from those that have to be skipped, and no
-// source that's `needed` may be passed over.
-pub fn Scene.stream(self, outputs: [Stage], needed: [Stage] = []) -> List<Picture> {
-  plan = Plan.new(@graph, outputs)
-  var pipeline = Pipeline.new(plan, budget: plan.bytes)
-  var rows_read = Map<Stage, List<Int>>(), written = Map<Stage, List<u8>>()
-  pipeline.run(
-    read: (source, y, edit row) => {
-      rows_read.get_or_insert(source, []).push(y)
-      row.copy_from(@picture(source).row(y))
-    },
-    write: (output, y, row) => {
-      edit bytes = written.get_or_insert(output, [])
-      expect bytes.size == y * row.size
-      bytes.extend(row)
-    },
-  )
+pub fn Scene.by_run(self, plan: Plan) -> Traffic {
+  drive.by_run(plan, (source, y, edit row) => row.copy_from(@picture(source).row(y)))
+}
 
-  @expect_asked(rows_read, outputs, needed)
+pub fn Scene.by_hand(self, plan: Plan) -> Traffic {
+  drive.by_hand(plan, (source, y, edit row) => row.copy_from(@picture(source).row(y)))
+}
+
+// Runs the graph, and returns the outputs. They may have been added to the graph alone, where their
+// whole pictures would take too long.
+pub fn Scene.stream(self, outputs: [Stage]) -> List<Picture> {
+  traffic = @by_run(Plan.new(@graph, outputs))
+  @expect_asked(traffic.asked, outputs, [])
   outputs.map(output => Picture {
     width: output.width,
     height: output.height,
-    bytes: written[output],
+    bytes: traffic.delivered[output],
   })
 }
 
+// Just the outputs' sources were asked for rows, and for just the right ones. Just the outputs were
+// delivered, and each is its whole picture.
+pub fn Scene.expect_traffic(self, traffic: Traffic, outputs: [Stage]) {
+  needed = @sources_of(outputs)
+  expect traffic.asked.all((source, _) => needed.has(source))
+  @expect_asked(traffic.asked, outputs, needed)
+  expect traffic.delivered == Map.of(outputs, output => (output, copy @picture(output).bytes))
+}
+
 pub fn Scene.expect_match(self, outputs: [Stage]) {
-  expect @stream(outputs, @sources_of(outputs)) == outputs.map(output => copy @picture(output))
+  @expect_traffic(@by_run(Plan.new(@graph, outputs)), outputs)
+}
+
+pub fn Scene.expect_match_by_hand(self, outputs: [Stage]) {
+  @expect_traffic(@by_hand(Plan.new(@graph, outputs)), outputs)
 }
 
 // A run gives this picture, and so do pushing and pulling, and the whole pictures.
@@ -155,32 +162,4 @@ pub fn Scene.expect_picture(self, output: Stage, picture: Picture) {
   expect @picture(output) == picture
   @expect_match([output])
   @expect_match_by_hand([output])
-}
-
-// Pushes and pulls the rows. Each source's row is refused once before it's supplied.
-pub fn Scene.expect_match_by_hand(self, outputs: [Stage]) {
-  plan = Plan.new(@graph, outputs)
-  var pipeline = Pipeline.new(plan, budget: plan.bytes)
-  var rows_pushed = Map<Stage, List<Int>>(), rows_pulled = 0
-  loop {
-    match pipeline.status() {
-      :needs(source, y) => {
-        glare = [u8(255), 255, 255, 0].repeat(source.width)
-        expect pipeline.push(source, glare) fails :not_premultiplied(0, _)
-        pipeline.push(source, @picture(source).row(y))
-        rows_pushed.get_or_insert(source, []).push(y)
-      }
-      :ready(output, y) => {
-        var row = List.filled(output.row_bytes(), u8(0))
-        pipeline.pull(output, edit row)
-        expect row == @picture(output).row(y)
-        rows_pulled += 1
-      }
-      :done => break
-    }
-  }
-
-  expect rows_pushed.all((source, _) => @sources_of(outputs).has(source))
-  @expect_asked(rows_pushed, outputs, @sources_of(outputs))
-  expect rows_pulled == Set.of(outputs).keys().sum(output => Int(output.height))
 }
