@@ -3,6 +3,21 @@
 import rowpipe { Graph, Pipeline, Plan }
 import sim
 
+fn expect_planned_allocation(plan: Plan, most_bookkeeping: Int) {
+  allocated = sim.bytes_allocated(() => { _ = Pipeline.new(plan, budget: plan.bytes) })
+  expect plan.bytes <= allocated <= plan.bytes + most_bookkeeping
+}
+
+fn expect_run_to_allocate_nothing(plan: Plan) {
+  var pipeline = Pipeline.new(plan, budget: plan.bytes)
+  allocated =
+    sim.bytes_allocated(() => pipeline.run((_, _, edit row) => row.fill(9), (_, _, _) => {}))
+  expect allocated == 0 and pipeline.status() is :done
+}
+
+// README.md allows 1 KB for each strip and each stage, and an output counts as a stage.
+fn promised_bookkeeping(stages: Int, strips: Int) -> Int { 1000 * (stages + strips) }
+
 // This is generous for the bookkeeping of nine stages, and less than any one of their buffers.
 const bookkeeping = 8000
 
@@ -17,8 +32,7 @@ fn wide_plan(height: Int) -> Plan {
 
 test "a pipeline allocates what its plan says, at any height" {
   plan = wide_plan(each(1, 1 << 40))
-  allocated = sim.bytes_allocated(() => { _ = Pipeline.new(plan, budget: plan.bytes) })
-  expect plan.bytes <= allocated <= plan.bytes + bookkeeping
+  expect_planned_allocation(plan, bookkeeping)
 }
 
 test "a refused pipeline allocates no buffer" {
@@ -30,12 +44,7 @@ test "a refused pipeline allocates no buffer" {
   expect allocated <= bookkeeping
 }
 
-test "a run allocates nothing" {
-  var pipeline = Pipeline.new(wide_plan(12), budget: 1 << 24)
-  allocated =
-    sim.bytes_allocated(() => pipeline.run((_, _, edit row) => row.fill(9), (_, _, _) => {}))
-  expect allocated == 0 and pipeline.status() is :done
-}
+test "a run allocates nothing" { expect_run_to_allocate_nothing(wide_plan(12)) }
 
 // Eight short blurs save enough to pay for strips: 4 of them at the first width, and 32 at the
 // last.
@@ -48,13 +57,8 @@ test "a pipeline in strips allocates what its plan says, and its run nothing mor
   plan = Plan.new(graph, [soft])
   expect plan.ring_rows(paint) > 3  // It has room for a batch, so there are strips.
 
-  // README.md allows 1 KB of bookkeeping for each of the ten stages, and for each strip.
-  allocated = sim.bytes_allocated(() => { _ = Pipeline.new(plan, budget: plan.bytes) })
-  expect plan.bytes <= allocated <= plan.bytes + 1000 * (10 + strips)
-
-  var pipeline = Pipeline.new(plan, budget: plan.bytes)
-  expect sim.bytes_allocated(() => pipeline.run((_, _, edit row) => row.fill(9), (_, _, _) => {}))
-    == 0
+  expect_planned_allocation(plan, promised_bookkeeping(stages: 10, strips: strips))
+  expect_run_to_allocate_nothing(plan)
 }
 
 test "thickenings in strips allocate what their plan says" {
@@ -65,8 +69,7 @@ test "thickenings in strips allocate what their plan says" {
   plan = Plan.new(graph, [bold])
   expect plan.ring_rows(paint) > 3  // It has room for a batch, so there are strips: 32 of them.
 
-  allocated = sim.bytes_allocated(() => { _ = Pipeline.new(plan, budget: plan.bytes) })
-  expect plan.bytes <= allocated <= plan.bytes + 1000 * (12 + 32)
+  expect_planned_allocation(plan, promised_bookkeeping(stages: 12, strips: 32))
 }
 
 test "pieces and a frame in strips allocate what their plan says, and their run nothing more" {
@@ -84,12 +87,8 @@ test "pieces and a frame in strips allocate what their plan says, and their run 
   plan = Plan.new(graph, [frame])
   expect plan.ring_rows(sign) > 3  // It has room for a batch, so there are strips.
 
-  allocated = sim.bytes_allocated(() => { _ = Pipeline.new(plan, budget: plan.bytes) })
-  expect plan.bytes <= allocated <= plan.bytes + 1000 * (frame.number + 2 + 4)
-
-  var pipeline = Pipeline.new(plan, budget: plan.bytes)
-  expect sim.bytes_allocated(() => pipeline.run((_, _, edit row) => row.fill(9), (_, _, _) => {}))
-    == 0
+  expect_planned_allocation(plan, promised_bookkeeping(stages: frame.number + 2, strips: 4))
+  expect_run_to_allocate_nothing(plan)
 }
 
 test "a batch's bookkeeping doesn't grow with how much a logo is reduced" {
@@ -100,6 +99,5 @@ test "a batch's bookkeeping doesn't grow with how much a logo is reduced" {
   plan = Plan.new(graph, [full])
   expect plan.ring_rows(full) == 4  // It has room for a whole batch, so there are strips.
 
-  allocated = sim.bytes_allocated(() => { _ = Pipeline.new(plan, budget: plan.bytes) })
-  expect plan.bytes <= allocated <= plan.bytes + 1000 * (full.number + 2 + 4)
+  expect_planned_allocation(plan, promised_bookkeeping(stages: full.number + 2, strips: 4))
 }
