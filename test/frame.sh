@@ -4,10 +4,10 @@
 set -eu
 folder=$(mktemp -d)
 trap 'rm -rf "$folder"' EXIT
-stet build test/threads.stet -o "$folder/threads" >/dev/null
+stet build test/optimized/framed_pan.stet -o "$folder/framed_pan" >/dev/null
 stet build test/camera.stet -o "$folder/camera" >/dev/null
 
-STET_CORES=1 "$folder/threads" frame
-STET_CORES=4 "$folder/threads" frame
+STET_CORES=1 "$folder/framed_pan"
+STET_CORES=4 "$folder/framed_pan"
 STET_CORES=1 "$folder/camera"
 STET_CORES=4 "$folder/camera"
