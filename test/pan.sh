@@ -1,6 +1,6 @@
 #!/bin/sh
 # Runs the studio's pan in an optimized build, where the vector code and the threads are real.
-# The checksums are those of the first version of the package, which had neither strips nor marks.
+# The checksums came from plain filters on one core, which passed over no clear blocks.
 set -eu
 folder=$(mktemp -d)
 trap 'rm -rf "$folder"' EXIT

@@ -1,17 +1,12 @@
 // Runs contact sheets and a collage at their real sizes, where every piece has a factor of its own.
 
 import rowpipe { Graph, Pipeline, Plan, Stage }
+import /test/support/gray { fill_gray }
 
 data Piece { width: Int, height: Int, factor: Int, x: Int, y: Int }
 
 // A piece is the gray of its factor. With stripes, each block of its rows is a step lighter.
 fn Piece.gray(self, y: Int, stripes: Int) -> u8 { u8(@factor + y / @factor % stripes) }
-
-simd fn fill_gray(edit row: [u8], level: u8) {
-  for x in 0..row.size / 4 {
-    row.store_le32(4 * x, 0xff00_0000 | (u32(level) * 0x01_0101))
-  }
-}
 
 // Reduces the pieces, and places them on a clear sheet.
 fn check(width: Int, height: Int, pieces: [Piece], stripes: Int) {

@@ -1,13 +1,7 @@
 // Runs collages at their real size, within budgets that only let their small pictures wait.
 
 import rowpipe { Graph, Pipeline, Plan, Stage }
-
-const clear = -1
-
-simd fn fill_gray(edit row: [u8], level: Int) {
-  pixel: u32 = if level == clear { 0 } else { 0xff00_0000 | (u32(level) * 0x01_0101) }
-  for x in 0..row.size / 4 { row.store_le32(4 * x, pixel) }
-}
+import /test/support/gray { clear, fill_gray }
 
 // Stage 0 is all 10, except that its top left 64 by 64 pixels are 50. Any other painting is clear,
 // and a bird is 200. So is the picture all 10, except for the `squares` down its left edge.
