@@ -1,6 +1,7 @@
 #!/bin/sh
-# Runs the checks that need an optimized build, for their size, their timing or its vector code. Each
-# is a program that panics if it finds a fault. A Stet file directly in test/ is run unoptimized.
+# Runs the checks that need an optimized build, for their size, their timing or its vector code.
+# Each is a program that panics if it finds a fault. Most are kept in tests/optimized/, since Stet
+# takes any program in test/ for a script, and runs it unoptimized.
 set -eu
 folder=$(mktemp -d)
 trap 'rm -rf "$folder"' EXIT
@@ -13,7 +14,7 @@ check() {
 }
 
 check test/camera.stet 1 4
-check test/optimized/framed_pan.stet 1 4
-check test/optimized/contact_sheets.stet 4
-check test/optimized/waits.stet 4
-check test/optimized/idle_filters.stet 4
+check tests/optimized/framed_pan.stet 1 4
+check tests/optimized/contact_sheets.stet 4
+check tests/optimized/waits.stet 4
+check tests/optimized/idle_filters.stet 4
