@@ -170,8 +170,8 @@ fn charge_for(layout: Layout, nodes: [Node]) -> i128 {
 }
 
 // What the graph would take on one core, with a plain workspace for each filter. Callers set their
-// budgets by this, so strips are paid for out of what the real, leaner workspaces save. Pieces add
-// to the strips' cost and save nothing, so a graph with offsets gets a quarter more.
+// budgets by this, so strips are paid for out of what the real, leaner workspaces save. That may
+// be too little for many pieces, so a graph with offsets gets a quarter more.
 fn memory_cap(nodes: [Node], timings: [Timing]) -> i128 {
   var total: i128 = 0
   for number, node in nodes {

@@ -43,13 +43,8 @@ fn add_collage(edit scene: Scene, seed: Int) {
   (width, height) = (stage.width, stage.height)
   piece = scene.source(artwork(seed + 2, 1 + rng.below(width), 13))
   glow = scene.blur(scene.crop(piece, -3, -3, piece.width + 6, piece.height + 6), 3)
-  stage = scene.place(
-    scene.reduce(glow, 1 + seed % 3),
-    stage,
-    rng.below(width) - width / 4,
-    rng.below(9) - 8,
-    200,
-  )
+  small = scene.reduce(glow, 1 + seed % 3)
+  stage = scene.place(small, stage, rng.below(width) - width / 4, rng.below(9) - 8, 200)
   stage = scene.place(stage, stage, rng.below(41) - 20, rng.below(7) - 3, 90)
   frame = scene.crop(stage, rng.below(200) - 100, rng.below(5) - 2, width - width / 16, height)
   scene.outputs.extend([glow, scene.reduce(scene.blur(frame, 2), 3)])
