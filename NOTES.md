@@ -14,9 +14,10 @@
 7. Letting a source skip doesn't change my picture, the plan's bytes, or which graphs are refused.
 
 ## Other rules
-- A graph gets strips if they save time and fit under a cap on its memory. The cap is what the graph
-  would take on one core with plain working buffers, which src/sharing.stet defines, and a quarter
-  more if it places or crops. Callers set their budgets by it, so speed is no reason to raise it.
+- A graph gets strips if they save time and fit under a cap on its memory. Otherwise it stays on one
+  core, where it always fits. The cap is what the graph would take there with plain working buffers,
+  which src/sharing.stet defines, and a quarter more if it places or crops. Callers set their
+  budgets by it, so speed is no reason to raise it.
   - The budget has no say, however large or tight. Eight blurs of radius 1 at 8,192 pixels are
     refused with 1.5 MB, though they'd fit in 1.35 on one core. Nor does moving the waits to their
     cheapest rings, which comes afterward.

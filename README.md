@@ -1,10 +1,20 @@
 # rowpipe
-A Stet package that passes very tall pictures through a graph of blurs, line thickenings, reductions,
-overlays, placed pieces and crops. Each stage keeps a small ring of the rows that later stages still
-need, so memory doesn't depend on the picture's height. The result is the same as processing whole
-pictures.
+An anime studio's long panning backgrounds are too large to keep in memory after every step of their
+processing. One painting of 8,192 by 60,000 pixels takes 2 GB. This Stet package passes such a *pan*
+through blurs, line thickenings, reductions, overlays, placed pieces and crops a row at a time,
+usually in a few megabytes. The result is the same as processing whole pictures, pixel for pixel.
 
-Add it with `stet add PATH/TO/rowpipe studio/rowpipe`.
+You describe the work as a `Graph`, in which each step is a *stage*. A `Plan` gives each stage a
+*ring*, which holds just the rows that later stages still need, so memory doesn't depend on a
+picture's height. A `Pipeline` then asks you for the sources' rows, and hands you the finished ones.
+
+## A first program
+Make a project, and add the package to it:
+
+    stet new pan tool empty && cd pan
+    stet add PATH/TO/rowpipe studio/rowpipe
+
+Put this in src/main.stet. It lays a painting's thickened lines over its glow, at half the size.
 
 ```stet
 import studio/rowpipe { Graph, Pipeline, Plan }
@@ -28,7 +38,12 @@ fn main() {
 }
 ```
 
-demo/ composes two layers into a picture file:
+`stet build && tmp/main` builds it and runs it. The run takes about a second, and prints:
+
+    50000 rows, in 821584 bytes
+
+For a picture to look at, run the demo from this package's own folder. It composes a pan down a
+bamboo grove, saves it as a PPM file, and prints `960x2400 in 266544 bytes, with 19 rows of sky`.
 
     stet build demo/main.stet -o tmp/demo && tmp/demo tmp/pan.ppm 2400
 
@@ -51,15 +66,19 @@ products round to the nearest, and halves up.
 
 Each returns a `Stage`, which has its `width`, `height` and `row_bytes()`, and belongs to that graph
 alone. A window can be at most 2^24 rows tall, which is what its 32-bit sums can hold. An opacity
-is 255 unless you give one.
+is 255 unless you give one. A radius of 0 or a factor of 1 changes nothing.
 
-**Two mistakes are yours to avoid:**
+**Three mistakes are yours to avoid:**
+- **The row that `read` is given holds old pixels,** perhaps another stage's. So fill every byte,
+  even where the picture is clear. Otherwise the picture is wrong, with no warning.
 - **A stage from another graph** panics, unless this graph has a stage with the same number and size.
   Then it's taken for that one, and the picture is wrong with no warning.
 - **`unpremultiply` on a color above its alpha,** such as (200, 0, 0, 100), panics with the row partly
   converted. If the alpha is 0, the pixel is left as it is. A pipeline's rows never have such a color.
 
 ## Pieces and frames
+A *piece* is a picture that's placed on another, and a *frame* is what a crop cuts out.
+
 ```stet
 // A margin gives the glow room to spread.
 glow = graph.blur(graph.crop(sign, -8, -8, sign.width + 16, sign.height + 16), 8)
@@ -70,10 +89,14 @@ frame = graph.crop(street, 128, 0, 3840, street.height)
 
 Offsets run from -2^48 to 2^48, and one outside that panics. A piece or a frame may miss the picture
 altogether, and the distance to it takes no time. Each source that an output depends on is still
-asked for every row, once and in order, even those that are cropped or hang outside, unless you mark
-it as able to skip. Each stage makes all of its rows too, so a crop's clear margin does take time.
+asked for every row, once and in order, even those that are cropped or hang outside, unless it can
+skip. Each stage makes all of its rows too, even if a later one drops them, so a crop's clear margin
+does take time.
 
-A piece's rings and filters are as wide as the piece. If a placed top or a crop's input is joined to
+**Each placing costs a whole row of the painting,** in memory and on every row, however small its
+piece. On 8,192 by 60,000, 500 pieces of 64 by 64 took 18 MB, and from 16 to 31 s.
+
+A piece's own rings and filters are only as wide as it is. If a piece or a crop's input is joined to
 the rest of the graph by that link alone, its `y` doesn't change `plan.bytes`, and its rows are asked
 for when they're nearly due.
 
@@ -88,7 +111,7 @@ can't go on both a painting and its half-size copy, whose rows come half as fast
 refused with `:different_speeds`, and the cure is a source for each use.
 
 ## Skipping rows
-If a painting's file can start at any row, mark its source with `can_skip`:
+If a painting's file can start at any row, give its source `can_skip`:
 
 ```stet
 paint = graph.source(width: 8192, height: 60_000, can_skip: true)
@@ -106,32 +129,35 @@ If it lies wholly above or below, it's never asked.
   uses count too.
 - Only up and down matter. Being off to one side, hidden by an opacity of 0 or covered skips nothing.
 
-A mark doesn't change the picture, `plan.bytes` or which graphs are refused. It saves the reading,
-but the filters still make every row. `Pipeline.new` makes those that come before the first row that
-you supply or take, on several cores if there are strips. Later ones are made by `run`, or by the
-`push` or `pull` just before them, so one such call can take a while.
+Skipping doesn't change the picture, `plan.bytes` or which graphs are refused. It saves the reading,
+but a skipped row still takes time, since it goes through the filters as a clear one. `Pipeline.new`
+makes the rows that come before the first that you supply or take, on as many cores as `run` would.
+Later ones are made by `run`, or by the `push` or `pull` just before them, so one such call can take
+a while.
 
 ## Planning and running
 `Plan.new` allocates no pixels. `plan.ring_rows(stage)` is how many rows a stage remembers, and
 `plan.bytes` is the size of all the rings and the filters' working buffers, which is what the budget
-limits. It's the same on every machine. Bookkeeping adds under 1 KB for each stage, each output and
-each strip.
+limits. It's the same on every machine, and leaves out your own buffers. Bookkeeping adds under 1 KB
+for each stage, each output and each strip (see below). **With very many small rings, the process
+can take about a fifth more than `plan.bytes`.**
 
-The factors of separate pictures don't count against each other, so a sheet can have any number of
-paintings, each with its own. **Only the factors along one route multiply.** Go from any stage to
-any other, along links in either direction and through no stage twice, and multiply the factors of
-the reductions that you pass from input to result. If that's always under 2^63, the graph is never
-refused as `:too_large` for its factors. On a contact sheet, it's just the largest factor.
+The factors of separate pictures don't count against each other, so a contact sheet can have any
+number of paintings, each with its own. **Only the factors along one route multiply.** Go from any
+stage to any other, along links in either direction and through no stage twice, and multiply the
+factors of the reductions that you pass from input to result. If that's always under 2^63, the graph
+is never refused as `:too_large` for its factors. On a contact sheet, it's just the largest factor.
 
 Where one branch is ahead of another, **its rows wait in the rings where that costs least,** such as
 before a patch is widened, or after a preview is reduced. But each output is delivered as early as
 it can be, even if that takes taller rings.
 
-A wide graph with enough work in it is cut into 4 to 32 upright strips, and `run` shares those among
-the cores. Your `read` and `write` are still called one at a time, on your own thread. `push` and
-`pull` use only that thread, so **prefer `run` for speed.** `STET_CORES` limits the cores. With
-strips, the sources' and outputs' rings have a few more rows, for a batch of turns, and
-`plan.bytes` includes those and the strips' own bookkeeping.
+A wide graph with enough work in it is cut into 4 to 32 upright *strips*, by a rule that NOTES.md
+gives, and `run` shares those among the cores. Your `read` and `write` are still called one at a
+time, on your own thread. `push` and `pull` use only that thread, so **prefer `run` for speed.**
+`STET_CORES` limits the cores. They take the rows a few at a time, which is called a *batch*. So
+with strips, the sources' and outputs' rings have a few more rows, and `plan.bytes` includes those
+and the strips' own bookkeeping.
 
 The pipeline chooses the order of rows: each source and output goes from top to bottom, but one may
 run ahead of another. If `read` or `write` fails, calling `run` again carries on from that row. To
@@ -144,43 +170,24 @@ keep the loop in your own code, ask `pipeline.status()` and do as it says:
 | `:done` | Nothing. A pipeline runs once, and a plan can start any number of them. |
 
 ## Speed
-bench/pan.stet times a studio's pan: two sources of 8,192 by 60,000 pixels, eleven filters and three
-outputs. On four cores of a shared Xeon server it takes 1.1 to 1.5 s, and on one about 2.4 s, with
-5,091 KiB of buffers. It takes about 30% longer without AVX-512.
+bench/pan.stet times the studio's pan, which has two sources of 8,192 by 60,000 pixels, eleven
+filters and three outputs. On four cores of a shared Xeon server it takes 1.1 to 1.5 s, and on one
+about 2.4 s, with 5,091 KiB of buffers. It takes about 30% longer without AVX-512. Eight placed
+pieces and a crop bring it to 1.6 s on four cores, and a large reduced logo adds little.
 
-With an argument, it adds eight pieces of 600 by 400 before the reductions, each its own source.
-These are medians of nine runs, which varied by up to 45%. The bare pan's was about 1.3 s.
+A separate piece leaves a pan its strips, however much it's reduced. Its rows are still read on one
+core, so a reduced piece that's as tall as the pan may cancel their gain. A picture that meets
+itself far to one side may stay on one core, since each strip would need most of its columns.
 
-| Argument | The pieces are | Four cores | One core | Buffers |
-|-|-|-|-|-|
-| `placed` | placed | 1.4 s | 3.1 s | 5,440 KiB |
-| `cropped` | placed, and the pan is cropped to 7,680 wide | 1.6 s | 3.4 s | 5,537 KiB |
-| `padded` | padded by hand, and overlaid | It uses only one | 3.4 s | 5,207 KiB |
+bench/main.stet times each filter alone. These are millions of source pixels a second, on one core.
 
-`frame` crops the placed pan to one camera frame of 7,680 by 2,160, which takes 1.2 s on four cores
-and 2.9 s on one. `skipping` marks its sources too, and takes 0.9 s and 2.1 s. The benchmark's rows
-are cheap to draw, so a real decoder would save more.
+| Blur 2 | Blur 50 | Thicken 2 | Thicken 50 | Reduce 2 | Reduce 3 | Overlay |
+|-|-|-|-|-|-|-|
+| 1,300 | 590 | 1,150 | 400 | 5,400 | 3,500 | 2,600 |
 
-`logo` has just one piece, of 4,096 by 4,096, that's reduced by 16, and `badge` one of 2,048 that's
-reduced by 32. Each takes about as long as the bare pan, in 5,496 and 5,439 KiB. **A separate piece
-leaves a pan its strips, however much it's reduced.** Its rows are still read on one core, and the
-pan's batches are shorter while they are, so one that's as tall as the pan may gain nothing by them.
-
-A picture that meets itself far to one side may stay on one core, since each strip would need most
-of its columns.
-
-bench/main.stet times an opaque picture of 8,192 by 20,000 pixels. These are millions of source
-pixels a second. The six stages use four cores, and the others one.
-
-| Blur 2 | Blur 50 | Thicken 2 | Thicken 50 | Reduce 2 | Reduce 3 | Overlay | Six stages |
-|-|-|-|-|-|-|-|-|
-| 1,300 | 590 | 1,150 | 400 | 5,400 | 3,500 | 2,600 | 700 |
-
-A blur's time goes with the picture's size plus a margin of `radius` on each side, and has two steps
-to wider arithmetic, at radii of 25 and 1,448. One of radius 0 only copies its rows. Thickening's
-time grows with the square root of its radius. Thickening and overlays pass over the clear parts of
-a picture, so line art is quicker than this. Planning and taking turns grow with the square of the
-number of stages, which takes seconds at 40,000.
+A blur slows down at radii of 25 and 1,448, and a thickening with the square root of its radius.
+Thickenings and overlays pass over a picture's clear parts, so line art is quicker. Planning and
+running slow down with the square of the number of stages, which takes seconds at 40,000.
 
 ## What's proved and what's tested
 The proofs are of the real code, for any graph, any pictures and any number of strips.
@@ -244,27 +251,40 @@ Each source row is checked for a color above its alpha. A ring also keeps its gu
 a row that it doesn't hold, though it's proved that no read fails it.
 
 ### Only tested
-- The way from your calls to your picture, as a whole. Each filter, and random graphs of them, are
-  compared with a plain version that works on whole pictures (tests/whole.tests).
-- Real threads and vector instructions. test/threads.stet runs random graphs in strips against a
-  plain version of its own, with failing reads and writes, and several pipelines at once.
-  test/pan.sh checks the whole pan, and test/frame.sh a short one with pieces and a frame, and a
-  full-size camera frame from sources that skip. test/sheets.sh and test/waits.sh run contact
-  sheets and collages at full size.
-- That marking a source doesn't change which graphs `Plan.new` refuses, and that it's asked for
-  exactly the rows described under "Skipping rows", which is tried on random graphs.
-- That moving a separate piece or frame up or down leaves `plan.bytes` alone, which is tried on random
-  graphs. Also that such a piece's rings and filters cost only its own width, that it's asked for
-  when it's nearly due and leaves a pan its strips, and that distance takes no time.
-- That a reduced piece leaves a pan its strips, and that without strips, separate pieces cost what
-  each would alone, whatever their factors.
-- That a filter which changes nothing is no slower than a blur of radius 1.
-- That graphs with consistent speeds are accepted, and that none needs more bytes than it did in the
-  first version.
-- That rows wait where they cost least. Random graphs with one output are compared with an order of
-  rows in which only narrow pictures wait. Also that outputs are still as early as they can be.
-- That no ring has a row to spare unless there are strips or offsets.
-- That a pipeline allocates little more than its plan says, that the 184 bytes are all that a stage
-  adds to a strip besides its buffers, and that `run` allocates no buffer. The runtime may start
-  threads for it.
-- What a refusal says, such as which pixel was at fault.
+- **The way from your calls to your picture** is tested as a whole. Each filter, and random graphs
+  of them, are compared with a plain model that works on whole pictures.
+- **Real threads and vector instructions** are compared with a second model, with failing reads and
+  writes, and several pipelines at once. Pans, contact sheets and collages also run at full size.
+- **A source that can skip** is asked for exactly the rows that "Skipping rows" describes.
+- **A separate piece or frame** costs the same bytes wherever it's moved up or down, and the
+  distance takes no time. Such a piece is asked for when it's nearly due, and leaves a pan its
+  strips. Without strips, it costs what it would alone, whatever its factors.
+- **Plans are small.** Rows wait where they cost least, and outputs are as early as they can be. A
+  plan keeps to the cap in NOTES.md, and no ring has a spare row unless there are strips or offsets.
+- **A pipeline allocates little more than its plan says.** The 184 bytes are all that a stage adds
+  to a strip besides its buffers. `run` allocates no buffer, though the runtime may start threads.
+- **Refusals** say what was at fault, and don't depend on which sources can skip. A graph whose
+  speeds are consistent is accepted.
+- **A filter that changes nothing** is no slower than a blur of radius 1.
+
+## Where things are
+rowpipe.stet lists all that a caller can use. The code is in src/, where each file starts by saying
+what it's for.
+
+| To see | Start at | Then read |
+|-|-|-|
+| How a graph is planned | `lay_out`, in plan.stet | delays.stet times the stages, timetable.stet sizes the rings, sharing.stet chooses the strips, and layout.stet counts the bytes. |
+| How a plan is run | pipeline.stet | schedule.stet and batch.stet put the rows in order, and flow.stet and strip.stet hold the rings. |
+| How a row is made | filter.stet | Each filter has its own file, and exact.stet says what it has to give. |
+
+| These tests | Are in |
+|-|-|
+| Tests of one module | The .tests file beside it, such as rowpipe.tests or src/sharing.tests. |
+| Tests of the package as a caller sees it | tests/, by subject. tests/support/ has their plain model and random graphs. |
+| Scripts, for real threads and full sizes | test/, which is where Stet looks for scripts. test/support/ has their own plain model. test/optimized.sh builds and runs the programs in tests/optimized/. |
+
+The two plain models and src/exact.stet share no code with the filters or with each other, so that
+one slip can't change both sides of a check.
+
+`stet test` runs all but the scripts, in seconds. A change has to pass `stet prove --thorough` and
+then `stet test --thorough --scripts`, which take a few minutes.
