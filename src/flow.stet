@@ -229,7 +229,6 @@ inline fn Flow.skip_reads(edit self) {
   claim @supplied() == (old self).supplied() and @batch.schedule == old @batch.schedule
   claim @batch.turns_left() <= (old @batch).turns_left()
 
-  proof batch.first_is_next(@batch)
   if not @can_skip { return }
 
   while @batch.reads.waiting().first() is some(turn) and not @asked[turn.stage].has(turn.y) {

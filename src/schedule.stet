@@ -167,6 +167,7 @@ proof fn order_of_rows(producer: Timing, reader: Timing, window: Window, y: Int,
     timetable.window_comes_first(producer, reader, window, y, input_y)
   }
 
+  // In the timetable's own order, a reader is never late, so it needs no slack.
   if input_y - producer.ring_rows >= window.top(y) {
     timetable.overwrite_comes_later(producer, reader, window, 0, y, input_y)
   }

@@ -46,6 +46,8 @@ proof fn multiplying_divides(number: Int, divisor: Int, multiplier: Int, power: 
   claim number * multiplier / power == number / divisor
 
   quotient = number / divisor
+
+  // The product is at least the quotient times the power, since the multiplier was rounded up.
   mul_monotonic(power, multiplier * divisor, number)
   mul_monotonic(quotient * divisor, number, power)
 

@@ -110,7 +110,6 @@ proof fn queues_turn(
     prove every at, other in turns {
       is_next(other, turns[at..], nodes[other.stage].operation, after)
     } by {
-      prove turns_of(turns[at..], other.stage) <= turns_of(turns, other.stage)
       passes_other_queue(other, turns[at..], nodes, first, before, after, turn, start, ticks)
     }
   }
@@ -219,9 +218,6 @@ proof fn queue_is_long_enough(
     if rows > 0 {
       timetable.rows_take_time(timings[each], first.stages[each].made, now.stages[each].made - 1)
     }
-
-    prove rows == 0
-      or (rows - 1) * timings[each].period.rounded_down() < timings[each].share_of(ticks)
   }
 
   turns_add_up(turns, nodes.size)
