@@ -48,8 +48,8 @@ bamboo grove, saves it as a PPM file, and prints `960x2400 in 266544 bytes, with
     stet build demo/main.stet -o tmp/demo && tmp/demo tmp/pan.ppm 2400
 
 ## Pixels and filters
-A row has four bytes for each pixel: red, green, blue and alpha, with the colors **premultiplied** by
-the alpha. Opaque pixels need no conversion. For others, `rowpipe.premultiply(edit row)` and
+A row has four bytes for each pixel: red, green, blue and alpha, with the colors **premultiplied**
+by the alpha. Opaque pixels need no conversion. For others, `rowpipe.premultiply(edit row)` and
 `rowpipe.unpremultiply(edit row)` convert from and to the straight alpha of PNG files. Both panic
 unless the row is whole pixels. A source row with a color above its alpha is refused. Averages and
 products round to the nearest, and halves up.
@@ -71,10 +71,11 @@ is 255 unless you give one. A radius of 0 or a factor of 1 changes nothing.
 **Three mistakes are yours to avoid:**
 - **The row that `read` is given holds old pixels,** perhaps another stage's. So fill every byte,
   even where the picture is clear. Otherwise the picture is wrong, with no warning.
-- **A stage from another graph** panics, unless this graph has a stage with the same number and size.
-  Then it's taken for that one, and the picture is wrong with no warning.
-- **`unpremultiply` on a color above its alpha,** such as (200, 0, 0, 100), panics with the row partly
-  converted. If the alpha is 0, the pixel is left as it is. A pipeline's rows never have such a color.
+- **A stage from another graph** panics, unless this graph has a stage with the same number and
+  size. Then it's taken for that one, and the picture is wrong with no warning.
+- **`unpremultiply` on a color above its alpha,** such as (200, 0, 0, 100), panics with the row
+  partly converted. If the alpha is 0, the pixel is left as it is. A pipeline's rows never have such
+  a color.
 
 ## Pieces and frames
 A *piece* is a picture that's placed on another, and a *frame* is what a crop cuts out.
@@ -97,8 +98,8 @@ does take time.
 piece. On 8,192 by 60,000, 500 pieces of 64 by 64 took 18 MB, and from 16 to 31 s.
 
 A piece's own rings and filters are only as wide as it is. If a piece or a crop's input is joined to
-the rest of the graph by that link alone, its `y` doesn't change `plan.bytes`, and its rows are asked
-for when they're nearly due.
+the rest of the graph by that link alone, its `y` doesn't change `plan.bytes`, and its rows are
+asked for when they're nearly due.
 
 **Where a picture meets itself at an offset, the rows between have to be remembered.** That's so for
 a drop shadow, and for one piece that's placed twice. The plan counts those rows by the distance,
@@ -127,7 +128,8 @@ If it lies wholly above or below, it's never asked.
 - A blur, thickening or reduction before the crop needs the rows that it reaches, as above.
 - An output uses all of its rows. Where any picture is used more than once, the rows between those
   uses count too.
-- Only up and down matter. Being off to one side, hidden by an opacity of 0 or covered skips nothing.
+- Only up and down matter. Being off to one side, hidden by an opacity of 0 or covered skips
+  nothing.
 
 Skipping doesn't change the picture, `plan.bytes` or which graphs are refused. It saves the reading,
 but a skipped row still takes time, since it goes through the filters as a clear one. `Pipeline.new`
@@ -155,7 +157,7 @@ it can be, even if that takes taller rings.
 A wide graph with enough work in it is cut into 4 to 32 upright *strips*, by a rule that NOTES.md
 gives, and `run` shares those among the cores. Your `read` and `write` are still called one at a
 time, on your own thread. `push` and `pull` use only that thread, so **prefer `run` for speed.**
-`STET_CORES` limits the cores. They take the rows a few at a time, which is called a *batch*. So
+`STET_CORES` limits the cores. The strips work through a *batch* of a few rows at a time. So
 with strips, the sources' and outputs' rings have a few more rows, and `plan.bytes` includes those
 and the strips' own bookkeeping.
 
@@ -196,7 +198,8 @@ The proofs are of the real code, for any graph, any pictures and any number of s
 ### Proved
 **The picture**
 - `source`, `blur`, `thicken`, `reduce`, `overlay`, `place` and `crop` each add the stage that you
-  asked for, and change no other. An overlay is refused exactly when its two pictures differ in size.
+  asked for, and change no other. An overlay is refused exactly when its two pictures differ in
+  size.
 - Each row that's delivered is exactly the row that processing whole pictures would give, edges and
   rounding included, with pieces and crops anywhere. So strips leave no seam, and the rows that were
   skipped never show. src/exact.stet defines each filter on whole pictures.
